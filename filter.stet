@@ -1,0 +1,85 @@
+// Builds a filter for a layout, and works out which pixels it can spread a shape into.
+
+import arrays
+import ./kernel { Kernel, SamplesPerPixel, pixel_units }
+import ./layout { Layout, Span, pixel_ticks }
+import ./trapezoid { Trapezoid }
+
+// How many samples a shape has for each pixel, across and down.
+pub data Scale { x: SamplesPerPixel, y: SamplesPerPixel }
+
+pub type Quarters = Int where 0 <= it <= 4
+
+// Each color of a pixel is the average of the samples in a window. A recipe places those windows.
+pub data Recipe {
+  // At 0 a window is centered on the pixel, and at 4 on its color's light.
+  aim: Quarters,
+  // At 0 it's the size of the light, and at 4 the size of a pixel.
+  size: Quarters,
+  // At 0 its edges are hard, and at 4 they fade over the distance between the outermost lights.
+  blur: Quarters,
+}
+
+// Every color gets the plain average of the pixel's own samples.
+pub const gray_recipe = Recipe { aim: 0, size: 4, blur: 0 }
+
+// The half of a filter that works across, or down. It has a kernel for each color.
+internal data Axis { scale: SamplesPerPixel, kernels: [Kernel; 3] }
+
+pub type Filter { internal readonly x: Axis, internal readonly y: Axis }
+
+Filter is Equal
+
+pub fn Filter.new(layout: Layout, scale: Scale, recipe: Recipe) -> Filter {
+  Filter { x: Axis.new(layout.x, scale.x, recipe), y: Axis.new(layout.y, scale.y, recipe) }
+}
+
+// Plain gray, which is the same for every layout.
+pub fn Filter.gray(scale: Scale) -> Filter { Filter.new(Layout.rgb_stripes(), scale, gray_recipe) }
+
+pub fn Filter.scale(self) -> Scale { Scale { x: @x.scale, y: @y.scale } }
+
+fn Axis.new(lights: [Span; 3], scale: SamplesPerPixel, recipe: Recipe) -> Axis {
+  [red, green, blue] = arrays.map(lights, center_of)
+  spread = max(red, max(green, blue)) - min(red, min(green, blue))
+  kernels = arrays.map(lights, light => Kernel.new(recipe.window(light, spread), scale))
+  Axis { scale, kernels }
+}
+
+fn Recipe.window(self, light: Span, spread: Int) -> Trapezoid {
+  Trapezoid {
+    center: between(pixel_units / 2, center_of(light), @aim),
+    width: between(in_units(light.end - light.start), pixel_units, @size),
+    blur: between(0, spread, @blur),
+  }
+}
+
+fn between(from: Int, to: Int, way: Quarters) -> Int { from + (to - from) * way / 4 }
+
+fn center_of(light: Span) -> Int { in_units(light.start + light.end) / 2 }
+
+fn in_units(ticks: Int) -> Int { ticks * (pixel_units / pixel_ticks) }
+
+// The samples that a pixel covers or reads in any color, counted from its own first sample.
+internal fn Axis.reach(self) -> (Int, Int) {
+  claim result.0 <= 0 and result.1 >= @scale
+  claim every kernel in @kernels { result.0 <= kernel.first and kernel.end() <= result.1 }
+
+  [red, green, blue] = @kernels
+  first = min(min(red.first, green.first), min(blue.first, 0))
+  end = max(max(red.end(), green.end()), max(blue.end(), @scale))
+  (first, end)
+}
+
+// Returns the first pixel that reaches any of the samples in `start..end`, and the one after the
+// last.
+internal fn Axis.pixels_reaching(self, start: Int, end: Int) -> (Int, Int) {
+  require start < end
+  claim result.0 * @scale <= start and end <= result.1 * @scale
+  claim every kernel in @kernels {
+    (result.0 - 1) * @scale + kernel.end() <= start and result.1 * @scale + kernel.first >= end
+  }
+
+  (reach_first, reach_end) = @reach()
+  ((start - reach_end).floor_div(@scale) + 1, (end - reach_first).ceil_div(@scale))
+}
