@@ -2,7 +2,8 @@
 
 import arrays
 import ./kernel { Kernel, SamplesPerPixel, pixel_units }
-import ./layout { Layout, Span, pixel_ticks }
+import ./layout { Color, Layout, Span, pixel_ticks }
+import ./shape { Bounds, Shape }
 import ./trapezoid { Trapezoid }
 
 // How many samples a shape has for each pixel, across and down.
@@ -24,7 +25,14 @@ pub data Recipe {
 pub const gray_recipe = Recipe { aim: 0, size: 4, blur: 0 }
 
 // The half of a filter that works across, or down. It has a kernel for each color.
-internal data Axis { scale: SamplesPerPixel, kernels: [Kernel; 3] }
+internal type Axis {
+  internal readonly scale: SamplesPerPixel,
+  internal readonly kernels: [Kernel; 3],
+}
+  // No filter reaches past the next pixel.
+  claim every kernel in @kernels { -@scale <= kernel.first and kernel.end() <= 2 * @scale }
+
+Axis is Equal
 
 pub type Filter { internal readonly x: Axis, internal readonly y: Axis }
 
@@ -38,6 +46,15 @@ pub fn Filter.new(layout: Layout, scale: Scale, recipe: Recipe) -> Filter {
 pub fn Filter.gray(scale: Scale) -> Filter { Filter.new(Layout.rgb_stripes(), scale, gray_recipe) }
 
 pub fn Filter.scale(self) -> Scale { Scale { x: @x.scale, y: @y.scale } }
+
+// The pixels that a shape lies in, padded by those that the filter can spread it into. They depend
+// on where the shape is and on its size, and not on its samples.
+pub fn Filter.bounds(self, shape: Shape) -> Bounds {
+  if shape.is_empty() { return Bounds { left: 0, top: 0, width: 0, height: 0 } }
+  (left, right) = @x.pixels_reaching(shape.left, shape.left + shape.width)
+  (top, bottom) = @y.pixels_reaching(shape.top, shape.top + shape.height)
+  Bounds { left, top, width: right - left, height: bottom - top }
+}
 
 fn Axis.new(lights: [Span; 3], scale: SamplesPerPixel, recipe: Recipe) -> Axis {
   [red, green, blue] = arrays.map(lights, center_of)
@@ -76,10 +93,19 @@ internal fn Axis.reach(self) -> (Int, Int) {
 internal fn Axis.pixels_reaching(self, start: Int, end: Int) -> (Int, Int) {
   require start < end
   claim result.0 * @scale <= start and end <= result.1 * @scale
-  claim every kernel in @kernels {
-    (result.0 - 1) * @scale + kernel.end() <= start and result.1 * @scale + kernel.first >= end
+  claim every pixel: Int {
+    every color: Color {
+      if pixel < result.0 or pixel >= result.1 { @misses(color, pixel, start, end) }
+    }
   }
 
   (reach_first, reach_end) = @reach()
   ((start - reach_end).floor_div(@scale) + 1, (end - reach_first).ceil_div(@scale))
+}
+
+// Whether one color of a pixel reads none of the samples in `start..end`.
+internal spec fn Axis.misses(self, color: Color, pixel: Int, start: Int, end: Int) -> Bool {
+  kernel = @kernels[Int(color)]
+  first = pixel * @scale + kernel.first
+  first + kernel.weights.size <= start or first >= end
 }

@@ -27,6 +27,7 @@ Kernel is Equal
 // `pixel_units` from the pixel's start, and may reach into the pixel on either side.
 internal fn Kernel.new(window: Trapezoid, scale: SamplesPerPixel) -> Kernel {
   require window.width + window.blur <= 2 * pixel_units, 0 <= window.center <= pixel_units
+  claim -scale <= result.first and result.end() <= 2 * scale
 
   // Stretching the window makes each sample `pixel_units` long.
   stretched = Trapezoid {
@@ -39,10 +40,11 @@ internal fn Kernel.new(window: Trapezoid, scale: SamplesPerPixel) -> Kernel {
   var first = -scale, weights = List<Weight>(), given = 0
   for end in 1 - scale..2 * scale {
     invariant given == weights.sum() and given < full_weight
+    invariant -scale <= first and first + weights.size < end
 
     total = stretched.parts_before(end * pixel_units, full_weight)
     if total == full_weight { break }
-    if total == 0 {
+    if total == 0 and weights.is_empty() {
       first = end
     } else {
       weights.push(u16(total - given))

@@ -3,18 +3,26 @@
 pub module
 
 import ./filter
-import ./layout
 import ./kernel
+import ./layout
+import ./shape
 
-pub type SamplesPerPixel = kernel.SamplesPerPixel
-
-pub type Quarters = filter.Quarters
-
-pub type BadLight = layout.BadLight
-pub type Color = layout.Color
-pub type Filter = filter.Filter
+// Describing a screen.
 pub type Layout = layout.Layout
 pub type Light = layout.Light
-pub type Recipe = filter.Recipe
+pub type Color = layout.Color
 pub type Rotation = layout.Rotation
+pub type BadLight = layout.BadLight
+
+// Building a filter.
+pub type Filter = filter.Filter
 pub type Scale = filter.Scale
+pub type SamplesPerPixel = kernel.SamplesPerPixel
+pub type Recipe = filter.Recipe
+pub type Quarters = filter.Quarters
+
+// Filtering a shape.
+pub type Shape = shape.Shape
+pub type BadShape = shape.BadShape
+pub type Coverage = shape.Coverage
+pub type Bounds = shape.Bounds

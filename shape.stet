@@ -1,0 +1,76 @@
+// A letter's shape as it comes in, and its coverage as it goes out.
+
+import ./layout { Color }
+
+// A picture with a byte for each sample, from 0 for empty to 255 for solid. All around it is empty.
+// It borrows its samples. `left` and `top` count samples from the corner of pixel (0, 0).
+pub type Shape {
+  internal readonly samples: [u8],
+  pub readonly width: Size,
+  pub readonly height: Size,
+  internal readonly stride: Size,
+  pub readonly left: i32,
+  pub readonly top: i32,
+}
+  where width <= stride
+    and width <= samples.size
+    and (height == 0 or i128(height - 1) * stride + width <= samples.size)
+
+pub type BadShape = negative_size | rows_overlap | too_few_samples
+
+BadShape is Shown {
+  fn text(self) -> Text {
+    match self {
+      :negative_size => "the shape's width or height is negative"
+      :rows_overlap => "the shape's stride is less than its width"
+      :too_few_samples => "the shape's samples end before its last row does"
+    }
+  }
+}
+
+// The rows run from top to bottom, and start `stride` bytes apart, which by default is the width.
+pub fn Shape.new(
+  samples: [u8],
+  width: Int,
+  height: Int,
+  left: i32 = 0,
+  top: i32 = 0,
+  stride: Int? = none,
+) -> Shape fails BadShape {
+  step = stride else width
+  if width < 0 or height < 0 { fail :negative_size }
+  if step < width { fail :rows_overlap }
+  if width == 0 or height == 0 {
+    return Shape { samples, width: 0, height: 0, stride: 0, left, top }
+  }
+
+  if i128(height - 1) * step + width > samples.size { fail :too_few_samples }
+  Shape { samples, width, height, stride: if height == 1 { width } else { step }, left, top }
+}
+
+pub fn Shape.is_empty(self) -> Bool { @width == 0 or @height == 0 }
+
+// A rectangle of pixels. The y axis points down.
+pub data Bounds { left: Int, top: Int, width: Size, height: Size }
+
+pub fn Bounds.has(self, x: Int, y: Int) -> Bool {
+  @left <= x < @left + @width and @top <= y < @top + @height
+}
+
+// How much of each light a shape covers, from 0 to 255. Each color has a byte for every pixel in
+// the bounds, row by row from the top.
+pub data Coverage { bounds: Bounds, red: List<u8>, green: List<u8>, blue: List<u8> }
+
+pub fn Coverage.plane(self, color: Color) -> [u8] {
+  match color {
+    :red => @red
+    :green => @green
+    :blue => @blue
+  }
+}
+
+// Returns 0 for a pixel outside the bounds.
+pub fn Coverage.at(self, color: Color, x: Int, y: Int) -> u8 {
+  if not @bounds.has(x, y) { return 0 }
+  @plane(color)[(y - @bounds.top) * @bounds.width + (x - @bounds.left)]
+}
