@@ -3,8 +3,9 @@
 import arrays
 import ./kernel { Kernel, SamplesPerPixel, pixel_units }
 import ./layout { Color, Layout, Span, pixel_ticks }
-import ./shape { Bounds, Shape }
+import ./shape { Bounds, Coverage, Shape }
 import ./trapezoid { Trapezoid }
+import ./vector
 
 // How many samples a shape has for each pixel, across and down.
 pub data Scale { x: SamplesPerPixel, y: SamplesPerPixel }
@@ -46,6 +47,9 @@ pub fn Filter.new(layout: Layout, scale: Scale, recipe: Recipe) -> Filter {
 pub fn Filter.gray(scale: Scale) -> Filter { Filter.new(Layout.rgb_stripes(), scale, gray_recipe) }
 
 pub fn Filter.scale(self) -> Scale { Scale { x: @x.scale, y: @y.scale } }
+
+// Filters a shape that was drawn at this filter's scale.
+pub fn Filter.apply(self, shape: Shape) -> Coverage { vector.apply(self, shape) }
 
 // The pixels that a shape lies in, padded by those that the filter can spread it into. They depend
 // on where the shape is and on its size, and not on its samples.

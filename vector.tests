@@ -1,0 +1,103 @@
+import random
+import ./filter { Recipe, Scale }
+import ./layout { Color, Layout, Rotation }
+import ./plain
+
+type SmallScale = Int where 1 <= it <= 9
+type Width = Int where 0 <= it <= 100
+type Height = Int where 0 <= it <= 20
+
+const soft = Recipe { aim: 4, size: 4, blur: 4 }
+
+// Most samples are empty or solid, as they are in a letter.
+fn noise(size: Size, seed: Int) -> List<u8> {
+  var rng = random.new(seed)
+  List.filled_by(size, _ => u8((rng.below(768) - 256).clamp(0, 255)))
+}
+
+// The samples end with the last row, and what's between the rows is noise too.
+test "matches the plain version" (
+  layout: Layout,
+  recipe: Recipe,
+  scale: (SmallScale, SmallScale),
+  size: (Width, Height),
+  corner: (i32, i32),
+  gap: Height,
+  band_size: u8,
+  seed: u16,
+) {
+  filter = Filter.new(layout, Scale { x: scale.0, y: scale.1 }, recipe)
+  (width, height) = size
+  samples = noise(max(height * (width + gap) - gap, 0), seed)
+  shape = Shape.new(samples, width, height, corner.0, corner.1, width + gap)
+  expected = plain.apply(filter, shape)
+  expect apply(filter, shape) == expected
+  expect apply_in_bands(filter, shape, band_size) == expected
+}
+
+test "matches the plain version at every scale" {
+  n = each(1..=64)
+  is_turned = each(false, true)
+  (rotation, scale, width, height) = if is_turned {
+    (Rotation.clockwise, Scale { x: 2, y: n }, 7, 3 * n + 1)
+  } else {
+    (Rotation.upright, Scale { x: n, y: 2 }, 9 * n + 1, 7)
+  }
+
+  filter = Filter.new(Layout.rgb_stripes().rotated(rotation), scale, soft)
+  samples = noise(width * height, n)
+  shape = Shape.new(samples, width, height, -5, -3)
+  expect apply(filter, shape) == plain.apply(filter, shape)
+}
+
+test "matches the plain version on shapes of several bands" {
+  (width, height) = each((400, 100), (band_samples + 50, 4), (1, 4000))
+  filter = Filter.new(Layout.rgb_stripes(), Scale { x: 3, y: 2 }, soft)
+  samples = noise(width * height, 1)
+  shape = Shape.new(samples, width, height, 1, 1)
+  expect apply(filter, shape) == plain.apply(filter, shape)
+}
+
+test "the inside of a block is full, and a hole in it is empty" (
+  layout: Layout,
+  scale: Scale,
+  recipe: Recipe,
+) {
+  // The block is 7 pixels by 3, and the hole is pixels 3 to 5 of every row.
+  (width, height) = (7 * scale.x, 3 * scale.y)
+  samples =
+    List.filled_by(width * height, i => if 3 <= i % width / scale.x <= 5 { u8(0) } else { 255 })
+  coverage = apply(Filter.new(layout, scale, recipe), Shape.new(samples, width, height))
+  for color in Color.all {
+    expect coverage.at(color, 1, 1) == 255
+    expect coverage.at(color, 4, 1) == 0
+  }
+}
+
+test "a wider margin uncovers nothing outside the bounds" (
+  layout: Layout,
+  recipe: Recipe,
+  scale: (SmallScale, SmallScale),
+  size: (SmallScale, SmallScale),
+  corner: (i8, i8),
+) {
+  filter = Filter.new(layout, Scale { x: scale.0, y: scale.1 }, recipe)
+  (width, height) = size
+  block = List.filled(width * height, u8(255))
+  tight = apply(filter, Shape.new(block, width, height, corner.0, corner.1))
+
+  (margin_x, margin_y) = (3 * scale.0, 3 * scale.1)
+  (outer_width, outer_height) = (width + 2 * margin_x, height + 2 * margin_y)
+  var framed = List.filled(outer_width * outer_height, u8(0))
+  for y in margin_y..margin_y + height { framed[y * outer_width + margin_x..][..width].fill(255) }
+  (left, top) = (i32(Int(corner.0) - margin_x), i32(Int(corner.1) - margin_y))
+  wide = apply(filter, Shape.new(framed, outer_width, outer_height, left, top))
+
+  for color in Color.all {
+    for y in wide.bounds.top..wide.bounds.top + wide.bounds.height {
+      for x in wide.bounds.left..wide.bounds.left + wide.bounds.width {
+        expect wide.at(color, x, y) == tight.at(color, x, y)
+      }
+    }
+  }
+}
