@@ -61,7 +61,7 @@ pub fn Bounds.has(self, x: Int, y: Int) -> Bool {
 // the bounds, row by row from the top.
 pub data Coverage { bounds: Bounds, red: List<u8>, green: List<u8>, blue: List<u8> }
 
-pub fn Coverage.plane(self, color: Color) -> [u8] {
+pub fn Coverage.plane(self, color: Color) -> edit List<u8> {
   match color {
     :red => @red
     :green => @green

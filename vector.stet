@@ -5,9 +5,9 @@
 // runs along all of it. No row can bleed into the next, because no pixel outside a shape's bounds
 // reads any of that shape.
 
-import arrays
 import ./filter { Filter }
 import ./kernel { Kernel, SamplesPerPixel, full_weight }
+import ./layout { Color }
 import ./shape { Coverage, Shape }
 
 const lanes = 32
@@ -31,40 +31,40 @@ simd fn apply_in_bands(filter: Filter, shape: Shape, band_size: Size) -> Coverag
   // buffer has room at its end for a whole vector to run over.
   inset = scale + shape.left - bounds.left * scale
   phase_size = (band_rows * bounds.width + 2).round_up(lanes) + lanes
-  var scratch = List.filled(2 * phase_size * scale, u8(0))
+  line_size = phase_size * scale
+  var line = List.filled(line_size, u8(0)), phases = List.filled(line_size, u8(0))
   pixels = bounds.width * bounds.height
-  var planes = arrays.map([0, 1, 2], _ => List.filled(pixels + lanes, u8(0)))
+  var coverage = Coverage {
+    bounds,
+    red: List.filled(pixels + lanes, u8(0)),
+    green: List.filled(pixels + lanes, u8(0)),
+    blue: List.filled(pixels + lanes, u8(0)),
+  }
+
   tail = Tail.of(shape.samples)
 
   for band_top in 0..bounds.height by band_rows {
     rows = min(band_rows, bounds.height - band_top)
-    for color in 0..3 {
+    for i, color in Color.all {
       // Upright stripes have the same kernel down for every color, so they share that pass.
-      down = filter.y.kernels[color]
-      if color == 0 or down != filter.y.kernels[color - 1] {
+      down = filter.y.kernels[i]
+      if i == 0 or down != filter.y.kernels[i - 1] {
         for row in 0..rows {
           top = (bounds.top + band_top + row) * filter.y.scale + down.first - shape.top
-          filter_down(shape, tail, down, top, edit scratch[inset + row * pitch..])
+          filter_down(shape, tail, down, top, edit line[inset + row * pitch..])
         }
 
-        middle = phase_size * scale
-        split_phases(scratch[..middle], scale, edit scratch[middle..])
+        split_phases(line, scale, edit phases)
       }
 
-      edit out = planes[color][band_top * bounds.width..][..(rows * bounds.width).round_up(lanes)]
-      filter_across(
-        scratch[phase_size * scale..],
-        phase_size,
-        scale,
-        filter.x.kernels[color],
-        edit out,
-      )
+      edit plane = coverage.plane(color)
+      edit out = plane[band_top * bounds.width..][..(rows * bounds.width).round_up(lanes)]
+      filter_across(phases, phase_size, scale, filter.x.kernels[i], edit out)
     }
   }
 
-  for edit plane in planes { plane.truncate(pixels) }
-  [red, green, blue] = take planes
-  Coverage { bounds, red, green, blue }
+  for color in Color.all { coverage.plane(color).truncate(pixels) }
+  coverage
 }
 
 // A padded copy of the samples from `start` on, where loading a whole vector would run off the end.
@@ -113,6 +113,7 @@ inline fn split_phases(line: [u8], scale: SamplesPerPixel, edit phases: [u8]) {
     4 => split_by<4>(line, edit phases)
     5 => split_by<5>(line, edit phases)
     6 => split_by<6>(line, edit phases)
+    7 => split_by<7>(line, edit phases)
     8 => split_by<8>(line, edit phases)
     16 => split_by<16>(line, edit phases)
     else => split_singly(line, scale, edit phases)
