@@ -2,6 +2,7 @@
 
 pub module
 
+import ./chart { Chart }
 import ./filter
 import ./kernel
 import ./layout
@@ -26,3 +27,11 @@ pub type Shape = shape.Shape
 pub type BadShape = shape.BadShape
 pub type Coverage = shape.Coverage
 pub type Bounds = shape.Bounds
+
+// Measuring a filter.
+pub type Score = chart.Score
+
+// Scores any filter on any screen, including a screen that it wasn't built for.
+pub fn measure(filter: Filter, layout: Layout) -> Score {
+  Chart.new(layout, filter.scale()).score(filter)
+}
