@@ -3,7 +3,7 @@
 pub module
 
 import ./chart { Chart }
-import ./filter
+import ./filter { gray_recipe }
 import ./kernel
 import ./layout
 import ./shape
@@ -34,4 +34,73 @@ pub type Score = chart.Score
 // Scores any filter on any screen, including a screen that it wasn't built for.
 pub fn measure(filter: Filter, layout: Layout) -> Score {
   Chart.new(layout, filter.scale()).score(filter)
+}
+
+// A filter, how it was made, and how it scored on its screen.
+pub data Candidate { filter: Filter, recipe: Recipe, score: Score }
+
+// This is in thousandths, like a score. On stripes it admits a window of one pixel around each
+// light, and rules out the narrower ones, which tint thin strokes.
+pub const default_max_fringe = 80
+
+// Returns the sharpest candidate whose fringe is at most `max_fringe`, or plain gray if no such
+// candidate is sharper than that. Of two that are equally sharp, it takes the one with less fringe.
+// It takes a few milliseconds, so call it once for a screen and keep the filter.
+pub fn choose(layout: Layout, scale: Scale, max_fringe: Size = default_max_fringe) -> Candidate {
+  spec all = candidates(layout, scale)
+
+  claim all.has(result)
+  claim result.score.fringe <= max_fringe or result.filter == Filter.gray(scale)
+  claim every other in all {
+    if other.score.fringe <= max_fringe { other.score.sharpness <= result.score.sharpness }
+  }
+
+  // Whatever the limit, nobody gets text that's less sharp than gray.
+  claim result.score.sharpness >= all[0].score.sharpness
+
+  sharpest_within(candidates(layout, scale), max_fringe)
+}
+
+// Builds and measures every filter that `choose` considers. The first is plain gray.
+pub fn candidates(layout: Layout, scale: Scale) -> List<Candidate> {
+  claim result.size > 0 and result[0].filter == Filter.gray(scale)
+
+  strokes = Chart.new(layout, scale)
+  gray = Filter.gray(scale)
+  var all: List<Candidate> = [
+    Candidate { filter: gray, recipe: gray_recipe, score: strokes.score(gray) },
+  ]
+  for recipe in subpixel_recipes() {
+    filter = Filter.new(layout, scale, recipe)
+    all.push(Candidate { filter, recipe, score: strokes.score(filter) })
+  }
+
+  all
+}
+
+fn subpixel_recipes() -> List<Recipe> {
+  var recipes = List<Recipe>()
+  for aim in 1..=4 {
+    for size in 0..=4 {
+      for blur in 0..=4 by 2 { recipes.push(Recipe { aim, size, blur }) }
+    }
+  }
+
+  recipes
+}
+
+// The first candidate is the fallback.
+fn sharpest_within(all: [Candidate], max_fringe: Size) -> Candidate {
+  require all.size > 0
+
+  var best = 0
+  for i, candidate in all {
+    if candidate.score.fringe <= max_fringe and beats(candidate.score, all[best].score) { best = i }
+  }
+
+  all[best]
+}
+
+fn beats(a: Score, b: Score) -> Bool {
+  a.sharpness > b.sharpness or (a.sharpness == b.sharpness and a.fringe < b.fringe)
 }

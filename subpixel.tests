@@ -1,0 +1,83 @@
+type SmallScale = Int where 1 <= it <= 4
+
+const quarters = Scale { x: 4, y: 4 }
+
+// Returns the position of the winner among these fringes and sharpnesses.
+fn winner(scores: [(Int, Int)], max_fringe: Size) -> Int? {
+  all = List.filled_by(scores.size, i => Candidate {
+    filter: Filter.gray(Scale { x: i + 1, y: 1 }),
+    recipe: gray_recipe,
+    score: Score { fringe: scores[i].0, sharpness: scores[i].1 },
+  })
+
+  all.find(sharpest_within(all, max_fringe))
+}
+
+test "a fringe at the limit is allowed, and one over it isn't" {
+  scores = [(0, 700), (51, 790), (50, 780), (10, 720)]
+  expect winner(scores, 51) == 1
+  expect winner(scores, 50) == 2
+  expect winner(scores, 49) == 3
+  expect winner(scores, 9) == 0
+}
+
+test "a tie goes to less fringe, and then to the earlier candidate" {
+  expect winner([(0, 700), (30, 750), (20, 750), (20, 750)], 100) == 2
+  expect winner([(0, 700), (0, 700), (5, 700), (0, 650)], 100) == 0
+}
+
+test "stripes get a window of one pixel around each light, however they're turned" {
+  layout = each(Layout.rgb_stripes(), Layout.bgr_stripes()).rotated(each(Rotation.all))
+  chosen = choose(layout, Scale { x: 3, y: 3 })
+  expect chosen.recipe == Recipe { aim: 4, size: 4, blur: 0 }
+  expect chosen.filter == Filter.new(layout, Scale { x: 3, y: 3 }, chosen.recipe)
+}
+
+test "on turned stripes, bars get color and stems don't" {
+  filter = choose(Layout.rgb_stripes().rotated(:clockwise), Scale { x: 3, y: 3 }).filter
+  solid = [u8(255); 45]
+  bar = filter.apply(Shape.new(solid, 15, 3))
+  expect [-1, 0, 1].map(y => bar.at(:red, 2, y)) == [0, 170, 85]
+  expect [-1, 0, 1].map(y => bar.at(:blue, 2, y)) == [85, 170, 0]
+
+  stem = filter.apply(Shape.new(solid, 3, 15, left: 1))
+  for color in Color.all {
+    expect [-1, 0, 1].map(x => stem.at(color, x, 2)) == [0, 170, 85]
+  }
+}
+
+test "a limit of 0 on stripes falls back to gray" {
+  layout = Layout.rgb_stripes().rotated(each(Rotation.all))
+  chosen = choose(layout, quarters, max_fringe: 0)
+  expect chosen.filter == Filter.gray(quarters) and chosen.recipe == gray_recipe
+}
+
+test "gray is chosen where color would gain nothing" {
+  // These shapes have no detail in the direction in which the lights differ.
+  tall = Scale { x: 1, y: 3 }
+  expect choose(Layout.rgb_stripes(), tall, max_fringe: 1000).recipe == gray_recipe
+
+  whole = Light { left: 0.0, top: 0.0, right: 1.0, bottom: 1.0 }
+  expect choose(Layout.new(whole, whole, whole), quarters, max_fringe: 1000).recipe == gray_recipe
+}
+
+test "a looser limit buys sharpness with fringe" {
+  scores = [0, 30, 80, 1000].map(limit => choose(Layout.rgb_stripes(), quarters, limit).score)
+  for i in 1..scores.size {
+    expect scores[i].sharpness > scores[i - 1].sharpness and scores[i].fringe > scores[i - 1].fringe
+  }
+}
+
+test "the chosen filter meets the limit when it's measured afresh" (
+  layout: Layout,
+  x: SmallScale,
+  y: SmallScale,
+  max_fringe: u8,
+) {
+  scale = Scale { x, y }
+  chosen = choose(layout, scale, max_fringe)
+  score = measure(chosen.filter, layout)
+  expect score == chosen.score and score.fringe <= max_fringe
+  expect chosen.filter == Filter.gray(scale)
+    or score.sharpness > measure(Filter.gray(scale), layout).sharpness
+}
