@@ -1,0 +1,47 @@
+// Checks the built vector code against the plain version, up to a whole 4K screen. The other tests
+// run it a lane at a time.
+
+import random
+import ../plain
+import ../subpixel { Color, Filter, Layout, Recipe, Scale, Shape }
+
+fn noise(edit rng: random.Rng, size: Size) -> List<u8> {
+  List.filled_by(size, _ => u8((rng.below(768) - 256).clamp(0, 255)))
+}
+
+fn check_every_scale(edit rng: random.Rng, layout: Layout) {
+  for n in 1..=64 {
+    scale = Scale { x: n, y: 1 + rng.below(4) }
+    filter = Filter.new(layout, scale, Recipe { aim: 4, size: rng.below(5), blur: rng.below(5) })
+    (width, height) = (1 + rng.below(40 * n), 1 + rng.below(40))
+    samples = noise(edit rng, width * height)
+    shape = Shape.new(samples, width, height, i32(rng.below(99) - 50), i32(rng.below(99) - 50))
+    if filter.apply(shape) != plain.apply(filter, shape) { panic("wrong at {scale}") }
+  }
+}
+
+fn check_whole_screen(edit rng: random.Rng, layout: Layout) {
+  filter = subpixel.choose(layout, Scale { x: 3, y: 3 }).filter
+  (width, height) = (3 * 3840, 3 * 2160)
+  samples = noise(edit rng, width * height)
+  shape = Shape.new(samples, width, height)
+  coverage = filter.apply(shape)
+
+  // The plain version is slow, so it checks every 41st row, from the padding above to that below.
+  for y in -1..2200 by 41 {
+    for x in -2..3842 {
+      for color in Color.all {
+        expected = plain.coverage_at(filter, shape, color, x, min(y, 2160))
+        if coverage.at(color, x, min(y, 2160)) != expected { panic("wrong at ({x}, {y})") }
+      }
+    }
+  }
+}
+
+fn main() {
+  var rng = random.new(1)
+  for layout in [Layout.rgb_stripes(), Layout.rgb_stripes().rotated(:clockwise)] {
+    check_every_scale(edit rng, layout)
+    check_whole_screen(edit rng, layout)
+  }
+}
