@@ -17,3 +17,17 @@
    gray, so text never gets more fringe than was allowed, or less sharpness than gray has.
 5. Turning or mirroring a screen turns or mirrors its filters, and changes nothing else about them.
 6. The vector code gives exactly what the plain arithmetic gives, for a shape of any size.
+
+## Other rules
+- A filter reaches no further than the next pixel, so an area counts as solid or empty once it's a
+  pixel away from any edge, and the bounds are padded by at most one pixel on each side.
+- The bounds depend on a shape's size and position, and aren't trimmed to its ink. A shape with no
+  width or no height gets empty bounds at (0, 0).
+- Everything around a shape counts as empty, so a large picture can't be cut into tiles that are
+  filtered alone unless they overlap by a pixel.
+- Coverage is rounded to a byte after the pass down, and again after the pass across. So a shape
+  that's turned with its screen may differ by one level, and a near tie may be chosen differently.
+- Of two candidates that are equally sharp, the one with less fringe wins, and then the earlier one.
+- A light's edges are rounded to 3,600ths of a pixel. One that then leaves its pixel or has no area
+  is refused. Lights may overlap, and a white light is left out, as a gap.
+- A scale is at most 64, since weights are in 256ths and a finer one would distort them.
