@@ -1,6 +1,5 @@
 // Scores a filter by showing test strokes on a model of the screen's lights, seen by a model eye.
 
-import arrays
 import math { tau }
 import ./filter { Filter, Scale }
 import ./layout { Layout, pixel_ticks }
@@ -53,13 +52,11 @@ fn Group.new(layout: Layout, scale: Scale, slant: Slant) -> Group {
   trials = test_strokes(slant).map(stroke => {
     twelfth = pixel_ticks / 12
     outline = Trapezoid { center: stroke.center * twelfth, width: stroke.width * twelfth, blur: 0 }
-    ink = F64(stroke.width) / 12.0
+    var ideal = view_of(outline, slant, brightness_blur)
+    for edit light in ideal { light *= F64(stroke.width) / 12.0 }
+
     drawing = stroke.draw(scale)
-    Trial {
-      ideal: arrays.map(view_of(outline, slant, brightness_blur), light => light * ink),
-      gray_tints: tints(seen(drawing.filtered(gray), color_glow)),
-      drawing,
-    }
+    Trial { ideal, gray_tints: tints(seen(drawing.filtered(gray), color_glow)), drawing }
   })
 
   Group { brightness_glow: glow_of(layout, slant, brightness_blur), color_glow, trials }

@@ -1,6 +1,5 @@
 // Builds a filter for a layout, and works out which pixels it can spread a shape into.
 
-import arrays
 import ./kernel { Kernel, SamplesPerPixel, pixel_units }
 import ./layout { Color, Layout, Span, pixel_ticks }
 import ./shape { Bounds, Coverage, Shape }
@@ -61,9 +60,15 @@ pub fn Filter.bounds(self, shape: Shape) -> Bounds {
 }
 
 fn Axis.new(lights: [Span; 3], scale: SamplesPerPixel, recipe: Recipe) -> Axis {
-  [red, green, blue] = arrays.map(lights, center_of)
-  spread = max(red, max(green, blue)) - min(red, min(green, blue))
-  kernels = arrays.map(lights, light => Kernel.new(recipe.window(light, spread), scale))
+  [red, green, blue] = lights
+  (a, b, c) = (center_of(red), center_of(green), center_of(blue))
+  spread = max(a, max(b, c)) - min(a, min(b, c))
+  kernels = [
+    Kernel.new(recipe.window(red, spread), scale),
+    Kernel.new(recipe.window(green, spread), scale),
+    Kernel.new(recipe.window(blue, spread), scale),
+  ]
+
   Axis { scale, kernels }
 }
 

@@ -1,7 +1,5 @@
 // Says where the red, green and blue lights sit within a screen's pixels.
 
-import arrays
-
 // Positions are whole numbers of ticks, so that turning or mirroring a layout is exact. Halves,
 // thirds, percents and most other simple fractions of a pixel are whole numbers of them.
 internal const pixel_ticks = 3600
@@ -80,7 +78,12 @@ pub fn Layout.light(self, color: Color) -> Light {
 }
 
 fn flipped(spans: [Span; 3]) -> [Span; 3] {
-  arrays.map(spans, span => Span { start: pixel_ticks - span.end, end: pixel_ticks - span.start })
+  [red, green, blue] = spans
+  [red.flipped(), green.flipped(), blue.flipped()]
+}
+
+fn Span.flipped(self) -> Span {
+  Span { start: pixel_ticks - @end, end: pixel_ticks - @start }
 }
 
 fn Light.spans(self) -> (Span, Span)? {
