@@ -7,7 +7,7 @@ and gives you the sharpest whose colored fringes are within your limit, or else 
 Add it to a program with `stet add DIR local/subpixel`, where DIR is this folder.
 
 ```stet
-import local/subpixel { Layout, Scale, Shape }
+import local/subpixel { Color, Layout, Scale, Shape }
 
 fn main() {
   // Once for each screen. This is an ordinary LCD that has been turned on its side.
@@ -19,9 +19,10 @@ fn main() {
   coverage = filter.apply(Shape.new(samples, width: 6, height: 3))
 
   Console.print("{coverage.bounds}")  // Bounds { left: 0, top: -1, width: 2, height: 3 }
-  Console.print("{coverage.red}")  // [0, 0, 170, 170, 85, 85]
-  Console.print("{coverage.green}")  // [0, 0, 255, 255, 0, 0]
-  Console.print("{coverage.blue}")  // [85, 85, 170, 170, 0, 0]
+  for y in -1..2 {
+    // Prints [0, 0, 85], then [170, 255, 170], then [85, 0, 0].
+    Console.print("{Color.all.map(color => Int(coverage.at(color, 0, y)))}")
+  }
 }
 ```
 
@@ -36,7 +37,8 @@ fn main() {
 | `Filter.gray(scale)`, `Filter.new(layout, scale, recipe)` | Builds a filter without measuring it. |
 | `Shape.new(samples, width, height, left: 0, top: 0, stride: width)` | Borrows a byte for each sample. `left` and `top` count samples, so a letter can start partway through a pixel. |
 | `filter.apply(shape)` | Returns the padded `bounds`, and a plane of bytes each for `red`, `green` and `blue`. |
-| `filter.bounds(shape)` | Returns just those bounds, as for reserving room in an atlas. |
+| `coverage.at(color, x, y)` | Reads one pixel. The planes themselves run row by row from the top. |
+| `filter.bounds(shape)` | Returns just the bounds, as for reserving room in an atlas. |
 
 - **Draw shapes at the filter's scale,** which is 1 to 64 samples a pixel on each axis. Three in the
   direction in which the lights differ is enough for stripes, and 4 by 4 suits a triangle.
@@ -58,7 +60,7 @@ how closely the brightness follows the strokes' true shapes. On RGB stripes at 6
 | Filter | Fringe | Sharpness |
 |-|-|-|
 | `max_fringe: 0`, which is gray | 0 | 753 |
-| `max_fringe: 40` | 37 | 767 |
+| `max_fringe: 40` | 31 | 767 |
 | `max_fringe: 80`, the default | 69 | 780 |
 | `max_fringe: 150` | 119 | 786 |
 | The default's filter, left on after the screen is turned | 265 | 743 |
