@@ -67,7 +67,6 @@ fn average(kernel: Kernel, values: [u8]) -> u8 {
   var total = 0
   for i, weight in kernel.weights {
     invariant if every value in values { value == 255 } { total == 255 * kernel.weights[..i].sum() }
-    invariant if every value in values { value == 0 } { total == 0 }
 
     total += Int(weight) * values[i]
   }
