@@ -1,5 +1,6 @@
 // Builds a filter for a layout, and works out which pixels it can spread a shape into.
 
+import ./across { Across }
 import ./kernel { Kernel, SamplesPerPixel, pixel_units }
 import ./layout { Color, Layout, Span, pixel_ticks }
 import ./shape { Bounds, Coverage, Shape }
@@ -34,12 +35,17 @@ internal type Axis {
 
 Axis is Equal
 
-pub type Filter { internal readonly x: Axis, internal readonly y: Axis }
+pub type Filter {
+  internal readonly x: Axis,
+  internal readonly y: Axis,
+  internal readonly across: List<Across>,
+}
 
 Filter is Equal
 
 pub fn Filter.new(layout: Layout, scale: Scale, recipe: Recipe) -> Filter {
-  Filter { x: Axis.new(layout.x, scale.x, recipe), y: Axis.new(layout.y, scale.y, recipe) }
+  (x, y) = (Axis.new(layout.x, scale.x, recipe), Axis.new(layout.y, scale.y, recipe))
+  Filter { across: x.kernels.map(kernel => Across.new(kernel, scale.x)), x, y }
 }
 
 // Plain gray, which is the same for every layout.

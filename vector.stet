@@ -5,8 +5,9 @@
 // runs along all of it. No row can bleed into the next, because no pixel outside a shape's bounds
 // reads any of that shape.
 
+import ./across { block_pixels }
 import ./filter { Filter }
-import ./kernel { Kernel, SamplesPerPixel, full_weight }
+import ./kernel { Kernel, full_weight }
 import ./layout { Color }
 import ./shape { Coverage, Shape }
 
@@ -30,15 +31,13 @@ simd fn apply_in_bands(filter: Filter, shape: Shape, band_size: Size) -> Coverag
   // The line has an empty pixel before its first row, since a kernel can reach back that far. Every
   // buffer has room at its end for a whole vector to run over.
   inset = scale + shape.left - bounds.left * scale
-  phase_size = (band_rows * bounds.width + 2).round_up(lanes) + lanes
-  line_size = phase_size * scale
-  var line = List.filled(line_size, u8(0)), phases = List.filled(line_size, u8(0))
+  var line = List.filled(across.line_size(band_rows * bounds.width, scale), u8(0))
   pixels = bounds.width * bounds.height
   var coverage = Coverage {
     bounds,
-    red: List.filled(pixels + lanes, u8(0)),
-    green: List.filled(pixels + lanes, u8(0)),
-    blue: List.filled(pixels + lanes, u8(0)),
+    red: List.filled(pixels + block_pixels, u8(0)),
+    green: List.filled(pixels + block_pixels, u8(0)),
+    blue: List.filled(pixels + block_pixels, u8(0)),
   }
 
   tail = Tail.of(shape.samples)
@@ -53,13 +52,11 @@ simd fn apply_in_bands(filter: Filter, shape: Shape, band_size: Size) -> Coverag
           top = (bounds.top + band_top + row) * filter.y.scale + down.first - shape.top
           filter_down(shape, tail, down, top, edit line[inset + row * pitch..])
         }
-
-        split_phases(line, scale, edit phases)
       }
 
       edit plane = coverage.plane(color)
-      edit out = plane[band_top * bounds.width..][..(rows * bounds.width).round_up(lanes)]
-      filter_across(phases, phase_size, scale, filter.x.kernels[i], edit out)
+      edit out = plane[band_top * bounds.width..][..(rows * bounds.width).round_up(block_pixels)]
+      filter.across[i].apply(line, edit out)
     }
   }
 
@@ -100,70 +97,6 @@ inline fn filter_down(shape: Shape, tail: Tail, kernel: Kernel, top: Int, edit o
     }
 
     store(levels, edit out[x..][..lanes])
-  }
-}
-
-// Deals a line's samples into one list for each position within a pixel. A weight then meets the
-// samples of 32 neighboring pixels in a single load.
-inline fn split_phases(line: [u8], scale: SamplesPerPixel, edit phases: [u8]) {
-  match scale {
-    1 => phases.copy_from(line)
-    2 => split_by<2>(line, edit phases)
-    3 => split_by<3>(line, edit phases)
-    4 => split_by<4>(line, edit phases)
-    5 => split_by<5>(line, edit phases)
-    6 => split_by<6>(line, edit phases)
-    7 => split_by<7>(line, edit phases)
-    8 => split_by<8>(line, edit phases)
-    16 => split_by<16>(line, edit phases)
-    else => split_singly(line, scale, edit phases)
-  }
-}
-
-// With a constant scale, this compiles to shuffles.
-simd fn split_by<scale>(line: [u8], edit phases: [u8]) {
-  phase_size = line.size / scale
-  for at in 0..phase_size by lanes {
-    block = line[at * scale..][..lanes * scale]
-    var rows = [[u8(0); lanes]; scale]
-    for phase in 0..scale {
-      for k in 0..lanes { rows[phase][k] = block[k * scale + phase] }
-    }
-
-    for phase in 0..scale {
-      store(rows[phase], edit phases[phase * phase_size + at..][..lanes])
-    }
-  }
-}
-
-fn split_singly(line: [u8], scale: SamplesPerPixel, edit phases: [u8]) {
-  phase_size = line.size / scale
-  for phase in 0..scale {
-    for i in 0..phase_size { phases[phase * phase_size + i] = line[i * scale + phase] }
-  }
-}
-
-inline fn filter_across(
-  phases: [u8],
-  phase_size: Size,
-  scale: SamplesPerPixel,
-  kernel: Kernel,
-  edit out: [u8],
-) {
-  // The line's first pixel is the empty one.
-  first = scale + kernel.first
-  start = first % scale * phase_size + first / scale
-  for x in 0..out.size by lanes {
-    var sums = [u16(full_weight / 2); lanes], at = start + x
-    for weight in kernel.weights {
-      add_weighted(edit sums, phases[at..][..lanes], weight)
-
-      // After the last phase comes the next pixel's first.
-      at += phase_size
-      if at >= phases.size { at -= phases.size - 1 }
-    }
-
-    store(rounded(sums), edit out[x..][..lanes])
   }
 }
 

@@ -101,3 +101,12 @@ test "a wider margin uncovers nothing outside the bounds" (
     }
   }
 }
+
+test "matches the plain version where weights don't fit a signed byte" {
+  n = each(1..=6)
+  layout = Layout.rgb_stripes().rotated(each(:upright, :clockwise))
+  filter = Filter.new(layout, Scale { x: n, y: n }, Recipe { aim: each(3, 4), size: 0, blur: 0 })
+  samples = noise(70 * 9, n)
+  shape = Shape.new(samples, 70, 9, -1, 1)
+  expect apply(filter, shape) == plain.apply(filter, shape)
+}
