@@ -1,11 +1,10 @@
 // Builds a filter for a layout, and works out which pixels it can spread a shape into.
 
-import ./across { Across }
 import ./kernel { Kernel, SamplesPerPixel, pixel_units }
 import ./layout { Color, Layout, Span, pixel_ticks }
 import ./shape { Bounds, Coverage, Shape }
 import ./trapezoid { Trapezoid }
-import ./vector
+import ./vector { Plan }
 
 // How many samples a shape has for each pixel, across and down.
 pub data Scale { x: SamplesPerPixel, y: SamplesPerPixel }
@@ -38,14 +37,14 @@ Axis is Equal
 pub type Filter {
   internal readonly x: Axis,
   internal readonly y: Axis,
-  internal readonly across: List<Across>,
+  internal readonly plan: Plan,
 }
 
 Filter is Equal
 
 pub fn Filter.new(layout: Layout, scale: Scale, recipe: Recipe) -> Filter {
   (x, y) = (Axis.new(layout.x, scale.x, recipe), Axis.new(layout.y, scale.y, recipe))
-  Filter { across: x.kernels.map(kernel => Across.new(kernel, scale.x)), x, y }
+  Filter { plan: Plan.new(x, y), x, y }
 }
 
 // Plain gray, which is the same for every layout.

@@ -50,6 +50,13 @@ pub fn Shape.new(
 
 pub fn Shape.is_empty(self) -> Bool { @width == 0 or @height == 0 }
 
+// The samples up to the end of the last row. A caller may have lent more than those.
+internal inline fn Shape.own_samples(self) -> [u8] {
+  require @height > 0
+
+  @samples[..(@height - 1) * @stride + @width]
+}
+
 // A rectangle of pixels. The y axis points down.
 pub data Bounds { left: Int, top: Int, width: Size, height: Size }
 

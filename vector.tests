@@ -110,3 +110,15 @@ test "matches the plain version where weights don't fit a signed byte" {
   shape = Shape.new(samples, 70, 9, -1, 1)
   expect apply(filter, shape) == plain.apply(filter, shape)
 }
+
+// The shape is cut out of an atlas, so there's noise beside it and after it.
+test "matches the plain version at the widths where the code changes" {
+  width = each(1, 31, 32, 33, 63, 64, 65, 128, 129)
+  layout = Layout.rgb_stripes().rotated(each(:upright, :clockwise))
+  scale = Scale { x: each(1, 4), y: each(1..=9) }
+  filter = Filter.new(layout, scale, Recipe { ..soft, blur: 0 })
+  height = each(1, 2 * scale.y + 1)
+  atlas = noise((width + 3) * (height + 9), width)
+  shape = Shape.new(atlas, width, height, 1, 1, stride: width + 3)
+  expect apply(filter, shape) == plain.apply(filter, shape)
+}
