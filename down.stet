@@ -16,6 +16,10 @@ const half = u16(full_weight / 2)
 const max_taps = 8
 const max_weight = 128
 
+// A letter is seldom in the nearest caches, so its samples are asked for this many bytes ahead.
+const narrow_lookahead = 1024
+const wide_lookahead = 2048
+
 // In place of a number of taps, this selects a loop that can apply any kernel.
 const looped = 0
 
@@ -84,6 +88,7 @@ inline fn apply_narrow<lanes, taps>(down: Down, shape: Shape, band: Band, edit o
 
   var from = down.first_sample(shape, band), to = 0
   for _ in 0..band.rows {
+    prefetch(samples, from + narrow_lookahead, taps * lanes)
     levels = average_at<lanes, taps>(down, weights, samples, from, stride, edit tail)
     edit row = out[to..][..lanes]
     for k in 0..lanes { row[k] = levels[k] & inside[k] }
@@ -100,6 +105,7 @@ inline fn apply_wide<taps>(down: Down, shape: Shape, band: Band, edit out: [u8])
   for _ in 0..band.rows {
     edit row = out[to..][..width]
     for next in 0..width by 64 {
+      prefetch(samples, from + next * taps + wide_lookahead, taps * 64)
       x = min(next, width - 64)
       levels = average_at<64, taps>(down, weights, samples, from + x, stride, edit tail)
       for k in 0..64 { row[x + k] = levels[k] }
@@ -108,6 +114,13 @@ inline fn apply_wide<taps>(down: Down, shape: Shape, band: Band, edit out: [u8])
     from += down.scale * stride
     to += pitch
   }
+}
+
+// Starts fetching the samples that the pass reads first.
+internal inline fn prefetch_start(shape: Shape) { prefetch(shape.samples, 0, narrow_lookahead) }
+
+inline fn prefetch(samples: [u8], from: Int, size: Size) {
+  for line in 0..size / 64 { samples.prefetch(from + 64 * line) }
 }
 
 // Where the band's first tap reads. That's negative if it's above the shape.

@@ -6,7 +6,7 @@
 // reads any of that shape.
 
 import ./across { Across, block_pixels }
-import ./down { Band, Down, overrun }
+import ./down { Band, Down, overrun, prefetch_start }
 import ./filter { Axis, Filter }
 import ./layout { Color }
 import ./shape { Coverage, Shape }
@@ -40,6 +40,7 @@ internal fn apply(filter: Filter, shape: Shape) -> Coverage {
 }
 
 fn apply_in_bands(filter: Filter, shape: Shape, band_size: Size) -> Coverage {
+  prefetch_start(shape)
   bounds = filter.bounds(shape)
   if shape.is_empty() { return Coverage { bounds, red: [], green: [], blue: [] } }
 
