@@ -47,19 +47,23 @@ internal fn line_size(pixels: Size, scale: SamplesPerPixel) -> Size {
   (pixels.round_up(block_pixels) + 3) * scale + 64
 }
 
-internal inline fn Across.apply(self, line: [u8], edit out: [u8]) {
+// Appends the line's pixels to `out`.
+internal inline fn Across.apply(self, line: [u8], pixels: Size, edit out: List<u8>) {
+  end = out.size + pixels
   match @scale {
-    1 => apply_packed<1, 1>(@runs, line, edit out)
-    2 => apply_packed<2, 1>(@runs, line, edit out)
-    3 => apply_packed<3, 1>(@runs, line, edit out)
-    4 => apply_packed<4, 1>(@runs, line, edit out)
-    5 => apply_packed<5, 2>(@runs, line, edit out)
-    6 => apply_packed<6, 2>(@runs, line, edit out)
-    7 => apply_packed<7, 2>(@runs, line, edit out)
-    8 => apply_packed<8, 2>(@runs, line, edit out)
-    12 => apply_packed<12, 3>(@runs, line, edit out)
-    else => apply_spaced(@runs, @scale, line, edit out)
+    1 => apply_packed<1, 1>(@runs, line, pixels, edit out)
+    2 => apply_packed<2, 1>(@runs, line, pixels, edit out)
+    3 => apply_packed<3, 1>(@runs, line, pixels, edit out)
+    4 => apply_packed<4, 1>(@runs, line, pixels, edit out)
+    5 => apply_packed<5, 2>(@runs, line, pixels, edit out)
+    6 => apply_packed<6, 2>(@runs, line, pixels, edit out)
+    7 => apply_packed<7, 2>(@runs, line, pixels, edit out)
+    8 => apply_packed<8, 2>(@runs, line, pixels, edit out)
+    12 => apply_packed<12, 3>(@runs, line, pixels, edit out)
+    else => apply_spaced(@runs, @scale, line, pixels, edit out)
   }
+
+  out.truncate(end)
 }
 
 // A block's weighted sums, in groups of 16 pixels. They start at a half, for rounding.
@@ -68,8 +72,8 @@ type Sums = [[i32; 16]; 4]
 const half = i32(full_weight / 2)
 
 // With a constant scale, a group's samples are loaded as whole vectors.
-simd fn apply_packed<scale, quads>(runs: [Run], line: [u8], edit out: [u8]) {
-  for block in 0..out.size / block_pixels {
+simd fn apply_packed<scale, quads>(runs: [Run], line: [u8], pixels: Size, edit out: List<u8>) {
+  for block in 0..pixels.ceil_div(block_pixels) {
     var sums: Sums = [[half; 16]; 4]
     for run in runs {
       samples = line[block * block_pixels * scale + run.first..][..48 * scale + 64 * quads]
@@ -85,13 +89,19 @@ simd fn apply_packed<scale, quads>(runs: [Run], line: [u8], edit out: [u8]) {
       }
     }
 
-    store_rounded(sums, edit out[block * block_pixels..][..block_pixels])
+    out.extend(rounded(sums))
   }
 }
 
 // With any other, 16 samples are loaded for each pixel.
-simd fn apply_spaced(runs: [Run], scale: SamplesPerPixel, line: [u8], edit out: [u8]) {
-  for block in 0..out.size / block_pixels {
+simd fn apply_spaced(
+  runs: [Run],
+  scale: SamplesPerPixel,
+  line: [u8],
+  pixels: Size,
+  edit out: List<u8>,
+) {
+  for block in 0..pixels.ceil_div(block_pixels) {
     var sums: Sums = [[half; 16]; 4]
     for run in runs {
       for group in 0..4 {
@@ -107,7 +117,7 @@ simd fn apply_spaced(runs: [Run], scale: SamplesPerPixel, line: [u8], edit out: 
       }
     }
 
-    store_rounded(sums, edit out[block * block_pixels..][..block_pixels])
+    out.extend(rounded(sums))
   }
 }
 
@@ -137,9 +147,7 @@ inline fn add_run<step, quads>(edit sums: [i32; 16], words: [[u64; 8]; quads], r
 
 // A pixel's level is the second byte of its sum. Each lane collects that byte from all four groups,
 // and one shuffle puts them in order.
-inline fn store_rounded(sums: Sums, edit out: [u8]) {
-  require out.size == block_pixels
-
+inline fn rounded(sums: Sums) -> [u8; block_pixels] {
   var merged = [u32(0); 16], levels = [u8(0); block_pixels]
   for k in 0..16 {
     even = u32.wrap(sums[0][k]) | (u32.wrap(sums[2][k]) <<% 16)
@@ -148,5 +156,5 @@ inline fn store_rounded(sums: Sums, edit out: [u8]) {
   }
 
   for k in 0..block_pixels { levels[k] = u8.wrap(merged[k % 16] >> (8 * (k / 16))) }
-  for k in 0..block_pixels { out[k] = levels[k] }
+  levels
 }

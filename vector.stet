@@ -12,7 +12,7 @@ import ./layout { Color }
 import ./shape { Coverage, Shape }
 
 // A large shape is done in bands of about this many samples, which stay in the fastest cache.
-const band_samples = 8192
+const band_samples = 3072
 
 // A filter's kernels, in the forms that the two passes use. If each pixel just takes its one
 // sample, as on turned stripes at a scale of 1, there's no pass across.
@@ -42,47 +42,52 @@ internal fn apply(filter: Filter, shape: Shape) -> Coverage {
 fn apply_in_bands(filter: Filter, shape: Shape, band_size: Size) -> Coverage {
   prefetch_start(shape)
   bounds = filter.bounds(shape)
-  if shape.is_empty() { return Coverage { bounds, red: [], green: [], blue: [] } }
-
-  pixels = bounds.width * bounds.height
-  room = pixels + max(block_pixels, overrun)
-  var coverage = Coverage {
-    bounds,
-    red: List.filled(room, u8(0)),
-    green: List.filled(room, u8(0)),
-    blue: List.filled(room, u8(0)),
-  }
+  var coverage = Coverage { bounds, red: [], green: [], blue: [] }
+  if shape.is_empty() { return coverage }
 
   if filter.plan.skips_across {
-    band = Band { top: bounds.top, rows: bounds.height, pitch: bounds.width }
-    for pass in filter.plan.passes {
-      for (color, _) in pass.colors { pass.down.apply(shape, band, edit coverage.plane(color)) }
-    }
+    apply_down_only(filter, shape, edit coverage)
   } else {
-    scale = filter.x.scale
-    pitch = bounds.width * scale
-    band_rows = (band_size / pitch).clamp(1, bounds.height)
+    apply_both(filter, shape, band_size, edit coverage)
+  }
 
-    // The line has an empty pixel before its first row, since a kernel can reach back that far.
-    inset = scale + shape.left - bounds.left * scale
-    var line = List.filled(across.line_size(band_rows * bounds.width, scale), u8(0))
-    for band_top in 0..bounds.height by band_rows {
-      band = Band {
-        top: bounds.top + band_top,
-        rows: min(band_rows, bounds.height - band_top),
-        pitch,
-      }
+  coverage
+}
 
-      size = (band.rows * bounds.width).round_up(block_pixels)
-      for pass in filter.plan.passes {
-        pass.down.apply(shape, band, edit line[inset..])
-        for (color, across) in pass.colors {
-          across.apply(line, edit coverage.plane(color)[band_top * bounds.width..][..size])
-        }
+inline fn apply_down_only(filter: Filter, shape: Shape, edit coverage: Coverage) {
+  bounds = coverage.bounds
+  pixels = bounds.width * bounds.height
+  band = Band { top: bounds.top, rows: bounds.height, pitch: bounds.width }
+  for pass in filter.plan.passes {
+    for (color, _) in pass.colors {
+      edit plane = coverage.plane(color)
+      plane = List.filled(pixels + overrun, u8(0))
+      pass.down.apply(shape, band, edit plane)
+      plane.truncate(pixels)
+    }
+  }
+}
+
+inline fn apply_both(filter: Filter, shape: Shape, band_size: Size, edit coverage: Coverage) {
+  (bounds, scale) = (coverage.bounds, filter.x.scale)
+  (pixels, pitch) = (bounds.width * bounds.height, bounds.width * scale)
+  for color in Color.all {
+    coverage.plane(color).reserve_exact(pixels + block_pixels - 1)
+  }
+
+  band_rows = if pixels * scale <= band_size { bounds.height } else { max(band_size / pitch, 1) }
+  var line = List.filled(across.line_size(band_rows * bounds.width, scale), u8(0))
+
+  // The line has an empty pixel before its first row, since a kernel can reach back that far.
+  inset = scale + shape.left - bounds.left * scale
+  for done in 0..bounds.height by band_rows {
+    rows = min(band_rows, bounds.height - done)
+    band = Band { top: bounds.top + done, rows, pitch }
+    for pass in filter.plan.passes {
+      pass.down.apply(shape, band, edit line[inset..])
+      for (color, across) in pass.colors {
+        across.apply(line, rows * bounds.width, edit coverage.plane(color))
       }
     }
   }
-
-  for color in Color.all { coverage.plane(color).truncate(pixels) }
-  coverage
 }
