@@ -3,7 +3,7 @@
 import math { tau }
 import ./filter { Filter, Scale }
 import ./layout { Layout, pixel_ticks }
-import ./stroke { Drawing, Profile, Slant, radius, test_strokes }
+import ./stroke { Profiles, Sheet, Slant, profile_size, radius, test_strokes }
 import ./trapezoid { Trapezoid }
 
 // Both are in thousandths.
@@ -38,39 +38,42 @@ type Glow = [[View; 2 * radius + 1]; 3]
 internal type Chart { groups: List<Group> }
 
 // The strokes of one slant.
-type Group { brightness_glow: Glow, color_glow: Glow, trials: List<Trial> }
+type Group { sheet: Sheet, brightness_glow: Glow, color_glow: Glow, trials: List<Trial> }
 
-type Trial { drawing: Drawing, ideal: View, gray_tints: [View; 3] }
+type Trial { ideal: View, gray_tints: [View; 3] }
 
 internal fn Chart.new(layout: Layout, scale: Scale) -> Chart {
   Chart { groups: Slant.all.map(slant => Group.new(layout, scale, slant)) }
 }
 
 fn Group.new(layout: Layout, scale: Scale, slant: Slant) -> Group {
-  gray = Filter.gray(scale)
+  sheet = Sheet.new(slant, scale)
+  gray = sheet.filtered(Filter.gray(scale))
+  strokes = test_strokes(slant)
   color_glow = glow_of(layout, slant, color_blur)
-  trials = test_strokes(slant).map(stroke => {
+  trials = List.filled_by(strokes.size, number => {
+    stroke = strokes[number]
     twelfth = pixel_ticks / 12
     outline = Trapezoid { center: stroke.center * twelfth, width: stroke.width * twelfth, blur: 0 }
     var ideal = view_of(outline, slant, brightness_blur)
     for edit light in ideal { light *= F64(stroke.width) / 12.0 }
 
-    drawing = stroke.draw(scale)
-    Trial { ideal, gray_tints: tints(seen(drawing.filtered(gray), color_glow)), drawing }
+    Trial { ideal, gray_tints: tints(seen(gray, number, color_glow)) }
   })
 
-  Group { brightness_glow: glow_of(layout, slant, brightness_blur), color_glow, trials }
+  Group { sheet, brightness_glow: glow_of(layout, slant, brightness_blur), color_glow, trials }
 }
 
 // The filter has to have the chart's scale.
 internal fn Chart.score(self, filter: Filter) -> Score {
   var fringe = 0.0, squared_error = 0.0, squared_ideal = 0.0
   for group in @groups {
-    for trial in group.trials {
-      profile = trial.drawing.filtered(filter)
-      fringe = max(fringe, added_tint(tints(seen(profile, group.color_glow)), trial.gray_tints))
+    profiles = group.sheet.filtered(filter)
+    for number, trial in group.trials {
+      fringe =
+        max(fringe, added_tint(tints(seen(profiles, number, group.color_glow)), trial.gray_tints))
 
-      [red, green, blue] = seen(profile, group.brightness_glow)
+      [red, green, blue] = seen(profiles, number, group.brightness_glow)
       for i, ideal in trial.ideal {
         brightness = luminance[0] * red[i] + luminance[1] * green[i] + luminance[2] * blue[i]
         squared_error += (brightness - ideal).powi(2)
@@ -112,10 +115,10 @@ fn tints(colors: [View; 3]) -> [View; 3] {
   pairs
 }
 
-simd fn seen(profile: Profile, glow: Glow) -> [View; 3] {
+simd fn seen(profiles: Profiles, number: Size, glow: Glow) -> [View; 3] {
   var colors = [[0.0; point_count]; 3]
   for color in 0..3 {
-    for pixel, level in profile[color] {
+    for pixel, level in profiles[color].chunk(number, profile_size) {
       if level == 0 { continue }
       strength = F64(level) / 255.0
       for i in 0..point_count { colors[color][i] += strength * glow[color][pixel][i] }

@@ -4,6 +4,7 @@ import ./filter { Filter, Scale }
 import ./layout { Color }
 import ./shape { Shape }
 import ./trapezoid { Trapezoid }
+import ./vector
 
 // A point's distance across a stroke is `x * slant.x + y * slant.y`, from the middle of pixel
 // (0, 0). Pixels at the same distance look alike, so one line of them describes the whole stroke.
@@ -19,6 +20,9 @@ internal data Stroke { slant: Slant, center: Int, width: Int }
 
 // No filter spreads a test stroke further than this many pixels from pixel (0, 0).
 internal const radius = 4
+internal const profile_size = 2 * radius + 1
+
+internal const strokes_per_slant = 18
 
 // Strokes of a half, one, and one and a half pixels, each at six positions within a pixel.
 internal fn test_strokes(slant: Slant) -> List<Stroke> {
@@ -29,66 +33,81 @@ internal fn test_strokes(slant: Slant) -> List<Stroke> {
   }))
 }
 
-// The part of a stroke that the line of pixels through (0, 0) can read.
-internal type Drawing { slant: Slant, scale: Scale, samples: List<u8> }
+// All the test strokes of one slant, in a row of cells, so that one call can filter them. A cell is
+// a profile long and three pixels thick, and its first and last pixels are blank. Bars are in a
+// column instead.
+internal type Sheet { slant: Slant, scale: Scale, width: Size, samples: List<u8> }
 
-// How many pixels a drawing has to each side of pixel (0, 0), and above and below it.
-fn Slant.extent(self) -> (Int, Int) {
-  if self == :bar { (1, 3) } else { (3, 1) }
+const sheet_pixels = strokes_per_slant * profile_size
+
+internal fn Sheet.new(slant: Slant, scale: Scale) -> Sheet {
+  width = (if slant == :bar { 3 } else { sheet_pixels }) * scale.x
+  samples = List.filled(3 * sheet_pixels * scale.x * scale.y, u8(0))
+  var sheet = Sheet { slant, scale, width, samples }
+  for i, stroke in test_strokes(slant) { sheet.draw(stroke, i * profile_size + 1) }
+  sheet
 }
 
-internal fn Stroke.draw(self, scale: Scale) -> Drawing {
+fn Sheet.draw(edit self, stroke: Stroke, first_pixel: Size) {
+  (slant, scale) = (@slant, @scale)
+  (columns, rows, corner) = if slant == :bar {
+    (3 * scale.x, 7 * scale.y, first_pixel * scale.y * @width)
+  } else {
+    (7 * scale.x, 3 * scale.y, first_pixel * scale.x)
+  }
+
   // In these units, a stroke's edges and a sample's middle are whole numbers.
   twelfth = scale.x * scale.y
-  (sample_width, sample_height) = (12 * scale.y, 12 * scale.x)
-  (start, end) = ((@center - @width / 2) * twelfth, (@center + @width / 2) * twelfth)
+  (start, end) = (stroke.center - stroke.width / 2, stroke.center + stroke.width / 2)
+  (width, height) = (12 * scale.y * slant.x, 12 * scale.x * slant.y.abs())
 
-  (pixels_x, pixels_y) = @slant.extent()
-  var samples = List<u8>()
-  for y in -pixels_y * scale.y..(pixels_y + 1) * scale.y {
-    for x in -pixels_x * scale.x..(pixels_x + 1) * scale.x {
-      middle_x = x * sample_width + sample_width / 2 - 6 * twelfth
-      middle_y = y * sample_height + sample_height / 2 - 6 * twelfth
-      sample = Trapezoid {
-        center: middle_x * @slant.x + middle_y * @slant.y,
-        width: sample_width * @slant.x.abs(),
-        blur: sample_height * @slant.y.abs(),
-      }
+  // A sample's level only depends on its distance across the stroke, and those are a step apart.
+  step = width.gcd(height)
+  (per_column, per_row) = (width / step, height / step)
+  last = (columns - 1) * per_column + (rows - 1) * per_row
+  levels = List.filled_by(last + 1, i => {
+    sample = Trapezoid { center: i * step - last * step / 2, width, blur: height }
 
-      // Counting half levels keeps the total even, so both edges are rounded alike.
-      halves = sample.parts_before(end, 510) - sample.parts_before(start, 510)
-      samples.push(u8(halves.ceil_div(2)))
+    // Counting half levels keeps the total even, so both edges are rounded alike.
+    halves = sample.parts_before(end * twelfth, 510) - sample.parts_before(start * twelfth, 510)
+    u8(halves.ceil_div(2))
+  })
+
+  for y in 0..rows {
+    from = levels[(if slant.y < 0 { rows - 1 - y } else { y }) * per_row..]
+    edit row = @samples[corner + y * @width..][..columns]
+    match per_column {
+      0 => row.fill(from[0])
+      1 => row.copy_from(from[..columns])
+      else => for x in 0..columns { row[x] = from[x * per_column] }
     }
   }
-
-  Drawing { slant: @slant, scale, samples }
 }
 
-// Each color's coverage, for the pixels at distances from `-radius` to `radius`.
-internal type Profile = [[u8; 2 * radius + 1]; 3]
+// Each color's coverage across one stroke after another, from `-radius` to `radius` for each.
+internal type Profiles = [[u8; sheet_pixels]; 3]
 
-internal fn Drawing.filtered(self, filter: Filter) -> Profile {
+internal fn Sheet.filtered(self, filter: Filter) -> Profiles {
   require filter.scale() == @scale
 
-  (pixels_x, pixels_y) = @slant.extent()
-  shape = Shape.new(
-    @samples,
-    width: (2 * pixels_x + 1) * @scale.x,
-    height: (2 * pixels_y + 1) * @scale.y,
-    left: i32(-pixels_x * @scale.x),
-    top: i32(-pixels_y * @scale.y),
-  ) catch _ {
-    panic("a drawing has a sample for each position")
+  shape = Shape.new(@samples, @width, @samples.size / @width) catch _ {
+    panic("a sheet has a sample for each position")
   }
 
-  coverage = filter.apply(shape)
-  var profile = [[u8(0); 2 * radius + 1]; 3]
-  for color in Color.all {
-    for distance in -radius..=radius {
-      (x, y) = if @slant == :bar { (0, distance) } else { (distance, 0) }
-      profile[Int(color)][distance + radius] = coverage.at(color, x, y)
+  var profiles: Profiles = [[0; sheet_pixels]; 3]
+  if @slant == :bar {
+    coverage = filter.apply(shape)
+    bounds = coverage.bounds
+    for c, color in Color.all {
+      middle = coverage.plane(color)[1 - bounds.left - bounds.top * bounds.width..]
+      for y in 0..sheet_pixels { profiles[c][y] = middle[y * bounds.width] }
+    }
+  } else {
+    middle = vector.apply_to_row(filter, shape, 1)
+    for c, color in Color.all {
+      profiles[c].copy_from(middle.plane(color)[-middle.bounds.left..][..sheet_pixels])
     }
   }
 
-  profile
+  profiles
 }

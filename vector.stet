@@ -9,7 +9,7 @@ import ./across { Across, block_pixels }
 import ./down { Band, Down, overrun, prefetch_start }
 import ./filter { Axis, Filter }
 import ./layout { Color }
-import ./shape { Coverage, Shape }
+import ./shape { Bounds, Coverage, Shape }
 
 // A large shape is done in bands of about this many samples, which stay in the fastest cache.
 const band_samples = 3072
@@ -36,12 +36,21 @@ internal fn Plan.new(x: Axis, y: Axis) -> Plan {
 }
 
 internal fn apply(filter: Filter, shape: Shape) -> Coverage {
-  apply_in_bands(filter, shape, band_samples)
+  prefetch_start(shape)
+  apply_in_bands(filter, shape, filter.bounds(shape), band_samples)
 }
 
-fn apply_in_bands(filter: Filter, shape: Shape, band_size: Size) -> Coverage {
-  prefetch_start(shape)
-  bounds = filter.bounds(shape)
+// Works out just the row of pixels at `y`.
+internal fn apply_to_row(filter: Filter, shape: Shape, y: Int) -> Coverage {
+  apply_in_bands(filter, shape, Bounds { ..filter.bounds(shape), top: y, height: 1 }, band_samples)
+}
+
+inline fn apply_in_bands(
+  filter: Filter,
+  shape: Shape,
+  bounds: Bounds,
+  band_size: Size,
+) -> Coverage {
   var coverage = Coverage { bounds, red: [], green: [], blue: [] }
   if shape.is_empty() { return coverage }
 

@@ -32,7 +32,7 @@ test "matches the plain version" (
   shape = Shape.new(samples, width, height, corner.0, corner.1, width + gap)
   expected = plain.apply(filter, shape)
   expect apply(filter, shape) == expected
-  expect apply_in_bands(filter, shape, band_size) == expected
+  expect apply_in_bands(filter, shape, expected.bounds, band_size) == expected
 }
 
 test "matches the plain version at every scale" {
