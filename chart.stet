@@ -1,10 +1,11 @@
-// Scores a filter by showing test strokes on a model of the screen's lights, seen by a model eye.
+// Scores filters by showing test strokes on a model of the screen's lights, seen by a model eye.
+//
+// Each filter has a vector lane, so its sums are added in the same order as if it were alone.
 
-import math { tau }
+import ./eye { Glow, ideal_views, point_count }
 import ./filter { Filter, Scale }
-import ./layout { Layout, pixel_ticks }
-import ./stroke { Profiles, Sheet, Slant, profile_size, radius, test_strokes }
-import ./trapezoid { Trapezoid }
+import ./layout { Layout }
+import ./stroke { Profiles, Sheet, Slant, profile_size, sheet_pixels, strokes_per_slant }
 
 // Both are in thousandths.
 pub data Score {
@@ -15,163 +16,195 @@ pub data Score {
   sharpness: Int,
 }
 
-// The eye is a Gaussian blur of this many pixels. It sees color less finely than brightness, which
-// is why subpixel filtering works at all.
-const brightness_blur = 0.35
-const color_blur = 0.8
-
 // What each color adds to the brightness of white, as in sRGB.
 const luminance = [0.2126, 0.7152, 0.0722]
 
-// The eye looks at evenly spaced points across a stroke, out to a pixel past its profile.
-const points_per_pixel = 4
-const last_point = (radius + 1) * points_per_pixel
-const point_count = 2 * last_point + 1
+const lanes = 32
 
-// The light that's seen at each of those points, where a solid area is 1.
-type View = [F64; point_count]
+type Row = [F64; lanes]
 
-// What's seen of each light of a profile, when it alone is on.
-type Glow = [[View; 2 * radius + 1]; 3]
-
-// The test strokes for one screen and scale, with all that doesn't depend on the filter.
-internal type Chart { groups: List<Group> }
-
-// The strokes of one slant.
-type Group { sheet: Sheet, brightness_glow: Glow, color_glow: Glow, trials: List<Trial> }
-
-type Trial { ideal: View, gray_tints: [View; 3] }
-
-internal fn Chart.new(layout: Layout, scale: Scale) -> Chart {
-  Chart { groups: Slant.all.map(slant => Group.new(layout, scale, slant)) }
+// The filters have to have this scale.
+internal fn scores(layout: Layout, scale: Scale, filters: [Filter]) -> List<Score> {
+  totals_of(layout, scale, filters).map(totals => totals.score())
 }
 
-fn Group.new(layout: Layout, scale: Scale, slant: Slant) -> Group {
-  sheet = Sheet.new(slant, scale)
-  gray = sheet.filtered(Filter.gray(scale))
-  strokes = test_strokes(slant)
-  color_glow = glow_of(layout, slant, color_blur)
-  trials = List.filled_by(strokes.size, number => {
-    stroke = strokes[number]
-    twelfth = pixel_ticks / 12
-    outline = Trapezoid { center: stroke.center * twelfth, width: stroke.width * twelfth, blur: 0 }
-    var ideal = view_of(outline, slant, brightness_blur)
-    for edit light in ideal { light *= F64(stroke.width) / 12.0 }
+// A score before it's rounded.
+internal data Totals { fringe: F64, squared_error: F64, squared_ideal: F64 }
 
-    Trial { ideal, gray_tints: tints(seen(gray, number, color_glow)) }
-  })
-
-  Group { sheet, brightness_glow: glow_of(layout, slant, brightness_blur), color_glow, trials }
-}
-
-// The filter has to have the chart's scale.
-internal fn Chart.score(self, filter: Filter) -> Score {
-  var fringe = 0.0, squared_error = 0.0, squared_ideal = 0.0
-  for group in @groups {
-    profiles = group.sheet.filtered(filter)
-    for number, trial in group.trials {
-      fringe =
-        max(fringe, added_tint(tints(seen(profiles, number, group.color_glow)), trial.gray_tints))
-
-      [red, green, blue] = seen(profiles, number, group.brightness_glow)
-      for i, ideal in trial.ideal {
-        brightness = luminance[0] * red[i] + luminance[1] * green[i] + luminance[2] * blue[i]
-        squared_error += (brightness - ideal).powi(2)
-        squared_ideal += ideal.powi(2)
-      }
-    }
-  }
-
-  // A fringe is rounded up, so that one just over a limit doesn't pass for being at it.
+// A fringe is rounded up, so that one just over a limit doesn't pass for being at it.
+fn Totals.score(self) -> Score {
   Score {
-    fringe: whole((1000.0 * fringe).ceil()),
-    sharpness: whole((1000.0 * (1.0 - (squared_error / squared_ideal).sqrt())).round()),
+    fringe: whole((1000.0 * @fringe).ceil()),
+    sharpness: whole((1000.0 * (1.0 - (@squared_error / @squared_ideal).sqrt())).round()),
   }
 }
 
 fn whole(number: F64) -> Int { number.to_int() else panic("a score is finite") }
 
-// Returns the furthest that a tint strays from the range between no tint and gray's tint. A filter
-// that cancels some of the screen's own trace of color isn't blamed for what's left of it.
-fn added_tint(found: [View; 3], gray: [View; 3]) -> F64 {
-  var worst = 0.0
-  for pair in 0..3 {
-    for i in 0..point_count {
-      (tint, trace) = (found[pair][i], gray[pair][i])
-      worst = max(worst, max(tint - max(trace, 0.0), min(trace, 0.0) - tint))
+const squared_ideal = sum_of_squared_ideals()
+
+fn sum_of_squared_ideals() -> F64 {
+  var sum = 0.0
+  for slant in Slant.all {
+    for ideal in ideal_views(slant) {
+      for light in ideal { sum += light.powi(2) }
     }
   }
 
-  worst
+  sum
 }
 
-// The difference between each pair of colors.
-fn tints(colors: [View; 3]) -> [View; 3] {
-  var pairs = colors
-  for pair in 0..3 {
-    for i in 0..point_count { pairs[pair][i] -= colors[(pair + 1) % 3][i] }
-  }
+// The running totals of filters that are measured side by side.
+type Batch { fringe: Row = [0.0; lanes], squared_error: Row = [0.0; lanes] }
 
-  pairs
-}
-
-simd fn seen(profiles: Profiles, number: Size, glow: Glow) -> [View; 3] {
-  var colors = [[0.0; point_count]; 3]
-  for color in 0..3 {
-    for pixel, level in profiles[color].chunk(number, profile_size) {
-      if level == 0 { continue }
-      strength = F64(level) / 255.0
-      for i in 0..point_count { colors[color][i] += strength * glow[color][pixel][i] }
-    }
-  }
-
-  colors
-}
-
-fn glow_of(layout: Layout, slant: Slant, blur: F64) -> Glow {
-  var glow = [[[0.0; point_count]; 2 * radius + 1]; 3]
-  for color in 0..3 {
-    (x, y) = (layout.x[color], layout.y[color])
-    twice_center =
-      (x.start + x.end - pixel_ticks) * slant.x + (y.start + y.end - pixel_ticks) * slant.y
-    light = Trapezoid {
-      center: twice_center / 2,
-      width: (x.end - x.start) * slant.x.abs(),
-      blur: (y.end - y.start) * slant.y.abs(),
-    }
-
-    // Every pixel's light looks the same as that of pixel 0, but moved.
-    view = view_of(light, slant, blur)
-    for pixel in -radius..=radius {
-      shift = pixel * points_per_pixel
-      for i in max(shift, 0)..point_count + min(shift, 0) {
-        glow[color][pixel + radius][i] = view[i - shift]
+fn totals_of(layout: Layout, scale: Scale, filters: [Filter]) -> List<Totals> {
+  gray = Filter.gray(scale)
+  var batches = List.filled(filters.size.ceil_div(lanes), Batch {}), lights = Lights {}
+  for slant in Slant.all {
+    brightness_glow = Glow.new(layout, slant, :brightness)
+    color_glow = Glow.new(layout, slant, :color)
+    sheet = Sheet.new(slant, scale)
+    in_gray = sheet.filtered(gray)
+    profiles = filters.map(filter => sheet.filtered(filter))
+    brightest = brightest_of(profiles)
+    for stroke, ideal in ideal_views(slant) {
+      trace = trace_of(in_gray, stroke, color_glow)
+      for i, edit batch in batches {
+        lights.show(profiles.chunk_up_to(i, lanes), brightest, stroke)
+        batch.add_error(lights, brightness_glow, ideal)
+        batch.add_fringe(lights, color_glow, trace)
       }
     }
   }
 
-  glow
+  List.filled_by(filters.size, i => {
+    (batch, k) = (i / lanes, i % lanes)
+    Totals {
+      fringe: batches[batch].fringe[k],
+      squared_error: batches[batch].squared_error[k],
+      squared_ideal,
+    }
+  })
 }
 
-// How the eye sees one unit of light that's spread over a trapezoid. That's measured in ticks, and
-// lies within a pixel and a half of 0.
-fn view_of(source: Trapezoid, slant: Slant, blur: F64) -> View {
-  slice = pixel_ticks / 24
-  parts = 1 << 20
-
-  // Distances across a diagonal count for more than their length on the screen.
-  sigma = blur * F64(slant.x.abs() + slant.y.abs()).sqrt()
-  var view = [0.0; point_count]
-  for start in -3 * pixel_ticks / 2..3 * pixel_ticks / 2 by slice {
-    share = source.parts_before(start + slice, parts) - source.parts_before(start, parts)
-    if share == 0 { continue }
-    peak = F64(share) / F64(parts) / (sigma * tau.sqrt())
-    middle = F64(start + slice / 2) / F64(pixel_ticks)
-    for i in 0..point_count {
-      distance = F64(i - last_point) / F64(points_per_pixel) - middle
-      view[i] += peak * (-0.5 * (distance / sigma).powi(2)).exp()
+// The highest level that any filter gives each light.
+fn brightest_of(filtered: [Profiles]) -> Profiles {
+  var brightest: Profiles = [[0; sheet_pixels]; 3]
+  for profiles in filtered {
+    for color, edit levels in brightest {
+      for i, edit level in levels { level = max(level, profiles[color][i]) }
     }
   }
 
-  view
+  brightest
+}
+
+// How strongly each filter turns on each color of each pixel, for one stroke. Only the pixels from
+// a color's `first` to its `end` are filled in, since no filter turns on the others.
+type Lights {
+  strengths: [[Row; profile_size]; 3] = [[[0.0; lanes]; profile_size]; 3],
+  first: [Edge; 3] = [0; 3],
+  end: [Edge; 3] = [0; 3],
+}
+
+type Edge = Int where 0 <= it <= profile_size
+
+const strength_of_level = List.filled_by(256, level => F64(level) / 255.0)
+
+fn Lights.show(edit self, filtered: [Profiles], brightest: Profiles, stroke: Size) {
+  require filtered.size <= lanes, stroke < strokes_per_slant
+
+  start = stroke * profile_size
+  for color in 0..3 {
+    ink = brightest[color][start..][..profile_size]
+    @first[color] = ink.find_where(level => level > 0) else 0
+    @end[color] = (ink.find_last_where(level => level > 0) else -1) + 1
+    for pixel in @first[color]..@end[color] {
+      for k, profiles in filtered {
+        @strengths[color][pixel][k] = strength_of_level[profiles[color][start + pixel]]
+      }
+    }
+  }
+}
+
+inline fn Lights.seen(self, glow: Glow, color: Int, point: Int) -> Row {
+  var sum = [0.0; lanes]
+  for pixel in @first[color]..@end[color] {
+    share = glow.at(color, pixel, point)
+    for k in 0..lanes { sum[k] += @strengths[color][pixel][k] * share }
+  }
+
+  sum
+}
+
+// This and `add_fringe` take slices, so that their loops over the points aren't unrolled.
+simd fn Batch.add_error(edit self, lights: Lights, glow: Glow, ideal: [F64]) {
+  require ideal.size <= point_count
+
+  var sum = @squared_error
+  for point, wanted in ideal {
+    var brightness = [0.0; lanes]
+    for color in 0..3 {
+      seen = lights.seen(glow, color, point)
+      for k in 0..lanes { brightness[k] += luminance[color] * seen[k] }
+    }
+
+    for k in 0..lanes {
+      error = brightness[k] - wanted
+      sum[k] += error * error
+    }
+  }
+
+  @squared_error = sum
+}
+
+// A tint is the difference between a pair of colors, and a fringe is how far it strays from the
+// trace.
+simd fn Batch.add_fringe(edit self, lights: Lights, glow: Glow, trace: [Tints]) {
+  require trace.size <= point_count
+
+  var worst = @fringe
+  for point, gray in trace {
+    var seen = [[0.0; lanes]; 3]
+    for color in 0..3 { seen[color] = lights.seen(glow, color, point) }
+    for pair in 0..3 {
+      (low, high) = (gray.low[pair], gray.high[pair])
+      for k in 0..lanes {
+        tint = seen[pair][k] - seen[(pair + 1) % 3][k]
+        worst[k] = larger(larger(tint - high, low - tint), worst[k])
+      }
+    }
+  }
+
+  @fringe = worst
+}
+
+// Unlike `max`, this is one instruction, because it needn't handle NaN.
+inline fn larger(a: F64, b: F64) -> F64 {
+  if a > b { a } else { b }
+}
+
+// The range between no tint and gray's tint, for each pair of colors. A filter that cancels some of
+// the screen's own trace of color isn't blamed for what's left of it.
+type Tints { low: [F64; 3] = [0.0; 3], high: [F64; 3] = [0.0; 3] }
+
+simd fn trace_of(in_gray: Profiles, stroke: Size, glow: Glow) -> [Tints; point_count] {
+  var seen = [[0.0; point_count]; 3], trace = [Tints {}; point_count]
+  for color in 0..3 {
+    for pixel, level in in_gray[color].chunk(stroke, profile_size) {
+      if level == 0 { continue }
+      strength = strength_of_level[level]
+      for i in 0..point_count { seen[color][i] += strength * glow.at(color, pixel, i) }
+    }
+  }
+
+  for i, edit tints in trace {
+    for pair in 0..3 {
+      tint = seen[pair][i] - seen[(pair + 1) % 3][i]
+      tints.low[pair] = -larger(-tint, 0.0)
+      tints.high[pair] = larger(tint, 0.0)
+    }
+  }
+
+  trace
 }

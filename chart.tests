@@ -1,6 +1,7 @@
 import ./filter { Recipe }
 import ./layout { Light }
-import ./subpixel { measure }
+import ./plain_chart { plain_totals }
+import ./subpixel { candidates, measure }
 
 type SmallScale = Int where 1 <= it <= 6
 
@@ -55,4 +56,22 @@ test "a mirrored screen gets the same score" (
   (scale, mirrored) = (Scale { x, y }, layout.mirrored())
   expect measure(Filter.new(layout, scale, recipe), layout)
     == measure(Filter.new(mirrored, scale, recipe), mirrored)
+}
+
+test "filters get exactly the plain version's totals" (
+  layout: Layout,
+  built_for: Layout,
+  x: SmallScale,
+  y: SmallScale,
+  recipes: [Recipe; 3],
+) {
+  scale = Scale { x, y }
+  filters = recipes.map(recipe => Filter.new(built_for, scale, recipe))
+  expect totals_of(layout, scale, filters) == plain_totals(layout, scale, filters)
+}
+
+test "so do all of a screen's candidates, which fill several batches" {
+  (layout, scale) = (Layout.rgb_stripes().rotated(each(:upright, :clockwise)), Scale { x: 3, y: 4 })
+  filters = candidates(layout, scale).map(candidate => candidate.filter)
+  expect totals_of(layout, scale, filters) == plain_totals(layout, scale, filters)
 }

@@ -38,7 +38,7 @@ internal fn test_strokes(slant: Slant) -> List<Stroke> {
 // column instead.
 internal type Sheet { slant: Slant, scale: Scale, width: Size, samples: List<u8> }
 
-const sheet_pixels = strokes_per_slant * profile_size
+internal const sheet_pixels = strokes_per_slant * profile_size
 
 internal fn Sheet.new(slant: Slant, scale: Scale) -> Sheet {
   width = (if slant == :bar { 3 } else { sheet_pixels }) * scale.x

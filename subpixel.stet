@@ -2,7 +2,7 @@
 
 pub module
 
-import ./chart { Chart }
+import ./chart
 import ./filter { gray_recipe }
 import ./kernel
 import ./layout
@@ -33,7 +33,7 @@ pub type Score = chart.Score
 
 // Scores any filter on any screen, including a screen that it wasn't built for.
 pub fn measure(filter: Filter, layout: Layout) -> Score {
-  Chart.new(layout, filter.scale()).score(filter)
+  chart.scores(layout, filter.scale(), [filter])[0]
 }
 
 // A filter, how it was made, and how it scored on its screen.
@@ -65,14 +65,15 @@ pub fn choose(layout: Layout, scale: Scale, max_fringe: Size = default_max_fring
 pub fn candidates(layout: Layout, scale: Scale) -> List<Candidate> {
   claim result.size > 0 and result[0].filter == Filter.gray(scale)
 
-  strokes = Chart.new(layout, scale)
-  gray = Filter.gray(scale)
-  var all: List<Candidate> = [
-    Candidate { filter: gray, recipe: gray_recipe, score: strokes.score(gray) },
-  ]
-  for recipe in subpixel_recipes() {
-    filter = Filter.new(layout, scale, recipe)
-    all.push(Candidate { filter, recipe, score: strokes.score(filter) })
+  recipes = subpixel_recipes()
+  var filters: List<Filter> = [Filter.gray(scale)]
+  for recipe in recipes { filters.push(Filter.new(layout, scale, recipe)) }
+
+  scores = chart.scores(layout, scale, filters)
+  var all = List<Candidate>()
+  for i, filter in take filters {
+    recipe = if i == 0 { gray_recipe } else { recipes[i - 1] }
+    all.push(Candidate { filter, recipe, score: scores[i] })
   }
 
   all
