@@ -159,21 +159,36 @@ inline fn average_at<lanes, taps>(
   rows = if taps == looped { down.kernel.weights.size } else { taps }
   last_whole = samples.size - (rows - 1) * stride - lanes
   if 0 <= at <= last_whole {
-    return average<lanes, taps>(down, weights, tap => load<lanes>(samples, at + tap * stride))
+    return average<lanes, taps>(
+      down,
+      weights,
+      (0, rows),
+      tap => load<lanes>(samples, at + tap * stride),
+    )
   }
 
   // Reading the end of the samples any sooner would throw off the processor's prefetching.
   if at > last_whole { tail.fill(samples) }
-  average<lanes, taps>(down, weights, tap => tail.load<lanes>(samples, at + tap * stride))
+
+  // A long kernel may have few of its taps inside a short shape.
+  needed = if taps == looped {
+    (max((-at).ceil_div(stride), 0), min((samples.size - at).ceil_div(stride), rows))
+  } else {
+    (0, rows)
+  }
+
+  average<lanes, taps>(down, weights, needed, tap => tail.load<lanes>(samples, at + tap * stride))
 }
 
+// The rows of the taps outside the `needed` range are empty.
 inline fn average<lanes, taps>(
   down: Down,
   weights: Weights<lanes, taps>,
+  needed: (Int, Int),
   row_at: fn(Int) -> [u8; lanes],
 ) -> [u8; lanes] {
   if taps == looped {
-    average_looped<lanes>(down.kernel, row_at)
+    average_looped<lanes>(down.kernel, needed, row_at)
   } else if taps == 1 {
     row_at(0)
   } else {
@@ -181,9 +196,14 @@ inline fn average<lanes, taps>(
   }
 }
 
-inline fn average_looped<lanes>(kernel: Kernel, row_at: fn(Int) -> [u8; lanes]) -> [u8; lanes] {
+inline fn average_looped<lanes>(
+  kernel: Kernel,
+  needed: (Int, Int),
+  row_at: fn(Int) -> [u8; lanes],
+) -> [u8; lanes] {
   var sums = [[half; 32]; lanes / 32], levels = [u8(0); lanes]
-  for tap, weight in kernel.weights {
+  for tap in needed.0..needed.1 {
+    weight = kernel.weights[tap]
     row = row_at(tap)
     for i in 0..lanes / 32 {
       for k in 0..32 { sums[i][k] = sums[i][k] +% (u16(row[32 * i + k]) *% weight) }
