@@ -66,9 +66,19 @@ how closely the brightness follows the strokes' true shapes. On RGB stripes at 6
 | The default's filter, left on after the screen is turned | 265 | 743 |
 
 ## Speed
-On one core of a Xeon with AVX2, a letter of 10 by 14 pixels takes 0.4 to 1.2 µs at scales up to 6
-by 6, and a whole 4K screen at 3 by 3 takes about 30 ms. Scales of 1 to 8 and 16 across are the
-fastest. `choose` takes about 5 ms, or 0.1 s at 64 by 64. bench/main.stet times the filtering.
+These are the best of several runs on one core of a shared Xeon with AVX-512. The letters are 8 to 40
+pixels high, and are picked at random from 5,000, so finely drawn ones mostly wait for memory.
+
+| Screen | Scale | A letter | A line of 1,500 by 24 pixels |
+|-|-|-|-|
+| RGB stripes | 3 by 1 | 0.19 µs | 10 µs |
+| The same, turned | 1 by 3 | 0.29 µs | 9 µs |
+| An OLED triangle | 4 by 4 | 0.49 µs | 31 µs |
+| BGR stripes | 6 by 6 | 0.76 µs | 43 µs |
+| RGB stripes | 12 by 4 | 1.1 µs | 62 µs |
+
+Scales of up to 8 are the fastest, along with 12 across. `choose` takes about 0.5 ms, or 8 ms at 64
+by 64. bench/load/main.stet times this table, and bench/main.stet times a whole 4K screen.
 
 ## What's proved
 plain.stet defines filtering in slow, obvious arithmetic. For every filter and shape, it's proved of
@@ -83,9 +93,11 @@ It's proved of `choose`, going by the scores that `candidates` reports, that:
 
 ## What's only tested
 - That the vector code, which is what `apply` runs, gives exactly the plain version's bytes. That's
-  tried on generated screens and shapes, at every scale on each axis, and on rows of a 4K screen.
-- The scores. They're compared with a separate calculation for two screens, and gray's fringe is 0
-  on generated ones. The eye's blur is an estimate, and hasn't been tried on people.
+  tried on generated screens and shapes, at every scale on each axis, on the benchmark's letters and
+  lines, and on rows of a 4K screen.
+- The scores. They're compared with a separate calculation for two screens. On generated ones, they
+  match a plain version before they're rounded, and gray's fringe is 0. The eye's blur is an
+  estimate, and hasn't been tried on people.
 - That filters turn and mirror with their screens, how ties are broken, and that bad lights and
   shapes are refused.
 

@@ -34,6 +34,7 @@ internal type Axis {
 
 Axis is Equal
 
+// The axes say what a filter does, and the plan is worked out from them for the vector code.
 pub type Filter {
   internal readonly x: Axis,
   internal readonly y: Axis,
