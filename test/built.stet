@@ -4,7 +4,7 @@
 import random
 import ../bench/load/font { Letter }
 import ../plain
-import ../subpixel { Color, Filter, Layout, Recipe, Scale, Score, Shape }
+import ../subpixel { Color, Filter, Layout, Light, Recipe, Scale, Score, Shape }
 
 fn noise(edit rng: random.Rng, size: Size) -> List<u8> {
   List.filled_by(size, _ => u8((rng.below(768) - 256).clamp(0, 255)))
@@ -22,6 +22,65 @@ fn check_every_scale(edit rng: random.Rng, layout: Layout) {
     samples = noise(edit rng, width * height)
     shape = Shape.new(samples, width, height, i32(rng.below(99) - 50), i32(rng.below(99) - 50))
     check(filter, shape)
+  }
+}
+
+// Its lights may be slivers, and may overlap.
+fn any_layout(edit rng: random.Rng) -> Layout {
+  Layout.new(any_light(edit rng), any_light(edit rng), any_light(edit rng))
+}
+
+fn any_light(edit rng: random.Rng) -> Light {
+  (left, right) = any_edges(edit rng)
+  (top, bottom) = any_edges(edit rng)
+  Light { left, top, right, bottom }
+}
+
+fn any_edges(edit rng: random.Rng) -> (F64, F64) {
+  size = 1 + rng.below(100)
+  start = rng.below(101 - size)
+  (F64(start) / 100.0, F64(start + size) / 100.0)
+}
+
+fn any_filter(edit rng: random.Rng, scale: Scale) -> Filter {
+  recipe = Recipe { aim: rng.below(5), size: rng.below(5), blur: rng.below(5) }
+  Filter.new(any_layout(edit rng), scale, recipe)
+}
+
+// It's near the origin, or near either end of an i32's range.
+fn any_position(edit rng: random.Rng) -> i32 {
+  i32([-50, -50, -(1 << 31), (1 << 31) - 99][rng.below(4)] + rng.below(99))
+}
+
+// The atlas has noise beside the shape, and may have more before and after it.
+fn check_cut_out(edit rng: random.Rng, filter: Filter, width: Size, height: Size) {
+  (stride, start) = (width + rng.below(70), rng.below(70))
+  end = start + (height - 1) * stride + width
+  atlas = noise(edit rng, end + rng.below(2) * 3 * stride)
+  (left, top) = (any_position(edit rng), any_position(edit rng))
+  check(filter, Shape.new(atlas[start..], width, height, left, top, stride))
+}
+
+fn check_every_pair_of_scales(edit rng: random.Rng) {
+  for x in 1..=64 {
+    for y in 1..=64 {
+      filter = any_filter(edit rng, Scale { x, y })
+      (width, height) = (1 + rng.below(8 * x), 1 + rng.below(4 * y))
+      check_cut_out(edit rng, filter, width, height)
+    }
+  }
+}
+
+// The pass down has its own code for each of several numbers of taps, and for three kinds of width.
+fn check_every_pass_down(edit rng: random.Rng) {
+  for y in 1..=12 {
+    for width in [1, 2, 31, 32, 33, 63, 64, 65, 127, 128, 129, 700] {
+      for _ in 0..30 {
+        scale = Scale { x: 1 + rng.below(13), y }
+        (filter, height) = (any_filter(edit rng, scale), 1 + rng.below(12 * y))
+        check_cut_out(edit rng, filter, width, height)
+      }
+    }
   }
 }
 
@@ -68,7 +127,13 @@ fn check_whole_screen(edit rng: random.Rng, layout: Layout) {
 
 fn main() {
   var rng = random.new(1)
-  for layout in [Layout.rgb_stripes(), Layout.rgb_stripes().rotated(:clockwise)] {
+  triangle = Layout.new(
+    red: Light { left: 0.05, top: 0.55, right: 0.45, bottom: 0.95 },
+    green: Light { left: 0.3, top: 0.05, right: 0.7, bottom: 0.45 },
+    blue: Light { left: 0.6, top: 0.6, right: 0.9, bottom: 0.9 },
+  )
+
+  for layout in [Layout.rgb_stripes(), Layout.rgb_stripes().rotated(:clockwise), triangle] {
     check_every_scale(edit rng, layout)
     check_whole_screen(edit rng, layout)
     for (x, y) in [(3, 1), (1, 3), (6, 6), (4, 4), (12, 4)] {
@@ -76,5 +141,7 @@ fn main() {
     }
   }
 
+  check_every_pair_of_scales(edit rng)
+  check_every_pass_down(edit rng)
   check_scores()
 }
