@@ -1,5 +1,6 @@
-import ./filter { Recipe }
-import ./layout { Light }
+import ./exact_chart { exact_score }
+import ./filter { Recipe, gray_recipe }
+import ./layout { Color, Light }
 import ./plain_chart { plain_totals }
 import ./subpixel { candidates, measure }
 
@@ -8,31 +9,58 @@ type SmallScale = Int where 1 <= it <= 6
 const aimed = Recipe { aim: 4, size: 4, blur: 0 }
 const sixths = Scale { x: 6, y: 6 }
 
-// The expected values come from a separate calculation in real numbers, with no samples or bytes.
+const triangle = [
+  Light { left: 0.05, top: 0.55, right: 0.45, bottom: 0.95 },
+  Light { left: 0.3, top: 0.05, right: 0.7, bottom: 0.45 },
+  Light { left: 0.6, top: 0.6, right: 0.9, bottom: 0.9 },
+]
+
+const rgb = List.filled_by(3, i => Light {
+  left: F64(i) / 3.0,
+  top: 0.0,
+  right: F64(i + 1) / 3.0,
+  bottom: 1.0,
+})
+
+fn layout_of(lights: [Light]) -> Layout { Layout.new(lights[0], lights[1], lights[2]) }
+
 // Rounding to bytes, and then to thousandths, can move a score by a little over one.
 fn Score.is_near(self, fringe: F64, sharpness: F64) -> Bool {
   (F64(@fringe) - fringe).abs() < 1.5 and (F64(@sharpness) - sharpness).abs() < 1.5
 }
 
+// The numbers are written out too, so that a change to both calculations is still noticed.
 test "scores on stripes agree with an exact calculation" {
-  layout = Layout.rgb_stripes()
-  expect measure(Filter.gray(sixths), layout).is_near(0.0, 753.0)
-  expect measure(Filter.new(layout, sixths, aimed), layout).is_near(68.3, 779.7)
-  expect measure(Filter.new(layout, sixths, Recipe { ..aimed, size: 0 }), layout)
-    .is_near(492.5, 777.4)
-  expect measure(Filter.new(Layout.bgr_stripes(), sixths, aimed), layout).is_near(242.1, 710.2)
+  (built_for, recipe, fringe, sharpness) = each(
+    (rgb, gray_recipe, 0.0, 753.0),
+    (rgb, aimed, 68.3, 779.7),
+    (rgb, Recipe { ..aimed, size: 0 }, 492.5, 777.4),
+    (rgb.reversed(), aimed, 242.1, 710.2),
+  )
+
+  score = measure(Filter.new(layout_of(built_for), sixths, recipe), Layout.rgb_stripes())
+  exact = exact_score(recipe, built_for, rgb)
+  expect score.is_near(exact.fringe, exact.sharpness) and score.is_near(fringe, sharpness)
 }
 
 test "scores on a triangle of lights agree with an exact calculation" {
-  layout = Layout.new(
-    red: Light { left: 0.05, top: 0.55, right: 0.45, bottom: 0.95 },
-    green: Light { left: 0.3, top: 0.05, right: 0.7, bottom: 0.45 },
-    blue: Light { left: 0.6, top: 0.6, right: 0.9, bottom: 0.9 },
-  )
+  (recipe, fringe, sharpness) = each((gray_recipe, 0.0, 738.5), (aimed, 76.7, 809.4))
+  layout = layout_of(triangle)
+  score = measure(Filter.new(layout, Scale { x: 20, y: 20 }, recipe), layout)
+  exact = exact_score(recipe, triangle, triangle)
+  expect score.is_near(exact.fringe, exact.sharpness) and score.is_near(fringe, sharpness)
+}
 
-  scale = Scale { x: 20, y: 20 }
-  expect measure(Filter.gray(scale), layout).is_near(0.0, 738.5)
-  expect measure(Filter.new(layout, scale, aimed), layout).is_near(76.7, 809.4)
+// A fringe is the worst of many points, so its errors don't average out. Weights in 256ths can move
+// it by a level, which is 4 thousandths, and then it's rounded up.
+test "every candidate's score agrees with an exact calculation" {
+  layout = each(layout_of(rgb), layout_of(rgb).rotated(:clockwise), layout_of(triangle))
+  lights = Color.all.map(color => layout.light(color))
+  for candidate in candidates(layout, Scale { x: 24, y: 24 }) {
+    exact = exact_score(candidate.recipe, lights, lights)
+    expect (F64(candidate.score.fringe) - exact.fringe).abs() < 5.0
+    expect (F64(candidate.score.sharpness) - exact.sharpness).abs() < 1.5
+  }
 }
 
 test "a filter that isn't turned with its screen has fringes, and is less sharp than gray" {

@@ -1,0 +1,167 @@
+// Works out a filter's scores in real numbers, with no samples, weights or bytes. It shares no code
+// with the package, and chart.tests holds the package's scores to it.
+//
+// Seen across a stroke, every window, light and stroke is a box that's blurred by other boxes.
+
+import math { tau }
+import ./filter { Recipe }
+import ./layout { Light }
+
+// Both are in thousandths.
+pub data ExactScore { fringe: F64, sharpness: F64 }
+
+const directions =
+  [(1.0, 0.0), (0.0, 1.0), (1.0, 1.0), (1.0, -1.0)].map(((x, y)) => Direction { x, y })
+
+const strokes = [0.5, 1.0, 1.5].flat_map(width => {
+  List.filled_by(6, i => Boxes { center: F64(2 * i - 5) / 12.0, widths: [width] })
+})
+
+const brightness_blur = 0.35
+const color_blur = 0.8
+
+// The brightness of each stroke's true shape, at each quarter of a pixel from -5 to 5.
+const ideals = directions.map(direction => strokes.map(stroke => List.filled_by(41, i => {
+  stroke.widths[0] * stroke.blurred(brightness_blur * direction.length(), F64(i - 20) / 4.0)
+})))
+
+// The lights are red, green and blue. The filter is made for one screen, and shown on another.
+pub fn exact_score(recipe: Recipe, built_for: [Light], shown_on: [Light]) -> ExactScore {
+  var fringe = 0.0, squared_error = 0.0, squared_ideal = 0.0
+  for d, direction in directions {
+    lights = shown_on.map(light => outline(light, direction))
+    bright_glows = glows(lights, brightness_blur * direction.length())
+    color_glows = glows(lights, color_blur * direction.length())
+    filter = windows(recipe, built_for, direction)
+    gray = List.filled(3, Boxes { center: 0.0, widths: [direction.x.abs(), direction.y.abs()] })
+    for s, stroke in strokes {
+      (levels, gray_levels) = (filtered(stroke, filter), filtered(stroke, gray))
+      for i, ideal in ideals[d][s] {
+        bright = seen(levels, bright_glows, i - 20)
+        brightness = 0.2126 * bright[0] + 0.7152 * bright[1] + 0.0722 * bright[2]
+        squared_error += (brightness - ideal).powi(2)
+        squared_ideal += ideal.powi(2)
+
+        in_gray = seen(gray_levels, color_glows, i - 20)
+        fringe = max(fringe, added_color(seen(levels, color_glows, i - 20), in_gray))
+      }
+    }
+  }
+
+  ExactScore {
+    fringe: 1000.0 * fringe,
+    sharpness: 1000.0 * (1.0 - (squared_error / squared_ideal).sqrt()),
+  }
+}
+
+// The way across a stroke. Distances are in pixels, from the middle of pixel 0.
+type Direction { x: F64, y: F64 }
+
+fn Direction.length(self) -> F64 { (@x * @x + @y * @y).sqrt() }
+
+// Boxes of these widths, each blurred by the others. The area is 1.
+type Boxes { center: F64, widths: List<F64> }
+
+fn Boxes.area_between(self, from: F64, to: F64) -> F64 {
+  reach = @widths.sum() / 2.0
+  integral(@widths, 0, min(to - @center, reach)) - integral(@widths, 0, min(from - @center, reach))
+}
+
+// The area before a position, integrated `order` more times. Blurring by a box takes the difference
+// between the next integral at its two ends.
+fn integral(widths: [F64], order: Int, at: F64) -> F64 {
+  width = widths.first() else {
+    var ramp = if at > 0.0 { 1.0 } else { 0.0 }
+    for n in 1..=order { ramp *= at / F64(n) }
+    return ramp
+  }
+
+  rest = widths[1..]
+  if width < 1e-9 { return integral(rest, order, at) }
+  after = integral(rest, order + 1, at + width / 2.0)
+  (after - integral(rest, order + 1, at - width / 2.0)) / width
+}
+
+// What's seen at a position through a Gaussian blur.
+fn Boxes.blurred(self, sigma: F64, at: F64) -> F64 {
+  steps = 60
+  step = @widths.sum() / F64(steps)
+  var sum = 0.0
+  for i in -steps / 2..steps / 2 {
+    from = @center + F64(i) * step
+    bell = (-0.5 * ((from + step / 2.0 - at) / sigma).powi(2)).exp() / (sigma * tau.sqrt())
+    sum += @area_between(from, from + step) * bell
+  }
+
+  sum
+}
+
+fn middle_of(light: Light) -> (F64, F64) {
+  ((light.left + light.right - 1.0) / 2.0, (light.top + light.bottom - 1.0) / 2.0)
+}
+
+fn outline(light: Light, direction: Direction) -> Boxes {
+  (x, y) = middle_of(light)
+  (width, height) = (light.right - light.left, light.bottom - light.top)
+  Boxes {
+    center: x * direction.x + y * direction.y,
+    widths: [width * direction.x.abs(), height * direction.y.abs()],
+  }
+}
+
+fn spread_of(positions: [F64]) -> F64 {
+  [a, b, c] = positions else panic("there are three lights")
+  max(a, max(b, c)) - min(a, min(b, c))
+}
+
+// Each color's window, as the comments on `Recipe` describe it.
+fn windows(recipe: Recipe, lights: [Light], direction: Direction) -> List<Boxes> {
+  (aim, size, blur) = (F64(recipe.aim) / 4.0, F64(recipe.size) / 4.0, F64(recipe.blur) / 4.0)
+  spread_x = spread_of(lights.map(light => middle_of(light).0))
+  spread_y = spread_of(lights.map(light => middle_of(light).1))
+  lights.map(light => Boxes {
+    center: aim * outline(light, direction).center,
+    widths: [
+      ((1.0 - size) * (light.right - light.left) + size) * direction.x.abs(),
+      ((1.0 - size) * (light.bottom - light.top) + size) * direction.y.abs(),
+      blur * spread_x * direction.x.abs(),
+      blur * spread_y * direction.y.abs(),
+    ],
+  })
+}
+
+// How much of each color's window the stroke covers, for pixels -4 to 4.
+fn filtered(stroke: Boxes, filter: [Boxes]) -> List<List<F64>> {
+  filter.map(window => List.filled_by(9, i => {
+    center = stroke.center - F64(i - 4)
+    window.area_between(center - stroke.widths[0] / 2.0, center + stroke.widths[0] / 2.0)
+  }))
+}
+
+// What's seen of each light, at each quarter of a pixel from -9 to 9.
+fn glows(lights: [Boxes], sigma: F64) -> List<List<F64>> {
+  lights.map(light => List.filled_by(73, i => light.blurred(sigma, F64(i - 36) / 4.0)))
+}
+
+fn seen(levels: [List<F64>], glow: [List<F64>], quarter: Int) -> [F64; 3] {
+  var colors = [0.0; 3]
+  for color in 0..3 {
+    for i, level in levels[color] {
+      colors[color] += level * glow[color][36 + quarter - 4 * (i - 4)]
+    }
+  }
+
+  colors
+}
+
+// The most that two colors differ by, beyond anything between no difference and gray's.
+fn added_color(colors: [F64; 3], in_gray: [F64; 3]) -> F64 {
+  var most = 0.0
+  for a in 0..3 {
+    for b in 0..3 {
+      most = max(most, colors[a] - colors[b] - max(in_gray[a] - in_gray[b], 0.0))
+    }
+  }
+
+  most
+}
