@@ -4,6 +4,10 @@
 import ./filter { Filter }
 import ./kernel { Kernel, full_weight }
 import ./layout { Color }
+import ./model {
+  column, column_level, column_levels, is_all, is_surrounded_by, level_at, mean, pixel_level,
+  weighted_sum,
+}
 import ./shape { Coverage, Shape }
 
 internal fn apply(filter: Filter, shape: Shape) -> Coverage {
@@ -27,6 +31,7 @@ internal fn coverage_at(filter: Filter, shape: Shape, color: Color, x: Int, y: I
   claim if is_surrounded_by(255, filter, shape, x, y) { result == 255 }
   claim if is_surrounded_by(0, filter, shape, x, y) { result == 0 }
   claim if not filter.bounds(shape).has(x, y) { result == 0 }
+  claim result == pixel_level(filter, shape, color, x, y)
 
   across = filter.x.kernels[Int(color)]
   down = filter.y.kernels[Int(color)]
@@ -44,6 +49,7 @@ fn window_average(shape: Shape, across: Kernel, down: Kernel, left: Int, top: In
 
   claim if is_all(255, shape, left, top, right, bottom) { result == 255 }
   claim if is_all(0, shape, left, top, right, bottom) { result == 0 }
+  claim result == mean(across, column_levels(shape, down, left, top, across.weights.size))
 
   columns = List.filled_by(across.weights.size, i => column_average(shape, down, left + i, top))
   average(across, columns)
@@ -54,6 +60,7 @@ fn column_average(shape: Shape, kernel: Kernel, x: Int, top: Int) -> u8 {
 
   claim if every y in top..bottom { level_at(shape, x, y) == 255 } { result == 255 }
   claim if every y in top..bottom { level_at(shape, x, y) == 0 } { result == 0 }
+  claim result == column_level(shape, kernel, x, top)
 
   average(kernel, List.filled_by(kernel.weights.size, i => sample_at(shape, x, top + i)))
 }
@@ -63,10 +70,12 @@ fn average(kernel: Kernel, values: [u8]) -> u8 {
   require values.size == kernel.weights.size
   claim if every value in values { value == 255 } { result == 255 }
   claim if every value in values { value == 0 } { result == 0 }
+  claim result == mean(kernel, values)
 
   var total = 0
   for i, weight in kernel.weights {
     invariant if every value in values { value == 255 } { total == 255 * kernel.weights[..i].sum() }
+    invariant total == weighted_sum(kernel.weights, values, i)
 
     total += Int(weight) * values[i]
   }
@@ -82,25 +91,6 @@ fn sample_at(shape: Shape, x: Int, y: Int) -> u8 {
   } else {
     0
   }
-}
-
-// The level of any sample in the plane, for the claims.
-spec fn level_at(shape: Shape, x: Int, y: Int) -> u8 {
-  (column, row) = (x - shape.left, y - shape.top)
-  if column < 0 or column >= shape.width or row < 0 or row >= shape.height { return 0 }
-  shape.samples.get(row * shape.stride + column) else 0
-}
-
-spec fn is_all(level: u8, shape: Shape, left: Int, top: Int, right: Int, bottom: Int) -> Bool {
-  every x in left..right {
-    every y in top..bottom { level_at(shape, x, y) == level }
-  }
-}
-
-// Whether every sample of a pixel and of its eight neighbors has this level.
-spec fn is_surrounded_by(level: u8, filter: Filter, shape: Shape, x: Int, y: Int) -> Bool {
-  (across, down) = (filter.x.scale, filter.y.scale)
-  is_all(level, shape, (x - 1) * across, (y - 1) * down, (x + 2) * across, (y + 2) * down)
 }
 
 // The window of a pixel outside the bounds lies wholly to one side of the shape.

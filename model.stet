@@ -1,0 +1,142 @@
+// Defines what a filter makes of a shape, in exact arithmetic. Only claims use it.
+
+import ./filter { Filter }
+import ./kernel { Kernel, Weight }
+import ./layout { Color }
+import ./shape { Shape }
+
+// The coverage of any pixel on the screen. Each column of its window is averaged, and then those
+// averages are.
+internal spec fn pixel_level(filter: Filter, shape: Shape, color: Color, x: Int, y: Int) -> u8 {
+  opaque
+
+  (across, down) = (filter.x.kernels[Int(color)], filter.y.kernels[Int(color)])
+  (left, top) = (x * filter.x.scale + across.first, y * filter.y.scale + down.first)
+  mean(across, column_levels(shape, down, left, top, across.weights.size))
+}
+
+internal spec fn column_levels(
+  shape: Shape,
+  down: Kernel,
+  left: Int,
+  top: Int,
+  count: Int,
+) -> [u8] {
+  require count >= 0
+  claim result.size == count
+  claim every i in 0..count { result[i] == column_level(shape, down, left + i, top) }
+
+  range_list(0, count).map(i => column_level(shape, down, left + i, top))
+}
+
+internal spec fn column_level(shape: Shape, down: Kernel, x: Int, top: Int) -> u8 {
+  opaque
+
+  mean(down, column(shape, x, top, down.weights.size))
+}
+
+internal spec fn column(shape: Shape, x: Int, top: Int, count: Int) -> [u8] {
+  require count >= 0
+  claim result.size == count
+  claim every i in 0..count { result[i] == level_at(shape, x, top + i) }
+
+  range_list(0, count).map(i => level_at(shape, x, top + i))
+}
+
+// The level of any sample in the plane.
+internal spec fn level_at(shape: Shape, x: Int, y: Int) -> u8 {
+  (across, down) = (x - shape.left, y - shape.top)
+  if across < 0 or across >= shape.width or down < 0 or down >= shape.height { return 0 }
+  byte_at(shape.samples, down * shape.stride + across)
+}
+
+// A half is rounded up.
+internal spec fn mean(kernel: Kernel, values: [u8]) -> u8 {
+  opaque
+
+  u8((weighted_sum(kernel.weights, values, kernel.weights.size) + 128) / 256)
+}
+
+// Adds up the first `count` values, each times its weight.
+internal spec fn weighted_sum(weights: [Weight], values: [u8], count: Int) -> Int {
+  require 0 <= count <= weights.size
+  claim 0 <= result <= 255 * weights[..count].sum()
+
+  if count == 0 { return 0 }
+  weighted_sum(weights, values, count - 1) + Int(weights[count - 1]) * byte_at(values, count - 1)
+}
+
+internal spec fn byte_at(bytes: [u8], at: Int) -> u8 { bytes.get(at) else 0 }
+
+// Averaging equal values gives that value, exactly.
+internal proof fn mean_of_equals(kernel: Kernel, values: [u8], level: u8) {
+  require values.size == kernel.weights.size
+  claim if every value in values { value == level } { mean(kernel, values) == level }
+
+  if every value in values { value == level } {
+    prove every n in 0..values.size + 1 {
+      weighted_sum(kernel.weights, values, n) == level * kernel.weights[..n].sum()
+    }
+  }
+}
+
+internal spec fn is_all(
+  level: u8,
+  shape: Shape,
+  left: Int,
+  top: Int,
+  right: Int,
+  bottom: Int,
+) -> Bool {
+  every x in left..right {
+    every y in top..bottom { level_at(shape, x, y) == level }
+  }
+}
+
+// Whether every sample of a pixel and of its eight neighbors has this level.
+internal spec fn is_surrounded_by(level: u8, filter: Filter, shape: Shape, x: Int, y: Int) -> Bool {
+  (across, down) = (filter.x.scale, filter.y.scale)
+  is_all(level, shape, (x - 1) * across, (y - 1) * down, (x + 2) * across, (y + 2) * down)
+}
+
+proof fn even_window(shape: Shape, across: Kernel, down: Kernel, left: Int, top: Int, level: u8) {
+  require is_all(level, shape, left, top, left + across.weights.size, top + down.weights.size)
+  claim mean(across, column_levels(shape, down, left, top, across.weights.size)) == level
+
+  prove every i in 0..across.weights.size { column_level(shape, down, left + i, top) == level } by {
+    mean_of_equals(down, column(shape, left + i, top, down.weights.size), level)
+  }
+
+  mean_of_equals(across, column_levels(shape, down, left, top, across.weights.size), level)
+}
+
+// An even area keeps its level in every color, whether it's solid, empty or in between.
+internal proof fn even_stays_even(
+  filter: Filter,
+  shape: Shape,
+  color: Color,
+  x: Int,
+  y: Int,
+  level: u8,
+) {
+  require is_surrounded_by(level, filter, shape, x, y)
+  claim pixel_level(filter, shape, color, x, y) == level
+
+  (across, down) = (filter.x.kernels[Int(color)], filter.y.kernels[Int(color)])
+  (left, top) = (x * filter.x.scale + across.first, y * filter.y.scale + down.first)
+  even_window(shape, across, down, left, top, level)
+}
+
+internal proof fn outside_is_empty(filter: Filter, shape: Shape, color: Color, x: Int, y: Int) {
+  require not filter.bounds(shape).has(x, y)
+  claim pixel_level(filter, shape, color, x, y) == 0
+
+  // The pixel's window lies wholly to one side of the shape.
+  prove shape.is_empty()
+    or filter.x.misses(color, x, shape.left, shape.left + shape.width)
+    or filter.y.misses(color, y, shape.top, shape.top + shape.height)
+
+  (across, down) = (filter.x.kernels[Int(color)], filter.y.kernels[Int(color)])
+  (left, top) = (x * filter.x.scale + across.first, y * filter.y.scale + down.first)
+  even_window(shape, across, down, left, top, 0)
+}
