@@ -50,6 +50,17 @@ internal spec fn level_at(shape: Shape, x: Int, y: Int) -> u8 {
   byte_at(shape.samples, down * shape.stride + across)
 }
 
+// Some bytes in a row, where any that are out of range count as 0.
+internal spec fn bytes_at(bytes: [u8], at: Int, count: Int) -> [u8] {
+  opaque
+
+  require count >= 0
+  claim result.size == count
+  claim every i in 0..count { result[i] == byte_at(bytes, at + i) }
+
+  range_list(0, count).map(i => byte_at(bytes, at + i))
+}
+
 // A half is rounded up.
 internal spec fn mean(kernel: Kernel, values: [u8]) -> u8 {
   opaque
