@@ -1,9 +1,9 @@
 // The pass down, which averages a shape's rows of samples into one row for each row of pixels.
-//
-// Nothing wraps in its 16-bit lanes. The weights add up to 256, so a sum is at most 255 *
-// 256 + 128.
+
+part proofs/down
 
 import ./kernel { Kernel, SamplesPerPixel, full_weight }
+import ./model { byte_at, column, column_level, weighted_sum }
 import ./shape { Shape }
 
 // The pass may write this many zeros after a row.
@@ -24,7 +24,14 @@ const wide_lookahead = 2048
 const looped = 0
 
 // `factors` is empty unless the kernel can be unrolled. It may end with taps that weigh nothing.
-internal type Down { kernel: Kernel, scale: SamplesPerPixel, factors: List<Factors> }
+internal type Down {
+  internal readonly kernel: Kernel,
+  internal readonly scale: SamplesPerPixel,
+  factors: List<Factors>,
+}
+  claim -@scale <= @kernel.first and @kernel.end() <= 2 * @scale
+  claim @factors.is_empty() or @factors.size >= @kernel.weights.size
+  claim every tap, factors in @factors { are_factors(factors, weight_of(@kernel, tap)) }
 
 Down is Equal
 
@@ -32,7 +39,16 @@ Down is Equal
 // by a pair of bytes. The first half of these weighs the even columns, and the second the odd ones.
 type Factors = [i8; 64]
 
+spec fn are_factors(factors: Factors, weight: Int) -> Bool {
+  every k in 0..64 {
+    factors[k] == if k % 2 == k / 32 { -weight } else { 0 }
+  }
+}
+
 internal fn Down.new(kernel: Kernel, scale: SamplesPerPixel) -> Down {
+  proved require -scale <= kernel.first and kernel.end() <= 2 * scale
+  claim result.kernel == kernel and result.scale == scale
+
   weights = kernel.weights
   var factors = List<Factors>()
   if weights.size <= max_taps and weights.all(weight => weight <= max_weight) {
@@ -55,8 +71,46 @@ fn factors_of(negated: i8) -> Factors {
 // Some rows of pixels, and how far apart they're written.
 internal data Band { top: Int, rows: Size, pitch: Size }
 
-// The shape can't be empty. Between the rows, this writes zeros or nothing.
+// The shape isn't empty, and the band is within two pixels of it.
+internal spec fn Band.is_near(self, shape: Shape, scale: Int) -> Bool {
+  not shape.is_empty()
+    and (@top + 2) * scale >= shape.top
+    and (@top + @rows - 2) * scale <= shape.top + shape.height
+}
+
+// All that's between the end of one row and the start of the next is 0.
+internal spec fn has_clear_gaps(out: [u8], width: Int, pitch: Int) -> Bool {
+  opaque
+
+  0 < width <= pitch and every i, level in out {
+    if i % pitch >= width { level == 0 }
+  }
+}
+
+// Each column of the band's first rows has the model's level.
+internal spec fn has_rows(
+  out: [u8],
+  kernel: Kernel,
+  scale: Int,
+  shape: Shape,
+  band: Band,
+  rows: Int,
+) -> Bool {
+  opaque
+
+  band.pitch > 0 and every i, level in out {
+    (row, x) = (i / band.pitch, i % band.pitch)
+    if row < rows and x < shape.width {
+      level == column_level(shape, kernel, shape.left + x, (band.top + row) * scale + kernel.first)
+    }
+  }
+}
+
 internal inline fn Down.apply(self, shape: Shape, band: Band, edit out: [u8]) {
+  proved require band.is_near(shape, @scale), has_clear_gaps(out, shape.width, band.pitch)
+  claim has_clear_gaps(out, shape.width, band.pitch)
+  claim has_rows(out, @kernel, @scale, shape, band, band.rows)
+
   match @factors.size {
     3 => apply_taps<3>(self, shape, band, edit out)
     4 => apply_taps<4>(self, shape, band, edit out)
@@ -67,7 +121,16 @@ internal inline fn Down.apply(self, shape: Shape, band: Band, edit out: [u8]) {
   }
 }
 
+spec fn Down.can_use(self, taps: Int) -> Bool {
+  taps == looped or if taps == 1 { @kernel.weights.size == 1 } else { @factors.size == taps }
+}
+
 simd fn apply_taps<taps>(down: Down, shape: Shape, band: Band, edit out: [u8]) {
+  spec job = Job { down, shape, band }
+
+  proved require job.has_written(out, 0), down.can_use(taps)
+  claim job.has_written(out, band.rows)
+
   if shape.width <= 32 {
     apply_narrow<32, taps>(down, shape, band, edit out)
   } else if shape.width <= 64 {
@@ -79,38 +142,78 @@ simd fn apply_taps<taps>(down: Down, shape: Shape, band: Band, edit out: [u8]) {
 
 // Each row is one vector, whose spare lanes are cleared.
 inline fn apply_narrow<lanes, taps>(down: Down, shape: Shape, band: Band, edit out: [u8]) {
+  spec job = Job { down, shape, band }
+
+  proved require job.has_written(out, 0), down.can_use(taps), shape.width <= lanes
+  claim job.has_written(out, band.rows)
+
   (samples, stride, pitch) = (shape.own_samples(), shape.stride, band.pitch)
   weights = down.in_registers<lanes, taps>()
   var inside = [u8(0); lanes], tail = Tail {}
   for k in 0..lanes {
+    invariant every j in 0..k {
+      inside[j] == if j < shape.width { 255 } else { 0 }
+    }
+
     inside[k] = if u8(k) < u8(shape.width) { 255 } else { 0 }
   }
 
   var from = down.first_sample(shape, band), to = 0
-  for _ in 0..band.rows {
+  for done in 0..band.rows {
+    invariant job.has_written(out, done) and from == job.start_of(done) and to == done * pitch
+
+    spec before = out
+    proof starts_nearby(job, done)
+    proof lanes_are_columns(job, Columns { samples, at: from, stride }, done, 0)
     prefetch(samples, from + narrow_lookahead, taps * lanes)
     levels = average_at<lanes, taps>(down, weights, samples, from, stride, edit tail)
-    edit row = out[to..][..lanes]
-    for k in 0..lanes { row[k] = levels[k] & inside[k] }
+    store_masked<lanes>(edit out[to..][..lanes], levels, inside)
+    prove every k in 0..lanes {
+      out[to + k] == if k < shape.width { job.level(done, k) } else { 0 }
+    }
+
+    proof row_is_written(job, out, before, done)
     from += down.scale * stride
     to += pitch
   }
 }
 
+inline fn store_masked<lanes>(edit row: [u8], levels: [u8; lanes], mask: [u8; lanes]) {
+  require row.size == lanes
+  claim every k in 0..lanes {
+    (mask[k] != 255 or row[k] == levels[k]) and (mask[k] != 0 or row[k] == 0)
+  }
+
+  for k in 0..lanes { row[k] = levels[k] & mask[k] }
+}
+
 // A row's last vector overlaps the one before it, so that it ends where the row does.
 inline fn apply_wide<taps>(down: Down, shape: Shape, band: Band, edit out: [u8]) {
+  spec job = Job { down, shape, band }
+
+  proved require job.has_written(out, 0), down.can_use(taps), shape.width >= 64
+  claim job.has_written(out, band.rows)
+
   (samples, stride, width, pitch) = (shape.own_samples(), shape.stride, shape.width, band.pitch)
   weights = down.in_registers<64, taps>()
   var from = down.first_sample(shape, band), to = 0, tail = Tail {}
-  for _ in 0..band.rows {
+  for done in 0..band.rows {
+    invariant job.has_written(out, done) and from == job.start_of(done) and to == done * pitch
+
+    spec before = out
+    proof starts_nearby(job, done)
     edit row = out[to..][..width]
     for next in 0..width by 64 {
+      invariant every i in 0..min(next, width) { row[i] == job.level(done, i) }
+
       prefetch(samples, from + next * taps + wide_lookahead, taps * 64)
       x = min(next, width - 64)
+      proof lanes_are_columns(job, Columns { samples, at: from + x, stride }, done, x)
       levels = average_at<64, taps>(down, weights, samples, from + x, stride, edit tail)
       for k in 0..64 { row[x + k] = levels[k] }
     }
 
+    proof row_is_written(job, out, before, done)
     from += down.scale * stride
     to += pitch
   }
@@ -131,20 +234,37 @@ inline fn Down.first_sample(self, shape: Shape, band: Band) -> Int {
 // With 32 lanes, one vector serves for a tap's even and odd columns. With 64, each has its own.
 data Weights<lanes, taps> { rows: [[[i8; 64]; lanes / 32]; max(taps, 1)] }
 
+spec fn are_weights<lanes, taps>(weights: Weights<lanes, taps>, kernel: Kernel) -> Bool {
+  taps <= 1 or every tap in 0..taps {
+    every i in 0..lanes / 32 {
+      weighs_lanes(weights.rows[tap][i], lanes, i, weight_of(kernel, tap))
+    }
+  }
+}
+
 inline fn Down.in_registers<lanes, taps>(self) -> Weights<lanes, taps> {
+  claim are_weights<lanes, taps>(result, @kernel)
+
   var rows = [[[i8(0); 64]; lanes / 32]; max(taps, 1)]
   if taps > 1 {
     factors = @factors[..taps]
     for tap in 0..taps {
-      for i in 0..lanes / 32 {
-        for k in 0..64 {
-          rows[tap][i][k] = factors[tap][(64 * i + k) / lanes * 32 + k % 32]
-        }
-      }
+      for i in 0..lanes / 32 { rows[tap][i] = register_of<lanes>(factors[tap], i) }
     }
   }
 
   Weights<lanes, taps> { rows }
+}
+
+inline fn register_of<lanes>(factors: Factors, i: Size) -> [i8; 64] {
+  require i < lanes / 32
+  claim if are_factors(factors, -Int(factors[0])) {
+    weighs_lanes(result, lanes, i, -Int(factors[0]))
+  }
+
+  var register = [i8(0); 64]
+  for k in 0..64 { register[k] = factors[(64 * i + k) / lanes * 32 + k % 32] }
+  register
 }
 
 // Averages the columns that start at `at`. Rows before or after the samples count as empty.
@@ -156,14 +276,22 @@ inline fn average_at<lanes, taps>(
   stride: Size,
   edit tail: Tail,
 ) -> [u8; lanes] {
+  spec columns = Columns { samples, at, stride }
+
+  proved require 0 < stride <= 1 << 48, at.abs() <= 1 << 58
+  proved require down.can_use(taps), are_weights<lanes, taps>(weights, down.kernel)
+  claim every lane, level in result { level == columns.mean(down.kernel, lane) }
+
   rows = if taps == looped { down.kernel.weights.size } else { taps }
   last_whole = samples.size - (rows - 1) * stride - lanes
   if 0 <= at <= last_whole {
+    proof needed_taps(columns, down.kernel, 0, rows)
     return average<lanes, taps>(
       down,
       weights,
       (0, rows),
       tap => load<lanes>(samples, at + tap * stride),
+      proof_only(columns),
     )
   }
 
@@ -177,22 +305,44 @@ inline fn average_at<lanes, taps>(
     (0, rows)
   }
 
-  average<lanes, taps>(down, weights, needed, tap => tail.load<lanes>(samples, at + tap * stride))
+  prove every tap in 0..rows {
+    at + tap * stride <= samples.size - lanes or tail.is_of(samples)
+  }
+
+  proof needed_taps(columns, down.kernel, needed.0, needed.1)
+  average<lanes, taps>(
+    down,
+    weights,
+    needed,
+    tap => tail.load<lanes>(samples, at + tap * stride),
+    proof_only(columns),
+  )
 }
 
-// The rows of the taps outside the `needed` range are empty.
 inline fn average<lanes, taps>(
   down: Down,
   weights: Weights<lanes, taps>,
   needed: (Int, Int),
   row_at: fn(Int) -> [u8; lanes],
+  columns: ProofOnly<Columns>,
 ) -> [u8; lanes] {
+  proved require down.can_use(taps), are_weights<lanes, taps>(weights, down.kernel)
+  proved require needed.0 >= 0, taps == looped or needed == (0, taps)
+  proved require columns.only_need(down.kernel, needed.0, needed.1)
+  proved require every tap in needed.0..needed.1 { columns.has_row(tap, row_at(tap)) }
+  claim every lane, level in result { level == columns.mean(down.kernel, lane) }
+
   if taps == looped {
-    average_looped<lanes>(down.kernel, needed, row_at)
+    average_looped<lanes>(down.kernel, needed, row_at, columns)
   } else if taps == 1 {
+    prove weight_of(down.kernel, 0) == 256
+    prove every lane in 0..lanes {
+      columns.sum(down.kernel, 1, lane) == 256 * columns.sample(0, lane)
+    }
+
     row_at(0)
   } else {
-    average_unrolled<lanes, taps>(weights, row_at)
+    average_unrolled<lanes, taps>(weights, row_at, columns, proof_only(down.kernel))
   }
 }
 
@@ -200,13 +350,34 @@ inline fn average_looped<lanes>(
   kernel: Kernel,
   needed: (Int, Int),
   row_at: fn(Int) -> [u8; lanes],
+  columns: ProofOnly<Columns>,
 ) -> [u8; lanes] {
+  proved require needed.0 >= 0, columns.only_need(kernel, needed.0, needed.1)
+  proved require every tap in needed.0..needed.1 { columns.has_row(tap, row_at(tap)) }
+  claim every lane, level in result { level == columns.mean(kernel, lane) }
+
   var sums = [[half; 32]; lanes / 32], levels = [u8(0); lanes]
   for tap in needed.0..needed.1 {
+    invariant every j in 0..lanes { sums[j / 32][j % 32] == 128 + columns.sum(kernel, tap, j) }
+
     weight = kernel.weights[tap]
     row = row_at(tap)
     for i in 0..lanes / 32 {
-      for k in 0..32 { sums[i][k] = sums[i][k] +% (u16(row[32 * i + k]) *% weight) }
+      invariant every j in 0..lanes {
+        sums[j / 32][j % 32] == 128 + columns.sum(kernel, tap + Int(j < 32 * i), j)
+      }
+
+      for k in 0..32 {
+        invariant every j in 0..lanes {
+          sums[j / 32][j % 32] == 128 + columns.sum(kernel, tap + Int(j < 32 * i + k), j)
+        }
+
+        // The exact sum is within 16 bits, so nothing wraps.
+        prove sums[i][k] == 128 + columns.sum(kernel, tap, 32 * i + k)
+        prove sums[i][k] + row[32 * i + k] * weight
+          == 128 + columns.sum(kernel, tap + 1, 32 * i + k)
+        sums[i][k] = sums[i][k] +% (u16(row[32 * i + k]) *% weight)
+      }
     }
   }
 
@@ -217,18 +388,49 @@ inline fn average_looped<lanes>(
 inline fn average_unrolled<lanes, taps>(
   weights: Weights<lanes, taps>,
   row_at: fn(Int) -> [u8; lanes],
+  columns: ProofOnly<Columns>,
+  kernel: ProofOnly<Kernel>,
 ) -> [u8; lanes] {
+  proved require taps > 1,
+    are_weights<lanes, taps>(weights, kernel),
+    columns.only_need(kernel, 0, taps)
+  proved require every tap in 0..taps { columns.has_row(tap, row_at(tap)) }
+  claim every lane, level in result { level == columns.mean(kernel, lane) }
+
   // The even columns' sums come first, and then the odd ones'.
-  var sums = [[half; 32]; lanes / 32], levels = [u8(0); lanes]
+  var sums = [[half; 32]; lanes / 32]
   for tap in 0..taps {
-    row = row_at(tap)
-    var repeated = [u8(0); 64]
-    for k in 0..64 { repeated[k] = row[k % lanes] }
+    invariant every j in 0..lanes / 32 { columns.has_summed(sums[j], kernel, lanes, j, tap) }
+
+    row = repeated<lanes>(row_at(tap))
     for i in 0..lanes / 32 {
-      subtract_products(edit sums[i], repeated, weights.rows[tap][i])
+      invariant every j in 0..lanes / 32 {
+        columns.has_summed(sums[j], kernel, lanes, j, tap + Int(j < i))
+      }
+
+      proof products_are_terms(columns, kernel, row, weights.rows[tap][i], lanes, i, tap)
+      subtract_products(edit sums[i], row, weights.rows[tap][i])
     }
   }
 
+  high_bytes<lanes>(sums)
+}
+
+inline fn repeated<lanes>(row: [u8; lanes]) -> [u8; 64] {
+  claim every k in 0..64 { result[k] == row[k % lanes] }
+
+  var bytes = [u8(0); 64]
+  for k in 0..64 { bytes[k] = row[k % lanes] }
+  bytes
+}
+
+// Drops each sum's fraction, and puts the even and odd columns back in order.
+inline fn high_bytes<lanes>(sums: [[u16; 32]; lanes / 32]) -> [u8; lanes] {
+  claim every k in 0..lanes {
+    result[k] == (if lanes == 32 { sums[0][k % 2 * 16 + k / 2] } else { sums[k % 2][k / 2] }) / 256
+  }
+
+  var levels = [u8(0); lanes]
   if lanes == 32 {
     for k in 0..lanes { levels[k] = u8(sums[0][k % 2 * 16 + k / 2] >> 8) }
   } else {
@@ -240,16 +442,30 @@ inline fn average_unrolled<lanes, taps>(
   levels
 }
 
-// The clamp never changes a product. It's part of the instruction that this compiles to.
+// The clamp is part of the instruction that this compiles to.
 inline fn subtract_products(edit sums: [u16; 32], row: [u8; 64], factors: [i8; 64]) {
+  proved require every k in 0..32 {
+    -32_768 <= pair_product(row, factors, k) <= 0
+      and sums[k] - pair_product(row, factors, k) < 1 << 16
+  }
+
+  // A claim's arithmetic is exact, so this says that nothing is clamped, and nothing wraps.
+  claim every k in 0..32 { sums[k] == (old sums)[k] - pair_product(row, factors, k) }
+
   for k in 0..32 {
+    invariant every j in 0..32 {
+      sums[j] == (old sums)[j] - if j < k { pair_product(row, factors, j) } else { 0 }
+    }
+
     product = i32(row[2 * k]) * i32(factors[2 * k]) + i32(row[2 * k + 1]) * i32(factors[2 * k + 1])
+    prove product == pair_product(row, factors, k)
     sums[k] = sums[k] -% u16.wrap(i16(product.clamp(-32_768, 32_767)))
   }
 }
 
 inline fn load<lanes>(bytes: [u8], at: Int) -> [u8; lanes] {
   require 0 <= at <= bytes.size - lanes
+  claim is_row_at(result, bytes, at)
 
   var row = [u8(0); lanes]
   for k in 0..lanes { row[k] = bytes[at + k] }
@@ -258,8 +474,15 @@ inline fn load<lanes>(bytes: [u8], at: Int) -> [u8; lanes] {
 
 // The last 64 samples and then zeros, for where loading a whole vector would run off the end.
 type Tail { bytes: [u8; 128] = [0; 128] }
+  claim every k in 64..128 { @bytes[k] == 0 }
+
+spec fn Tail.is_of(self, samples: [u8]) -> Bool {
+  every k in max(64 - samples.size, 0)..64 { @bytes[k] == samples[samples.size - 64 + k] }
+}
 
 inline fn Tail.fill(edit self, samples: [u8]) {
+  claim @is_of(samples)
+
   if samples.size >= 64 {
     for k in 0..64 { @bytes[k] = samples[samples.size - 64 + k] }
   } else {
@@ -269,6 +492,8 @@ inline fn Tail.fill(edit self, samples: [u8]) {
 
 // Returns zeros if `at` is outside the samples.
 inline fn Tail.load<lanes>(self, samples: [u8], at: Int) -> [u8; lanes] {
+  claim if at <= samples.size - lanes or @is_of(samples) { is_row_at(result, samples, at) }
+
   remaining = if at < 0 { 0 } else { max(samples.size - at, 0) }
   source = if remaining >= lanes {
     samples[at..][..lanes]

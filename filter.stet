@@ -40,6 +40,7 @@ pub type Filter {
   internal readonly y: Axis,
   internal readonly plan: Plan,
 }
+  claim @plan.is_for(@x, @y)
 
 Filter is Equal
 
@@ -59,6 +60,13 @@ pub fn Filter.apply(self, shape: Shape) -> Coverage { vector.apply(self, shape) 
 // The pixels that a shape lies in, padded by those that the filter can spread it into. They depend
 // on where the shape is and on its size, and not on its samples.
 pub fn Filter.bounds(self, shape: Shape) -> Bounds {
+  claim if shape.is_empty() {
+    result == Bounds { left: 0, top: 0, width: 0, height: 0 }
+  } else {
+    @x.pads(shape.left, shape.width, result.left, result.width)
+      and @y.pads(shape.top, shape.height, result.top, result.height)
+  }
+
   if shape.is_empty() { return Bounds { left: 0, top: 0, width: 0, height: 0 } }
   (left, right) = @x.pixels_reaching(shape.left, shape.left + shape.width)
   (top, bottom) = @y.pixels_reaching(shape.top, shape.top + shape.height)
@@ -107,6 +115,7 @@ internal fn Axis.reach(self) -> (Int, Int) {
 // last.
 internal fn Axis.pixels_reaching(self, start: Int, end: Int) -> (Int, Int) {
   require start < end
+  claim @pads(start, end - start, result.0, result.1 - result.0)
   claim result.0 * @scale <= start and end <= result.1 * @scale
   claim every pixel: Int {
     every color: Color {
@@ -123,4 +132,19 @@ internal spec fn Axis.misses(self, color: Color, pixel: Int, start: Int, end: In
   kernel = @kernels[Int(color)]
   first = pixel * @scale + kernel.first
   first + kernel.weights.size <= start or first >= end
+}
+
+// Whether some pixels hold some samples, with enough padding and not too much.
+internal spec fn Axis.pads(self, start: Int, samples: Int, first: Int, pixels: Int) -> Bool {
+  (before, after) = (start - first * @scale, (first + pixels) * @scale - (start + samples))
+
+  // At most one whole pixel is spare on each side, and none if a pixel only reads its own samples.
+  limit = if @stays_in_pixel() { @scale } else { 2 * @scale }
+  0 <= before < limit
+    and 0 <= after < limit
+    and every kernel in @kernels { kernel.end() - @scale <= before and -kernel.first <= after }
+}
+
+internal spec fn Axis.stays_in_pixel(self) -> Bool {
+  every kernel in @kernels { kernel.first >= 0 and kernel.end() <= @scale }
 }

@@ -15,6 +15,7 @@ pub type Shape {
   where width <= stride
     and width <= samples.size
     and (height == 0 or i128(height - 1) * stride + width <= samples.size)
+  claim @stride <= @samples.size
 
 pub type BadShape = negative_size | rows_overlap | too_few_samples
 

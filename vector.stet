@@ -6,7 +6,7 @@
 // reads any of that shape.
 
 import ./across { Across, block_pixels }
-import ./down { Band, Down, overrun, prefetch_start }
+import ./down { Band, Down, has_clear_gaps, overrun, prefetch_start }
 import ./filter { Axis, Filter }
 import ./layout { Color }
 import ./shape { Bounds, Coverage, Shape }
@@ -23,9 +23,25 @@ Plan is Equal
 // Colors that have the same kernel down share that pass, as all three do on upright stripes.
 data Pass { down: Down, colors: List<(Color, Across)> }
 
+internal spec fn Plan.is_for(self, x: Axis, y: Axis) -> Bool {
+  (every pass in @passes { pass.is_for(x, y) })
+    and if @skips_across { x.scale == 1 and x.stays_in_pixel() }
+}
+
+// Each of the pass's colors gets its own two kernels.
+spec fn Pass.is_for(self, x: Axis, y: Axis) -> Bool {
+  @down.scale == y.scale and every (color, across) in @colors {
+    @down.kernel == y.kernels[Int(color)] and across.is_for(x.kernels[Int(color)], x.scale)
+  }
+}
+
 internal fn Plan.new(x: Axis, y: Axis) -> Plan {
+  claim result.is_for(x, y)
+
   var passes = List<Pass>()
   for i, color in Color.all {
+    invariant every pass in passes { pass.is_for(x, y) }
+
     down = Down.new(y.kernels[i], y.scale)
     at = passes.find_where(pass => pass.down == down) else passes.size
     if at == passes.size { passes.push(Pass { down, colors: [] }) }
@@ -42,7 +58,15 @@ internal fn apply(filter: Filter, shape: Shape) -> Coverage {
 
 // Works out just the row of pixels at `y`.
 internal fn apply_to_row(filter: Filter, shape: Shape, y: Int) -> Coverage {
+  require shape.top <= y * filter.y.scale < shape.top + shape.height
+
   apply_in_bands(filter, shape, Bounds { ..filter.bounds(shape), top: y, height: 1 }, band_samples)
+}
+
+spec fn is_padded(filter: Filter, shape: Shape, bounds: Bounds) -> Bool {
+  not shape.is_empty()
+    and filter.x.pads(shape.left, shape.width, bounds.left, bounds.width)
+    and Band { top: bounds.top, rows: bounds.height, pitch: 0 }.is_near(shape, filter.y.scale)
 }
 
 inline fn apply_in_bands(
@@ -51,6 +75,8 @@ inline fn apply_in_bands(
   bounds: Bounds,
   band_size: Size,
 ) -> Coverage {
+  proved require shape.is_empty() or is_padded(filter, shape, bounds)
+
   var coverage = Coverage { bounds, red: [], green: [], blue: [] }
   if shape.is_empty() { return coverage }
 
@@ -64,6 +90,8 @@ inline fn apply_in_bands(
 }
 
 inline fn apply_down_only(filter: Filter, shape: Shape, edit coverage: Coverage) {
+  proved require is_padded(filter, shape, coverage.bounds), filter.plan.skips_across
+
   bounds = coverage.bounds
   pixels = bounds.width * bounds.height
   band = Band { top: bounds.top, rows: bounds.height, pitch: bounds.width }
@@ -78,6 +106,8 @@ inline fn apply_down_only(filter: Filter, shape: Shape, edit coverage: Coverage)
 }
 
 inline fn apply_both(filter: Filter, shape: Shape, band_size: Size, edit coverage: Coverage) {
+  proved require is_padded(filter, shape, coverage.bounds)
+
   (bounds, scale) = (coverage.bounds, filter.x.scale)
   (pixels, pitch) = (bounds.width * bounds.height, bounds.width * scale)
   for color in Color.all {
@@ -90,9 +120,13 @@ inline fn apply_both(filter: Filter, shape: Shape, band_size: Size, edit coverag
   // The line has an empty pixel before its first row, since a kernel can reach back that far.
   inset = scale + shape.left - bounds.left * scale
   for done in 0..bounds.height by band_rows {
+    invariant has_clear_gaps(line[inset..], shape.width, pitch)
+
     rows = min(band_rows, bounds.height - done)
     band = Band { top: bounds.top + done, rows, pitch }
     for pass in filter.plan.passes {
+      invariant has_clear_gaps(line[inset..], shape.width, pitch)
+
       pass.down.apply(shape, band, edit line[inset..])
       for (color, across) in pass.colors {
         across.apply(line, rows * bounds.width, edit coverage.plane(color))
