@@ -2,6 +2,7 @@
 
 import ./kernel { Kernel, SamplesPerPixel, pixel_units }
 import ./layout { Color, Layout, Span, pixel_ticks }
+import ./model { is_plane, is_surrounded_by, pixel_level, planes_have_every_pixel }
 import ./shape { Bounds, Coverage, Shape }
 import ./trapezoid { Trapezoid }
 import ./vector { Plan }
@@ -55,7 +56,30 @@ pub fn Filter.gray(scale: Scale) -> Filter { Filter.new(Layout.rgb_stripes(), sc
 pub fn Filter.scale(self) -> Scale { Scale { x: @x.scale, y: @y.scale } }
 
 // Filters a shape that was drawn at this filter's scale.
-pub fn Filter.apply(self, shape: Shape) -> Coverage { vector.apply(self, shape) }
+pub fn Filter.apply(self, shape: Shape) -> Coverage {
+  claim result.bounds == @bounds(shape)
+
+  // Each plane has a byte for every pixel, which is just what the model gives.
+  claim every color: Color {
+    is_plane(result.plane(color), self, shape, color, result.bounds)
+  }
+
+  // A solid area is exactly full, and an empty one is exactly 0. So is any level in between kept.
+  claim every area: (u8, Color, Int, Int) {
+    (level, color, x, y) = area
+    if is_surrounded_by(level, self, shape, x, y) { result.at(color, x, y) == level }
+  }
+
+  // The bounds cut off no coverage.
+  claim every light: (Color, Int, Int) {
+    (color, x, y) = light
+    if not result.bounds.has(x, y) { pixel_level(self, shape, color, x, y) == 0 }
+  }
+
+  coverage = vector.apply(self, shape)
+  proof planes_have_every_pixel(self, shape, coverage)
+  coverage
+}
 
 // The pixels that a shape lies in, padded by those that the filter can spread it into. They depend
 // on where the shape is and on its size, and not on its samples.

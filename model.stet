@@ -3,7 +3,23 @@
 import ./filter { Filter }
 import ./kernel { Kernel, Weight }
 import ./layout { Color }
-import ./shape { Shape }
+import ./shape { Bounds, Coverage, Shape }
+
+// The plane has a byte for each pixel in the bounds, row by row, and each is that pixel's level.
+internal spec fn is_plane(
+  plane: [u8],
+  filter: Filter,
+  shape: Shape,
+  color: Color,
+  bounds: Bounds,
+) -> Bool {
+  opaque
+
+  plane.size == bounds.width * bounds.height and every i, level in plane {
+    (x, y) = (bounds.left + i % bounds.width, bounds.top + i / bounds.width)
+    level == pixel_level(filter, shape, color, x, y)
+  }
+}
 
 // The coverage of any pixel on the screen. Each column of its window is averaged, and then those
 // averages are.
@@ -131,6 +147,8 @@ internal proof fn even_stays_even(
   level: u8,
 ) {
   require is_surrounded_by(level, filter, shape, x, y)
+
+  about is_surrounded_by(level, filter, shape, x, y), pixel_level(filter, shape, color, x, y)
   claim pixel_level(filter, shape, color, x, y) == level
 
   (across, down) = (filter.x.kernels[Int(color)], filter.y.kernels[Int(color)])
@@ -150,4 +168,27 @@ internal proof fn outside_is_empty(filter: Filter, shape: Shape, color: Color, x
   (across, down) = (filter.x.kernels[Int(color)], filter.y.kernels[Int(color)])
   (left, top) = (x * filter.x.scale + across.first, y * filter.y.scale + down.first)
   even_window(shape, across, down, left, top, 0)
+}
+
+internal proof fn planes_have_every_pixel(filter: Filter, shape: Shape, coverage: Coverage) {
+  spec bounds = coverage.bounds
+
+  require bounds == filter.bounds(shape)
+  require every color: Color {
+    is_plane(coverage.plane(color), filter, shape, color, bounds)
+  }
+
+  claim every light: (Color, Int, Int) {
+    (color, x, y) = light
+    coverage.at(color, x, y) == pixel_level(filter, shape, color, x, y)
+  } by {
+    (color, x, y) = light
+    if bounds.has(x, y) {
+      i = (y - bounds.top) * bounds.width + (x - bounds.left)
+      prove i % bounds.width == x - bounds.left and i / bounds.width == y - bounds.top
+      prove is_plane(coverage.plane(color), filter, shape, color, bounds)
+    } else {
+      outside_is_empty(filter, shape, color, x, y)
+    }
+  }
 }

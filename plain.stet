@@ -1,16 +1,18 @@
-// Says what a filter makes of a shape, in the slow and obvious way. The package's rules are proved
-// of this version, and the tests hold the vector code to it. Callers never run it.
+// Filters a shape in the slow and obvious way. The vector code is proved to give the same bytes,
+// and the tests check that it still does once it's built. Callers never run this.
 
 import ./filter { Filter }
 import ./kernel { Kernel, full_weight }
 import ./layout { Color }
 import ./model {
-  column, column_level, column_levels, is_all, is_surrounded_by, level_at, mean, pixel_level,
-  weighted_sum,
+  column, column_level, column_levels, is_all, is_plane, is_surrounded_by, level_at, mean,
+  pixel_level, weighted_sum,
 }
 import ./shape { Coverage, Shape }
 
 internal fn apply(filter: Filter, shape: Shape) -> Coverage {
+  claim if filter.apply(shape) returns fast { result == fast }
+
   Coverage {
     bounds: filter.bounds(shape),
     red: plane(filter, shape, :red),
@@ -20,6 +22,8 @@ internal fn apply(filter: Filter, shape: Shape) -> Coverage {
 }
 
 fn plane(filter: Filter, shape: Shape, color: Color) -> List<u8> {
+  claim is_plane(result, filter, shape, color, filter.bounds(shape))
+
   bounds = filter.bounds(shape)
   List.filled_by(bounds.width * bounds.height, i => {
     coverage_at(filter, shape, color, bounds.left + i % bounds.width, bounds.top + i / bounds.width)

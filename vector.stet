@@ -5,10 +5,15 @@
 // runs along all of it. No row can bleed into the next, because no pixel outside a shape's bounds
 // reads any of that shape.
 
-import ./across { Across, block_pixels }
-import ./down { Band, Down, has_clear_gaps, overrun, prefetch_start }
+part proofs/vector
+
+import ./across { Across, block_pixels, has_new_pixels, pixel_in_line }
+import ./down { Band, Down, has_clear_gaps, has_rows, overrun, prefetch_start }
 import ./filter { Axis, Filter }
 import ./layout { Color }
+import ./model {
+  byte_at, bytes_at, column, column_level, column_levels, is_plane, mean_of_equals, pixel_level,
+}
 import ./shape { Bounds, Coverage, Shape }
 
 // A large shape is done in bands of about this many samples, which stay in the fastest cache.
@@ -25,7 +30,12 @@ data Pass { down: Down, colors: List<(Color, Across)> }
 
 internal spec fn Plan.is_for(self, x: Axis, y: Axis) -> Bool {
   (every pass in @passes { pass.is_for(x, y) })
+    and (every color: Color { times_in(@passes, color) == 1 })
     and if @skips_across { x.scale == 1 and x.stays_in_pixel() }
+}
+
+spec fn times_in(passes: [Pass], color: Color) -> Int {
+  passes.sum(pass => pass.colors.count(each => each.0 == color))
 }
 
 // Each of the pass's colors gets its own two kernels.
@@ -41,6 +51,7 @@ internal fn Plan.new(x: Axis, y: Axis) -> Plan {
   var passes = List<Pass>()
   for i, color in Color.all {
     invariant every pass in passes { pass.is_for(x, y) }
+    invariant every other: Color { times_in(passes, other) == Int(Int(other) < i) }
 
     down = Down.new(y.kernels[i], y.scale)
     at = passes.find_where(pass => pass.down == down) else passes.size
@@ -52,6 +63,11 @@ internal fn Plan.new(x: Axis, y: Axis) -> Plan {
 }
 
 internal fn apply(filter: Filter, shape: Shape) -> Coverage {
+  claim result.bounds == filter.bounds(shape)
+  claim every color: Color {
+    is_plane(result.plane(color), filter, shape, color, result.bounds)
+  }
+
   prefetch_start(shape)
   apply_in_bands(filter, shape, filter.bounds(shape), band_samples)
 }
@@ -76,6 +92,8 @@ inline fn apply_in_bands(
   band_size: Size,
 ) -> Coverage {
   proved require shape.is_empty() or is_padded(filter, shape, bounds)
+  claim result.bounds == bounds
+  claim shape.is_empty() or Job { filter, shape, bounds }.has_planes(result, bounds.height)
 
   var coverage = Coverage { bounds, red: [], green: [], blue: [] }
   if shape.is_empty() { return coverage }
@@ -90,47 +108,92 @@ inline fn apply_in_bands(
 }
 
 inline fn apply_down_only(filter: Filter, shape: Shape, edit coverage: Coverage) {
+  spec job = Job { filter, shape, bounds: (old coverage).bounds }
+
   proved require is_padded(filter, shape, coverage.bounds), filter.plan.skips_across
+  proved require job.has_planes(coverage, 0)
+  claim job.has_planes(coverage, job.bounds.height)
 
   bounds = coverage.bounds
   pixels = bounds.width * bounds.height
   band = Band { top: bounds.top, rows: bounds.height, pitch: bounds.width }
-  for pass in filter.plan.passes {
-    for (color, _) in pass.colors {
+  for p, pass in filter.plan.passes {
+    invariant job.is_partway(coverage, band, p, 0)
+
+    for c, (color, _) in pass.colors {
+      invariant job.is_partway(coverage, band, p, c)
+
+      proof next_color(filter, p, c)
       edit plane = coverage.plane(color)
       plane = List.filled(pixels + overrun, u8(0))
       pass.down.apply(shape, band, edit plane)
+      proof columns_are_pixels(job, plane, band, color)
       plane.truncate(pixels)
     }
   }
 }
 
 inline fn apply_both(filter: Filter, shape: Shape, band_size: Size, edit coverage: Coverage) {
-  proved require is_padded(filter, shape, coverage.bounds)
+  spec job = Job { filter, shape, bounds: (old coverage).bounds }
+
+  proved require is_padded(filter, shape, coverage.bounds), job.has_planes(coverage, 0)
+  claim job.has_planes(coverage, job.bounds.height)
 
   (bounds, scale) = (coverage.bounds, filter.x.scale)
   (pixels, pitch) = (bounds.width * bounds.height, bounds.width * scale)
   for color in Color.all {
+    invariant job.has_planes(coverage, 0)
+
     coverage.plane(color).reserve_exact(pixels + block_pixels - 1)
   }
 
   band_rows = if pixels * scale <= band_size { bounds.height } else { max(band_size / pitch, 1) }
   var line = List.filled(across.line_size(band_rows * bounds.width, scale), u8(0))
+  for done in 0..bounds.height by band_rows {
+    invariant job.is_clear(line) and job.has_planes(coverage, done)
+
+    band = Band { top: bounds.top + done, rows: min(band_rows, bounds.height - done), pitch }
+    prove band.rows * bounds.width <= band_rows * bounds.width
+    apply_band(filter, shape, band, edit line, edit coverage)
+  }
+}
+
+inline fn apply_band(
+  filter: Filter,
+  shape: Shape,
+  band: Band,
+  edit line: [u8],
+  edit coverage: Coverage,
+) {
+  spec job = Job { filter, shape, bounds: (old coverage).bounds }
+  spec done = band.top - job.bounds.top
+
+  proved require is_padded(filter, shape, job.bounds),
+    job.is_clear(line),
+    job.has_planes(coverage, done)
+  proved require 0 <= done <= job.bounds.height - band.rows,
+    band.pitch == job.bounds.width * filter.x.scale
+  proved require line.size
+    >= ((band.rows * job.bounds.width).ceil_div(block_pixels) * block_pixels + 3) * filter.x.scale
+      + 64
+  claim job.is_clear(line) and job.has_planes(coverage, done + band.rows)
 
   // The line has an empty pixel before its first row, since a kernel can reach back that far.
+  (bounds, scale) = (coverage.bounds, filter.x.scale)
   inset = scale + shape.left - bounds.left * scale
-  for done in 0..bounds.height by band_rows {
-    invariant has_clear_gaps(line[inset..], shape.width, pitch)
+  prove line.size >= inset + band.rows * band.pitch + 64
+  prove band.is_near(shape, filter.y.scale)
+  for p, pass in filter.plan.passes {
+    invariant job.is_clear(line) and job.is_partway(coverage, band, p, 0)
 
-    rows = min(band_rows, bounds.height - done)
-    band = Band { top: bounds.top + done, rows, pitch }
-    for pass in filter.plan.passes {
-      invariant has_clear_gaps(line[inset..], shape.width, pitch)
+    pass.down.apply(shape, band, edit line[inset..])
+    for c, (color, across) in pass.colors {
+      invariant job.is_partway(coverage, band, p, c)
 
-      pass.down.apply(shape, band, edit line[inset..])
-      for (color, across) in pass.colors {
-        across.apply(line, rows * bounds.width, edit coverage.plane(color))
-      }
+      proof next_color(filter, p, c)
+      spec before = coverage.plane(color)
+      across.apply(line, band.rows * bounds.width, edit coverage.plane(color))
+      proof band_is_appended(job, coverage.plane(color), before, line, band, color)
     }
   }
 }
