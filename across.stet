@@ -82,6 +82,10 @@ internal fn line_size(pixels: Size, scale: SamplesPerPixel) -> Size {
   (pixels.round_up(block_pixels) + 3) * scale + 64
 }
 
+internal spec fn is_long_enough(line: [u8], pixels: Int, scale: Int) -> Bool {
+  line.size >= (pixels.ceil_div(block_pixels) * block_pixels + 3) * scale + 64
+}
+
 // The line's pixels have been appended, and what was there before is unchanged.
 internal spec fn has_new_pixels(
   out: [u8],
@@ -108,6 +112,9 @@ internal spec fn pixel_in_line(kernel: Kernel, scale: Int, line: [u8], pixel: In
 }
 
 internal inline fn Across.apply(self, line: [u8], pixels: Size, edit out: List<u8>) {
+  proved require is_long_enough(line, pixels, @scale)
+  claim never panics
+  claim terminates
   claim every kernel: Kernel {
     if @is_for(kernel, @scale) { has_new_pixels(out, old out, kernel, @scale, line, pixels) }
   }
@@ -140,7 +147,7 @@ const half = i32(full_weight / 2)
 simd fn apply_packed<scale, quads>(runs: [Run], line: [u8], pixels: Size, edit out: List<u8>) {
   spec job = Job { runs, line, scale, quads }
 
-  proved require job.is_safe_for(pixels)
+  proved require job.is_safe_for(pixels), is_long_enough(line, pixels, scale)
   claim job.has_appended(out, old out, pixels.ceil_div(block_pixels))
 
   for block in 0..pixels.ceil_div(block_pixels) {
@@ -197,7 +204,7 @@ simd fn apply_spaced(
 ) {
   spec job = Job { runs, line, scale, quads: max_quads }
 
-  proved require job.is_safe_for(pixels)
+  proved require job.is_safe_for(pixels), is_long_enough(line, pixels, scale)
   claim job.has_appended(out, old out, pixels.ceil_div(block_pixels))
 
   for block in 0..pixels.ceil_div(block_pixels) {

@@ -108,6 +108,9 @@ internal spec fn has_rows(
 
 internal inline fn Down.apply(self, shape: Shape, band: Band, edit out: [u8]) {
   proved require band.is_near(shape, @scale), has_clear_gaps(out, shape.width, band.pitch)
+  proved require out.size >= band.rows * band.pitch + overrun
+  claim never panics
+  claim terminates
   claim has_clear_gaps(out, shape.width, band.pitch)
   claim has_rows(out, @kernel, @scale, shape, band, band.rows)
 
@@ -158,6 +161,7 @@ inline fn apply_narrow<lanes, taps>(down: Down, shape: Shape, band: Band, edit o
     inside[k] = if u8(k) < u8(shape.width) { 255 } else { 0 }
   }
 
+  proof starts_nearby(job, 0)
   var from = down.first_sample(shape, band), to = 0
   for done in 0..band.rows {
     invariant job.has_written(out, done) and from == job.start_of(done) and to == done * pitch
@@ -196,6 +200,7 @@ inline fn apply_wide<taps>(down: Down, shape: Shape, band: Band, edit out: [u8])
 
   (samples, stride, width, pitch) = (shape.own_samples(), shape.stride, shape.width, band.pitch)
   weights = down.in_registers<64, taps>()
+  proof starts_nearby(job, 0)
   var from = down.first_sample(shape, band), to = 0, tail = Tail {}
   for done in 0..band.rows {
     invariant job.has_written(out, done) and from == job.start_of(done) and to == done * pitch

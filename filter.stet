@@ -57,6 +57,8 @@ pub fn Filter.scale(self) -> Scale { Scale { x: @x.scale, y: @y.scale } }
 
 // Filters a shape that was drawn at this filter's scale.
 pub fn Filter.apply(self, shape: Shape) -> Coverage {
+  claim never panics
+  claim terminates
   claim result.bounds == @bounds(shape)
 
   // Each plane has a byte for every pixel, which is just what the model gives.

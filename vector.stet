@@ -7,7 +7,7 @@
 
 part proofs/vector
 
-import ./across { Across, block_pixels, has_new_pixels, pixel_in_line }
+import ./across { Across, block_pixels, has_new_pixels, is_long_enough, pixel_in_line }
 import ./down { Band, Down, has_clear_gaps, has_rows, overrun, prefetch_start }
 import ./filter { Axis, Filter }
 import ./layout { Color }
@@ -114,6 +114,7 @@ inline fn apply_down_only(filter: Filter, shape: Shape, edit coverage: Coverage)
   proved require job.has_planes(coverage, 0)
   claim job.has_planes(coverage, job.bounds.height)
 
+  proof sizes_are_small(job)
   bounds = coverage.bounds
   pixels = bounds.width * bounds.height
   band = Band { top: bounds.top, rows: bounds.height, pitch: bounds.width }
@@ -139,6 +140,7 @@ inline fn apply_both(filter: Filter, shape: Shape, band_size: Size, edit coverag
   proved require is_padded(filter, shape, coverage.bounds), job.has_planes(coverage, 0)
   claim job.has_planes(coverage, job.bounds.height)
 
+  proof sizes_are_small(job)
   (bounds, scale) = (coverage.bounds, filter.x.scale)
   (pixels, pitch) = (bounds.width * bounds.height, bounds.width * scale)
   for color in Color.all {
@@ -173,9 +175,7 @@ inline fn apply_band(
     job.has_planes(coverage, done)
   proved require 0 <= done <= job.bounds.height - band.rows,
     band.pitch == job.bounds.width * filter.x.scale
-  proved require line.size
-    >= ((band.rows * job.bounds.width).ceil_div(block_pixels) * block_pixels + 3) * filter.x.scale
-      + 64
+  proved require is_long_enough(line, band.rows * job.bounds.width, filter.x.scale)
   claim job.is_clear(line) and job.has_planes(coverage, done + band.rows)
 
   // The line has an empty pixel before its first row, since a kernel can reach back that far.

@@ -197,7 +197,7 @@ spec fn Job.start_of(self, pixel: Int) -> Int {
 }
 
 spec fn Job.is_safe_for(self, pixels: Int) -> Bool {
-  (every run in @runs { run.fits(4 * @quads) })
+  (every run in @runs { run.first < 3 * @scale and run.fits(4 * @quads) })
     and every pixel in 0..pixels + block_pixels { stays_in_range(@runs, @line, @start_of(pixel)) }
 }
 

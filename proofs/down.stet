@@ -171,6 +171,7 @@ spec fn Job.start_of(self, row: Int) -> Int {
 
 spec fn Job.has_written(self, out: [u8], rows: Int) -> Bool {
   @band.is_near(@shape, @down.scale)
+    and out.size >= @band.rows * @band.pitch + overrun
     and has_clear_gaps(out, @shape.width, @band.pitch)
     and has_rows(out, @down.kernel, @down.scale, @shape, @band, rows)
 }

@@ -203,3 +203,16 @@ proof fn columns_are_pixels(job: Job, plane: [u8], band: Band, color: Color) {
     mean_of_equals(across, column_levels(shape, down, left, top, 1), plane[i])
   }
 }
+
+// A shape's samples fit in memory, so no size that's worked out from its bounds overflows.
+proof fn sizes_are_small(job: Job) {
+  spec (shape, bounds) = (job.shape, job.bounds)
+
+  require is_padded(job.filter, shape, bounds)
+
+  claim bounds.width * bounds.height <= 1 << 53
+
+  prove shape.width * shape.height <= 1 << 48
+  prove bounds.height <= shape.height + 4
+  prove bounds.width <= shape.width + 3
+}
