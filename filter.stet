@@ -1,6 +1,6 @@
 // Builds a filter for a layout, and works out which pixels it can spread a shape into.
 
-import ./kernel { Kernel, SamplesPerPixel, pixel_units }
+import ./kernel { Kernel, SamplesPerPixel, Window, are_mirrored, kernels_mirror, pixel_units }
 import ./layout { Color, Layout, Span, pixel_ticks }
 import ./model { is_plane, is_surrounded_by, pixel_level, planes_have_every_pixel }
 import ./shape { Bounds, Coverage, Shape }
@@ -46,6 +46,12 @@ pub type Filter {
 Filter is Equal
 
 pub fn Filter.new(layout: Layout, scale: Scale, recipe: Recipe) -> Filter {
+  claim never panics
+  claim terminates
+  claim result.x == Axis.new(layout.x, scale.x, recipe)
+    and result.y == Axis.new(layout.y, scale.y, recipe)
+  claim result.scale() == scale
+
   (x, y) = (Axis.new(layout.x, scale.x, recipe), Axis.new(layout.y, scale.y, recipe))
   Filter { plan: Plan.new(x, y), x, y }
 }
@@ -100,9 +106,10 @@ pub fn Filter.bounds(self, shape: Shape) -> Bounds {
 }
 
 fn Axis.new(lights: [Span; 3], scale: SamplesPerPixel, recipe: Recipe) -> Axis {
+  claim result.scale == scale and result.is_for(lights, recipe)
+
   [red, green, blue] = lights
-  (a, b, c) = (center_of(red), center_of(green), center_of(blue))
-  spread = max(a, max(b, c)) - min(a, min(b, c))
+  spread = spread_of(lights)
   kernels = [
     Kernel.new(recipe.window(red, spread), scale),
     Kernel.new(recipe.window(green, spread), scale),
@@ -112,7 +119,15 @@ fn Axis.new(lights: [Span; 3], scale: SamplesPerPixel, recipe: Recipe) -> Axis {
   Axis { scale, kernels }
 }
 
-fn Recipe.window(self, light: Span, spread: Int) -> Trapezoid {
+type Spread = Int where 0 <= it <= pixel_units
+
+// The distance between the outermost lights.
+fn spread_of(lights: [Span; 3]) -> Spread {
+  (a, b, c) = (center_of(lights[0]), center_of(lights[1]), center_of(lights[2]))
+  max(a, max(b, c)) - min(a, min(b, c))
+}
+
+fn Recipe.window(self, light: Span, spread: Spread) -> Window {
   Trapezoid {
     center: between(pixel_units / 2, center_of(light), @aim),
     width: between(in_units(light.end - light.start), pixel_units, @size),
@@ -173,4 +188,40 @@ internal spec fn Axis.pads(self, start: Int, samples: Int, first: Int, pixels: I
 
 internal spec fn Axis.stays_in_pixel(self) -> Bool {
   every kernel in @kernels { kernel.first >= 0 and kernel.end() <= @scale }
+}
+
+spec fn Axis.is_for(self, lights: [Span; 3], recipe: Recipe) -> Bool {
+  every i in 0..3 {
+    @kernels[i].is_of(recipe.window(lights[i], spread_of(lights)), @scale)
+  }
+}
+
+// Each color has the same weights as in the other axis, from the other side of the pixel.
+internal spec fn Axis.mirrors(self, other: Axis) -> Bool {
+  @scale == other.scale and every i in 0..3 { @kernels[i].mirrors(other.kernels[i], @scale) }
+}
+
+internal proof fn axes_mirror(
+  flipped: [Span; 3],
+  lights: [Span; 3],
+  scale: SamplesPerPixel,
+  recipe: Recipe,
+) {
+  spec (a, b) = (Axis.new(flipped, scale, recipe), Axis.new(lights, scale, recipe))
+
+  require every i in 0..3 {
+    flipped[i].start + lights[i].end == pixel_ticks
+      and flipped[i].end + lights[i].start == pixel_ticks
+  }
+
+  claim a.mirrors(b)
+
+  spread = spread_of(lights)
+  prove every i in 0..3 { center_of(flipped[i]) == pixel_units - center_of(lights[i]) }
+  prove spread_of(flipped) == spread
+  prove every i in 0..3 { a.kernels[i].mirrors(b.kernels[i], scale) } by {
+    (of_a, of_b) = (recipe.window(flipped[i], spread), recipe.window(lights[i], spread))
+    prove are_mirrored(of_a, of_b) by { cases recipe.aim }
+    kernels_mirror(a.kernels[i], b.kernels[i], of_a, of_b, scale)
+  }
 }

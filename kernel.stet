@@ -1,7 +1,9 @@
 // The weights by which one color of a pixel averages the samples along one axis.
 
+part proofs/kernel
+
 import ./layout { pixel_ticks }
-import ./trapezoid { Trapezoid }
+import ./trapezoid { Trapezoid, ends_are_exact, parts_are_symmetric, parts_only_grow }
 
 // A kernel's weights add up to this, which is why a solid area stays solid. A byte times this
 // still fits in a 16-bit lane.
@@ -23,26 +25,30 @@ internal type Kernel { internal readonly first: i16, internal readonly weights: 
 
 Kernel is Equal
 
-// Gives each sample the part of the window that lies over it. The window is measured in
-// `pixel_units` from the pixel's start, and may reach into the pixel on either side.
-internal fn Kernel.new(window: Trapezoid, scale: SamplesPerPixel) -> Kernel {
-  require window.width + window.blur <= 2 * pixel_units, 0 <= window.center <= pixel_units
-  claim -scale <= result.first and result.end() <= 2 * scale
+// It's measured in `pixel_units` from a pixel's start, and may reach into the pixel on either side.
+internal type Window = Trapezoid
+  where it.width > 0 and it.width + it.blur <= 2 * pixel_units and 0 <= it.center <= pixel_units
 
-  // Stretching the window makes each sample `pixel_units` long.
-  stretched = Trapezoid {
-    center: window.center * scale,
-    width: window.width * scale,
-    blur: window.blur * scale,
-  }
+// Gives each sample the part of the window that lies over it.
+internal fn Kernel.new(window: Window, scale: SamplesPerPixel) -> Kernel {
+  claim -scale <= result.first and result.end() <= 2 * scale
+  claim result.is_of(window, scale)
+
+  stretched = stretch(window, scale)
+  proof window_is_within_reach(window, scale)
 
   // It's the running total that's rounded, so that the errors can't add up.
   var first = -scale, weights = List<Weight>(), given = 0
   for end in 1 - scale..2 * scale {
     invariant given == weights.sum() and given < full_weight
-    invariant -scale <= first and first + weights.size < end
+    invariant -scale <= first and first + weights.size == end - 1
+    invariant given == weight_before(window, scale, end - 1)
+      and weight_before(window, scale, first) == 0
+    invariant weights.is_empty() or weights[0] > 0
+    invariant every i, weight in weights { weight == weight_over(window, scale, first + i) }
 
     total = stretched.parts_before(end * pixel_units, full_weight)
+    proof weight_only_grows(window, scale, end - 1, end)
     if total == full_weight { break }
     if total == 0 and weights.is_empty() {
       first = end
@@ -58,3 +64,38 @@ internal fn Kernel.new(window: Trapezoid, scale: SamplesPerPixel) -> Kernel {
 
 // The sample after the one that gets the last weight.
 internal fn Kernel.end(self) -> Int { @first + @weights.size }
+
+// Stretching a window makes each sample `pixel_units` long.
+fn stretch(window: Window, scale: SamplesPerPixel) -> Trapezoid {
+  Trapezoid {
+    center: window.center * scale,
+    width: window.width * scale,
+    blur: window.blur * scale,
+  }
+}
+
+spec fn weight_before(window: Window, scale: SamplesPerPixel, sample: Int) -> Int {
+  stretch(window, scale).exact_parts(sample * pixel_units, full_weight)
+}
+
+spec fn weight_over(window: Window, scale: SamplesPerPixel, sample: Int) -> Int {
+  opaque
+
+  weight_before(window, scale, sample + 1) - weight_before(window, scale, sample)
+}
+
+// The kernel has the window's weights, from the first that isn't 0 to the last.
+internal spec fn Kernel.is_of(self, window: Window, scale: SamplesPerPixel) -> Bool {
+  opaque
+
+  @weights.size > 0
+    and @weights[0] > 0
+    and @weights[@weights.size - 1] > 0
+    and weight_before(window, scale, @first) == 0
+    and weight_before(window, scale, @first + @weights.size) == full_weight
+    and every i, weight in @weights { weight == weight_over(window, scale, @first + i) }
+}
+
+internal spec fn Kernel.mirrors(self, other: Kernel, scale: Int) -> Bool {
+  @first == scale - other.first - other.weights.size and @weights == other.weights.reversed()
+}

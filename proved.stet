@@ -1,0 +1,40 @@
+// The rules that compare several calls.
+
+import ./filter { Filter, Recipe, Scale, axes_mirror }
+import ./layout { Layout, Rotation }
+
+pub proof fn filters_mirror_with_screens(layout: Layout, scale: Scale, recipe: Recipe) {
+  spec filter = Filter.new(layout, scale, recipe)
+  spec mirrored = Filter.new(layout.mirrored(), scale, recipe)
+
+  claim mirrored.x.mirrors(filter.x) and mirrored.y == filter.y
+
+  axes_mirror(layout.mirrored().x, layout.x, scale.x, recipe)
+}
+
+// A quarter turn swaps the scale's two numbers.
+pub proof fn filters_turn_with_screens(
+  layout: Layout,
+  scale: Scale,
+  recipe: Recipe,
+  rotation: Rotation,
+) {
+  spec turned_scale = if rotation is :upright | :upside_down {
+    scale
+  } else {
+    Scale { x: scale.y, y: scale.x }
+  }
+
+  spec filter = Filter.new(layout, scale, recipe)
+  spec turned = Filter.new(layout.rotated(rotation), turned_scale, recipe)
+
+  claim match rotation {
+    :upright => turned.x == filter.x and turned.y == filter.y
+    :clockwise => turned.x.mirrors(filter.y) and turned.y == filter.x
+    :upside_down => turned.x.mirrors(filter.x) and turned.y.mirrors(filter.y)
+    :counterclockwise => turned.x == filter.y and turned.y.mirrors(filter.x)
+  }
+
+  axes_mirror(layout.rotated(:upside_down).x, layout.x, scale.x, recipe)
+  axes_mirror(layout.rotated(:upside_down).y, layout.y, scale.y, recipe)
+}
