@@ -20,6 +20,9 @@ internal const point_count = 2 * last_point + 1
 // The light that's seen at each of those points, where a solid area is 1.
 internal type View = [F64; point_count]
 
+// This loose limit on any light that's seen is enough to show that a score is finite.
+internal const max_light = 256.0
+
 // A source of light lies within a pixel and a half of 0, and is cut into slices of this many ticks.
 const slice = pixel_ticks / 24
 const slice_count = 3 * pixel_ticks / slice
@@ -38,11 +41,19 @@ fn table_index(slant: Slant) -> Int { Int(slant.x != 0 and slant.y != 0) }
 
 const bells = Sense.all.map(sense => tabled_slants.map(slant => bells_of(sigma_of(sense, slant))))
 
+const has_every_bell = bells.size == 2
+  and bells.all(
+    by_slant => by_slant.size == 2 and by_slant.all(by_slice => by_slice.size == slice_count)
+  )
+
+type Height = F64 where 0.0 <= it <= 1.0
+type Bell = [Height; point_count]
+
 // The bell curve around each slice.
-fn bells_of(sigma: F64) -> List<View> {
+fn bells_of(sigma: F64) -> List<Bell> {
   List.filled_by(slice_count, number => {
     middle = F64(slice_start(number) + slice / 2) / F64(pixel_ticks)
-    var bell = [0.0; point_count]
+    var bell: Bell = [0.0; point_count]
     for i in 0..point_count {
       distance = F64(i - last_point) / F64(points_per_pixel) - middle
       bell[i] = (-0.5 * (distance / sigma).powi(2)).exp()
@@ -54,18 +65,44 @@ fn bells_of(sigma: F64) -> List<View> {
 
 // How the eye sees one unit of light that's spread over a trapezoid, which is measured in ticks.
 simd fn view_of(source: Trapezoid, slant: Slant, sense: Sense) -> View {
+  claim every light in result { light.abs() <= max_light }
+
   parts = 1 << 20
   area = sigma_of(sense, slant) * tau.sqrt()
+  prove has_every_bell and 0.5 <= area <= 3.0 by { cases sense, slant }
   var view = [0.0; point_count], before = source.parts_before(slice_start(0), parts)
   for number, bell in bells[Int(sense)][table_index(slant)] {
+    invariant 0 <= before <= parts
+    invariant every light in view { is_within(light, number) }
+
     share = source.parts_before(slice_start(number + 1), parts) - before
     if share == 0 { continue }
     before += share
     peak = F64(share) / F64(parts) / area
-    for i in 0..point_count { view[i] += peak * bell[i] }
+    prove -parts <= share <= parts
+    prove peak.abs() <= 2.5
+    for i in 0..point_count {
+      invariant every j, light in view { is_within(light, number + Int(j < i)) }
+
+      proof add_small(view[i], peak, bell[i], number)
+      view[i] += peak * bell[i]
+    }
   }
 
   view
+}
+
+spec fn is_within(light: F64, slices: Int) -> Bool {
+  opaque
+
+  claim if result { light.abs() <= max_light }
+
+  0 <= slices <= slice_count and light.abs() <= 3.0 * F64(slices)
+}
+
+proof fn add_small(light: F64, peak: F64, height: F64, slices: Int) {
+  require is_within(light, slices), slices < slice_count, peak.abs() <= 2.5, 0.0 <= height <= 1.0
+  claim is_within(light + peak * height, slices + 1)
 }
 
 const ideals = tabled_slants.map(slant => test_strokes(slant).map(stroke => ideal_of(stroke)))
@@ -84,10 +121,16 @@ fn ideal_of(stroke: Stroke) -> View {
 // What's seen of each light of pixel 0, when it alone is on. Every other pixel's looks the same but
 // moved, so there's a dark margin on each side.
 internal type Glow { lights: [[F64; point_count + 2 * margin]; 3] }
+  claim every light in @lights {
+    every share in light { share.abs() <= max_light }
+  }
 
 const margin = radius * points_per_pixel
 
 internal fn Glow.new(layout: Layout, slant: Slant, sense: Sense) -> Glow {
+  claim never panics
+  claim terminates
+
   var glow = Glow { lights: [[0.0; point_count + 2 * margin]; 3] }
   for color in 0..3 {
     (x, y) = (layout.x[color], layout.y[color])

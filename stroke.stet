@@ -3,7 +3,7 @@
 import ./filter { Filter, Scale }
 import ./layout { Color }
 import ./shape { Shape }
-import ./trapezoid { Trapezoid }
+import ./trapezoid { Trapezoid, parts_only_grow }
 import ./vector
 
 // A point's distance across a stroke is `x * slant.x + y * slant.y`, from the middle of pixel
@@ -17,6 +17,7 @@ internal table Slant | x: Int | y: Int {
 
 // Its center and width are distances across it, in twelfths of a pixel.
 internal data Stroke { slant: Slant, center: Int, width: Int }
+  where -6 <= center <= 6 and 0 <= width <= 18
 
 // No filter spreads a test stroke further than this many pixels from pixel (0, 0).
 internal const radius = 4
@@ -26,6 +27,8 @@ internal const strokes_per_slant = 18
 
 // Strokes of a half, one, and one and a half pixels, each at six positions within a pixel.
 internal fn test_strokes(slant: Slant) -> List<Stroke> {
+  claim result.size == strokes_per_slant
+
   [6, 12, 18].flat_map(width => [-5, -3, -1, 1, 3, 5].map(center => Stroke {
     slant,
     center,
@@ -36,11 +39,17 @@ internal fn test_strokes(slant: Slant) -> List<Stroke> {
 // All the test strokes of one slant, in a row of cells, so that one call can filter them. A cell is
 // a profile long and three pixels thick, and its first and last pixels are blank. Bars are in a
 // column instead.
-internal type Sheet { slant: Slant, scale: Scale, width: Size, samples: List<u8> }
+internal type Sheet { slant: Slant, internal readonly scale: Scale, width: Size, samples: List<u8> }
+  claim @width == (if @slant == :bar { 3 } else { sheet_pixels }) * @scale.x
+  claim @samples.size == 3 * sheet_pixels * @scale.x * @scale.y
 
 internal const sheet_pixels = strokes_per_slant * profile_size
 
 internal fn Sheet.new(slant: Slant, scale: Scale) -> Sheet {
+  claim never panics
+  claim terminates
+  claim result.scale == scale
+
   width = (if slant == :bar { 3 } else { sheet_pixels }) * scale.x
   samples = List.filled(3 * sheet_pixels * scale.x * scale.y, u8(0))
   var sheet = Sheet { slant, scale, width, samples }
@@ -49,6 +58,8 @@ internal fn Sheet.new(slant: Slant, scale: Scale) -> Sheet {
 }
 
 fn Sheet.draw(edit self, stroke: Stroke, first_pixel: Size) {
+  require first_pixel + 7 <= sheet_pixels
+
   (slant, scale) = (@slant, @scale)
   (columns, rows, corner) = if slant == :bar {
     (3 * scale.x, 7 * scale.y, first_pixel * scale.y * @width)
@@ -70,10 +81,13 @@ fn Sheet.draw(edit self, stroke: Stroke, first_pixel: Size) {
 
     // Counting half levels keeps the total even, so both edges are rounded alike.
     halves = sample.parts_before(end * twelfth, 510) - sample.parts_before(start * twelfth, 510)
+    proof parts_only_grow(sample, start * twelfth, end * twelfth, 510)
     u8(halves.ceil_div(2))
   })
 
+  prove corner + (rows - 1) * @width + columns <= @samples.size by { cases slant == :bar }
   for y in 0..rows {
+    prove y * @width <= (rows - 1) * @width
     from = levels[(if slant.y < 0 { rows - 1 - y } else { y }) * per_row..]
     edit row = @samples[corner + y * @width..][..columns]
     match per_column {
@@ -89,6 +103,8 @@ internal type Profiles = [[u8; sheet_pixels]; 3]
 
 internal fn Sheet.filtered(self, filter: Filter) -> Profiles {
   require filter.scale() == @scale
+  claim never panics
+  claim terminates
 
   shape = Shape.new(@samples, @width, @samples.size / @width) catch _ {
     panic("a sheet has a sample for each position")
@@ -98,7 +114,11 @@ internal fn Sheet.filtered(self, filter: Filter) -> Profiles {
   if @slant == :bar {
     coverage = filter.apply(shape)
     bounds = coverage.bounds
+    prove shape.height == sheet_pixels * @scale.y
+    prove bounds.left <= 0 and bounds.left + bounds.width >= 3
+    prove bounds.top <= 0 and bounds.top + bounds.height >= sheet_pixels
     for c, color in Color.all {
+      prove coverage.plane(color).size == bounds.width * bounds.height
       middle = coverage.plane(color)[1 - bounds.left - bounds.top * bounds.width..]
       for y in 0..sheet_pixels { profiles[c][y] = middle[y * bounds.width] }
     }

@@ -75,6 +75,10 @@ internal fn apply(filter: Filter, shape: Shape) -> Coverage {
 // Works out just the row of pixels at `y`.
 internal fn apply_to_row(filter: Filter, shape: Shape, y: Int) -> Coverage {
   require shape.top <= y * filter.y.scale < shape.top + shape.height
+  claim result.bounds == Bounds { ..filter.bounds(shape), top: y, height: 1 }
+  claim every color: Color {
+    is_plane(result.plane(color), filter, shape, color, result.bounds)
+  }
 
   apply_in_bands(filter, shape, Bounds { ..filter.bounds(shape), top: y, height: 1 }, band_samples)
 }
