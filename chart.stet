@@ -2,9 +2,12 @@
 //
 // Each filter has a vector lane, so its sums are added in the same order as if it were alone.
 
-import ./eye { Glow, ideal_views, point_count }
+part proofs/chart
+
+import ./eye { Glow, ideal_views, max_light, point_count }
 import ./filter { Filter, Scale }
 import ./layout { Layout }
+import ./model { byte_at }
 import ./stroke { Profiles, Sheet, Slant, profile_size, sheet_pixels, strokes_per_slant }
 
 // Both are in thousandths.
@@ -23,8 +26,18 @@ const lanes = 32
 
 type Row = [F64; lanes]
 
-// The filters have to have this scale.
+// A filter's score depends on nothing but that filter and the screen.
+internal spec fn score_alone(layout: Layout, filter: Filter) -> Score {
+  opaque
+
+  totals_alone(layout, filter).score()
+}
+
 internal fn scores(layout: Layout, scale: Scale, filters: [Filter]) -> List<Score> {
+  proved require every filter in filters { filter.scale() == scale }
+  claim result.size == filters.size
+  claim every i, filter in filters { result[i] == score_alone(layout, filter) }
+
   totals_of(layout, scale, filters).map(totals => totals.score())
 }
 
@@ -58,23 +71,20 @@ fn sum_of_squared_ideals() -> F64 {
 type Batch { fringe: Row = [0.0; lanes], squared_error: Row = [0.0; lanes] }
 
 fn totals_of(layout: Layout, scale: Scale, filters: [Filter]) -> List<Totals> {
-  gray = Filter.gray(scale)
-  var batches = List.filled(filters.size.ceil_div(lanes), Batch {}), lights = Lights {}
-  for slant in Slant.all {
-    brightness_glow = Glow.new(layout, slant, :brightness)
-    color_glow = Glow.new(layout, slant, :color)
-    sheet = Sheet.new(slant, scale)
-    in_gray = sheet.filtered(gray)
-    profiles = filters.map(filter => sheet.filtered(filter))
-    brightest = brightest_of(profiles)
-    for stroke, ideal in ideal_views(slant) {
-      trace = trace_of(in_gray, stroke, color_glow)
-      for i, edit batch in batches {
-        lights.show(profiles.chunk_up_to(i, lanes), brightest, stroke)
-        batch.add_error(lights, brightness_glow, ideal)
-        batch.add_fringe(lights, color_glow, trace)
-      }
+  proved require every filter in filters { filter.scale() == scale }
+  claim result.size == filters.size
+  claim every i, filter in filters { identical(result[i], totals_alone(layout, filter)) }
+
+  var batches = List.filled(filters.size.ceil_div(lanes), Batch {})
+  for done, slant in Slant.all {
+    invariant batches.size == filters.size.ceil_div(lanes)
+    invariant every i, filter in filters {
+      identical(running_of(batches, i), after_slants(layout, filter, done))
     }
+
+    sheet = Sheet.new(slant, scale)
+    Scene.new(layout, sheet)
+      .add_strokes(filters.map(filter => sheet.filtered(filter)), edit batches)
   }
 
   List.filled_by(filters.size, i => {
@@ -87,16 +97,100 @@ fn totals_of(layout: Layout, scale: Scale, filters: [Filter]) -> List<Totals> {
   })
 }
 
+// All that's needed to look at one slant's strokes, whatever the filter.
+type Scene { slant: Slant, brightness_glow: Glow, color_glow: Glow, in_gray: Profiles }
+
+fn Scene.new(layout: Layout, sheet: Sheet) -> Scene {
+  Scene {
+    slant: sheet.slant,
+    brightness_glow: Glow.new(layout, sheet.slant, :brightness),
+    color_glow: Glow.new(layout, sheet.slant, :color),
+    in_gray: sheet.filtered(Filter.gray(sheet.scale)),
+  }
+}
+
+fn Scene.add_strokes(self, filtered: [Profiles], edit batches: [Batch]) {
+  require batches.size == filtered.size.ceil_div(lanes)
+  claim every i, profiles in filtered {
+    identical(
+      running_of(batches, i),
+      @after_strokes(running_of(old batches, i), profiles, strokes_per_slant),
+    )
+  }
+
+  brightest = brightest_of(filtered)
+  var lights = Lights {}
+  for stroke in 0..strokes_per_slant {
+    invariant every i, profiles in filtered {
+      identical(
+        running_of(batches, i),
+        @after_strokes(running_of(old batches, i), profiles, stroke),
+      )
+    }
+
+    @add_stroke(stroke, filtered, brightest, edit lights, edit batches)
+  }
+}
+
+// `lights` is only scratch space.
+fn Scene.add_stroke(
+  self,
+  stroke: Size,
+  filtered: [Profiles],
+  brightest: Profiles,
+  edit lights: Lights,
+  edit batches: [Batch],
+) {
+  require stroke < strokes_per_slant, batches.size == filtered.size.ceil_div(lanes)
+  proved require every profiles in filtered { is_no_brighter(profiles, brightest) }
+  claim every i, profiles in filtered {
+    identical(running_of(batches, i), @after_stroke(running_of(old batches, i), profiles, stroke))
+  }
+
+  trace = trace_of(@in_gray, stroke, @color_glow)
+  for done in 0..batches.size {
+    invariant every later in done..batches.size { identical(batches[later], (old batches)[later]) }
+    invariant every i in 0..min(done * lanes, filtered.size) {
+      identical(
+        running_of(batches, i),
+        @after_stroke(running_of(old batches, i), filtered[i], stroke),
+      )
+    }
+
+    in_batch = filtered.chunk_up_to(done, lanes)
+    spec showing = Showing { filtered: in_batch, stroke }
+    lights.show(in_batch, brightest, stroke)
+    batches[done].add_error(
+      lights,
+      @brightness_glow,
+      ideal_views(@slant)[stroke],
+      proof_only(showing),
+    )
+    batches[done].add_fringe(lights, @color_glow, trace, proof_only(showing))
+    prove every k, profiles in in_batch {
+      identical(batches[done].lane(k), @after_stroke((old batches)[done].lane(k), profiles, stroke))
+    }
+  }
+}
+
 // The highest level that any filter gives each light.
 fn brightest_of(filtered: [Profiles]) -> Profiles {
+  claim every profiles in filtered { is_no_brighter(profiles, result) }
+
   var brightest: Profiles = [[0; sheet_pixels]; 3]
-  for profiles in filtered {
-    for color, edit levels in brightest {
-      for i, edit level in levels { level = max(level, profiles[color][i]) }
-    }
+  for done, profiles in filtered {
+    invariant every earlier in filtered[..done] { is_no_brighter(earlier, brightest) }
+
+    for color in 0..3 { brighten(edit brightest[color], profiles[color]) }
   }
 
   brightest
+}
+
+inline fn brighten(edit levels: [u8; sheet_pixels], least: [u8; sheet_pixels]) {
+  claim every i, level in levels { level == max((old levels)[i], least[i]) }
+
+  for i, edit level in levels { level = max(level, least[i]) }
 }
 
 // How strongly each filter turns on each color of each pixel, for one stroke. Only the pixels from
@@ -109,74 +203,183 @@ type Lights {
 
 type Edge = Int where 0 <= it <= profile_size
 
-const strength_of_level = List.filled_by(256, level => F64(level) / 255.0)
+type Strength = F64 where 0.0 <= it <= 1.0
+
+const strength_of_level: List<Strength> = List.filled_by(256, level => F64(level) / 255.0)
 
 fn Lights.show(edit self, filtered: [Profiles], brightest: Profiles, stroke: Size) {
   require filtered.size <= lanes, stroke < strokes_per_slant
+  proved require every profiles in filtered { is_no_brighter(profiles, brightest) }
+  claim @shows(Showing { filtered, stroke })
 
-  start = stroke * profile_size
   for color in 0..3 {
-    ink = brightest[color][start..][..profile_size]
-    @first[color] = ink.find_where(level => level > 0) else 0
-    @end[color] = (ink.find_last_where(level => level > 0) else -1) + 1
-    for pixel in @first[color]..@end[color] {
-      for k, profiles in filtered {
-        @strengths[color][pixel][k] = strength_of_level[profiles[color][start + pixel]]
-      }
-    }
+    invariant every earlier in 0..color { @shows_color(Showing { filtered, stroke }, earlier) }
+
+    (@first[color], @end[color]) =
+      show_color(edit @strengths[color], filtered, brightest, stroke, color)
   }
 }
 
-inline fn Lights.seen(self, glow: Glow, color: Int, point: Int) -> Row {
+// Returns the range of pixels that it filled in.
+inline fn show_color(
+  edit rows: [Row; profile_size],
+  filtered: [Profiles],
+  brightest: Profiles,
+  stroke: Size,
+  color: Size,
+) -> (Edge, Edge) {
+  require filtered.size <= lanes, stroke < strokes_per_slant, color < 3
+  proved require every profiles in filtered { is_no_brighter(profiles, brightest) }
+  claim has_strengths(rows, result.0, result.1, Showing { filtered, stroke }, color)
+
+  start = stroke * profile_size
+  ink = brightest[color][start..][..profile_size]
+  first = ink.find_where(level => level > 0) else 0
+  end = (ink.find_last_where(level => level > 0) else -1) + 1
+  prove first <= end
+  prove every pixel in 0..profile_size {
+    first <= pixel < end or brightest[color][start + pixel] == 0
+  } by {
+    prove ink[pixel] == brightest[color][start + pixel]
+  }
+
+  for pixel in first..end {
+    invariant every earlier in first..pixel {
+      has_lanes(rows[earlier], filtered, stroke, color, earlier)
+    }
+
+    fill_lanes(edit rows[pixel], filtered, stroke, color, pixel)
+  }
+
+  (first, end)
+}
+
+inline fn fill_lanes(edit row: Row, filtered: [Profiles], stroke: Size, color: Size, pixel: Size) {
+  require color < 3
+  claim has_lanes(row, filtered, stroke, color, pixel)
+
+  for k, profiles in filtered {
+    invariant has_lanes(row, filtered[..k], stroke, color, pixel)
+
+    row[k] = strength_of_level[profiles[color][stroke * profile_size + pixel]]
+  }
+}
+
+inline fn Lights.seen(
+  self,
+  glow: Glow,
+  color: Int,
+  point: Int,
+  showing: ProofOnly<Showing>,
+) -> Row {
+  proved require 0 <= color < 3, 0 <= point < point_count, @shows(showing)
+  claim every k in 0..showing.filtered.size {
+    identical(result[k], showing.sight(k, glow).seen(color, point))
+  }
+
+  proof skipped_pixels_are_dark(self, showing, glow, color, point)
   var sum = [0.0; lanes]
   for pixel in @first[color]..@end[color] {
-    share = glow.at(color, pixel, point)
-    for k in 0..lanes { sum[k] += @strengths[color][pixel][k] * share }
+    invariant every k in 0..showing.filtered.size {
+      identical(sum[k], showing.sight(k, glow).light(color, point, pixel))
+    }
+
+    add_scaled(edit sum, @strengths[color][pixel], glow.at(color, pixel, point))
   }
 
   sum
 }
 
+inline fn add_scaled(edit sum: Row, row: Row, factor: F64) {
+  claim every k in 0..lanes { identical(sum[k], (old sum)[k] + row[k] * factor) }
+
+  for k in 0..lanes { sum[k] += row[k] * factor }
+}
+
 // This and `add_fringe` take slices, so that their loops over the points aren't unrolled.
-simd fn Batch.add_error(edit self, lights: Lights, glow: Glow, ideal: [F64]) {
+simd fn Batch.add_error(
+  edit self,
+  lights: Lights,
+  glow: Glow,
+  ideal: [F64],
+  showing: ProofOnly<Showing>,
+) {
   require ideal.size <= point_count
+  proved require lights.shows(showing)
+  claim showing.has_errors(@squared_error, old @squared_error, glow, ideal, ideal.size)
 
   var sum = @squared_error
   for point, wanted in ideal {
+    invariant showing.has_errors(sum, @squared_error, glow, ideal, point)
+
     var brightness = [0.0; lanes]
     for color in 0..3 {
-      seen = lights.seen(glow, color, point)
-      for k in 0..lanes { brightness[k] += luminance[color] * seen[k] }
+      invariant every k in 0..showing.filtered.size {
+        identical(brightness[k], showing.sight(k, glow).brightness(point, color))
+      }
+
+      add_scaled(edit brightness, lights.seen(glow, color, point, showing), luminance[color])
     }
 
-    for k in 0..lanes {
-      error = brightness[k] - wanted
-      sum[k] += error * error
-    }
+    add_squares(edit sum, brightness, wanted)
   }
 
   @squared_error = sum
 }
 
+inline fn add_squares(edit sum: Row, row: Row, wanted: F64) {
+  claim every k in 0..lanes {
+    identical(sum[k], (old sum)[k] + (row[k] - wanted) * (row[k] - wanted))
+  }
+
+  for k in 0..lanes {
+    error = row[k] - wanted
+    sum[k] += error * error
+  }
+}
+
 // A tint is the difference between a pair of colors, and a fringe is how far it strays from the
 // trace.
-simd fn Batch.add_fringe(edit self, lights: Lights, glow: Glow, trace: [Tints]) {
+simd fn Batch.add_fringe(
+  edit self,
+  lights: Lights,
+  glow: Glow,
+  trace: [Tints],
+  showing: ProofOnly<Showing>,
+) {
   require trace.size <= point_count
+  proved require lights.shows(showing)
+  claim showing.has_fringes(@fringe, old @fringe, glow, trace, trace.size)
 
   var worst = @fringe
   for point, gray in trace {
+    invariant showing.has_fringes(worst, @fringe, glow, trace, point)
+
     var seen = [[0.0; lanes]; 3]
-    for color in 0..3 { seen[color] = lights.seen(glow, color, point) }
+    for color in 0..3 { seen[color] = lights.seen(glow, color, point, showing) }
+    spec before = worst
     for pair in 0..3 {
-      (low, high) = (gray.low[pair], gray.high[pair])
-      for k in 0..lanes {
-        tint = seen[pair][k] - seen[(pair + 1) % 3][k]
-        worst[k] = larger(larger(tint - high, low - tint), worst[k])
+      invariant every k in 0..showing.filtered.size {
+        identical(worst[k], showing.sight(k, glow).fringe_at(before[k], gray, point, pair))
       }
+
+      keep_worst(edit worst, seen[pair], seen[(pair + 1) % 3], gray.low[pair], gray.high[pair])
     }
   }
 
   @fringe = worst
+}
+
+inline fn keep_worst(edit worst: Row, a: Row, b: Row, low: F64, high: F64) {
+  claim every k in 0..lanes {
+    tint = a[k] - b[k]
+    identical(worst[k], larger(larger(tint - high, low - tint), (old worst)[k]))
+  }
+
+  for k in 0..lanes {
+    tint = a[k] - b[k]
+    worst[k] = larger(larger(tint - high, low - tint), worst[k])
+  }
 }
 
 // Unlike `max`, this is one instruction, because it needn't handle NaN.

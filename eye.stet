@@ -2,7 +2,7 @@
 
 import math { tau }
 import ./layout { Layout, pixel_ticks }
-import ./stroke { Slant, Stroke, radius, test_strokes }
+import ./stroke { Slant, Stroke, radius, strokes_per_slant, test_strokes }
 import ./trapezoid { Trapezoid }
 
 // The eye is a Gaussian blur of this many pixels. It sees color less finely than brightness, which
@@ -108,7 +108,11 @@ proof fn add_small(light: F64, peak: F64, height: F64, slices: Int) {
 const ideals = tabled_slants.map(slant => test_strokes(slant).map(stroke => ideal_of(stroke)))
 
 // The brightness of each test stroke's true shape.
-internal fn ideal_views(slant: Slant) -> [View] { ideals[table_index(slant)] }
+internal fn ideal_views(slant: Slant) -> [View] {
+  claim result.size == strokes_per_slant
+
+  ideals[table_index(slant)]
+}
 
 fn ideal_of(stroke: Stroke) -> View {
   twelfth = pixel_ticks / 12

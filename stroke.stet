@@ -39,7 +39,12 @@ internal fn test_strokes(slant: Slant) -> List<Stroke> {
 // All the test strokes of one slant, in a row of cells, so that one call can filter them. A cell is
 // a profile long and three pixels thick, and its first and last pixels are blank. Bars are in a
 // column instead.
-internal type Sheet { slant: Slant, internal readonly scale: Scale, width: Size, samples: List<u8> }
+internal type Sheet {
+  internal readonly slant: Slant,
+  internal readonly scale: Scale,
+  width: Size,
+  samples: List<u8>,
+}
   claim @width == (if @slant == :bar { 3 } else { sheet_pixels }) * @scale.x
   claim @samples.size == 3 * sheet_pixels * @scale.x * @scale.y
 

@@ -33,6 +33,8 @@ pub type Score = chart.Score
 
 // Scores any filter on any screen, including a screen that it wasn't built for.
 pub fn measure(filter: Filter, layout: Layout) -> Score {
+  claim result == chart.score_alone(layout, filter)
+
   chart.scores(layout, filter.scale(), [filter])[0]
 }
 
