@@ -4,7 +4,7 @@
 
 part proofs/chart
 
-import ./eye { Glow, ideal_views, max_light, point_count }
+import ./eye { Glow, Height, View, ideal_views, max_light, point_count }
 import ./filter { Filter, Scale }
 import ./layout { Layout }
 import ./model { byte_at }
@@ -37,6 +37,7 @@ internal fn scores(layout: Layout, scale: Scale, filters: [Filter]) -> List<Scor
   proved require every filter in filters { filter.scale() == scale }
   claim result.size == filters.size
   claim every i, filter in filters { result[i] == score_alone(layout, filter) }
+  claim score_alone(layout, Filter.gray(scale)).fringe == 0
 
   totals_of(layout, scale, filters).map(totals => totals.score())
 }
@@ -44,8 +45,16 @@ internal fn scores(layout: Layout, scale: Scale, filters: [Filter]) -> List<Scor
 // A score before it's rounded.
 internal data Totals { fringe: F64, squared_error: F64, squared_ideal: F64 }
 
+spec fn Totals.are_finite(self) -> Bool {
+  0.0 <= @fringe <= 1e4 and 0.0 <= @squared_error <= 1e13 and 1.0 <= @squared_ideal <= 1e13
+}
+
 // A fringe is rounded up, so that one just over a limit doesn't pass for being at it.
 fn Totals.score(self) -> Score {
+  proved require @are_finite()
+  claim never panics
+  claim if identical(@fringe, 0.0) { result.fringe == 0 }
+
   Score {
     fringe: whole((1000.0 * @fringe).ceil()),
     sharpness: whole((1000.0 * (1.0 - (@squared_error / @squared_ideal).sqrt())).round()),
@@ -74,17 +83,20 @@ fn totals_of(layout: Layout, scale: Scale, filters: [Filter]) -> List<Totals> {
   proved require every filter in filters { filter.scale() == scale }
   claim result.size == filters.size
   claim every i, filter in filters { identical(result[i], totals_alone(layout, filter)) }
+  claim identical(totals_alone(layout, Filter.gray(scale)).fringe, 0.0)
 
   var batches = List.filled(filters.size.ceil_div(lanes), Batch {})
   for done, slant in Slant.all {
+    invariant identical(after_slants(layout, Filter.gray(scale), done).fringe, 0.0)
     invariant batches.size == filters.size.ceil_div(lanes)
     invariant every i, filter in filters {
       identical(running_of(batches, i), after_slants(layout, filter, done))
     }
 
     sheet = Sheet.new(slant, scale)
-    Scene.new(layout, sheet)
-      .add_strokes(filters.map(filter => sheet.filtered(filter)), edit batches)
+    scene = Scene.new(layout, sheet)
+    scene.add_strokes(filters.map(filter => sheet.filtered(filter)), edit batches)
+    proof gray_slant(layout, scale, done)
   }
 
   List.filled_by(filters.size, i => {
@@ -101,6 +113,10 @@ fn totals_of(layout: Layout, scale: Scale, filters: [Filter]) -> List<Totals> {
 type Scene { slant: Slant, brightness_glow: Glow, color_glow: Glow, in_gray: Profiles }
 
 fn Scene.new(layout: Layout, sheet: Sheet) -> Scene {
+  claim never panics
+  claim terminates
+  claim result.in_gray == sheet.filtered(Filter.gray(sheet.scale))
+
   Scene {
     slant: sheet.slant,
     brightness_glow: Glow.new(layout, sheet.slant, :brightness),
@@ -301,7 +317,7 @@ simd fn Batch.add_error(
   edit self,
   lights: Lights,
   glow: Glow,
-  ideal: [F64],
+  ideal: [Height],
   showing: ProofOnly<Showing>,
 ) {
   require ideal.size <= point_count
@@ -392,22 +408,62 @@ inline fn larger(a: F64, b: F64) -> F64 {
 type Tints { low: [F64; 3] = [0.0; 3], high: [F64; 3] = [0.0; 3] }
 
 simd fn trace_of(in_gray: Profiles, stroke: Size, glow: Glow) -> [Tints; point_count] {
-  var seen = [[0.0; point_count]; 3], trace = [Tints {}; point_count]
-  for color in 0..3 {
-    for pixel, level in in_gray[color].chunk(stroke, profile_size) {
-      if level == 0 { continue }
-      strength = strength_of_level[level]
-      for i in 0..point_count { seen[color][i] += strength * glow.at(color, pixel, i) }
-    }
-  }
+  spec sight = Sight { profiles: in_gray, stroke, glow }
 
-  for i, edit tints in trace {
-    for pair in 0..3 {
-      tint = seen[pair][i] - seen[(pair + 1) % 3][i]
-      tints.low[pair] = -larger(-tint, 0.0)
-      tints.high[pair] = larger(tint, 0.0)
+  require stroke < strokes_per_slant
+  claim never panics
+  claim every point, tints in result { sight.has_tints(tints, point) and tints.are_finite() }
+
+  var seen = [[0.0; point_count]; 3], trace = [Tints {}; point_count]
+  for color in 0..3 { seen[color] = seen_alone(in_gray, stroke, glow, color) }
+  for i in 0..point_count {
+    invariant every point in 0..i {
+      sight.has_tints(trace[point], point) and trace[point].are_finite()
     }
+
+    trace[i] = Tints.of([seen[0][i], seen[1][i], seen[2][i]])
   }
 
   trace
+}
+
+inline fn Tints.of(colors: [F64; 3]) -> Tints {
+  claim if every light in colors { light.abs() <= 2700.0 } { result.are_finite() }
+  claim every pair in 0..3 { result.has(pair, colors[pair] - colors[(pair + 1) % 3]) }
+
+  var tints = Tints {}
+  for pair in 0..3 {
+    tint = colors[pair] - colors[(pair + 1) % 3]
+    tints.low[pair] = -larger(-tint, 0.0)
+    tints.high[pair] = larger(tint, 0.0)
+  }
+
+  tints
+}
+
+inline fn seen_alone(profiles: Profiles, stroke: Size, glow: Glow, color: Size) -> View {
+  spec sight = Sight { profiles, stroke, glow }
+
+  require stroke < strokes_per_slant, color < 3
+  claim every point, light in result { identical(light, sight.seen(color, point)) }
+
+  var seen = [0.0; point_count]
+  for pixel, level in profiles[color].chunk(stroke, profile_size) {
+    invariant every j, light in seen { identical(light, sight.light(color, j, pixel)) }
+
+    prove level == byte_at(profiles[color], stroke * profile_size + pixel)
+    proof dark_pixel_is_unseen(sight, color, pixel)
+    if level == 0 { continue }
+    strength = strength_of_level[level]
+    prove identical(strength, strength_at(profiles, stroke, color, pixel))
+    for i in 0..point_count {
+      invariant every j, light in seen {
+        identical(light, sight.light(color, j, pixel + Int(j < i)))
+      }
+
+      seen[i] += strength * glow.at(color, pixel, i)
+    }
+  }
+
+  seen
 }

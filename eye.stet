@@ -46,14 +46,14 @@ const has_every_bell = bells.size == 2
     by_slant => by_slant.size == 2 and by_slant.all(by_slice => by_slice.size == slice_count)
   )
 
-type Height = F64 where 0.0 <= it <= 1.0
-type Bell = [Height; point_count]
+internal type Height = F64 where 0.0 <= it <= 1.0
+internal type Curve = [Height; point_count]
 
 // The bell curve around each slice.
-fn bells_of(sigma: F64) -> List<Bell> {
+fn bells_of(sigma: F64) -> List<Curve> {
   List.filled_by(slice_count, number => {
     middle = F64(slice_start(number) + slice / 2) / F64(pixel_ticks)
-    var bell: Bell = [0.0; point_count]
+    var bell: Curve = [0.0; point_count]
     for i in 0..point_count {
       distance = F64(i - last_point) / F64(points_per_pixel) - middle
       bell[i] = (-0.5 * (distance / sigma).powi(2)).exp()
@@ -108,17 +108,20 @@ proof fn add_small(light: F64, peak: F64, height: F64, slices: Int) {
 const ideals = tabled_slants.map(slant => test_strokes(slant).map(stroke => ideal_of(stroke)))
 
 // The brightness of each test stroke's true shape.
-internal fn ideal_views(slant: Slant) -> [View] {
+internal fn ideal_views(slant: Slant) -> [Curve] {
   claim result.size == strokes_per_slant
 
   ideals[table_index(slant)]
 }
 
-fn ideal_of(stroke: Stroke) -> View {
+fn ideal_of(stroke: Stroke) -> Curve {
   twelfth = pixel_ticks / 12
   outline = Trapezoid { center: stroke.center * twelfth, width: stroke.width * twelfth, blur: 0 }
-  var ideal = view_of(outline, stroke.slant, :brightness)
-  for edit light in ideal { light *= F64(stroke.width) / 12.0 }
+  var ideal: Curve = [0.0; point_count]
+  for i, light in view_of(outline, stroke.slant, :brightness) {
+    ideal[i] = light * (F64(stroke.width) / 12.0)
+  }
+
   ideal
 }
 
@@ -154,5 +157,9 @@ internal fn Glow.new(layout: Layout, slant: Slant, sense: Sense) -> Glow {
 
 // `pixel` counts from the start of a profile.
 internal inline fn Glow.at(self, color: Int, pixel: Int, point: Int) -> F64 {
+  proved require 0 <= color < 3, 0 <= pixel <= 2 * radius, 0 <= point < point_count
+  claim never panics
+  claim result.abs() <= max_light
+
   @lights[color][point + 2 * margin - pixel * points_per_pixel]
 }

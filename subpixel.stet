@@ -33,7 +33,10 @@ pub type Score = chart.Score
 
 // Scores any filter on any screen, including a screen that it wasn't built for.
 pub fn measure(filter: Filter, layout: Layout) -> Score {
+  claim never panics
+  claim terminates
   claim result == chart.score_alone(layout, filter)
+  claim if filter == Filter.gray(filter.scale()) { result.fringe == 0 }
 
   chart.scores(layout, filter.scale(), [filter])[0]
 }

@@ -22,6 +22,7 @@ spec data Sight { profiles: Profiles, stroke: Int, glow: Glow }
 spec fn Sight.light(self, color: Int, point: Int, pixels: Int) -> F64 {
   require 0 <= color < 3, 0 <= point < point_count, 0 <= pixels <= profile_size
   claim not identical(result, -0.0)
+  claim result.abs() <= 300.0 * F64(pixels)
 
   if pixels == 0 { return 0.0 }
   strength = strength_at(@profiles, @stroke, color, pixels - 1)
@@ -32,6 +33,7 @@ spec fn Sight.seen(self, color: Int, point: Int) -> F64 {
   opaque
 
   require 0 <= color < 3, 0 <= point < point_count
+  claim result.abs() <= 2700.0
 
   @light(color, point, profile_size)
 }
@@ -65,6 +67,7 @@ proof fn zero_adds_nothing(sum: F64, strength: F64, share: F64) {
 
 spec fn Sight.brightness(self, point: Int, colors: Int) -> F64 {
   require 0 <= point < point_count, 0 <= colors <= 3
+  claim result.abs() <= 3000.0 * F64(colors)
 
   if colors == 0 { return 0.0 }
   @brightness(point, colors - 1) + luminance[colors - 1] * @seen(colors - 1, point)
@@ -252,6 +255,229 @@ spec fn after_slants(layout: Layout, filter: Filter, slants: Int) -> Running {
 spec fn totals_alone(layout: Layout, filter: Filter) -> Totals {
   opaque
 
+  claim result.are_finite() by { slants_stay_finite(layout, filter, Slant.all.size) }
+
   running = after_slants(layout, filter, Slant.all.size)
   Totals { fringe: running.fringe, squared_error: running.squared_error, squared_ideal }
+}
+
+// Why the totals are finite. The limits are loose, since any will do.
+
+spec fn is_sum_of_errors(sum: F64, terms: Int) -> Bool {
+  opaque
+
+  claim if result { 0.0 <= sum <= 1e13 }
+
+  0 <= terms <= 4000 and 0.0 <= sum <= 1e9 * F64(terms)
+}
+
+spec fn Running.is_finite(self, strokes: Int) -> Bool {
+  0.0 <= @fringe <= 1e4 and is_sum_of_errors(@squared_error, strokes * point_count)
+}
+
+proof fn error_stays_finite(sum: F64, terms: Int, brightness: F64, ideal: F64) {
+  require is_sum_of_errors(sum, terms),
+    terms < 4000,
+    brightness.abs() <= 9000.0,
+    ideal.abs() <= max_light
+  claim is_sum_of_errors(sum + (brightness - ideal) * (brightness - ideal), terms + 1)
+
+  prove 0.0 <= (brightness - ideal) * (brightness - ideal) <= 1e8
+}
+
+proof fn errors_stay_finite(sight: Sight, start: F64, terms: Int, ideal: [F64], points: Int) {
+  require 0 <= points <= min(ideal.size, point_count),
+    every light in ideal { light.abs() <= max_light }
+  require is_sum_of_errors(start, terms), terms + points <= 4000
+  decreases points
+  claim is_sum_of_errors(sight.error_after(start, ideal, points), terms + points)
+
+  if points > 0 {
+    point = points - 1
+    errors_stay_finite(sight, start, terms, ideal, point)
+    error_stays_finite(
+      sight.error_after(start, ideal, point),
+      terms + point,
+      sight.brightness(point, 3),
+      ideal[point],
+    )
+  }
+}
+
+proof fn stray_stays_finite(worst: F64, a: F64, b: F64, low: F64, high: F64) {
+  require 0.0 <= worst <= 1e4,
+    a.abs() <= 2700.0,
+    b.abs() <= 2700.0,
+    -6000.0 <= low <= 0.0 <= high <= 6000.0
+  claim 0.0 <= larger(larger(a - b - high, low - (a - b)), worst) <= 1e4
+}
+
+spec fn Tints.are_finite(self) -> Bool {
+  every pair in 0..3 { -6000.0 <= @low[pair] <= 0.0 <= @high[pair] <= 6000.0 }
+}
+
+proof fn pairs_stay_finite(sight: Sight, start: F64, gray: Tints, point: Int, pairs: Int) {
+  require 0 <= point < point_count, 0 <= pairs <= 3, 0.0 <= start <= 1e4, gray.are_finite()
+  decreases pairs
+  claim 0.0 <= sight.fringe_at(start, gray, point, pairs) <= 1e4
+
+  if pairs > 0 {
+    pair = pairs - 1
+    pairs_stay_finite(sight, start, gray, point, pair)
+    (a, b) = (sight.seen(pair, point), sight.seen(pairs % 3, point))
+    stray_stays_finite(
+      sight.fringe_at(start, gray, point, pair),
+      a,
+      b,
+      gray.low[pair],
+      gray.high[pair],
+    )
+  }
+}
+
+proof fn fringe_stays_finite(sight: Sight, start: F64, trace: [Tints; point_count], points: Int) {
+  require 0 <= points <= point_count,
+    0.0 <= start <= 1e4,
+    every tints in trace { tints.are_finite() }
+  decreases points
+  claim 0.0 <= sight.fringe_after(start, trace, points) <= 1e4
+
+  if points > 0 {
+    point = points - 1
+    fringe_stays_finite(sight, start, trace, point)
+    pairs_stay_finite(sight, sight.fringe_after(start, trace, point), trace[point], point, 3)
+  }
+}
+
+proof fn strokes_stay_finite(
+  scene: Scene,
+  start: Running,
+  earlier: Int,
+  profiles: Profiles,
+  strokes: Int,
+) {
+  require 0 <= strokes <= strokes_per_slant,
+    earlier <= 3 * strokes_per_slant,
+    start.is_finite(earlier)
+  decreases strokes
+  claim scene.after_strokes(start, profiles, strokes).is_finite(earlier + strokes)
+
+  if strokes > 0 {
+    stroke = strokes - 1
+    strokes_stay_finite(scene, start, earlier, profiles, stroke)
+    before = scene.after_strokes(start, profiles, stroke)
+    trace = trace_of(scene.in_gray, stroke, scene.color_glow)
+    fringe_stays_finite(
+      Sight { profiles, stroke, glow: scene.color_glow },
+      before.fringe,
+      trace,
+      point_count,
+    )
+
+    sight = Sight { profiles, stroke, glow: scene.brightness_glow }
+    (terms, ideal) = ((earlier + stroke) * point_count, ideal_views(scene.slant)[stroke])
+    errors_stay_finite(sight, before.squared_error, terms, ideal, point_count)
+  }
+}
+
+proof fn slants_stay_finite(layout: Layout, filter: Filter, slants: Int) {
+  require 0 <= slants <= Slant.all.size
+  decreases slants
+  claim after_slants(layout, filter, slants).is_finite(slants * strokes_per_slant)
+
+  if slants > 0 {
+    slants_stay_finite(layout, filter, slants - 1)
+    sheet = Sheet.new(Slant.all[slants - 1], filter.scale())
+    (before, earlier) = (after_slants(layout, filter, slants - 1), (slants - 1) * strokes_per_slant)
+    strokes_stay_finite(
+      Scene.new(layout, sheet),
+      before,
+      earlier,
+      sheet.filtered(filter),
+      strokes_per_slant,
+    )
+  }
+}
+
+// Why gray's fringe is exactly 0.
+
+spec fn Sight.has_tints(self, tints: Tints, point: Int) -> Bool {
+  opaque
+
+  0 <= point < point_count and every pair in 0..3 {
+    tints.has(pair, @seen(pair, point) - @seen((pair + 1) % 3, point))
+  }
+}
+
+spec fn Tints.has(self, pair: Int, tint: F64) -> Bool {
+  require 0 <= pair < 3
+
+  identical(@low[pair], -larger(-tint, 0.0)) and identical(@high[pair], larger(tint, 0.0))
+}
+
+proof fn dark_pixel_is_unseen(sight: Sight, color: Int, pixel: Int) {
+  require 0 <= color < 3, 0 <= pixel < profile_size
+  claim every point in 0..point_count {
+    if strength_at(sight.profiles, sight.stroke, color, pixel) == 0.0 {
+      identical(sight.light(color, point, pixel + 1), sight.light(color, point, pixel))
+    }
+  } by {
+    dark_pixels_add_nothing(sight, color, point, pixel, pixel + 1)
+  }
+}
+
+proof fn own_tint_never_strays(tint: F64) {
+  claim identical(larger(larger(tint - larger(tint, 0.0), -larger(-tint, 0.0) - tint), 0.0), 0.0)
+}
+
+proof fn own_tints_leave_no_fringe(sight: Sight, tints: Tints, point: Int, pairs: Int) {
+  require 0 <= point < point_count, 0 <= pairs <= 3, sight.has_tints(tints, point)
+  decreases pairs
+  claim identical(sight.fringe_at(0.0, tints, point, pairs), 0.0)
+
+  if pairs > 0 {
+    own_tints_leave_no_fringe(sight, tints, point, pairs - 1)
+    tint = sight.seen(pairs - 1, point) - sight.seen(pairs % 3, point)
+    prove tints.has(pairs - 1, tint)
+    own_tint_never_strays(tint)
+  }
+}
+
+proof fn own_trace_leaves_no_fringe(sight: Sight, trace: [Tints; point_count], points: Int) {
+  require 0 <= points <= point_count, every point, tints in trace { sight.has_tints(tints, point) }
+  decreases points
+  claim identical(sight.fringe_after(0.0, trace, points), 0.0)
+
+  if points > 0 {
+    point = points - 1
+    own_trace_leaves_no_fringe(sight, trace, point)
+    own_tints_leave_no_fringe(sight, trace[point], point, 3)
+  }
+}
+
+proof fn gray_strokes(scene: Scene, start: Running, strokes: Int) {
+  require 0 <= strokes <= strokes_per_slant, identical(start.fringe, 0.0)
+  decreases strokes
+  claim identical(scene.after_strokes(start, scene.in_gray, strokes).fringe, 0.0)
+
+  if strokes > 0 {
+    gray_strokes(scene, start, strokes - 1)
+    sight = Sight { profiles: scene.in_gray, stroke: strokes - 1, glow: scene.color_glow }
+    own_trace_leaves_no_fringe(
+      sight,
+      trace_of(scene.in_gray, strokes - 1, scene.color_glow),
+      point_count,
+    )
+  }
+}
+
+proof fn gray_slant(layout: Layout, scale: Scale, done: Int) {
+  require 0 <= done < Slant.all.size, Scene.new(layout, Sheet.new(Slant.all[done], scale)) returns _
+  require identical(after_slants(layout, Filter.gray(scale), done).fringe, 0.0)
+  claim identical(after_slants(layout, Filter.gray(scale), done + 1).fringe, 0.0)
+
+  sheet = Sheet.new(Slant.all[done], scale)
+  scene = Scene.new(layout, sheet)
+  prove Filter.gray(scale).scale() == scale and scene.in_gray == sheet.filtered(Filter.gray(scale))
+  gray_strokes(scene, after_slants(layout, Filter.gray(scale), done), strokes_per_slant)
 }
