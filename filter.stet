@@ -225,3 +225,14 @@ internal proof fn axes_mirror(
     kernels_mirror(a.kernels[i], b.kernels[i], of_a, of_b, scale)
   }
 }
+
+internal proof fn gray_suits_any_screen(layout: Layout, scale: Scale) {
+  claim Filter.new(layout, scale, gray_recipe) == Filter.gray(scale)
+
+  gray_ignores_lights(layout.x, Layout.rgb_stripes().x, scale.x)
+  gray_ignores_lights(layout.y, Layout.rgb_stripes().y, scale.y)
+}
+
+proof fn gray_ignores_lights(a: [Span; 3], b: [Span; 3], scale: SamplesPerPixel) {
+  claim Axis.new(a, scale, gray_recipe) == Axis.new(b, scale, gray_recipe)
+}

@@ -54,8 +54,10 @@ pub const default_max_fringe = 80
 pub fn choose(layout: Layout, scale: Scale, max_fringe: Size = default_max_fringe) -> Candidate {
   spec all = candidates(layout, scale)
 
+  claim never panics
+  claim terminates
   claim all.has(result)
-  claim result.score.fringe <= max_fringe or result.filter == Filter.gray(scale)
+  claim result.score.fringe <= max_fringe
   claim every other in all {
     if other.score.fringe <= max_fringe { other.score.sharpness <= result.score.sharpness }
   }
@@ -63,48 +65,109 @@ pub fn choose(layout: Layout, scale: Scale, max_fringe: Size = default_max_fring
   // Whatever the limit, nobody gets text that's less sharp than gray.
   claim result.score.sharpness >= all[0].score.sharpness
 
+  // Nobody gets color for nothing.
+  claim result.score.sharpness > all[0].score.sharpness or result.filter == Filter.gray(scale)
+
+  // No recipe that's on offer would do better, if it were built and measured afresh.
+  claim if measure(result.filter, layout) returns score { result.score == score }
+  claim every recipe: Recipe {
+    if is_offered(recipe) and measure(Filter.new(layout, scale, recipe), layout) returns other {
+      other.fringe > max_fringe or is_as_good(result.score, other)
+    }
+  }
+
   sharpest_within(candidates(layout, scale), max_fringe)
+}
+
+spec fn is_as_good(score: Score, other: Score) -> Bool {
+  score.sharpness >= other.sharpness
+    and if score.sharpness == other.sharpness { score.fringe <= other.fringe }
+}
+
+spec fn is_offered(recipe: Recipe) -> Bool {
+  recipe == gray_recipe or (recipe.aim > 0 and recipe.blur is 0 | 2 | 4)
 }
 
 // Builds and measures every filter that `choose` considers. The first is plain gray.
 pub fn candidates(layout: Layout, scale: Scale) -> List<Candidate> {
-  claim result.size > 0 and result[0].filter == Filter.gray(scale)
+  claim never panics
+  claim terminates
+  claim result.size == 61 and result[0].filter == Filter.gray(scale) and result[0].score.fringe == 0
+  claim every recipe: Recipe {
+    is_offered(recipe) == any candidate in result { candidate.recipe == recipe }
+  }
 
-  recipes = subpixel_recipes()
-  var filters: List<Filter> = [Filter.gray(scale)]
-  for recipe in recipes { filters.push(Filter.new(layout, scale, recipe)) }
+  // Each has its own recipe's filter, and the score that `measure` gives that filter.
+  claim every candidate in result {
+    candidate.filter == Filter.new(layout, scale, candidate.recipe)
+      and candidate.score == chart.score_alone(layout, candidate.filter)
+  }
 
+  proof filter.gray_suits_any_screen(layout, scale)
+  proof every_offer_is_listed()
+  filters = recipes.map(recipe => Filter.new(layout, scale, recipe))
   scores = chart.scores(layout, scale, filters)
   var all = List<Candidate>()
   for i, filter in take filters {
-    recipe = if i == 0 { gray_recipe } else { recipes[i - 1] }
-    all.push(Candidate { filter, recipe, score: scores[i] })
+    all.push(Candidate { filter, recipe: recipes[i], score: scores[i] })
   }
 
+  prove all.size == recipes.size and every i, recipe in recipes { all[i].recipe == recipe }
   all
 }
 
-fn subpixel_recipes() -> List<Recipe> {
-  var recipes = List<Recipe>()
+const recipes = list_recipes()
+
+fn list_recipes() -> List<Recipe> {
+  var list: List<Recipe> = [gray_recipe]
   for aim in 1..=4 {
     for size in 0..=4 {
-      for blur in 0..=4 by 2 { recipes.push(Recipe { aim, size, blur }) }
+      for blur in 0..=4 by 2 { list.push(Recipe { aim, size, blur }) }
     }
   }
 
-  recipes
+  list
+}
+
+proof fn every_offer_is_listed() {
+  claim every recipe in recipes { is_offered(recipe) }
+  claim every recipe: Recipe {
+    if is_offered(recipe) { recipes.has(recipe) }
+  } by {
+    at = if recipe.aim == 0 {
+      0
+    } else {
+      1 + 15 * (recipe.aim - 1) + 3 * recipe.size + recipe.blur / 2
+    }
+
+    prove recipes[at] == recipe
+  }
 }
 
 // The first candidate is the fallback.
 fn sharpest_within(all: [Candidate], max_fringe: Size) -> Candidate {
   require all.size > 0
+  claim any best in 0..all.size { result == all[best] and is_best(all, best, max_fringe) }
 
   var best = 0
   for i, candidate in all {
+    invariant is_best(all[..max(i, 1)], best, max_fringe)
+
     if candidate.score.fringe <= max_fringe and beats(candidate.score, all[best].score) { best = i }
   }
 
   all[best]
+}
+
+// Of several that are as good as each other, the best is the first.
+spec fn is_best(all: [Candidate], best: Int, max_fringe: Int) -> Bool {
+  0 <= best < all.size
+    and (best == 0 or all[best].score.fringe <= max_fringe)
+    and every i, other in all {
+      if i == 0 or other.score.fringe <= max_fringe {
+        is_as_good(all[best].score, other.score) and (i >= best or other.score != all[best].score)
+      }
+    }
 }
 
 fn beats(a: Score, b: Score) -> Bool {
