@@ -79,6 +79,8 @@ fn has_own_shuffle(scale: SamplesPerPixel) -> Bool { scale <= 8 or scale == 12 }
 // The samples that the pass may read for so many pixels. They start with the pixel before the
 // first.
 internal fn line_size(pixels: Size, scale: SamplesPerPixel) -> Size {
+  proved require pixels * scale <= 1 << 55
+
   (pixels.round_up(block_pixels) + 3) * scale + 64
 }
 

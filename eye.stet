@@ -27,7 +27,11 @@ internal const max_light = 256.0
 const slice = pixel_ticks / 24
 const slice_count = 3 * pixel_ticks / slice
 
-fn slice_start(number: Int) -> Int { number * slice - 3 * pixel_ticks / 2 }
+fn slice_start(number: Int) -> Int {
+  require 0 <= number <= slice_count
+
+  number * slice - 3 * pixel_ticks / 2
+}
 
 // Distances across a diagonal count for more than their length on the screen.
 fn sigma_of(sense: Sense, slant: Slant) -> F64 {
@@ -39,7 +43,9 @@ const tabled_slants = [Slant.stem, Slant.rising]
 
 fn table_index(slant: Slant) -> Int { Int(slant.x != 0 and slant.y != 0) }
 
-const bells = Sense.all.map(sense => tabled_slants.map(slant => bells_of(sigma_of(sense, slant))))
+const bells = Sense.all.map(sense => tabled_slants.map(slant => {
+  bells_of(sigma_of(sense, slant)).map(bell => as_curve(bell) else panic("a bell peaks at 1"))
+}))
 
 const has_every_bell = bells.size == 2
   and bells.all(
@@ -49,11 +55,17 @@ const has_every_bell = bells.size == 2
 internal type Height = F64 where 0.0 <= it <= 1.0
 internal type Curve = [Height; point_count]
 
+fn as_curve(view: View) -> Curve? {
+  var curve: Curve = [0.0; point_count]
+  for i, light in view { curve[i] = try Height.of(light) }
+  curve
+}
+
 // The bell curve around each slice.
-fn bells_of(sigma: F64) -> List<Curve> {
+fn bells_of(sigma: F64) -> List<View> {
   List.filled_by(slice_count, number => {
     middle = F64(slice_start(number) + slice / 2) / F64(pixel_ticks)
-    var bell: Curve = [0.0; point_count]
+    var bell = [0.0; point_count]
     for i in 0..point_count {
       distance = F64(i - last_point) / F64(points_per_pixel) - middle
       bell[i] = (-0.5 * (distance / sigma).powi(2)).exp()
@@ -105,7 +117,9 @@ proof fn add_small(light: F64, peak: F64, height: F64, slices: Int) {
   claim is_within(light + peak * height, slices + 1)
 }
 
-const ideals = tabled_slants.map(slant => test_strokes(slant).map(stroke => ideal_of(stroke)))
+const ideals = tabled_slants.map(slant => test_strokes(slant).map(stroke => {
+  as_curve(ideal_of(stroke)) else panic("no stroke is brighter than a solid area")
+}))
 
 // The brightness of each test stroke's true shape.
 internal fn ideal_views(slant: Slant) -> [Curve] {
@@ -114,14 +128,11 @@ internal fn ideal_views(slant: Slant) -> [Curve] {
   ideals[table_index(slant)]
 }
 
-fn ideal_of(stroke: Stroke) -> Curve {
+fn ideal_of(stroke: Stroke) -> View {
   twelfth = pixel_ticks / 12
   outline = Trapezoid { center: stroke.center * twelfth, width: stroke.width * twelfth, blur: 0 }
-  var ideal: Curve = [0.0; point_count]
-  for i, light in view_of(outline, stroke.slant, :brightness) {
-    ideal[i] = light * (F64(stroke.width) / 12.0)
-  }
-
+  var ideal = view_of(outline, stroke.slant, :brightness)
+  for edit light in ideal { light *= F64(stroke.width) / 12.0 }
   ideal
 }
 

@@ -68,9 +68,9 @@ pub fn Filter.apply(self, shape: Shape) -> Coverage {
   claim result.bounds == @bounds(shape)
 
   // Each plane has a byte for every pixel, which is just what the model gives.
-  claim every color: Color {
-    is_plane(result.plane(color), self, shape, color, result.bounds)
-  }
+  claim is_plane(result.red, self, shape, :red, result.bounds)
+    and is_plane(result.green, self, shape, :green, result.bounds)
+    and is_plane(result.blue, self, shape, :blue, result.bounds)
 
   // A solid area is exactly full, and an empty one is exactly 0. So is any level in between kept.
   claim every area: (u8, Color, Int, Int) {
@@ -156,6 +156,7 @@ internal fn Axis.reach(self) -> (Int, Int) {
 // last.
 internal fn Axis.pixels_reaching(self, start: Int, end: Int) -> (Int, Int) {
   require start < end
+  proved require start.abs() <= 1 << 50, end.abs() <= 1 << 50
   claim @pads(start, end - start, result.0, result.1 - result.0)
   claim result.0 * @scale <= start and end <= result.1 * @scale
   claim every pixel: Int {

@@ -1,6 +1,7 @@
 // A letter's shape as it comes in, and its coverage as it goes out.
 
 import ./layout { Color }
+import ./model { level_at }
 
 // A picture with a byte for each sample, from 0 for empty to 255 for solid. All around it is empty.
 // It borrows its samples. `left` and `top` count samples from the corner of pixel (0, 0).
@@ -38,6 +39,26 @@ pub fn Shape.new(
   top: i32 = 0,
   stride: Int? = none,
 ) -> Shape fails BadShape {
+  claim succeeds
+    == (0 <= width <= (stride else width)
+      and height >= 0
+      and (width == 0 or height == 0 or (height - 1) * (stride else width) + width <= samples.size))
+
+  claim if succeeds {
+    result.is_empty() == (width == 0 or height == 0) and result.left == left and result.top == top
+  }
+
+  claim if succeeds and not result.is_empty() { result.width == width and result.height == height }
+
+  // The shape that's filtered is the one that the caller described.
+  claim if succeeds {
+    every y in 0..height {
+      every x in 0..width {
+        samples.get(y * (stride else width) + x) == level_at(result, left + x, top + y)
+      }
+    }
+  }
+
   step = stride else width
   if width < 0 or height < 0 { fail :negative_size }
   if step < width { fail :rows_overlap }
@@ -62,7 +83,9 @@ internal inline fn Shape.own_samples(self) -> [u8] {
 pub data Bounds { left: Int, top: Int, width: Size, height: Size }
 
 pub fn Bounds.has(self, x: Int, y: Int) -> Bool {
-  @left <= x < @left + @width and @top <= y < @top + @height
+  claim result == (0 <= x - @left < @width and 0 <= y - @top < @height)
+
+  @left <= x < i128(@left) + @width and @top <= y < i128(@top) + @height
 }
 
 // How much of each light a shape covers, from 0 to 255. Each color has a byte for every pixel in
@@ -79,6 +102,8 @@ pub fn Coverage.plane(self, color: Color) -> edit List<u8> {
 
 // Returns 0 for a pixel outside the bounds.
 pub fn Coverage.at(self, color: Color, x: Int, y: Int) -> u8 {
+  require @plane(color).size >= @bounds.width * @bounds.height
+
   if not @bounds.has(x, y) { return 0 }
   @plane(color)[(y - @bounds.top) * @bounds.width + (x - @bounds.left)]
 }

@@ -28,3 +28,9 @@ test "coverage is found by a pixel's position" {
   (x, y) = each((-2, 5), (1, 5), (0, 4), (0, 7), (Int.min_value(), Int.max_value()))
   expect coverage.at(:red, x, y) == 0
 }
+
+test "bounds may end past the largest Int" {
+  last = Int.max_value()
+  bounds = Bounds { left: last, top: last, width: 2, height: 2 }
+  expect bounds.has(last, last) and not bounds.has(last - 1, last)
+}

@@ -2,6 +2,10 @@
 
 pub module
 
+must be proved
+must not panic
+must terminate
+
 import ./chart
 import ./filter { gray_recipe }
 import ./kernel

@@ -89,12 +89,7 @@ spec fn is_padded(filter: Filter, shape: Shape, bounds: Bounds) -> Bool {
     and Band { top: bounds.top, rows: bounds.height, pitch: 0 }.is_near(shape, filter.y.scale)
 }
 
-inline fn apply_in_bands(
-  filter: Filter,
-  shape: Shape,
-  bounds: Bounds,
-  band_size: Size,
-) -> Coverage {
+inline fn apply_in_bands(filter: Filter, shape: Shape, bounds: Bounds, band_size: u16) -> Coverage {
   proved require shape.is_empty() or is_padded(filter, shape, bounds)
   claim result.bounds == bounds
   claim shape.is_empty() or Job { filter, shape, bounds }.has_planes(result, bounds.height)
@@ -138,7 +133,7 @@ inline fn apply_down_only(filter: Filter, shape: Shape, edit coverage: Coverage)
   }
 }
 
-inline fn apply_both(filter: Filter, shape: Shape, band_size: Size, edit coverage: Coverage) {
+inline fn apply_both(filter: Filter, shape: Shape, band_size: u16, edit coverage: Coverage) {
   spec job = Job { filter, shape, bounds: (old coverage).bounds }
 
   proved require is_padded(filter, shape, coverage.bounds), job.has_planes(coverage, 0)
@@ -153,7 +148,13 @@ inline fn apply_both(filter: Filter, shape: Shape, band_size: Size, edit coverag
     coverage.plane(color).reserve_exact(pixels + block_pixels - 1)
   }
 
-  band_rows = if pixels * scale <= band_size { bounds.height } else { max(band_size / pitch, 1) }
+  band_rows = if pixels * scale <= band_size {
+    bounds.height
+  } else {
+    max(Int(band_size) / pitch, 1)
+  }
+
+  prove band_rows * pitch <= max(Int(band_size), pitch) and pitch <= 1 << 49
   var line = List.filled(across.line_size(band_rows * bounds.width, scale), u8(0))
   for done in 0..bounds.height by band_rows {
     invariant job.is_clear(line) and job.has_planes(coverage, done)
