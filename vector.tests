@@ -122,3 +122,39 @@ test "matches the plain version at the widths where the code changes" {
   shape = Shape.new(atlas, width, height, 1, 1, stride: width + 3)
   expect apply(filter, shape) == plain.apply(filter, shape)
 }
+
+// The passes round in turn, so only a quarter turn, which swaps them, can change a level.
+test "a shape's coverage mirrors exactly with its screen, and turns to within a level" (
+  layout: Layout,
+  recipe: Recipe,
+  scale: (SmallScale, SmallScale),
+  size: (Height, Height),
+  corner: (i8, i8),
+  seed: u16,
+) {
+  (width, height) = size
+  samples = noise(width * height, seed)
+  upright = Filter.new(layout, Scale { x: scale.0, y: scale.1 }, recipe)
+    .apply(Shape.new(samples, width, height, corner.0, corner.1))
+
+  flipped = List.filled_by(samples.size, i => samples[i / width * width + width - 1 - i % width])
+  mirrored = Filter.new(layout.mirrored(), Scale { x: scale.0, y: scale.1 }, recipe)
+    .apply(Shape.new(flipped, width, height, i32(-width - corner.0), corner.1))
+
+  on_side =
+    List.filled_by(samples.size, i => samples[(height - 1 - i % height) * width + i / height])
+  turned = Filter.new(layout.rotated(:clockwise), Scale { x: scale.1, y: scale.0 }, recipe).apply(
+    Shape.new(on_side, width: height, height: width, left: i32(-height - corner.1), top: corner.0)
+  )
+
+  bounds = upright.bounds
+  for color in Color.all {
+    for y in bounds.top - 1..=bounds.top + bounds.height {
+      for x in bounds.left - 1..=bounds.left + bounds.width {
+        level = upright.at(color, x, y)
+        expect mirrored.at(color, -1 - x, y) == level
+        expect (Int(turned.at(color, -1 - y, x)) - level).abs() <= 1
+      }
+    }
+  }
+}
