@@ -51,16 +51,13 @@ internal fn Across.new(kernel: Kernel, scale: SamplesPerPixel) -> Across {
     spec to_share = Int(remaining[start])
     for made in 0..Int(remaining[start]).ceil_div(max_weight) {
       invariant shares_out(runs, remaining, kernel, scale)
-      invariant every i in 0..start { remaining[i] == 0 }
       invariant remaining[start] == max(to_share - made * max_weight, 0)
 
       spec before = remaining
       var run = Run { first: u8(scale + kernel.first + start), quads: [[0; 4]; max_quads] }
       for i in 0..min(run_size, remaining.size - start) {
-        invariant remaining.size == before.size and run.first == scale + kernel.first + start
         invariant run.fits(i)
         invariant every j in 0..before.size { remaining[j] + run.weight(j - start) == before[j] }
-        invariant i == 0 or run.weight(0) == min(Int(before[start]), max_weight)
 
         share = min(remaining[start + i], max_weight)
         run.quads[i / 4][i % 4] = i8(share)
@@ -153,12 +150,8 @@ simd fn apply_packed<scale, quads>(runs: [Run], line: [u8], pixels: Size, edit o
   claim job.has_appended(out, old out, pixels.ceil_div(block_pixels))
 
   for block in 0..pixels.ceil_div(block_pixels) {
-    invariant job.has_appended(out, old out, block)
-
     var sums: Sums = [[half; 16]; 4]
     for count, run in runs {
-      invariant job.has_summed(sums, block, count, 0)
-
       samples = line[block * block_pixels * scale + run.first..][..48 * scale + 64 * quads]
       for group in 0..4 {
         invariant job.has_summed(sums, block, count, group)
@@ -183,8 +176,6 @@ inline fn load_packed<quads>(samples: [u8], from: Int) -> [[u64; 8]; quads] {
 
   var words = [[u64(0); 8]; quads]
   for i in 0..quads {
-    invariant every n in 0..8 * i { words[n / 8][n % 8] == samples.load_le64(from + 8 * n) }
-
     for k in 0..8 {
       invariant every n in 0..8 * i + k { words[n / 8][n % 8] == samples.load_le64(from + 8 * n) }
 
@@ -210,12 +201,8 @@ simd fn apply_spaced(
   claim job.has_appended(out, old out, pixels.ceil_div(block_pixels))
 
   for block in 0..pixels.ceil_div(block_pixels) {
-    invariant job.has_appended(out, old out, block)
-
     var sums: Sums = [[half; 16]; 4]
     for count, run in runs {
-      invariant job.has_summed(sums, block, count, 0)
-
       for group in 0..4 {
         invariant job.has_summed(sums, block, count, group)
 
@@ -240,14 +227,10 @@ inline fn load_spaced(samples: [u8], scale: SamplesPerPixel) -> [[u64; 8]; max_q
 
   var words = [[u64(0); 8]; max_quads]
   for i in 0..max_quads {
-    invariant every n in 0..8 * i { words[n / 8][n % 8] == spaced_word(samples, scale, n) }
-
     for k in 0..8 {
       invariant every n in 0..8 * i + k { words[n / 8][n % 8] == spaced_word(samples, scale, n) }
 
       words[i][k] = samples.load_le64((4 * i + k / 2) * scale + 8 * (k % 2))
-      prove (8 * i + k) / 2 == 4 * i + k / 2
-      prove words[i][k] == spaced_word(samples, scale, 8 * i + k)
     }
   }
 
@@ -266,10 +249,6 @@ inline fn add_run<step, quads>(edit sums: [i32; 16], words: [[u64; 8]; quads], r
   }
 
   for quad in 0..quads {
-    invariant every k in 0..16 {
-      sums[k] == (old sums)[k] + run.sum(bytes_of(words), k * step, quad)
-    }
-
     invariant every k in 0..16 { -131_072 * quad <= sums[k] <= 131_072 * (quad + 1) }
 
     var samples = [u8(0); 64], weights = [i8(0); 64]

@@ -137,13 +137,6 @@ fn Scene.add_strokes(self, filtered: [Profiles], edit batches: [Batch]) {
   brightest = brightest_of(filtered)
   var lights = Lights {}
   for stroke in 0..strokes_per_slant {
-    invariant every i, profiles in filtered {
-      identical(
-        running_of(batches, i),
-        @after_strokes(running_of(old batches, i), profiles, stroke),
-      )
-    }
-
     @add_stroke(stroke, filtered, brightest, edit lights, edit batches)
   }
 }
@@ -165,7 +158,6 @@ fn Scene.add_stroke(
 
   trace = trace_of(@in_gray, stroke, @color_glow)
   for done in 0..batches.size {
-    invariant every later in done..batches.size { identical(batches[later], (old batches)[later]) }
     invariant every i in 0..min(done * lanes, filtered.size) {
       identical(
         running_of(batches, i),
@@ -183,9 +175,6 @@ fn Scene.add_stroke(
       proof_only(showing),
     )
     batches[done].add_fringe(lights, @color_glow, trace, proof_only(showing))
-    prove every k, profiles in in_batch {
-      identical(batches[done].lane(k), @after_stroke((old batches)[done].lane(k), profiles, stroke))
-    }
   }
 }
 
@@ -194,9 +183,7 @@ fn brightest_of(filtered: [Profiles]) -> Profiles {
   claim every profiles in filtered { is_no_brighter(profiles, result) }
 
   var brightest: Profiles = [[0; sheet_pixels]; 3]
-  for done, profiles in filtered {
-    invariant every earlier in filtered[..done] { is_no_brighter(earlier, brightest) }
-
+  for profiles in filtered {
     for color in 0..3 { brighten(edit brightest[color], profiles[color]) }
   }
 
@@ -229,8 +216,6 @@ fn Lights.show(edit self, filtered: [Profiles], brightest: Profiles, stroke: Siz
   claim @shows(Showing { filtered, stroke })
 
   for color in 0..3 {
-    invariant every earlier in 0..color { @shows_color(Showing { filtered, stroke }, earlier) }
-
     (@first[color], @end[color]) =
       show_color(edit @strengths[color], filtered, brightest, stroke, color)
   }
@@ -252,20 +237,8 @@ inline fn show_color(
   ink = brightest[color][start..][..profile_size]
   first = ink.find_where(level => level > 0) else 0
   end = (ink.find_last_where(level => level > 0) else -1) + 1
-  prove first <= end
-  prove every pixel in 0..profile_size {
-    first <= pixel < end or brightest[color][start + pixel] == 0
-  } by {
-    prove ink[pixel] == brightest[color][start + pixel]
-  }
 
-  for pixel in first..end {
-    invariant every earlier in first..pixel {
-      has_lanes(rows[earlier], filtered, stroke, color, earlier)
-    }
-
-    fill_lanes(edit rows[pixel], filtered, stroke, color, pixel)
-  }
+  for pixel in first..end { fill_lanes(edit rows[pixel], filtered, stroke, color, pixel) }
 
   (first, end)
 }
@@ -326,8 +299,6 @@ simd fn Batch.add_error(
 
   var sum = @squared_error
   for point, wanted in ideal {
-    invariant showing.has_errors(sum, @squared_error, glow, ideal, point)
-
     var brightness = [0.0; lanes]
     for color in 0..3 {
       invariant every k in 0..showing.filtered.size {
@@ -416,13 +387,7 @@ simd fn trace_of(in_gray: Profiles, stroke: Size, glow: Glow) -> [Tints; point_c
 
   var seen = [[0.0; point_count]; 3], trace = [Tints {}; point_count]
   for color in 0..3 { seen[color] = seen_alone(in_gray, stroke, glow, color) }
-  for i in 0..point_count {
-    invariant every point in 0..i {
-      sight.has_tints(trace[point], point) and trace[point].are_finite()
-    }
-
-    trace[i] = Tints.of([seen[0][i], seen[1][i], seen[2][i]])
-  }
+  for i in 0..point_count { trace[i] = Tints.of([seen[0][i], seen[1][i], seen[2][i]]) }
 
   trace
 }

@@ -154,10 +154,6 @@ inline fn apply_narrow<lanes, taps>(down: Down, shape: Shape, band: Band, edit o
   weights = down.in_registers<lanes, taps>()
   var inside = [u8(0); lanes], tail = Tail {}
   for k in 0..lanes {
-    invariant every j in 0..k {
-      inside[j] == if j < shape.width { 255 } else { 0 }
-    }
-
     inside[k] = if u8(k) < u8(shape.width) { 255 } else { 0 }
   }
 
@@ -167,14 +163,10 @@ inline fn apply_narrow<lanes, taps>(down: Down, shape: Shape, band: Band, edit o
     invariant job.has_written(out, done) and from == job.start_of(done) and to == done * pitch
 
     spec before = out
-    proof starts_nearby(job, done)
     proof lanes_are_columns(job, Columns { samples, at: from, stride }, done, 0)
     prefetch(samples, from + narrow_lookahead, taps * lanes)
     levels = average_at<lanes, taps>(down, weights, samples, from, stride, edit tail)
     store_masked<lanes>(edit out[to..][..lanes], levels, inside)
-    prove every k in 0..lanes {
-      out[to + k] == if k < shape.width { job.level(done, k) } else { 0 }
-    }
 
     proof row_is_written(job, out, before, done)
     from += down.scale * stride
@@ -218,6 +210,8 @@ inline fn apply_wide<taps>(down: Down, shape: Shape, band: Band, edit out: [u8])
       for k in 0..64 { row[x + k] = levels[k] }
     }
 
+    // Only this row has changed.
+    prove every i in 0..out.size { to <= i < to + width or out[i] == before[i] }
     proof row_is_written(job, out, before, done)
     from += down.scale * stride
     to += pitch
@@ -340,11 +334,6 @@ inline fn average<lanes, taps>(
   if taps == looped {
     average_looped<lanes>(down.kernel, needed, row_at, columns)
   } else if taps == 1 {
-    prove weight_of(down.kernel, 0) == 256
-    prove every lane in 0..lanes {
-      columns.sum(down.kernel, 1, lane) == 256 * columns.sample(0, lane)
-    }
-
     row_at(0)
   } else {
     average_unrolled<lanes, taps>(weights, row_at, columns, proof_only(down.kernel))
@@ -458,12 +447,7 @@ inline fn subtract_products(edit sums: [u16; 32], row: [u8; 64], factors: [i8; 6
   claim every k in 0..32 { sums[k] == (old sums)[k] - pair_product(row, factors, k) }
 
   for k in 0..32 {
-    invariant every j in 0..32 {
-      sums[j] == (old sums)[j] - if j < k { pair_product(row, factors, j) } else { 0 }
-    }
-
     product = i32(row[2 * k]) * i32(factors[2 * k]) + i32(row[2 * k + 1]) * i32(factors[2 * k + 1])
-    prove product == pair_product(row, factors, k)
     sums[k] = sums[k] -% u16.wrap(i16(product.clamp(-32_768, 32_767)))
   }
 }

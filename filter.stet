@@ -72,7 +72,7 @@ pub fn Filter.apply(self, shape: Shape) -> Coverage {
     and is_plane(result.green, self, shape, :green, result.bounds)
     and is_plane(result.blue, self, shape, :blue, result.bounds)
 
-  // A solid area is exactly full, and an empty one is exactly 0. So is any level in between kept.
+  // A solid area is exactly full, and an empty one is exactly 0. Any level in between is kept too.
   claim every area: (u8, Color, Int, Int) {
     (level, color, x, y) = area
     if is_surrounded_by(level, self, shape, x, y) { result.at(color, x, y) == level }
@@ -218,11 +218,8 @@ internal proof fn axes_mirror(
   claim a.mirrors(b)
 
   spread = spread_of(lights)
-  prove every i in 0..3 { center_of(flipped[i]) == pixel_units - center_of(lights[i]) }
-  prove spread_of(flipped) == spread
   prove every i in 0..3 { a.kernels[i].mirrors(b.kernels[i], scale) } by {
     (of_a, of_b) = (recipe.window(flipped[i], spread), recipe.window(lights[i], spread))
-    prove are_mirrored(of_a, of_b) by { cases recipe.aim }
     kernels_mirror(a.kernels[i], b.kernels[i], of_a, of_b, scale)
   }
 }

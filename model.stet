@@ -183,12 +183,6 @@ internal proof fn planes_have_every_pixel(filter: Filter, shape: Shape, coverage
     coverage.at(color, x, y) == pixel_level(filter, shape, color, x, y)
   } by {
     (color, x, y) = light
-    if bounds.has(x, y) {
-      i = (y - bounds.top) * bounds.width + (x - bounds.left)
-      prove i % bounds.width == x - bounds.left and i / bounds.width == y - bounds.top
-      prove is_plane(coverage.plane(color), filter, shape, color, bounds)
-    } else {
-      outside_is_empty(filter, shape, color, x, y)
-    }
+    if not bounds.has(x, y) { outside_is_empty(filter, shape, color, x, y) }
   }
 }

@@ -90,7 +90,7 @@ fn Sheet.draw(edit self, stroke: Stroke, first_pixel: Size) {
     u8(halves.ceil_div(2))
   })
 
-  prove corner + (rows - 1) * @width + columns <= @samples.size by { cases slant == :bar }
+  prove corner + (rows - 1) * @width + columns <= @samples.size
   for y in 0..rows {
     prove y * @width <= (rows - 1) * @width
     from = levels[(if slant.y < 0 { rows - 1 - y } else { y }) * per_row..]
@@ -123,7 +123,6 @@ internal fn Sheet.filtered(self, filter: Filter) -> Profiles {
     prove bounds.left <= 0 and bounds.left + bounds.width >= 3
     prove bounds.top <= 0 and bounds.top + bounds.height >= sheet_pixels
     for c, color in Color.all {
-      prove coverage.plane(color).size == bounds.width * bounds.height
       middle = coverage.plane(color)[1 - bounds.left - bounds.top * bounds.width..]
       for y in 0..sheet_pixels { profiles[c][y] = middle[y * bounds.width] }
     }

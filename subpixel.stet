@@ -116,7 +116,6 @@ pub fn candidates(layout: Layout, scale: Scale) -> List<Candidate> {
     all.push(Candidate { filter, recipe: recipes[i], score: scores[i] })
   }
 
-  prove all.size == recipes.size and every i, recipe in recipes { all[i].recipe == recipe }
   all
 }
 
@@ -137,14 +136,6 @@ proof fn every_offer_is_listed() {
   claim every recipe in recipes { is_offered(recipe) }
   claim every recipe: Recipe {
     if is_offered(recipe) { recipes.has(recipe) }
-  } by {
-    at = if recipe.aim == 0 {
-      0
-    } else {
-      1 + 15 * (recipe.aim - 1) + 3 * recipe.size + recipe.blur / 2
-    }
-
-    prove recipes[at] == recipe
   }
 }
 

@@ -50,7 +50,6 @@ internal fn Plan.new(x: Axis, y: Axis) -> Plan {
 
   var passes = List<Pass>()
   for i, color in Color.all {
-    invariant every pass in passes { pass.is_for(x, y) }
     invariant every other: Color { times_in(passes, other) == Int(Int(other) < i) }
 
     down = Down.new(y.kernels[i], y.scale)
@@ -123,7 +122,6 @@ inline fn apply_down_only(filter: Filter, shape: Shape, edit coverage: Coverage)
     for c, (color, _) in pass.colors {
       invariant job.is_partway(coverage, band, p, c)
 
-      proof next_color(filter, p, c)
       edit plane = coverage.plane(color)
       plane = List.filled(pixels + overrun, u8(0))
       pass.down.apply(shape, band, edit plane)
@@ -186,7 +184,6 @@ inline fn apply_band(
   // The line has an empty pixel before its first row, since a kernel can reach back that far.
   (bounds, scale) = (coverage.bounds, filter.x.scale)
   inset = scale + shape.left - bounds.left * scale
-  prove line.size >= inset + band.rows * band.pitch + 64
   prove band.is_near(shape, filter.y.scale)
   for p, pass in filter.plan.passes {
     invariant job.is_clear(line) and job.is_partway(coverage, band, p, 0)

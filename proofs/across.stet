@@ -70,7 +70,7 @@ spec fn byte_of(word: u64, i: Int) -> u8 {
 
 proof fn loaded_word(bytes: [u8], at: Int) {
   require 0 <= at <= bytes.size - 8
-  claim every i in 0..8 { byte_of(bytes.load_le64(at), i) == bytes[at + i] } by { cases i }
+  claim every i in 0..8 { byte_of(bytes.load_le64(at), i) == bytes[at + i] }
 }
 
 // A run only needs the bytes that it weighs.
@@ -80,7 +80,6 @@ proof fn same_bytes(run: Run, quads: Int, bytes: [u8], from: Int, line: [u8], at
   claim run.sum(bytes, from, quads) == run.sum(line, at, 4)
 
   prove every n in 0..quads + 1 { run.sum(bytes, from, n) == run.sum(line, at, n) }
-  prove every n in quads..5 { run.sum(line, at, n) == run.sum(line, at, quads) }
 }
 
 // A run's sum a sample at a time, up to the sample `end`.
@@ -99,12 +98,6 @@ proof fn by_samples(run: Run, end: Int, line: [u8], at: Int) {
   } by {
     unfold run.sum_before(run.first + 4 * n, line, at) 4
   }
-
-  prove every n in run.first + 16..end + 1 {
-    run.sum_before(n, line, at) == run.sum(line, at + run.first, 4)
-  }
-
-  prove every n in 0..end + 1 { run.sum_before(n, line, at) >= 0 }
 }
 
 spec fn total_before(runs: [Run], end: Int, line: [u8], at: Int) -> Int {
@@ -260,15 +253,6 @@ proof fn spaced_samples(job: Job, bytes: [u8], samples: [u8], run: Run, pixel: I
   require is_spaced_out(bytes, samples, job.scale)
 
   claim job.has_samples(bytes, 16, run, pixel)
-
-  prove every k in 0..16 {
-    every i in 0..16 {
-      byte_at(bytes, k * 16 + i) == byte_at(job.line, job.start_of(pixel + k) + run.first + i)
-    }
-  } by {
-    prove byte_at(bytes, k * 16 + i) == byte_at(samples, k * job.scale + i)
-    prove 0 <= k * job.scale <= 15 * job.scale
-  }
 }
 
 spec fn is_spaced_out(bytes: [u8], samples: [u8], scale: Int) -> Bool {
@@ -308,7 +292,6 @@ proof fn run_is_added(
       and 0 <= sums[k] < 1 << 16
   } by {
     same_bytes(run, job.quads, bytes, k * step, job.line, job.start_of(pixel + k) + run.first)
-    prove stays_in_range(job.runs, job.line, job.start_of(pixel + k))
   }
 }
 
@@ -324,13 +307,6 @@ proof fn block_is_appended(
   require levels.size == block_pixels,
     every k in 0..block_pixels { levels[k] == sums[k / 16][k % 16] / 256 }
   claim job.has_appended(out + levels, before, block + 1)
-
-  done = block * block_pixels
-  prove every k in 0..block_pixels {
-    levels[k] == level_by_runs(job.runs, job.line, job.start_of(done + k))
-  } by {
-    prove job.has_added(sums[k / 16], done + 16 * (k / 16), job.runs.size)
-  }
 }
 
 spec fn Across.job(self, line: [u8]) -> Job {
@@ -374,11 +350,6 @@ proof fn packed_words(words: [[u64; 8]], samples: [u8], from: Int) {
   require 0 <= from <= samples.size - 64 * words.size
   require every n in 0..8 * words.size { words[n / 8][n % 8] == samples.load_le64(from + 8 * n) }
   claim bytes_of(words) == samples[from..][..64 * words.size]
-
-  prove every at in 0..64 * words.size { bytes_of(words)[at] == samples[from + at] } by {
-    prove words[at / 8 / 8][at / 8 % 8] == samples.load_le64(from + 8 * (at / 8))
-    loaded_word(samples, from + 8 * (at / 8))
-  }
 }
 
 spec fn spaced_word(samples: [u8], scale: Int, n: Int) -> u64 {
@@ -398,8 +369,6 @@ proof fn spaced_words(words: [[u64; 8]], samples: [u8], scale: SamplesPerPixel) 
   } by {
     n = at / 8
     prove words[n / 8][n % 8] == spaced_word(samples, scale, n)
-    prove bytes_of(words)[at] == byte_of(spaced_word(samples, scale, n), at % 8)
-    prove n / 2 == at / 16
     loaded_word(samples, n / 2 * scale + 8 * (n % 2))
   }
 }

@@ -61,8 +61,6 @@ proof fn dark_pixels_add_nothing(sight: Sight, color: Int, point: Int, first: In
 proof fn zero_adds_nothing(sum: F64, strength: F64, share: F64) {
   require not identical(sum, -0.0), strength == 0.0, share.abs() <= max_light
   claim identical(sum + strength * share, sum)
-
-  prove strength * share == 0.0
 }
 
 spec fn Sight.brightness(self, point: Int, colors: Int) -> F64 {
@@ -281,8 +279,6 @@ proof fn error_stays_finite(sum: F64, terms: Int, brightness: F64, ideal: F64) {
     brightness.abs() <= 9000.0,
     ideal.abs() <= max_light
   claim is_sum_of_errors(sum + (brightness - ideal) * (brightness - ideal), terms + 1)
-
-  prove 0.0 <= (brightness - ideal) * (brightness - ideal) <= 1e8
 }
 
 proof fn errors_stay_finite(sight: Sight, start: F64, terms: Int, ideal: [F64], points: Int) {
@@ -438,7 +434,6 @@ proof fn own_tints_leave_no_fringe(sight: Sight, tints: Tints, point: Int, pairs
   if pairs > 0 {
     own_tints_leave_no_fringe(sight, tints, point, pairs - 1)
     tint = sight.seen(pairs - 1, point) - sight.seen(pairs % 3, point)
-    prove tints.has(pairs - 1, tint)
     own_tint_never_strays(tint)
   }
 }

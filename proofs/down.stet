@@ -143,10 +143,6 @@ proof fn products_are_terms(
       and columns.sum(kernel, tap, lane) - pair_product(row, factors, k)
         == columns.sum(kernel, tap + 1, lane)
   } by {
-    prove 0 <= weight_of(kernel, tap) <= 128 by {
-      prove factors[2 * k] + factors[2 * k + 1] == -weight_of(kernel, tap)
-    }
-
     prove pair_product(row, factors, k)
       == -weight_of(kernel, tap) * columns.sample(tap, lane_of(lanes, i, k))
   }
@@ -179,9 +175,6 @@ spec fn Job.has_written(self, out: [u8], rows: Int) -> Bool {
 proof fn starts_nearby(job: Job, row: Int) {
   require job.band.is_near(job.shape, job.down.scale), 0 <= row <= job.band.rows
   claim job.start_of(row).abs() <= 1 << 57
-
-  y = (job.band.top + row) * job.down.scale + job.down.kernel.first - job.shape.top
-  prove -192 <= y <= job.shape.height + 256
 }
 
 proof fn lanes_are_columns(job: Job, columns: Columns, row: Int, x: Int) {
@@ -199,11 +192,7 @@ proof fn lanes_are_columns(job: Job, columns: Columns, row: Int, x: Int) {
     kernel = job.down.kernel
     top = (job.band.top + row) * job.down.scale + kernel.first
     values = column(shape, shape.left + x + lane, top, kernel.weights.size)
-    prove every tap in 0..kernel.weights.size { columns.sample(tap, lane) == values[tap] } by {
-      y = top + tap - shape.top
-      prove columns.at + tap * columns.stride == y * shape.stride + x
-      cases y < 0, y >= shape.height
-    }
+    prove every tap in 0..kernel.weights.size { columns.sample(tap, lane) == values[tap] }
 
     prove every taps in 0..kernel.weights.size + 1 {
       columns.sum(kernel, taps, lane) == weighted_sum(kernel.weights, values, taps)
@@ -227,14 +216,4 @@ proof fn row_is_written(job: Job, out: [u8], before: [u8], row: Int) {
   }
 
   claim job.has_written(out, row + 1)
-
-  prove every i in 0..out.size {
-    if i % pitch >= width {
-      out[i] == 0
-    } else {
-      i / pitch > row or out[i] == job.level(i / pitch, i % pitch)
-    }
-  } by {
-    cases i / pitch < row, i / pitch > row
-  }
 }

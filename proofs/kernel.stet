@@ -7,7 +7,6 @@ proof fn window_is_within_reach(window: Window, scale: SamplesPerPixel) {
   claim weight_before(window, scale, 2 * scale) == full_weight
 
   ends_are_exact(stretch(window, scale), -scale * pixel_units, full_weight)
-  ends_are_exact(stretch(window, scale), 2 * scale * pixel_units, full_weight)
 }
 
 proof fn weight_only_grows(window: Window, scale: SamplesPerPixel, from: Int, to: Int) {
@@ -68,6 +67,5 @@ internal proof fn kernels_mirror(
   starts_where_mirror_ends(b, a, of_b, of_a, scale)
   prove every i in 0..a.weights.size { a.weights[i] == b.weights[b.weights.size - 1 - i] } by {
     weight_is_symmetric(of_a, of_b, scale, a.first + i)
-    weight_is_symmetric(of_a, of_b, scale, a.first + i + 1)
   }
 }

@@ -72,10 +72,6 @@ internal proof fn parts_are_symmetric(a: Trapezoid, b: Trapezoid, in_a: Int, in_
 proof fn rounding_is_symmetric(part: Int, whole: Int) {
   require whole > 0
   claim nearest(256 * part, whole) + nearest(256 * (whole - part), whole) == 256
-
-  excess = nearest(256 * part, whole) + nearest(256 * (whole - part), whole) - 256
-  prove -1 <= excess <= 1
-  cases excess == 1, excess == -1
 }
 
 internal proof fn parts_only_grow(shape: Trapezoid, from: Int, to: Int, total: Size) {
@@ -137,10 +133,4 @@ proof fn rounding_keeps_order(a: Int, b: Int, c: Int, d: Int, total: Size) {
   (low, high) = (nearest(total * a, b), nearest(total * c, d))
   prove (2 * low - 1) * b * d <= 2 * total * a * d
   prove total * a * d <= total * c * b
-  prove 2 * total * c * b <= (2 * high + 1) * b * d
-  prove low <= high + 1
-  if low == high + 1 {
-    prove (2 * low - 1) * b == 2 * total * a
-    prove (2 * high + 1) * d == 2 * total * c
-  }
 }

@@ -56,8 +56,6 @@ proof fn next_color(filter: Filter, passes: Int, colors: Int) {
     times_done(all, passes, colors + 1, color)
       == times_done(all, passes, colors, color) + Int(color == all[passes].colors[colors].0)
   }
-
-  prove times_done(all, passes, colors + 1, all[passes].colors[colors].0) <= 1
 }
 
 spec fn Job.inset(self) -> Int {
@@ -105,8 +103,8 @@ proof fn around_row(job: Job, line: [u8], band: Band, color: Color, row: Int, x:
     prove i / band.pitch == row and i % band.pitch == x
     prove rows[i] == column_level(shape, down, shape.left + x, top)
   } else if row > 0 {
-    prove i / band.pitch == row - 1 and i % band.pitch == band.pitch + x
-    prove rows[i] == 0
+    // To the left of a row is the gap that ends the row before.
+    prove i % band.pitch == band.pitch + x and rows[i] == 0
   }
 }
 
@@ -123,7 +121,8 @@ proof fn no_row_bleeds(job: Job, line: [u8], band: Band, color: Color, row: Int,
   left = (bounds.left + x) * filter.x.scale + across.first
   top = (band.top + row) * filter.y.scale + down.first
   (at, taps) = ((row * bounds.width + x + 1) * filter.x.scale + across.first, across.weights.size)
-  prove at == job.inset() + row * band.pitch + left - shape.left
+
+  // The window starts after the last row's samples end, and ends before the next row's start.
   prove shape.width - band.pitch <= left - shape.left and left + taps - shape.left <= band.pitch
   prove every tap in 0..taps {
     byte_at(line, at + tap) == column_level(shape, down, left + tap, top)
@@ -166,7 +165,6 @@ proof fn band_is_appended(
     )
   } by {
     (row, x) = (i / bounds.width - done, i % bounds.width)
-    prove 0 <= row < band.rows and i - before.size == row * bounds.width + x
     no_row_bleeds(job, line, band, color, row, x)
   }
 }
@@ -183,7 +181,6 @@ proof fn columns_are_pixels(job: Job, plane: [u8], band: Band, color: Color) {
 
   claim job.has_plane(plane[..pixels], color, bounds.height)
 
-  prove across.first == 0 and across.weights.size == 1
   prove bounds.left == shape.left and bounds.width == shape.width
   prove every i in 0..pixels {
     plane[i] == pixel_level(
