@@ -17,6 +17,7 @@
    gray, so text never gets more fringe than was allowed, or less sharpness than gray has.
 5. Turning or mirroring a screen turns or mirrors its filters, and changes nothing else about them.
 6. The vector code gives exactly what the plain arithmetic gives, for a shape of any size.
+7. No call with valid arguments panics or runs forever.
 
 ## Other rules
 - A filter reaches no further than the next pixel, so an area counts as solid or empty once it's a

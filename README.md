@@ -81,25 +81,47 @@ Scales of up to 8 are the fastest, along with 12 across. `choose` takes about 0.
 by 64. bench/load/main.stet times this table, and bench/main.stet times a whole 4K screen.
 
 ## What's proved
-plain.stet defines filtering in slow, obvious arithmetic. For every filter and shape, it's proved of
-that version that, in every color:
+model.stet defines filtering in exact arithmetic: each color of a pixel is a weighted mean down, and
+then one across. It's proved of `filter.apply`, which is the vector code that callers run, that for
+every filter and shape, and in every color:
 - A pixel that's solid, along with its eight neighbors, comes out as exactly 255.
 - A pixel that's empty, along with its eight neighbors, comes out as exactly 0.
-- Every pixel outside `filter.bounds(shape)` comes out as 0.
+- Its bounds are `filter.bounds(shape)`, and the model gives no coverage to any pixel outside them.
+  They hold the shape, with at most one whole pixel to spare on each side.
+- Each plane has one byte for every pixel in the bounds, and that byte is exactly the model's. So no
+  sum is spoiled by wrapping, and no row bleeds into the next. The slow, obvious version in
+  plain.stet gives the same bytes.
 
-It's proved of `choose`, going by the scores that `candidates` reports, that:
-- Its answer is one of the candidates, and is either within the limit or plain gray.
-- No candidate within the limit is sharper, and nor is gray.
+`Shape.new` accepts just the sizes that fit its samples, and puts each sample where the caller said.
+
+Of choosing, it's proved that:
+- There are 61 candidates: gray, and then every recipe with an `aim` of 1 to 4 and a `blur` of 0, 2
+  or 4. Each has the filter that `Filter.new` builds from its recipe, and exactly the score that
+  `measure` gives that filter alone.
+- Gray's fringe is 0 on every screen.
+- The choice is one of the candidates, and is within the limit. No other within the limit is sharper,
+  or as sharp with less fringe. It's gray unless it's sharper than gray.
+
+Turning or mirroring a layout turns or mirrors the weights of each recipe's filter, exactly
+(proved.stet). That doesn't say that the same recipe is then chosen.
+
+No call panics or runs forever, as long as there's enough memory and its arguments are valid. Those
+are checked as the code runs, if the caller hasn't proved them: a scale or a recipe has to be in
+range, and `coverage.at` needs a plane as large as the bounds, as those from `apply` are.
 
 ## What's only tested
-- That the vector code, which is what `apply` runs, gives exactly the plain version's bytes. That's
-  tried on generated screens and shapes, at every scale on each axis, on the benchmark's letters and
-  lines, and on rows of a 4K screen.
-- The scores. They're compared with a separate calculation for two screens. On generated ones, they
-  match a plain version before they're rounded, and gray's fringe is 0. The eye's blur is an
-  estimate, and hasn't been tried on people.
-- That filters turn and mirror with their screens, how ties are broken, and that bad lights and
-  shapes are refused.
+- That the compiler's vector instructions do what the source says. test/built.stet compares the built
+  code with the plain version on random screens at every pair of scales, on shapes cut out of an
+  atlas, on the benchmark's letters and lines, and on rows of a 4K screen. It only tries the
+  instructions that its own machine picks.
+- That a recipe's windows are where its comments say, and that the scores measure what they're meant
+  to. exact_chart.tests works both out separately, in real numbers. On three screens at 24 by 24,
+  every candidate is within 5 thousandths of that in fringe, and 1.5 in sharpness. Scores are further
+  from it where a window's edges fall between samples. On generated screens, they match a plain
+  version before they're rounded.
+- That a mirrored screen gets the same scores, and that a shape's coverage mirrors exactly with its
+  screen, and turns to within one level.
+- That a layout has the lights that it was given, that they turn the right way, and that bad ones
+  are refused. Also which reason is given for refusing a shape.
 
-Indexes, and sums outside the vector lanes, are checked as the code runs. It isn't proved that no
-call panics.
+The eye's blur is an estimate, and hasn't been tried on people.
