@@ -20,10 +20,12 @@ const strokes = [0.5, 1.0, 1.5].flat_map(width => {
 const brightness_blur = 0.35
 const color_blur = 0.8
 
-// The brightness of each stroke's true shape, at each quarter of a pixel from -5 to 5.
-const ideals = directions.map(direction => strokes.map(stroke => List.filled_by(41, i => {
-  stroke.widths[0] * stroke.blurred(brightness_blur * direction.length(), F64(i - 20) / 4.0)
-})))
+// The brightness of each stroke's true shape, at each quarter of a pixel from -5 to 5. The first
+// list is for stems and bars, and the second for diagonals.
+const ideals = [directions[0], directions[2]].map(direction => strokes.map(stroke => {
+  sigma = brightness_blur * direction.length()
+  List.filled_by(41, i => stroke.widths[0] * stroke.blurred(sigma, F64(i - 20) / 4.0))
+}))
 
 // The lights are red, green and blue. The filter is made for one screen, and shown on another.
 pub fn exact_score(recipe: Recipe, built_for: [Light], shown_on: [Light]) -> ExactScore {
@@ -36,7 +38,7 @@ pub fn exact_score(recipe: Recipe, built_for: [Light], shown_on: [Light]) -> Exa
     gray = List.filled(3, Boxes { center: 0.0, widths: [direction.x.abs(), direction.y.abs()] })
     for s, stroke in strokes {
       (levels, gray_levels) = (filtered(stroke, filter), filtered(stroke, gray))
-      for i, ideal in ideals[d][s] {
+      for i, ideal in ideals[d / 2][s] {
         bright = seen(levels, bright_glows, i - 20)
         brightness = 0.2126 * bright[0] + 0.7152 * bright[1] + 0.0722 * bright[2]
         squared_error += (brightness - ideal).powi(2)
