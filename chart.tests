@@ -24,6 +24,8 @@ const rgb = List.filled_by(3, i => Light {
 
 fn layout_of(lights: [Light]) -> Layout { Layout.new(lights[0], lights[1], lights[2]) }
 
+fn lights_of(layout: Layout) -> List<Light> { Color.all.map(color => layout.light(color)) }
+
 // Rounding to bytes, and then to thousandths, can move a score by a little over one.
 fn Score.is_near(self, fringe: F64, sharpness: F64) -> Bool {
   (F64(@fringe) - fringe).abs() < 1.5 and (F64(@sharpness) - sharpness).abs() < 1.5
@@ -32,10 +34,10 @@ fn Score.is_near(self, fringe: F64, sharpness: F64) -> Bool {
 // The numbers are written out too, so that a change to both calculations is still noticed.
 test "scores on stripes agree with an exact calculation" {
   (built_for, recipe, fringe, sharpness) = each(
-    (rgb, gray_recipe, 0.0, 753.0),
-    (rgb, aimed, 68.3, 779.7),
+    (rgb, gray_recipe, 0.0, 753.6),
+    (rgb, aimed, 68.3, 780.4),
     (rgb, Recipe { ..aimed, size: 0 }, 492.5, 777.4),
-    (rgb.reversed(), aimed, 242.1, 710.2),
+    (rgb.reversed(), aimed, 242.1, 710.6),
   )
 
   score = measure(Filter.new(layout_of(built_for), sixths, recipe), Layout.rgb_stripes())
@@ -44,7 +46,7 @@ test "scores on stripes agree with an exact calculation" {
 }
 
 test "scores on a triangle of lights agree with an exact calculation" {
-  (recipe, fringe, sharpness) = each((gray_recipe, 0.0, 738.5), (aimed, 76.7, 809.4))
+  (recipe, fringe, sharpness) = each((gray_recipe, 0.0, 738.9), (aimed, 76.7, 810.1))
   layout = layout_of(triangle)
   score = measure(Filter.new(layout, Scale { x: 20, y: 20 }, recipe), layout)
   exact = exact_score(recipe, triangle, triangle)
@@ -55,12 +57,34 @@ test "scores on a triangle of lights agree with an exact calculation" {
 // it by a level, which is 4 thousandths, and then it's rounded up.
 test "every candidate's score agrees with an exact calculation" {
   layout = each(layout_of(rgb), layout_of(rgb).rotated(:clockwise), layout_of(triangle))
-  lights = Color.all.map(color => layout.light(color))
+  lights = lights_of(layout)
   for candidate in candidates(layout, Scale { x: 24, y: 24 }) {
     exact = exact_score(candidate.recipe, lights, lights)
     expect (F64(candidate.score.fringe) - exact.fringe).abs() < 5.0
     expect (F64(candidate.score.sharpness) - exact.sharpness).abs() < 1.5
   }
+}
+
+// Where a sample straddles a window's edge, the filter really does score differently, so this gives
+// the calculation the scale. With few samples, rounding can move sharpness by most of a level.
+fn expect_exact_score(recipe: Recipe, built_for: Layout, shown_on: Layout, scale: Scale) {
+  score = measure(Filter.new(built_for, scale, recipe), shown_on)
+  exact = exact_score(recipe, lights_of(built_for), lights_of(shown_on), scale)
+  expect (F64(score.fringe) - exact.fringe).abs() < 5.0
+  expect (F64(score.sharpness) - exact.sharpness).abs() < 3.0
+}
+
+test "scores agree with an exact calculation at the scales that callers use" {
+  (layout, x, y) = each(
+    (Layout.rgb_stripes(), 3, 1),
+    (Layout.rgb_stripes(), 32, 1),
+    (Layout.rgb_stripes().rotated(:clockwise), 1, 3),
+    (Layout.bgr_stripes(), 6, 6),
+    (layout_of(triangle), 4, 4),
+  )
+
+  recipe = each(aimed, Recipe { ..aimed, size: 0 }, Recipe { aim: 2, size: 3, blur: 4 })
+  expect_exact_score(recipe, layout, layout, Scale { x, y })
 }
 
 test "a filter that isn't turned with its screen has fringes, and is less sharp than gray" {

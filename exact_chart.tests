@@ -1,10 +1,10 @@
-// Works out a filter's scores in real numbers, with no samples, weights or bytes. It shares no code
+// Works out a filter's scores in real numbers, with no rounded weights or bytes. It shares no code
 // with the package, and chart.tests holds the package's scores to it.
 //
 // Seen across a stroke, every window, light and stroke is a box that's blurred by other boxes.
 
 import math { tau }
-import ./filter { Recipe }
+import ./filter { Recipe, Scale }
 import ./layout { Light }
 
 // Both are in thousandths.
@@ -28,14 +28,20 @@ const ideals = [directions[0], directions[2]].map(direction => strokes.map(strok
 }))
 
 // The lights are red, green and blue. The filter is made for one screen, and shown on another.
-pub fn exact_score(recipe: Recipe, built_for: [Light], shown_on: [Light]) -> ExactScore {
+// Without a scale, the strokes are drawn infinitely finely.
+pub fn exact_score(
+  recipe: Recipe,
+  built_for: [Light],
+  shown_on: [Light],
+  scale: Scale? = none,
+) -> ExactScore {
   var fringe = 0.0, squared_error = 0.0, squared_ideal = 0.0
   for d, direction in directions {
     lights = shown_on.map(light => outline(light, direction))
     bright_glows = glows(lights, brightness_blur * direction.length())
     color_glows = glows(lights, color_blur * direction.length())
-    filter = windows(recipe, built_for, direction)
-    gray = List.filled(3, Boxes { center: 0.0, widths: [direction.x.abs(), direction.y.abs()] })
+    filter = windows(recipe, built_for).map(window => window.parts(direction, scale))
+    gray = List.filled(3, whole_pixel.parts(direction, none))
     for s, stroke in strokes {
       (levels, gray_levels) = (filtered(stroke, filter), filtered(stroke, gray))
       for i, ideal in ideals[d / 2][s] {
@@ -116,27 +122,70 @@ fn spread_of(positions: [F64]) -> F64 {
   max(a, max(b, c)) - min(a, min(b, c))
 }
 
+type Window { x: Boxes, y: Boxes }
+
+const whole_pixel = Window {
+  x: Boxes { center: 0.0, widths: [1.0] },
+  y: Boxes { center: 0.0, widths: [1.0] },
+}
+
 // Each color's window, as the comments on `Recipe` describe it.
-fn windows(recipe: Recipe, lights: [Light], direction: Direction) -> List<Boxes> {
+fn windows(recipe: Recipe, lights: [Light]) -> List<Window> {
   (aim, size, blur) = (F64(recipe.aim) / 4.0, F64(recipe.size) / 4.0, F64(recipe.blur) / 4.0)
   spread_x = spread_of(lights.map(light => middle_of(light).0))
   spread_y = spread_of(lights.map(light => middle_of(light).1))
-  lights.map(light => Boxes {
-    center: aim * outline(light, direction).center,
-    widths: [
-      ((1.0 - size) * (light.right - light.left) + size) * direction.x.abs(),
-      ((1.0 - size) * (light.bottom - light.top) + size) * direction.y.abs(),
-      blur * spread_x * direction.x.abs(),
-      blur * spread_y * direction.y.abs(),
-    ],
+  lights.map(light => Window {
+    x: Boxes {
+      center: aim * middle_of(light).0,
+      widths: [(1.0 - size) * (light.right - light.left) + size, blur * spread_x],
+    },
+    y: Boxes {
+      center: aim * middle_of(light).1,
+      widths: [(1.0 - size) * (light.bottom - light.top) + size, blur * spread_y],
+    },
   })
 }
 
+fn Window.across(self, direction: Direction) -> Boxes {
+  Boxes {
+    center: @x.center * direction.x + @y.center * direction.y,
+    widths: @x.widths.map(width => width * direction.x.abs())
+      + @y.widths.map(width => width * direction.y.abs()),
+  }
+}
+
+// A part of a window, seen across a stroke.
+type Part { weight: F64, boxes: Boxes }
+
+// A sample doesn't say where in it the ink is, so a window's weight is spread evenly over each one.
+fn Window.parts(self, direction: Direction, scale: Scale?) -> List<Part> {
+  Scale { x: across, y: down } = scale else return [Part { weight: 1.0, boxes: @across(direction) }]
+  rows = @y.in_samples(down)
+  @x.in_samples(across).flat_map(column => rows.map(row => Part {
+    weight: column.weight * row.weight,
+    boxes: Window { x: column.boxes, y: row.boxes }.across(direction),
+  }))
+}
+
+fn Boxes.in_samples(self, scale: Int) -> List<Part> {
+  size = 1.0 / F64(scale)
+  List
+    .filled_by(3 * scale, i => {
+      start = F64(i) * size - 1.5
+      Part {
+        weight: @area_between(start, start + size),
+        boxes: Boxes { center: start + size / 2.0, widths: [size] },
+      }
+    })
+    .filter(part => part.weight > 1e-9)
+}
+
 // How much of each color's window the stroke covers, for pixels -4 to 4.
-fn filtered(stroke: Boxes, filter: [Boxes]) -> List<List<F64>> {
-  filter.map(window => List.filled_by(9, i => {
+fn filtered(stroke: Boxes, filter: [List<Part>]) -> List<List<F64>> {
+  filter.map(parts => List.filled_by(9, i => {
     center = stroke.center - F64(i - 4)
-    window.area_between(center - stroke.widths[0] / 2.0, center + stroke.widths[0] / 2.0)
+    (from, to) = (center - stroke.widths[0] / 2.0, center + stroke.widths[0] / 2.0)
+    parts.sum(part => part.weight * part.boxes.area_between(from, to))
   }))
 }
 
