@@ -2,7 +2,7 @@ import ./exact_chart { exact_score }
 import ./filter { Recipe, gray_recipe }
 import ./layout { Color, Light }
 import ./plain_chart { plain_totals }
-import ./subpixel { candidates, measure }
+import ./subpixel { candidates, choose, measure }
 
 type SmallScale = Int where 1 <= it <= 6
 
@@ -85,6 +85,14 @@ test "scores agree with an exact calculation at the scales that callers use" {
 
   recipe = each(aimed, Recipe { ..aimed, size: 0 }, Recipe { aim: 2, size: 3, blur: 4 })
   expect_exact_score(recipe, layout, layout, Scale { x, y })
+}
+
+test "a screen of tiny lights gets the sharpest filter that's really within the limit" {
+  dots = [0.25, 0.5, 0.74].map(left => Light { left, top: 0.5, right: left + 0.01, bottom: 0.51 })
+  (layout, scale) = (layout_of(dots), Scale { x: 4, y: 4 })
+  expect exact_score(aimed, dots, dots, scale).fringe < 76.0
+  expect choose(layout, scale, max_fringe: 80).recipe == aimed
+  expect_exact_score(aimed, layout, layout, scale)
 }
 
 test "a filter that isn't turned with its screen has fringes, and is less sharp than gray" {
