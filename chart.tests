@@ -87,6 +87,16 @@ test "scores agree with an exact calculation at the scales that callers use" {
   expect_exact_score(recipe, layout, layout, Scale { x, y })
 }
 
+test "so do those of any filter on any screen" (
+  recipe: Recipe,
+  built_for: Layout,
+  shown_on: Layout,
+  x: SmallScale,
+  y: SmallScale,
+) {
+  expect_exact_score(recipe, built_for, shown_on, Scale { x, y })
+}
+
 test "a screen of tiny lights gets the sharpest filter that's really within the limit" {
   dots = [0.25, 0.5, 0.74].map(left => Light { left, top: 0.5, right: left + 0.01, bottom: 0.51 })
   (layout, scale) = (layout_of(dots), Scale { x: 4, y: 4 })
