@@ -75,10 +75,18 @@ fn bells_of(sigma: F64) -> List<View> {
   })
 }
 
+// A slice's light is all seen at its middle, which could move a small source by half a slice. Edges
+// that fade over a whole slice prevent that. A source that's measured in whole slices doesn't move.
+fn fit_for_slicing(source: Trapezoid) -> Trapezoid {
+  if source.width % slice == 0 and source.blur % slice == 0 { return source }
+  Trapezoid { ..source, width: max(source.width, slice), blur: max(source.blur, slice) }
+}
+
 // How the eye sees one unit of light that's spread over a trapezoid, which is measured in ticks.
-simd fn view_of(source: Trapezoid, slant: Slant, sense: Sense) -> View {
+simd fn view_of(outline: Trapezoid, slant: Slant, sense: Sense) -> View {
   claim every light in result { light.abs() <= max_light }
 
+  source = fit_for_slicing(outline)
   parts = 1 << 20
   area = sigma_of(sense, slant) * tau.sqrt()
   prove has_every_bell and 0.5 <= area <= 3.0 by { cases sense, slant }

@@ -146,9 +146,16 @@ fn glow_of(layout: Layout, slant: Slant, blur: F64) -> Glow {
 
 // How the eye sees one unit of light that's spread over a trapezoid. That's measured in ticks, and
 // lies within a pixel and a half of 0.
-fn view_of(source: Trapezoid, slant: Slant, blur: F64) -> View {
+fn view_of(outline: Trapezoid, slant: Slant, blur: F64) -> View {
   slice = pixel_ticks / 24
   parts = 1 << 20
+
+  // Slicing would move a source that has a sharp edge, unless it's a whole number of slices long.
+  source = if outline.width % slice == 0 and outline.blur % slice == 0 {
+    outline
+  } else {
+    Trapezoid { ..outline, width: max(outline.width, slice), blur: max(outline.blur, slice) }
+  }
 
   // Distances across a diagonal count for more than their length on the screen.
   sigma = blur * F64(slant.x.abs() + slant.y.abs()).sqrt()
