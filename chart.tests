@@ -67,10 +67,16 @@ test "every candidate's score agrees with an exact calculation" {
 
 // Where a sample straddles a window's edge, the filter really does score differently, so this gives
 // the calculation the scale. With few samples, rounding can move sharpness by most of a level.
-fn expect_exact_score(recipe: Recipe, built_for: Layout, shown_on: Layout, scale: Scale) {
+fn expect_exact_score(
+  recipe: Recipe,
+  built_for: Layout,
+  shown_on: Layout,
+  scale: Scale,
+  fringe_error: F64 = 5.0,
+) {
   score = measure(Filter.new(built_for, scale, recipe), shown_on)
   exact = exact_score(recipe, lights_of(built_for), lights_of(shown_on), scale)
-  expect (F64(score.fringe) - exact.fringe).abs() < 5.0
+  expect (F64(score.fringe) - exact.fringe).abs() < fringe_error
   expect (F64(score.sharpness) - exact.sharpness).abs() < 3.0
 }
 
@@ -87,6 +93,7 @@ test "scores agree with an exact calculation at the scales that callers use" {
   expect_exact_score(recipe, layout, layout, Scale { x, y })
 }
 
+// At worst, two colors are each rounded by a level in opposite directions.
 test "so do those of any filter on any screen" (
   recipe: Recipe,
   built_for: Layout,
@@ -94,7 +101,16 @@ test "so do those of any filter on any screen" (
   x: SmallScale,
   y: SmallScale,
 ) {
-  expect_exact_score(recipe, built_for, shown_on, Scale { x, y })
+  expect_exact_score(recipe, built_for, shown_on, Scale { x, y }, fringe_error: 8.0)
+}
+
+// In real numbers this fringe is a third of a thousandth. Its bytes give it 5.02.
+test "color that only comes from rounding to bytes counts as fringe" {
+  dot = Light { left: 0.0, top: 0.0, right: 0.0003, bottom: 0.0003 }
+  red = Light { left: 0.002, top: 0.0044, right: 0.0689, bottom: 0.0664 }
+  recipe = Recipe { aim: 1, size: 3, blur: 4 }
+  filter = Filter.new(Layout.new(red, dot, dot), Scale { x: 1, y: 1 }, recipe)
+  expect measure(filter, Layout.new(dot, dot, dot)).fringe == 6
 }
 
 test "a screen of tiny lights gets the sharpest filter that's really within the limit" {

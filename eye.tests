@@ -17,7 +17,9 @@ test "the eye sees all of each light, and sees it where it is" (layout: Layout) 
         center = (light.left + light.right - 1.0) / 2.0 * F64(slant.x)
           + (light.top + light.bottom - 1.0) / 2.0 * F64(slant.y)
 
-        expect (total - 1.0).abs() < 0.001 and (moment / total - center).abs() < 0.001
+        // The blur of a color runs off the end of the view, which pulls its center in a little.
+        allowed = if sense == :color { 0.002 } else { 0.001 }
+        expect (total - 1.0).abs() < 0.001 and (moment / total - center).abs() < allowed
       }
     }
   }
