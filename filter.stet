@@ -1,6 +1,8 @@
 // Builds a filter for a layout, and works out which pixels it can spread a shape into.
 
-import ./kernel { Kernel, SamplesPerPixel, Window, are_mirrored, kernels_mirror, pixel_units }
+import ./kernel {
+  Kernel, SamplesPerPixel, Window, are_mirrored, kernels_mirror, pixel_units, whole_pixel_is_even,
+}
 import ./layout { Color, Layout, Span, pixel_ticks }
 import ./model { is_plane, is_surrounded_by, pixel_level, planes_have_every_pixel }
 import ./shape { Bounds, Coverage, Shape }
@@ -233,4 +235,24 @@ internal proof fn gray_suits_any_screen(layout: Layout, scale: Scale) {
 
 proof fn gray_ignores_lights(a: [Span; 3], b: [Span; 3], scale: SamplesPerPixel) {
   claim Axis.new(a, scale, gray_recipe) == Axis.new(b, scale, gray_recipe)
+}
+
+// Every color has the same kernel, which is a plain average.
+internal spec fn Axis.is_gray(self) -> Bool {
+  every kernel in @kernels { kernel == @kernels[0] and kernel.is_even(@scale) }
+}
+
+internal proof fn gray_is_plain(scale: Scale) {
+  claim Filter.gray(scale).x.is_gray() and Filter.gray(scale).y.is_gray()
+
+  gray_axis_is_plain(Layout.rgb_stripes().x, scale.x)
+  gray_axis_is_plain(Layout.rgb_stripes().y, scale.y)
+}
+
+proof fn gray_axis_is_plain(lights: [Span; 3], scale: SamplesPerPixel) {
+  spec axis = Axis.new(lights, scale, gray_recipe)
+
+  claim axis.is_gray()
+
+  whole_pixel_is_even(axis.kernels[0], gray_recipe.window(lights[0], spread_of(lights)), scale)
 }

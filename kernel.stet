@@ -99,3 +99,10 @@ internal spec fn Kernel.is_of(self, window: Window, scale: SamplesPerPixel) -> B
 internal spec fn Kernel.mirrors(self, other: Kernel, scale: Int) -> Bool {
   @first == scale - other.first - other.weights.size and @weights == other.weights.reversed()
 }
+
+// It weighs just the pixel's own samples, each to within a 256th of an equal share.
+internal spec fn Kernel.is_even(self, scale: Int) -> Bool {
+  @first == 0
+    and @weights.size == scale
+    and every weight in @weights { (weight * scale - 256).abs() <= scale }
+}

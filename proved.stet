@@ -1,7 +1,20 @@
 // The rules that compare several calls.
 
-import ./filter { Filter, Recipe, Scale, axes_mirror }
+import ./filter { Filter, Recipe, Scale, axes_mirror, gray_is_plain }
 import ./layout { Layout, Rotation }
+import ./shape { Shape }
+
+// The fallback really is gray, whatever the scores say.
+pub proof fn gray_has_no_color(scale: Scale, shape: Shape) {
+  spec gray = Filter.gray(scale)
+
+  claim gray.x.is_gray() and gray.y.is_gray()
+  claim if gray.apply(shape) returns coverage {
+    coverage.red == coverage.green and coverage.green == coverage.blue
+  }
+
+  gray_is_plain(scale)
+}
 
 pub proof fn filters_mirror_with_screens(layout: Layout, scale: Scale, recipe: Recipe) {
   spec filter = Filter.new(layout, scale, recipe)

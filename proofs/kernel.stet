@@ -1,4 +1,4 @@
-// Why mirrored windows get mirrored kernels.
+// Why mirrored windows get mirrored kernels, and a whole pixel gets an even one.
 
 part of kernel
 
@@ -67,5 +67,32 @@ internal proof fn kernels_mirror(
   starts_where_mirror_ends(b, a, of_b, of_a, scale)
   prove every i in 0..a.weights.size { a.weights[i] == b.weights[b.weights.size - 1 - i] } by {
     weight_is_symmetric(of_a, of_b, scale, a.first + i)
+  }
+}
+
+proof fn share_of_whole_pixel(window: Window, scale: SamplesPerPixel, sample: Int) {
+  require window.center == pixel_units / 2, window.width == pixel_units, window.blur == 0
+  claim (2 * (weight_before(window, scale, sample) * scale - 256 * sample.clamp(0, scale))).abs()
+      <= scale by {
+    cases scale
+  }
+}
+
+internal proof fn whole_pixel_is_even(kernel: Kernel, window: Window, scale: SamplesPerPixel) {
+  require window.center == pixel_units / 2, window.width == pixel_units, window.blur == 0
+  require kernel.is_of(window, scale)
+  claim kernel.is_even(scale)
+
+  prove weight_over(window, scale, kernel.first) > 0
+    and weight_over(window, scale, kernel.end() - 1) > 0
+
+  share_of_whole_pixel(window, scale, kernel.first)
+  share_of_whole_pixel(window, scale, kernel.first + 1)
+  share_of_whole_pixel(window, scale, kernel.end() - 1)
+  share_of_whole_pixel(window, scale, kernel.end())
+  prove kernel.first == 0 and kernel.end() == scale
+  prove every i in 0..scale { (kernel.weights[i] * scale - 256).abs() <= scale } by {
+    share_of_whole_pixel(window, scale, i)
+    share_of_whole_pixel(window, scale, i + 1)
   }
 }
