@@ -54,6 +54,7 @@ fn Totals.score(self) -> Score {
   proved require @are_finite()
   claim never panics
   claim if identical(@fringe, 0.0) { result.fringe == 0 }
+  claim F64(result.fringe) >= 1000.0 * @fringe
 
   Score {
     fringe: whole((1000.0 * @fringe).ceil()),

@@ -32,6 +32,19 @@ BadLight is Shown {
 
 // Each edge is rounded to the nearest 3,600th of a pixel. The lights may overlap or leave gaps.
 pub fn Layout.new(red: Light, green: Light, blue: Light) -> Layout fails BadLight {
+  spec lights = [red, green, blue]
+
+  claim succeeds == every light in lights {
+    are_edges(light.left, light.right) and are_edges(light.top, light.bottom)
+  }
+
+  claim if succeeds {
+    every i, light in lights {
+      result.x[i].is_between(light.left, light.right)
+        and result.y[i].is_between(light.top, light.bottom)
+    }
+  }
+
   (red_x, red_y) = red.spans() else fail BadLight { color: :red }
   (green_x, green_y) = green.spans() else fail BadLight { color: :green }
   (blue_x, blue_y) = blue.spans() else fail BadLight { color: :blue }
@@ -91,6 +104,9 @@ fn Light.spans(self) -> (Span, Span)? {
 }
 
 fn span_between(from: F64, to: F64) -> Span? {
+  claim (result is not none) == are_edges(from, to)
+  claim if result is some(span) { span.is_between(from, to) }
+
   (start, end) = (try nearest_tick(from), try nearest_tick(to))
   if start < end { Span { start, end } } else { none }
 }
@@ -98,3 +114,18 @@ fn span_between(from: F64, to: F64) -> Span? {
 fn nearest_tick(edge: F64) -> Ticks? { (edge * F64(pixel_ticks)).round().to_int(0, pixel_ticks) }
 
 fn fraction(ticks: Ticks) -> F64 { F64(ticks) / F64(pixel_ticks) }
+
+// Once they're rounded, they're within the pixel and have something between them.
+spec fn are_edges(from: F64, to: F64) -> Bool {
+  opaque
+
+  in_ticks(from) is some(start) and in_ticks(to) is some(end) and 0 <= start < end <= 3600
+}
+
+spec fn Span.is_between(self, from: F64, to: F64) -> Bool {
+  opaque
+
+  in_ticks(from) == @start and in_ticks(to) == @end
+}
+
+spec fn in_ticks(edge: F64) -> Int? { (edge * 3600.0).round().to_int() }
