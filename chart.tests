@@ -121,6 +121,16 @@ test "a screen of tiny lights gets the sharpest filter that's really within the 
   expect_exact_score(aimed, layout, layout, scale)
 }
 
+// These are the numbers in README.md.
+test "counting the color that gray has too, the default limit gives the least on stripes" {
+  all_color = [0, 40, 80, 150].map(limit => {
+    recipe = choose(Layout.rgb_stripes(), sixths, limit).recipe
+    exact_score(recipe, rgb, rgb, sixths).all_color.round()
+  })
+
+  expect all_color == [277.0, 155.0, 68.0, 127.0]
+}
+
 test "a filter that isn't turned with its screen has fringes, and is less sharp than gray" {
   filter = Filter.new(Layout.rgb_stripes(), sixths, aimed)
   turned = Layout.rgb_stripes().rotated(each(:clockwise, :upside_down, :counterclockwise))

@@ -7,8 +7,8 @@ import math { tau }
 import ./filter { Recipe, Scale }
 import ./layout { Light }
 
-// Both are in thousandths.
-pub data ExactScore { fringe: F64, sharpness: F64 }
+// All are in thousandths. `all_color` is like the fringe, but counts the color that gray has too.
+pub data ExactScore { fringe: F64, all_color: F64, sharpness: F64 }
 
 const directions =
   [(1.0, 0.0), (0.0, 1.0), (1.0, 1.0), (1.0, -1.0)].map(((x, y)) => Direction { x, y })
@@ -35,7 +35,7 @@ pub fn exact_score(
   shown_on: [Light],
   scale: Scale? = none,
 ) -> ExactScore {
-  var fringe = 0.0, squared_error = 0.0, squared_ideal = 0.0
+  var fringe = 0.0, all_color = 0.0, squared_error = 0.0, squared_ideal = 0.0
   for d, direction in directions {
     lights = shown_on.map(light => outline(light, direction))
     bright_glows = glows(lights, brightness_blur * direction.length())
@@ -50,14 +50,16 @@ pub fn exact_score(
         squared_error += (brightness - ideal).powi(2)
         squared_ideal += ideal.powi(2)
 
-        in_gray = seen(gray_levels, color_glows, i - 20)
-        fringe = max(fringe, added_color(seen(levels, color_glows, i - 20), in_gray))
+        colors = seen(levels, color_glows, i - 20)
+        fringe = max(fringe, added_color(colors, seen(gray_levels, color_glows, i - 20)))
+        all_color = max(all_color, added_color(colors, [0.0; 3]))
       }
     }
   }
 
   ExactScore {
     fringe: 1000.0 * fringe,
+    all_color: 1000.0 * all_color,
     sharpness: 1000.0 * (1.0 - (squared_error / squared_ideal).sqrt()),
   }
 }
