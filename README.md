@@ -54,16 +54,22 @@ To see a word on four screens, with the right filter and the wrong one:
 ## Choosing a limit
 The test strokes are stems, bars and both diagonals, at three widths and six positions. They're shown
 on a model of the lights, and blurred as an eye would blur them. Both scores are in thousandths.
-*Fringe* is the strongest color beyond the trace that plain gray has on that screen. *Sharpness* is
-how closely the brightness follows the strokes' true shapes. On RGB stripes at 6 by 6:
+*Fringe* is the strongest color beyond what plain gray has on that screen, where the lights sit apart.
+*Sharpness* is how closely the brightness follows the strokes' true shapes. On RGB stripes at 6 by 6:
 
-| Filter | Fringe | Sharpness |
-|-|-|-|
-| `max_fringe: 0`, which is gray | 0 | 753 |
-| `max_fringe: 40` | 31 | 767 |
-| `max_fringe: 80`, the default | 69 | 780 |
-| `max_fringe: 150` | 119 | 786 |
-| The default's filter, left on after the screen is turned | 265 | 743 |
+| Filter | Fringe | Sharpness | All color, counting gray's |
+|-|-|-|-|
+| `max_fringe: 0`, which is gray | 0 | 753 | 277 |
+| `max_fringe: 40` | 31 | 767 | 155 |
+| `max_fringe: 80`, the default | 69 | 780 | 68 |
+| `max_fringe: 150` | 119 | 786 | 127 |
+
+The default's filter, left on after the screen is turned, has a fringe of 265 and a sharpness of 743.
+
+- **If people see color, check the layout before you lower the limit.** A lower limit brings the
+  filter closer to gray, and to the model eye that has more color than the default's filter.
+- **The limit is on the test strokes.** Other shapes can have more fringe, such as about 100 for two
+  stems side by side with the default's filter.
 
 ## Speed
 These are the best of several runs on one core of a shared Xeon with AVX-512. The letters are 8 to 40
@@ -93,12 +99,18 @@ every filter and shape, and in every color:
   plain.stet gives the same bytes.
 
 `Shape.new` accepts just the sizes that fit its samples, and puts each sample where the caller said.
+`Layout.new` accepts just the lights that lie in their pixel and have some area, once their edges are
+rounded, and gives each color its own light's edges.
+
+`Filter.gray` gives all three colors the same bytes. Across and down, it weighs just a pixel's own
+samples, each to within a 256th of an equal share (proved.stet).
 
 Of choosing, it's proved that:
 - There are 61 candidates: gray, and then every recipe with an `aim` of 1 to 4 and a `blur` of 0, 2
   or 4. Each has the filter that `Filter.new` builds from its recipe, and exactly the score that
   `measure` gives that filter alone.
-- Gray's fringe is 0 on every screen.
+- Gray's fringe is 0 on every screen, since that's what fringes are measured from. Rounding a fringe
+  to thousandths never lowers it.
 - The choice is one of the candidates, and is within the limit. No other within the limit is sharper,
   or as sharp with less fringe. It's gray unless it's sharper than gray.
 
@@ -107,21 +119,23 @@ Turning or mirroring a layout turns or mirrors the weights of each recipe's filt
 
 No call panics or runs forever, as long as there's enough memory and its arguments are valid. Those
 are checked as the code runs, if the caller hasn't proved them: a scale or a recipe has to be in
-range, and `coverage.at` needs a plane as large as the bounds, as those from `apply` are.
+range, a limit can't be negative, and `coverage.at` needs a plane as large as the bounds, as those
+from `apply` are.
 
 ## What's only tested
 - That the compiler's vector instructions do what the source says. test/built.stet compares the built
   code with the plain version on random screens at every pair of scales, on shapes cut out of an
-  atlas, on the benchmark's letters and lines, and on rows of a 4K screen. It only tries the
-  instructions that its own machine picks.
+  atlas, on the benchmark's letters and lines, and on rows of a 4K screen. It's run with the
+  instructions that its own machine picks, and on x86-64 again without AVX-512. It hasn't been run on
+  Arm.
 - That a recipe's windows are where its comments say, and that the scores measure what they're meant
   to. exact_chart.tests works both out separately, in real numbers. On three screens at 24 by 24,
-  every candidate is within 5 thousandths of that in fringe, and 1.5 in sharpness. Scores are further
-  from it where a window's edges fall between samples. On generated screens, they match a plain
-  version before they're rounded.
+  every candidate is within 5 thousandths of that in fringe, and 1.5 in sharpness. On generated screens
+  at scales of up to 6, any recipe is within 8 and 3, which allows for rounding to bytes. Those also
+  match a plain version before they're rounded, and the model eye sees each light where it is.
 - That a mirrored screen gets the same scores, and that a shape's coverage mirrors exactly with its
   screen, and turns to within one level.
-- That a layout has the lights that it was given, that they turn the right way, and that bad ones
-  are refused. Also which reason is given for refusing a shape.
+- That the stripes are where they should be, that lights turn the right way, and that `layout.light`
+  reads them back. Also which light or which reason is named when a layout or a shape is refused.
 
 The eye's blur is an estimate, and hasn't been tried on people.

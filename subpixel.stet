@@ -54,6 +54,7 @@ pub const default_max_fringe = 80
 
 // Returns the sharpest candidate whose fringe is at most `max_fringe`, or plain gray if no such
 // candidate is sharper than that. Of two that are equally sharp, it takes the one with less fringe.
+// Both scores are for the test strokes, and other shapes can have more fringe.
 // It takes as long as a thousand letters, so call it once for a screen and keep the filter.
 pub fn choose(layout: Layout, scale: Scale, max_fringe: Size = default_max_fringe) -> Candidate {
   spec all = candidates(layout, scale)
