@@ -245,6 +245,7 @@ internal spec fn Axis.is_gray(self) -> Bool {
 internal proof fn gray_is_plain(scale: Scale) {
   claim Filter.gray(scale).x.is_gray() and Filter.gray(scale).y.is_gray()
 
+  // The same reason holds across and down.
   gray_axis_is_plain(Layout.rgb_stripes().x, scale.x)
   gray_axis_is_plain(Layout.rgb_stripes().y, scale.y)
 }

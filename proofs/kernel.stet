@@ -73,9 +73,7 @@ internal proof fn kernels_mirror(
 proof fn share_of_whole_pixel(window: Window, scale: SamplesPerPixel, sample: Int) {
   require window.center == pixel_units / 2, window.width == pixel_units, window.blur == 0
   claim (2 * (weight_before(window, scale, sample) * scale - 256 * sample.clamp(0, scale))).abs()
-      <= scale by {
-    cases scale
-  }
+    <= scale
 }
 
 internal proof fn whole_pixel_is_even(kernel: Kernel, window: Window, scale: SamplesPerPixel) {
