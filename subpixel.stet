@@ -140,7 +140,7 @@ proof fn every_offer_is_listed() {
   }
 }
 
-// The first candidate is the fallback.
+// If none is within the limit, it falls back on the first.
 fn sharpest_within(all: [Candidate], max_fringe: Size) -> Candidate {
   require all.size > 0
   claim any best in 0..all.size { result == all[best] and is_best(all, best, max_fringe) }
@@ -149,7 +149,8 @@ fn sharpest_within(all: [Candidate], max_fringe: Size) -> Candidate {
   for i, candidate in all {
     invariant is_best(all[..max(i, 1)], best, max_fringe)
 
-    if candidate.score.fringe <= max_fringe and beats(candidate.score, all[best].score) { best = i }
+    if candidate.score.fringe > max_fringe { continue }
+    if all[best].score.fringe > max_fringe or beats(candidate.score, all[best].score) { best = i }
   }
 
   all[best]
@@ -160,8 +161,10 @@ spec fn is_best(all: [Candidate], best: Int, max_fringe: Int) -> Bool {
   0 <= best < all.size
     and (best == 0 or all[best].score.fringe <= max_fringe)
     and every i, other in all {
-      if i == 0 or other.score.fringe <= max_fringe {
-        is_as_good(all[best].score, other.score) and (i >= best or other.score != all[best].score)
+      if other.score.fringe <= max_fringe {
+        all[best].score.fringe <= max_fringe
+          and is_as_good(all[best].score, other.score)
+          and (i >= best or other.score != all[best].score)
       }
     }
 }

@@ -26,6 +26,19 @@ test "a tie goes to less fringe, and then to the earlier candidate" {
   expect winner([(0, 700), (0, 700), (5, 700), (0, 650)], 100) == 0
 }
 
+test "the first candidate competes only when it's within the limit" {
+  scores = [(200, 750), (90, 740), (70, 730), (60, 730), (60, 730), (30, 700)]
+  expect winner(scores, 200) == 0
+  expect winner(scores, 199) == 1
+  expect winner(scores, 89) == 3
+  expect winner(scores, 30) == 5
+}
+
+test "if none is within the limit, the first wins, and not the one that's nearest" {
+  expect winner([(200, 700), (31, 750), (300, 800)], 30) == 0
+  expect winner([(200, 700)], 30) == 0
+}
+
 test "stripes get a window of one pixel around each light, however they're turned" {
   layout = each(Layout.rgb_stripes(), Layout.bgr_stripes()).rotated(each(Rotation.all))
   chosen = choose(layout, Scale { x: 3, y: 3 })
