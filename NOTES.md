@@ -1,7 +1,12 @@
 # Notes
 
 ## Open questions
-None.
+- **Does gray win a tie with a filter that has less fringe?** The ticket "Count all of a stroke's
+  color as fringe" says that ties go to "less fringe, then the earlier candidate, with gray first". It
+  also says that while gray is within the limit, the choice is gray unless it's sharper than gray. Now
+  that gray has a fringe, these can disagree. Here gray wins, as it always has. On RGB stripes at 1 by
+  3, a limit of 1,000 gives gray, with a fringe of 277, though (2, 0, 4) is as sharp and has 230. At
+  the default limit, this only arises on screens where gray has little color.
 
 ## Rules that must always hold
 1. A solid area comes out exactly full, 255, in every color.
@@ -28,8 +33,8 @@ None.
 - Coverage is rounded to a byte after the pass down, and again after the pass across. So a shape
   that's turned with its screen may differ by one level. Its filter's fringe may differ by a few
   thousandths, so a near tie, or a candidate that's near the limit, may be chosen differently.
-- Of two candidates that are equally sharp, to a thousandth, the one with less fringe wins, and then
-  the earlier one. Gray is the first.
+- Of two candidates within the limit that are equally sharp, to a thousandth, gray wins. If neither
+  is gray, the one with less fringe wins, and then the earlier one.
 - A light's edges are rounded to 3,600ths of a pixel. One that then leaves its pixel or has no area
   is refused. Lights may overlap, and a white light is left out, as a gap.
 - A scale is at most 64, since weights are in 256ths and a finer one would distort them.

@@ -4,7 +4,7 @@
 
 part proofs/chart
 
-import ./eye { Glow, Height, View, ideal_views, max_light, point_count }
+import ./eye { Glow, Height, ideal_views, max_light, point_count }
 import ./filter { Filter, Scale }
 import ./layout { Layout }
 import ./model { byte_at }
@@ -13,7 +13,7 @@ import ./stroke { Profiles, Sheet, Slant, profile_size, sheet_pixels, strokes_pe
 // Both are in thousandths.
 pub data Score {
   // The strongest color at any point of any stroke, as the gap between two colors' light, where
-  // 1,000 is one fully on and one off. The trace that plain gray has there isn't counted.
+  // 1,000 is one fully on and one off. Even plain gray has some, if the lights sit apart.
   fringe: Size,
   // How closely the strokes' brightness follows their true shapes, where 1,000 is exactly.
   sharpness: Int,
@@ -37,7 +37,6 @@ internal fn scores(layout: Layout, scale: Scale, filters: [Filter]) -> List<Scor
   proved require every filter in filters { filter.scale() == scale }
   claim result.size == filters.size
   claim every i, filter in filters { result[i] == score_alone(layout, filter) }
-  claim score_alone(layout, Filter.gray(scale)).fringe == 0
 
   totals_of(layout, scale, filters).map(totals => totals.score())
 }
@@ -84,20 +83,17 @@ fn totals_of(layout: Layout, scale: Scale, filters: [Filter]) -> List<Totals> {
   proved require every filter in filters { filter.scale() == scale }
   claim result.size == filters.size
   claim every i, filter in filters { identical(result[i], totals_alone(layout, filter)) }
-  claim identical(totals_alone(layout, Filter.gray(scale)).fringe, 0.0)
 
   var batches = List.filled(filters.size.ceil_div(lanes), Batch {})
   for done, slant in Slant.all {
-    invariant identical(after_slants(layout, Filter.gray(scale), done).fringe, 0.0)
     invariant batches.size == filters.size.ceil_div(lanes)
     invariant every i, filter in filters {
       identical(running_of(batches, i), after_slants(layout, filter, done))
     }
 
     sheet = Sheet.new(slant, scale)
-    scene = Scene.new(layout, sheet)
+    scene = Scene.new(layout, slant)
     scene.add_strokes(filters.map(filter => sheet.filtered(filter)), edit batches)
-    proof gray_slant(layout, scale, done)
   }
 
   List.filled_by(filters.size, i => {
@@ -111,18 +107,16 @@ fn totals_of(layout: Layout, scale: Scale, filters: [Filter]) -> List<Totals> {
 }
 
 // All that's needed to look at one slant's strokes, whatever the filter.
-type Scene { slant: Slant, brightness_glow: Glow, color_glow: Glow, in_gray: Profiles }
+type Scene { slant: Slant, brightness_glow: Glow, color_glow: Glow }
 
-fn Scene.new(layout: Layout, sheet: Sheet) -> Scene {
+fn Scene.new(layout: Layout, slant: Slant) -> Scene {
   claim never panics
   claim terminates
-  claim result.in_gray == sheet.filtered(Filter.gray(sheet.scale))
 
   Scene {
-    slant: sheet.slant,
-    brightness_glow: Glow.new(layout, sheet.slant, :brightness),
-    color_glow: Glow.new(layout, sheet.slant, :color),
-    in_gray: sheet.filtered(Filter.gray(sheet.scale)),
+    slant,
+    brightness_glow: Glow.new(layout, slant, :brightness),
+    color_glow: Glow.new(layout, slant, :color),
   }
 }
 
@@ -157,7 +151,6 @@ fn Scene.add_stroke(
     identical(running_of(batches, i), @after_stroke(running_of(old batches, i), profiles, stroke))
   }
 
-  trace = trace_of(@in_gray, stroke, @color_glow)
   for done in 0..batches.size {
     invariant every i in 0..min(done * lanes, filtered.size) {
       identical(
@@ -175,7 +168,7 @@ fn Scene.add_stroke(
       ideal_views(@slant)[stroke],
       proof_only(showing),
     )
-    batches[done].add_fringe(lights, @color_glow, trace, proof_only(showing))
+    batches[done].add_fringe(lights, @color_glow, point_count, proof_only(showing))
   }
 }
 
@@ -286,7 +279,7 @@ inline fn add_scaled(edit sum: Row, row: Row, factor: F64) {
   for k in 0..lanes { sum[k] += row[k] * factor }
 }
 
-// This and `add_fringe` take slices, so that their loops over the points aren't unrolled.
+// This takes a slice, and `add_fringe` a count, so that the loops over the points aren't unrolled.
 simd fn Batch.add_error(
   edit self,
   lights: Lights,
@@ -326,110 +319,46 @@ inline fn add_squares(edit sum: Row, row: Row, wanted: F64) {
   }
 }
 
-// A tint is the difference between a pair of colors, and a fringe is how far it strays from the
-// trace.
+// Keeps the largest gap between any two colors' light.
 simd fn Batch.add_fringe(
   edit self,
   lights: Lights,
   glow: Glow,
-  trace: [Tints],
+  points: Size,
   showing: ProofOnly<Showing>,
 ) {
-  require trace.size <= point_count
+  require points <= point_count
   proved require lights.shows(showing)
-  claim showing.has_fringes(@fringe, old @fringe, glow, trace, trace.size)
+  claim showing.has_fringes(@fringe, old @fringe, glow, points)
 
   var worst = @fringe
-  for point, gray in trace {
-    invariant showing.has_fringes(worst, @fringe, glow, trace, point)
+  for point in 0..points {
+    invariant showing.has_fringes(worst, @fringe, glow, point)
 
     var seen = [[0.0; lanes]; 3]
     for color in 0..3 { seen[color] = lights.seen(glow, color, point, showing) }
     spec before = worst
     for pair in 0..3 {
       invariant every k in 0..showing.filtered.size {
-        identical(worst[k], showing.sight(k, glow).fringe_at(before[k], gray, point, pair))
+        identical(worst[k], showing.sight(k, glow).fringe_at(before[k], point, pair))
       }
 
-      keep_worst(edit worst, seen[pair], seen[(pair + 1) % 3], gray.low[pair], gray.high[pair])
+      keep_worst(edit worst, seen[pair], seen[(pair + 1) % 3])
     }
   }
 
   @fringe = worst
 }
 
-inline fn keep_worst(edit worst: Row, a: Row, b: Row, low: F64, high: F64) {
+inline fn keep_worst(edit worst: Row, a: Row, b: Row) {
   claim every k in 0..lanes {
-    tint = a[k] - b[k]
-    identical(worst[k], larger(larger(tint - high, low - tint), (old worst)[k]))
+    identical(worst[k], larger((a[k] - b[k]).abs(), (old worst)[k]))
   }
 
-  for k in 0..lanes {
-    tint = a[k] - b[k]
-    worst[k] = larger(larger(tint - high, low - tint), worst[k])
-  }
+  for k in 0..lanes { worst[k] = larger((a[k] - b[k]).abs(), worst[k]) }
 }
 
 // Unlike `max`, this is one instruction, because it needn't handle NaN.
 inline fn larger(a: F64, b: F64) -> F64 {
   if a > b { a } else { b }
-}
-
-// The range between no tint and gray's tint, for each pair of colors. A filter that cancels some of
-// the screen's own trace of color isn't blamed for what's left of it.
-type Tints { low: [F64; 3] = [0.0; 3], high: [F64; 3] = [0.0; 3] }
-
-simd fn trace_of(in_gray: Profiles, stroke: Size, glow: Glow) -> [Tints; point_count] {
-  spec sight = Sight { profiles: in_gray, stroke, glow }
-
-  require stroke < strokes_per_slant
-  claim never panics
-  claim every point, tints in result { sight.has_tints(tints, point) and tints.are_finite() }
-
-  var seen = [[0.0; point_count]; 3], trace = [Tints {}; point_count]
-  for color in 0..3 { seen[color] = seen_alone(in_gray, stroke, glow, color) }
-  for i in 0..point_count { trace[i] = Tints.of([seen[0][i], seen[1][i], seen[2][i]]) }
-
-  trace
-}
-
-inline fn Tints.of(colors: [F64; 3]) -> Tints {
-  claim if every light in colors { light.abs() <= 2700.0 } { result.are_finite() }
-  claim every pair in 0..3 { result.has(pair, colors[pair] - colors[(pair + 1) % 3]) }
-
-  var tints = Tints {}
-  for pair in 0..3 {
-    tint = colors[pair] - colors[(pair + 1) % 3]
-    tints.low[pair] = -larger(-tint, 0.0)
-    tints.high[pair] = larger(tint, 0.0)
-  }
-
-  tints
-}
-
-inline fn seen_alone(profiles: Profiles, stroke: Size, glow: Glow, color: Size) -> View {
-  spec sight = Sight { profiles, stroke, glow }
-
-  require stroke < strokes_per_slant, color < 3
-  claim every point, light in result { identical(light, sight.seen(color, point)) }
-
-  var seen = [0.0; point_count]
-  for pixel, level in profiles[color].chunk(stroke, profile_size) {
-    invariant every j, light in seen { identical(light, sight.light(color, j, pixel)) }
-
-    prove level == byte_at(profiles[color], stroke * profile_size + pixel)
-    proof dark_pixel_is_unseen(sight, color, pixel)
-    if level == 0 { continue }
-    strength = strength_of_level[level]
-    prove identical(strength, strength_at(profiles, stroke, color, pixel))
-    for i in 0..point_count {
-      invariant every j, light in seen {
-        identical(light, sight.light(color, j, pixel + Int(j < i)))
-      }
-
-      seen[i] += strength * glow.at(color, pixel, i)
-    }
-  }
-
-  seen
 }

@@ -34,10 +34,10 @@ fn Score.is_near(self, fringe: F64, sharpness: F64) -> Bool {
 // The numbers are written out too, so that a change to both calculations is still noticed.
 test "scores on stripes agree with an exact calculation" {
   (built_for, recipe, fringe, sharpness) = each(
-    (rgb, gray_recipe, 0.0, 753.6),
+    (rgb, gray_recipe, 276.6, 753.6),
     (rgb, aimed, 68.3, 780.4),
-    (rgb, Recipe { ..aimed, size: 0 }, 492.5, 777.4),
-    (rgb.reversed(), aimed, 242.1, 710.6),
+    (rgb, Recipe { ..aimed, size: 0 }, 495.1, 777.4),
+    (rgb.reversed(), aimed, 471.1, 710.6),
   )
 
   score = measure(Filter.new(layout_of(built_for), sixths, recipe), Layout.rgb_stripes())
@@ -46,7 +46,7 @@ test "scores on stripes agree with an exact calculation" {
 }
 
 test "scores on a triangle of lights agree with an exact calculation" {
-  (recipe, fringe, sharpness) = each((gray_recipe, 0.0, 738.9), (aimed, 76.7, 810.1))
+  (recipe, fringe, sharpness) = each((gray_recipe, 211.4, 738.9), (aimed, 88.2, 810.1))
   layout = layout_of(triangle)
   score = measure(Filter.new(layout, Scale { x: 20, y: 20 }, recipe), layout)
   exact = exact_score(recipe, triangle, triangle)
@@ -116,19 +116,19 @@ test "color that only comes from rounding to bytes counts as fringe" {
 test "a screen of tiny lights gets the sharpest filter that's really within the limit" {
   dots = [0.25, 0.5, 0.74].map(left => Light { left, top: 0.5, right: left + 0.01, bottom: 0.51 })
   (layout, scale) = (layout_of(dots), Scale { x: 4, y: 4 })
-  expect exact_score(aimed, dots, dots, scale).fringe < 76.0
-  expect choose(layout, scale, max_fringe: 80).recipe == aimed
+  expect exact_score(aimed, dots, dots, scale).fringe < 88.0
+  expect choose(layout, scale, max_fringe: 90).recipe == aimed
   expect_exact_score(aimed, layout, layout, scale)
 }
 
 // These are the numbers in README.md.
-test "counting the color that gray has too, the default limit gives the least on stripes" {
-  all_color = [0, 40, 80, 150].map(limit => {
+test "on stripes, a lower limit gives less color until it gives gray" {
+  fringes = [0, 40, 60, 80, 150].map(limit => {
     recipe = choose(Layout.rgb_stripes(), sixths, limit).recipe
-    exact_score(recipe, rgb, rgb, sixths).all_color.round()
+    exact_score(recipe, rgb, rgb, sixths).fringe.round()
   })
 
-  expect all_color == [277.0, 155.0, 68.0, 127.0]
+  expect fringes == [277.0, 37.0, 55.0, 68.0, 127.0]
 }
 
 test "a filter that isn't turned with its screen has fringes, and is less sharp than gray" {
@@ -139,8 +139,13 @@ test "a filter that isn't turned with its screen has fringes, and is less sharp 
   expect score.sharpness < measure(Filter.gray(sixths), turned).sharpness
 }
 
-test "gray has no fringe on any screen" (layout: Layout, x: SmallScale, y: SmallScale) {
-  expect measure(Filter.gray(Scale { x, y }), layout).fringe == 0
+test "gray has no fringe on a screen whose lights coincide" (
+  layout: Layout,
+  x: SmallScale,
+  y: SmallScale,
+) {
+  light = layout.light(:red)
+  expect measure(Filter.gray(Scale { x, y }), Layout.new(light, light, light)).fringe == 0
 }
 
 test "a mirrored screen gets the same score" (

@@ -7,8 +7,8 @@ import math { tau }
 import ./filter { Recipe, Scale }
 import ./layout { Light }
 
-// All are in thousandths. `all_color` is like the fringe, but counts the color that gray has too.
-pub data ExactScore { fringe: F64, all_color: F64, sharpness: F64 }
+// Both are in thousandths.
+pub data ExactScore { fringe: F64, sharpness: F64 }
 
 const directions =
   [(1.0, 0.0), (0.0, 1.0), (1.0, 1.0), (1.0, -1.0)].map(((x, y)) => Direction { x, y })
@@ -35,31 +35,27 @@ pub fn exact_score(
   shown_on: [Light],
   scale: Scale? = none,
 ) -> ExactScore {
-  var fringe = 0.0, all_color = 0.0, squared_error = 0.0, squared_ideal = 0.0
+  var fringe = 0.0, squared_error = 0.0, squared_ideal = 0.0
   for d, direction in directions {
     lights = shown_on.map(light => outline(light, direction))
     bright_glows = glows(lights, brightness_blur * direction.length())
     color_glows = glows(lights, color_blur * direction.length())
     filter = windows(recipe, built_for).map(window => window.parts(direction, scale))
-    gray = List.filled(3, whole_pixel.parts(direction, none))
     for s, stroke in strokes {
-      (levels, gray_levels) = (filtered(stroke, filter), filtered(stroke, gray))
+      levels = filtered(stroke, filter)
       for i, ideal in ideals[d / 2][s] {
         bright = seen(levels, bright_glows, i - 20)
         brightness = 0.2126 * bright[0] + 0.7152 * bright[1] + 0.0722 * bright[2]
         squared_error += (brightness - ideal).powi(2)
         squared_ideal += ideal.powi(2)
 
-        colors = seen(levels, color_glows, i - 20)
-        fringe = max(fringe, added_color(colors, seen(gray_levels, color_glows, i - 20)))
-        all_color = max(all_color, added_color(colors, [0.0; 3]))
+        fringe = max(fringe, spread_of(seen(levels, color_glows, i - 20)))
       }
     }
   }
 
   ExactScore {
     fringe: 1000.0 * fringe,
-    all_color: 1000.0 * all_color,
     sharpness: 1000.0 * (1.0 - (squared_error / squared_ideal).sqrt()),
   }
 }
@@ -119,17 +115,13 @@ fn outline(light: Light, direction: Direction) -> Boxes {
   }
 }
 
-fn spread_of(positions: [F64]) -> F64 {
-  [a, b, c] = positions else panic("there are three lights")
+// The largest gap between any two of the three colors' values.
+fn spread_of(values: [F64]) -> F64 {
+  [a, b, c] = values else panic("there are three colors")
   max(a, max(b, c)) - min(a, min(b, c))
 }
 
 type Window { x: Boxes, y: Boxes }
-
-const whole_pixel = Window {
-  x: Boxes { center: 0.0, widths: [1.0] },
-  y: Boxes { center: 0.0, widths: [1.0] },
-}
 
 // Each color's window, as the comments on `Recipe` describe it.
 fn windows(recipe: Recipe, lights: [Light]) -> List<Window> {
@@ -205,16 +197,4 @@ fn seen(levels: [List<F64>], glow: [List<F64>], quarter: Int) -> [F64; 3] {
   }
 
   colors
-}
-
-// The most that two colors differ by, beyond anything between no difference and gray's.
-fn added_color(colors: [F64; 3], in_gray: [F64; 3]) -> F64 {
-  var most = 0.0
-  for a in 0..3 {
-    for b in 0..3 {
-      most = max(most, colors[a] - colors[b] - max(in_gray[a] - in_gray[b], 0.0))
-    }
-  }
-
-  most
 }

@@ -35,30 +35,27 @@ type Glow = [[View; 2 * radius + 1]; 3]
 type Chart { groups: List<Group> }
 
 // The strokes of one slant.
-type Group { sheet: Sheet, brightness_glow: Glow, color_glow: Glow, trials: List<Trial> }
-
-type Trial { ideal: View, gray_tints: [View; 3] }
+type Group { sheet: Sheet, brightness_glow: Glow, color_glow: Glow, ideals: List<View> }
 
 fn Chart.new(layout: Layout, scale: Scale) -> Chart {
   Chart { groups: Slant.all.map(slant => Group.new(layout, scale, slant)) }
 }
 
 fn Group.new(layout: Layout, scale: Scale, slant: Slant) -> Group {
-  sheet = Sheet.new(slant, scale)
-  gray = sheet.filtered(Filter.gray(scale))
-  strokes = test_strokes(slant)
-  color_glow = glow_of(layout, slant, color_blur)
-  trials = List.filled_by(strokes.size, number => {
-    stroke = strokes[number]
+  ideals = test_strokes(slant).map(stroke => {
     twelfth = pixel_ticks / 12
     outline = Trapezoid { center: stroke.center * twelfth, width: stroke.width * twelfth, blur: 0 }
     var ideal = view_of(outline, slant, brightness_blur)
     for edit light in ideal { light *= F64(stroke.width) / 12.0 }
-
-    Trial { ideal, gray_tints: tints(seen(gray, number, color_glow)) }
+    ideal
   })
 
-  Group { sheet, brightness_glow: glow_of(layout, slant, brightness_blur), color_glow, trials }
+  Group {
+    sheet: Sheet.new(slant, scale),
+    brightness_glow: glow_of(layout, slant, brightness_blur),
+    color_glow: glow_of(layout, slant, color_blur),
+    ideals,
+  }
 }
 
 // The filter has to have the chart's scale.
@@ -66,12 +63,11 @@ fn Chart.totals(self, filter: Filter) -> Totals {
   var fringe = 0.0, squared_error = 0.0, squared_ideal = 0.0
   for group in @groups {
     profiles = group.sheet.filtered(filter)
-    for number, trial in group.trials {
-      fringe =
-        max(fringe, added_tint(tints(seen(profiles, number, group.color_glow)), trial.gray_tints))
+    for number, ideal_view in group.ideals {
+      fringe = max(fringe, largest_gap(seen(profiles, number, group.color_glow)))
 
       [red, green, blue] = seen(profiles, number, group.brightness_glow)
-      for i, ideal in trial.ideal {
+      for i, ideal in ideal_view {
         brightness = luminance[0] * red[i] + luminance[1] * green[i] + luminance[2] * blue[i]
         squared_error += (brightness - ideal).powi(2)
         squared_ideal += ideal.powi(2)
@@ -82,28 +78,15 @@ fn Chart.totals(self, filter: Filter) -> Totals {
   Totals { fringe, squared_error, squared_ideal }
 }
 
-// Returns the furthest that a tint strays from the range between no tint and gray's tint. A filter
-// that cancels some of the screen's own trace of color isn't blamed for what's left of it.
-fn added_tint(found: [View; 3], gray: [View; 3]) -> F64 {
-  var worst = 0.0
-  for pair in 0..3 {
-    for i in 0..point_count {
-      (tint, trace) = (found[pair][i], gray[pair][i])
-      worst = max(worst, max(tint - max(trace, 0.0), min(trace, 0.0) - tint))
-    }
+// The most that any two colors differ by, at any point.
+fn largest_gap(colors: [View; 3]) -> F64 {
+  var largest = 0.0
+  for i in 0..point_count {
+    (red, green, blue) = (colors[0][i], colors[1][i], colors[2][i])
+    largest = max(largest, max(red, max(green, blue)) - min(red, min(green, blue)))
   }
 
-  worst
-}
-
-// The difference between each pair of colors.
-fn tints(colors: [View; 3]) -> [View; 3] {
-  var pairs = colors
-  for pair in 0..3 {
-    for i in 0..point_count { pairs[pair][i] -= colors[(pair + 1) % 3][i] }
-  }
-
-  pairs
+  largest
 }
 
 simd fn seen(profiles: Profiles, number: Size, glow: Glow) -> [View; 3] {

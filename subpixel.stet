@@ -40,7 +40,6 @@ pub fn measure(filter: Filter, layout: Layout) -> Score {
   claim never panics
   claim terminates
   claim result == chart.score_alone(layout, filter)
-  claim if filter == Filter.gray(filter.scale()) { result.fringe == 0 }
 
   chart.scores(layout, filter.scale(), [filter])[0]
 }
@@ -52,8 +51,9 @@ pub data Candidate { filter: Filter, recipe: Recipe, score: Score }
 // light, and rules out the narrower ones, which tint thin strokes.
 pub const default_max_fringe = 80
 
-// Returns the sharpest candidate whose fringe is at most `max_fringe`, or plain gray if no such
-// candidate is sharper than that. Of two that are equally sharp, it takes the one with less fringe.
+// Returns the sharpest candidate whose fringe is at most `max_fringe`. Of those that are equally
+// sharp, it takes gray, or else the one with least fringe, and then the earliest. If none is within
+// the limit, it returns plain gray, and you can tell because the fringe is over the limit.
 // Both scores are for the test strokes, and other shapes can have more fringe.
 // It takes as long as a thousand letters, so call it once for a screen and keep the filter.
 pub fn choose(layout: Layout, scale: Scale, max_fringe: Size = default_max_fringe) -> Candidate {
@@ -62,22 +62,29 @@ pub fn choose(layout: Layout, scale: Scale, max_fringe: Size = default_max_fring
   claim never panics
   claim terminates
   claim all.has(result)
-  claim result.score.fringe <= max_fringe
   claim every other in all {
-    if other.score.fringe <= max_fringe { other.score.sharpness <= result.score.sharpness }
+    if other.score.fringe <= max_fringe {
+      result.score.fringe <= max_fringe and other.score.sharpness <= result.score.sharpness
+    }
   }
 
-  // Whatever the limit, nobody gets text that's less sharp than gray.
-  claim result.score.sharpness >= all[0].score.sharpness
+  // Only plain gray is ever over the limit.
+  claim if result.score.fringe > max_fringe {
+    result.filter == Filter.gray(scale) and result.recipe == gray_recipe
+  }
 
-  // Nobody gets color for nothing.
-  claim result.score.sharpness > all[0].score.sharpness or result.filter == Filter.gray(scale)
+  // If gray is within the limit, only a sharper filter takes its place.
+  claim if all[0].score.fringe <= max_fringe {
+    result.score.sharpness > all[0].score.sharpness or result == all[0]
+  }
 
   // No recipe that's on offer would do better, if it were built and measured afresh.
   claim if measure(result.filter, layout) returns score { result.score == score }
   claim every recipe: Recipe {
     if is_offered(recipe) and measure(Filter.new(layout, scale, recipe), layout) returns other {
-      other.fringe > max_fringe or is_as_good(result.score, other)
+      other.fringe > max_fringe
+        or is_as_good(result.score, other)
+        or (result == all[0] and result.score.sharpness == other.sharpness)
     }
   }
 
@@ -97,7 +104,7 @@ spec fn is_offered(recipe: Recipe) -> Bool {
 pub fn candidates(layout: Layout, scale: Scale) -> List<Candidate> {
   claim never panics
   claim terminates
-  claim result.size == 61 and result[0].filter == Filter.gray(scale) and result[0].score.fringe == 0
+  claim result.size == 61 and result[0].filter == Filter.gray(scale)
   claim every recipe: Recipe {
     is_offered(recipe) == any candidate in result { candidate.recipe == recipe }
   }
@@ -140,7 +147,7 @@ proof fn every_offer_is_listed() {
   }
 }
 
-// If none is within the limit, it falls back on the first.
+// The first candidate is gray, which is the fallback if none is within the limit.
 fn sharpest_within(all: [Candidate], max_fringe: Size) -> Candidate {
   require all.size > 0
   claim any best in 0..all.size { result == all[best] and is_best(all, best, max_fringe) }
@@ -150,23 +157,29 @@ fn sharpest_within(all: [Candidate], max_fringe: Size) -> Candidate {
     invariant is_best(all[..max(i, 1)], best, max_fringe)
 
     if candidate.score.fringe > max_fringe { continue }
-    if all[best].score.fringe > max_fringe or beats(candidate.score, all[best].score) { best = i }
+    (score, so_far) = (candidate.score, all[best].score)
+    is_better = if best == 0 { score.sharpness > so_far.sharpness } else { beats(score, so_far) }
+    if so_far.fringe > max_fringe or is_better { best = i }
   }
 
   all[best]
 }
 
-// Of several that are as good as each other, the best is the first.
 spec fn is_best(all: [Candidate], best: Int, max_fringe: Int) -> Bool {
   0 <= best < all.size
     and (best == 0 or all[best].score.fringe <= max_fringe)
     and every i, other in all {
       if other.score.fringe <= max_fringe {
-        all[best].score.fringe <= max_fringe
-          and is_as_good(all[best].score, other.score)
-          and (i >= best or other.score != all[best].score)
+        all[best].score.fringe <= max_fringe and is_preferred(all[best].score, best, other.score, i)
       }
     }
+}
+
+// A tie in sharpness goes to gray, then to less fringe, and then to the earlier position.
+spec fn is_preferred(score: Score, at: Int, other: Score, other_at: Int) -> Bool {
+  if score.sharpness != other.sharpness { return score.sharpness > other.sharpness }
+  if at == 0 or other_at == 0 or score.fringe == other.fringe { return at <= other_at }
+  score.fringe < other.fringe
 }
 
 fn beats(a: Score, b: Score) -> Bool {

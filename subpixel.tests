@@ -26,6 +26,12 @@ test "a tie goes to less fringe, and then to the earlier candidate" {
   expect winner([(0, 700), (0, 700), (5, 700), (0, 650)], 100) == 0
 }
 
+test "gray wins a tie if it's within the limit, even against less fringe" {
+  scores = [(50, 750), (20, 750), (10, 750)]
+  expect winner(scores, 50) == 0
+  expect winner(scores, 49) == 2
+}
+
 test "the first candidate competes only when it's within the limit" {
   scores = [(200, 750), (90, 740), (70, 730), (60, 730), (60, 730), (30, 700)]
   expect winner(scores, 200) == 0
@@ -75,13 +81,13 @@ test "gray is chosen where color would gain nothing" {
 }
 
 test "a looser limit buys sharpness with fringe" {
-  scores = [0, 30, 80, 1000].map(limit => choose(Layout.rgb_stripes(), quarters, limit).score)
+  scores = [40, 60, 80, 1000].map(limit => choose(Layout.rgb_stripes(), quarters, limit).score)
   for i in 1..scores.size {
     expect scores[i].sharpness > scores[i - 1].sharpness and scores[i].fringe > scores[i - 1].fringe
   }
 }
 
-test "the chosen filter meets the limit when it's measured afresh" (
+test "the chosen filter meets the limit when it's measured afresh, if any candidate does" (
   layout: Layout,
   x: SmallScale,
   y: SmallScale,
@@ -90,7 +96,15 @@ test "the chosen filter meets the limit when it's measured afresh" (
   scale = Scale { x, y }
   chosen = choose(layout, scale, max_fringe)
   score = measure(chosen.filter, layout)
-  expect score == chosen.score and score.fringe <= max_fringe
-  expect chosen.filter == Filter.gray(scale)
-    or score.sharpness > measure(Filter.gray(scale), layout).sharpness
+  expect score == chosen.score
+  if candidates(layout, scale).any(candidate => candidate.score.fringe <= max_fringe) {
+    expect score.fringe <= max_fringe
+  } else {
+    expect chosen.filter == Filter.gray(scale)
+  }
+
+  gray = measure(Filter.gray(scale), layout)
+  if gray.fringe <= max_fringe {
+    expect chosen.filter == Filter.gray(scale) or score.sharpness > gray.sharpness
+  }
 }

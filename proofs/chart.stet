@@ -79,20 +79,19 @@ spec fn Sight.error_after(self, start: F64, ideal: [F64], points: Int) -> F64 {
   @error_after(start, ideal, points - 1) + error * error
 }
 
-spec fn Sight.fringe_at(self, start: F64, gray: Tints, point: Int, pairs: Int) -> F64 {
+spec fn Sight.fringe_at(self, start: F64, point: Int, pairs: Int) -> F64 {
   require 0 <= point < point_count, 0 <= pairs <= 3
 
   if pairs == 0 { return start }
-  tint = @seen(pairs - 1, point) - @seen(pairs % 3, point)
-  stray = larger(tint - gray.high[pairs - 1], gray.low[pairs - 1] - tint)
-  larger(stray, @fringe_at(start, gray, point, pairs - 1))
+  gap = (@seen(pairs - 1, point) - @seen(pairs % 3, point)).abs()
+  larger(gap, @fringe_at(start, point, pairs - 1))
 }
 
-spec fn Sight.fringe_after(self, start: F64, trace: [Tints], points: Int) -> F64 {
-  require 0 <= points <= trace.size, points <= point_count
+spec fn Sight.fringe_after(self, start: F64, points: Int) -> F64 {
+  require 0 <= points <= point_count
 
   if points == 0 { return start }
-  @fringe_at(@fringe_after(start, trace, points - 1), trace[points - 1], points - 1, 3)
+  @fringe_at(@fringe_after(start, points - 1), points - 1, 3)
 }
 
 // The stroke that some lights show, with a filter in each lane.
@@ -174,19 +173,10 @@ spec fn Showing.has_errors(
     }
 }
 
-spec fn Showing.has_fringes(
-  self,
-  worst: Row,
-  start: Row,
-  glow: Glow,
-  trace: [Tints],
-  points: Int,
-) -> Bool {
-  @filtered.size <= lanes
-    and 0 <= points <= min(trace.size, point_count)
-    and every k in 0..@filtered.size {
-      identical(worst[k], @sight(k, glow).fringe_after(start[k], trace, points))
-    }
+spec fn Showing.has_fringes(self, worst: Row, start: Row, glow: Glow, points: Int) -> Bool {
+  @filtered.size <= lanes and 0 <= points <= point_count and every k in 0..@filtered.size {
+    identical(worst[k], @sight(k, glow).fringe_after(start[k], points))
+  }
 }
 
 spec fn is_no_brighter(profiles: Profiles, brightest: Profiles) -> Bool {
@@ -221,11 +211,7 @@ spec fn Scene.after_stroke(self, start: Running, profiles: Profiles, stroke: Int
     Sight { profiles, stroke, glow: @brightness_glow },
   )
   Running {
-    fringe: in_color.fringe_after(
-      start.fringe,
-      trace_of(@in_gray, stroke, @color_glow),
-      point_count,
-    ),
+    fringe: in_color.fringe_after(start.fringe, point_count),
     squared_error: in_brightness.error_after(
       start.squared_error,
       ideal_views(@slant)[stroke],
@@ -245,9 +231,10 @@ spec fn after_slants(layout: Layout, filter: Filter, slants: Int) -> Running {
   require 0 <= slants <= Slant.all.size
 
   if slants == 0 { return Running {} }
-  sheet = Sheet.new(Slant.all[slants - 1], filter.scale())
+  slant = Slant.all[slants - 1]
+  sheet = Sheet.new(slant, filter.scale())
   before = after_slants(layout, filter, slants - 1)
-  Scene.new(layout, sheet).after_strokes(before, sheet.filtered(filter), strokes_per_slant)
+  Scene.new(layout, slant).after_strokes(before, sheet.filtered(filter), strokes_per_slant)
 }
 
 spec fn totals_alone(layout: Layout, filter: Filter) -> Totals {
@@ -300,48 +287,33 @@ proof fn errors_stay_finite(sight: Sight, start: F64, terms: Int, ideal: [F64], 
   }
 }
 
-proof fn stray_stays_finite(worst: F64, a: F64, b: F64, low: F64, high: F64) {
-  require 0.0 <= worst <= 1e4,
-    a.abs() <= 2700.0,
-    b.abs() <= 2700.0,
-    -6000.0 <= low <= 0.0 <= high <= 6000.0
-  claim 0.0 <= larger(larger(a - b - high, low - (a - b)), worst) <= 1e4
+proof fn gap_stays_finite(worst: F64, a: F64, b: F64) {
+  require 0.0 <= worst <= 1e4, a.abs() <= 2700.0, b.abs() <= 2700.0
+  claim 0.0 <= larger((a - b).abs(), worst) <= 1e4
 }
 
-spec fn Tints.are_finite(self) -> Bool {
-  every pair in 0..3 { -6000.0 <= @low[pair] <= 0.0 <= @high[pair] <= 6000.0 }
-}
-
-proof fn pairs_stay_finite(sight: Sight, start: F64, gray: Tints, point: Int, pairs: Int) {
-  require 0 <= point < point_count, 0 <= pairs <= 3, 0.0 <= start <= 1e4, gray.are_finite()
+proof fn pairs_stay_finite(sight: Sight, start: F64, point: Int, pairs: Int) {
+  require 0 <= point < point_count, 0 <= pairs <= 3, 0.0 <= start <= 1e4
   decreases pairs
-  claim 0.0 <= sight.fringe_at(start, gray, point, pairs) <= 1e4
+  claim 0.0 <= sight.fringe_at(start, point, pairs) <= 1e4
 
   if pairs > 0 {
     pair = pairs - 1
-    pairs_stay_finite(sight, start, gray, point, pair)
+    pairs_stay_finite(sight, start, point, pair)
     (a, b) = (sight.seen(pair, point), sight.seen(pairs % 3, point))
-    stray_stays_finite(
-      sight.fringe_at(start, gray, point, pair),
-      a,
-      b,
-      gray.low[pair],
-      gray.high[pair],
-    )
+    gap_stays_finite(sight.fringe_at(start, point, pair), a, b)
   }
 }
 
-proof fn fringe_stays_finite(sight: Sight, start: F64, trace: [Tints; point_count], points: Int) {
-  require 0 <= points <= point_count,
-    0.0 <= start <= 1e4,
-    every tints in trace { tints.are_finite() }
+proof fn fringe_stays_finite(sight: Sight, start: F64, points: Int) {
+  require 0 <= points <= point_count, 0.0 <= start <= 1e4
   decreases points
-  claim 0.0 <= sight.fringe_after(start, trace, points) <= 1e4
+  claim 0.0 <= sight.fringe_after(start, points) <= 1e4
 
   if points > 0 {
     point = points - 1
-    fringe_stays_finite(sight, start, trace, point)
-    pairs_stay_finite(sight, sight.fringe_after(start, trace, point), trace[point], point, 3)
+    fringe_stays_finite(sight, start, point)
+    pairs_stay_finite(sight, sight.fringe_after(start, point), point, 3)
   }
 }
 
@@ -362,11 +334,9 @@ proof fn strokes_stay_finite(
     stroke = strokes - 1
     strokes_stay_finite(scene, start, earlier, profiles, stroke)
     before = scene.after_strokes(start, profiles, stroke)
-    trace = trace_of(scene.in_gray, stroke, scene.color_glow)
     fringe_stays_finite(
       Sight { profiles, stroke, glow: scene.color_glow },
       before.fringe,
-      trace,
       point_count,
     )
 
@@ -383,96 +353,15 @@ proof fn slants_stay_finite(layout: Layout, filter: Filter, slants: Int) {
 
   if slants > 0 {
     slants_stay_finite(layout, filter, slants - 1)
-    sheet = Sheet.new(Slant.all[slants - 1], filter.scale())
+    slant = Slant.all[slants - 1]
+    sheet = Sheet.new(slant, filter.scale())
     (before, earlier) = (after_slants(layout, filter, slants - 1), (slants - 1) * strokes_per_slant)
     strokes_stay_finite(
-      Scene.new(layout, sheet),
+      Scene.new(layout, slant),
       before,
       earlier,
       sheet.filtered(filter),
       strokes_per_slant,
     )
   }
-}
-
-// Why gray's fringe is exactly 0.
-
-spec fn Sight.has_tints(self, tints: Tints, point: Int) -> Bool {
-  opaque
-
-  0 <= point < point_count and every pair in 0..3 {
-    tints.has(pair, @seen(pair, point) - @seen((pair + 1) % 3, point))
-  }
-}
-
-spec fn Tints.has(self, pair: Int, tint: F64) -> Bool {
-  require 0 <= pair < 3
-
-  identical(@low[pair], -larger(-tint, 0.0)) and identical(@high[pair], larger(tint, 0.0))
-}
-
-proof fn dark_pixel_is_unseen(sight: Sight, color: Int, pixel: Int) {
-  require 0 <= color < 3, 0 <= pixel < profile_size
-  claim every point in 0..point_count {
-    if strength_at(sight.profiles, sight.stroke, color, pixel) == 0.0 {
-      identical(sight.light(color, point, pixel + 1), sight.light(color, point, pixel))
-    }
-  } by {
-    dark_pixels_add_nothing(sight, color, point, pixel, pixel + 1)
-  }
-}
-
-proof fn own_tint_never_strays(tint: F64) {
-  claim identical(larger(larger(tint - larger(tint, 0.0), -larger(-tint, 0.0) - tint), 0.0), 0.0)
-}
-
-proof fn own_tints_leave_no_fringe(sight: Sight, tints: Tints, point: Int, pairs: Int) {
-  require 0 <= point < point_count, 0 <= pairs <= 3, sight.has_tints(tints, point)
-  decreases pairs
-  claim identical(sight.fringe_at(0.0, tints, point, pairs), 0.0)
-
-  if pairs > 0 {
-    own_tints_leave_no_fringe(sight, tints, point, pairs - 1)
-    tint = sight.seen(pairs - 1, point) - sight.seen(pairs % 3, point)
-    own_tint_never_strays(tint)
-  }
-}
-
-proof fn own_trace_leaves_no_fringe(sight: Sight, trace: [Tints; point_count], points: Int) {
-  require 0 <= points <= point_count, every point, tints in trace { sight.has_tints(tints, point) }
-  decreases points
-  claim identical(sight.fringe_after(0.0, trace, points), 0.0)
-
-  if points > 0 {
-    point = points - 1
-    own_trace_leaves_no_fringe(sight, trace, point)
-    own_tints_leave_no_fringe(sight, trace[point], point, 3)
-  }
-}
-
-proof fn gray_strokes(scene: Scene, start: Running, strokes: Int) {
-  require 0 <= strokes <= strokes_per_slant, identical(start.fringe, 0.0)
-  decreases strokes
-  claim identical(scene.after_strokes(start, scene.in_gray, strokes).fringe, 0.0)
-
-  if strokes > 0 {
-    gray_strokes(scene, start, strokes - 1)
-    sight = Sight { profiles: scene.in_gray, stroke: strokes - 1, glow: scene.color_glow }
-    own_trace_leaves_no_fringe(
-      sight,
-      trace_of(scene.in_gray, strokes - 1, scene.color_glow),
-      point_count,
-    )
-  }
-}
-
-proof fn gray_slant(layout: Layout, scale: Scale, done: Int) {
-  require 0 <= done < Slant.all.size, Scene.new(layout, Sheet.new(Slant.all[done], scale)) returns _
-  require identical(after_slants(layout, Filter.gray(scale), done).fringe, 0.0)
-  claim identical(after_slants(layout, Filter.gray(scale), done + 1).fringe, 0.0)
-
-  sheet = Sheet.new(Slant.all[done], scale)
-  scene = Scene.new(layout, sheet)
-  prove Filter.gray(scale).scale() == scale and scene.in_gray == sheet.filtered(Filter.gray(scale))
-  gray_strokes(scene, after_slants(layout, Filter.gray(scale), done), strokes_per_slant)
 }

@@ -101,7 +101,8 @@ fn check_text(edit rng: random.Rng, layout: Layout, scale: Scale) {
 
 // These are the scores in README.md, which the plain version gave.
 fn check_scores() {
-  for (limit, fringe, sharpness) in [(0, 0, 753), (40, 31, 767), (80, 69, 780), (150, 119, 786)] {
+  scores = [(0, 277, 753), (40, 38, 767), (60, 55, 776), (80, 69, 780), (150, 124, 786)]
+  for (limit, fringe, sharpness) in scores {
     score = subpixel.choose(Layout.rgb_stripes(), Scale { x: 6, y: 6 }, limit).score
     if score != (Score { fringe, sharpness }) { panic("wrong score for a limit of {limit}") }
   }
