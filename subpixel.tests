@@ -1,6 +1,7 @@
 type SmallScale = Int where 1 <= it <= 4
 
 const quarters = Scale { x: 4, y: 4 }
+const thirds_across = Scale { x: 3, y: 1 }
 
 // Returns the position of the winner among these fringes and sharpnesses.
 fn winner(scores: [(Int, Int)], max_fringe: Size) -> Int? {
@@ -85,6 +86,68 @@ test "a looser limit buys sharpness with fringe" {
   for i in 1..scores.size {
     expect scores[i].sharpness > scores[i - 1].sharpness and scores[i].fringe > scores[i - 1].fringe
   }
+}
+
+// The expected scores were worked out in real numbers, so rounding to bytes moves them a little.
+fn expect_choice(chosen: Candidate, recipe: (Int, Int, Int), fringe: Int, sharpness: Int) {
+  expect chosen.recipe == Recipe { aim: recipe.0, size: recipe.1, blur: recipe.2 }
+  expect (chosen.score.fringe - fringe).abs() <= 3
+  expect (chosen.score.sharpness - sharpness).abs() <= 1
+}
+
+test "a lower limit gives stripes a softer filter with less color" {
+  (rotation, scale) =
+    each((Rotation.upright, thirds_across), (Rotation.clockwise, Scale { x: 1, y: 3 }))
+  layout = Layout.rgb_stripes().rotated(rotation)
+  expect_choice(choose(layout, scale), (4, 4, 0), 69, 781)
+  expect_choice(choose(layout, scale, max_fringe: 60), (4, 4, 2), 49, 771)
+  expect_choice(choose(layout, scale, max_fringe: 40), (4, 4, 4), 33, 761)
+}
+
+test "a limit that nothing meets gives gray, with its true score" {
+  (layout, gray) = (Layout.rgb_stripes(), Filter.gray(thirds_across))
+  chosen = choose(layout, thirds_across, max_fringe: each(20, 0))
+  expect_choice(chosen, (0, 4, 0), 277, 754)
+  expect chosen.filter == gray and chosen.score == measure(gray, layout)
+  expect chosen == candidates(layout, thirds_across)[0]
+}
+
+test "a limit of the least fringe on offer is met, and one less gives gray" {
+  (layout, softest) = (Layout.rgb_stripes(), Recipe { aim: 4, size: 4, blur: 4 })
+  least = measure(Filter.new(layout, thirds_across, softest), layout).fringe
+  expect choose(layout, thirds_across, least).recipe == softest
+  expect choose(layout, thirds_across, least - 1).filter == Filter.gray(thirds_across)
+}
+
+fn oled_triangle() -> Layout {
+  Layout.new(
+    red: Light { left: 0.05, top: 0.55, right: 0.45, bottom: 0.95 },
+    green: Light { left: 0.3, top: 0.05, right: 0.7, bottom: 0.45 },
+    blue: Light { left: 0.6, top: 0.6, right: 0.9, bottom: 0.9 },
+  )
+}
+
+test "a filter within the limit is chosen over a sharper gray that isn't" {
+  expect_choice(choose(oled_triangle(), thirds_across), (3, 4, 0), 75, 733)
+  expect_choice(candidates(oled_triangle(), thirds_across)[0], (0, 4, 0), 211, 739)
+}
+
+test "a finely drawn triangle needs some blur to meet the default limit" {
+  expect_choice(choose(oled_triangle(), quarters), (4, 4, 2), 72, 800)
+  expect_choice(choose(oled_triangle(), quarters, max_fringe: 100), (4, 4, 0), 88, 810)
+}
+
+test "gray meets a limit of 0 where every light fills its pixel" {
+  whole = Light { left: 0.0, top: 0.0, right: 1.0, bottom: 1.0 }
+  chosen = choose(Layout.new(whole, whole, whole), Scale { x: 3, y: 3 }, max_fringe: 0)
+  expect_choice(chosen, (0, 4, 0), 0, 750)
+  expect chosen.score.fringe == 0
+}
+
+test "the default filter, left on after its screen is turned, has as much color as gray" {
+  upright = choose(Layout.rgb_stripes(), Scale { x: 6, y: 6 })
+  score = measure(upright.filter, Layout.rgb_stripes().rotated(:clockwise))
+  expect_choice(Candidate { ..upright, score }, (4, 4, 0), 277, 743)
 }
 
 test "the chosen filter meets the limit when it's measured afresh, if any candidate does" (
