@@ -1,4 +1,4 @@
-import ./exact_chart { exact_score }
+import ./exact_chart { exact_fringe_of_stems, exact_score }
 import ./filter { Recipe, gray_recipe }
 import ./layout { Color, Light }
 import ./plain_chart { plain_totals }
@@ -114,10 +114,11 @@ test "color that only comes from rounding to bytes counts as fringe" {
 }
 
 test "a screen of tiny lights gets the sharpest filter that's really within the limit" {
-  dots = [0.25, 0.5, 0.74].map(left => Light { left, top: 0.5, right: left + 0.01, bottom: 0.51 })
+  (lefts, fringe, limit) = each(([0.25, 0.5, 0.74], 88.0, 90), ([0.125, 0.5, 0.865], 75.0, 76))
+  dots = lefts.map(left => Light { left, top: 0.5, right: left + 0.01, bottom: 0.51 })
   (layout, scale) = (layout_of(dots), Scale { x: 4, y: 4 })
-  expect exact_score(aimed, dots, dots, scale).fringe < 88.0
-  expect choose(layout, scale, max_fringe: 90).recipe == aimed
+  expect exact_score(aimed, dots, dots, scale).fringe < fringe
+  expect choose(layout, scale, limit).recipe == aimed
   expect_exact_score(aimed, layout, layout, scale)
 }
 
