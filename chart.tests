@@ -132,6 +132,14 @@ test "on stripes, a lower limit gives less color until it gives gray" {
   expect fringes == [277.0, 37.0, 55.0, 68.0, 127.0]
 }
 
+// README.md gives these too. The stems and the gaps between them are two thirds of a pixel wide.
+test "shapes other than the test strokes can have more color than the limit" {
+  recipe = choose(Layout.rgb_stripes(), sixths).recipe
+  stems = [-15.0, -7.0, 1.0].map(left => (left / 6.0, (left + 4.0) / 6.0))
+  (count, fringe) = each((1, 82.0), (2, 144.0), (3, 180.0))
+  expect exact_fringe_of_stems(stems[..count], recipe, rgb, sixths).round() == fringe
+}
+
 test "a filter that isn't turned with its screen has fringes, and is less sharp than gray" {
   filter = Filter.new(Layout.rgb_stripes(), sixths, aimed)
   turned = Layout.rgb_stripes().rotated(each(:clockwise, :upside_down, :counterclockwise))

@@ -60,6 +60,27 @@ pub fn exact_score(
   }
 }
 
+// The fringe of upright stems that stand side by side, in thousandths. Each is given by its left
+// and right edges, within three pixels of the middle of pixel 0.
+pub fn exact_fringe_of_stems(
+  stems: [(F64, F64)],
+  recipe: Recipe,
+  lights: [Light],
+  scale: Scale,
+) -> F64 {
+  across = directions[0]
+  glow = glows(lights.map(light => outline(light, across)), color_blur)
+  filter = windows(recipe, lights).map(window => window.parts(across, scale))
+  alone = stems.map(((left, right)) => {
+    filtered(Boxes { center: (left + right) / 2.0, widths: [right - left] }, filter)
+  })
+
+  levels = List.filled_by(3, color => List.filled_by(9, i => alone.sum(stem => stem[color][i])))
+  var fringe = 0.0
+  for quarter in -20..=20 { fringe = max(fringe, spread_of(seen(levels, glow, quarter))) }
+  1000.0 * fringe
+}
+
 // The way across a stroke. Distances are in pixels, from the middle of pixel 0.
 type Direction { x: F64, y: F64 }
 
