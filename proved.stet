@@ -3,6 +3,7 @@
 import ./filter { Filter, Recipe, Scale, axes_mirror, gray_is_plain }
 import ./layout { Layout, Rotation }
 import ./shape { Shape }
+import ./subpixel { candidates, choose }
 
 // The fallback really is gray, whatever the scores say.
 pub proof fn gray_has_no_color(scale: Scale, shape: Shape) {
@@ -14,6 +15,14 @@ pub proof fn gray_has_no_color(scale: Scale, shape: Shape) {
   }
 
   gray_is_plain(scale)
+}
+
+// So long as some candidate meets it, a lower limit never gives the test strokes more color.
+pub proof fn a_lower_limit_adds_no_color(layout: Layout, scale: Scale, lower: Size, higher: Size) {
+  require lower <= higher
+  claim if any candidate in candidates(layout, scale) { candidate.score.fringe <= lower } {
+    choose(layout, scale, lower).score.fringe <= choose(layout, scale, higher).score.fringe
+  }
 }
 
 pub proof fn filters_mirror_with_screens(layout: Layout, scale: Scale, recipe: Recipe) {
