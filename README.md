@@ -31,7 +31,7 @@ fn main() {
 | `Layout.rgb_stripes()`, `Layout.bgr_stripes()` | The usual LCDs. |
 | `Layout.new(red, green, blue)` | Any other screen. Each is a `Light { left, top, right, bottom }`, in fractions of a pixel. |
 | `layout.rotated(:clockwise)`, `layout.mirrored()` | The layout that the viewer sees once the screen is turned or mirrored. |
-| `subpixel.choose(layout, scale, max_fringe: 80)` | Returns the chosen `filter`, with its `recipe` and its `score`. |
+| `subpixel.choose(layout, scale, max_fringe: 80)` | Returns the chosen `filter`, with its `recipe` and its `score`. A fringe over the limit means that it fell back to gray. |
 | `subpixel.candidates(layout, scale)` | Returns all that `choose` considers, with gray first. |
 | `subpixel.measure(filter, layout)` | Scores any filter on any screen, even the wrong one. |
 | `Filter.gray(scale)`, `Filter.new(layout, scale, recipe)` | Builds a filter without measuring it. |
@@ -40,6 +40,8 @@ fn main() {
 | `coverage.at(color, x, y)` | Reads one pixel. The planes themselves run row by row from the top. |
 | `filter.bounds(shape)` | Returns just the bounds, as for reserving room in an atlas. |
 
+- **Every pixel is alike.** A layout is one rectangle for each color, within one pixel. Patterns that
+  span several pixels, such as PenTile, aren't supported.
 - **Draw shapes at the filter's scale,** which is 1 to 64 samples a pixel on each axis. Three in the
   direction in which the lights differ is enough for stripes, and 4 by 4 suits a triangle.
 - **Describe the screen the same way up as the shapes.** If you draw letters already turned, in the
@@ -54,22 +56,30 @@ To see a word on four screens, with the right filter and the wrong one:
 ## Choosing a limit
 The test strokes are stems, bars and both diagonals, at three widths and six positions. They're shown
 on a model of the lights, and blurred as an eye would blur them. Both scores are in thousandths.
-*Fringe* is the strongest color beyond what plain gray has on that screen, where the lights sit apart.
-*Sharpness* is how closely the brightness follows the strokes' true shapes. On RGB stripes at 6 by 6:
+*Fringe* is the largest gap between any two colors' light, at any point of any stroke. Even plain gray
+has some, where the lights sit apart. *Sharpness* is how closely the brightness follows the strokes'
+true shapes. On RGB stripes at 6 by 6:
 
-| Filter | Fringe | Sharpness | All color, counting gray's |
-|-|-|-|-|
-| `max_fringe: 0`, which is gray | 0 | 753 | 277 |
-| `max_fringe: 40` | 31 | 767 | 155 |
-| `max_fringe: 80`, the default | 69 | 780 | 68 |
-| `max_fringe: 150` | 119 | 786 | 127 |
+| Filter | Fringe | Sharpness |
+|-|-|-|
+| `max_fringe: 150` | 124 | 786 |
+| `max_fringe: 80`, the default | 69 | 780 |
+| `max_fringe: 60` | 55 | 776 |
+| `max_fringe: 40` | 38 | 767 |
+| Gray, which any limit under 38 gives | 277 | 753 |
 
-The default's filter, left on after the screen is turned, has a fringe of 265 and a sharpness of 743.
+**If people complain of color:**
+1. Check the layout. The default's filter, left on after the screen is turned, has a fringe of 277 and
+   a sharpness of 743.
+2. Then lower the limit, but not below the least fringe among the candidates, since that gives gray.
+   That's `subpixel.candidates(layout, scale).map(candidate => candidate.score.fringe).min()`. If the
+   choice's fringe is already over the limit, it's gray, so raise the limit to that.
 
-- **If people see color, check the layout before you lower the limit.** A lower limit brings the
-  filter closer to gray, and to the model eye that has more color than the default's filter.
-- **The limit is on the test strokes.** Other shapes can have more fringe, such as about 100 for two
-  stems side by side with the default's filter.
+If you want gray, ask for `Filter.gray`.
+
+**The limit is on the test strokes alone.** Other shapes can have more color. With the default's
+filter above, two stems side by side have about 145 and three have about 180, if the stems and the
+gaps are two thirds of a pixel wide.
 
 ## Speed
 These are the best of several runs on one core of a shared Xeon with AVX-512. The letters are 8 to 40
@@ -79,12 +89,16 @@ pixels high, and are picked at random from 5,000, so finely drawn ones mostly wa
 |-|-|-|-|
 | RGB stripes | 3 by 1 | 0.19 µs | 10 µs |
 | The same, turned | 1 by 3 | 0.29 µs | 9 µs |
-| An OLED triangle | 4 by 4 | 0.49 µs | 31 µs |
+| An OLED triangle, at a limit of 100 | 4 by 4 | 0.49 µs | 31 µs |
 | BGR stripes | 6 by 6 | 0.76 µs | 43 µs |
 | RGB stripes | 12 by 4 | 1.1 µs | 62 µs |
 
+A softer filter reads more samples. The one that the triangle gets at the default limit takes about a
+sixth longer for a letter, and two fifths longer for a line.
+
 Scales of up to 8 are the fastest, along with 12 across. `choose` takes about 0.5 ms, or 8 ms at 64
-by 64. bench/load/main.stet times this table, and bench/main.stet times a whole 4K screen.
+by 64. bench/load/main.stet times these screens at the default limit, and bench/main.stet times a
+whole 4K screen.
 
 ## What's proved
 model.stet defines filtering in exact arithmetic: each color of a pixel is a weighted mean down, and
@@ -109,10 +123,13 @@ Of choosing, it's proved that:
 - There are 61 candidates: gray, and then every recipe with an `aim` of 1 to 4 and a `blur` of 0, 2
   or 4. Each has the filter that `Filter.new` builds from its recipe, and exactly the score that
   `measure` gives that filter alone.
-- Gray's fringe is 0 on every screen, since that's what fringes are measured from. Rounding a fringe
-  to thousandths never lowers it.
-- The choice is one of the candidates, and is within the limit. No other within the limit is sharper,
-  or as sharp with less fringe. It's gray unless it's sharper than gray.
+- Rounding a fringe to thousandths never lowers it.
+- The choice is one of the candidates. It's over the limit only when they all are, and then it's plain
+  gray, with the score that `measure` gives gray.
+- No candidate within the limit is sharper than the choice. If gray is within the limit, the choice is
+  gray unless it's sharper than gray. Any other tie goes to less fringe, and then to the earlier one.
+- So long as some candidate meets it, a lower limit never gives a choice with more fringe
+  (proved.stet). That a fringe really is the strokes' color is only tested.
 
 Turning or mirroring a layout turns or mirrors the weights of each recipe's filter, exactly
 (proved.stet). That doesn't say that the same recipe is then chosen.
