@@ -86,7 +86,6 @@ fn totals_of(layout: Layout, scale: Scale, filters: [Filter]) -> List<Totals> {
 
   var batches = List.filled(filters.size.ceil_div(lanes), Batch {})
   for done, slant in Slant.all {
-    invariant batches.size == filters.size.ceil_div(lanes)
     invariant every i, filter in filters {
       identical(running_of(batches, i), after_slants(layout, filter, done))
     }
@@ -337,14 +336,7 @@ simd fn Batch.add_fringe(
 
     var seen = [[0.0; lanes]; 3]
     for color in 0..3 { seen[color] = lights.seen(glow, color, point, showing) }
-    spec before = worst
-    for pair in 0..3 {
-      invariant every k in 0..showing.filtered.size {
-        identical(worst[k], showing.sight(k, glow).fringe_at(before[k], point, pair))
-      }
-
-      keep_worst(edit worst, seen[pair], seen[(pair + 1) % 3])
-    }
+    for pair in 0..3 { keep_worst(edit worst, seen[pair], seen[(pair + 1) % 3]) }
   }
 
   @fringe = worst

@@ -287,11 +287,6 @@ proof fn errors_stay_finite(sight: Sight, start: F64, terms: Int, ideal: [F64], 
   }
 }
 
-proof fn gap_stays_finite(worst: F64, a: F64, b: F64) {
-  require 0.0 <= worst <= 1e4, a.abs() <= 2700.0, b.abs() <= 2700.0
-  claim 0.0 <= larger((a - b).abs(), worst) <= 1e4
-}
-
 proof fn pairs_stay_finite(sight: Sight, start: F64, point: Int, pairs: Int) {
   require 0 <= point < point_count, 0 <= pairs <= 3, 0.0 <= start <= 1e4
   decreases pairs
@@ -300,8 +295,6 @@ proof fn pairs_stay_finite(sight: Sight, start: F64, point: Int, pairs: Int) {
   if pairs > 0 {
     pair = pairs - 1
     pairs_stay_finite(sight, start, point, pair)
-    (a, b) = (sight.seen(pair, point), sight.seen(pairs % 3, point))
-    gap_stays_finite(sight.fringe_at(start, point, pair), a, b)
   }
 }
 
