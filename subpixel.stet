@@ -78,10 +78,8 @@ pub fn choose(layout: Layout, scale: Scale, max_fringe: Size = default_max_fring
     result.score.sharpness > all[0].score.sharpness or result == all[0]
   }
 
-  // Any other tie goes to less fringe.
-  claim result == all[0] or every other in all {
-    if other.score.fringe <= max_fringe { is_as_good(result.score, other.score) }
-  }
+  // Any other tie goes to less fringe, and then to the earlier candidate.
+  claim any best in 0..all.size { result == all[best] and is_best(all, best, max_fringe) }
 
   // No recipe that's on offer would do better, if it were built and measured afresh.
   claim if measure(result.filter, layout) returns score { result.score == score }
