@@ -181,7 +181,8 @@ test "filters get exactly the plain version's totals" (
 }
 
 test "so do all of a screen's candidates, which fill several batches" {
-  (layout, scale) = (Layout.rgb_stripes().rotated(each(:upright, :clockwise)), Scale { x: 3, y: 4 })
+  layout = Layout.rgb_stripes().rotated(each(:upright, :clockwise))
+  scale = each(Scale { x: 3, y: 4 }, sixths)
   filters = candidates(layout, scale).map(candidate => candidate.filter)
   expect totals_of(layout, scale, filters) == plain_totals(layout, scale, filters)
 }
