@@ -160,9 +160,8 @@ test "the chosen filter meets the limit when it's measured afresh, if any candid
   chosen = choose(layout, scale, max_fringe)
   score = measure(chosen.filter, layout)
   expect score == chosen.score
-  if candidates(layout, scale).any(candidate => candidate.score.fringe <= max_fringe) {
-    expect score.fringe <= max_fringe
-  } else {
+  if score.fringe > max_fringe {
+    expect candidates(layout, scale).all(candidate => candidate.score.fringe > max_fringe)
     expect chosen.filter == Filter.gray(scale)
   }
 
