@@ -11,6 +11,7 @@ import ./filter { gray_recipe }
 import ./kernel
 import ./layout
 import ./shape
+import ./surface
 
 // Describing a screen.
 pub type Layout = layout.Layout
@@ -31,6 +32,11 @@ pub type Shape = shape.Shape
 pub type BadShape = shape.BadShape
 pub type Coverage = shape.Coverage
 pub type Bounds = shape.Bounds
+
+// Drawing on a surface.
+pub type Surface = surface.Surface
+pub type ByteOrder = surface.ByteOrder
+pub type BadSurface = surface.BadSurface
 
 // Measuring a filter.
 pub type Score = chart.Score

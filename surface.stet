@@ -1,0 +1,49 @@
+// Says how a caller's bytes are laid out as pixels.
+
+import ./layout { Color }
+
+internal const pixel_bytes = 4
+
+type Place = Int where 0 <= it < pixel_bytes
+
+// The order of a pixel's bytes in memory. X is ignored, and never changed.
+pub table ByteOrder | red: Place | green: Place | blue: Place {
+  rgbx              | 0          | 1            | 2
+  bgrx              | 2          | 1            | 0
+  xrgb              | 1          | 2            | 3
+  xbgr              | 3          | 2            | 1
+}
+
+internal fn ByteOrder.place(self, color: Color) -> Place {
+  match color {
+    :red => @red
+    :green => @green
+    :blue => @blue
+  }
+}
+
+// Opaque sRGB pixels, whose rows run from top to bottom and start `stride` bytes apart. The bytes
+// stay with the caller, who lends them to each call, so one Surface can serve several buffers.
+pub data Surface { width: Int, height: Int, stride: Int, order: ByteOrder }
+
+pub type BadSurface = negative_size | rows_overlap | too_few_bytes
+
+BadSurface is Shown {
+  fn text(self) -> Text {
+    match self {
+      :negative_size => "the surface's width or height is negative"
+      :rows_overlap => "the surface's stride is shorter than a row"
+      :too_few_bytes => "the surface's bytes end before its last row does"
+    }
+  }
+}
+
+// Fails unless these bytes hold the surface. The last row needs no padding.
+pub fn Surface.check(self, bytes: [u8]) fails BadSurface {
+  if @width < 0 or @height < 0 { fail :negative_size }
+  row = i128(@width) * pixel_bytes
+  if @stride < row { fail :rows_overlap }
+  if @width > 0 and @height > 0 and i128(@height - 1) * @stride + row > bytes.size {
+    fail :too_few_bytes
+  }
+}
