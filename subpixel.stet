@@ -10,6 +10,7 @@ import ./chart
 import ./filter { gray_recipe }
 import ./kernel
 import ./layout
+import ./letter
 import ./shape
 import ./surface
 
@@ -37,6 +38,9 @@ pub type Bounds = shape.Bounds
 pub type Surface = surface.Surface
 pub type ByteOrder = surface.ByteOrder
 pub type BadSurface = surface.BadSurface
+pub type Letter = letter.Letter
+pub type BadCoverage = letter.BadCoverage
+pub type Ink = letter.Ink
 
 // Measuring a filter.
 pub type Score = chart.Score

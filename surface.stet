@@ -1,6 +1,9 @@
 // Says how a caller's bytes are laid out as pixels.
 
+import ./draw
 import ./layout { Color }
+import ./letter { BadCoverage, Ink, Letter }
+import ./shape { Bounds }
 
 internal const pixel_bytes = 4
 
@@ -46,4 +49,12 @@ pub fn Surface.check(self, bytes: [u8]) fails BadSurface {
   if @width > 0 and @height > 0 and i128(@height - 1) * @stride + row > bytes.size {
     fail :too_few_bytes
   }
+}
+
+// Draws letters in place, blending in linear light. Where they overlap, their coverages are added
+// and the pixel is blended once, so draw all the letters of one ink in one call.
+// Returns the rectangle to repaint. A call that fails draws nothing.
+pub fn Surface.draw(self, edit bytes: [u8], letters: [Letter], ink: Ink) -> Bounds
+    fails BadSurface | BadCoverage {
+  draw.draw(self, edit bytes, letters, ink)
 }

@@ -1,0 +1,33 @@
+// Draws letters on a surface, a tile at a time.
+
+import ./area { Area, join_all, no_area }
+import ./letter { BadCoverage, Ink, Letter }
+import ./shape { Bounds }
+import ./surface { Surface }
+import ./tile { Tile, tile_size }
+
+internal fn draw(surface: Surface, edit bytes: [u8], letters: [Letter], ink: Ink) -> Bounds {
+  surface.check(bytes)
+  if letters.find_where(letter => not letter.is_valid()) is some(letter) {
+    fail BadCoverage { letter }
+  }
+
+  if surface.width == 0 or surface.height == 0 { return no_area.bounds() }
+  whole = Area { left: 0, top: 0, right: surface.width, bottom: surface.height }
+  inked = letters.map(letter => whole.crop(letter.coverage.bounds, letter.x, letter.y))
+  repaint = join_all(inked)
+  for top in repaint.top..repaint.bottom by tile_size {
+    for left in repaint.left..repaint.right by tile_size {
+      area = repaint.overlap(Area { left, top, right: left + tile_size, bottom: top + tile_size })
+      var tile = Tile.new(area)
+      for i, letter in letters {
+        part = inked[i].overlap(area)
+        if not part.is_empty() { tile.add(letter, part) }
+      }
+
+      tile.paint(surface, edit bytes, ink)
+    }
+  }
+
+  repaint.bounds()
+}

@@ -1,0 +1,161 @@
+// The ticket's cases, and others at the edges of what a caller can give.
+
+import ./layout { Color, Layout }
+import ./filter { Scale }
+import ./shape { Coverage, Shape }
+import ./subpixel
+import ./surface { BadSurface, ByteOrder }
+
+const white = Ink { red: 255, green: 255, blue: 255 }
+const black = Ink { red: 0, green: 0, blue: 0 }
+const least = Int.min_value()
+const most = Int.max_value()
+const nothing = rectangle(0, 0, 0, 0)
+
+const dash = Coverage {
+  bounds: rectangle(-1, 0, 4, 1),
+  red: [0, 170, 255, 85],
+  green: [0, 255, 255, 0],
+  blue: [85, 255, 170, 0],
+}
+
+fn rectangle(left: Int, top: Int, width: Size, height: Size) -> Bounds {
+  Bounds { left, top, width, height }
+}
+
+fn solid_samples(width: Size) -> Coverage {
+  filter = subpixel.choose(Layout.rgb_stripes(), Scale { x: 3, y: 1 }).filter
+  filter.apply(Shape.new(List.filled(width, u8(255)), width, 1))
+}
+
+fn even(bounds: Bounds, level: u8) -> Coverage {
+  plane = List.filled(bounds.width * bounds.height, level)
+  Coverage { bounds, red: plane, green: plane, blue: plane }
+}
+
+fn at(coverage: Coverage, x: Int, y: Int) -> Letter { Letter { coverage, x, y } }
+
+fn one_row(width: Int, order: ByteOrder) -> Surface {
+  Surface { width, height: 1, stride: 4 * width, order }
+}
+
+// Each pixel's three colors have this level, and its X is 7.
+fn pixels(count: Size, level: u8) -> List<u8> {
+  List.filled_by(4 * count, i => if i % 4 == 3 { 7 } else { level })
+}
+
+// A whole number is exact, and any other can be rounded either way.
+fn expect_pixels(bytes: [u8], expected: [[F64; 4]]) {
+  expect bytes.size == 4 * expected.size
+  for i, byte in bytes { expect (F64(byte) - expected[i / 4][i % 4]).abs() < 1.0 }
+}
+
+test "the dash is what the default filter gives" { expect solid_samples(6) == dash }
+
+test "white on black is blended in linear light" {
+  var bytes = pixels(5, 0)
+  expect one_row(5, :rgbx).draw(edit bytes, [at(dash, 1, 0)], white) == rectangle(0, 0, 4, 1)
+  expect_pixels(bytes, [
+    [0, 0, 156.2, 7],
+    [213.2, 255, 255, 7],
+    [255, 255, 213.2, 7],
+    [156.2, 0, 0, 7],
+    [0, 0, 0, 7],
+  ])
+}
+
+test "so is black on white, with blue first" {
+  var bytes = pixels(5, 255)
+  expect one_row(5, :bgrx).draw(edit bytes, [at(dash, 1, 0)], black) == rectangle(0, 0, 4, 1)
+  expect_pixels(bytes, [
+    [213.2, 255, 255, 7],
+    [0, 0, 156.2, 7],
+    [156.2, 0, 0, 7],
+    [255, 255, 213.2, 7],
+    [255, 255, 255, 7],
+  ])
+}
+
+test "an opacity of 0 changes nothing, but has the same rectangle to repaint" {
+  var bytes = pixels(5, 255)
+  repaint = one_row(5, :bgrx).draw(edit bytes, [at(dash, 1, 0)], Ink { ..black, opacity: 0 })
+  expect repaint == rectangle(0, 0, 4, 1) and bytes == pixels(5, 255)
+}
+
+test "letters that join have no seam" {
+  var joined = pixels(6, 255), whole = pixels(6, 255)
+  surface = one_row(6, :rgbx)
+  expect surface.draw(edit joined, [at(dash, 1, 0), at(dash, 3, 0)], black) == rectangle(0, 0, 6, 1)
+  expect_pixels(joined, [
+    [255, 255, 213.2, 7],
+    [156.2, 0, 0, 7],
+    [0, 0, 0, 7],
+    [0, 0, 0, 7],
+    [0, 0, 156.2, 7],
+    [213.2, 255, 255, 7],
+  ])
+
+  expect surface.draw(edit whole, [at(solid_samples(12), 1, 0)], black) == rectangle(0, 0, 6, 1)
+  expect whole == joined
+}
+
+test "coverages add up to 255, and the opacity is applied once" {
+  dot = Coverage { bounds: rectangle(0, 0, 1, 1), red: [200], green: [200], blue: [40] }
+  twice = [at(dot, 0, 0), at(dot, 0, 0)]
+  ink = Ink { red: 200, green: 100, blue: 30, opacity: 128 }
+  var xrgb: List<u8> = [7, 10, 100, 250], xbgr: List<u8> = [7, 250, 100, 10]
+  expect one_row(1, :xrgb).draw(edit xrgb, twice, ink) == dot.bounds
+  expect one_row(1, :xbgr).draw(edit xbgr, twice, ink) == dot.bounds
+  expect_pixels(xrgb, [[7, 146.9, 100, 232.1]])
+  expect_pixels(xbgr, [[7, 232.1, 100, 146.9]])
+}
+
+test "with no letter on the surface, nothing is drawn or repainted" {
+  var bytes = pixels(5, 0)
+  surface = one_row(5, :rgbx)
+  extremes = [at(dash, most, most), at(dash, least, least), at(dash, most, 0), at(dash, least, 0)]
+  expect surface.draw(edit bytes, [], white) == nothing
+  expect surface.draw(edit bytes, [at(dash, 6, 0)], white) == nothing
+  expect surface.draw(edit bytes, extremes, white) == nothing
+  expect surface.draw(edit bytes, [at(even(rectangle(2, 0, 0, 1 << 56), 9), 0, 0)], white)
+    == nothing
+  expect bytes == pixels(5, 0)
+}
+
+test "an offset can bring distant bounds onto the surface, but can't wrap around to it" {
+  var bytes = pixels(3, 0)
+  (far, back) = (even(rectangle(most, most, 2, 2), 255), even(rectangle(least, least, 1, 1), 255))
+  letters = [at(far, least, least), at(back, least + 2, least), at(far, most, most)]
+  expect one_row(3, :rgbx).draw(edit bytes, letters, white) == rectangle(0, 0, 1, 1)
+  expect bytes == pixels(1, 255) + pixels(2, 0)
+}
+
+test "a surface that's refused isn't drawn on" {
+  var bytes = List.filled(75, u8(0))
+  (square, letters) = (Surface { width: 4, height: 4, stride: 20, order: :rgbx }, [at(dash, 1, 0)])
+  expect Surface { ..square, stride: 15 }.draw(edit bytes, letters, white) fails :rows_overlap
+  expect square.draw(edit bytes, letters, white) fails :too_few_bytes
+  expect Surface { ..square, width: -1 }.draw(edit bytes, letters, white) fails :negative_size
+  expect bytes.all(byte => byte == 0)
+}
+
+test "a surface with no pixels has nothing to repaint" {
+  var bytes = List<u8>()
+  (width, height) = each((0, 4), (0, most), (most / 4, 0))
+  surface = Surface { width, height, stride: 4 * width, order: :rgbx }
+  expect surface.draw(edit bytes, [at(dash, 1, 0)], white) == nothing
+}
+
+test "a plane of the wrong size is refused, on the surface or off it, with nothing drawn" {
+  var bytes = pixels(5, 0), bad = even(rectangle(0, 0, 2, 2), 255)
+  bad.plane(each(Color.all)) = List.filled(each(3, 5), u8(255))
+  letters = [at(dash, 1, 0), at(bad, each(0, 99), 0)]
+  expect one_row(5, :rgbx).draw(edit bytes, letters, white) fails BadCoverage { letter: 1 }
+  expect bytes == pixels(5, 0)
+}
+
+test "bounds whose size would wrap around to 0 are refused" {
+  var bytes = pixels(5, 0)
+  vast = Coverage { bounds: rectangle(0, 0, 1 << 32, 1 << 32), red: [], green: [], blue: [] }
+  expect one_row(5, :rgbx).draw(edit bytes, [at(vast, 0, 0)], white) fails BadCoverage { letter: 0 }
+}
