@@ -110,6 +110,43 @@ test "coverages add up to 255, and the opacity is applied once" {
   expect_pixels(xbgr, [[7, 232.1, 100, 146.9]])
 }
 
+test "only pixels in the clip are drawn, each once" {
+  var bytes = List.filled(76, u8(0))
+  surface = Surface { width: 4, height: 4, stride: 20, order: :rgbx }
+  clip = [rectangle(-5, 0, 7, 2), rectangle(1, 1, 9, 1), rectangle(3, 3, 1, 1)]
+  letters = [at(even(rectangle(0, 0, 4, 4), 128), -1, -1)]
+  expect surface.draw(edit bytes, letters, white, clip) == rectangle(0, 0, 3, 2)
+  expect bytes[0] is 187 | 188
+  for i, byte in bytes {
+    is_drawn = i % 4 < 3 and [(0, 0), (1, 0), (0, 1), (1, 1), (2, 1)].has((i % 20 / 4, i / 20))
+    expect byte == if is_drawn { bytes[0] } else { 0 }
+  }
+}
+
+test "a clip with no pixel of a letter draws nothing" {
+  var bytes = pixels(5, 0)
+  (surface, letters) = (one_row(5, :rgbx), [at(dash, 1, 0)])
+  misses = [
+    rectangle(1, 0, 0, 1),
+    rectangle(1, 0, 1, 0),
+    rectangle(4, 0, 9, 9),
+    rectangle(most, most, 1 << 56, 1 << 56),
+    rectangle(least, least, 1 << 56, 1 << 56),
+  ]
+
+  expect surface.draw(edit bytes, letters, white, clip: []) == nothing
+  expect surface.draw(edit bytes, letters, white, clip: misses) == nothing
+  expect bytes == pixels(5, 0)
+}
+
+test "the rectangle to repaint leaves out the gaps between letters, and those in the clip" {
+  var bytes = pixels(12, 0)
+  (surface, letters) = (one_row(12, :rgbx), [at(dash, 1, 0), at(dash, 9, 0)])
+  clip = [rectangle(5, 0, 2, 1), rectangle(9, 0, 1, 1)]
+  expect surface.draw(edit bytes, letters, white, clip[..1]) == nothing
+  expect surface.draw(edit bytes, letters, white, clip) == rectangle(9, 0, 1, 1)
+}
+
 test "with no letter on the surface, nothing is drawn or repainted" {
   var bytes = pixels(5, 0)
   surface = one_row(5, :rgbx)

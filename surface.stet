@@ -53,8 +53,15 @@ pub fn Surface.check(self, bytes: [u8]) fails BadSurface {
 
 // Draws letters in place, blending in linear light. Where they overlap, their coverages are added
 // and the pixel is blended once, so draw all the letters of one ink in one call.
-// Returns the rectangle to repaint. A call that fails draws nothing.
-pub fn Surface.draw(self, edit bytes: [u8], letters: [Letter], ink: Ink) -> Bounds
-    fails BadSurface | BadCoverage {
-  draw.draw(self, edit bytes, letters, ink)
+// With a clip, only pixels in at least one of its rectangles are drawn.
+// Returns the smallest rectangle that holds every pixel that's on the surface, in the clip and in
+// some letter's bounds. If there's none, it's empty, at (0, 0). A call that fails draws nothing.
+pub fn Surface.draw(
+  self,
+  edit bytes: [u8],
+  letters: [Letter],
+  ink: Ink,
+  clip: [Bounds]? = none,
+) -> Bounds fails BadSurface | BadCoverage {
+  draw.draw(self, edit bytes, letters, ink, clip)
 }

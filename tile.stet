@@ -14,9 +14,19 @@ internal const tile_size = 64
 // Each color's coverage so far.
 type Row = [[u8; tile_size]; 3]
 
-internal type Tile { area: Area, rows: [Row; tile_size] }
+// `allowed` has a bit for each pixel that's in the clip, so rectangles that overlap count once.
+internal type Tile { area: Area, rows: [Row; tile_size], allowed: [u64; tile_size] }
 
-internal fn Tile.new(area: Area) -> Tile { Tile { area, rows: [[[0; tile_size]; 3]; tile_size] } }
+internal fn Tile.new(area: Area) -> Tile {
+  Tile { area, rows: [[[0; tile_size]; 3]; tile_size], allowed: [0; tile_size] }
+}
+
+// Lets part of the tile be drawn.
+internal simd fn Tile.allow(edit self, part: Area) {
+  (left, right) = (u8(part.left - @area.left), u8(part.right - @area.left))
+  columns = masks.bitmask_x64(x => left <= u8(x) < right)
+  for y in part.top - @area.top..part.bottom - @area.top { @allowed[y] |= columns }
+}
 
 // Adds the part of a letter that's in `inked`, which is within both its bounds and the tile.
 internal fn Tile.add(edit self, letter: Letter, inked: Area) {
@@ -40,7 +50,8 @@ internal simd fn Tile.paint(self, surface: Surface, edit bytes: [u8], ink: Ink) 
   for y in @area.top..@area.bottom {
     row = @rows[y - @area.top]
     start = y * surface.stride + @area.left * pixel_bytes
-    var remaining = masks.bitmask_x64(x => (row[0][x] | row[1][x] | row[2][x]) != 0)
+    covered = masks.bitmask_x64(x => (row[0][x] | row[1][x] | row[2][x]) != 0)
+    var remaining = covered & @allowed[y - @area.top]
     while remaining != 0 {
       x = masks.first_set_bit(remaining)
       remaining = masks.clear_first_set_bit(remaining)
