@@ -51,3 +51,35 @@ internal fn Area.bounds(self) -> Bounds {
   if @is_empty() { return Bounds { left: 0, top: 0, width: 0, height: 0 } }
   Bounds { left: @left, top: @top, width: @right - @left, height: @bottom - @top }
 }
+
+internal type Direction = across | down
+
+// Where an area starts and ends in one direction.
+internal fn Area.edges(self, direction: Direction) -> (Size, Size) {
+  match direction {
+    :across => (@left, @right)
+    :down => (@top, @bottom)
+  }
+}
+
+// Cuts `whole` into strips of `size` pixels, one after another in a direction, and lists the areas
+// that reach into each. It only looks at the chosen ones. Both they and the results are positions
+// in `areas`.
+internal inline fn sort_into_strips(
+  areas: [Area],
+  chosen: [Size],
+  whole: Area,
+  direction: Direction,
+  size: Size,
+) -> List<List<Size>> {
+  (start, end) = whole.edges(direction)
+  var strips = List.filled((end - start).ceil_div(size), List<Size>())
+  for i in chosen {
+    part = areas[i].overlap(whole)
+    if part.is_empty() { continue }
+    (from, to) = part.edges(direction)
+    for strip in (from - start) / size..(to - start).ceil_div(size) { strips[strip].push(i) }
+  }
+
+  strips
+}

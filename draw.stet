@@ -1,6 +1,9 @@
 // Draws letters on a surface, a tile at a time.
+//
+// The letters and the clip's rectangles are sorted into bands, and each band's into tiles. So a
+// tile only looks at its own, and one that lacks either is skipped.
 
-import ./area { Area, join_all, no_area }
+import ./area { Area, join_all, no_area, sort_into_strips }
 import ./letter { BadCoverage, Ink, Letter }
 import ./shape { Bounds }
 import ./surface { Surface }
@@ -27,27 +30,61 @@ internal fn draw(
     [whole]
   }
 
-  span = join_all(inked).overlap(join_all(allowed))
+  draw_bands(Scene { surface, letters, ink, inked, allowed }, edit bytes).bounds()
+}
+
+// One call. `inked` has each letter's bounds and `allowed` has the clip, cropped to the surface.
+data Scene { surface: Surface, letters: [Letter], ink: Ink, inked: [Area], allowed: [Area] }
+
+// This and the next two return what to repaint.
+fn draw_bands(scene: Scene, edit bytes: [u8]) -> Area {
+  span = join_all(scene.inked).overlap(join_all(scene.allowed))
+  if span.is_empty() { return no_area }
+
+  letters = sort_into_strips(scene.inked, positions(scene.inked), span, :down, tile_size)
+  clip = sort_into_strips(scene.allowed, positions(scene.allowed), span, :down, tile_size)
   var repaint = no_area
-  for top in span.top..span.bottom by tile_size {
-    for left in span.left..span.right by tile_size {
-      area = span.overlap(Area { left, top, right: left + tile_size, bottom: top + tile_size })
-      var tile = Tile.new(area)
-      for rectangle in allowed {
-        part = rectangle.overlap(area)
-        if not part.is_empty() { tile.allow(part) }
-      }
-
-      for i, letter in letters {
-        part = inked[i].overlap(area)
-        if part.is_empty() { continue }
-        tile.add(letter, part)
-        for rectangle in allowed { repaint = repaint.join(rectangle.overlap(part)) }
-      }
-
-      tile.paint(surface, edit bytes, ink)
-    }
+  for i in 0..letters.size {
+    if letters[i].is_empty() or clip[i].is_empty() { continue }
+    top = span.top + i * tile_size
+    band = Area { ..span, top, bottom: min(top + tile_size, span.bottom) }
+    repaint = repaint.join(draw_band(scene, edit bytes, band, letters[i], clip[i]))
   }
 
-  repaint.bounds()
+  repaint
+}
+
+fn positions(areas: [Area]) -> List<Size> { List.filled_by(areas.size, i => i) }
+
+fn draw_band(
+  scene: Scene,
+  edit bytes: [u8],
+  band: Area,
+  in_band: [Size],
+  clip_in_band: [Size],
+) -> Area {
+  letters = sort_into_strips(scene.inked, in_band, band, :across, tile_size)
+  clip = sort_into_strips(scene.allowed, clip_in_band, band, :across, tile_size)
+  var repaint = no_area
+  for i in 0..letters.size {
+    if letters[i].is_empty() or clip[i].is_empty() { continue }
+    left = band.left + i * tile_size
+    area = Area { ..band, left, right: min(left + tile_size, band.right) }
+    repaint = repaint.join(draw_tile(scene, edit bytes, area, letters[i], clip[i]))
+  }
+
+  repaint
+}
+
+fn draw_tile(scene: Scene, edit bytes: [u8], area: Area, letters: [Size], clip: [Size]) -> Area {
+  var tile = Tile.new(area), repaint = no_area
+  for j in clip { tile.allow(scene.allowed[j].overlap(area)) }
+  for i in letters {
+    part = scene.inked[i].overlap(area)
+    tile.add(scene.letters[i], part)
+    for j in clip { repaint = repaint.join(scene.allowed[j].overlap(part)) }
+  }
+
+  tile.paint(scene.surface, edit bytes, scene.ink)
+  repaint
 }
