@@ -84,12 +84,12 @@ internal fn agrees_on_a_scene(edit rng: random.Rng, width: Size, height: Size) -
 }
 
 // A quarter of the bytes are 0, and a quarter are 255.
-fn noise(edit rng: random.Rng, size: Size) -> List<u8> {
+internal fn noise(edit rng: random.Rng, size: Size) -> List<u8> {
   List.filled_by(size, _ => u8((rng.below(512) - 128).clamp(0, 255)))
 }
 
 // It's anywhere on the surface or just off it, and anything from empty to larger than the surface.
-fn any_rectangle(edit rng: random.Rng, width: Size, height: Size) -> Bounds {
+internal fn any_rectangle(edit rng: random.Rng, width: Size, height: Size) -> Bounds {
   Bounds {
     left: rng.below(width + 9) - 6,
     top: rng.below(height + 9) - 6,
@@ -99,7 +99,7 @@ fn any_rectangle(edit rng: random.Rng, width: Size, height: Size) -> Bounds {
 }
 
 // Its bounds are around (0, 0).
-fn any_coverage(edit rng: random.Rng, width: Size, height: Size) -> Coverage {
+internal fn any_coverage(edit rng: random.Rng, width: Size, height: Size) -> Coverage {
   size = any_rectangle(edit rng, width, height)
   bounds = Bounds { ..size, left: -rng.below(size.width + 1), top: -rng.below(size.height + 1) }
   pixels = bounds.width * bounds.height

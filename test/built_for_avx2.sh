@@ -1,5 +1,6 @@
 #!/bin/sh
-# Runs built.stet again without AVX-512, since most desktops don't have it and run other code.
+# Runs built.stet and drawn.stet again without AVX-512, since most desktops don't have it and run
+# other code.
 set -e
 
 if [ "$(uname -m)" != x86_64 ]; then
@@ -10,3 +11,5 @@ fi
 mkdir -p tmp
 stet build test/built.stet --no-avx512 -o tmp/built_for_avx2
 tmp/built_for_avx2
+stet build test/drawn.stet --no-avx512 -o tmp/drawn_for_avx2
+tmp/drawn_for_avx2
