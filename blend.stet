@@ -1,5 +1,7 @@
 // Blends one color of a pixel with an ink, in linear light.
 
+part proofs/blend
+
 // The ink's share is its coverage times its opacity, out of this.
 const whole_share = 255 * 255
 
@@ -11,13 +13,18 @@ const full_light = 65_535
 const dropped_bits = 19
 const steps = 1 << (32 - dropped_bits)
 
-const light_of_level = list_lights()
-const level_of_step = list_levels()
+// A proof can't work out a power, so the build checks what the proofs need of these tables.
+type Curve { lights: [u16; 256], levels: [u8; steps] }
+  where lights.is_sorted() and levels.is_sorted() and every level in 0..256 {
+    levels[(Int(lights[level]) * whole_share) >> dropped_bits] == level
+  }
+
+const srgb = Curve { lights: list_lights(), levels: list_levels() }
 
 internal inline fn blend(under: u8, ink: u8, coverage: u8, opacity: u8) -> u8 {
   share = u32(coverage) * u32(opacity)
-  mix = u32(light_of_level[under]) * (whole_share - share) + u32(light_of_level[ink]) * share
-  level_of_step[mix >> dropped_bits]
+  mix = u32(srgb.lights[under]) * (whole_share - share) + u32(srgb.lights[ink]) * share
+  srgb.levels[mix >> dropped_bits]
 }
 
 fn list_lights() -> [u16; 256] {

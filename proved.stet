@@ -1,5 +1,6 @@
 // The rules that compare several calls.
 
+import ./blend { blend, blends_are_in_order, levels_come_back }
 import ./filter { Filter, Recipe, Scale, axes_mirror, gray_is_plain }
 import ./layout { Layout, Rotation }
 import ./shape { Shape }
@@ -59,4 +60,28 @@ pub proof fn filters_turn_with_screens(
 
   axes_mirror(layout.rotated(:upside_down).x, layout.x, scale.x, recipe)
   axes_mirror(layout.rotated(:upside_down).y, layout.y, scale.y, recipe)
+}
+
+// A blend is exact when it's all ink, when it has none, and when the ink is already there.
+pub proof fn blends_end_exactly(under: u8, ink: u8, coverage: u8, opacity: u8) {
+  claim blend(under, ink, 255, 255) == ink
+  claim blend(under, ink, 0, opacity) == under and blend(under, ink, coverage, 0) == under
+  claim blend(ink, ink, coverage, opacity) == ink
+
+  levels_come_back(under)
+  levels_come_back(ink)
+}
+
+// More coverage never moves a byte away from the ink, or past it.
+pub proof fn more_coverage_nears_the_ink(under: u8, ink: u8, less: u8, more: u8, opacity: u8) {
+  spec (first, second) = (blend(under, ink, less, opacity), blend(under, ink, more, opacity))
+
+  require less <= more
+
+  claim under <= first <= second <= ink or under >= first >= second >= ink
+
+  blends_end_exactly(under, ink, less, opacity)
+  blends_are_in_order(under, ink, 0, opacity, less, opacity)
+  blends_are_in_order(under, ink, less, opacity, more, opacity)
+  blends_are_in_order(under, ink, more, opacity, 255, 255)
 }
