@@ -1,6 +1,8 @@
 // Rectangles of a surface's pixels.
 
+import ./draw_model { is_in }
 import ./shape { Bounds }
+import ./tile { tile_size }
 
 // A caller's Bounds can be anywhere, but these edges have been cropped, so their sums can't
 // overflow. `right` and `bottom` are just outside it.
@@ -10,8 +12,22 @@ internal const no_area = Area { left: 0, top: 0, right: 0, bottom: 0 }
 
 internal fn Area.is_empty(self) -> Bool { @right <= @left or @bottom <= @top }
 
+internal spec fn Area.has(self, x: Int, y: Int) -> Bool {
+  @left <= x < @right and @top <= y < @bottom
+}
+
+internal spec fn Area.holds(self, other: Area) -> Bool {
+  @left <= other.left and other.right <= @right and @top <= other.top and other.bottom <= @bottom
+}
+
 // The part of this area that's in the bounds, once they're moved by `x` and `y`.
 internal fn Area.crop(self, bounds: Bounds, x: Int, y: Int) -> Area {
+  claim result.is_empty() or @holds(result)
+  claim every pixel: (Int, Int) {
+    result.has(pixel.0, pixel.1)
+      == (@has(pixel.0, pixel.1) and is_in(bounds, pixel.0 - x, pixel.1 - y))
+  }
+
   left = max(i128(bounds.left) + x, @left)
   top = max(i128(bounds.top) + y, @top)
   right = min(i128(bounds.left) + x + bounds.width, @right)
@@ -42,8 +58,21 @@ internal fn Area.join(self, other: Area) -> Area {
 }
 
 internal fn join_all(areas: [Area]) -> Area {
+  claim every area in areas { area.is_empty() or result.holds(area) }
+  claim result == no_area
+    or ((any area in areas { not area.is_empty() and area.right == result.right })
+      and (any area in areas { not area.is_empty() and area.bottom == result.bottom }))
+
   var all = no_area
-  for area in areas { all = all.join(area) }
+  for i, area in areas {
+    invariant every other in areas[..i] { other.is_empty() or all.holds(other) }
+    invariant all == no_area
+      or ((any other in areas { not other.is_empty() and other.right == all.right })
+        and (any other in areas { not other.is_empty() and other.bottom == all.bottom }))
+
+    all = all.join(area)
+  }
+
   all
 }
 
@@ -62,23 +91,71 @@ internal fn Area.edges(self, direction: Direction) -> (Size, Size) {
   }
 }
 
-// Cuts `whole` into strips of `size` pixels, one after another in a direction, and lists the areas
-// that reach into each. It only looks at the chosen ones. Both they and the results are positions
-// in `areas`.
+// An area is cut into strips as wide as a tile, one after another in a direction.
+internal fn Area.strip_count(self, direction: Direction) -> Int {
+  (start, end) = @edges(direction)
+  (end - start).ceil_div(tile_size)
+}
+
+internal fn Area.strip(self, direction: Direction, n: Int) -> Area {
+  proved require 0 <= n < @strip_count(direction)
+
+  (start, end) = @edges(direction)
+  (from, to) = (start + n * tile_size, min(start + (n + 1) * tile_size, end))
+  match direction {
+    :across => Area { ..self, left: from, right: to }
+    :down => Area { ..self, top: from, bottom: to }
+  }
+}
+
+// The chosen areas that have a pixel in `part`.
+internal spec fn among(areas: [Area], chosen: [Size], part: Area) -> [Size] {
+  chosen.filter(i => meets(areas, i, part))
+}
+
+internal spec fn meets(areas: [Area], i: Int, part: Area) -> Bool {
+  0 <= i < areas.size
+    and max(areas[i].left, part.left) < min(areas[i].right, part.right)
+    and max(areas[i].top, part.top) < min(areas[i].bottom, part.bottom)
+}
+
+// Lists the areas that reach into each strip of `whole`. It only looks at the chosen ones. Both
+// they and the results are positions in `areas`.
 internal inline fn sort_into_strips(
   areas: [Area],
   chosen: [Size],
   whole: Area,
   direction: Direction,
-  size: Size,
 ) -> List<List<Size>> {
-  (start, end) = whole.edges(direction)
-  var strips = List.filled((end - start).ceil_div(size), List<Size>())
-  for i in chosen {
+  proved require not whole.is_empty(), every i in chosen { i < areas.size }
+  claim result.size == whole.strip_count(direction)
+  claim every n, strip in result { strip == among(areas, chosen, whole.strip(direction, n)) }
+
+  (start, _) = whole.edges(direction)
+  var strips = List.filled(whole.strip_count(direction), List<Size>())
+  for done, i in chosen {
+    invariant strips.size == whole.strip_count(direction)
+    invariant every n, strip in strips {
+      strip == among(areas, chosen[..done], whole.strip(direction, n))
+    }
+
     part = areas[i].overlap(whole)
     if part.is_empty() { continue }
     (from, to) = part.edges(direction)
-    for strip in (from - start) / size..(to - start).ceil_div(size) { strips[strip].push(i) }
+    spec before = strips
+    (first, end) = ((from - start) / tile_size, (to - start).ceil_div(tile_size))
+    prove every n in 0..strips.size {
+      meets(areas, i, whole.strip(direction, n)) == (first <= n < end)
+    }
+
+    for n in first..end {
+      invariant strips.size == before.size
+      invariant every m, strip in strips {
+        strip == if first <= m < n { before[m] + [i] } else { before[m] }
+      }
+
+      strips[n].push(i)
+    }
   }
 
   strips

@@ -22,6 +22,8 @@ type Curve { lights: [u16; 256], levels: [u8; steps] }
 const srgb = Curve { lights: list_lights(), levels: list_levels() }
 
 internal inline fn blend(under: u8, ink: u8, coverage: u8, opacity: u8) -> u8 {
+  claim if coverage == 0 { result == under }
+
   share = u32(coverage) * u32(opacity)
   mix = u32(srgb.lights[under]) * (whole_share - share) + u32(srgb.lights[ink]) * share
   srgb.levels[mix >> dropped_bits]

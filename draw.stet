@@ -3,11 +3,18 @@
 // The letters and the clip's rectangles are sorted into bands, and each band's into tiles. So a
 // tile only looks at its own, and one that lacks either is skipped.
 
-import ./area { Area, join_all, no_area, sort_into_strips }
-import ./letter { BadCoverage, Ink, Letter }
+part proofs/draw
+
+import ./area { Area, among, join_all, meets, no_area, sort_into_strips }
+import ./draw_model {
+  Drawing, color_of, coverage_at, fits, is_in, is_in_clip, is_in_letter, is_on, letter_level,
+  no_letter_has_no_coverage, x_of, y_of,
+}
+import ./layout { Color }
+import ./letter { Ink, Letter }
 import ./shape { Bounds }
 import ./surface { Surface }
-import ./tile { Tile, tile_size }
+import ./tile { Tile, is_part_of, is_tile, tile_size }
 
 internal fn draw(
   surface: Surface,
@@ -16,10 +23,13 @@ internal fn draw(
   ink: Ink,
   clip: [Bounds]?,
 ) -> Bounds {
-  surface.check(bytes)
-  if letters.find_where(letter => not letter.is_valid()) is some(letter) {
-    fail BadCoverage { letter }
-  }
+  spec drawing = Drawing { surface, letters, ink, clip }
+
+  proved require fits(surface, bytes.size), every letter in letters { letter.is_valid() }
+  claim every at in 0..bytes.size { bytes[at] == drawing.byte(at, (old bytes)[at]) }
+  claim drawing.is_within(result)
+  claim result == Bounds { left: 0, top: 0, width: 0, height: 0 }
+    or drawing.reaches_edges_of(result)
 
   if surface.width == 0 or surface.height == 0 { return no_area.bounds() }
   whole = Area { left: 0, top: 0, right: surface.width, bottom: surface.height }
@@ -30,31 +40,62 @@ internal fn draw(
     [whole]
   }
 
-  draw_bands(Scene { surface, letters, ink, inked, allowed }, edit bytes).bounds()
+  scene = Scene { surface, letters, ink, clip, inked, allowed }
+  prove scene.is_sound(bytes.size)
+  draw_bands(scene, edit bytes).bounds()
 }
 
 // One call. `inked` has each letter's bounds and `allowed` has the clip, cropped to the surface.
-data Scene { surface: Surface, letters: [Letter], ink: Ink, inked: [Area], allowed: [Area] }
+data Scene {
+  surface: Surface,
+  letters: [Letter],
+  ink: Ink,
+  clip: [Bounds]?,
+  inked: [Area],
+  allowed: [Area],
+}
 
 // This and the next two return what to repaint.
 fn draw_bands(scene: Scene, edit bytes: [u8]) -> Area {
+  spec drawing = scene.drawing()
+
+  proved require scene.is_sound(bytes.size)
+  claim every at in 0..bytes.size { bytes[at] == drawing.byte(at, (old bytes)[at]) }
+  claim every pixel: (Int, Int) {
+    if drawing.draws(pixel.0, pixel.1) { result.has(pixel.0, pixel.1) }
+  }
+
+  claim scene.is_tight(result)
+
   span = join_all(scene.inked).overlap(join_all(scene.allowed))
+  proof span_has_everything(scene, bytes.size, span)
   if span.is_empty() { return no_area }
 
-  letters = sort_into_strips(scene.inked, positions(scene.inked), span, :down, tile_size)
-  clip = sort_into_strips(scene.allowed, positions(scene.allowed), span, :down, tile_size)
+  letters = sort_into_strips(scene.inked, positions(scene.inked), span, :down)
+  clip = sort_into_strips(scene.allowed, positions(scene.allowed), span, :down)
   var repaint = no_area
   for i in 0..letters.size {
+    invariant scene.has_drawn(
+      bytes,
+      old bytes,
+      Area { ..span, bottom: min(span.top + i * tile_size, span.bottom) },
+      repaint,
+    )
+
+    band = span.strip(:down, i)
+    proof nothing_is_drawn_without_both(scene, bytes.size, band)
     if letters[i].is_empty() or clip[i].is_empty() { continue }
-    top = span.top + i * tile_size
-    band = Area { ..span, top, bottom: min(top + tile_size, span.bottom) }
     repaint = repaint.join(draw_band(scene, edit bytes, band, letters[i], clip[i]))
   }
 
   repaint
 }
 
-fn positions(areas: [Area]) -> List<Size> { List.filled_by(areas.size, i => i) }
+fn positions(areas: [Area]) -> List<Size> {
+  claim result == all_positions(areas.size)
+
+  List.filled_by(areas.size, i => i)
+}
 
 fn draw_band(
   scene: Scene,
@@ -63,13 +104,26 @@ fn draw_band(
   in_band: [Size],
   clip_in_band: [Size],
 ) -> Area {
-  letters = sort_into_strips(scene.inked, in_band, band, :across, tile_size)
-  clip = sort_into_strips(scene.allowed, clip_in_band, band, :across, tile_size)
+  proved require scene.is_ready(bytes.size, band, in_band, clip_in_band),
+    band.bottom - band.top <= tile_size
+  claim scene.has_drawn(bytes, old bytes, band, result)
+
+  letters = sort_into_strips(scene.inked, in_band, band, :across)
+  clip = sort_into_strips(scene.allowed, clip_in_band, band, :across)
   var repaint = no_area
   for i in 0..letters.size {
+    invariant scene.has_drawn(
+      bytes,
+      old bytes,
+      Area { ..band, right: min(band.left + i * tile_size, band.right) },
+      repaint,
+    )
+
+    area = band.strip(:across, i)
+    proof narrowing_twice(scene.inked, all_positions(scene.inked.size), band, area)
+    proof narrowing_twice(scene.allowed, all_positions(scene.allowed.size), band, area)
+    proof nothing_is_drawn_without_both(scene, bytes.size, area)
     if letters[i].is_empty() or clip[i].is_empty() { continue }
-    left = band.left + i * tile_size
-    area = Area { ..band, left, right: min(left + tile_size, band.right) }
     repaint = repaint.join(draw_tile(scene, edit bytes, area, letters[i], clip[i]))
   }
 
@@ -77,14 +131,54 @@ fn draw_band(
 }
 
 fn draw_tile(scene: Scene, edit bytes: [u8], area: Area, letters: [Size], clip: [Size]) -> Area {
-  var tile = Tile.new(area), repaint = no_area
-  for j in clip { tile.allow(scene.allowed[j].overlap(area)) }
-  for i in letters {
-    part = scene.inked[i].overlap(area)
-    tile.add(scene.letters[i], part)
-    for j in clip { repaint = repaint.join(scene.allowed[j].overlap(part)) }
+  proved require scene.is_ready(bytes.size, area, letters, clip), is_tile(area)
+  claim scene.has_drawn(bytes, old bytes, area, result)
+
+  var tile = Tile.new(area)
+  for done, j in clip {
+    invariant tile.area == area
+      and scene.has_summed(tile, letters[..0])
+      and scene.has_allowed(tile, clip[..done])
+
+    tile.allow(scene.allowed[j].overlap(area))
   }
 
+  for done, i in letters {
+    invariant tile.area == area
+      and scene.has_summed(tile, letters[..done])
+      and scene.has_allowed(tile, clip)
+
+    spec before = tile
+    proof part_is_in_letter(scene, bytes.size, area, i)
+    tile.add(scene.letters[i], scene.inked[i].overlap(area))
+    proof letter_is_added(scene, bytes.size, tile, before, letters, clip, done)
+  }
+
+  proof tile_has_the_drawing(scene, bytes.size, tile, letters, clip)
   tile.paint(scene.surface, edit bytes, scene.ink)
+  repaint_in(scene, area, letters, clip)
+}
+
+fn repaint_in(scene: Scene, area: Area, letters: [Size], clip: [Size]) -> Area {
+  proved require scene.has_areas(),
+    letters == reaching(scene.inked, area),
+    clip == reaching(scene.allowed, area)
+  claim scene.is_repaint(result, area)
+
+  var repaint = no_area
+  for done, i in letters {
+    invariant scene.is_tight(repaint) and scene.holds_pairs(repaint, area, letters[..done], clip)
+
+    part = scene.inked[i].overlap(area)
+    for seen, j in clip {
+      invariant scene.is_tight(repaint) and scene.holds_pairs(repaint, area, letters[..done], clip)
+      invariant every k in clip[..seen] { scene.holds_pair(repaint, area, i, k) }
+
+      proof pair_is_drawn(scene, area, i, j)
+      repaint = repaint.join(scene.allowed[j].overlap(part))
+    }
+  }
+
+  proof pairs_have_everything(scene, repaint, area)
   repaint
 }

@@ -1,5 +1,6 @@
 // The ticket's cases, and others at the edges of what a caller can give.
 
+import ./letter { BadCoverage }
 import ./layout { Color, Layout }
 import ./filter { Scale }
 import ./shape { Coverage, Shape }

@@ -1,6 +1,7 @@
 // Says how a caller's bytes are laid out as pixels.
 
 import ./draw
+import ./draw_model { Drawing, fits, has_whole_planes }
 import ./layout { Color }
 import ./letter { BadCoverage, Ink, Letter }
 import ./shape { Bounds }
@@ -43,6 +44,8 @@ BadSurface is Shown {
 
 // Fails unless these bytes hold the surface. The last row needs no padding.
 pub fn Surface.check(self, bytes: [u8]) fails BadSurface {
+  claim succeeds == fits(self, bytes.size)
+
   if @width < 0 or @height < 0 { fail :negative_size }
   row = i128(@width) * pixel_bytes
   if @stride < row { fail :rows_overlap }
@@ -63,5 +66,29 @@ pub fn Surface.draw(
   ink: Ink,
   clip: [Bounds]? = none,
 ) -> Bounds fails BadSurface | BadCoverage {
+  spec drawing = Drawing { surface: self, letters, ink, clip }
+
+  claim never panics
+  claim terminates
+  claim succeeds
+    == (fits(self, bytes.size) and every letter in letters { has_whole_planes(letter.coverage) })
+  claim if fails { bytes == old bytes }
+
+  // Every byte is just what the model gives.
+  claim if succeeds {
+    every at in 0..bytes.size { bytes[at] == drawing.byte(at, (old bytes)[at]) }
+  }
+
+  claim if succeeds {
+    drawing.is_within(result)
+      and (result == Bounds { left: 0, top: 0, width: 0, height: 0 }
+        or drawing.reaches_edges_of(result))
+  }
+
+  @check(bytes)
+  if letters.find_where(letter => not letter.is_valid()) is some(letter) {
+    fail BadCoverage { letter }
+  }
+
   draw.draw(self, edit bytes, letters, ink, clip)
 }

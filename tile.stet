@@ -1,10 +1,16 @@
 // Draws one small square of a surface. The letters are added up first, and each pixel that they
 // cover is then blended once.
 
+part proofs/tile
+
 import masks
-import ./area { Area }
+import ./area { Area, no_area }
 import ./blend { blend }
+import ./draw_model { color_at, color_of, fits, is_in_letter, letter_level, x_of, y_of }
+import ./layout { Color }
 import ./letter { Ink, Letter }
+import ./model { byte_at }
+import ./shape { Coverage }
 import ./surface { ByteOrder, Surface, pixel_bytes }
 
 // A row has a bit for each pixel in a u64, and the whole tile stays in the fastest cache.
@@ -17,38 +23,125 @@ const lanes = 16
 type Row = [[u8; tile_size + lanes]; 3]
 
 // `allowed` has a bit for each pixel that's in the clip, so rectangles that overlap count once.
-internal type Tile { area: Area, rows: [Row; tile_size], allowed: [u64; tile_size] }
+internal type Tile {
+  internal readonly area: Area,
+  rows: [Row; tile_size],
+  allowed: [u64; tile_size],
+}
+  claim is_tile(@area)
+
+internal spec fn is_tile(area: Area) -> Bool {
+  0 < area.right - area.left <= tile_size and 0 < area.bottom - area.top <= tile_size
+}
+
+// These two take a pixel's position on the surface.
+internal spec fn Tile.sum(self, color: Color, x: Int, y: Int) -> u8 {
+  opaque
+
+  if @area.has(x, y) { @rows[y - @area.top][Int(color)][x - @area.left] } else { 0 }
+}
+
+internal spec fn Tile.allows(self, x: Int, y: Int) -> Bool {
+  opaque
+
+  0 <= y - @area.top < tile_size and has_bit(@allowed[y - @area.top], x - @area.left)
+}
 
 internal fn Tile.new(area: Area) -> Tile {
+  proved require is_tile(area)
+  claim result.area == area
+  claim every light: (Color, Int, Int) { result.sum(light.0, light.1, light.2) == 0 }
+  claim every pixel: (Int, Int) { not result.allows(pixel.0, pixel.1) }
+
+  proof zero_has_no_bits()
   Tile { area, rows: [[[0; tile_size + lanes]; 3]; tile_size], allowed: [0; tile_size] }
 }
 
 // Lets part of the tile be drawn.
 internal simd fn Tile.allow(edit self, part: Area) {
+  proved require @area.holds(part), not part.is_empty()
+  claim @area == old @area and @rows == old @rows
+  claim every pixel: (Int, Int) {
+    (x, y) = pixel
+    @allows(x, y) == ((old self).allows(x, y) or part.has(x, y))
+  }
+
   (left, right) = (u8(part.left - @area.left), u8(part.right - @area.left))
   columns = masks.bitmask_x64(x => left <= u8(x) < right)
-  for y in part.top - @area.top..part.bottom - @area.top { @allowed[y] |= columns }
+  for y in part.top - @area.top..part.bottom - @area.top {
+    invariant every row in 0..tile_size {
+      every x in 0..tile_size {
+        has_bit(@allowed[row], x)
+          == (has_bit((old @allowed)[row], x)
+            or (left <= x < right and part.top - @area.top <= row < y))
+      }
+    }
+
+    @allowed[y] |= columns
+  }
 }
 
 // Adds the part of a letter that's in `inked`, which is within both its bounds and the tile.
 internal simd fn Tile.add(edit self, letter: Letter, inked: Area) {
+  proved require @area.holds(inked), letter.is_valid(), is_part_of(letter, inked)
+  claim @area == old @area and @allowed == old @allowed
+  claim @has_added(old self, letter, inked, no_area)
+
   bounds = letter.coverage.bounds
   left = Int(i128(inked.left) - letter.x - bounds.left)
   top = Int(i128(inked.top) - letter.y - bounds.top)
   for done in 0..inked.right - inked.left by lanes {
+    invariant @has_added(
+      old self,
+      letter,
+      Area { ..inked, right: min(inked.left + done, inked.right) },
+      no_area,
+    )
+
     (x, count) = (inked.left - @area.left + done, min(inked.right - inked.left - done, lanes))
     for y in 0..inked.bottom - inked.top {
-      edit row = @rows[inked.top - @area.top + y]
+      invariant @has_added(
+        old self,
+        letter,
+        Area { ..inked, right: inked.left + done },
+        Area {
+          left: inked.left + done,
+          top: inked.top,
+          right: inked.left + done + count,
+          bottom: inked.top + y,
+        },
+      )
+
       from = (top + y) * bounds.width + left + done
-      add_run(edit row[0][x..][..lanes], letter.coverage.red[from..], count)
-      add_run(edit row[1][x..][..lanes], letter.coverage.green[from..], count)
-      add_run(edit row[2][x..][..lanes], letter.coverage.blue[from..], count)
+      proof run_is_in_plane(letter, inked.left + done, inked.top + y, count, from)
+      add_runs(edit @rows[inked.top - @area.top + y], x, letter.coverage, from, count)
     }
   }
 }
 
+inline fn add_runs(edit row: Row, x: Int, coverage: Coverage, from: Int, count: Int) {
+  proved require 0 <= x < tile_size, 0 < count <= lanes, from >= 0
+  proved require from + count
+    <= min(coverage.red.size, min(coverage.green.size, coverage.blue.size))
+  claim every color: Color {
+    every k in 0..tile_size {
+      level = if x <= k < x + count { byte_at(coverage.plane(color), from + k - x) } else { 0 }
+      row[Int(color)][k] == min((old row)[Int(color)][k] + level, 255)
+    }
+  }
+
+  add_run(edit row[0][x..][..lanes], coverage.red[from..], count)
+  add_run(edit row[1][x..][..lanes], coverage.green[from..], count)
+  add_run(edit row[2][x..][..lanes], coverage.blue[from..], count)
+}
+
 // Adds the first `count` levels. It loads a whole vector, unless that would pass the plane's end.
 inline fn add_run(edit sums: [u8], levels: [u8], count: Int) {
+  proved require sums.size == lanes, 0 < count <= min(levels.size, lanes)
+  claim every k in 0..lanes {
+    sums[k] == min((old sums)[k] + if k < count { levels[k] } else { 0 }, 255)
+  }
+
   if levels.size < lanes {
     for k in 0..count { sums[k] = sums[k].saturating_add(levels[k]) }
     return
@@ -64,22 +157,66 @@ inline fn add_run(edit sums: [u8], levels: [u8], count: Int) {
 }
 
 internal simd fn Tile.paint(self, surface: Surface, edit bytes: [u8], ink: Ink) {
+  proved require fits(surface, bytes.size),
+    @area.right <= surface.width,
+    @area.bottom <= surface.height
+  proved require every pixel: (Int, Int) {
+    if @allows(pixel.0, pixel.1) { @area.has(pixel.0, pixel.1) }
+  }
+
+  claim every at in 0..bytes.size { bytes[at] == @painted(surface, ink, at, (old bytes)[at]) }
+
   size = (@area.right - @area.left) * pixel_bytes
   for y in @area.top..@area.bottom {
+    invariant every at in 0..bytes.size {
+      bytes[at]
+        == if y_of(surface, at) < y {
+          @painted(surface, ink, at, (old bytes)[at])
+        } else {
+          (old bytes)[at]
+        }
+    }
+
+    proof row_is_in_bytes(self, surface, bytes.size, y)
     start = y * surface.stride + @area.left * pixel_bytes
     (row, allowed) = (@rows[y - @area.top], @allowed[y - @area.top])
 
     // The processor doesn't see that the next tile will need the bytes just after these.
     for ahead in 0..tile_size * pixel_bytes by 64 { bytes.prefetch(start + size + ahead) }
+    spec before = bytes
     paint_row(edit bytes[start..][..size], row, allowed, surface.order, ink)
+    proof row_is_painted(self, surface, ink, y, bytes, before, start, size)
   }
 }
 
 // Most pixels of a page are empty, in no pattern that a branch could predict. So this finds the
 // others with vectors, and visits just those.
 inline fn paint_row(edit pixels: [u8], row: Row, allowed: u64, order: ByteOrder, ink: Ink) {
+  proved require every x in 0..tile_size {
+    if has_bit(allowed, x) { 4 * x + 4 <= pixels.size }
+  }
+
+  claim every i in 0..pixels.size {
+    pixels[i] == painted_in_row(row, allowed, order, ink, i, (old pixels)[i])
+  }
+
   var remaining = allowed & masks.bitmask_x64(x => (row[0][x] | row[1][x] | row[2][x]) != 0)
   while remaining != 0 {
+    invariant every x in 0..tile_size {
+      if has_bit(remaining, x) { has_bit(allowed, x) }
+    }
+
+    invariant every i in 0..pixels.size {
+      pixels[i]
+        == if has_bit(remaining, i / 4) {
+          (old pixels)[i]
+        } else {
+          painted_in_row(row, allowed, order, ink, i, (old pixels)[i])
+        }
+    }
+
+    decreases remaining
+
     x = masks.first_set_bit(remaining)
     remaining = masks.clear_first_set_bit(remaining)
     edit pixel = pixels[x * pixel_bytes..][..pixel_bytes]

@@ -1,0 +1,141 @@
+// Defines what drawing does to a surface, in exact arithmetic. Only claims use it.
+
+import ./blend { blend }
+import ./layout { Color }
+import ./letter { Ink, Letter }
+import ./model { byte_at }
+import ./shape { Bounds, Coverage }
+import ./surface { ByteOrder, Surface }
+
+// One call's arguments, apart from the bytes.
+internal spec data Drawing { surface: Surface, letters: [Letter], ink: Ink, clip: [Bounds]? }
+
+// What the byte at `at` becomes, if it was `under`.
+internal spec fn Drawing.byte(self, at: Int, under: u8) -> u8 {
+  opaque
+
+  (x, y) = (x_of(@surface, at), y_of(@surface, at))
+  color = color_of(@surface, at) else return under
+  if not @draws(x, y) { return under }
+  blend(under, @ink.level(color), coverage_at(@letters, color, x, y), @ink.opacity)
+}
+
+// Whether a pixel is on the surface, in the clip and in some letter's bounds.
+internal spec fn Drawing.draws(self, x: Int, y: Int) -> Bool {
+  opaque
+
+  is_on(@surface, x, y)
+    and is_in_clip(@clip, x, y)
+    and any letter in @letters { is_in_letter(letter, x, y) }
+}
+
+internal spec fn is_in_clip(clip: [Bounds]?, x: Int, y: Int) -> Bool {
+  rectangles = clip else return true
+  any rectangle in rectangles { is_in(rectangle, x, y) }
+}
+
+internal spec fn is_in(bounds: Bounds, x: Int, y: Int) -> Bool {
+  0 <= x - bounds.left < bounds.width and 0 <= y - bounds.top < bounds.height
+}
+
+// The letters' coverages are added, up to 255.
+internal spec fn coverage_at(letters: [Letter], color: Color, x: Int, y: Int) -> u8 {
+  opaque
+
+  u8(min(letters.sum(letter => Int(letter_level(letter, color, x, y))), 255))
+}
+
+internal spec fn is_in_letter(letter: Letter, x: Int, y: Int) -> Bool {
+  is_in(letter.coverage.bounds, x - letter.x, y - letter.y)
+}
+
+internal spec fn letter_level(letter: Letter, color: Color, x: Int, y: Int) -> u8 {
+  opaque
+
+  claim is_in_letter(letter, x, y) or result == 0
+
+  if not is_in_letter(letter, x, y) { return 0 }
+  bounds = letter.coverage.bounds
+  byte_at(
+    letter.coverage.plane(color),
+    (y - letter.y - bounds.top) * bounds.width + (x - letter.x - bounds.left),
+  )
+}
+
+// The rectangle holds every pixel that's drawn.
+internal spec fn Drawing.is_within(self, bounds: Bounds) -> Bool {
+  every pixel: (Int, Int) {
+    if @draws(pixel.0, pixel.1) { is_in(bounds, pixel.0, pixel.1) }
+  }
+}
+
+// Each of the rectangle's four edges has a pixel that's drawn, so no smaller one holds them all.
+internal spec fn Drawing.reaches_edges_of(self, bounds: Bounds) -> Bool {
+  @draws_in_column(bounds.left)
+    and @draws_in_column(bounds.left + bounds.width - 1)
+    and @draws_in_row(bounds.top)
+    and @draws_in_row(bounds.top + bounds.height - 1)
+}
+
+internal spec fn Drawing.draws_in_column(self, x: Int) -> Bool {
+  any y: Int { @draws(x, y) }
+}
+
+internal spec fn Drawing.draws_in_row(self, y: Int) -> Bool {
+  any x: Int { @draws(x, y) }
+}
+
+internal spec fn is_on(surface: Surface, x: Int, y: Int) -> Bool {
+  0 <= x < surface.width and 0 <= y < surface.height
+}
+
+// These three say which pixel a byte is part of, and which of its colors. A row's padding is to the
+// right of the surface, and any bytes after the last row are below it.
+internal spec fn x_of(surface: Surface, at: Int) -> Int {
+  opaque
+
+  claim if at >= 0 { 0 <= result <= at }
+
+  at % max(surface.stride, 1) / 4
+}
+
+internal spec fn y_of(surface: Surface, at: Int) -> Int {
+  opaque
+
+  claim if at >= 0 { 0 <= result <= at }
+
+  at / max(surface.stride, 1)
+}
+
+internal spec fn color_of(surface: Surface, at: Int) -> Color? {
+  opaque
+
+  color_at(surface.order, at % max(surface.stride, 1) % 4)
+}
+
+// It's none for X.
+internal spec fn color_at(order: ByteOrder, place: Int) -> Color? {
+  if place == order.red { return :red }
+  if place == order.green { return :green }
+  if place == order.blue { :blue } else { none }
+}
+
+// Whether so many bytes hold the surface.
+internal spec fn fits(surface: Surface, size: Int) -> Bool {
+  0 <= 4 * surface.width <= surface.stride
+    and surface.height >= 0
+    and (surface.width == 0
+      or surface.height == 0
+      or (surface.height - 1) * surface.stride + 4 * surface.width <= size)
+}
+
+internal spec fn has_whole_planes(coverage: Coverage) -> Bool {
+  every color: Color {
+    coverage.plane(color).size == coverage.bounds.width * coverage.bounds.height
+  }
+}
+
+internal proof fn no_letter_has_no_coverage(letters: [Letter], color: Color, x: Int, y: Int) {
+  claim coverage_at(letters, color, x, y) == 0
+    or any letter in letters { is_in_letter(letter, x, y) }
+}

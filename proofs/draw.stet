@@ -1,0 +1,260 @@
+// Why drawing a tile at a time gives the model's bytes, and the model's rectangle.
+
+part of draw
+
+spec fn Scene.drawing(self) -> Drawing {
+  Drawing { surface: @surface, letters: @letters, ink: @ink, clip: @clip }
+}
+
+spec fn Scene.is_sound(self, size: Int) -> Bool {
+  fits(@surface, size) and @has_areas() and every letter in @letters { letter.is_valid() }
+}
+
+// The areas stand for the letters and the clip.
+spec fn Scene.has_areas(self) -> Bool {
+  opaque
+
+  @inked.size == @letters.size
+    and (every area in @inked { area.is_empty() or @is_on_surface(area) })
+    and (every i, area in @inked {
+      every pixel: (Int, Int) {
+        (x, y) = pixel
+        area.has(x, y) == (is_on(@surface, x, y) and is_in_letter(@letters[i], x, y))
+      }
+    })
+    and every pixel: (Int, Int) {
+      (x, y) = pixel
+      is_in_any(@allowed, x, y) == (is_on(@surface, x, y) and is_in_clip(@clip, x, y))
+    }
+}
+
+spec fn Scene.is_on_surface(self, area: Area) -> Bool {
+  area.right <= @surface.width and area.bottom <= @surface.height
+}
+
+spec fn is_in_any(areas: [Area], x: Int, y: Int) -> Bool {
+  any area in areas { area.has(x, y) }
+}
+
+spec fn all_positions(count: Int) -> [Size] {
+  require 0 <= count <= 1 << 56
+  claim result.size == count and every i in 0..count { result[i] == i }
+
+  if count == 0 { [] } else { all_positions(count - 1) + [count - 1] }
+}
+
+spec fn reaching(areas: [Area], part: Area) -> [Size] {
+  require areas.size <= 1 << 56
+
+  among(areas, all_positions(areas.size), part)
+}
+
+// An area can be drawn with just these letters and rectangles.
+spec fn Scene.is_ready(self, size: Int, area: Area, letters: [Size], clip: [Size]) -> Bool {
+  @is_sound(size)
+    and not area.is_empty()
+    and @is_on_surface(area)
+    and letters == reaching(@inked, area)
+    and clip == reaching(@allowed, area)
+}
+
+// An area has been drawn, and nothing else has.
+spec fn Scene.has_drawn(self, bytes: [u8], before: [u8], area: Area, repaint: Area) -> Bool {
+  bytes.size == before.size and @is_repaint(repaint, area) and every at in 0..bytes.size {
+    is_done = area.has(x_of(@surface, at), y_of(@surface, at))
+    bytes[at] == if is_done { @drawing().byte(at, before[at]) } else { before[at] }
+  }
+}
+
+spec fn Scene.is_repaint(self, repaint: Area, area: Area) -> Bool {
+  @is_tight(repaint) and every pixel: (Int, Int) {
+    (x, y) = pixel
+    if area.has(x, y) and @drawing().draws(x, y) { repaint.has(x, y) }
+  }
+}
+
+spec fn Scene.is_tight(self, area: Area) -> Bool {
+  drawing = @drawing()
+  area.is_empty()
+    or (drawing.draws_in_column(area.left)
+      and drawing.draws_in_column(area.right - 1)
+      and drawing.draws_in_row(area.top)
+      and drawing.draws_in_row(area.bottom - 1))
+}
+
+proof fn drawn_is_in_both(scene: Scene, x: Int, y: Int) {
+  require scene.has_areas()
+  claim scene.drawing().draws(x, y)
+    == (is_in_any(scene.inked, x, y) and is_in_any(scene.allowed, x, y))
+}
+
+proof fn span_has_everything(scene: Scene, size: Size, span: Area) {
+  require scene.is_sound(size), span == join_all(scene.inked).overlap(join_all(scene.allowed))
+  claim span.is_empty() or scene.is_on_surface(span)
+  claim every pixel: (Int, Int) {
+    if scene.drawing().draws(pixel.0, pixel.1) { span.has(pixel.0, pixel.1) }
+  } by {
+    drawn_is_in_both(scene, pixel.0, pixel.1)
+  }
+}
+
+proof fn narrowing_twice(areas: [Area], chosen: [Size], whole: Area, part: Area) {
+  require whole.holds(part)
+  claim among(areas, among(areas, chosen, whole), part) == among(areas, chosen, part)
+}
+
+proof fn reaching_has_all(areas: [Area], part: Area, x: Int, y: Int) {
+  require part.has(x, y)
+  claim is_in_any(areas, x, y) == any i in reaching(areas, part) { areas[i].has(x, y) }
+
+  prove every i, area in areas {
+    if area.has(x, y) { reaching(areas, part).has(all_positions(areas.size)[i]) }
+  }
+}
+
+proof fn nothing_is_drawn_without_both(scene: Scene, size: Size, area: Area) {
+  require scene.is_sound(size)
+  claim every pixel: (Int, Int) {
+    if area.has(pixel.0, pixel.1) and scene.drawing().draws(pixel.0, pixel.1) {
+      reaching(scene.inked, area).size > 0 and reaching(scene.allowed, area).size > 0
+    }
+  } by {
+    drawn_is_in_both(scene, pixel.0, pixel.1)
+    reaching_has_all(scene.inked, area, pixel.0, pixel.1)
+    reaching_has_all(scene.allowed, area, pixel.0, pixel.1)
+  }
+}
+
+spec fn Scene.level(self, i: Int, color: Color, x: Int, y: Int) -> Int {
+  if 0 <= i < @letters.size { letter_level(@letters[i], color, x, y) } else { 0 }
+}
+
+spec fn Scene.total(self, letters: [Size], color: Color, x: Int, y: Int) -> Int {
+  claim result >= 0
+
+  letters.sum(i => @level(i, color, x, y))
+}
+
+spec fn Scene.has_summed(self, tile: Tile, letters: [Size]) -> Bool {
+  every light: (Color, Int, Int) {
+    (color, x, y) = light
+    if tile.area.has(x, y) {
+      tile.sum(color, x, y) == min(@total(letters, color, x, y), 255)
+    }
+  }
+}
+
+spec fn Scene.has_allowed(self, tile: Tile, clip: [Size]) -> Bool {
+  every pixel: (Int, Int) {
+    (x, y) = pixel
+    tile.allows(x, y)
+      == (tile.area.has(x, y) and any j in clip { j < @allowed.size and @allowed[j].has(x, y) })
+  }
+}
+
+proof fn part_is_in_letter(scene: Scene, size: Size, area: Area, i: Size) {
+  require scene.is_sound(size), meets(scene.inked, i, area)
+  claim i < scene.letters.size and is_part_of(scene.letters[i], scene.inked[i].overlap(area))
+
+  part = scene.inked[i].overlap(area)
+  prove scene.inked[i].has(part.left, part.top)
+    and scene.inked[i].has(part.right - 1, part.bottom - 1)
+}
+
+proof fn letter_is_added(
+  scene: Scene,
+  size: Size,
+  tile: Tile,
+  before: Tile,
+  letters: [Size],
+  clip: [Size],
+  done: Size,
+) {
+  require scene.is_ready(size, tile.area, letters, clip),
+    done < letters.size,
+    before.area == tile.area
+  require letters[done] < min(scene.letters.size, scene.inked.size),
+    scene.has_summed(before, letters[..done])
+  require tile.has_added(
+    before,
+    scene.letters[letters[done]],
+    scene.inked[letters[done]].overlap(tile.area),
+    no_area,
+  )
+  claim scene.has_summed(tile, letters[..done + 1])
+}
+
+// The letters that miss an area add nothing to its pixels.
+proof fn others_add_nothing(scene: Scene, area: Area, count: Size, color: Color, x: Int, y: Int) {
+  require scene.has_areas(), count <= scene.letters.size, area.has(x, y), scene.is_on_surface(area)
+  claim scene.total(among(scene.inked, all_positions(count), area), color, x, y)
+    == scene.letters[..count].sum(letter => Int(letter_level(letter, color, x, y)))
+
+  if count > 0 {
+    others_add_nothing(scene, area, count - 1, color, x, y)
+    prove meets(scene.inked, count - 1, area) or scene.level(count - 1, color, x, y) == 0
+  }
+}
+
+proof fn tile_has_the_drawing(scene: Scene, size: Size, tile: Tile, letters: [Size], clip: [Size]) {
+  spec surface = scene.surface
+
+  require scene.is_ready(size, tile.area, letters, clip)
+  require scene.has_summed(tile, letters), scene.has_allowed(tile, clip)
+
+  claim every byte: (Size, u8) {
+    (at, under) = byte
+    is_in_tile = tile.area.has(x_of(surface, at), y_of(surface, at))
+    tile.painted(surface, scene.ink, at, under)
+      == if is_in_tile { scene.drawing().byte(at, under) } else { under }
+  } by {
+    (x, y) = (x_of(surface, byte.0), y_of(surface, byte.0))
+    if tile.area.has(x, y) and color_of(surface, byte.0) is some(color) {
+      reaching_has_all(scene.allowed, tile.area, x, y)
+      prove tile.allows(x, y) == is_in_clip(scene.clip, x, y)
+      others_add_nothing(scene, tile.area, scene.letters.size, color, x, y)
+      prove tile.sum(color, x, y) == coverage_at(scene.letters, color, x, y)
+      no_letter_has_no_coverage(scene.letters, color, x, y)
+    }
+  }
+}
+
+spec fn Scene.holds_pair(self, repaint: Area, area: Area, i: Size, j: Size) -> Bool {
+  if i >= @inked.size or j >= @allowed.size { return false }
+  part = @allowed[j].overlap(@inked[i].overlap(area))
+  part.is_empty() or repaint.holds(part)
+}
+
+spec fn Scene.holds_pairs(self, repaint: Area, area: Area, letters: [Size], clip: [Size]) -> Bool {
+  every i in letters {
+    every j in clip { @holds_pair(repaint, area, i, j) }
+  }
+}
+
+proof fn pair_is_drawn(scene: Scene, area: Area, i: Size, j: Size) {
+  require scene.has_areas(), i < scene.inked.size, j < scene.allowed.size
+  claim scene.is_tight(scene.allowed[j].overlap(scene.inked[i].overlap(area)))
+
+  part = scene.allowed[j].overlap(scene.inked[i].overlap(area))
+  drawn_is_in_both(scene, part.left, part.top)
+  drawn_is_in_both(scene, part.right - 1, part.bottom - 1)
+}
+
+proof fn pairs_have_everything(scene: Scene, repaint: Area, area: Area) {
+  require scene.has_areas()
+  require scene.holds_pairs(
+    repaint,
+    area,
+    reaching(scene.inked, area),
+    reaching(scene.allowed, area),
+  )
+  claim every pixel: (Int, Int) {
+    if area.has(pixel.0, pixel.1) and scene.drawing().draws(pixel.0, pixel.1) {
+      repaint.has(pixel.0, pixel.1)
+    }
+  } by {
+    drawn_is_in_both(scene, pixel.0, pixel.1)
+    reaching_has_all(scene.inked, area, pixel.0, pixel.1)
+    reaching_has_all(scene.allowed, area, pixel.0, pixel.1)
+  }
+}

@@ -1,0 +1,138 @@
+// What a tile holds once a letter is added, and what painting it does to each byte.
+
+part of tile
+
+internal spec fn is_part_of(letter: Letter, area: Area) -> Bool {
+  area.left < area.right
+    and area.top < area.bottom
+    and is_in_letter(letter, area.left, area.top)
+    and is_in_letter(letter, area.right - 1, area.bottom - 1)
+}
+
+// The letter has been added to the pixels of two areas, and to no others.
+internal spec fn Tile.has_added(self, before: Tile, letter: Letter, a: Area, b: Area) -> Bool {
+  every light: (Color, Int, Int) {
+    (color, x, y) = light
+    level = if a.has(x, y) or b.has(x, y) { letter_level(letter, color, x, y) } else { 0 }
+    @sum(color, x, y) == min(before.sum(color, x, y) + level, 255)
+  }
+}
+
+proof fn run_is_in_plane(letter: Letter, x: Int, y: Int, count: Int, from: Int) {
+  spec bounds = letter.coverage.bounds
+
+  require letter.is_valid(),
+    count > 0,
+    is_in_letter(letter, x, y),
+    is_in_letter(letter, x + count - 1, y)
+  require from == (y - letter.y - bounds.top) * bounds.width + (x - letter.x - bounds.left)
+
+  claim 0 <= from and from + count <= letter.coverage.red.size
+  claim every color: Color {
+    every column in x..x + count {
+      letter_level(letter, color, column, y)
+        == byte_at(letter.coverage.plane(color), from + column - x)
+    }
+  }
+}
+
+internal spec fn Tile.painted(self, surface: Surface, ink: Ink, at: Int, under: u8) -> u8 {
+  opaque
+
+  (x, y) = (x_of(surface, at), y_of(surface, at))
+  color = color_of(surface, at) else return under
+  if @allows(x, y) {
+    blend(under, ink.level(color), @sum(color, x, y), ink.opacity)
+  } else {
+    under
+  }
+}
+
+spec fn painted_in_row(
+  row: Row,
+  allowed: u64,
+  order: ByteOrder,
+  ink: Ink,
+  i: Int,
+  under: u8,
+) -> u8 {
+  opaque
+
+  color = color_at(order, i % 4) else return under
+  if not has_bit(allowed, i / 4) { return under }
+  blend(under, ink.level(color), row[Int(color)][i / 4], ink.opacity)
+}
+
+spec fn Tile.can_paint(self, surface: Surface, size: Int) -> Bool {
+  fits(surface, size)
+    and @area.right <= surface.width
+    and @area.bottom <= surface.height
+    and every pixel: (Int, Int) {
+      if @allows(pixel.0, pixel.1) { @area.has(pixel.0, pixel.1) }
+    }
+}
+
+proof fn row_is_in_bytes(tile: Tile, surface: Surface, size: Size, y: Int) {
+  require tile.can_paint(surface, size), tile.area.top <= y < tile.area.bottom
+  claim 0 <= y * surface.stride and y * surface.stride + 4 * tile.area.right <= size
+  claim every x in 0..tile_size {
+    if has_bit(tile.allowed[y - tile.area.top], x) { tile.area.left + x < tile.area.right }
+  } by {
+    prove tile.allows(tile.area.left + x, y)
+  }
+}
+
+proof fn byte_is_in_row(surface: Surface, y: Int, at: Int) {
+  spec offset = at - y * surface.stride
+
+  require surface.stride > 0, y >= 0, at >= 0
+
+  claim (y_of(surface, at) == y) == (0 <= offset < surface.stride)
+  claim if y_of(surface, at) == y {
+    x_of(surface, at) == offset / 4 and color_of(surface, at) == color_at(surface.order, offset % 4)
+  }
+}
+
+proof fn row_is_painted(
+  tile: Tile,
+  surface: Surface,
+  ink: Ink,
+  y: Int,
+  bytes: [u8],
+  before: [u8],
+  start: Int,
+  size: Int,
+) {
+  spec area = tile.area
+
+  require tile.can_paint(surface, bytes.size),
+    area.top <= y < area.bottom,
+    before.size == bytes.size
+  require start == y * surface.stride + 4 * area.left, size == 4 * (area.right - area.left)
+  require every at in 0..bytes.size {
+    bytes[at]
+      == if start <= at < start + size {
+        painted_in_row(
+          tile.rows[y - area.top],
+          tile.allowed[y - area.top],
+          surface.order,
+          ink,
+          at - start,
+          before[at],
+        )
+      } else {
+        before[at]
+      }
+  }
+
+  claim every at in 0..bytes.size {
+    bytes[at]
+      == if y_of(surface, at) == y {
+        tile.painted(surface, ink, at, before[at])
+      } else {
+        before[at]
+      }
+  } by {
+    byte_is_in_row(surface, y, at)
+  }
+}
