@@ -1,6 +1,8 @@
 // Defines what drawing does to a surface, in exact arithmetic. Only claims use it.
 
-import ./blend { blend }
+part proofs/draw_model
+
+import ./blend { blend, levels_come_back }
 import ./layout { Color }
 import ./letter { Ink, Letter }
 import ./model { byte_at }
@@ -60,6 +62,21 @@ internal spec fn letter_level(letter: Letter, color: Color, x: Int, y: Int) -> u
     letter.coverage.plane(color),
     (y - letter.y - bounds.top) * bounds.width + (x - letter.x - bounds.left),
   )
+}
+
+// This finds each byte from its pixel, and doesn't rely on how a byte is blended.
+internal spec fn Drawing.is_exact_at_both_ends(self, bytes: [u8], before: [u8]) -> Bool {
+  every light: (Color, Int, Int) { @is_exact_at(bytes, before, light.0, light.1, light.2) }
+}
+
+spec fn Drawing.is_exact_at(self, bytes: [u8], before: [u8], color: Color, x: Int, y: Int) -> Bool {
+  if not is_on(@surface, x, y) { return true }
+  at = y * @surface.stride + 4 * x + @surface.order.place(color)
+  total = @letters.sum(letter => Int(letter_level(letter, color, x, y)))
+  is_solid = total >= 255 and @ink.opacity == 255 and is_in_clip(@clip, x, y)
+  0 <= at < min(bytes.size, before.size)
+    and (if is_solid { bytes[at] == @ink.level(color) })
+    and if total == 0 { bytes[at] == before[at] }
 }
 
 // The rectangle holds every pixel that's drawn.
@@ -133,9 +150,4 @@ internal spec fn has_whole_planes(coverage: Coverage) -> Bool {
   every color: Color {
     coverage.plane(color).size == coverage.bounds.width * coverage.bounds.height
   }
-}
-
-internal proof fn no_letter_has_no_coverage(letters: [Letter], color: Color, x: Int, y: Int) {
-  claim coverage_at(letters, color, x, y) == 0
-    or any letter in letters { is_in_letter(letter, x, y) }
 }

@@ -1,10 +1,15 @@
 // The rules that compare several calls.
 
 import ./blend { blend, blends_are_in_order, levels_come_back }
+import ./draw_model {
+  Drawing, color_of, coverage_at, is_in_clip, is_in_letter, letter_level, x_of, y_of,
+}
 import ./filter { Filter, Recipe, Scale, axes_mirror, gray_is_plain }
 import ./layout { Layout, Rotation }
-import ./shape { Shape }
+import ./letter { Ink, Letter }
+import ./shape { Bounds, Shape }
 import ./subpixel { candidates, choose }
+import ./surface { Surface }
 
 // The fallback really is gray, whatever the scores say.
 pub proof fn gray_has_no_color(scale: Scale, shape: Shape) {
@@ -84,4 +89,39 @@ pub proof fn more_coverage_nears_the_ink(under: u8, ink: u8, less: u8, more: u8,
   blends_are_in_order(under, ink, 0, opacity, less, opacity)
   blends_are_in_order(under, ink, less, opacity, more, opacity)
   blends_are_in_order(under, ink, more, opacity, 255, 255)
+}
+
+// Within a clip, every byte is what it would be with no clip, and with the letters in any order.
+// `Surface.draw` claims to give just these bytes.
+pub proof fn a_clip_only_leaves_pixels_out(
+  surface: Surface,
+  letters: [Letter],
+  shuffled: [Letter],
+  ink: Ink,
+  clip: [Bounds]?,
+  at: Size,
+  under: u8,
+) {
+  spec clipped = Drawing { surface, letters, ink, clip }
+  spec whole = Drawing { surface, letters: shuffled, ink, clip: none }
+  spec (x, y) = (x_of(surface, at), y_of(surface, at))
+
+  require is_permutation(letters, shuffled)
+
+  claim clipped.byte(at, under)
+    == if is_in_clip(clip, x, y) { whole.byte(at, under) } else { under }
+
+  permutation_has_same_items(letters, shuffled)
+  prove clipped.draws(x, y) == (whole.draws(x, y) and is_in_clip(clip, x, y))
+  if color_of(surface, at) is some(color) {
+    permutation_sum(letters, shuffled, letter => Int(letter_level(letter, color, x, y)))
+    prove coverage_at(letters, color, x, y) == coverage_at(shuffled, color, x, y)
+  }
+}
+
+pub proof fn a_clip_has_no_order(clip: [Bounds], shuffled: [Bounds], x: Int, y: Int) {
+  require is_permutation(clip, shuffled)
+  claim is_in_clip(clip, x, y) == is_in_clip(shuffled, x, y)
+
+  permutation_has_same_items(clip, shuffled)
 }

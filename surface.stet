@@ -1,7 +1,9 @@
 // Says how a caller's bytes are laid out as pixels.
 
 import ./draw
-import ./draw_model { Drawing, fits, has_whole_planes }
+import ./draw_model {
+  Drawing, color_of, ends_are_exact, fits, has_whole_planes, is_in, is_in_clip, x_of, y_of,
+}
 import ./layout { Color }
 import ./letter { BadCoverage, Ink, Letter }
 import ./shape { Bounds }
@@ -45,6 +47,13 @@ BadSurface is Shown {
 // Fails unless these bytes hold the surface. The last row needs no padding.
 pub fn Surface.check(self, bytes: [u8]) fails BadSurface {
   claim succeeds == fits(self, bytes.size)
+  claim if @width < 0 or @height < 0 {
+    fails :negative_size
+  } else if @stride < 4 * @width {
+    fails :rows_overlap
+  } else {
+    succeeds or fails :too_few_bytes
+  }
 
   if @width < 0 or @height < 0 { fail :negative_size }
   row = i128(@width) * pixel_bytes
@@ -85,10 +94,24 @@ pub fn Surface.draw(
         or drawing.reaches_edges_of(result))
   }
 
+  // Nothing changes but the color bytes of pixels that are in both the clip and the result.
+  claim if succeeds {
+    every at in 0..bytes.size {
+      (x, y) = (x_of(self, at), y_of(self, at))
+      bytes[at] == (old bytes)[at]
+        or (color_of(self, at) is not none and is_in_clip(clip, x, y) and is_in(result, x, y))
+    }
+  }
+
+  // At full opacity, a solid area is exactly the ink. An empty one is left exactly as it was.
+  claim if succeeds { drawing.is_exact_at_both_ends(bytes, old bytes) }
+
   @check(bytes)
   if letters.find_where(letter => not letter.is_valid()) is some(letter) {
     fail BadCoverage { letter }
   }
 
-  draw.draw(self, edit bytes, letters, ink, clip)
+  repaint = draw.draw(self, edit bytes, letters, ink, clip)
+  proof ends_are_exact(drawing, bytes, old bytes)
+  repaint
 }
