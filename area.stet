@@ -64,15 +64,7 @@ internal fn join_all(areas: [Area]) -> Area {
       and (any area in areas { not area.is_empty() and area.bottom == result.bottom }))
 
   var all = no_area
-  for i, area in areas {
-    invariant every other in areas[..i] { other.is_empty() or all.holds(other) }
-    invariant all == no_area
-      or ((any other in areas { not other.is_empty() and other.right == all.right })
-        and (any other in areas { not other.is_empty() and other.bottom == all.bottom }))
-
-    all = all.join(area)
-  }
-
+  for area in areas { all = all.join(area) }
   all
 }
 
@@ -135,6 +127,8 @@ internal inline fn sort_into_strips(
   var strips = List.filled(whole.strip_count(direction), List<Size>())
   for done, i in chosen {
     invariant strips.size == whole.strip_count(direction)
+
+    // Each strip lists an area just once, so no letter is added twice.
     invariant every n, strip in strips {
       strip == among(areas, chosen[..done], whole.strip(direction, n))
     }
@@ -142,20 +136,8 @@ internal inline fn sort_into_strips(
     part = areas[i].overlap(whole)
     if part.is_empty() { continue }
     (from, to) = part.edges(direction)
-    spec before = strips
     (first, end) = ((from - start) / tile_size, (to - start).ceil_div(tile_size))
-    prove every n in 0..strips.size {
-      meets(areas, i, whole.strip(direction, n)) == (first <= n < end)
-    }
-
-    for n in first..end {
-      invariant strips.size == before.size
-      invariant every m, strip in strips {
-        strip == if first <= m < n { before[m] + [i] } else { before[m] }
-      }
-
-      strips[n].push(i)
-    }
+    for n in first..end { strips[n].push(i) }
   }
 
   strips

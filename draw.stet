@@ -7,8 +7,8 @@ part proofs/draw
 
 import ./area { Area, among, join_all, meets, no_area, sort_into_strips }
 import ./draw_model {
-  Drawing, color_of, coverage_at, fits, is_in, is_in_clip, is_in_letter, is_on, letter_level,
-  no_letter_has_no_coverage, x_of, y_of,
+  Drawing, color_of, coverage_at, fits, is_in, is_in_clip, is_in_letter, is_on, letter_level, x_of,
+  y_of,
 }
 import ./layout { Color }
 import ./letter { Ink, Letter }
@@ -41,7 +41,6 @@ internal fn draw(
   }
 
   scene = Scene { surface, letters, ink, clip, inked, allowed }
-  prove scene.is_sound(bytes.size)
   draw_bands(scene, edit bytes).bounds()
 }
 

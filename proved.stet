@@ -1,9 +1,7 @@
 // The rules that compare several calls.
 
-import ./blend { blend, blends_are_in_order, levels_come_back }
-import ./draw_model {
-  Drawing, color_of, coverage_at, is_in_clip, is_in_letter, letter_level, x_of, y_of,
-}
+import ./blend { blend, blends_are_in_order }
+import ./draw_model { Drawing, is_in_clip, x_of, y_of }
 import ./filter { Filter, Recipe, Scale, axes_mirror, gray_is_plain }
 import ./layout { Layout, Rotation }
 import ./letter { Ink, Letter }
@@ -72,9 +70,6 @@ pub proof fn blends_end_exactly(under: u8, ink: u8, coverage: u8, opacity: u8) {
   claim blend(under, ink, 255, 255) == ink
   claim blend(under, ink, 0, opacity) == under and blend(under, ink, coverage, 0) == under
   claim blend(ink, ink, coverage, opacity) == ink
-
-  levels_come_back(under)
-  levels_come_back(ink)
 }
 
 // More coverage never moves a byte away from the ink, or past it.
@@ -85,7 +80,6 @@ pub proof fn more_coverage_nears_the_ink(under: u8, ink: u8, less: u8, more: u8,
 
   claim under <= first <= second <= ink or under >= first >= second >= ink
 
-  blends_end_exactly(under, ink, less, opacity)
   blends_are_in_order(under, ink, 0, opacity, less, opacity)
   blends_are_in_order(under, ink, less, opacity, more, opacity)
   blends_are_in_order(under, ink, more, opacity, 255, 255)
@@ -110,18 +104,9 @@ pub proof fn a_clip_only_leaves_pixels_out(
 
   claim clipped.byte(at, under)
     == if is_in_clip(clip, x, y) { whole.byte(at, under) } else { under }
-
-  permutation_has_same_items(letters, shuffled)
-  prove clipped.draws(x, y) == (whole.draws(x, y) and is_in_clip(clip, x, y))
-  if color_of(surface, at) is some(color) {
-    permutation_sum(letters, shuffled, letter => Int(letter_level(letter, color, x, y)))
-    prove coverage_at(letters, color, x, y) == coverage_at(shuffled, color, x, y)
-  }
 }
 
 pub proof fn a_clip_has_no_order(clip: [Bounds], shuffled: [Bounds], x: Int, y: Int) {
   require is_permutation(clip, shuffled)
   claim is_in_clip(clip, x, y) == is_in_clip(shuffled, x, y)
-
-  permutation_has_same_items(clip, shuffled)
 }

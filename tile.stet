@@ -53,7 +53,6 @@ internal fn Tile.new(area: Area) -> Tile {
   claim every light: (Color, Int, Int) { result.sum(light.0, light.1, light.2) == 0 }
   claim every pixel: (Int, Int) { not result.allows(pixel.0, pixel.1) }
 
-  proof zero_has_no_bits()
   Tile { area, rows: [[[0; tile_size + lanes]; 3]; tile_size], allowed: [0; tile_size] }
 }
 
@@ -68,17 +67,7 @@ internal simd fn Tile.allow(edit self, part: Area) {
 
   (left, right) = (u8(part.left - @area.left), u8(part.right - @area.left))
   columns = masks.bitmask_x64(x => left <= u8(x) < right)
-  for y in part.top - @area.top..part.bottom - @area.top {
-    invariant every row in 0..tile_size {
-      every x in 0..tile_size {
-        has_bit(@allowed[row], x)
-          == (has_bit((old @allowed)[row], x)
-            or (left <= x < right and part.top - @area.top <= row < y))
-      }
-    }
-
-    @allowed[y] |= columns
-  }
+  for y in part.top - @area.top..part.bottom - @area.top { @allowed[y] |= columns }
 }
 
 // Adds the part of a letter that's in `inked`, which is within both its bounds and the tile.
@@ -91,13 +80,6 @@ internal simd fn Tile.add(edit self, letter: Letter, inked: Area) {
   left = Int(i128(inked.left) - letter.x - bounds.left)
   top = Int(i128(inked.top) - letter.y - bounds.top)
   for done in 0..inked.right - inked.left by lanes {
-    invariant @has_added(
-      old self,
-      letter,
-      Area { ..inked, right: min(inked.left + done, inked.right) },
-      no_area,
-    )
-
     (x, count) = (inked.left - @area.left + done, min(inked.right - inked.left - done, lanes))
     for y in 0..inked.bottom - inked.top {
       invariant @has_added(

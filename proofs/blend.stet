@@ -26,21 +26,11 @@ internal proof fn blends_are_in_order(
   (less, more) = (Int(coverage) * opacity, Int(more_coverage) * more_opacity)
   prove 0 <= less <= more <= whole_share
   prove if under <= ink { from <= to } else { from >= to }
-  mixes_are_in_order(from, to, less, more)
-  prove first == srgb.levels[mix(from, to, less) >> dropped_bits]
-  prove second == srgb.levels[mix(from, to, more) >> dropped_bits]
   levels_are_in_order(mix(from, to, less), mix(from, to, more))
   levels_are_in_order(mix(from, to, more), mix(from, to, less))
 }
 
 spec fn mix(from: Int, to: Int, share: Int) -> Int { from * (whole_share - share) + to * share }
-
-proof fn mixes_are_in_order(from: Int, to: Int, less: Int, more: Int) {
-  require 0 <= from <= full_light, 0 <= to <= full_light, 0 <= less <= more <= whole_share
-  claim 0 <= mix(from, to, less) < 1 << 32 and 0 <= mix(from, to, more) < 1 << 32
-  claim if from <= to { mix(from, to, less) <= mix(from, to, more) }
-  claim if from >= to { mix(from, to, less) >= mix(from, to, more) }
-}
 
 proof fn levels_are_in_order(a: Int, b: Int) {
   require 0 <= a < 1 << 32, 0 <= b < 1 << 32

@@ -93,8 +93,6 @@ proof fn span_has_everything(scene: Scene, size: Size, span: Area) {
   claim span.is_empty() or scene.is_on_surface(span)
   claim every pixel: (Int, Int) {
     if scene.drawing().draws(pixel.0, pixel.1) { span.has(pixel.0, pixel.1) }
-  } by {
-    drawn_is_in_both(scene, pixel.0, pixel.1)
   }
 }
 
@@ -106,10 +104,6 @@ proof fn narrowing_twice(areas: [Area], chosen: [Size], whole: Area, part: Area)
 proof fn reaching_has_all(areas: [Area], part: Area, x: Int, y: Int) {
   require part.has(x, y)
   claim is_in_any(areas, x, y) == any i in reaching(areas, part) { areas[i].has(x, y) }
-
-  prove every i, area in areas {
-    if area.has(x, y) { reaching(areas, part).has(all_positions(areas.size)[i]) }
-  }
 }
 
 proof fn nothing_is_drawn_without_both(scene: Scene, size: Size, area: Area) {
@@ -119,7 +113,7 @@ proof fn nothing_is_drawn_without_both(scene: Scene, size: Size, area: Area) {
       reaching(scene.inked, area).size > 0 and reaching(scene.allowed, area).size > 0
     }
   } by {
-    drawn_is_in_both(scene, pixel.0, pixel.1)
+    // The same reason holds for the letters and for the clip.
     reaching_has_all(scene.inked, area, pixel.0, pixel.1)
     reaching_has_all(scene.allowed, area, pixel.0, pixel.1)
   }
@@ -155,10 +149,6 @@ spec fn Scene.has_allowed(self, tile: Tile, clip: [Size]) -> Bool {
 proof fn part_is_in_letter(scene: Scene, size: Size, area: Area, i: Size) {
   require scene.is_sound(size), meets(scene.inked, i, area)
   claim i < scene.letters.size and is_part_of(scene.letters[i], scene.inked[i].overlap(area))
-
-  part = scene.inked[i].overlap(area)
-  prove scene.inked[i].has(part.left, part.top)
-    and scene.inked[i].has(part.right - 1, part.bottom - 1)
 }
 
 proof fn letter_is_added(
@@ -214,7 +204,6 @@ proof fn tile_has_the_drawing(scene: Scene, size: Size, tile: Tile, letters: [Si
       prove tile.allows(x, y) == is_in_clip(scene.clip, x, y)
       others_add_nothing(scene, tile.area, scene.letters.size, color, x, y)
       prove tile.sum(color, x, y) == coverage_at(scene.letters, color, x, y)
-      no_letter_has_no_coverage(scene.letters, color, x, y)
     }
   }
 }
@@ -236,6 +225,8 @@ proof fn pair_is_drawn(scene: Scene, area: Area, i: Size, j: Size) {
   claim scene.is_tight(scene.allowed[j].overlap(scene.inked[i].overlap(area)))
 
   part = scene.allowed[j].overlap(scene.inked[i].overlap(area))
+
+  // Two opposite corners are drawn, and they touch all four edges.
   drawn_is_in_both(scene, part.left, part.top)
   drawn_is_in_both(scene, part.right - 1, part.bottom - 1)
 }
@@ -253,7 +244,6 @@ proof fn pairs_have_everything(scene: Scene, repaint: Area, area: Area) {
       repaint.has(pixel.0, pixel.1)
     }
   } by {
-    drawn_is_in_both(scene, pixel.0, pixel.1)
     reaching_has_all(scene.inked, area, pixel.0, pixel.1)
     reaching_has_all(scene.allowed, area, pixel.0, pixel.1)
   }

@@ -82,17 +82,6 @@ proof fn row_is_in_bytes(tile: Tile, surface: Surface, size: Size, y: Int) {
   }
 }
 
-proof fn byte_is_in_row(surface: Surface, y: Int, at: Int) {
-  spec offset = at - y * surface.stride
-
-  require surface.stride > 0, y >= 0, at >= 0
-
-  claim (y_of(surface, at) == y) == (0 <= offset < surface.stride)
-  claim if y_of(surface, at) == y {
-    x_of(surface, at) == offset / 4 and color_of(surface, at) == color_at(surface.order, offset % 4)
-  }
-}
-
 proof fn row_is_painted(
   tile: Tile,
   surface: Surface,
@@ -132,7 +121,5 @@ proof fn row_is_painted(
       } else {
         before[at]
       }
-  } by {
-    byte_is_in_row(surface, y, at)
   }
 }
