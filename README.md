@@ -2,7 +2,8 @@
 
 Filters finely drawn letter shapes for a screen's own arrangement of red, green and blue lights. You
 say where the lights sit in a pixel. It builds 61 candidate filters, measures each on test strokes,
-and gives you the sharpest whose colored fringes are within your limit, or else plain gray.
+and gives you the sharpest whose colored fringes are within your limit, or else plain gray. It then
+draws the filtered letters onto your pixels.
 
 Add it to a program with `stet add DIR local/subpixel`, where DIR is this folder.
 
@@ -26,6 +27,32 @@ fn main() {
 }
 ```
 
+To draw, place coverages on a surface. This goes from a shape to the screen's bytes:
+
+```stet
+import local/subpixel { Bounds, Ink, Layout, Letter, Scale, Shape, Surface }
+
+fn main() {
+  filter = subpixel.choose(Layout.rgb_stripes(), Scale { x: 3, y: 1 }).filter
+  dash = filter.apply(Shape.new(List.filled(6, u8(255)), width: 6, height: 1))
+
+  // The bytes stay yours. These are 6 white pixels.
+  surface = Surface { width: 6, height: 1, stride: 24, order: :rgbx }
+  var bytes = List.filled(24, u8(255))
+
+  // Once for each frame and ink. Both letters borrow the one coverage, and they join with no seam.
+  line = [Letter { coverage: dash, x: 1, y: 0 }, Letter { coverage: dash, x: 3, y: 0 }]
+  damage = [Bounds { left: 0, top: 0, width: 4, height: 9 }]
+  repaint = surface.draw(edit bytes, line, Ink { red: 0, green: 0, blue: 0 }, clip: damage)
+
+  Console.print("{repaint}")  // Bounds { left: 0, top: 0, width: 4, height: 1 }
+  for x in 0..4 {
+    // Prints [255, 255, 213], then [156, 0, 0], then [0, 0, 0] twice.
+    Console.print("{bytes[4 * x..][..3].map(byte => Int(byte))}")
+  }
+}
+```
+
 | Call | What it does |
 |-|-|
 | `Layout.rgb_stripes()`, `Layout.bgr_stripes()` | The usual LCDs. |
@@ -39,6 +66,11 @@ fn main() {
 | `filter.apply(shape)` | Returns the padded `bounds`, and a plane of bytes each for `red`, `green` and `blue`. |
 | `coverage.at(color, x, y)` | Reads one pixel. The planes themselves run row by row from the top. |
 | `filter.bounds(shape)` | Returns just the bounds, as for reserving room in an atlas. |
+| `Surface { width, height, stride, order }` | Describes your bytes as sRGB pixels. The stride counts bytes, and the order in memory is `:rgbx`, `:bgrx`, `:xrgb` or `:xbgr`. |
+| `surface.check(bytes)` | Fails with `:negative_size`, `:rows_overlap` or `:too_few_bytes`. `draw` does this too. |
+| `Letter { coverage, x, y }` | Borrows a coverage, and moves its bounds by any number of whole pixels. |
+| `Ink { red, green, blue, opacity: 255 }` | An sRGB color. |
+| `surface.draw(edit bytes, letters, ink, clip: none)` | Draws in place, and returns the rectangle to repaint. A clip is a list of `Bounds`, and an empty list draws nothing. If the surface or a coverage is refused, nothing is drawn. |
 
 - **Every pixel is alike.** A layout is one rectangle for each color, within one pixel. Patterns that
   span several pixels, such as PenTile, aren't supported.
@@ -46,8 +78,11 @@ fn main() {
   direction in which the lights differ is enough for stripes, and 4 by 4 suits a triangle.
 - **Describe the screen the same way up as the shapes.** If you draw letters already turned, in the
   panel's own coordinates, don't turn the layout too.
-- **Coverage is an amount of light,** so blend each color in linear light. Blending gamma-encoded
-  values brings fringes back.
+- **Coverage is an amount of light,** so `draw` blends each color in linear light. If you blend by
+  hand, do the same, since blending gamma-encoded values brings fringes back.
+- **Draw all the letters of one ink in one call.** Their coverages are then added, and each pixel is
+  blended once. Separate calls leave a colored seam where letters join.
+- **Translucent surfaces aren't supported.** A surface is opaque, and X is ignored and never changed.
 
 To see a word on four screens, with the right filter and the wrong one:
 
@@ -100,6 +135,19 @@ Scales of up to 8 are the fastest, along with 12 across. `choose` takes about 0.
 by 64. bench/load/main.stet times these screens at the default limit, and bench/main.stet times a
 whole 4K screen.
 
+Drawing cached coverages takes this long on a 4K surface, in the best of several runs of
+bench/load/drawing.stet. When the machine was busy, it took up to twice as long.
+
+| Text, in lines 24 pixels high | Letters | Time |
+|-|-|-|
+| A word, which takes the same on a surface of 100 by 24 | 7 | 6 µs |
+| A line of 1,500 pixels | 160 | 95 µs |
+| The whole 4K screen, with no spaces | 37,000 | 24 ms |
+| The same, clipped to two corners of 200 by 100 | 37,000 | 0.9 ms |
+
+So pass a frame's damage as the clip. Each letter is compared with every rectangle that's near it, so
+merge rectangles that overlap by the hundred.
+
 ## What's proved
 model.stet defines filtering in exact arithmetic: each color of a pixel is a weighted mean down, and
 then one across. It's proved of `filter.apply`, which is the vector code that callers run, that for
@@ -134,6 +182,23 @@ Of choosing, it's proved that:
 Turning or mirroring a layout turns or mirrors the weights of each recipe's filter, exactly
 (proved.stet). That doesn't say that the same recipe is then chosen.
 
+draw_model.stet defines drawing, a byte at a time. It's proved of `surface.draw` that:
+- It refuses just the surfaces that don't fit their bytes, and the coverages whose planes aren't the
+  size of their bounds, and then changes nothing. `surface.check` gives the right reason.
+- Each color of a pixel in the clip is blended once, with the letters' coverages added up to 255. So
+  the new byte depends only on the old one, the ink's byte, that coverage and the opacity.
+- Nothing changes but the color bytes of pixels that are in both the clip and the returned rectangle.
+- That rectangle is the smallest that holds every pixel that's on the surface, in the clip and in some
+  letter's bounds, or else it's empty, at (0, 0).
+- At full opacity, a solid area in the clip comes out as exactly the ink. An empty area is left exactly
+  as it was.
+- Within the clip, every byte is what it would be with no clip, whatever the order of the letters or
+  the rectangles (proved.stet).
+- More coverage never moves a byte away from the ink, or past it (proved.stet).
+
+The claims about exact bytes and about more coverage rely on facts about the two sRGB tables, which the build checks. How near a blend is to
+the true answer is only tested.
+
 No call panics or runs forever, as long as there's enough memory and its arguments are valid. Those
 are checked as the code runs, if the caller hasn't proved them: a scale or a recipe has to be in
 range, a limit can't be negative, and `coverage.at` needs a plane as large as the bounds, as those
@@ -144,7 +209,10 @@ from `apply` are.
   code with the plain version on random screens at every pair of scales, on shapes cut out of an
   atlas, on the benchmark's letters and lines, and on rows of a 4K screen. It's run with the
   instructions that its own machine picks, and on x86-64 again without AVX-512. It hasn't been run on
-  Arm.
+  Arm. test/drawn.stet does the same for drawing, on random scenes and a whole 4K screen of letters.
+- That a blend is less than one level from the true answer in linear light. test/every_blend.stet draws
+  every old byte, ink byte, coverage and opacity, and each is within three quarters of a level.
+- That each color is where its byte order's name says, and which failure `draw` gives when it refuses.
 - That a recipe's windows are where its comments say, and that the scores measure what they're meant
   to. exact_chart.tests works both out separately, in real numbers. On three screens at 24 by 24,
   every candidate is within 5 thousandths of that in fringe, and 1.5 in sharpness. On generated screens
