@@ -14,14 +14,15 @@ None.
 6. The vector code gives exactly what the plain arithmetic gives, for a shape of any size.
 7. No call with valid arguments panics or runs forever.
 8. So long as some candidate meets it, a lower limit never gives the test strokes more color.
-9. Drawing changes nothing but the color bytes of pixels that are both in the clip and in the returned
-   rectangle. A call that's refused changes nothing at all.
-10. At full opacity, a solid area comes out as exactly the ink. An empty area is left exactly as it was.
+9. Drawing changes nothing but the color bytes of pixels that are both in the clip and in the
+   returned rectangle. A call that's refused changes nothing at all.
+10. At full opacity, a solid area comes out as exactly the ink. An empty area is left exactly as it
+    was.
 11. Within the clip, every byte is just what it would be with no clip, whatever the order of the
     letters or the rectangles.
-12. A byte that's drawn is less than one level from the true blend in linear light. It depends only on
-    the old byte, the ink's byte, the coverage and the opacity, and more coverage never moves it away
-    from the ink.
+12. A byte that's drawn is less than one level from the true blend in linear light. It depends only
+    on the old byte, the ink's byte, the coverage and the opacity, and more coverage never moves it
+    away from the ink.
 
 ## Other rules
 - A fringe is the largest gap between any two colors' light, at any point of any test stroke, in
@@ -36,17 +37,19 @@ None.
 - Coverage is rounded to a byte after the pass down, and again after the pass across. So a shape
   that's turned with its screen may differ by one level. Its filter's fringe may differ by a few
   thousandths, so a near tie, or a candidate that's near the limit, may be chosen differently.
-- Of two candidates within the limit that are equally sharp, to a thousandth, gray wins, even if
-  the other has less fringe. If neither is gray, the one with less fringe wins, and then the earlier one.
+- Of two candidates within the limit that are equally sharp, to a thousandth, gray wins, even if the
+  other has less fringe. If neither is gray, the one with less fringe wins, and then the earlier
+  one.
 - A light's edges are rounded to 3,600ths of a pixel. One that then leaves its pixel or has no area
   is refused. Lights may overlap, and a white light is left out, as a gap.
 - A scale is at most 64, since weights are in 256ths and a finer one would distort them.
-- Where the letters of one call overlap, each color's coverages are added, up to 255, before the opacity
-  is applied, and the pixel is blended once. Letters in separate calls are blended one after another.
-- The rectangle to repaint is the smallest that holds every pixel that's on the surface, in the clip and
-  in some letter's bounds, whether it changed or not. If there's none, it's empty, at (0, 0).
-- A surface is refused for a negative size, or else for a stride that's shorter than a row, or else for
-  too few bytes. One with no pixels needs no bytes, but its stride still has to hold a row.
+- Where the letters of one call overlap, each color's coverages are added, up to 255, before the
+  opacity is applied, and the pixel is blended once. Letters in separate calls are blended one after
+  another.
+- The rectangle to repaint is the smallest that holds every pixel that's on the surface, in the clip
+  and in some letter's bounds, whether it changed or not. If there's none, it's empty, at (0, 0).
+- A surface is refused for a negative size, or else for a stride that's shorter than a row, or else
+  for too few bytes. One with no pixels needs no bytes, but its stride still has to hold a row.
 - A coverage with a plane that's longer or shorter than its bounds is refused, even if it's off the
   surface or outside the clip. The first such letter is named, unless the surface is refused too.
 - The time that drawing takes depends on the letters and the clip, and not on the surface's size.
