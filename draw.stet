@@ -11,7 +11,7 @@ import ./draw_model {
   y_of,
 }
 import ./layout { Color }
-import ./letter { Ink, Letter }
+import ./letter { Ink, Letter, normal_weight }
 import ./shape { Bounds }
 import ./surface { Surface }
 import ./tile { Tile, is_part_of, is_tile, tile_size }
@@ -153,6 +153,7 @@ fn draw_tile(scene: Scene, edit bytes: [u8], area: Area, letters: [Size], clip: 
     proof letter_is_added(scene, bytes.size, tile, before, letters, clip, done)
   }
 
+  if scene.ink.weight != normal_weight { tile.weigh(scene.ink) }
   proof tile_has_the_drawing(scene, bytes.size, tile, letters, clip)
   tile.paint(scene.surface, edit bytes, scene.ink)
   repaint_in(scene, area, letters, clip)

@@ -1,6 +1,6 @@
-// The ticket's cases, and others at the edges of what a caller can give.
+// The tickets' cases, and others at the edges of what a caller can give.
 
-import ./letter { BadCoverage }
+import ./letter { BadCoverage, InkWeight }
 import ./layout { Color, Layout }
 import ./filter { Scale }
 import ./shape { Coverage, Shape }
@@ -32,6 +32,10 @@ fn solid_samples(width: Size) -> Coverage {
 fn even(bounds: Bounds, level: u8) -> Coverage {
   plane = List.filled(bounds.width * bounds.height, level)
   Coverage { bounds, red: plane, green: plane, blue: plane }
+}
+
+fn dot_of(red: u8, green: u8, blue: u8) -> Coverage {
+  Coverage { bounds: rectangle(0, 0, 1, 1), red: [red], green: [green], blue: [blue] }
 }
 
 fn at(coverage: Coverage, x: Int, y: Int) -> Letter { Letter { coverage, x, y } }
@@ -196,4 +200,90 @@ test "bounds whose size would wrap around to 0 are refused" {
   var bytes = pixels(5, 0)
   vast = Coverage { bounds: rectangle(0, 0, 1 << 32, 1 << 32), red: [], green: [], blue: [] }
   expect one_row(5, :rgbx).draw(edit bytes, [at(vast, 0, 0)], white) fails BadCoverage { letter: 0 }
+}
+
+test "a higher weight makes black on white heavier" {
+  var bytes = pixels(5, 255)
+  repaint = one_row(5, :rgbx).draw(edit bytes, [at(dash, 1, 0)], Ink { ..black, weight: 130 })
+  expect repaint == rectangle(0, 0, 4, 1)
+  expect_pixels(bytes, [
+    [255, 255, 197.999, 7],
+    [102.2, 0, 0, 7],
+    [0, 0, 102.2, 7],
+    [197.999, 255, 255, 7],
+    [255, 255, 255, 7],
+  ])
+}
+
+test "a weight of 100, or none, gives the bytes that there were before weights" {
+  var bytes = pixels(5, 255)
+  ink = each(black, Ink { ..black, weight: 100 })
+  expect one_row(5, :rgbx).draw(edit bytes, [at(dash, 1, 0)], ink) == rectangle(0, 0, 4, 1)
+  expect_pixels(bytes, [
+    [255, 255, 213, 7],
+    [156, 0, 0, 7],
+    [0, 0, 156, 7],
+    [213, 255, 255, 7],
+    [255, 255, 255, 7],
+  ])
+}
+
+test "a lower weight makes white on black lighter" {
+  var bytes = pixels(1, 0)
+  letters = [at(dot_of(50, 100, 200), 0, 0)]
+  _ = one_row(1, :rgbx).draw(edit bytes, letters, Ink { ..white, weight: 80 })
+  expect_pixels(bytes, [[110.3, 151.9, 207.5, 7]])
+}
+
+test "a weighted coverage is rounded with halves going up" {
+  var bytes = pixels(1, 0)
+  letters = [at(dot_of(1, 3, 170), 0, 0)]
+  _ = one_row(1, :rgbx).draw(edit bytes, letters, Ink { ..white, weight: 150 })
+  expect_pixels(bytes, [[21.7, 38.3, 255, 7]])
+}
+
+test "the weight is applied once, after the letters are added" {
+  var bytes = pixels(1, 0)
+  dot = dot_of(1, 40, 100)
+  twice = [at(dot, 0, 0), at(dot, 0, 0)]
+  _ = one_row(1, :rgbx).draw(edit bytes, twice, Ink { ..white, weight: 150 })
+  expect_pixels(bytes, [[28.2, 182.5, 255, 7]])
+}
+
+test "a weighted coverage is capped before the opacity is applied" {
+  var bytes: List<u8> = [7, 10, 100, 250]
+  ink = Ink { red: 200, green: 100, blue: 30, opacity: 128, weight: 200 }
+  _ = one_row(1, :xrgb).draw(edit bytes, [at(dot_of(200, 200, 40), 0, 0)], ink)
+  expect_pixels(bytes, [[7, 146.9, 100, 232.1]])
+}
+
+test "a weight changes neither the clip nor the rectangle to repaint" {
+  var bytes = pixels(3, 0)
+  (letters, clip) = ([at(even(rectangle(0, 0, 3, 1), 90), 0, 0)], [rectangle(1, 0, 1, 1)])
+  expect one_row(3, :rgbx).draw(edit bytes, letters, Ink { ..white, weight: 75 }, clip) == clip[0]
+  expect_pixels(bytes, [[0, 0, 0, 7], [141.1, 141.1, 141.1, 7], [0, 0, 0, 7]])
+}
+
+test "a weight is from 75 to 200" {
+  expect InkWeight.of(75) == 75 and InkWeight.of(200) == 200
+  expect InkWeight.of(74) is none and InkWeight.of(201) is none
+}
+
+test "at every weight, a solid area is exactly the ink, and an empty one is left alone" {
+  (solid, half) = (dot_of(255, 255, 255), dot_of(128, 128, 128))
+  letters = [at(solid, 0, 0), at(half, 1, 0), at(half, 1, 0), at(dot_of(0, 0, 0), 2, 0)]
+  for weight in 75..=200 {
+    var bytes = pixels(3, 9)
+    _ = one_row(3, :rgbx).draw(edit bytes, letters, Ink { ..white, weight })
+    expect bytes == pixels(2, 255) + pixels(1, 9)
+  }
+}
+
+test "only a full coverage at full opacity escapes a lower weight" {
+  var opaque = pixels(1, 0), faded = pixels(1, 0)
+  (letters, ink) = ([at(dot_of(255, 254, 0), 0, 0)], Ink { ..white, weight: 80 })
+  _ = one_row(1, :rgbx).draw(edit opaque, letters, ink)
+  _ = one_row(1, :rgbx).draw(edit faded, letters, Ink { ..ink, opacity: 254 })
+  expect_pixels(opaque, [[255, 230.6, 0, 7]])
+  expect_pixels(faded, [[230.7, 230.2, 0, 7]])
 }

@@ -21,8 +21,14 @@ BadCoverage is Shown {
   }
 }
 
-// An sRGB color.
-pub data Ink { red: u8, green: u8, blue: u8, opacity: u8 = 255 }
+// A percentage that each coverage is multiplied by, to make text heavier or lighter.
+pub type InkWeight = Int where 75 <= it <= 200
+
+internal const normal_weight = 100
+
+// An sRGB color. Try a weight of about 130 for small dark text on a light ground, and 85 for light
+// text on a dark one. At full opacity, a solid area is exactly the ink at every weight.
+pub data Ink { red: u8, green: u8, blue: u8, opacity: u8 = 255, weight: InkWeight = normal_weight }
 
 internal fn Ink.level(self, color: Color) -> u8 {
   match color {
@@ -30,4 +36,11 @@ internal fn Ink.level(self, color: Color) -> u8 {
     :green => @green
     :blue => @blue
   }
+}
+
+// The coverage that's blended in this one's place. The product fits a u16, which suits vectors.
+internal inline fn Ink.weigh(self, coverage: u8) -> u8 {
+  scaled = (u16(coverage) * u16(@weight) + normal_weight / 2) / normal_weight
+  is_solid = coverage == 255 and @opacity == 255
+  if is_solid { 255 } else { u8(min(scaled, 255)) }
 }

@@ -33,7 +33,7 @@ internal fn draw(
       ] {
         at = pixel + (surface.order.name.find(color.name[0]) else panic("it names every color"))
         coverage = min(here.sum(letter => level_at(letter, color, x, y)), 255)
-        bytes[at] = blend(bytes[at], level, u8(coverage), ink.opacity)
+        bytes[at] = blend(bytes[at], level, weighted(coverage, ink), ink.opacity)
       }
     }
   }
@@ -41,6 +41,12 @@ internal fn draw(
   (left, top) = (xs.min() else 0, ys.min() else 0)
   (last_x, last_y) = (xs.max() else -1, ys.max() else -1)
   Bounds { left, top, width: last_x + 1 - left, height: last_y + 1 - top }
+}
+
+internal fn weighted(coverage: Int, ink: Ink) -> u8 {
+  if coverage == 255 and ink.opacity == 255 { return 255 }
+  (whole, hundredths) = (coverage * ink.weight / 100, coverage * ink.weight % 100)
+  u8(min(if hundredths >= 50 { whole + 1 } else { whole }, 255))
 }
 
 fn column_in(letter: Letter, x: Int) -> i128 { i128(x) - letter.x - letter.coverage.bounds.left }
@@ -59,7 +65,8 @@ internal fn agrees_on_a_scene(edit rng: random.Rng, width: Size, height: Size) -
   surface = Surface { width, height, stride, order: ByteOrder.all[rng.below(4)] }
   before = noise(edit rng, max((height - 1) * stride + 4 * width, 0) + rng.below(2) * rng.below(9))
   levels = noise(edit rng, 4)
-  ink = Ink { red: levels[0], green: levels[1], blue: levels[2], opacity: levels[3] }
+  weight = [100, 75 + rng.below(25), 101 + rng.below(100)][rng.below(3)]
+  ink = Ink { red: levels[0], green: levels[1], blue: levels[2], opacity: levels[3], weight }
 
   coverages = List.filled_by(3, _ => any_coverage(edit rng, width, height))
   var letters = List<Letter>()

@@ -41,6 +41,7 @@ pub type BadSurface = surface.BadSurface
 pub type Letter = letter.Letter
 pub type BadCoverage = letter.BadCoverage
 pub type Ink = letter.Ink
+pub type InkWeight = letter.InkWeight
 
 // Measuring a filter.
 pub type Score = chart.Score

@@ -138,6 +138,15 @@ inline fn add_run(edit sums: [u8], levels: [u8], count: Int) {
   for k in 0..lanes { sums[k] = sums[k].saturating_add(added[k]) }
 }
 
+// Applies an ink's weight, once all the letters have been added.
+internal simd fn Tile.weigh(edit self, ink: Ink) {
+  for edit row in @rows[..@area.bottom - @area.top] {
+    for edit sums in row {
+      for x in 0..tile_size { sums[x] = ink.weigh(sums[x]) }
+    }
+  }
+}
+
 internal simd fn Tile.paint(self, surface: Surface, edit bytes: [u8], ink: Ink) {
   proved require fits(surface, bytes.size),
     @area.right <= surface.width,
