@@ -1,6 +1,6 @@
 #!/bin/sh
-# Runs built.stet and drawn.stet again without AVX-512, since most desktops don't have it and run
-# other code.
+# Runs built.stet, drawn.stet and every_weight.stet again without AVX-512, since most desktops don't
+# have it and run other code.
 set -e
 
 if [ "$(uname -m)" != x86_64 ]; then
@@ -13,3 +13,5 @@ stet build test/built.stet --no-avx512 -o tmp/built_for_avx2
 tmp/built_for_avx2
 stet build test/drawn.stet --no-avx512 -o tmp/drawn_for_avx2
 tmp/drawn_for_avx2
+stet build test/every_weight.stet --no-avx512 -o tmp/every_weight_for_avx2
+tmp/every_weight_for_avx2

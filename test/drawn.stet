@@ -2,7 +2,7 @@
 
 import random
 import ../plain_draw
-import ../subpixel { Ink, Letter, Surface }
+import ../subpixel { Ink, InkWeight, Letter, Surface }
 
 const screen = Surface { width: 3840, height: 2160, stride: 4 * 3840 + 64, order: :bgrx }
 
@@ -13,7 +13,7 @@ fn check_scene(edit rng: random.Rng, width: Size, height: Size) {
 }
 
 // The screen is full of small letters that overlap, and so do the rectangles of its clip.
-fn check_whole_screen(edit rng: random.Rng) {
+fn check_whole_screen(edit rng: random.Rng, weight: InkWeight) {
   cache = List.filled_by(50, _ => plain_draw.any_coverage(edit rng, 8, 12))
   letters = List.filled_by(40_000, _ => {
     Letter {
@@ -24,13 +24,13 @@ fn check_whole_screen(edit rng: random.Rng) {
   })
 
   clip = List.filled_by(40, _ => plain_draw.any_rectangle(edit rng, screen.width, screen.height))
-  ink = Ink { red: 250, green: 128, blue: 3, opacity: 240 }
+  ink = Ink { red: 250, green: 128, blue: 3, opacity: 240, weight }
   var bytes = plain_draw.noise(edit rng, screen.stride * screen.height - 64)
   var expected = copy bytes
   for rectangles in [none, some(clip[..])] {
     repaint = plain_draw.draw(screen, edit expected, letters, ink, rectangles)
     if screen.draw(edit bytes, letters, ink, rectangles) != repaint or bytes != expected {
-      panic("wrong on a whole screen")
+      panic("wrong on a whole screen, at a weight of {weight}")
     }
   }
 }
@@ -42,5 +42,6 @@ fn main() {
     check_scene(edit rng, width, height)
   }
 
-  check_whole_screen(edit rng)
+  check_whole_screen(edit rng, weight: 100)
+  check_whole_screen(edit rng, weight: 130)
 }

@@ -1,7 +1,7 @@
 // Times drawing a word, a line and a whole 4K screen of text, from cached coverages.
 
 import random
-import subpixel { Bounds, Coverage, Ink, Layout, Letter, Scale, Surface }
+import subpixel { Bounds, Coverage, Ink, InkWeight, Layout, Letter, Scale, Surface }
 import ./font
 
 const screen = Surface { width: 3840, height: 2160, stride: 4 * 3840, order: :bgrx }
@@ -35,13 +35,21 @@ fn set_text(edit rng: random.Rng, cache: [Coverage], width: Int, lines: Int) -> 
 }
 
 // Each round draws a different text, so that the processor can't learn its branches.
-fn time_case(name: Str, surface: Surface, width: Int, lines: Int, clip: [Bounds]? = none) {
+fn time_case(
+  name: Str,
+  surface: Surface,
+  width: Int,
+  lines: Int,
+  clip: [Bounds]? = none,
+  weight: InkWeight = 100,
+) {
   var rng = random.new(1), bytes = List.filled(surface.stride * surface.height, u8(240))
   cache = cached_letters(edit rng)
   var times = List<Duration>(), count = 0
   for _ in 0..if lines == 1 { 5000 } else { 50 } {
     letters = set_text(edit rng, cache, width, lines)
-    ink = Ink { red: u8(rng.below(256)), green: u8(rng.below(256)), blue: u8(rng.below(256)) }
+    (red, green, blue) = (u8(rng.below(256)), u8(rng.below(256)), u8(rng.below(256)))
+    ink = Ink { red, green, blue, weight }
     start = Clock.monotonic()
     _ = surface.draw(edit bytes, letters, ink, clip)
     times.push(Clock.monotonic() - start)
@@ -68,4 +76,8 @@ fn main() {
   })
 
   time_case("The same, clipped to {cells.size} cells", screen, screen.width, lines, cells)
+
+  time_case("A word at a weight of 130", screen, 80, 1, weight: 130)
+  time_case("A line at a weight of 130", screen, 1500, 1, weight: 130)
+  time_case("A 4K screen at a weight of 130", screen, screen.width, lines, weight: 130)
 }
