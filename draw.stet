@@ -7,8 +7,8 @@ part proofs/draw
 
 import ./area { Area, among, join_all, meets, no_area, sort_into_strips }
 import ./draw_model {
-  Drawing, color_of, coverage_at, fits, is_in, is_in_clip, is_in_letter, is_on, letter_level, x_of,
-  y_of,
+  Drawing, color_of, coverage_at, fits, is_in, is_in_clip, is_in_letter, is_on, letter_level,
+  weighted, x_of, y_of,
 }
 import ./layout { Color }
 import ./letter { Ink, Letter, normal_weight }
@@ -153,8 +153,9 @@ fn draw_tile(scene: Scene, edit bytes: [u8], area: Area, letters: [Size], clip: 
     proof letter_is_added(scene, bytes.size, tile, before, letters, clip, done)
   }
 
+  spec summed = tile
   if scene.ink.weight != normal_weight { tile.weigh(scene.ink) }
-  proof tile_has_the_drawing(scene, bytes.size, tile, letters, clip)
+  proof tile_has_the_drawing(scene, bytes.size, tile, summed, letters, clip)
   tile.paint(scene.surface, edit bytes, scene.ink)
   repaint_in(scene, area, letters, clip)
 }

@@ -19,7 +19,14 @@ internal spec fn Drawing.byte(self, at: Int, under: u8) -> u8 {
   (x, y) = (x_of(@surface, at), y_of(@surface, at))
   color = color_of(@surface, at) else return under
   if not @draws(x, y) { return under }
-  blend(under, @ink.level(color), coverage_at(@letters, color, x, y), @ink.opacity)
+  blend(under, @ink.level(color), weighted(coverage_at(@letters, color, x, y), @ink), @ink.opacity)
+}
+
+// A coverage is scaled by the weight, with halves going up, and capped. But a solid area at full
+// opacity has to be exactly the ink, so no weight lowers that.
+internal spec fn weighted(coverage: u8, ink: Ink) -> u8 {
+  if coverage == 255 and ink.opacity == 255 { return 255 }
+  u8(min((2 * coverage * ink.weight + 100) / 200, 255))
 }
 
 // Whether a pixel is on the surface, in the clip and in some letter's bounds.

@@ -1,5 +1,6 @@
 // What's drawn on a surface.
 
+import ./draw_model { weighted }
 import ./layout { Color }
 import ./shape { Coverage }
 
@@ -40,6 +41,8 @@ internal fn Ink.level(self, color: Color) -> u8 {
 
 // The coverage that's blended in this one's place. The product fits a u16, which suits vectors.
 internal inline fn Ink.weigh(self, coverage: u8) -> u8 {
+  claim result == weighted(coverage, self)
+
   scaled = (u16(coverage) * u16(@weight) + normal_weight / 2) / normal_weight
   is_solid = coverage == 255 and @opacity == 255
   if is_solid { 255 } else { u8(min(scaled, 255)) }

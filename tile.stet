@@ -6,7 +6,7 @@ part proofs/tile
 import masks
 import ./area { Area, no_area }
 import ./blend { blend }
-import ./draw_model { color_at, color_of, fits, is_in_letter, letter_level, x_of, y_of }
+import ./draw_model { color_at, color_of, fits, is_in_letter, letter_level, weighted, x_of, y_of }
 import ./layout { Color }
 import ./letter { Ink, Letter }
 import ./model { byte_at }
@@ -140,10 +140,24 @@ inline fn add_run(edit sums: [u8], levels: [u8], count: Int) {
 
 // Applies an ink's weight, once all the letters have been added.
 internal simd fn Tile.weigh(edit self, ink: Ink) {
-  for edit row in @rows[..@area.bottom - @area.top] {
-    for edit sums in row {
-      for x in 0..tile_size { sums[x] = ink.weigh(sums[x]) }
+  claim @has_weighed(old self, ink)
+
+  for y in 0..@area.bottom - @area.top {
+    invariant every i in 0..tile_size {
+      if i < y { is_weighed(@rows[i], (old @rows)[i], ink) } else { @rows[i] == (old @rows)[i] }
     }
+
+    weigh_row(edit @rows[y], ink)
+  }
+}
+
+inline fn weigh_row(edit row: Row, ink: Ink) {
+  claim is_weighed(row, old row, ink)
+
+  for x in 0..tile_size {
+    row[0][x] = ink.weigh(row[0][x])
+    row[1][x] = ink.weigh(row[1][x])
+    row[2][x] = ink.weigh(row[2][x])
   }
 }
 

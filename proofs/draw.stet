@@ -186,11 +186,19 @@ proof fn others_add_nothing(scene: Scene, area: Area, count: Size, color: Color,
   }
 }
 
-proof fn tile_has_the_drawing(scene: Scene, size: Size, tile: Tile, letters: [Size], clip: [Size]) {
+proof fn tile_has_the_drawing(
+  scene: Scene,
+  size: Size,
+  tile: Tile,
+  summed: Tile,
+  letters: [Size],
+  clip: [Size],
+) {
   spec surface = scene.surface
 
   require scene.is_ready(size, tile.area, letters, clip)
-  require scene.has_summed(tile, letters), scene.has_allowed(tile, clip)
+  require scene.has_summed(summed, letters), scene.has_allowed(tile, clip)
+  require tile.has_weighed(summed, scene.ink)
 
   claim every byte: (Size, u8) {
     (at, under) = byte
@@ -203,7 +211,7 @@ proof fn tile_has_the_drawing(scene: Scene, size: Size, tile: Tile, letters: [Si
       reaching_has_all(scene.allowed, tile.area, x, y)
       prove tile.allows(x, y) == is_in_clip(scene.clip, x, y)
       others_add_nothing(scene, tile.area, scene.letters.size, color, x, y)
-      prove tile.sum(color, x, y) == coverage_at(scene.letters, color, x, y)
+      prove summed.sum(color, x, y) == coverage_at(scene.letters, color, x, y)
     }
   }
 }

@@ -18,6 +18,20 @@ internal spec fn Tile.has_added(self, before: Tile, letter: Letter, a: Area, b: 
   }
 }
 
+// The ink's weight has been applied to each sum, and nothing else has changed.
+internal spec fn Tile.has_weighed(self, before: Tile, ink: Ink) -> Bool {
+  @area == before.area and @allowed == before.allowed and every light: (Color, Int, Int) {
+    (color, x, y) = light
+    @sum(color, x, y) == weighted(before.sum(color, x, y), ink)
+  }
+}
+
+spec fn is_weighed(row: Row, before: Row, ink: Ink) -> Bool {
+  every color: Color {
+    every x in 0..tile_size { row[Int(color)][x] == weighted(before[Int(color)][x], ink) }
+  }
+}
+
 proof fn run_is_in_plane(letter: Letter, x: Int, y: Int, count: Int, from: Int) {
   spec bounds = letter.coverage.bounds
 
