@@ -1,10 +1,10 @@
 // The rules that compare several calls.
 
 import ./blend { blend, blends_are_in_order }
-import ./draw_model { Drawing, is_in_clip, x_of, y_of }
+import ./draw_model { Drawing, color_of, coverage_at, is_in_clip, weighted, x_of, y_of }
 import ./filter { Filter, Recipe, Scale, axes_mirror, gray_is_plain }
-import ./layout { Layout, Rotation }
-import ./letter { Ink, Letter }
+import ./layout { Color, Layout, Rotation }
+import ./letter { Ink, InkWeight, Letter }
 import ./shape { Bounds, Shape }
 import ./subpixel { candidates, choose }
 import ./surface { Surface }
@@ -83,6 +83,76 @@ pub proof fn more_coverage_nears_the_ink(under: u8, ink: u8, less: u8, more: u8,
   blends_are_in_order(under, ink, 0, opacity, less, opacity)
   blends_are_in_order(under, ink, less, opacity, more, opacity)
   blends_are_in_order(under, ink, more, opacity, 255, 255)
+}
+
+// That's still so once both coverages have been weighted.
+pub proof fn more_coverage_nears_the_ink_at_any_weight(
+  under: u8,
+  ink: Ink,
+  color: Color,
+  less: u8,
+  more: u8,
+) {
+  spec level = ink.level(color)
+  spec first = blend(under, level, weighted(less, ink), ink.opacity)
+  spec second = blend(under, level, weighted(more, ink), ink.opacity)
+
+  require less <= more
+
+  claim under <= first <= second <= level or under >= first >= second >= level
+
+  more_coverage_nears_the_ink(under, level, weighted(less, ink), weighted(more, ink), ink.opacity)
+}
+
+// At a weight of 100, a byte is blended with just the letters' own coverage. `Surface.draw` claims
+// to give the bytes that this and the next rule are about.
+pub proof fn a_weight_of_100_changes_nothing(
+  surface: Surface,
+  letters: [Letter],
+  ink: Ink,
+  clip: [Bounds]?,
+  at: Size,
+  under: u8,
+) {
+  spec drawing = Drawing { surface, letters, ink, clip }
+  spec (x, y) = (x_of(surface, at), y_of(surface, at))
+
+  require ink.weight == 100
+
+  claim drawing.byte(at, under)
+    == if color_of(surface, at) is some(color) and drawing.draws(x, y) {
+      blend(under, ink.level(color), coverage_at(letters, color, x, y), ink.opacity)
+    } else {
+      under
+    }
+}
+
+// A higher weight never moves a byte away from the ink, or past it.
+pub proof fn a_higher_weight_nears_the_ink(
+  surface: Surface,
+  letters: [Letter],
+  ink: Ink,
+  higher: InkWeight,
+  clip: [Bounds]?,
+  at: Size,
+  under: u8,
+) {
+  spec heavier = Ink { ..ink, weight: higher }
+  spec first = Drawing { surface, letters, ink, clip }.byte(at, under)
+  spec second = Drawing { surface, letters, ink: heavier, clip }.byte(at, under)
+
+  require ink.weight <= higher
+
+  claim if color_of(surface, at) is some(color) {
+    level = ink.level(color)
+    under <= first <= second <= level or under >= first >= second >= level
+  }
+
+  if color_of(surface, at) is some(color) {
+    coverage = coverage_at(letters, color, x_of(surface, at), y_of(surface, at))
+    (less, more) = (weighted(coverage, ink), weighted(coverage, heavier))
+    more_coverage_nears_the_ink(under, ink.level(color), less, more, ink.opacity)
+  }
 }
 
 // Within a clip, every byte is what it would be with no clip, and with the letters in any order.
