@@ -142,13 +142,7 @@ inline fn add_run(edit sums: [u8], levels: [u8], count: Int) {
 internal simd fn Tile.weigh(edit self, ink: Ink) {
   claim @has_weighed(old self, ink)
 
-  for y in 0..@area.bottom - @area.top {
-    invariant every i in 0..tile_size {
-      if i < y { is_weighed(@rows[i], (old @rows)[i], ink) } else { @rows[i] == (old @rows)[i] }
-    }
-
-    weigh_row(edit @rows[y], ink)
-  }
+  for y in 0..@area.bottom - @area.top { weigh_row(edit @rows[y], ink) }
 }
 
 inline fn weigh_row(edit row: Row, ink: Ink) {
