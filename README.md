@@ -69,7 +69,7 @@ fn main() {
 | `Surface { width, height, stride, order }` | Describes your bytes as sRGB pixels. The stride counts bytes, and the order in memory is `:rgbx`, `:bgrx`, `:xrgb` or `:xbgr`. |
 | `surface.check(bytes)` | Fails with `:negative_size`, `:rows_overlap` or `:too_few_bytes`. `draw` does this too. |
 | `Letter { coverage, x, y }` | Borrows a coverage, and moves its bounds by any number of whole pixels. |
-| `Ink { red, green, blue, opacity: 255 }` | An sRGB color. |
+| `Ink { red, green, blue, opacity: 255, weight: 100 }` | An sRGB color. Its weight is a whole percentage from 75 to 200, which makes text lighter or heavier. |
 | `surface.draw(edit bytes, letters, ink, clip: none)` | Draws in place, and returns the rectangle to repaint. A clip is a list of `Bounds`, and an empty list draws nothing. If the surface or a coverage is refused, nothing is drawn. |
 
 - **Every pixel is alike.** A layout is one rectangle for each color, within one pixel. Patterns that
@@ -87,6 +87,19 @@ fn main() {
 To see a word on four screens, with the right filter and the wrong one:
 
     stet run demo/main.stet > lights.svg
+
+## Choosing a weight
+The same letters look pale in black on white, and bold in white on black. An ink's weight evens that
+out, from one cache of coverages. **Try about 130 for small dark text on a light ground, and 85 for
+light text on a dark one,** as in `Ink { red: 0, green: 0, blue: 0, weight: 130 }`.
+
+Once the letters have been added up, each color's coverage is multiplied by the weight and divided by
+100. That's rounded with halves going up, capped at 255, and then blended at the ink's opacity. Your
+coverages aren't changed, and nor is the rectangle to repaint.
+
+- **A solid area is still exactly the ink.** At full opacity, a coverage of 255 stays 255, even at a
+  weight under 100. At any other opacity it's scaled like the rest.
+- **The fringe limit takes no account of the weight,** so heavier text can show more color.
 
 ## Choosing a limit
 The test strokes are stems, bars and both diagonals, at three widths and six positions. They're shown
@@ -146,7 +159,7 @@ bench/load/drawing.stet. When the machine was busy, it took up to twice as long.
 | The same, clipped to two corners of 200 by 100 | 37,000 | 0.9 ms |
 
 So pass a frame's damage as the clip. Each letter is compared with every rectangle that's near it, so
-merge rectangles that overlap by the hundred.
+merge rectangles that overlap by the hundred. A weight other than 100 takes about an eighth longer.
 
 ## What's proved
 model.stet defines filtering in exact arithmetic: each color of a pixel is a weighted mean down, and
@@ -185,31 +198,35 @@ Turning or mirroring a layout turns or mirrors the weights of each recipe's filt
 draw_model.stet defines drawing, a byte at a time. It's proved of `surface.draw` that:
 - It refuses just the surfaces that don't fit their bytes, and the coverages whose planes aren't the
   size of their bounds, and then changes nothing. `surface.check` gives the right reason.
-- Each color of a pixel in the clip is blended once, with the letters' coverages added up to 255. So
-  the new byte depends only on the old one, the ink's byte, that coverage and the opacity.
+- Each color of a pixel in the clip is blended once, with the letters' coverages added up to 255 and
+  then weighted as above. So the new byte depends only on the old one, the ink's byte, that coverage,
+  the weight and the opacity.
 - Nothing changes but the color bytes of pixels that are in both the clip and the returned rectangle.
 - That rectangle is the smallest that holds every pixel that's on the surface, in the clip and in some
   letter's bounds, or else it's empty, at (0, 0).
 - At full opacity, a solid area in the clip comes out as exactly the ink. An empty area is left exactly
-  as it was.
+  as it was. Both hold at every weight.
 - Within the clip, every byte is what it would be with no clip, whatever the order of the letters or
   the rectangles (proved.stet).
-- More coverage never moves a byte away from the ink, or past it (proved.stet).
+- At a weight of 100, each byte is blended with just the letters' own coverage (proved.stet).
+- Neither more coverage nor a higher weight ever moves a byte away from the ink, or past it
+  (proved.stet).
 
-The claims about exact bytes and about more coverage rely on facts about the two sRGB tables, which the build checks. How near a blend is to
-the true answer is only tested.
+The claims about exact bytes, more coverage and a higher weight rely on facts about the two sRGB
+tables, which the build checks. How near a blend is to the true answer is only tested.
 
 No call panics or runs forever, as long as there's enough memory and its arguments are valid. Those
-are checked as the code runs, if the caller hasn't proved them: a scale or a recipe has to be in
-range, a limit can't be negative, and `coverage.at` needs a plane as large as the bounds, as those
-from `apply` are.
+are checked as the code runs, if the caller hasn't proved them: a scale, a recipe or an ink's weight
+has to be in range, a limit can't be negative, and `coverage.at` needs a plane as large as the bounds,
+as those from `apply` are.
 
 ## What's only tested
 - That the compiler's vector instructions do what the source says. test/built.stet compares the built
   code with the plain version on random screens at every pair of scales, on shapes cut out of an
   atlas, on the benchmark's letters and lines, and on rows of a 4K screen. It's run with the
   instructions that its own machine picks, and on x86-64 again without AVX-512. It hasn't been run on
-  Arm. test/drawn.stet does the same for drawing, on random scenes and a whole 4K screen of letters.
+  Arm. test/drawn.stet does the same for drawing, on random scenes and a whole 4K screen of letters,
+  and test/every_weight.stet for every coverage, weight and opacity.
 - That a blend is less than one level from the true answer in linear light. test/every_blend.stet draws
   every old byte, ink byte, coverage and opacity, and each is within three quarters of a level.
 - That each color is where its byte order's name says, and which failure `draw` gives when it refuses.
