@@ -97,9 +97,11 @@ Once the letters have been added up, each color's coverage is multiplied by the 
 100. That's rounded with halves going up, capped at 255, and then blended at the ink's opacity. Your
 coverages aren't changed, and nor is the rectangle to repaint.
 
-- **A solid area is still exactly the ink.** At full opacity, a coverage of 255 stays 255, even at a
-  weight under 100. At any other opacity it's scaled like the rest.
-- **The fringe limit takes no account of the weight,** so heavier text can show more color.
+- **A solid area is still exactly the ink.** At full opacity, a color's coverage of 255 stays 255, even
+  at a weight under 100. At any other opacity it's scaled like the rest.
+- **The fringe limit takes no account of the weight,** so heavier text can show more color. At present
+  lighter text can too, since a stroke's pixel may have one color at 255, which isn't lightened with
+  the others. REVIEWS.md has the numbers.
 
 ## Choosing a limit
 The test strokes are stems, bars and both diagonals, at three widths and six positions. They're shown
@@ -190,35 +192,40 @@ Of choosing, it's proved that:
 - No candidate within the limit is sharper than the choice. If gray is within the limit, the choice is
   gray unless it's sharper than gray. Any other tie goes to less fringe, and then to the earlier one.
 - So long as some candidate meets it, a lower limit never gives a choice with more fringe
-  (proved.stet). That a fringe really is the strokes' color is only tested.
+  (proved.stet).
 
-Turning or mirroring a layout turns or mirrors the weights of each recipe's filter, exactly
-(proved.stet). That doesn't say that the same recipe is then chosen.
+Those rules are about the scores. That the scores really are the test strokes' color and sharpness is
+only tested. Nothing is proved about the fringe of other shapes, or of text at a weight other than 100.
+
+Turning or mirroring a layout turns or mirrors each recipe's filter, exactly (proved.stet).
+That doesn't say that the same recipe is then chosen.
 
 draw_model.stet defines drawing, a byte at a time. It's proved of `surface.draw` that:
 - It refuses just the surfaces that don't fit their bytes, and the coverages whose planes aren't the
   size of their bounds, and then changes nothing. `surface.check` gives the right reason.
-- Each color of a pixel in the clip is blended once, with the letters' coverages added up to 255 and
-  then weighted as above. So the new byte depends only on the old one, the ink's byte, that coverage,
-  the weight and the opacity.
+- Each color of a pixel in the clip is blended once. The letters' coverages are added, up to 255, and
+  scaled by the weight, except that 255 at full opacity stays 255. So the new byte depends only on the
+  old one, the ink's byte, that coverage, the weight and the opacity.
 - Nothing changes but the color bytes of pixels that are in both the clip and the returned rectangle.
 - That rectangle is the smallest that holds every pixel that's on the surface, in the clip and in some
   letter's bounds, or else it's empty, at (0, 0).
 - At full opacity, a solid area in the clip comes out as exactly the ink. An empty area is left exactly
-  as it was. Both hold at every weight.
+  as it was. Both hold at every weight. Here, solid means that a color's coverages add up to 255 or
+  more. Where several letters meet, rounding can leave them just short.
 - Within the clip, every byte is what it would be with no clip, whatever the order of the letters or
   the rectangles (proved.stet).
 - At a weight of 100, each byte is blended with just the letters' own coverage (proved.stet).
 - Neither more coverage nor a higher weight ever moves a byte away from the ink, or past it
   (proved.stet).
 
-The claims about exact bytes, more coverage and a higher weight rely on facts about the two sRGB
-tables, which the build checks. How near a blend is to the true answer is only tested.
+The model blends with the same code as `draw`, so how near a blend is to the true answer is only
+tested. The proofs rely on a few facts about that code's sRGB tables, which the build checks.
 
-No call panics or runs forever, as long as there's enough memory and its arguments are valid. Those
-are checked as the code runs, if the caller hasn't proved them: a scale, a recipe or an ink's weight
-has to be in range, a limit can't be negative, and `coverage.at` needs a plane as large as the bounds,
-as those from `apply` are.
+No call panics or runs forever, as long as there's enough memory and its arguments are valid. An
+invalid one panics, so check any of these that come from outside your program:
+- A scale is from 1 to 64, a recipe's numbers are from 0 to 4, and an ink's weight is from 75 to 200.
+- A fringe limit is from 0 to 2^56. So are the width and height of any `Bounds`, such as a clip's.
+- `coverage.at` needs a plane as large as the bounds, as those from `apply` are.
 
 ## What's only tested
 - That the compiler's vector instructions do what the source says. test/built.stet compares the built
