@@ -56,3 +56,42 @@ All of it went through a separate program that imports the package, and none of 
 - Shapes of 100 million samples, and single rows and columns of 10 million, took under half a second
   at the ends of an i32's range. So did a full 8K page, a million letters on one spot, and a clip of a
   million pixels. That page under 1,000 whole-screen rectangles took 1.4 s.
+
+## 2027-01-08, of 6e1a72e
+**No new bug.** The code hasn't changed since the review above, so its bug still stands. This one
+looked at choosing, at real letters, at other builds, and at adding the package to a program.
+
+### For the owner to decide
+- **A program that says `must not panic` can't be released with this package.** Put that line above
+  README.md's drawing example. `stet release` says that `choose`, `apply` and `draw` may panic, and
+  that the claim at chart.stet:37 isn't proved, even with `--thorough`. With `Filter.new` in place of
+  `choose`, that claim isn't reported, but all three calls are still refused. No call was seen to
+  panic, and this may be a limit of Stet's. The example is released with `must only panic explicitly`,
+  or with `claim never panics` on `main`. README.md says that no call panics, and mentions neither.
+- **Small real text goes over the fringe limit,** as README.md allows. On stripes at 3 by 1 and the
+  default limit of 80, the choice scores 69. A line of DejaVu Sans has 75 at 11 pixels, but 104 at 8,
+  and Sans Mono has 99 at 11. Even a lone stem has 82, if it's two pixels wide and on the pixel grid.
+  A lower limit helped every font, so long as some candidate met it.
+- **A limit that suits stripes can give another screen four times the color.** README.md's table goes
+  down to 40. On the triangle at 4 by 4 no candidate meets that, so it gets gray, as the spec says.
+  DejaVu Sans at 11 pixels then has 216, where a limit of 60 gives 56. Only the score shows it.
+- **Letters in different inks can't avoid the seam,** since a call has one ink. That would show where
+  a line changes color and its letters touch. README.md's two black dashes, drawn in separate calls,
+  meet in (0, 0, 130) and (130, 0, 0), where one call gives black.
+
+### What else was tried
+None of it showed a fault. The fringes are from a separate calculation of the eye, in two dimensions.
+- A line of DejaVu from FreeType, in six faces and at 8 to 32 pixels, on five screens and at six
+  limits. At the default limit it always had less color than gray.
+- On 200 random screens with 7 to 64 samples on at least one axis, the choice's fringe was within 2.2
+  thousandths of that calculation. Lone strokes at every 15 degrees, up to two pixels wide, had at
+  most 83 at the default limit, on four screens.
+- On 4,500 random screens at four scales, the default limit never fell back to gray. On 1,000 more,
+  turning never raised the least fringe on offer, so a limit that's set to it still holds.
+- test/built.stet, test/drawn.stet and test/every_weight.stet pass as Wasm, and with `--dev` and
+  `--min`. Without AVX-512, the benchmarks take at most about 1.6 times as long. Arm builds, but
+  couldn't be run here.
+- Choosing and filtering on several threads give what one thread does. So does drawing 20,000 letters
+  in 40 bands at once, or in 480 windows of one buffer. Strides of over 2 GB work in both a shape and
+  a surface.
+- The package passes `stet release`, and `stet prove deps` in a program that has added it.
