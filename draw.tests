@@ -49,6 +49,13 @@ fn pixels(count: Size, level: u8) -> List<u8> {
   List.filled_by(4 * count, i => if i % 4 == 3 { 7 } else { level })
 }
 
+// Draws a dot on one pixel of this level.
+fn drawn_on(level: u8, dot: Coverage, ink: Ink) -> List<u8> {
+  var bytes = pixels(1, level)
+  _ = one_row(1, :rgbx).draw(edit bytes, [at(dot, 0, 0)], ink)
+  bytes
+}
+
 // A whole number is exact, and any other can be rounded either way.
 fn expect_pixels(bytes: [u8], expected: [[F64; 4]]) {
   expect bytes.size == 4 * expected.size
@@ -286,4 +293,58 @@ test "only a full coverage at full opacity escapes a lower weight" {
   _ = one_row(1, :rgbx).draw(edit faded, letters, Ink { ..ink, opacity: 254 })
   expect_pixels(opaque, [[255, 230.6, 0, 7]])
   expect_pixels(faded, [[230.7, 230.2, 0, 7]])
+}
+
+test "a lower weight lightens all three colors of a stem" {
+  stem = solid_samples(3)
+  expect stem == Coverage {
+    bounds: rectangle(-1, 0, 3, 1),
+    red: [0, 170, 85],
+    green: [0, 255, 0],
+    blue: [85, 170, 0],
+  }
+
+  var bytes = pixels(4, 0)
+  repaint = one_row(4, :rgbx).draw(edit bytes, [at(stem, 1, 0)], Ink { ..white, weight: 85 })
+  expect repaint == rectangle(0, 0, 3, 1)
+  expect_pixels(bytes, [[0, 0, 144.8, 7], [198.6, 237.5, 198.6, 7], [144.8, 0, 0, 7], [0, 0, 0, 7]])
+}
+
+test "a solid area fades smoothly, and alike at every weight" {
+  (opacity, level) = each((u8(255), 0.0), (u8(254), 12.7), (u8(128), 187.2))
+  faded = [75, 85, 100, 200].map(weight => {
+    drawn_on(255, dot_of(255, 255, 255), Ink { ..black, opacity, weight })
+  })
+
+  expect_pixels(faded[0], [[level, level, level, 7]])
+  expect faded.all(bytes => bytes == faded[0])
+}
+
+test "a pixel that's just short of solid is no speck at a lower weight" {
+  dot = dot_of(255, 255, 254)
+  expect_pixels(drawn_on(255, dot, Ink { ..black, weight: 85 }), [[0, 0, 12.7, 7]])
+  expect_pixels(drawn_on(255, dot, Ink { ..black, weight: 75 }), [[12.7, 12.7, 12.7, 7]])
+}
+
+test "a lower weight only scales what's above a pixel's core" {
+  bytes = drawn_on(0, dot_of(200, 220, 255), Ink { ..white, weight: 80 })
+  expect_pixels(bytes, [[217.6, 226.03, 239.9, 7]])
+}
+
+test "the core is found once the letters are added, and at any opacity" {
+  var bytes: List<u8> = [7, 250, 100, 10]
+  dot = dot_of(100, 120, 200)
+  ink = Ink { red: 200, green: 180, blue: 30, opacity: 128, weight: 75 }
+  _ = one_row(1, :xbgr).draw(edit bytes, [at(dot, 0, 0), at(dot, 0, 0)], ink)
+  expect_pixels(bytes, [[7, 197.1, 139.2, 123.2]])
+}
+
+test "one color's full coverage is lightened like any other" {
+  (weight, red, blue) = each((85, 237.5, 156.2), (100, 255.0, 168.1), (130, 255.0, 189.2))
+  expect_pixels(drawn_on(0, dot_of(255, 0, 100), Ink { ..white, weight }), [[red, 0, blue, 7]])
+}
+
+test "a higher weight keeps no core" {
+  bytes = drawn_on(0, dot_of(180, 190, 250), Ink { ..white, weight: 130 })
+  expect_pixels(bytes, [[245.5, 251.5, 255, 7]])
 }
