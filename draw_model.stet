@@ -19,7 +19,12 @@ internal spec fn Drawing.byte(self, at: Int, under: u8) -> u8 {
   (x, y) = (x_of(@surface, at), y_of(@surface, at))
   color = color_of(@surface, at) else return under
   if not @draws(x, y) { return under }
-  blend(under, @ink.level(color), weighted(coverage_at(@letters, color, x, y), @ink), @ink.opacity)
+  blend(under, @ink.level(color), @weighted_at(color, x, y), @ink.opacity)
+}
+
+// The coverage that one color of a pixel is blended with.
+internal spec fn Drawing.weighted_at(self, color: Color, x: Int, y: Int) -> u8 {
+  weighted(coverage_at(@letters, color, x, y), @ink)
 }
 
 // A coverage is scaled by the weight, with halves going up, and capped. But a solid area at full

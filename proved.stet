@@ -155,6 +155,78 @@ pub proof fn a_higher_weight_nears_the_ink(
   }
 }
 
+// A weight under 100 never widens the gap between two colors' coverages in a pixel.
+pub proof fn a_lower_weight_widens_no_gap(
+  surface: Surface,
+  letters: [Letter],
+  ink: Ink,
+  clip: [Bounds]?,
+  a: Color,
+  b: Color,
+  x: Int,
+  y: Int,
+) {
+  spec drawing = Drawing { surface, letters, ink, clip }
+
+  require ink.weight < 100
+
+  claim gap(drawing.weighted_at(a, x, y), drawing.weighted_at(b, x, y))
+    <= gap(coverage_at(letters, a, x, y), coverage_at(letters, b, x, y))
+}
+
+// One more level of coverage in a color moves none of the pixel's weighted coverages by more than
+// two, whatever the weight. The opacity moves none at all, so a fade has no step in it.
+pub proof fn weighting_has_no_jump(
+  surface: Surface,
+  letters: [Letter],
+  others: [Letter],
+  ink: Ink,
+  opacity: u8,
+  clip: [Bounds]?,
+  changed: Color,
+  x: Int,
+  y: Int,
+) {
+  spec first = Drawing { surface, letters, ink, clip }
+  spec second = Drawing { ..first, letters: others }
+  spec faded = Drawing { ..first, ink: Ink { ..ink, opacity } }
+
+  require every color: Color {
+    gap(coverage_at(letters, color, x, y), coverage_at(others, color, x, y))
+      <= Int(color == changed)
+  }
+
+  claim every color: Color {
+    gap(first.weighted_at(color, x, y), second.weighted_at(color, x, y)) <= 2
+  }
+
+  claim every color: Color {
+    faded.weighted_at(color, x, y) == first.weighted_at(color, x, y)
+  }
+}
+
+spec fn gap(a: Int, b: Int) -> Int { (a - b).abs() }
+
+// A solid area is drawn just the same at every weight, whatever the opacity.
+pub proof fn a_solid_area_has_no_weight(
+  surface: Surface,
+  letters: [Letter],
+  ink: Ink,
+  weight: InkWeight,
+  clip: [Bounds]?,
+  at: Size,
+  under: u8,
+) {
+  spec first = Drawing { surface, letters, ink, clip }
+  spec second = Drawing { ..first, ink: Ink { ..ink, weight } }
+
+  require every color: Color {
+    coverage_at(letters, color, x_of(surface, at), y_of(surface, at)) == 255
+  }
+
+  claim first.byte(at, under) == second.byte(at, under)
+}
+
 // Within a clip, every byte is what it would be with no clip, and with the letters in any order.
 // `Surface.draw` claims to give just these bytes.
 pub proof fn a_clip_only_leaves_pixels_out(
