@@ -1,13 +1,7 @@
 # Notes
 
 ## Open questions
-**Should a weight under 100 lighten solid areas?** The ticket's arithmetic says so: at 85, a coverage
-of 255 becomes 217, so solid white on black would be 237 or 238. That breaks rule 10, which the ticket
-doesn't name. So the rule is kept, on just the inputs where they clash: at full opacity, a color's
-coverage of 255 stays 255. That goes for each color alone, because of rule 12. It leaves two steps at
-such a weight, from a coverage of 254 to 255, and in a solid area from an opacity of 254 to 255, which
-a fade could show. Keeping 255 at every opacity would remove the second, and giving up rule 10 for
-these weights would remove both.
+None.
 
 ## Rules that must always hold
 1. A solid area comes out exactly full, 255, in every color.
@@ -23,14 +17,20 @@ these weights would remove both.
 9. Drawing changes nothing but the color bytes of pixels that are both in the clip and in the
    returned rectangle. A call that's refused changes nothing at all.
 10. At full opacity, a solid area comes out as exactly the ink. An empty area is left exactly as it
-    was. Both hold at every weight.
+    was. Both hold at every weight. At 100 and above, that goes for each color alone. Under 100, a
+    pixel is solid when all three of its colors are.
 11. Within the clip, every byte is just what it would be with no clip, whatever the order of the
     letters or the rectangles.
 12. A byte that's drawn is less than one level from the true blend of its weighted coverage, in
     linear light. It depends only on the old byte, the ink's byte, the coverage, the weight and the
-    opacity, and more coverage never moves it away from the ink.
+    opacity, and under a weight of 100, on its pixel's least coverage too. More coverage in any
+    color never moves it away from the ink.
 13. At a weight of 100, every byte is just the blend of its coverage, as if there were no weights.
 14. A higher weight never moves a byte away from the ink.
+15. A weight under 100 never widens the gap between two colors' coverages in a pixel.
+16. At any weight, one more level of coverage in a color moves none of the pixel's weighted coverages
+    by more than two. The opacity plays no part in weighting.
+17. A solid area is drawn just the same at every weight, whatever the opacity.
 
 ## Other rules
 - A fringe is the largest gap between any two colors' light, at any point of any test stroke, in
@@ -54,9 +54,6 @@ these weights would remove both.
 - Where the letters of one call overlap, each color's coverages are added, up to 255, before the
   weight and then the opacity are applied, and the pixel is blended once. Letters in separate calls
   are blended one after another.
-- An ink's weight is a whole percentage from 75 to 200, and any other is an invalid argument. Each
-  color's coverage is multiplied by it, rounded to the nearest whole number with halves going up, and
-  capped at 255, except where rule 10 keeps it at 255.
 - The rectangle to repaint is the smallest that holds every pixel that's on the surface, in the clip
   and in some letter's bounds, whether it changed or not. If there's none, it's empty, at (0, 0).
 - A surface is refused for a negative size, or else for a stride that's shorter than a row, or else

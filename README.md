@@ -97,11 +97,11 @@ Once the letters have been added up, each color's coverage is multiplied by the 
 100. That's rounded with halves going up, capped at 255, and then blended at the ink's opacity. Your
 coverages aren't changed, and nor is the rectangle to repaint.
 
-- **A solid area is still exactly the ink.** At full opacity, a color's coverage of 255 stays 255, even
-  at a weight under 100. At any other opacity it's scaled like the rest.
-- **The fringe limit takes no account of the weight,** so heavier text can show more color. At present
-  lighter text can too, since a stroke's pixel may have one color at 255, which isn't lightened with
-  the others. REVIEWS.md has the numbers.
+- **Solid areas are never lightened.** Under a weight of 100, each color keeps the pixel's *core*, and
+  only its coverage above that is scaled. The core is three times the least of the pixel's three
+  coverages, less 510, or 0 if that's negative. So at 80, (200, 220, 255) has a core of 90, and is
+  blended as (178, 194, 222).
+- **The fringe limit takes no account of the weight,** so heavier text can show more color.
 
 ## Choosing a limit
 The test strokes are stems, bars and both diagonals, at three widths and six positions. They're shown
@@ -204,19 +204,25 @@ draw_model.stet defines drawing, a byte at a time. It's proved of `surface.draw`
 - It refuses just the surfaces that don't fit their bytes, and the coverages whose planes aren't the
   size of their bounds, and then changes nothing. `surface.check` gives the right reason.
 - Each color of a pixel in the clip is blended once. The letters' coverages are added, up to 255, and
-  scaled by the weight, except that 255 at full opacity stays 255. So the new byte depends only on the
-  old one, the ink's byte, that coverage, the weight and the opacity.
+  scaled by the weight, above any core. So the new byte depends only on the old one, the ink's byte,
+  that coverage, the weight and the opacity, and under a weight of 100, the pixel's least coverage.
 - Nothing changes but the color bytes of pixels that are in both the clip and the returned rectangle.
 - That rectangle is the smallest that holds every pixel that's on the surface, in the clip and in some
   letter's bounds, or else it's empty, at (0, 0).
 - At full opacity, a solid area in the clip comes out as exactly the ink. An empty area is left exactly
   as it was. Both hold at every weight. Here, solid means that a color's coverages add up to 255 or
-  more. Where several letters meet, rounding can leave them just short.
+  more, and under a weight of 100, that all three colors' do. Where several letters meet, rounding can
+  leave them just short.
 - Within the clip, every byte is what it would be with no clip, whatever the order of the letters or
   the rectangles (proved.stet).
 - At a weight of 100, each byte is blended with just the letters' own coverage (proved.stet).
-- Neither more coverage nor a higher weight ever moves a byte away from the ink, or past it
+- Neither more coverage in any color nor a higher weight ever moves a byte away from the ink, or past
+  it (proved.stet).
+- A pixel that's solid in all three colors gets the same bytes at every weight, whatever the opacity
   (proved.stet).
+- A weight under 100 never widens the gap between two colors' coverages in a pixel (proved.stet).
+- At any weight, one more level of coverage in a color moves none of the pixel's weighted coverages by
+  more than two, and the opacity moves none at all (proved.stet).
 
 The model blends with the same code as `draw`, so how near a blend is to the true answer is only
 tested. The proofs rely on a few facts about that code's sRGB tables, which the build checks.
@@ -233,7 +239,8 @@ invalid one panics, so check any of these that come from outside your program:
   atlas, on the benchmark's letters and lines, and on rows of a 4K screen. It's run with the
   instructions that its own machine picks, and on x86-64 again without AVX-512. It hasn't been run on
   Arm. test/drawn.stet does the same for drawing, on random scenes and a whole 4K screen of letters,
-  and test/every_weight.stet for every coverage, weight and opacity.
+  and test/every_weight.stet for every coverage, weight and opacity, and at full opacity, for every
+  coverage beside every least one.
 - That a blend is less than one level from the true answer in linear light. test/every_blend.stet draws
   every old byte, ink byte, coverage and opacity, and each is within three quarters of a level.
 - That each color is where its byte order's name says, and which failure `draw` gives when it refuses.

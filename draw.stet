@@ -7,8 +7,8 @@ part proofs/draw
 
 import ./area { Area, among, join_all, meets, no_area, sort_into_strips }
 import ./draw_model {
-  Drawing, color_of, coverage_at, fits, is_in, is_in_clip, is_in_letter, is_on, letter_level,
-  weighted, x_of, y_of,
+  Drawing, color_of, coverage_at, fits, is_in, is_in_clip, is_in_letter, is_on, letter_level, x_of,
+  y_of,
 }
 import ./layout { Color }
 import ./letter { Ink, Letter, normal_weight }

@@ -286,15 +286,6 @@ test "at every weight, a solid area is exactly the ink, and an empty one is left
   }
 }
 
-test "only a full coverage at full opacity escapes a lower weight" {
-  var opaque = pixels(1, 0), faded = pixels(1, 0)
-  (letters, ink) = ([at(dot_of(255, 254, 0), 0, 0)], Ink { ..white, weight: 80 })
-  _ = one_row(1, :rgbx).draw(edit opaque, letters, ink)
-  _ = one_row(1, :rgbx).draw(edit faded, letters, Ink { ..ink, opacity: 254 })
-  expect_pixels(opaque, [[255, 230.6, 0, 7]])
-  expect_pixels(faded, [[230.7, 230.2, 0, 7]])
-}
-
 test "a lower weight lightens all three colors of a stem" {
   stem = solid_samples(3)
   expect stem == Coverage {

@@ -4,7 +4,7 @@ part proofs/draw_model
 
 import ./blend { blend, levels_come_back }
 import ./layout { Color }
-import ./letter { Ink, Letter }
+import ./letter { Ink, InkWeight, Letter }
 import ./model { byte_at }
 import ./shape { Bounds, Coverage }
 import ./surface { ByteOrder, Surface }
@@ -24,14 +24,26 @@ internal spec fn Drawing.byte(self, at: Int, under: u8) -> u8 {
 
 // The coverage that one color of a pixel is blended with.
 internal spec fn Drawing.weighted_at(self, color: Color, x: Int, y: Int) -> u8 {
-  weighted(coverage_at(@letters, color, x, y), @ink)
+  red = coverage_at(@letters, :red, x, y)
+  green = coverage_at(@letters, :green, x, y)
+  blue = coverage_at(@letters, :blue, x, y)
+  weighted((red, green, blue), color, @ink.weight)
 }
 
-// A coverage is scaled by the weight, with halves going up, and capped. But a solid area at full
-// opacity has to be exactly the ink, so no weight lowers that.
-internal spec fn weighted(coverage: u8, ink: Ink) -> u8 {
-  if coverage == 255 and ink.opacity == 255 { return 255 }
-  u8(min((2 * coverage * ink.weight + 100) / 200, 255))
+// Each color keeps the pixel's core. What's above that is scaled by the weight, with halves going
+// up, and the sum is capped.
+internal spec fn weighted(pixel: (u8, u8, u8), color: Color, weight: InkWeight) -> u8 {
+  opaque
+
+  (red, green, blue) = pixel
+  core = if weight < 100 { max(3 * min(red, min(green, blue)) - 510, 0) } else { 0 }
+  coverage = match color {
+    :red => red
+    :green => green
+    :blue => blue
+  }
+
+  u8(min(core + (2 * (coverage - core) * weight + 100) / 200, 255))
 }
 
 // Whether a pixel is on the surface, in the clip and in some letter's bounds.
@@ -84,11 +96,20 @@ internal spec fn Drawing.is_exact_at_both_ends(self, bytes: [u8], before: [u8]) 
 spec fn Drawing.is_exact_at(self, bytes: [u8], before: [u8], color: Color, x: Int, y: Int) -> Bool {
   if not is_on(@surface, x, y) { return true }
   at = y * @surface.stride + 4 * x + @surface.order.place(color)
-  total = @letters.sum(letter => Int(letter_level(letter, color, x, y)))
-  is_solid = total >= 255 and @ink.opacity == 255 and is_in_clip(@clip, x, y)
+  total = total_at(@letters, color, x, y)
+
+  // Under a weight of 100, a pixel is only solid if all three of its colors are.
+  is_solid = total >= 255
+    and (@ink.weight >= 100 or every other: Color { total_at(@letters, other, x, y) >= 255 })
   0 <= at < min(bytes.size, before.size)
-    and (if is_solid { bytes[at] == @ink.level(color) })
+    and (if is_solid and @ink.opacity == 255 and is_in_clip(@clip, x, y) {
+      bytes[at] == @ink.level(color)
+    })
     and if total == 0 { bytes[at] == before[at] }
+}
+
+spec fn total_at(letters: [Letter], color: Color, x: Int, y: Int) -> Int {
+  letters.sum(letter => Int(letter_level(letter, color, x, y)))
 }
 
 // The rectangle holds every pixel that's drawn.

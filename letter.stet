@@ -28,7 +28,7 @@ pub type InkWeight = Int where 75 <= it <= 200
 internal const normal_weight = 100
 
 // An sRGB color. Try a weight of about 130 for small dark text on a light ground, and 85 for light
-// text on a dark one. At full opacity, a solid area is exactly the ink at every weight.
+// text on a dark one. A solid area is drawn the same at every weight.
 pub data Ink { red: u8, green: u8, blue: u8, opacity: u8 = 255, weight: InkWeight = normal_weight }
 
 internal fn Ink.level(self, color: Color) -> u8 {
@@ -39,11 +39,23 @@ internal fn Ink.level(self, color: Color) -> u8 {
   }
 }
 
-// The coverage that's blended in this one's place. The product fits a u16, which suits vectors.
-internal inline fn Ink.weigh(self, coverage: u8) -> u8 {
-  claim result == weighted(coverage, self)
+// The coverages that are blended in place of a pixel's own. A lower weight leaves their core alone.
+// That's 0 until every color is two thirds covered, and then rises to 255, so a solid area is
+// spared with no step on the way.
+internal inline fn Ink.weigh(self, red: u8, green: u8, blue: u8) -> (u8, u8, u8) {
+  claim result.0 == weighted((red, green, blue), :red, @weight)
+  claim result.1 == weighted((red, green, blue), :green, @weight)
+  claim result.2 == weighted((red, green, blue), :blue, @weight)
 
-  scaled = (u16(coverage) * u16(@weight) + normal_weight / 2) / normal_weight
-  is_solid = coverage == 255 and @opacity == 255
-  if is_solid { 255 } else { u8(min(scaled, 255)) }
+  least = min(red, min(green, blue))
+  core = if @weight < normal_weight and least > 170 { 3 * (least - 170) } else { 0 }
+  (@scale_above(core, red), @scale_above(core, green), @scale_above(core, blue))
+}
+
+// The product fits a u16, which suits vectors.
+inline fn Ink.scale_above(self, core: u8, coverage: u8) -> u8 {
+  require core <= coverage
+
+  scaled = (u16(coverage - core) * u16(@weight) + normal_weight / 2) / normal_weight
+  u8(min(core + scaled, 255))
 }

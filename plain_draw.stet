@@ -26,14 +26,15 @@ internal fn draw(
       xs.push(x)
       ys.push(y)
       pixel = y * surface.stride + 4 * x
+      sums = Color.all.map(color => min(here.sum(letter => level_at(letter, color, x, y)), 255))
+      coverages = weighted(sums, ink.weight)
       for (color, level) in [
         (Color.red, ink.red),
         (Color.green, ink.green),
         (Color.blue, ink.blue),
       ] {
         at = pixel + (surface.order.name.find(color.name[0]) else panic("it names every color"))
-        coverage = min(here.sum(letter => level_at(letter, color, x, y)), 255)
-        bytes[at] = blend(bytes[at], level, weighted(coverage, ink), ink.opacity)
+        bytes[at] = blend(bytes[at], level, coverages[Int(color)], ink.opacity)
       }
     }
   }
@@ -43,10 +44,14 @@ internal fn draw(
   Bounds { left, top, width: last_x + 1 - left, height: last_y + 1 - top }
 }
 
-internal fn weighted(coverage: Int, ink: Ink) -> u8 {
-  if coverage == 255 and ink.opacity == 255 { return 255 }
-  (whole, hundredths) = (coverage * ink.weight / 100, coverage * ink.weight % 100)
-  u8(min(if hundredths >= 50 { whole + 1 } else { whole }, 255))
+// It takes the three coverages of one pixel.
+internal fn weighted(coverages: [Int], weight: Int) -> List<u8> {
+  least = coverages.min() else panic("a pixel has three colors")
+  core = if weight < 100 { max(3 * least - 510, 0) } else { 0 }
+  coverages.map(coverage => {
+    (whole, hundredths) = ((coverage - core) * weight / 100, (coverage - core) * weight % 100)
+    u8(min(core + if hundredths >= 50 { whole + 1 } else { whole }, 255))
+  })
 }
 
 fn column_in(letter: Letter, x: Int) -> i128 { i128(x) - letter.x - letter.coverage.bounds.left }

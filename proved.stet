@@ -1,7 +1,7 @@
 // The rules that compare several calls.
 
 import ./blend { blend, blends_are_in_order }
-import ./draw_model { Drawing, color_of, coverage_at, is_in_clip, weighted, x_of, y_of }
+import ./draw_model { Drawing, color_of, coverage_at, is_in_clip, x_of, y_of }
 import ./filter { Filter, Recipe, Scale, axes_mirror, gray_is_plain }
 import ./layout { Color, Layout, Rotation }
 import ./letter { Ink, InkWeight, Letter }
@@ -85,23 +85,31 @@ pub proof fn more_coverage_nears_the_ink(under: u8, ink: u8, less: u8, more: u8,
   blends_are_in_order(under, ink, more, opacity, 255, 255)
 }
 
-// That's still so once both coverages have been weighted.
+// That's still so at any weight, whichever of a pixel's colors have more coverage.
 pub proof fn more_coverage_nears_the_ink_at_any_weight(
-  under: u8,
+  surface: Surface,
+  letters: [Letter],
+  more: [Letter],
   ink: Ink,
+  clip: [Bounds]?,
   color: Color,
-  less: u8,
-  more: u8,
+  x: Int,
+  y: Int,
+  under: u8,
 ) {
+  spec before = Drawing { surface, letters, ink, clip }.weighted_at(color, x, y)
+  spec after = Drawing { surface, letters: more, ink, clip }.weighted_at(color, x, y)
   spec level = ink.level(color)
-  spec first = blend(under, level, weighted(less, ink), ink.opacity)
-  spec second = blend(under, level, weighted(more, ink), ink.opacity)
+  spec first = blend(under, level, before, ink.opacity)
+  spec second = blend(under, level, after, ink.opacity)
 
-  require less <= more
+  require every other: Color {
+    coverage_at(letters, other, x, y) <= coverage_at(more, other, x, y)
+  }
 
   claim under <= first <= second <= level or under >= first >= second >= level
 
-  more_coverage_nears_the_ink(under, level, weighted(less, ink), weighted(more, ink), ink.opacity)
+  more_coverage_nears_the_ink(under, level, before, after, ink.opacity)
 }
 
 // At a weight of 100, a byte is blended with just the letters' own coverage. `Surface.draw` claims
@@ -137,9 +145,9 @@ pub proof fn a_higher_weight_nears_the_ink(
   at: Size,
   under: u8,
 ) {
-  spec heavier = Ink { ..ink, weight: higher }
-  spec first = Drawing { surface, letters, ink, clip }.byte(at, under)
-  spec second = Drawing { surface, letters, ink: heavier, clip }.byte(at, under)
+  spec lighter = Drawing { surface, letters, ink, clip }
+  spec heavier = Drawing { ..lighter, ink: Ink { ..ink, weight: higher } }
+  spec (first, second) = (lighter.byte(at, under), heavier.byte(at, under))
 
   require ink.weight <= higher
 
@@ -149,8 +157,8 @@ pub proof fn a_higher_weight_nears_the_ink(
   }
 
   if color_of(surface, at) is some(color) {
-    coverage = coverage_at(letters, color, x_of(surface, at), y_of(surface, at))
-    (less, more) = (weighted(coverage, ink), weighted(coverage, heavier))
+    (x, y) = (x_of(surface, at), y_of(surface, at))
+    (less, more) = (lighter.weighted_at(color, x, y), heavier.weighted_at(color, x, y))
     more_coverage_nears_the_ink(under, ink.level(color), less, more, ink.opacity)
   }
 }

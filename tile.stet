@@ -149,9 +149,7 @@ inline fn weigh_row(edit row: Row, ink: Ink) {
   claim is_weighed(row, old row, ink)
 
   for x in 0..tile_size {
-    row[0][x] = ink.weigh(row[0][x])
-    row[1][x] = ink.weigh(row[1][x])
-    row[2][x] = ink.weigh(row[2][x])
+    (row[0][x], row[1][x], row[2][x]) = ink.weigh(row[0][x], row[1][x], row[2][x])
   }
 }
 

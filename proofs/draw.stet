@@ -210,8 +210,13 @@ proof fn tile_has_the_drawing(
     if tile.area.has(x, y) and color_of(surface, byte.0) is some(color) {
       reaching_has_all(scene.allowed, tile.area, x, y)
       prove tile.allows(x, y) == is_in_clip(scene.clip, x, y)
-      others_add_nothing(scene, tile.area, scene.letters.size, color, x, y)
-      prove summed.sum(color, x, y) == coverage_at(scene.letters, color, x, y)
+      prove every other: Color {
+        summed.sum(other, x, y) == coverage_at(scene.letters, other, x, y)
+      } by {
+        others_add_nothing(scene, tile.area, scene.letters.size, other, x, y)
+      }
+
+      prove tile.sum(color, x, y) == scene.drawing().weighted_at(color, x, y)
     }
   }
 }

@@ -44,4 +44,5 @@ fn main() {
 
   check_whole_screen(edit rng, weight: 100)
   check_whole_screen(edit rng, weight: 130)
+  check_whole_screen(edit rng, weight: 85)
 }

@@ -5,26 +5,55 @@
 import ../plain_draw { weighted }
 import ../subpixel { Bounds, Coverage, Ink, Letter, Surface }
 
-const row = Surface { width: 256, height: 1, stride: 4 * 256, order: :rgbx }
+// Each color is drawn both light on dark and dark on light.
+fn drawn(coverage: Coverage, ink: Ink) -> List<u8> {
+  (width, height) = (coverage.bounds.width, coverage.bounds.height)
+  surface = Surface { width, height, stride: 4 * width, order: :rgbx }
+  [u8(0), 255].flat_map(under => {
+    level = 255 - under
+    var bytes = List.filled(surface.stride * height, under)
+    opposite = Ink { ..ink, red: level, green: level, blue: level }
+    _ = surface.draw(edit bytes, [Letter { coverage, x: 0, y: 0 }], opposite)
+    bytes
+  })
+}
 
-// Red and blue are drawn light on dark, and green is dark on light.
-fn drawn(levels: [u8], ink: Ink) -> List<u8> {
-  bounds = Bounds { left: 0, top: 0, width: 256, height: 1 }
-  coverage = Coverage { bounds, red: levels, green: levels, blue: levels.reversed() }
-  var bytes = List.filled_by(row.stride, i => if i % 4 == 1 { u8(255) } else { 0 })
-  _ = row.draw(edit bytes, [Letter { coverage, x: 0, y: 0 }], ink)
-  bytes
+// The pixels are in rows of 256.
+fn coverage_of(pixels: [List<u8>]) -> Coverage {
+  Coverage {
+    bounds: Bounds { left: 0, top: 0, width: 256, height: pixels.size / 256 },
+    red: pixels.map(pixel => pixel[0]),
+    green: pixels.map(pixel => pixel[1]),
+    blue: pixels.map(pixel => pixel[2]),
+  }
+}
+
+fn check_every_weight(pixels: [List<u8>], opacities: [u8]) {
+  coverage = coverage_of(pixels)
+  for weight in 75..=200 {
+    expected = coverage_of(pixels.map(pixel => weighted(pixel.map(level => Int(level)), weight)))
+    for opacity in opacities {
+      normal = Ink { red: 0, green: 0, blue: 0, opacity }
+      if drawn(coverage, Ink { ..normal, weight }) != drawn(expected, normal) {
+        panic("wrong at a weight of {weight} and an opacity of {opacity}")
+      }
+    }
+  }
+}
+
+// One color has one level, and the others have another.
+fn pixel_of(odd_color: Int, level: Int, others: Int) -> List<u8> {
+  List.filled_by(3, color => u8(if color == odd_color { level } else { others }))
 }
 
 fn main() {
   ramp = List.filled_by(256, i => u8(i))
-  for opacity in 0..=255 {
-    normal = Ink { red: 255, green: 0, blue: 255, opacity: u8(opacity) }
-    for weight in 75..=200 {
-      ink = Ink { ..normal, weight }
-      if drawn(ramp, ink) != drawn(ramp.map(level => weighted(level, ink)), normal) {
-        panic("wrong at a weight of {weight} and an opacity of {opacity}")
-      }
-    }
+  check_every_weight(ramp.map(level => pixel_of(0, level, level)), opacities: ramp)
+  check_every_weight(ramp.map(level => pixel_of(2, 255 - level, level)), opacities: ramp)
+
+  // Each color has every coverage beside every least one, and is the least itself.
+  for color in 0..3 {
+    pixels = List.filled_by(256 * 256, i => pixel_of(color, i / 256, i % 256))
+    check_every_weight(pixels, opacities: [255])
   }
 }
