@@ -12,7 +12,8 @@ None.
    gray's true score.
 5. Turning or mirroring a screen turns or mirrors its filters, and changes nothing else about them.
 6. The vector code gives exactly what the plain arithmetic gives, for a shape of any size.
-7. No call with valid arguments panics or runs forever.
+7. No call with valid arguments panics or runs forever, and a program that says `must not panic` can
+   be released with this package.
 8. So long as some candidate meets it, a lower limit never gives the test strokes more color.
 9. Drawing changes nothing but the color bytes of pixels that are both in the clip and in the
    returned rectangle. A call that's refused changes nothing at all.

@@ -233,6 +233,10 @@ invalid one panics, so check any of these that come from outside your program:
 - A fringe limit is from 0 to 2^56. So are the width and height of any `Bounds`, such as a clip's.
 - `coverage.at` needs a plane as large as the bounds, as those from `apply` are.
 
+A program that says `must not panic` can be released with this package. It has to prove that its own
+arguments are valid, and its first release takes a few minutes. slow/must_not_panic.sh releases both
+examples that way, and a program that makes every call.
+
 ## What's only tested
 - That the compiler's vector instructions do what the source says. test/built.stet compares the built
   code with the plain version on random screens at every pair of scales, on shapes cut out of an

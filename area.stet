@@ -12,6 +12,8 @@ internal const no_area = Area { left: 0, top: 0, right: 0, bottom: 0 }
 
 internal fn Area.is_empty(self) -> Bool { @right <= @left or @bottom <= @top }
 
+internal spec fn Area.has_pixels(self) -> Bool { @left < @right and @top < @bottom }
+
 internal spec fn Area.has(self, x: Int, y: Int) -> Bool {
   @left <= x < @right and @top <= y < @bottom
 }
@@ -84,9 +86,11 @@ internal fn Area.edges(self, direction: Direction) -> (Size, Size) {
 }
 
 // An area is cut into strips as wide as a tile, one after another in a direction.
-internal fn Area.strip_count(self, direction: Direction) -> Int {
-  (start, end) = @edges(direction)
-  (end - start).ceil_div(tile_size)
+internal spec fn Area.strip_count(self, direction: Direction) -> Int {
+  match direction {
+    :across => (@right - @left).ceil_div(tile_size)
+    :down => (@bottom - @top).ceil_div(tile_size)
+  }
 }
 
 internal fn Area.strip(self, direction: Direction, n: Int) -> Area {
@@ -119,12 +123,12 @@ internal inline fn sort_into_strips(
   whole: Area,
   direction: Direction,
 ) -> List<List<Size>> {
-  proved require not whole.is_empty(), every i in chosen { i < areas.size }
+  proved require whole.has_pixels(), every i in chosen { i < areas.size }
   claim result.size == whole.strip_count(direction)
   claim every n, strip in result { strip == among(areas, chosen, whole.strip(direction, n)) }
 
-  (start, _) = whole.edges(direction)
-  var strips = List.filled(whole.strip_count(direction), List<Size>())
+  (start, stop) = whole.edges(direction)
+  var strips = List.filled((stop - start).ceil_div(tile_size), List<Size>())
   for done, i in chosen {
     invariant strips.size == whole.strip_count(direction)
 

@@ -73,7 +73,7 @@ internal data Band { top: Int, rows: Size, pitch: Size }
 
 // The shape isn't empty, and the band is within two pixels of it.
 internal spec fn Band.is_near(self, shape: Shape, scale: Int) -> Bool {
-  not shape.is_empty()
+  shape.has_samples()
     and (@top + 2) * scale >= shape.top
     and (@top + @rows - 2) * scale <= shape.top + shape.height
 }
@@ -242,6 +242,7 @@ spec fn are_weights<lanes, taps>(weights: Weights<lanes, taps>, kernel: Kernel) 
 }
 
 inline fn Down.in_registers<lanes, taps>(self) -> Weights<lanes, taps> {
+  proved require @can_use(taps)
   claim are_weights<lanes, taps>(result, @kernel)
 
   var rows = [[[i8(0); 64]; lanes / 32]; max(taps, 1)]
@@ -285,13 +286,7 @@ inline fn average_at<lanes, taps>(
   last_whole = samples.size - (rows - 1) * stride - lanes
   if 0 <= at <= last_whole {
     proof needed_taps(columns, down.kernel, 0, rows)
-    return average<lanes, taps>(
-      down,
-      weights,
-      (0, rows),
-      tap => load<lanes>(samples, at + tap * stride),
-      proof_only(columns),
-    )
+    return average<lanes, taps>(down, weights, (0, rows), Source { samples, at, stride })
   }
 
   // Reading the end of the samples any sooner would throw off the processor's prefetching.
@@ -309,45 +304,48 @@ inline fn average_at<lanes, taps>(
   }
 
   proof needed_taps(columns, down.kernel, needed.0, needed.1)
-  average<lanes, taps>(
-    down,
-    weights,
-    needed,
-    tap => tail.load<lanes>(samples, at + tap * stride),
-    proof_only(columns),
-  )
+  average<lanes, taps>(down, weights, needed, Source { samples, at, stride, tail })
+}
+
+// Where each tap's row comes from. It has a tail unless every row is wholly within the samples.
+data Source { samples: [u8], at: Int, stride: Size, tail: read Tail? = none }
+
+inline fn Source.row<lanes>(self, tap: Int) -> [u8; lanes] {
+  proved require @can_load(lanes, tap)
+  claim @columns().has_row(tap, result)
+
+  from = @at + tap * @stride
+  if @tail is some(tail) { tail.load<lanes>(@samples, from) } else { load<lanes>(@samples, from) }
 }
 
 inline fn average<lanes, taps>(
   down: Down,
   weights: Weights<lanes, taps>,
   needed: (Int, Int),
-  row_at: fn(Int) -> [u8; lanes],
-  columns: ProofOnly<Columns>,
+  source: Source,
 ) -> [u8; lanes] {
+  spec columns = source.columns()
+
   proved require down.can_use(taps), are_weights<lanes, taps>(weights, down.kernel)
   proved require needed.0 >= 0, taps == looped or needed == (0, taps)
   proved require columns.only_need(down.kernel, needed.0, needed.1)
-  proved require every tap in needed.0..needed.1 { columns.has_row(tap, row_at(tap)) }
+  proved require every tap in needed.0..needed.1 { source.can_load(lanes, tap) }
   claim every lane, level in result { level == columns.mean(down.kernel, lane) }
 
   if taps == looped {
-    average_looped<lanes>(down.kernel, needed, row_at, columns)
+    average_looped<lanes>(down.kernel, needed, source)
   } else if taps == 1 {
-    row_at(0)
+    source.row<lanes>(0)
   } else {
-    average_unrolled<lanes, taps>(weights, row_at, columns, proof_only(down.kernel))
+    average_unrolled<lanes, taps>(weights, source, proof_only(down.kernel))
   }
 }
 
-inline fn average_looped<lanes>(
-  kernel: Kernel,
-  needed: (Int, Int),
-  row_at: fn(Int) -> [u8; lanes],
-  columns: ProofOnly<Columns>,
-) -> [u8; lanes] {
+inline fn average_looped<lanes>(kernel: Kernel, needed: (Int, Int), source: Source) -> [u8; lanes] {
+  spec columns = source.columns()
+
   proved require needed.0 >= 0, columns.only_need(kernel, needed.0, needed.1)
-  proved require every tap in needed.0..needed.1 { columns.has_row(tap, row_at(tap)) }
+  proved require every tap in needed.0..needed.1 { source.can_load(lanes, tap) }
   claim every lane, level in result { level == columns.mean(kernel, lane) }
 
   var sums = [[half; 32]; lanes / 32], levels = [u8(0); lanes]
@@ -355,7 +353,7 @@ inline fn average_looped<lanes>(
     invariant every j in 0..lanes { sums[j / 32][j % 32] == 128 + columns.sum(kernel, tap, j) }
 
     weight = kernel.weights[tap]
-    row = row_at(tap)
+    row = source.row<lanes>(tap)
     for i in 0..lanes / 32 {
       invariant every j in 0..lanes {
         sums[j / 32][j % 32] == 128 + columns.sum(kernel, tap + Int(j < 32 * i), j)
@@ -381,14 +379,15 @@ inline fn average_looped<lanes>(
 
 inline fn average_unrolled<lanes, taps>(
   weights: Weights<lanes, taps>,
-  row_at: fn(Int) -> [u8; lanes],
-  columns: ProofOnly<Columns>,
+  source: Source,
   kernel: ProofOnly<Kernel>,
 ) -> [u8; lanes] {
+  spec columns = source.columns()
+
   proved require taps > 1,
     are_weights<lanes, taps>(weights, kernel),
     columns.only_need(kernel, 0, taps)
-  proved require every tap in 0..taps { columns.has_row(tap, row_at(tap)) }
+  proved require every tap in 0..taps { source.can_load(lanes, tap) }
   claim every lane, level in result { level == columns.mean(kernel, lane) }
 
   // The even columns' sums come first, and then the odd ones'.
@@ -396,7 +395,7 @@ inline fn average_unrolled<lanes, taps>(
   for tap in 0..taps {
     invariant every j in 0..lanes / 32 { columns.has_summed(sums[j], kernel, lanes, j, tap) }
 
-    row = repeated<lanes>(row_at(tap))
+    row = repeated<lanes>(source.row<lanes>(tap))
     for i in 0..lanes / 32 {
       invariant every j in 0..lanes / 32 {
         columns.has_summed(sums[j], kernel, lanes, j, tap + Int(j < i))

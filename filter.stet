@@ -63,6 +63,10 @@ pub fn Filter.gray(scale: Scale) -> Filter { Filter.new(Layout.rgb_stripes(), sc
 
 pub fn Filter.scale(self) -> Scale { Scale { x: @x.scale, y: @y.scale } }
 
+internal spec fn Filter.has_scale(self, scale: Scale) -> Bool {
+  @x.scale == scale.x and @y.scale == scale.y
+}
+
 // Filters a shape that was drawn at this filter's scale.
 pub fn Filter.apply(self, shape: Shape) -> Coverage {
   claim never panics
@@ -148,9 +152,12 @@ internal fn Axis.reach(self) -> (Int, Int) {
   claim result.0 <= 0 and result.1 >= @scale
   claim every kernel in @kernels { result.0 <= kernel.first and kernel.end() <= result.1 }
 
-  [red, green, blue] = @kernels
-  first = min(min(red.first, green.first), min(blue.first, 0))
-  end = max(max(red.end(), green.end()), max(blue.end(), @scale))
+  var first = 0, end: Int = @scale
+  for kernel in @kernels {
+    first = min(first, kernel.first)
+    end = max(end, kernel.first + kernel.weights.size)
+  }
+
   (first, end)
 }
 

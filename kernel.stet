@@ -63,7 +63,7 @@ internal fn Kernel.new(window: Window, scale: SamplesPerPixel) -> Kernel {
 }
 
 // The sample after the one that gets the last weight.
-internal fn Kernel.end(self) -> Int { @first + @weights.size }
+internal spec fn Kernel.end(self) -> Int { @first + @weights.size }
 
 // Stretching a window makes each sample `pixel_units` long.
 fn stretch(window: Window, scale: SamplesPerPixel) -> Trapezoid {

@@ -72,6 +72,8 @@ pub fn Shape.new(
 
 pub fn Shape.is_empty(self) -> Bool { @width == 0 or @height == 0 }
 
+internal spec fn Shape.has_samples(self) -> Bool { @width > 0 and @height > 0 }
+
 // The samples up to the end of the last row. A caller may have lent more than those.
 internal inline fn Shape.own_samples(self) -> [u8] {
   require @height > 0

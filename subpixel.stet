@@ -2,6 +2,8 @@
 
 pub module
 
+// A program can only say `must not panic` too if no `proved require` here calls ordinary code, even
+// through a spec function or a closure. Run slow/must_not_panic.sh after you change one.
 must be proved
 must not panic
 must terminate

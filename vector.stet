@@ -83,13 +83,13 @@ internal fn apply_to_row(filter: Filter, shape: Shape, y: Int) -> Coverage {
 }
 
 spec fn is_padded(filter: Filter, shape: Shape, bounds: Bounds) -> Bool {
-  not shape.is_empty()
+  shape.has_samples()
     and filter.x.pads(shape.left, shape.width, bounds.left, bounds.width)
     and Band { top: bounds.top, rows: bounds.height, pitch: 0 }.is_near(shape, filter.y.scale)
 }
 
 inline fn apply_in_bands(filter: Filter, shape: Shape, bounds: Bounds, band_size: u16) -> Coverage {
-  proved require shape.is_empty() or is_padded(filter, shape, bounds)
+  proved require not shape.has_samples() or is_padded(filter, shape, bounds)
   claim result.bounds == bounds
   claim shape.is_empty() or Job { filter, shape, bounds }.has_planes(result, bounds.height)
 

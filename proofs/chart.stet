@@ -232,9 +232,13 @@ spec fn after_slants(layout: Layout, filter: Filter, slants: Int) -> Running {
 
   if slants == 0 { return Running {} }
   slant = Slant.all[slants - 1]
-  sheet = Sheet.new(slant, filter.scale())
   before = after_slants(layout, filter, slants - 1)
-  Scene.new(layout, slant).after_strokes(before, sheet.filtered(filter), strokes_per_slant)
+  Scene.new(layout, slant).after_strokes(before, profiles_of(slant, filter), strokes_per_slant)
+}
+
+// A spec that built a Sheet itself would have to prove that there's memory for one.
+fn profiles_of(slant: Slant, filter: Filter) -> Profiles {
+  Sheet.new(slant, filter.scale()).filtered(filter)
 }
 
 spec fn totals_alone(layout: Layout, filter: Filter) -> Totals {
@@ -347,13 +351,12 @@ proof fn slants_stay_finite(layout: Layout, filter: Filter, slants: Int) {
   if slants > 0 {
     slants_stay_finite(layout, filter, slants - 1)
     slant = Slant.all[slants - 1]
-    sheet = Sheet.new(slant, filter.scale())
     (before, earlier) = (after_slants(layout, filter, slants - 1), (slants - 1) * strokes_per_slant)
     strokes_stay_finite(
       Scene.new(layout, slant),
       before,
       earlier,
-      sheet.filtered(filter),
+      profiles_of(slant, filter),
       strokes_per_slant,
     )
   }

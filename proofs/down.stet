@@ -8,6 +8,16 @@ spec fn weight_of(kernel: Kernel, tap: Int) -> Int { Int(kernel.weights.get(tap)
 // The columns of samples that start at `at`, with one in each lane.
 spec data Columns { samples: List<u8>, at: Int, stride: Int }
 
+spec fn Source.columns(self) -> Columns { Columns { samples: @samples, at: @at, stride: @stride } }
+
+spec fn Source.can_load(self, lanes: Int, tap: Int) -> Bool {
+  from = @at + tap * @stride
+  is_whole = from <= @samples.size - lanes
+  @at.abs() <= 1 << 58
+    and 0 <= tap * @stride <= 1 << 58
+    and if @tail is some(tail) { is_whole or tail.is_of(@samples) } else { is_whole and from >= 0 }
+}
+
 spec fn Columns.sample(self, tap: Int, lane: Int) -> u8 {
   opaque
 

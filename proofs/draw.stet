@@ -7,7 +7,9 @@ spec fn Scene.drawing(self) -> Drawing {
 }
 
 spec fn Scene.is_sound(self, size: Int) -> Bool {
-  fits(@surface, size) and @has_areas() and every letter in @letters { letter.is_valid() }
+  fits(@surface, size)
+    and @has_areas()
+    and every letter in @letters { has_whole_planes(letter.coverage) }
 }
 
 // The areas stand for the letters and the clip.
@@ -15,7 +17,7 @@ spec fn Scene.has_areas(self) -> Bool {
   opaque
 
   @inked.size == @letters.size
-    and (every area in @inked { area.is_empty() or @is_on_surface(area) })
+    and (every area in @inked { not area.has_pixels() or @is_on_surface(area) })
     and (every i, area in @inked {
       every pixel: (Int, Int) {
         (x, y) = pixel
@@ -52,7 +54,7 @@ spec fn reaching(areas: [Area], part: Area) -> [Size] {
 // An area can be drawn with just these letters and rectangles.
 spec fn Scene.is_ready(self, size: Int, area: Area, letters: [Size], clip: [Size]) -> Bool {
   @is_sound(size)
-    and not area.is_empty()
+    and area.has_pixels()
     and @is_on_surface(area)
     and letters == reaching(@inked, area)
     and clip == reaching(@allowed, area)

@@ -41,7 +41,7 @@ spec fn is_weighed(row: Row, before: Row, ink: Ink) -> Bool {
 proof fn run_is_in_plane(letter: Letter, x: Int, y: Int, count: Int, from: Int) {
   spec bounds = letter.coverage.bounds
 
-  require letter.is_valid(),
+  require has_whole_planes(letter.coverage),
     count > 0,
     is_in_letter(letter, x, y),
     is_in_letter(letter, x + count - 1, y)
