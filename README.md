@@ -81,7 +81,8 @@ fn main() {
 - **Coverage is an amount of light,** so `draw` blends each color in linear light. If you blend by
   hand, do the same, since blending gamma-encoded values brings fringes back.
 - **Draw all the letters of one ink in one call.** Their coverages are then added, and each pixel is
-  blended once. Separate calls leave a colored seam where letters join.
+  blended once. Separate calls leave a colored seam where letters join. A call has one ink, so
+  touching letters in different inks can't avoid that seam.
 - **Translucent surfaces aren't supported.** A surface is opaque, and X is ignored and never changed.
 
 To see a word on four screens, with the right filter and the wrong one:
@@ -121,11 +122,16 @@ true shapes. On RGB stripes at 6 by 6:
 **If people complain of color:**
 1. Check the layout. The default's filter, left on after the screen is turned, has a fringe of 277 and
    a sharpness of 743.
-2. Then lower the limit, but not below the least fringe among the candidates, since that gives gray.
+2. If the text is heavy, try a weight nearer 100. With the default's filter, the worst stem that's half
+   a pixel to a pixel and a half wide has a fringe of 129 at a weight of 130, 103 at 120, 89 at 110 and
+   81 at 100. At 130, lowering the limit to 60 or 40 only brings it to 113 or 111. On stripes at 3
+   by 1, a line of DejaVu Sans at 11 pixels had 134 at a weight of 130, 83 at 110 and 74 at 100.
+3. Then lower the limit, but not below the least fringe among the candidates, since that gives gray.
    That's `subpixel.candidates(layout, scale).map(candidate => candidate.score.fringe).min()`. If the
    choice's fringe is already over the limit, it's gray, so raise the limit to that.
 
-If you want gray, ask for `Filter.gray`.
+None of those removes the seam between touching letters in different inks. If you want gray, ask for
+`Filter.gray`.
 
 **The limit is on the test strokes alone.** Other shapes can have more color. With the default's
 filter above, two stems side by side have about 145 and three have about 180, if the stems and the

@@ -1,8 +1,9 @@
-import ./exact_chart { exact_fringe_of_stems, exact_score }
+import ./exact_blend { light_of }
+import ./exact_chart { exact_fringe_of_columns, exact_fringe_of_stems, exact_score }
 import ./filter { Recipe, gray_recipe }
 import ./layout { Color, Light }
 import ./plain_chart { plain_totals }
-import ./subpixel { candidates, choose, measure }
+import ./subpixel { Ink, InkWeight, Letter, Shape, Surface, candidates, choose, measure }
 
 type SmallScale = Int where 1 <= it <= 6
 
@@ -138,6 +139,36 @@ test "shapes other than the test strokes can have more color than the limit" {
   stems = [-15.0, -7.0, 1.0].map(left => (left / 6.0, (left + 4.0) / 6.0))
   (count, fringe) = each((1, 82.0), (2, 144.0), (3, 180.0))
   expect exact_fringe_of_stems(stems[..count], recipe, rgb, sixths).round() == fringe
+}
+
+// The most color in the bytes of any white stem from half a pixel to a pixel and a half wide.
+fn fringe_of_drawn_stems(limit: Size, weight: InkWeight) -> F64 {
+  filter = choose(Layout.rgb_stripes(), sixths, limit).filter
+  row = Surface { width: 9, height: 1, stride: 36, order: :rgbx }
+  var fringe = 0.0
+  for width in 3..=9 {
+    for left in 0..6 {
+      coverage = filter.apply(Shape.new(List.filled(6 * width, u8(255)), width, 6, i32(left)))
+      var bytes = List.filled(36, u8(0))
+      ink = Ink { red: 255, green: 255, blue: 255, weight }
+      _ = row.draw(edit bytes, [Letter { coverage, x: 4, y: 0 }], ink)
+      levels = List.filled_by(3, c => List.filled_by(9, x => light_of(F64(bytes[4 * x + c]))))
+      fringe = max(fringe, exact_fringe_of_columns(levels, rgb))
+    }
+  }
+
+  fringe.round()
+}
+
+// README.md gives these too.
+test "a weight nearer 100 takes more color from heavy stems than a lower limit does" {
+  expect [130, 120, 110, 100].map(weight => fringe_of_drawn_stems(80, weight))
+    == [129.0, 103.0, 89.0, 81.0]
+  expect [60, 40].map(limit => fringe_of_drawn_stems(limit, 130)) == [113.0, 111.0]
+}
+
+test "lighter stems have less color" {
+  expect [100, 85, 75].map(weight => fringe_of_drawn_stems(80, weight)) == [81.0, 70.0, 62.0]
 }
 
 test "a filter that isn't turned with its screen has fringes, and is less sharp than gray" {

@@ -68,14 +68,18 @@ pub fn exact_fringe_of_stems(
   lights: [Light],
   scale: Scale,
 ) -> F64 {
-  across = directions[0]
-  glow = glows(lights.map(light => outline(light, across)), color_blur)
-  filter = windows(recipe, lights).map(window => window.parts(across, scale))
+  filter = windows(recipe, lights).map(window => window.parts(directions[0], scale))
   alone = stems.map(((left, right)) => {
     filtered(Boxes { center: (left + right) / 2.0, widths: [right - left] }, filter)
   })
 
   levels = List.filled_by(3, color => List.filled_by(9, i => alone.sum(stem => stem[color][i])))
+  exact_fringe_of_columns(levels, lights)
+}
+
+// The fringe of nine columns of pixels, in thousandths. Each color's light in each is from 0 to 1.
+pub fn exact_fringe_of_columns(levels: [List<F64>], lights: [Light]) -> F64 {
+  glow = glows(lights.map(light => outline(light, directions[0])), color_blur)
   var fringe = 0.0
   for quarter in -20..=20 { fringe = max(fringe, spread_of(seen(levels, glow, quarter))) }
   1000.0 * fringe
