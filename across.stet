@@ -50,6 +50,7 @@ internal fn Across.new(kernel: Kernel, scale: SamplesPerPixel) -> Across {
 
     spec to_share = Int(remaining[start])
     for made in 0..Int(remaining[start]).ceil_div(max_weight) {
+      // All of the kernel's weight is either in a run or still to be shared.
       invariant shares_out(runs, remaining, kernel, scale)
       invariant remaining[start] == max(to_share - made * max_weight, 0)
 

@@ -130,8 +130,6 @@ internal inline fn sort_into_strips(
   (start, stop) = whole.edges(direction)
   var strips = List.filled((stop - start).ceil_div(tile_size), List<Size>())
   for done, i in chosen {
-    invariant strips.size == whole.strip_count(direction)
-
     // Each strip lists an area just once, so no letter is added twice.
     invariant every n, strip in strips {
       strip == among(areas, chosen[..done], whole.strip(direction, n))

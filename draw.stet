@@ -148,10 +148,8 @@ fn draw_tile(scene: Scene, edit bytes: [u8], area: Area, letters: [Size], clip: 
       and scene.has_summed(tile, letters[..done])
       and scene.has_allowed(tile, clip)
 
-    spec before = tile
     proof part_is_in_letter(scene, bytes.size, area, i)
     tile.add(scene.letters[i], scene.inked[i].overlap(area))
-    proof letter_is_added(scene, bytes.size, tile, before, letters, clip, done)
   }
 
   spec summed = tile

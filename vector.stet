@@ -184,7 +184,6 @@ inline fn apply_band(
   // The line has an empty pixel before its first row, since a kernel can reach back that far.
   (bounds, scale) = (coverage.bounds, filter.x.scale)
   inset = scale + shape.left - bounds.left * scale
-  prove band.is_near(shape, filter.y.scale)
   for p, pass in filter.plan.passes {
     invariant job.is_clear(line) and job.is_partway(coverage, band, p, 0)
 

@@ -152,9 +152,6 @@ proof fn products_are_terms(
     -32_768 <= pair_product(row, factors, k) <= 0
       and columns.sum(kernel, tap, lane) - pair_product(row, factors, k)
         == columns.sum(kernel, tap + 1, lane)
-  } by {
-    prove pair_product(row, factors, k)
-      == -weight_of(kernel, tap) * columns.sample(tap, lane_of(lanes, i, k))
   }
 }
 

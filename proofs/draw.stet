@@ -153,29 +153,6 @@ proof fn part_is_in_letter(scene: Scene, size: Size, area: Area, i: Size) {
   claim i < scene.letters.size and is_part_of(scene.letters[i], scene.inked[i].overlap(area))
 }
 
-proof fn letter_is_added(
-  scene: Scene,
-  size: Size,
-  tile: Tile,
-  before: Tile,
-  letters: [Size],
-  clip: [Size],
-  done: Size,
-) {
-  require scene.is_ready(size, tile.area, letters, clip),
-    done < letters.size,
-    before.area == tile.area
-  require letters[done] < min(scene.letters.size, scene.inked.size),
-    scene.has_summed(before, letters[..done])
-  require tile.has_added(
-    before,
-    scene.letters[letters[done]],
-    scene.inked[letters[done]].overlap(tile.area),
-    no_area,
-  )
-  claim scene.has_summed(tile, letters[..done + 1])
-}
-
 // The letters that miss an area add nothing to its pixels.
 proof fn others_add_nothing(scene: Scene, area: Area, count: Size, color: Color, x: Int, y: Int) {
   require scene.has_areas(), count <= scene.letters.size, area.has(x, y), scene.is_on_surface(area)

@@ -85,7 +85,6 @@ internal proof fn whole_pixel_is_even(kernel: Kernel, window: Window, scale: Sam
     and weight_over(window, scale, kernel.end() - 1) > 0
 
   share_of_whole_pixel(window, scale, kernel.first)
-  share_of_whole_pixel(window, scale, kernel.first + 1)
   share_of_whole_pixel(window, scale, kernel.end() - 1)
   share_of_whole_pixel(window, scale, kernel.end())
   prove kernel.first == 0 and kernel.end() == scale

@@ -132,5 +132,4 @@ proof fn rounding_keeps_order(a: Int, b: Int, c: Int, d: Int, total: Size) {
 
   (low, high) = (nearest(total * a, b), nearest(total * c, d))
   prove (2 * low - 1) * b * d <= 2 * total * a * d
-  prove total * a * d <= total * c * b
 }

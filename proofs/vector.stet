@@ -130,6 +130,7 @@ proof fn no_row_bleeds(job: Job, line: [u8], band: Band, color: Color, row: Int,
     around_row(job, line, band, color, row, left + tap - shape.left)
   }
 
+  // So the pass across reads just the model's columns.
   prove bytes_at(line, at, taps) == column_levels(shape, down, left, top, taps)
 }
 
