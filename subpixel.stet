@@ -2,8 +2,9 @@
 
 pub module
 
-// A program can only say `must not panic` too if no `proved require` here calls ordinary code, even
-// through a spec function or a closure. Run slow/must_not_panic.sh after you change one.
+// A `proved require` that calls ordinary code, even through a spec function or a closure, can pass
+// here and still break a program's own `must not panic`. Run slow/must_not_panic.sh if you edit
+// one.
 must be proved
 must not panic
 must terminate
