@@ -339,3 +339,95 @@ test "a higher weight keeps no core" {
   bytes = drawn_on(0, dot_of(180, 190, 250), Ink { ..white, weight: 130 })
   expect_pixels(bytes, [[245.5, 251.5, 255, 7]])
 }
+
+test "on turned stripes, a lighter bar is drawn down a surface with padded rows" {
+  layout = Layout.rgb_stripes().rotated(:counterclockwise)
+  filter = subpixel.choose(layout, Scale { x: 1, y: 3 }).filter
+  bar = filter.apply(Shape.new([255, 255, 255], 1, 3))
+  expect bar == Coverage {
+    bounds: rectangle(0, -1, 1, 3),
+    red: [85, 170, 0],
+    green: [0, 255, 0],
+    blue: [0, 170, 85],
+  }
+
+  var bytes: List<u8> = [7, 0, 0, 0, 9, 9, 7, 0, 0, 0, 9, 9, 7, 0, 0, 0]
+  surface = Surface { width: 1, height: 3, stride: 6, order: :xrgb }
+  repaint = surface.draw(edit bytes, [at(bar, 0, 1)], Ink { ..white, weight: 85 })
+  expect repaint == rectangle(0, 0, 1, 3)
+  expect_pixels(bytes[0..4], [[7, 144.8, 0, 0]])
+  expect_pixels(bytes[6..10], [[7, 198.6, 237.5, 198.6]])
+  expect_pixels(bytes[12..16], [[7, 0, 0, 144.8]])
+  expect bytes[4..6] == [9, 9] and bytes[10..12] == [9, 9]
+}
+
+test "letters that join in separate calls leave a seam" {
+  var bytes = pixels(6, 255)
+  surface = one_row(6, :rgbx)
+  expect surface.draw(edit bytes, [at(dash, 1, 0)], black) == rectangle(0, 0, 4, 1)
+  expect surface.draw(edit bytes, [at(dash, 3, 0)], black) == rectangle(2, 0, 4, 1)
+  expect_pixels(bytes, [
+    [255, 255, 213, 7],
+    [156, 0, 0, 7],
+    [0, 0, 130, 7],
+    [130, 0, 0, 7],
+    [0, 0, 156, 7],
+    [213, 255, 255, 7],
+  ])
+}
+
+test "a blank letter changes no byte, but its bounds are still repainted" {
+  filter = subpixel.choose(Layout.rgb_stripes(), Scale { x: 3, y: 1 }).filter
+  blank = filter.apply(Shape.new(List.filled(6, u8(0)), 6, 1))
+  expect blank == even(rectangle(-1, 0, 4, 1), 0)
+
+  var bytes = pixels(6, 9)
+  repaint = one_row(6, :rgbx).draw(edit bytes, [at(blank, 2, 0)], Ink { ..white, weight: 200 })
+  expect repaint == rectangle(1, 0, 4, 1) and bytes == pixels(6, 9)
+}
+
+test "a weight of 99 or 101 moves a coverage by at most two levels" {
+  dot = dot_of(200, 220, 255)
+  (lighter, heavier) = (
+    drawn_on(255, dot, Ink { ..black, weight: 99 }),
+    drawn_on(255, dot, Ink { ..black, weight: 101 }),
+  )
+  expect lighter == drawn_on(255, dot_of(199, 219, 253), black)
+  expect heavier == drawn_on(255, dot_of(202, 222, 255), black)
+  expect_pixels(lighter, [[129.02, 104.97, 21.7, 7]])
+  expect_pixels(heavier, [[125.8, 100.7, 0, 7]])
+}
+
+// Draws three dots on four bytes, which mustn't change. The last two dots have no green plane.
+fn refusal_of_bad_dots(surface: Surface, clip: [Bounds]? = none) -> Text {
+  good = dot_of(255, 255, 255)
+  bad = Coverage { ..good, green: [] }
+  var bytes = pixels(1, 0)
+  _ = surface.draw(
+    edit bytes,
+    [at(good, 0, 0), at(bad, 0, 0), at(bad, 0, 0)],
+    white,
+    clip,
+  ) catch e {
+    expect bytes == pixels(1, 0)
+    return "{e}"
+  }
+
+  "nothing was refused"
+}
+
+test "the first bad letter is named, even if the clip is empty" {
+  text = "the planes of letter 1 aren't the size of its bounds"
+  expect refusal_of_bad_dots(one_row(1, :rgbx)) == text
+  expect refusal_of_bad_dots(one_row(1, :rgbx), clip: []) == text
+}
+
+test "a bad surface is named before a bad letter" {
+  pixel = one_row(1, :rgbx)
+  expect refusal_of_bad_dots(Surface { ..pixel, stride: 3 })
+    == "the surface's stride is shorter than a row"
+  expect refusal_of_bad_dots(Surface { ..pixel, height: 2 })
+    == "the surface's bytes end before its last row does"
+  expect refusal_of_bad_dots(Surface { ..pixel, height: -1 })
+    == "the surface's width or height is negative"
+}

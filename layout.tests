@@ -25,6 +25,17 @@ test "a light outside its pixel, or with no area, is refused" {
   expect Layout.new(whole, whole, bad) fails BadLight { color: :blue }
 }
 
+fn refusal_of_green(green: Light) -> Text {
+  _ = Layout.new(whole, green, whole) catch e { return "{e}" }
+  "nothing was refused"
+}
+
+test "a light's edges are rounded before they're checked" {
+  expect Layout.new(whole, stripe(-0.0001, 1.0001), whole).light(:green) == whole
+  expect refusal_of_green(each(stripe(-0.0002, 1.0), stripe(0.5, 0.5001)))
+    == "the green light must lie inside its pixel, and have some area"
+}
+
 test "a light in the top left corner goes round with the screen" {
   layout = Layout.new(Light { left: 0.0, top: 0.0, right: 0.25, bottom: 0.5 }, whole, whole)
   expect layout.rotated(:upright) == layout

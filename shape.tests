@@ -15,6 +15,17 @@ test "sizes that don't describe the samples are refused" {
   expect Shape.new(seven, Int.max_value(), Int.max_value()) fails :too_few_samples
 }
 
+fn refusal(width: Int, height: Int, stride: Int) -> Text {
+  _ = Shape.new(seven, width, height, stride: stride) catch e { return "{e}" }
+  "nothing was refused"
+}
+
+test "a shape is refused for its size, or else its stride, or else its samples" {
+  expect refusal(-1, 2, stride: -5) == "the shape's width or height is negative"
+  expect refusal(4, 9, stride: 3) == "the shape's stride is less than its width"
+  expect refusal(4, 2, stride: 4) == "the shape's samples end before its last row does"
+}
+
 test "a shape with no width or no height is empty" {
   expect Shape.new([], 0, Int.max_value()).is_empty() and Shape.new([], 5, 0).is_empty()
 }

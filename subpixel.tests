@@ -66,6 +66,13 @@ test "on turned stripes, bars get color and stems don't" {
   }
 }
 
+test "a shape with no height has empty bounds at the origin, wherever it is" {
+  filter = choose(Layout.rgb_stripes(), thirds_across).filter
+  bounds = Bounds { left: 0, top: 0, width: 0, height: 0 }
+  expect filter.apply(Shape.new([], 5, 0, left: 30, top: -2))
+    == Coverage { bounds, red: [], green: [], blue: [] }
+}
+
 test "a limit of 0 on stripes falls back to gray" {
   layout = Layout.rgb_stripes().rotated(each(Rotation.all))
   chosen = choose(layout, quarters, max_fringe: 0)
