@@ -1,6 +1,5 @@
 // Rectangles of a surface's pixels.
 
-import ./draw_model { is_in }
 import ./shape { Bounds }
 import ./tile { tile_size }
 
@@ -10,9 +9,14 @@ internal data Area { left: Size, top: Size, right: Size, bottom: Size }
 
 internal const no_area = Area { left: 0, top: 0, right: 0, bottom: 0 }
 
-internal fn Area.is_empty(self) -> Bool { @right <= @left or @bottom <= @top }
+internal fn Area.is_empty(self) -> Bool {
+  claim result == @spec_is_empty()
 
-internal spec fn Area.has_pixels(self) -> Bool { @left < @right and @top < @bottom }
+  @right <= @left or @bottom <= @top
+}
+
+// Proofs use this twin. A `proved require` that called `is_empty` would break `must not panic`.
+internal spec fn Area.spec_is_empty(self) -> Bool { @right <= @left or @bottom <= @top }
 
 internal spec fn Area.has(self, x: Int, y: Int) -> Bool {
   @left <= x < @right and @top <= y < @bottom
@@ -24,10 +28,10 @@ internal spec fn Area.holds(self, other: Area) -> Bool {
 
 // The part of this area that's in the bounds, once they're moved by `x` and `y`.
 internal fn Area.crop(self, bounds: Bounds, x: Int, y: Int) -> Area {
-  claim result.is_empty() or @holds(result)
+  claim result.spec_is_empty() or @holds(result)
   claim every pixel: (Int, Int) {
     result.has(pixel.0, pixel.1)
-      == (@has(pixel.0, pixel.1) and is_in(bounds, pixel.0 - x, pixel.1 - y))
+      == (@has(pixel.0, pixel.1) and bounds.spec_has(pixel.0 - x, pixel.1 - y))
   }
 
   left = max(i128(bounds.left) + x, @left)
@@ -60,10 +64,10 @@ internal fn Area.join(self, other: Area) -> Area {
 }
 
 internal fn join_all(areas: [Area]) -> Area {
-  claim every area in areas { area.is_empty() or result.holds(area) }
+  claim every area in areas { area.spec_is_empty() or result.holds(area) }
   claim result == no_area
-    or ((any area in areas { not area.is_empty() and area.right == result.right })
-      and (any area in areas { not area.is_empty() and area.bottom == result.bottom }))
+    or ((any area in areas { not area.spec_is_empty() and area.right == result.right })
+      and (any area in areas { not area.spec_is_empty() and area.bottom == result.bottom }))
 
   var all = no_area
   for area in areas { all = all.join(area) }
@@ -123,7 +127,7 @@ internal inline fn sort_into_strips(
   whole: Area,
   direction: Direction,
 ) -> List<List<Size>> {
-  proved require whole.has_pixels(), every i in chosen { i < areas.size }
+  proved require not whole.spec_is_empty(), every i in chosen { i < areas.size }
   claim result.size == whole.strip_count(direction)
   claim every n, strip in result { strip == among(areas, chosen, whole.strip(direction, n)) }
 

@@ -34,7 +34,7 @@ internal spec fn score_alone(layout: Layout, filter: Filter) -> Score {
 }
 
 internal fn scores(layout: Layout, scale: Scale, filters: [Filter]) -> List<Score> {
-  proved require every filter in filters { filter.has_scale(scale) }
+  proved require every filter in filters { filter.spec_scale() == scale }
   claim result.size == filters.size
   claim every i, filter in filters { result[i] == score_alone(layout, filter) }
 
@@ -80,7 +80,7 @@ fn sum_of_squared_ideals() -> F64 {
 type Batch { fringe: Row = [0.0; lanes], squared_error: Row = [0.0; lanes] }
 
 fn totals_of(layout: Layout, scale: Scale, filters: [Filter]) -> List<Totals> {
-  proved require every filter in filters { filter.has_scale(scale) }
+  proved require every filter in filters { filter.spec_scale() == scale }
   claim result.size == filters.size
   claim every i, filter in filters { identical(result[i], totals_alone(layout, filter)) }
 

@@ -73,7 +73,7 @@ internal data Band { top: Int, rows: Size, pitch: Size }
 
 // The shape isn't empty, and the band is within two pixels of it.
 internal spec fn Band.is_near(self, shape: Shape, scale: Int) -> Bool {
-  shape.has_samples()
+  not shape.spec_is_empty()
     and (@top + 2) * scale >= shape.top
     and (@top + @rows - 2) * scale <= shape.top + shape.height
 }

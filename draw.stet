@@ -7,8 +7,7 @@ part proofs/draw
 
 import ./area { Area, among, join_all, meets, no_area, sort_into_strips }
 import ./draw_model {
-  Drawing, color_of, coverage_at, fits, has_whole_planes, is_in, is_in_clip, is_in_letter, is_on,
-  letter_level, x_of, y_of,
+  Drawing, color_of, coverage_at, fits, is_in_clip, is_in_letter, is_on, letter_level, x_of, y_of,
 }
 import ./layout { Color }
 import ./letter { Ink, Letter, normal_weight }
@@ -26,7 +25,7 @@ internal fn draw(
   spec drawing = Drawing { surface, letters, ink, clip }
 
   proved require fits(surface, bytes.size),
-    every letter in letters { has_whole_planes(letter.coverage) }
+    every letter in letters { letter.coverage.spec_is_whole() }
   claim every at in 0..bytes.size { bytes[at] == drawing.byte(at, (old bytes)[at]) }
   claim drawing.is_within(result)
   claim result == Bounds { left: 0, top: 0, width: 0, height: 0 }

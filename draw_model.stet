@@ -57,11 +57,7 @@ internal spec fn Drawing.draws(self, x: Int, y: Int) -> Bool {
 
 internal spec fn is_in_clip(clip: [Bounds]?, x: Int, y: Int) -> Bool {
   rectangles = clip else return true
-  any rectangle in rectangles { is_in(rectangle, x, y) }
-}
-
-internal spec fn is_in(bounds: Bounds, x: Int, y: Int) -> Bool {
-  0 <= x - bounds.left < bounds.width and 0 <= y - bounds.top < bounds.height
+  any rectangle in rectangles { rectangle.spec_has(x, y) }
 }
 
 // The letters' coverages are added, up to 255.
@@ -72,7 +68,7 @@ internal spec fn coverage_at(letters: [Letter], color: Color, x: Int, y: Int) ->
 }
 
 internal spec fn is_in_letter(letter: Letter, x: Int, y: Int) -> Bool {
-  is_in(letter.coverage.bounds, x - letter.x, y - letter.y)
+  letter.coverage.bounds.spec_has(x - letter.x, y - letter.y)
 }
 
 internal spec fn letter_level(letter: Letter, color: Color, x: Int, y: Int) -> u8 {
@@ -115,7 +111,7 @@ spec fn total_at(letters: [Letter], color: Color, x: Int, y: Int) -> Int {
 // The rectangle holds every pixel that's drawn.
 internal spec fn Drawing.is_within(self, bounds: Bounds) -> Bool {
   every pixel: (Int, Int) {
-    if @draws(pixel.0, pixel.1) { is_in(bounds, pixel.0, pixel.1) }
+    if @draws(pixel.0, pixel.1) { bounds.spec_has(pixel.0, pixel.1) }
   }
 }
 
@@ -177,10 +173,4 @@ internal spec fn fits(surface: Surface, size: Int) -> Bool {
     and (surface.width == 0
       or surface.height == 0
       or (surface.height - 1) * surface.stride + 4 * surface.width <= size)
-}
-
-internal spec fn has_whole_planes(coverage: Coverage) -> Bool {
-  every color: Color {
-    coverage.plane(color).size == coverage.bounds.width * coverage.bounds.height
-  }
 }

@@ -52,7 +52,7 @@ pub fn Filter.new(layout: Layout, scale: Scale, recipe: Recipe) -> Filter {
   claim terminates
   claim result.x == Axis.new(layout.x, scale.x, recipe)
     and result.y == Axis.new(layout.y, scale.y, recipe)
-  claim result.scale() == scale
+  claim result.spec_scale() == scale
 
   (x, y) = (Axis.new(layout.x, scale.x, recipe), Axis.new(layout.y, scale.y, recipe))
   Filter { plan: Plan.new(x, y), x, y }
@@ -61,11 +61,14 @@ pub fn Filter.new(layout: Layout, scale: Scale, recipe: Recipe) -> Filter {
 // Plain gray, which is the same for every layout.
 pub fn Filter.gray(scale: Scale) -> Filter { Filter.new(Layout.rgb_stripes(), scale, gray_recipe) }
 
-pub fn Filter.scale(self) -> Scale { Scale { x: @x.scale, y: @y.scale } }
+pub fn Filter.scale(self) -> Scale {
+  claim result == @spec_scale()
 
-internal spec fn Filter.has_scale(self, scale: Scale) -> Bool {
-  @x.scale == scale.x and @y.scale == scale.y
+  Scale { x: @x.scale, y: @y.scale }
 }
+
+// Proofs use this twin. A `proved require` that called `scale` would break `must not panic`.
+internal spec fn Filter.spec_scale(self) -> Scale { Scale { x: @x.scale, y: @y.scale } }
 
 // Filters a shape that was drawn at this filter's scale.
 pub fn Filter.apply(self, shape: Shape) -> Coverage {
@@ -87,7 +90,7 @@ pub fn Filter.apply(self, shape: Shape) -> Coverage {
   // The bounds cut off no coverage.
   claim every light: (Color, Int, Int) {
     (color, x, y) = light
-    if not result.bounds.has(x, y) { pixel_level(self, shape, color, x, y) == 0 }
+    if not result.bounds.spec_has(x, y) { pixel_level(self, shape, color, x, y) == 0 }
   }
 
   coverage = vector.apply(self, shape)
@@ -98,7 +101,7 @@ pub fn Filter.apply(self, shape: Shape) -> Coverage {
 // The pixels that a shape lies in, padded by those that the filter can spread it into. They depend
 // on where the shape is and on its size, and not on its samples.
 pub fn Filter.bounds(self, shape: Shape) -> Bounds {
-  claim if shape.is_empty() {
+  claim if shape.spec_is_empty() {
     result == Bounds { left: 0, top: 0, width: 0, height: 0 }
   } else {
     @x.pads(shape.left, shape.width, result.left, result.width)

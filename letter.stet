@@ -7,12 +7,6 @@ import ./shape { Coverage }
 // A coverage, moved right and down by whole pixels. It's borrowed, so placing it copies nothing.
 pub data Letter { coverage: read Coverage, x: Int, y: Int }
 
-// Whether each plane has just one byte for every pixel in the bounds.
-internal fn Letter.is_valid(self) -> Bool {
-  pixels = i128(@coverage.bounds.width) * @coverage.bounds.height
-  @coverage.red.size == pixels and @coverage.green.size == pixels and @coverage.blue.size == pixels
-}
-
 // `letter` is a position in the call's list of letters.
 pub data BadCoverage { letter: Size }
 

@@ -157,11 +157,11 @@ internal proof fn even_stays_even(
 }
 
 internal proof fn outside_is_empty(filter: Filter, shape: Shape, color: Color, x: Int, y: Int) {
-  require not filter.bounds(shape).has(x, y)
+  require not filter.bounds(shape).spec_has(x, y)
   claim pixel_level(filter, shape, color, x, y) == 0
 
   // The pixel's window lies wholly to one side of the shape.
-  prove shape.is_empty()
+  prove shape.spec_is_empty()
     or filter.x.misses(color, x, shape.left, shape.left + shape.width)
     or filter.y.misses(color, y, shape.top, shape.top + shape.height)
 
@@ -183,6 +183,6 @@ internal proof fn planes_have_every_pixel(filter: Filter, shape: Shape, coverage
     coverage.at(color, x, y) == pixel_level(filter, shape, color, x, y)
   } by {
     (color, x, y) = light
-    if not bounds.has(x, y) { outside_is_empty(filter, shape, color, x, y) }
+    if not bounds.spec_has(x, y) { outside_is_empty(filter, shape, color, x, y) }
   }
 }

@@ -34,7 +34,7 @@ fn plane(filter: Filter, shape: Shape, color: Color) -> List<u8> {
 internal fn coverage_at(filter: Filter, shape: Shape, color: Color, x: Int, y: Int) -> u8 {
   claim if is_surrounded_by(255, filter, shape, x, y) { result == 255 }
   claim if is_surrounded_by(0, filter, shape, x, y) { result == 0 }
-  claim if not filter.bounds(shape).has(x, y) { result == 0 }
+  claim if not filter.bounds(shape).spec_has(x, y) { result == 0 }
   claim result == pixel_level(filter, shape, color, x, y)
 
   across = filter.x.kernels[Int(color)]
@@ -99,7 +99,7 @@ fn sample_at(shape: Shape, x: Int, y: Int) -> u8 {
 
 // The window of a pixel outside the bounds lies wholly to one side of the shape.
 proof fn outside_misses_shape(filter: Filter, shape: Shape, color: Color, x: Int, y: Int) {
-  claim if not shape.is_empty() and not filter.bounds(shape).has(x, y) {
+  claim if not shape.spec_is_empty() and not filter.bounds(shape).spec_has(x, y) {
     filter.x.misses(color, x, shape.left, shape.left + shape.width)
       or filter.y.misses(color, y, shape.top, shape.top + shape.height)
   }

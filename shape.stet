@@ -45,10 +45,14 @@ pub fn Shape.new(
       and (width == 0 or height == 0 or (height - 1) * (stride else width) + width <= samples.size))
 
   claim if succeeds {
-    result.is_empty() == (width == 0 or height == 0) and result.left == left and result.top == top
+    result.spec_is_empty() == (width == 0 or height == 0)
+      and result.left == left
+      and result.top == top
   }
 
-  claim if succeeds and not result.is_empty() { result.width == width and result.height == height }
+  claim if succeeds and not result.spec_is_empty() {
+    result.width == width and result.height == height
+  }
 
   // The shape that's filtered is the one that the caller described.
   claim if succeeds {
@@ -70,9 +74,14 @@ pub fn Shape.new(
   Shape { samples, width, height, stride: if height == 1 { width } else { step }, left, top }
 }
 
-pub fn Shape.is_empty(self) -> Bool { @width == 0 or @height == 0 }
+pub fn Shape.is_empty(self) -> Bool {
+  claim result == @spec_is_empty()
 
-internal spec fn Shape.has_samples(self) -> Bool { @width > 0 and @height > 0 }
+  @width == 0 or @height == 0
+}
+
+// Proofs use this twin. A `proved require` that called `is_empty` would break `must not panic`.
+internal spec fn Shape.spec_is_empty(self) -> Bool { @width == 0 or @height == 0 }
 
 // The samples up to the end of the last row. A caller may have lent more than those.
 internal inline fn Shape.own_samples(self) -> [u8] {
@@ -85,9 +94,14 @@ internal inline fn Shape.own_samples(self) -> [u8] {
 pub data Bounds { left: Int, top: Int, width: Size, height: Size }
 
 pub fn Bounds.has(self, x: Int, y: Int) -> Bool {
-  claim result == (0 <= x - @left < @width and 0 <= y - @top < @height)
+  claim result == @spec_has(x, y)
 
   @left <= x < i128(@left) + @width and @top <= y < i128(@top) + @height
+}
+
+// Proofs use this twin. A `proved require` that called `has` would break `must not panic`.
+internal spec fn Bounds.spec_has(self, x: Int, y: Int) -> Bool {
+  0 <= x - @left < @width and 0 <= y - @top < @height
 }
 
 // How much of each light a shape covers, from 0 to 255. Each color has a byte for every pixel in
@@ -108,4 +122,17 @@ pub fn Coverage.at(self, color: Color, x: Int, y: Int) -> u8 {
 
   if not @bounds.has(x, y) { return 0 }
   @plane(color)[(y - @bounds.top) * @bounds.width + (x - @bounds.left)]
+}
+
+// Whether each plane has just one byte for every pixel in the bounds.
+internal fn Coverage.is_whole(self) -> Bool {
+  claim result == @spec_is_whole()
+
+  pixels = i128(@bounds.width) * @bounds.height
+  @red.size == pixels and @green.size == pixels and @blue.size == pixels
+}
+
+// Proofs use this twin. A `proved require` that called `is_whole` would break `must not panic`.
+internal spec fn Coverage.spec_is_whole(self) -> Bool {
+  every color: Color { @plane(color).size == @bounds.width * @bounds.height }
 }

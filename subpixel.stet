@@ -3,8 +3,10 @@
 pub module
 
 // A `proved require` that calls ordinary code, even through a spec function or a closure, can pass
-// here and still break a program's own `must not panic`. Run slow/must_not_panic.sh if you edit
-// one.
+// here and still break a program's own `must not panic`, whose release only assumes that the code
+// returns. So where one needs a function `f`, that has a twin `spec_f` just below it, and claims to
+// equal it. Code that runs calls `f`, and all claims and proofs call `spec_f`.
+// The gate won't notice a slip, so run slow/must_not_panic.sh if you edit a `proved require`.
 must be proved
 must not panic
 must terminate

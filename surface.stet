@@ -1,9 +1,7 @@
 // Says how a caller's bytes are laid out as pixels.
 
 import ./draw
-import ./draw_model {
-  Drawing, color_of, ends_are_exact, fits, has_whole_planes, is_in, is_in_clip, x_of, y_of,
-}
+import ./draw_model { Drawing, color_of, ends_are_exact, fits, is_in_clip, x_of, y_of }
 import ./layout { Color }
 import ./letter { BadCoverage, Ink, Letter }
 import ./shape { Bounds }
@@ -80,7 +78,7 @@ pub fn Surface.draw(
   claim never panics
   claim terminates
   claim succeeds
-    == (fits(self, bytes.size) and every letter in letters { has_whole_planes(letter.coverage) })
+    == (fits(self, bytes.size) and every letter in letters { letter.coverage.spec_is_whole() })
   claim if fails { bytes == old bytes }
 
   // Every byte is just what the model gives.
@@ -99,7 +97,7 @@ pub fn Surface.draw(
     every at in 0..bytes.size {
       (x, y) = (x_of(self, at), y_of(self, at))
       bytes[at] == (old bytes)[at]
-        or (color_of(self, at) is not none and is_in_clip(clip, x, y) and is_in(result, x, y))
+        or (color_of(self, at) is not none and is_in_clip(clip, x, y) and result.spec_has(x, y))
     }
   }
 
@@ -107,7 +105,7 @@ pub fn Surface.draw(
   claim if succeeds { drawing.is_exact_at_both_ends(bytes, old bytes) }
 
   @check(bytes)
-  if letters.find_where(letter => not letter.is_valid()) is some(letter) {
+  if letters.find_where(letter => not letter.coverage.is_whole()) is some(letter) {
     fail BadCoverage { letter }
   }
 

@@ -6,9 +6,7 @@ part proofs/tile
 import masks
 import ./area { Area, no_area }
 import ./blend { blend }
-import ./draw_model {
-  color_at, color_of, fits, has_whole_planes, is_in_letter, letter_level, weighted, x_of, y_of,
-}
+import ./draw_model { color_at, color_of, fits, is_in_letter, letter_level, weighted, x_of, y_of }
 import ./layout { Color }
 import ./letter { Ink, Letter }
 import ./model { byte_at }
@@ -60,7 +58,7 @@ internal fn Tile.new(area: Area) -> Tile {
 
 // Lets part of the tile be drawn.
 internal simd fn Tile.allow(edit self, part: Area) {
-  proved require @area.holds(part), part.has_pixels()
+  proved require @area.holds(part), not part.spec_is_empty()
   claim @area == old @area and @rows == old @rows
   claim every pixel: (Int, Int) {
     (x, y) = pixel
@@ -74,7 +72,7 @@ internal simd fn Tile.allow(edit self, part: Area) {
 
 // Adds the part of a letter that's in `inked`, which is within both its bounds and the tile.
 internal simd fn Tile.add(edit self, letter: Letter, inked: Area) {
-  proved require @area.holds(inked), has_whole_planes(letter.coverage), is_part_of(letter, inked)
+  proved require @area.holds(inked), letter.coverage.spec_is_whole(), is_part_of(letter, inked)
   claim @area == old @area and @allowed == old @allowed
   claim @has_added(old self, letter, inked, no_area)
 

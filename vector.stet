@@ -83,15 +83,15 @@ internal fn apply_to_row(filter: Filter, shape: Shape, y: Int) -> Coverage {
 }
 
 spec fn is_padded(filter: Filter, shape: Shape, bounds: Bounds) -> Bool {
-  shape.has_samples()
+  not shape.spec_is_empty()
     and filter.x.pads(shape.left, shape.width, bounds.left, bounds.width)
     and Band { top: bounds.top, rows: bounds.height, pitch: 0 }.is_near(shape, filter.y.scale)
 }
 
 inline fn apply_in_bands(filter: Filter, shape: Shape, bounds: Bounds, band_size: u16) -> Coverage {
-  proved require not shape.has_samples() or is_padded(filter, shape, bounds)
+  proved require shape.spec_is_empty() or is_padded(filter, shape, bounds)
   claim result.bounds == bounds
-  claim shape.is_empty() or Job { filter, shape, bounds }.has_planes(result, bounds.height)
+  claim shape.spec_is_empty() or Job { filter, shape, bounds }.has_planes(result, bounds.height)
 
   var coverage = Coverage { bounds, red: [], green: [], blue: [] }
   if shape.is_empty() { return coverage }

@@ -187,7 +187,7 @@ proof fn starts_nearby(job: Job, row: Int) {
 proof fn lanes_are_columns(job: Job, columns: Columns, row: Int, x: Int) {
   spec shape = job.shape
 
-  require not shape.is_empty(),
+  require not shape.spec_is_empty(),
     x >= 0,
     columns.at == job.start_of(row) + x,
     columns.stride == shape.stride

@@ -9,7 +9,7 @@ spec fn Scene.drawing(self) -> Drawing {
 spec fn Scene.is_sound(self, size: Int) -> Bool {
   fits(@surface, size)
     and @has_areas()
-    and every letter in @letters { has_whole_planes(letter.coverage) }
+    and every letter in @letters { letter.coverage.spec_is_whole() }
 }
 
 // The areas stand for the letters and the clip.
@@ -17,7 +17,7 @@ spec fn Scene.has_areas(self) -> Bool {
   opaque
 
   @inked.size == @letters.size
-    and (every area in @inked { not area.has_pixels() or @is_on_surface(area) })
+    and (every area in @inked { area.spec_is_empty() or @is_on_surface(area) })
     and (every i, area in @inked {
       every pixel: (Int, Int) {
         (x, y) = pixel
@@ -54,7 +54,7 @@ spec fn reaching(areas: [Area], part: Area) -> [Size] {
 // An area can be drawn with just these letters and rectangles.
 spec fn Scene.is_ready(self, size: Int, area: Area, letters: [Size], clip: [Size]) -> Bool {
   @is_sound(size)
-    and area.has_pixels()
+    and not area.spec_is_empty()
     and @is_on_surface(area)
     and letters == reaching(@inked, area)
     and clip == reaching(@allowed, area)
@@ -77,7 +77,7 @@ spec fn Scene.is_repaint(self, repaint: Area, area: Area) -> Bool {
 
 spec fn Scene.is_tight(self, area: Area) -> Bool {
   drawing = @drawing()
-  area.is_empty()
+  area.spec_is_empty()
     or (drawing.draws_in_column(area.left)
       and drawing.draws_in_column(area.right - 1)
       and drawing.draws_in_row(area.top)
@@ -92,7 +92,7 @@ proof fn drawn_is_in_both(scene: Scene, x: Int, y: Int) {
 
 proof fn span_has_everything(scene: Scene, size: Size, span: Area) {
   require scene.is_sound(size), span == join_all(scene.inked).overlap(join_all(scene.allowed))
-  claim span.is_empty() or scene.is_on_surface(span)
+  claim span.spec_is_empty() or scene.is_on_surface(span)
   claim every pixel: (Int, Int) {
     if scene.drawing().draws(pixel.0, pixel.1) { span.has(pixel.0, pixel.1) }
   }
@@ -203,7 +203,7 @@ proof fn tile_has_the_drawing(
 spec fn Scene.holds_pair(self, repaint: Area, area: Area, i: Size, j: Size) -> Bool {
   if i >= @inked.size or j >= @allowed.size { return false }
   part = @allowed[j].overlap(@inked[i].overlap(area))
-  part.is_empty() or repaint.holds(part)
+  part.spec_is_empty() or repaint.holds(part)
 }
 
 spec fn Scene.holds_pairs(self, repaint: Area, area: Area, letters: [Size], clip: [Size]) -> Bool {

@@ -3,8 +3,7 @@
 part of tile
 
 internal spec fn is_part_of(letter: Letter, area: Area) -> Bool {
-  area.left < area.right
-    and area.top < area.bottom
+  not area.spec_is_empty()
     and is_in_letter(letter, area.left, area.top)
     and is_in_letter(letter, area.right - 1, area.bottom - 1)
 }
@@ -41,7 +40,7 @@ spec fn is_weighed(row: Row, before: Row, ink: Ink) -> Bool {
 proof fn run_is_in_plane(letter: Letter, x: Int, y: Int, count: Int, from: Int) {
   spec bounds = letter.coverage.bounds
 
-  require has_whole_planes(letter.coverage),
+  require letter.coverage.spec_is_whole(),
     count > 0,
     is_in_letter(letter, x, y),
     is_in_letter(letter, x + count - 1, y)
