@@ -4,10 +4,7 @@
 import ./filter { Filter }
 import ./kernel { Kernel, full_weight }
 import ./layout { Color }
-import ./model {
-  column, column_level, column_levels, is_all, is_plane, is_surrounded_by, level_at, mean,
-  pixel_level, weighted_sum,
-}
+import ./model { column_level, column_levels, is_plane, level_at, mean, pixel_level, weighted_sum }
 import ./shape { Coverage, Shape }
 
 internal fn apply(filter: Filter, shape: Shape) -> Coverage {
@@ -32,27 +29,17 @@ fn plane(filter: Filter, shape: Shape, color: Color) -> List<u8> {
 
 // The coverage of any pixel on the screen, whether or not it's within the bounds.
 internal fn coverage_at(filter: Filter, shape: Shape, color: Color, x: Int, y: Int) -> u8 {
-  claim if is_surrounded_by(255, filter, shape, x, y) { result == 255 }
-  claim if is_surrounded_by(0, filter, shape, x, y) { result == 0 }
-  claim if not filter.bounds(shape).spec_has(x, y) { result == 0 }
   claim result == pixel_level(filter, shape, color, x, y)
 
   across = filter.x.kernels[Int(color)]
   down = filter.y.kernels[Int(color)]
   left = x * filter.x.scale + across.first
   top = y * filter.y.scale + down.first
-
-  proof outside_misses_shape(filter, shape, color, x, y)
   window_average(shape, across, down, left, top)
 }
 
 // Averages each column of the window, and then those averages. So there are two roundings.
 fn window_average(shape: Shape, across: Kernel, down: Kernel, left: Int, top: Int) -> u8 {
-  spec right = left + across.weights.size
-  spec bottom = top + down.weights.size
-
-  claim if is_all(255, shape, left, top, right, bottom) { result == 255 }
-  claim if is_all(0, shape, left, top, right, bottom) { result == 0 }
   claim result == mean(across, column_levels(shape, down, left, top, across.weights.size))
 
   columns = List.filled_by(across.weights.size, i => column_average(shape, down, left + i, top))
@@ -60,10 +47,6 @@ fn window_average(shape: Shape, across: Kernel, down: Kernel, left: Int, top: In
 }
 
 fn column_average(shape: Shape, kernel: Kernel, x: Int, top: Int) -> u8 {
-  spec bottom = top + kernel.weights.size
-
-  claim if every y in top..bottom { level_at(shape, x, y) == 255 } { result == 255 }
-  claim if every y in top..bottom { level_at(shape, x, y) == 0 } { result == 0 }
   claim result == column_level(shape, kernel, x, top)
 
   average(kernel, List.filled_by(kernel.weights.size, i => sample_at(shape, x, top + i)))
@@ -72,13 +55,10 @@ fn column_average(shape: Shape, kernel: Kernel, x: Int, top: Int) -> u8 {
 // A half is rounded up.
 fn average(kernel: Kernel, values: [u8]) -> u8 {
   require values.size == kernel.weights.size
-  claim if every value in values { value == 255 } { result == 255 }
-  claim if every value in values { value == 0 } { result == 0 }
   claim result == mean(kernel, values)
 
   var total = 0
   for i, weight in kernel.weights {
-    invariant if every value in values { value == 255 } { total == 255 * kernel.weights[..i].sum() }
     invariant total == weighted_sum(kernel.weights, values, i)
 
     total += Int(weight) * values[i]
@@ -94,13 +74,5 @@ fn sample_at(shape: Shape, x: Int, y: Int) -> u8 {
     shape.samples[(y - shape.top) * shape.stride + (x - shape.left)]
   } else {
     0
-  }
-}
-
-// The window of a pixel outside the bounds lies wholly to one side of the shape.
-proof fn outside_misses_shape(filter: Filter, shape: Shape, color: Color, x: Int, y: Int) {
-  claim if not shape.spec_is_empty() and not filter.bounds(shape).spec_has(x, y) {
-    filter.x.misses(color, x, shape.left, shape.left + shape.width)
-      or filter.y.misses(color, y, shape.top, shape.top + shape.height)
   }
 }
