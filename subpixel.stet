@@ -77,7 +77,8 @@ pub fn choose(layout: Layout, scale: Scale, max_fringe: Size = default_max_fring
 
   claim never panics
   claim terminates
-  claim all.has(result)
+
+  // No candidate within the limit is sharper.
   claim every other in all {
     if other.score.fringe <= max_fringe {
       result.score.fringe <= max_fringe and other.score.sharpness <= result.score.sharpness
@@ -89,30 +90,19 @@ pub fn choose(layout: Layout, scale: Scale, max_fringe: Size = default_max_fring
     result.filter == Filter.gray(scale) and result.recipe == gray_recipe
   }
 
-  // If gray is within the limit, only a sharper filter takes its place.
-  claim if all[0].score.fringe <= max_fringe {
-    result.score.sharpness > all[0].score.sharpness or result == all[0]
-  }
-
-  // Any other tie goes to less fringe, and then to the earlier candidate.
+  // It's the one candidate that `is_preferred` and then their order pick out.
   claim any best in 0..all.size { result == all[best] and is_best(all, best, max_fringe) }
 
   // No recipe that's on offer would do better, if it were built and measured afresh.
   claim if measure(result.filter, layout) returns score { result.score == score }
   claim every recipe: Recipe {
-    if is_offered(recipe) and measure(Filter.new(layout, scale, recipe), layout) returns other {
-      other.fringe > max_fringe
-        or is_as_good(result.score, other)
-        or (result == all[0] and result.score.sharpness == other.sharpness)
+    if is_offered(recipe) and measure(Filter.new(layout, scale, recipe), layout) returns score {
+      other = Candidate { filter: Filter.new(layout, scale, recipe), recipe, score }
+      score.fringe > max_fringe or not is_preferred(other, result)
     }
   }
 
   sharpest_within(candidates(layout, scale), max_fringe)
-}
-
-spec fn is_as_good(score: Score, other: Score) -> Bool {
-  score.sharpness >= other.sharpness
-    and if score.sharpness == other.sharpness { score.fringe <= other.fringe }
 }
 
 spec fn is_offered(recipe: Recipe) -> Bool {
@@ -123,7 +113,8 @@ spec fn is_offered(recipe: Recipe) -> Bool {
 pub fn candidates(layout: Layout, scale: Scale) -> List<Candidate> {
   claim never panics
   claim terminates
-  claim result.size == 61 and result[0].filter == Filter.gray(scale)
+  claim result.size == 61
+  claim result[0].filter == Filter.gray(scale) and result[0].recipe == gray_recipe
   claim every recipe: Recipe {
     is_offered(recipe) == any candidate in result { candidate.recipe == recipe }
   }
@@ -176,31 +167,34 @@ fn sharpest_within(all: [Candidate], max_fringe: Size) -> Candidate {
     invariant is_best(all[..max(i, 1)], best, max_fringe)
 
     if candidate.score.fringe > max_fringe { continue }
-    (score, so_far) = (candidate.score, all[best].score)
-    is_better = if best == 0 { score.sharpness > so_far.sharpness } else { beats(score, so_far) }
-    if so_far.fringe > max_fringe or is_better { best = i }
+    if all[best].score.fringe > max_fringe or candidate.rank() > all[best].rank() { best = i }
   }
 
   all[best]
 }
 
+// The highest rank wins. So a tie in sharpness goes to gray, and then to less fringe.
+fn Candidate.rank(self) -> (Int, Bool, Int) {
+  (@score.sharpness, @recipe == gray_recipe, -@score.fringe)
+}
+
+// Of the candidates within the limit, none is preferred to the best, and the best is preferred to
+// all that come before it. If there are none, the best is the first.
 spec fn is_best(all: [Candidate], best: Int, max_fringe: Int) -> Bool {
   0 <= best < all.size
     and (best == 0 or all[best].score.fringe <= max_fringe)
     and every i, other in all {
       if other.score.fringe <= max_fringe {
-        all[best].score.fringe <= max_fringe and is_preferred(all[best].score, best, other.score, i)
+        all[best].score.fringe <= max_fringe
+          and not is_preferred(other, all[best])
+          and (i >= best or is_preferred(all[best], other))
       }
     }
 }
 
-// A tie in sharpness goes to gray, then to less fringe, and then to the earlier position.
-spec fn is_preferred(score: Score, at: Int, other: Score, other_at: Int) -> Bool {
-  if score.sharpness != other.sharpness { return score.sharpness > other.sharpness }
-  if at == 0 or other_at == 0 or score.fringe == other.fringe { return at <= other_at }
-  score.fringe < other.fringe
-}
-
-fn beats(a: Score, b: Score) -> Bool {
-  a.sharpness > b.sharpness or (a.sharpness == b.sharpness and a.fringe < b.fringe)
+// It's sharper, or else it alone is gray, or else it has less fringe.
+spec fn is_preferred(a: Candidate, b: Candidate) -> Bool {
+  if a.score.sharpness != b.score.sharpness { return a.score.sharpness > b.score.sharpness }
+  if (a.recipe == gray_recipe) != (b.recipe == gray_recipe) { return a.recipe == gray_recipe }
+  a.score.fringe < b.score.fringe
 }

@@ -3,11 +3,11 @@ type SmallScale = Int where 1 <= it <= 4
 const quarters = Scale { x: 4, y: 4 }
 const thirds_across = Scale { x: 3, y: 1 }
 
-// Returns the position of the winner among these fringes and sharpnesses.
+// Returns the position of the winner among these fringes and sharpnesses. The first is gray.
 fn winner(scores: [(Int, Int)], max_fringe: Size) -> Int? {
   all = List.filled_by(scores.size, i => Candidate {
     filter: Filter.gray(Scale { x: i + 1, y: 1 }),
-    recipe: gray_recipe,
+    recipe: recipes[i],
     score: Score { fringe: scores[i].0, sharpness: scores[i].1 },
   })
 
