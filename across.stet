@@ -11,6 +11,13 @@ import ./model { byte_at, bytes_at, mean, weighted_sum }
 // The pass writes whole blocks of this many pixels.
 internal const block_pixels = 64
 
+// A vector has this many bytes, so it holds the sums of a group of this many pixels.
+const vector_bytes = 64
+const group_pixels = 16
+
+// A kernel reads from its own pixel, and from the one on each side.
+const window_pixels = 3
+
 const max_quads = 4
 const max_weight = 127
 
@@ -72,14 +79,13 @@ internal fn Across.new(kernel: Kernel, scale: SamplesPerPixel) -> Across {
   Across { scale, runs }
 }
 
-fn has_own_shuffle(scale: SamplesPerPixel) -> Bool { scale <= 8 or scale == 12 }
-
 // The samples that the pass may read for so many pixels. They start with the pixel before the
-// first.
+// first. It works in whole blocks, a run can start anywhere in a pixel's window, and the last
+// vector that's loaded may reach past the samples that it's for.
 internal fn line_size(pixels: Size, scale: SamplesPerPixel) -> Size {
   proved require pixels * scale <= 1 << 55
 
-  (pixels.round_up(block_pixels) + 3) * scale + 64
+  (pixels.round_up(block_pixels) + window_pixels) * scale + vector_bytes
 }
 
 internal spec fn is_long_enough(line: [u8], pixels: Int, scale: Int) -> Bool {
@@ -111,6 +117,11 @@ internal spec fn pixel_in_line(kernel: Kernel, scale: Int, line: [u8], pixel: In
   mean(kernel, bytes_at(line, (pixel + 1) * scale + kernel.first, kernel.weights.size))
 }
 
+// Whether `Across.apply` has an arm for this scale. Those arms only read a pixel's worth of each
+// run, rounded up to whole quads, so `Across.new` has to cut shorter runs for them. Its claim fails
+// if it doesn't.
+fn has_own_shuffle(scale: SamplesPerPixel) -> Bool { scale <= 8 or scale == 12 }
+
 internal inline fn Across.apply(self, line: [u8], pixels: Size, edit out: List<u8>) {
   proved require is_long_enough(line, pixels, @scale)
   claim never panics
@@ -131,15 +142,19 @@ internal inline fn Across.apply(self, line: [u8], pixels: Size, edit out: List<u
     7 => apply_packed<7, 2>(@runs, line, pixels, edit out)
     8 => apply_packed<8, 2>(@runs, line, pixels, edit out)
     12 => apply_packed<12, 3>(@runs, line, pixels, edit out)
-    else => apply_spaced(@runs, @scale, line, pixels, edit out)
+    else => {
+      // This fails if `has_own_shuffle` has a scale with no arm above.
+      prove not has_own_shuffle(@scale)
+      apply_spaced(@runs, @scale, line, pixels, edit out)
+    }
   }
 
   proof blocks_have_pixels(self, out, old out, line, pixels)
   out.truncate(end)
 }
 
-// A block's weighted sums, in groups of 16 pixels. They start at a half, for rounding.
-type Sums = [[i32; 16]; 4]
+// A block's weighted sums, in groups. They start at a half, for rounding.
+type Sums = [[i32; group_pixels]; 4]
 
 const half = i32(full_weight / 2)
 
@@ -150,15 +165,17 @@ simd fn apply_packed<scale, quads>(runs: [Run], line: [u8], pixels: Size, edit o
   proved require job.is_safe_for(pixels), is_long_enough(line, pixels, scale)
   claim job.has_appended(out, old out, pixels.ceil_div(block_pixels))
 
+  // A block's samples end with the vectors that are loaded for its last group.
+  block_samples = (block_pixels - group_pixels) * scale + quads * vector_bytes
   for block in 0..pixels.ceil_div(block_pixels) {
-    var sums: Sums = [[half; 16]; 4]
+    var sums: Sums = [[half; group_pixels]; 4]
     for count, run in runs {
-      samples = line[block * block_pixels * scale + run.first..][..48 * scale + 64 * quads]
+      samples = line[block * block_pixels * scale + run.first..][..block_samples]
       for group in 0..4 {
         invariant job.has_summed(sums, block, count, group)
 
-        spec (pixel, before) = (block * block_pixels + 16 * group, sums[group])
-        words = load_packed<quads>(samples, 16 * group * scale)
+        spec (pixel, before) = (block * block_pixels + group_pixels * group, sums[group])
+        words = load_packed<quads>(samples, group_pixels * group * scale)
         proof packed_samples(job, bytes_of(words), samples, run, block, group)
         add_run<scale, quads>(edit sums[group], words, run)
         proof run_is_added(job, sums[group], before, bytes_of(words), scale, pixel, count)
@@ -202,13 +219,15 @@ simd fn apply_spaced(
   claim job.has_appended(out, old out, pixels.ceil_div(block_pixels))
 
   for block in 0..pixels.ceil_div(block_pixels) {
-    var sums: Sums = [[half; 16]; 4]
+    var sums: Sums = [[half; group_pixels]; 4]
     for count, run in runs {
       for group in 0..4 {
         invariant job.has_summed(sums, block, count, group)
 
-        spec (pixel, before) = (block * block_pixels + 16 * group, sums[group])
-        samples = line[(block * block_pixels + 16 * group) * scale + run.first..][..15 * scale + 16]
+        spec (pixel, before) = (block * block_pixels + group_pixels * group, sums[group])
+        samples = line[(block * block_pixels + group_pixels * group) * scale + run.first..][..15
+            * scale
+          + 16]
         words = load_spaced(samples, scale)
         proof spaced_samples(job, bytes_of(words), samples, run, pixel)
         add_run<16, max_quads>(edit sums[group], words, run)

@@ -31,6 +31,7 @@ internal type Down {
 }
   claim -@scale <= @kernel.first and @kernel.end() <= 2 * @scale
   claim @factors.is_empty() or @factors.size >= @kernel.weights.size
+  claim @factors.size is 0 | 3 | 4 | 6 | 8
   claim every tap, factors in @factors { are_factors(factors, weight_of(@kernel, tap)) }
 
 Down is Equal
@@ -53,7 +54,7 @@ internal fn Down.new(kernel: Kernel, scale: SamplesPerPixel) -> Down {
   var factors = List<Factors>()
   if weights.size <= max_taps and weights.all(weight => weight <= max_weight) {
     factors = weights.map(weight => factors_of(i8(-Int(weight))))
-    if factors.size is 2 | 5 | 7 { factors.push(factors_of(0)) }
+    factors.grow_to(unrolled_taps(weights.size), factors_of(0))
   }
 
   Down { kernel, scale, factors }
@@ -106,6 +107,15 @@ internal spec fn has_rows(
   }
 }
 
+// `Down.apply` has unrolled code for just these numbers of taps, since each is another copy of the
+// pass. A kernel that's between them is padded to the next, with a tap that weighs nothing.
+table unrolled_taps(weights: Size) -> Size {
+  0..=3 => 3
+  4     => 4
+  5..=6 => 6
+  else  => max_taps
+}
+
 internal inline fn Down.apply(self, shape: Shape, band: Band, edit out: [u8]) {
   proved require band.is_near(shape, @scale), has_clear_gaps(out, shape.width, band.pitch)
   proved require out.size >= band.rows * band.pitch + overrun
@@ -120,7 +130,11 @@ internal inline fn Down.apply(self, shape: Shape, band: Band, edit out: [u8]) {
     6 => apply_taps<6>(self, shape, band, edit out)
     8 => apply_taps<8>(self, shape, band, edit out)
     _ if @kernel.weights.size == 1 => apply_taps<1>(self, shape, band, edit out)
-    else => apply_taps<looped>(self, shape, band, edit out)
+    else => {
+      // This fails if `unrolled_taps` has a number with no arm above.
+      prove @factors.is_empty()
+      apply_taps<looped>(self, shape, band, edit out)
+    }
   }
 }
 

@@ -36,17 +36,22 @@ internal fn test_strokes(slant: Slant) -> List<Stroke> {
   }))
 }
 
-// All the test strokes of one slant, in a row of cells, so that one call can filter them. A cell is
-// a profile long and three pixels thick, and its first and last pixels are blank. Bars are in a
-// column instead.
+// A stroke is drawn in a cell that's a profile long. A filter reaches one pixel, so the cell's
+// first and last pixels are left blank to keep strokes apart, and the line of pixels that's
+// measured has one more on each side.
+const drawn_length = profile_size - 2
+const cell_thickness = 3
+
+// All the test strokes of one slant, in a row of cells, so that one call can filter them. A bar's
+// profile runs down, so bars are in a column instead.
 internal type Sheet {
   internal readonly slant: Slant,
   internal readonly scale: Scale,
   width: Size,
   samples: List<u8>,
 }
-  claim @width == (if @slant == :bar { 3 } else { sheet_pixels }) * @scale.x
-  claim @samples.size == 3 * sheet_pixels * @scale.x * @scale.y
+  claim @width == (if @slant == :bar { cell_thickness } else { sheet_pixels }) * @scale.x
+  claim @samples.size == cell_thickness * sheet_pixels * @scale.x * @scale.y
 
 internal const sheet_pixels = strokes_per_slant * profile_size
 
@@ -55,21 +60,21 @@ internal fn Sheet.new(slant: Slant, scale: Scale) -> Sheet {
   claim terminates
   claim result.scale == scale
 
-  width = (if slant == :bar { 3 } else { sheet_pixels }) * scale.x
-  samples = List.filled(3 * sheet_pixels * scale.x * scale.y, u8(0))
+  width = (if slant == :bar { cell_thickness } else { sheet_pixels }) * scale.x
+  samples = List.filled(cell_thickness * sheet_pixels * scale.x * scale.y, u8(0))
   var sheet = Sheet { slant, scale, width, samples }
   for i, stroke in test_strokes(slant) { sheet.draw(stroke, i * profile_size + 1) }
   sheet
 }
 
 fn Sheet.draw(edit self, stroke: Stroke, first_pixel: Size) {
-  require first_pixel + 7 <= sheet_pixels
+  require first_pixel + drawn_length <= sheet_pixels
 
   (slant, scale) = (@slant, @scale)
   (columns, rows, corner) = if slant == :bar {
-    (3 * scale.x, 7 * scale.y, first_pixel * scale.y * @width)
+    (cell_thickness * scale.x, drawn_length * scale.y, first_pixel * scale.y * @width)
   } else {
-    (7 * scale.x, 3 * scale.y, first_pixel * scale.x)
+    (drawn_length * scale.x, cell_thickness * scale.y, first_pixel * scale.x)
   }
 
   // In these units, a stroke's edges and a sample's middle are whole numbers.
@@ -115,12 +120,14 @@ internal fn Sheet.filtered(self, filter: Filter) -> Profiles {
     panic("a sheet has a sample for each position")
   }
 
+  // Only the middle line of pixels is wanted. The vector code can work out one row alone, but not
+  // one column, so a sheet of bars is filtered whole and its middle column is picked out.
   var profiles: Profiles = [[0; sheet_pixels]; 3]
   if @slant == :bar {
     coverage = filter.apply(shape)
     bounds = coverage.bounds
     prove shape.height == sheet_pixels * @scale.y
-    prove bounds.left <= 0 and bounds.left + bounds.width >= 3
+    prove bounds.left <= 0 and bounds.left + bounds.width >= cell_thickness
     prove bounds.top <= 0 and bounds.top + bounds.height >= sheet_pixels
     for c, color in Color.all {
       middle = coverage.plane(color)[1 - bounds.left - bounds.top * bounds.width..]
