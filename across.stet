@@ -5,8 +5,8 @@
 
 part proofs/across
 
-import ./kernel { Kernel, SamplesPerPixel, Weight, full_weight }
-import ./model { byte_at, bytes_at, mean, weighted_sum }
+import ./kernel { Kernel, SamplesPerPixel, KernelWeight, kernel_total }
+import ./model { byte_at, bytes_at, mean, kernel_sum }
 
 // The pass writes whole blocks of this many pixels.
 internal const block_pixels = 64
@@ -156,7 +156,7 @@ internal inline fn Across.apply(self, line: [u8], pixels: Size, edit out: List<u
 // A block's weighted sums, in groups. They start at a half, for rounding.
 type Sums = [[i32; group_pixels]; 4]
 
-const half = i32(full_weight / 2)
+const half = i32(kernel_total / 2)
 
 // With a constant scale, a group's samples are loaded as whole vectors.
 simd fn apply_packed<scale, quads>(runs: [Run], line: [u8], pixels: Size, edit out: List<u8>) {

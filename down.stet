@@ -2,15 +2,15 @@
 
 part proofs/down
 
-import ./kernel { Kernel, SamplesPerPixel, full_weight }
-import ./model { byte_at, column, column_level, weighted_sum }
+import ./kernel { Kernel, SamplesPerPixel, kernel_total }
+import ./model { byte_at, column, column_level, kernel_sum }
 import ./shape { Shape }
 
 // The pass may write this many zeros after a row.
 internal const overrun = 64
 
 // Sums start at this, so that dropping the fraction rounds them.
-const half = u16(full_weight / 2)
+const half = u16(kernel_total / 2)
 
 // The limits of the unrolled code. It negates its weights, since a signed byte holds -128.
 const max_taps = 8

@@ -10,7 +10,7 @@ import ./draw_model {
   Drawing, color_of, coverage_at, fits, is_in_clip, is_in_letter, is_on, letter_level, x_of, y_of,
 }
 import ./layout { Color }
-import ./letter { Ink, Letter, normal_weight }
+import ./letter { Ink, Letter, normal_ink_weight }
 import ./shape { Bounds }
 import ./surface { Surface }
 import ./tile { Tile, is_part_of, is_tile, tile_size }
@@ -152,7 +152,7 @@ fn draw_tile(scene: Scene, edit bytes: [u8], area: Area, letters: [Size], clip: 
   }
 
   spec summed = tile
-  if scene.ink.weight != normal_weight { tile.weigh(scene.ink) }
+  if scene.ink.weight != normal_ink_weight { tile.apply_ink_weight(scene.ink) }
   proof tile_has_the_drawing(scene, bytes.size, tile, summed, letters, clip)
   tile.paint(scene.surface, edit bytes, scene.ink)
   repaint_in(scene, area, letters, clip)

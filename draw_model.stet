@@ -19,20 +19,20 @@ internal spec fn Drawing.byte(self, at: Int, under: u8) -> u8 {
   (x, y) = (x_of(@surface, at), y_of(@surface, at))
   color = color_of(@surface, at) else return under
   if not @draws(x, y) { return under }
-  blend(under, @ink.level(color), @weighted_at(color, x, y), @ink.opacity)
+  blend(under, @ink.level(color), @blended_coverage(color, x, y), @ink.opacity)
 }
 
 // The coverage that one color of a pixel is blended with.
-internal spec fn Drawing.weighted_at(self, color: Color, x: Int, y: Int) -> u8 {
+internal spec fn Drawing.blended_coverage(self, color: Color, x: Int, y: Int) -> u8 {
   red = coverage_at(@letters, :red, x, y)
   green = coverage_at(@letters, :green, x, y)
   blue = coverage_at(@letters, :blue, x, y)
-  weighted((red, green, blue), color, @ink.weight)
+  with_ink_weight((red, green, blue), color, @ink.weight)
 }
 
 // Each color keeps the pixel's core. What's above that is scaled by the weight, with halves going
 // up, and the sum is capped.
-internal spec fn weighted(pixel: (u8, u8, u8), color: Color, weight: InkWeight) -> u8 {
+internal spec fn with_ink_weight(pixel: (u8, u8, u8), color: Color, weight: InkWeight) -> u8 {
   opaque
 
   (red, green, blue) = pixel

@@ -1,4 +1,7 @@
 // The weights by which one color of a pixel averages the samples along one axis.
+//
+// In the code that filters, a weight is always a kernel's. An ink's is another thing, and any name
+// for it outside `Ink` says "ink weight".
 
 part proofs/kernel
 
@@ -7,7 +10,7 @@ import ./trapezoid { Trapezoid, ends_are_exact, parts_are_symmetric, parts_only_
 
 // A kernel's weights add up to this, which is why a solid area stays solid. A byte times this
 // still fits in a 16-bit lane.
-internal const full_weight = 256
+internal const kernel_total = 256
 
 // Kernels are laid out in these units, in which a quarter of the way to the middle of any light is
 // a whole number.
@@ -17,11 +20,11 @@ internal const pixel_units = 8 * pixel_ticks
 // kernel.
 pub type SamplesPerPixel = Int where 1 <= it <= 64
 
-internal type Weight = u16 where it <= full_weight
+internal type KernelWeight = u16 where it <= kernel_total
 
 // `first` is the sample that gets the first weight, counted from the pixel's own first sample.
-internal type Kernel { internal readonly first: i16, internal readonly weights: List<Weight> }
-  claim @weights.sum() == full_weight
+internal type Kernel { internal readonly first: i16, internal readonly weights: List<KernelWeight> }
+  claim @weights.sum() == kernel_total
 
 Kernel is Equal
 
@@ -38,18 +41,18 @@ internal fn Kernel.new(window: Window, scale: SamplesPerPixel) -> Kernel {
   proof window_is_within_reach(window, scale)
 
   // It's the running total that's rounded, so that the errors can't add up.
-  var first = -scale, weights = List<Weight>(), given = 0
+  var first = -scale, weights = List<KernelWeight>(), given = 0
   for end in 1 - scale..2 * scale {
-    invariant given == weights.sum() and given < full_weight
+    invariant given == weights.sum() and given < kernel_total
     invariant -scale <= first and first + weights.size == end - 1
     invariant given == weight_before(window, scale, end - 1)
       and weight_before(window, scale, first) == 0
     invariant weights.is_empty() or weights[0] > 0
     invariant every i, weight in weights { weight == weight_over(window, scale, first + i) }
 
-    total = stretched.parts_before(end * pixel_units, full_weight)
+    total = stretched.parts_before(end * pixel_units, kernel_total)
     proof weight_only_grows(window, scale, end - 1, end)
-    if total == full_weight { break }
+    if total == kernel_total { break }
     if total == 0 and weights.is_empty() {
       first = end
     } else {
@@ -58,7 +61,7 @@ internal fn Kernel.new(window: Window, scale: SamplesPerPixel) -> Kernel {
     }
   }
 
-  weights.push(u16(full_weight - given))
+  weights.push(u16(kernel_total - given))
   Kernel { first: i16(first), weights }
 }
 
@@ -75,7 +78,7 @@ fn stretch(window: Window, scale: SamplesPerPixel) -> Trapezoid {
 }
 
 spec fn weight_before(window: Window, scale: SamplesPerPixel, sample: Int) -> Int {
-  stretch(window, scale).exact_parts(sample * pixel_units, full_weight)
+  stretch(window, scale).exact_parts(sample * pixel_units, kernel_total)
 }
 
 spec fn weight_over(window: Window, scale: SamplesPerPixel, sample: Int) -> Int {
@@ -92,7 +95,7 @@ internal spec fn Kernel.is_of(self, window: Window, scale: SamplesPerPixel) -> B
     and @weights[0] > 0
     and @weights[@weights.size - 1] > 0
     and weight_before(window, scale, @first) == 0
-    and weight_before(window, scale, @first + @weights.size) == full_weight
+    and weight_before(window, scale, @first + @weights.size) == kernel_total
     and every i, weight in @weights { weight == weight_over(window, scale, @first + i) }
 }
 

@@ -1,6 +1,6 @@
 // What's drawn on a surface.
 
-import ./draw_model { weighted }
+import ./draw_model { with_ink_weight }
 import ./layout { Color }
 import ./shape { Coverage }
 
@@ -19,11 +19,21 @@ BadCoverage is Shown {
 // A percentage that each coverage is multiplied by, to make text heavier or lighter.
 pub type InkWeight = Int where 75 <= it <= 200
 
-internal const normal_weight = 100
+// What a percentage is out of.
+const percent = 100
+
+// This leaves every coverage as it is.
+internal const normal_ink_weight = 100
 
 // An sRGB color. Try a weight of about 130 for small dark text on a light ground, and 85 for light
 // text on a dark one. A solid area is drawn the same at every weight.
-pub data Ink { red: u8, green: u8, blue: u8, opacity: u8 = 255, weight: InkWeight = normal_weight }
+pub data Ink {
+  red: u8,
+  green: u8,
+  blue: u8,
+  opacity: u8 = 255,
+  weight: InkWeight = normal_ink_weight,
+}
 
 internal fn Ink.level(self, color: Color) -> u8 {
   match color {
@@ -36,13 +46,13 @@ internal fn Ink.level(self, color: Color) -> u8 {
 // The coverages that are blended in place of a pixel's own. A lower weight leaves their core alone.
 // That's 0 until every color is two thirds covered, and then rises to 255, so a solid area is
 // spared with no step on the way.
-internal inline fn Ink.weigh(self, red: u8, green: u8, blue: u8) -> (u8, u8, u8) {
-  claim result.0 == weighted((red, green, blue), :red, @weight)
-  claim result.1 == weighted((red, green, blue), :green, @weight)
-  claim result.2 == weighted((red, green, blue), :blue, @weight)
+internal inline fn Ink.apply_weight(self, red: u8, green: u8, blue: u8) -> (u8, u8, u8) {
+  claim result.0 == with_ink_weight((red, green, blue), :red, @weight)
+  claim result.1 == with_ink_weight((red, green, blue), :green, @weight)
+  claim result.2 == with_ink_weight((red, green, blue), :blue, @weight)
 
   least = min(red, min(green, blue))
-  core = if @weight < normal_weight and least > 170 { 3 * (least - 170) } else { 0 }
+  core = if @weight < normal_ink_weight and least > 170 { 3 * (least - 170) } else { 0 }
   (@scale_above(core, red), @scale_above(core, green), @scale_above(core, blue))
 }
 
@@ -50,6 +60,6 @@ internal inline fn Ink.weigh(self, red: u8, green: u8, blue: u8) -> (u8, u8, u8)
 inline fn Ink.scale_above(self, core: u8, coverage: u8) -> u8 {
   require core <= coverage
 
-  scaled = (u16(coverage - core) * u16(@weight) + normal_weight / 2) / normal_weight
+  scaled = (u16(coverage - core) * u16(@weight) + percent / 2) / percent
   u8(min(core + scaled, 255))
 }

@@ -1,7 +1,7 @@
 // Defines what a filter makes of a shape, in exact arithmetic. Only claims use it.
 
 import ./filter { Filter }
-import ./kernel { Kernel, Weight }
+import ./kernel { Kernel, KernelWeight }
 import ./layout { Color }
 import ./shape { Bounds, Coverage, Shape }
 
@@ -81,16 +81,16 @@ internal spec fn bytes_at(bytes: [u8], at: Int, count: Int) -> [u8] {
 internal spec fn mean(kernel: Kernel, values: [u8]) -> u8 {
   opaque
 
-  u8((weighted_sum(kernel.weights, values, kernel.weights.size) + 128) / 256)
+  u8((kernel_sum(kernel.weights, values, kernel.weights.size) + 128) / 256)
 }
 
 // Adds up the first `count` values, each times its weight.
-internal spec fn weighted_sum(weights: [Weight], values: [u8], count: Int) -> Int {
+internal spec fn kernel_sum(weights: [KernelWeight], values: [u8], count: Int) -> Int {
   require 0 <= count <= weights.size
   claim 0 <= result <= 255 * weights[..count].sum()
 
   if count == 0 { return 0 }
-  weighted_sum(weights, values, count - 1) + Int(weights[count - 1]) * byte_at(values, count - 1)
+  kernel_sum(weights, values, count - 1) + Int(weights[count - 1]) * byte_at(values, count - 1)
 }
 
 internal spec fn byte_at(bytes: [u8], at: Int) -> u8 { bytes.get(at) else 0 }
@@ -102,7 +102,7 @@ internal proof fn mean_of_equals(kernel: Kernel, values: [u8], level: u8) {
 
   if every value in values { value == level } {
     prove every n in 0..values.size + 1 {
-      weighted_sum(kernel.weights, values, n) == level * kernel.weights[..n].sum()
+      kernel_sum(kernel.weights, values, n) == level * kernel.weights[..n].sum()
     }
   }
 }

@@ -2,9 +2,9 @@
 // and the tests check that it still does once it's built. Callers never run this.
 
 import ./filter { Filter }
-import ./kernel { Kernel, full_weight }
+import ./kernel { Kernel, kernel_total }
 import ./layout { Color }
-import ./model { column_level, column_levels, is_plane, level_at, mean, pixel_level, weighted_sum }
+import ./model { column_level, column_levels, is_plane, level_at, mean, pixel_level, kernel_sum }
 import ./shape { Coverage, Shape }
 
 internal fn apply(filter: Filter, shape: Shape) -> Coverage {
@@ -59,12 +59,12 @@ fn average(kernel: Kernel, values: [u8]) -> u8 {
 
   var total = 0
   for i, weight in kernel.weights {
-    invariant total == weighted_sum(kernel.weights, values, i)
+    invariant total == kernel_sum(kernel.weights, values, i)
 
     total += Int(weight) * values[i]
   }
 
-  u8((total + full_weight / 2) / full_weight)
+  u8((total + kernel_total / 2) / kernel_total)
 }
 
 fn sample_at(shape: Shape, x: Int, y: Int) -> u8 {

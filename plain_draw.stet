@@ -27,7 +27,7 @@ internal fn draw(
       ys.push(y)
       pixel = y * surface.stride + 4 * x
       sums = Color.all.map(color => min(here.sum(letter => level_at(letter, color, x, y)), 255))
-      coverages = weighted(sums, ink.weight)
+      coverages = with_ink_weight(sums, ink.weight)
       for (color, level) in [
         (Color.red, ink.red),
         (Color.green, ink.green),
@@ -45,7 +45,7 @@ internal fn draw(
 }
 
 // It takes the three coverages of one pixel.
-internal fn weighted(coverages: [Int], weight: Int) -> List<u8> {
+internal fn with_ink_weight(coverages: [Int], weight: Int) -> List<u8> {
   least = coverages.min() else panic("a pixel has three colors")
   core = if weight < 100 { max(3 * least - 510, 0) } else { 0 }
   coverages.map(coverage => {

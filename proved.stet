@@ -97,8 +97,8 @@ pub proof fn more_coverage_nears_the_ink_at_any_weight(
   y: Int,
   under: u8,
 ) {
-  spec before = Drawing { surface, letters, ink, clip }.weighted_at(color, x, y)
-  spec after = Drawing { surface, letters: more, ink, clip }.weighted_at(color, x, y)
+  spec before = Drawing { surface, letters, ink, clip }.blended_coverage(color, x, y)
+  spec after = Drawing { surface, letters: more, ink, clip }.blended_coverage(color, x, y)
   spec level = ink.level(color)
   spec first = blend(under, level, before, ink.opacity)
   spec second = blend(under, level, after, ink.opacity)
@@ -158,7 +158,7 @@ pub proof fn a_higher_weight_nears_the_ink(
 
   if color_of(surface, at) is some(color) {
     (x, y) = (x_of(surface, at), y_of(surface, at))
-    (less, more) = (lighter.weighted_at(color, x, y), heavier.weighted_at(color, x, y))
+    (less, more) = (lighter.blended_coverage(color, x, y), heavier.blended_coverage(color, x, y))
     more_coverage_nears_the_ink(under, ink.level(color), less, more, ink.opacity)
   }
 }
@@ -178,7 +178,7 @@ pub proof fn a_lower_weight_widens_no_gap(
 
   require ink.weight < 100
 
-  claim gap(drawing.weighted_at(a, x, y), drawing.weighted_at(b, x, y))
+  claim gap(drawing.blended_coverage(a, x, y), drawing.blended_coverage(b, x, y))
     <= gap(coverage_at(letters, a, x, y), coverage_at(letters, b, x, y))
 }
 
@@ -205,11 +205,11 @@ pub proof fn weighting_has_no_jump(
   }
 
   claim every color: Color {
-    gap(first.weighted_at(color, x, y), second.weighted_at(color, x, y)) <= 2
+    gap(first.blended_coverage(color, x, y), second.blended_coverage(color, x, y)) <= 2
   }
 
   claim every color: Color {
-    faded.weighted_at(color, x, y) == first.weighted_at(color, x, y)
+    faded.blended_coverage(color, x, y) == first.blended_coverage(color, x, y)
   }
 }
 

@@ -6,7 +6,9 @@ part proofs/tile
 import masks
 import ./area { Area, no_area }
 import ./blend { blend }
-import ./draw_model { color_at, color_of, fits, is_in_letter, letter_level, weighted, x_of, y_of }
+import ./draw_model {
+  color_at, color_of, fits, is_in_letter, letter_level, with_ink_weight, x_of, y_of,
+}
 import ./layout { Color }
 import ./letter { Ink, Letter }
 import ./model { byte_at }
@@ -139,17 +141,17 @@ inline fn add_run(edit sums: [u8], levels: [u8], count: Int) {
 }
 
 // Applies an ink's weight, once all the letters have been added.
-internal simd fn Tile.weigh(edit self, ink: Ink) {
-  claim @has_weighed(old self, ink)
+internal simd fn Tile.apply_ink_weight(edit self, ink: Ink) {
+  claim @has_ink_weight(old self, ink)
 
-  for y in 0..@area.bottom - @area.top { weigh_row(edit @rows[y], ink) }
+  for y in 0..@area.bottom - @area.top { apply_ink_weight_to_row(edit @rows[y], ink) }
 }
 
-inline fn weigh_row(edit row: Row, ink: Ink) {
-  claim is_weighed(row, old row, ink)
+inline fn apply_ink_weight_to_row(edit row: Row, ink: Ink) {
+  claim row_has_ink_weight(row, old row, ink)
 
   for x in 0..tile_size {
-    (row[0][x], row[1][x], row[2][x]) = ink.weigh(row[0][x], row[1][x], row[2][x])
+    (row[0][x], row[1][x], row[2][x]) = ink.apply_weight(row[0][x], row[1][x], row[2][x])
   }
 }
 

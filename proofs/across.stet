@@ -112,10 +112,17 @@ proof fn next_sample(runs: [Run], end: Int, line: [u8], at: Int) {
 }
 
 // Adding up run by run gives the same as adding up sample by sample.
-proof fn up_to_sample(runs: [Run], weights: [Weight], first: Int, end: Int, line: [u8], at: Int) {
+proof fn up_to_sample(
+  runs: [Run],
+  weights: [KernelWeight],
+  first: Int,
+  end: Int,
+  line: [u8],
+  at: Int,
+) {
   require 0 <= first, 0 <= end <= last_sample, comes_to(runs, weights, first)
   decreases end
-  claim total_before(runs, end, line, at) == weighted_sum(
+  claim total_before(runs, end, line, at) == kernel_sum(
     weights,
     bytes_at(line, at + first, weights.size),
     min(max(end - first, 0), weights.size),
@@ -130,7 +137,7 @@ proof fn up_to_sample(runs: [Run], weights: [Weight], first: Int, end: Int, line
 // No run reaches this far.
 const last_sample = 256 + 16
 
-spec fn comes_to(runs: [Run], weights: [Weight], first: Int) -> Bool {
+spec fn comes_to(runs: [Run], weights: [KernelWeight], first: Int) -> Bool {
   every sample in 0..last_sample {
     weight_at(runs, sample) == (weights.get(sample - first) else 0)
   }
@@ -169,7 +176,7 @@ proof fn runs_give_mean(runs: [Run], kernel: Kernel, scale: SamplesPerPixel, lin
 }
 
 // The runs have all the kernel's weight that isn't `remaining`.
-spec fn shares_out(runs: [Run], remaining: [Weight], kernel: Kernel, scale: Int) -> Bool {
+spec fn shares_out(runs: [Run], remaining: [KernelWeight], kernel: Kernel, scale: Int) -> Bool {
   first = scale + kernel.first
   remaining.size == kernel.weights.size
     and (every run in runs { run.first < 3 * scale and run.fits(weights_read(scale)) })

@@ -202,7 +202,7 @@ proof fn lanes_are_columns(job: Job, columns: Columns, row: Int, x: Int) {
     prove every tap in 0..kernel.weights.size { columns.sample(tap, lane) == values[tap] }
 
     prove every taps in 0..kernel.weights.size + 1 {
-      columns.sum(kernel, taps, lane) == weighted_sum(kernel.weights, values, taps)
+      columns.sum(kernel, taps, lane) == kernel_sum(kernel.weights, values, taps)
     }
   }
 }

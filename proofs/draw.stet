@@ -177,7 +177,7 @@ proof fn tile_has_the_drawing(
 
   require scene.is_ready(size, tile.area, letters, clip)
   require scene.has_summed(summed, letters), scene.has_allowed(tile, clip)
-  require tile.has_weighed(summed, scene.ink)
+  require tile.has_ink_weight(summed, scene.ink)
 
   claim every byte: (Size, u8) {
     (at, under) = byte
@@ -195,7 +195,7 @@ proof fn tile_has_the_drawing(
         others_add_nothing(scene, tile.area, scene.letters.size, other, x, y)
       }
 
-      prove tile.sum(color, x, y) == scene.drawing().weighted_at(color, x, y)
+      prove tile.sum(color, x, y) == scene.drawing().blended_coverage(color, x, y)
     }
   }
 }

@@ -4,9 +4,9 @@ part of kernel
 
 proof fn window_is_within_reach(window: Window, scale: SamplesPerPixel) {
   claim weight_before(window, scale, -scale) == 0
-  claim weight_before(window, scale, 2 * scale) == full_weight
+  claim weight_before(window, scale, 2 * scale) == kernel_total
 
-  ends_are_exact(stretch(window, scale), -scale * pixel_units, full_weight)
+  ends_are_exact(stretch(window, scale), -scale * pixel_units, kernel_total)
 }
 
 proof fn weight_only_grows(window: Window, scale: SamplesPerPixel, from: Int, to: Int) {
@@ -15,7 +15,7 @@ proof fn weight_only_grows(window: Window, scale: SamplesPerPixel, from: Int, to
   }
 
   if from <= to {
-    parts_only_grow(stretch(window, scale), from * pixel_units, to * pixel_units, full_weight)
+    parts_only_grow(stretch(window, scale), from * pixel_units, to * pixel_units, kernel_total)
   }
 }
 
@@ -25,7 +25,7 @@ internal spec fn are_mirrored(a: Window, b: Window) -> Bool {
 
 proof fn weight_is_symmetric(a: Window, b: Window, scale: SamplesPerPixel, sample: Int) {
   require are_mirrored(a, b)
-  claim weight_before(a, scale, sample) + weight_before(b, scale, scale - sample) == full_weight
+  claim weight_before(a, scale, sample) + weight_before(b, scale, scale - sample) == kernel_total
 
   parts_are_symmetric(
     stretch(a, scale),

@@ -22,17 +22,18 @@ internal spec fn Tile.sums(self, x: Int, y: Int) -> (u8, u8, u8) {
 }
 
 // The ink's weight has been applied to each sum, and nothing else has changed.
-internal spec fn Tile.has_weighed(self, before: Tile, ink: Ink) -> Bool {
+internal spec fn Tile.has_ink_weight(self, before: Tile, ink: Ink) -> Bool {
   @area == before.area and @allowed == before.allowed and every light: (Color, Int, Int) {
     (color, x, y) = light
-    @sum(color, x, y) == weighted(before.sums(x, y), color, ink.weight)
+    @sum(color, x, y) == with_ink_weight(before.sums(x, y), color, ink.weight)
   }
 }
 
-spec fn is_weighed(row: Row, before: Row, ink: Ink) -> Bool {
+spec fn row_has_ink_weight(row: Row, before: Row, ink: Ink) -> Bool {
   every color: Color {
     every x in 0..tile_size {
-      row[Int(color)][x] == weighted((before[0][x], before[1][x], before[2][x]), color, ink.weight)
+      row[Int(color)][x]
+        == with_ink_weight((before[0][x], before[1][x], before[2][x]), color, ink.weight)
     }
   }
 }

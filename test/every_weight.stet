@@ -2,7 +2,7 @@
 // as the plain version's weighted coverage does with no weight. every_blend.stet checks those
 // blends.
 
-import ../plain_draw { weighted }
+import ../plain_draw { with_ink_weight }
 import ../subpixel { Bounds, Coverage, Ink, Letter, Surface }
 
 // Each color is drawn both light on dark and dark on light.
@@ -31,7 +31,8 @@ fn coverage_of(pixels: [List<u8>]) -> Coverage {
 fn check_every_weight(pixels: [List<u8>], opacities: [u8]) {
   coverage = coverage_of(pixels)
   for weight in 75..=200 {
-    expected = coverage_of(pixels.map(pixel => weighted(pixel.map(level => Int(level)), weight)))
+    expected =
+      coverage_of(pixels.map(pixel => with_ink_weight(pixel.map(level => Int(level)), weight)))
     for opacity in opacities {
       normal = Ink { red: 0, green: 0, blue: 0, opacity }
       if drawn(coverage, Ink { ..normal, weight }) != drawn(expected, normal) {
