@@ -91,8 +91,8 @@ fn totals_of(layout: Layout, scale: Scale, filters: [Filter]) -> List<Totals> {
     }
 
     sheet = Sheet.new(slant, scale)
-    scene = Scene.new(layout, slant)
-    scene.add_strokes(filters.map(filter => sheet.filtered(filter)), edit batches)
+    viewer = SlantViewer.new(layout, slant)
+    viewer.add_strokes(filters.map(filter => sheet.filtered(filter)), edit batches)
   }
 
   List.filled_by(filters.size, i => {
@@ -106,20 +106,20 @@ fn totals_of(layout: Layout, scale: Scale, filters: [Filter]) -> List<Totals> {
 }
 
 // All that's needed to look at one slant's strokes, whatever the filter.
-type Scene { slant: Slant, brightness_glow: Glow, color_glow: Glow }
+type SlantViewer { slant: Slant, brightness_glow: Glow, color_glow: Glow }
 
-fn Scene.new(layout: Layout, slant: Slant) -> Scene {
+fn SlantViewer.new(layout: Layout, slant: Slant) -> SlantViewer {
   claim never panics
   claim terminates
 
-  Scene {
+  SlantViewer {
     slant,
     brightness_glow: Glow.new(layout, slant, :brightness),
     color_glow: Glow.new(layout, slant, :color),
   }
 }
 
-fn Scene.add_strokes(self, filtered: [Profiles], edit batches: [Batch]) {
+fn SlantViewer.add_strokes(self, filtered: [Profiles], edit batches: [Batch]) {
   require batches.size == filtered.size.ceil_div(lanes)
   claim every i, profiles in filtered {
     identical(
@@ -136,7 +136,7 @@ fn Scene.add_strokes(self, filtered: [Profiles], edit batches: [Batch]) {
 }
 
 // `lights` is only scratch space.
-fn Scene.add_stroke(
+fn SlantViewer.add_stroke(
   self,
   stroke: Size,
   filtered: [Profiles],

@@ -7,7 +7,8 @@ part proofs/draw
 
 import ./area { Area, among, join_all, meets, no_area, sort_into_strips }
 import ./draw_model {
-  Drawing, color_of, coverage_at, fits, is_in_clip, is_in_letter, is_on, letter_level, x_of, y_of,
+  Drawing, color_of, added_coverage, fits, is_in_clip, is_in_letter, is_on, letter_level, x_of,
+  y_of,
 }
 import ./layout { Color }
 import ./letter { Ink, Letter, normal_ink_weight }
@@ -40,12 +41,12 @@ internal fn draw(
     [whole]
   }
 
-  scene = Scene { surface, letters, ink, clip, inked, allowed }
-  draw_bands(scene, edit bytes).bounds()
+  job = Job { surface, letters, ink, clip, inked, allowed }
+  draw_bands(job, edit bytes).bounds()
 }
 
 // One call. `inked` has each letter's bounds and `allowed` has the clip, cropped to the surface.
-data Scene {
+data Job {
   surface: Surface,
   letters: [Letter],
   ink: Ink,
@@ -55,26 +56,26 @@ data Scene {
 }
 
 // This and the next two return what to repaint.
-fn draw_bands(scene: Scene, edit bytes: [u8]) -> Area {
-  spec drawing = scene.drawing()
+fn draw_bands(job: Job, edit bytes: [u8]) -> Area {
+  spec drawing = job.drawing()
 
-  proved require scene.is_sound(bytes.size)
+  proved require job.is_sound(bytes.size)
   claim every at in 0..bytes.size { bytes[at] == drawing.byte(at, (old bytes)[at]) }
   claim every pixel: (Int, Int) {
     if drawing.draws(pixel.0, pixel.1) { result.has(pixel.0, pixel.1) }
   }
 
-  claim scene.is_tight(result)
+  claim job.is_tight(result)
 
-  span = join_all(scene.inked).overlap(join_all(scene.allowed))
-  proof span_has_everything(scene, bytes.size, span)
+  span = join_all(job.inked).overlap(join_all(job.allowed))
+  proof span_has_everything(job, bytes.size, span)
   if span.is_empty() { return no_area }
 
-  letters = sort_into_strips(scene.inked, positions(scene.inked), span, :down)
-  clip = sort_into_strips(scene.allowed, positions(scene.allowed), span, :down)
+  letters = sort_into_strips(job.inked, positions(job.inked), span, :down)
+  clip = sort_into_strips(job.allowed, positions(job.allowed), span, :down)
   var repaint = no_area
   for i in 0..letters.size {
-    invariant scene.has_drawn(
+    invariant job.has_drawn(
       bytes,
       old bytes,
       Area { ..span, bottom: min(span.top + i * tile_size, span.bottom) },
@@ -82,9 +83,9 @@ fn draw_bands(scene: Scene, edit bytes: [u8]) -> Area {
     )
 
     band = span.strip(:down, i)
-    proof nothing_is_drawn_without_both(scene, bytes.size, band)
+    proof nothing_is_drawn_without_both(job, bytes.size, band)
     if letters[i].is_empty() or clip[i].is_empty() { continue }
-    repaint = repaint.join(draw_band(scene, edit bytes, band, letters[i], clip[i]))
+    repaint = repaint.join(draw_band(job, edit bytes, band, letters[i], clip[i]))
   }
 
   repaint
@@ -97,21 +98,21 @@ fn positions(areas: [Area]) -> List<Size> {
 }
 
 fn draw_band(
-  scene: Scene,
+  job: Job,
   edit bytes: [u8],
   band: Area,
   in_band: [Size],
   clip_in_band: [Size],
 ) -> Area {
-  proved require scene.is_ready(bytes.size, band, in_band, clip_in_band),
+  proved require job.is_ready(bytes.size, band, in_band, clip_in_band),
     band.bottom - band.top <= tile_size
-  claim scene.has_drawn(bytes, old bytes, band, result)
+  claim job.has_drawn(bytes, old bytes, band, result)
 
-  letters = sort_into_strips(scene.inked, in_band, band, :across)
-  clip = sort_into_strips(scene.allowed, clip_in_band, band, :across)
+  letters = sort_into_strips(job.inked, in_band, band, :across)
+  clip = sort_into_strips(job.allowed, clip_in_band, band, :across)
   var repaint = no_area
   for i in 0..letters.size {
-    invariant scene.has_drawn(
+    invariant job.has_drawn(
       bytes,
       old bytes,
       Area { ..band, right: min(band.left + i * tile_size, band.right) },
@@ -119,65 +120,65 @@ fn draw_band(
     )
 
     area = band.strip(:across, i)
-    proof narrowing_twice(scene.inked, all_positions(scene.inked.size), band, area)
-    proof narrowing_twice(scene.allowed, all_positions(scene.allowed.size), band, area)
-    proof nothing_is_drawn_without_both(scene, bytes.size, area)
+    proof narrowing_twice(job.inked, all_positions(job.inked.size), band, area)
+    proof narrowing_twice(job.allowed, all_positions(job.allowed.size), band, area)
+    proof nothing_is_drawn_without_both(job, bytes.size, area)
     if letters[i].is_empty() or clip[i].is_empty() { continue }
-    repaint = repaint.join(draw_tile(scene, edit bytes, area, letters[i], clip[i]))
+    repaint = repaint.join(draw_tile(job, edit bytes, area, letters[i], clip[i]))
   }
 
   repaint
 }
 
-fn draw_tile(scene: Scene, edit bytes: [u8], area: Area, letters: [Size], clip: [Size]) -> Area {
-  proved require scene.is_ready(bytes.size, area, letters, clip), is_tile(area)
-  claim scene.has_drawn(bytes, old bytes, area, result)
+fn draw_tile(job: Job, edit bytes: [u8], area: Area, letters: [Size], clip: [Size]) -> Area {
+  proved require job.is_ready(bytes.size, area, letters, clip), is_tile(area)
+  claim job.has_drawn(bytes, old bytes, area, result)
 
   var tile = Tile.new(area)
   for done, j in clip {
     invariant tile.area == area
-      and scene.has_summed(tile, letters[..0])
-      and scene.has_allowed(tile, clip[..done])
+      and job.has_summed(tile, letters[..0])
+      and job.has_allowed(tile, clip[..done])
 
-    tile.allow(scene.allowed[j].overlap(area))
+    tile.allow(job.allowed[j].overlap(area))
   }
 
   for done, i in letters {
     invariant tile.area == area
-      and scene.has_summed(tile, letters[..done])
-      and scene.has_allowed(tile, clip)
+      and job.has_summed(tile, letters[..done])
+      and job.has_allowed(tile, clip)
 
-    proof part_is_in_letter(scene, bytes.size, area, i)
-    tile.add(scene.letters[i], scene.inked[i].overlap(area))
+    proof part_is_in_letter(job, bytes.size, area, i)
+    tile.add(job.letters[i], job.inked[i].overlap(area))
   }
 
   spec summed = tile
-  if scene.ink.weight != normal_ink_weight { tile.apply_ink_weight(scene.ink) }
-  proof tile_has_the_drawing(scene, bytes.size, tile, summed, letters, clip)
-  tile.paint(scene.surface, edit bytes, scene.ink)
-  repaint_in(scene, area, letters, clip)
+  if job.ink.weight != normal_ink_weight { tile.apply_ink_weight(job.ink) }
+  proof tile_has_the_drawing(job, bytes.size, tile, summed, letters, clip)
+  tile.paint(job.surface, edit bytes, job.ink)
+  repaint_in(job, area, letters, clip)
 }
 
-fn repaint_in(scene: Scene, area: Area, letters: [Size], clip: [Size]) -> Area {
-  proved require scene.has_areas(),
-    letters == reaching(scene.inked, area),
-    clip == reaching(scene.allowed, area)
-  claim scene.is_repaint(result, area)
+fn repaint_in(job: Job, area: Area, letters: [Size], clip: [Size]) -> Area {
+  proved require job.has_areas(),
+    letters == reaching(job.inked, area),
+    clip == reaching(job.allowed, area)
+  claim job.is_repaint(result, area)
 
   var repaint = no_area
   for done, i in letters {
-    invariant scene.is_tight(repaint) and scene.holds_pairs(repaint, area, letters[..done], clip)
+    invariant job.is_tight(repaint) and job.holds_pairs(repaint, area, letters[..done], clip)
 
-    part = scene.inked[i].overlap(area)
+    part = job.inked[i].overlap(area)
     for seen, j in clip {
-      invariant scene.is_tight(repaint) and scene.holds_pairs(repaint, area, letters[..done], clip)
-      invariant every k in clip[..seen] { scene.holds_pair(repaint, area, i, k) }
+      invariant job.is_tight(repaint) and job.holds_pairs(repaint, area, letters[..done], clip)
+      invariant every k in clip[..seen] { job.holds_pair(repaint, area, i, k) }
 
-      proof pair_is_drawn(scene, area, i, j)
-      repaint = repaint.join(scene.allowed[j].overlap(part))
+      proof pair_is_drawn(job, area, i, j)
+      repaint = repaint.join(job.allowed[j].overlap(part))
     }
   }
 
-  proof pairs_have_everything(scene, repaint, area)
+  proof pairs_have_everything(job, repaint, area)
   repaint
 }

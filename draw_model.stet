@@ -24,9 +24,9 @@ internal spec fn Drawing.byte(self, at: Int, under: u8) -> u8 {
 
 // The coverage that one color of a pixel is blended with.
 internal spec fn Drawing.blended_coverage(self, color: Color, x: Int, y: Int) -> u8 {
-  red = coverage_at(@letters, :red, x, y)
-  green = coverage_at(@letters, :green, x, y)
-  blue = coverage_at(@letters, :blue, x, y)
+  red = added_coverage(@letters, :red, x, y)
+  green = added_coverage(@letters, :green, x, y)
+  blue = added_coverage(@letters, :blue, x, y)
   with_ink_weight((red, green, blue), color, @ink.weight)
 }
 
@@ -61,7 +61,7 @@ internal spec fn is_in_clip(clip: [Bounds]?, x: Int, y: Int) -> Bool {
 }
 
 // The letters' coverages are added, up to 255.
-internal spec fn coverage_at(letters: [Letter], color: Color, x: Int, y: Int) -> u8 {
+internal spec fn added_coverage(letters: [Letter], color: Color, x: Int, y: Int) -> u8 {
   opaque
 
   u8(min(letters.sum(letter => Int(letter_level(letter, color, x, y))), 255))

@@ -23,12 +23,18 @@ fn plane(filter: Filter, shape: Shape, color: Color) -> List<u8> {
 
   bounds = filter.bounds(shape)
   List.filled_by(bounds.width * bounds.height, i => {
-    coverage_at(filter, shape, color, bounds.left + i % bounds.width, bounds.top + i / bounds.width)
+    filtered_pixel(
+      filter,
+      shape,
+      color,
+      bounds.left + i % bounds.width,
+      bounds.top + i / bounds.width,
+    )
   })
 }
 
 // The coverage of any pixel on the screen, whether or not it's within the bounds.
-internal fn coverage_at(filter: Filter, shape: Shape, color: Color, x: Int, y: Int) -> u8 {
+internal fn filtered_pixel(filter: Filter, shape: Shape, color: Color, x: Int, y: Int) -> u8 {
   claim result == pixel_level(filter, shape, color, x, y)
 
   across = filter.x.kernels[Int(color)]

@@ -1,7 +1,7 @@
 // The rules that compare several calls.
 
 import ./blend { blend, blends_are_in_order }
-import ./draw_model { Drawing, color_of, coverage_at, is_in_clip, x_of, y_of }
+import ./draw_model { Drawing, color_of, added_coverage, is_in_clip, x_of, y_of }
 import ./filter { Filter, Recipe, Scale, axes_mirror, gray_is_plain }
 import ./layout { Color, Layout, Rotation }
 import ./letter { Ink, InkWeight, Letter }
@@ -104,7 +104,7 @@ pub proof fn more_coverage_nears_the_ink_at_any_weight(
   spec second = blend(under, level, after, ink.opacity)
 
   require every other: Color {
-    coverage_at(letters, other, x, y) <= coverage_at(more, other, x, y)
+    added_coverage(letters, other, x, y) <= added_coverage(more, other, x, y)
   }
 
   claim under <= first <= second <= level or under >= first >= second >= level
@@ -129,7 +129,7 @@ pub proof fn a_weight_of_100_changes_nothing(
 
   claim drawing.byte(at, under)
     == if color_of(surface, at) is some(color) and drawing.draws(x, y) {
-      blend(under, ink.level(color), coverage_at(letters, color, x, y), ink.opacity)
+      blend(under, ink.level(color), added_coverage(letters, color, x, y), ink.opacity)
     } else {
       under
     }
@@ -179,7 +179,7 @@ pub proof fn a_lower_weight_widens_no_gap(
   require ink.weight < 100
 
   claim gap(drawing.blended_coverage(a, x, y), drawing.blended_coverage(b, x, y))
-    <= gap(coverage_at(letters, a, x, y), coverage_at(letters, b, x, y))
+    <= gap(added_coverage(letters, a, x, y), added_coverage(letters, b, x, y))
 }
 
 // One more level of coverage in a color moves none of the pixel's weighted coverages by more than
@@ -200,7 +200,7 @@ pub proof fn weighting_has_no_jump(
   spec faded = Drawing { ..first, ink: Ink { ..ink, opacity } }
 
   require every color: Color {
-    gap(coverage_at(letters, color, x, y), coverage_at(others, color, x, y))
+    gap(added_coverage(letters, color, x, y), added_coverage(others, color, x, y))
       <= Int(color == changed)
   }
 
@@ -229,7 +229,7 @@ pub proof fn a_solid_area_has_no_weight(
   spec second = Drawing { ..first, ink: Ink { ..ink, weight } }
 
   require every color: Color {
-    coverage_at(letters, color, x_of(surface, at), y_of(surface, at)) == 255
+    added_coverage(letters, color, x_of(surface, at), y_of(surface, at)) == 255
   }
 
   claim first.byte(at, under) == second.byte(at, under)

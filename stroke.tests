@@ -4,14 +4,14 @@ import ./layout { Layout }
 // The plain version draws and filters one stroke at a time, a sample at a time.
 
 // The part of a stroke that the line of pixels through (0, 0) can read.
-type Drawing { slant: Slant, scale: Scale, samples: List<u8> }
+type Patch { slant: Slant, scale: Scale, samples: List<u8> }
 
-// How many pixels a drawing has to each side of pixel (0, 0), and above and below it.
+// How many pixels a patch has to each side of pixel (0, 0), and above and below it.
 fn Slant.extent(self) -> (Int, Int) {
   if self == :bar { (1, 3) } else { (3, 1) }
 }
 
-fn Stroke.draw(self, scale: Scale) -> Drawing {
+fn Stroke.draw(self, scale: Scale) -> Patch {
   // In these units, a stroke's edges and a sample's middle are whole numbers.
   twelfth = scale.x * scale.y
   (sample_width, sample_height) = (12 * scale.y, 12 * scale.x)
@@ -35,13 +35,13 @@ fn Stroke.draw(self, scale: Scale) -> Drawing {
     }
   }
 
-  Drawing { slant: @slant, scale, samples }
+  Patch { slant: @slant, scale, samples }
 }
 
 // Each color's coverage, for the pixels at distances from `-radius` to `radius`.
 type Profile = [[u8; profile_size]; 3]
 
-fn Drawing.filtered(self, filter: Filter) -> Profile {
+fn Patch.filtered(self, filter: Filter) -> Profile {
   require filter.scale() == @scale
 
   (pixels_x, pixels_y) = @slant.extent()
@@ -52,7 +52,7 @@ fn Drawing.filtered(self, filter: Filter) -> Profile {
     left: i32(-pixels_x * @scale.x),
     top: i32(-pixels_y * @scale.y),
   ) catch _ {
-    panic("a drawing has a sample for each position")
+    panic("a patch has a sample for each position")
   }
 
   coverage = filter.apply(shape)

@@ -201,7 +201,7 @@ spec fn running_of(batches: [Batch], filter: Int) -> Running {
   }
 }
 
-spec fn Scene.after_stroke(self, start: Running, profiles: Profiles, stroke: Int) -> Running {
+spec fn SlantViewer.after_stroke(self, start: Running, profiles: Profiles, stroke: Int) -> Running {
   opaque
 
   require 0 <= stroke < strokes_per_slant
@@ -220,7 +220,12 @@ spec fn Scene.after_stroke(self, start: Running, profiles: Profiles, stroke: Int
   }
 }
 
-spec fn Scene.after_strokes(self, start: Running, profiles: Profiles, strokes: Int) -> Running {
+spec fn SlantViewer.after_strokes(
+  self,
+  start: Running,
+  profiles: Profiles,
+  strokes: Int,
+) -> Running {
   require 0 <= strokes <= strokes_per_slant
 
   if strokes == 0 { return start }
@@ -233,7 +238,8 @@ spec fn after_slants(layout: Layout, filter: Filter, slants: Int) -> Running {
   if slants == 0 { return Running {} }
   slant = Slant.all[slants - 1]
   before = after_slants(layout, filter, slants - 1)
-  Scene.new(layout, slant).after_strokes(before, profiles_of(slant, filter), strokes_per_slant)
+  SlantViewer.new(layout, slant)
+    .after_strokes(before, profiles_of(slant, filter), strokes_per_slant)
 }
 
 // A spec that built a Sheet itself would have to prove that there's memory for one.
@@ -315,7 +321,7 @@ proof fn fringe_stays_finite(sight: Sight, start: F64, points: Int) {
 }
 
 proof fn strokes_stay_finite(
-  scene: Scene,
+  viewer: SlantViewer,
   start: Running,
   earlier: Int,
   profiles: Profiles,
@@ -325,20 +331,20 @@ proof fn strokes_stay_finite(
     earlier <= 3 * strokes_per_slant,
     start.is_finite(earlier)
   decreases strokes
-  claim scene.after_strokes(start, profiles, strokes).is_finite(earlier + strokes)
+  claim viewer.after_strokes(start, profiles, strokes).is_finite(earlier + strokes)
 
   if strokes > 0 {
     stroke = strokes - 1
-    strokes_stay_finite(scene, start, earlier, profiles, stroke)
-    before = scene.after_strokes(start, profiles, stroke)
+    strokes_stay_finite(viewer, start, earlier, profiles, stroke)
+    before = viewer.after_strokes(start, profiles, stroke)
     fringe_stays_finite(
-      Sight { profiles, stroke, glow: scene.color_glow },
+      Sight { profiles, stroke, glow: viewer.color_glow },
       before.fringe,
       point_count,
     )
 
-    sight = Sight { profiles, stroke, glow: scene.brightness_glow }
-    (terms, ideal) = ((earlier + stroke) * point_count, ideal_views(scene.slant)[stroke])
+    sight = Sight { profiles, stroke, glow: viewer.brightness_glow }
+    (terms, ideal) = ((earlier + stroke) * point_count, ideal_views(viewer.slant)[stroke])
     errors_stay_finite(sight, before.squared_error, terms, ideal, point_count)
   }
 }
@@ -353,7 +359,7 @@ proof fn slants_stay_finite(layout: Layout, filter: Filter, slants: Int) {
     slant = Slant.all[slants - 1]
     (before, earlier) = (after_slants(layout, filter, slants - 1), (slants - 1) * strokes_per_slant)
     strokes_stay_finite(
-      Scene.new(layout, slant),
+      SlantViewer.new(layout, slant),
       before,
       earlier,
       profiles_of(slant, filter),

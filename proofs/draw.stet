@@ -2,18 +2,18 @@
 
 part of draw
 
-spec fn Scene.drawing(self) -> Drawing {
+spec fn Job.drawing(self) -> Drawing {
   Drawing { surface: @surface, letters: @letters, ink: @ink, clip: @clip }
 }
 
-spec fn Scene.is_sound(self, size: Int) -> Bool {
+spec fn Job.is_sound(self, size: Int) -> Bool {
   fits(@surface, size)
     and @has_areas()
     and every letter in @letters { letter.coverage.spec_is_whole() }
 }
 
 // The areas stand for the letters and the clip.
-spec fn Scene.has_areas(self) -> Bool {
+spec fn Job.has_areas(self) -> Bool {
   opaque
 
   @inked.size == @letters.size
@@ -30,7 +30,7 @@ spec fn Scene.has_areas(self) -> Bool {
     }
 }
 
-spec fn Scene.is_on_surface(self, area: Area) -> Bool {
+spec fn Job.is_on_surface(self, area: Area) -> Bool {
   area.right <= @surface.width and area.bottom <= @surface.height
 }
 
@@ -52,7 +52,7 @@ spec fn reaching(areas: [Area], part: Area) -> [Size] {
 }
 
 // An area can be drawn with just these letters and rectangles.
-spec fn Scene.is_ready(self, size: Int, area: Area, letters: [Size], clip: [Size]) -> Bool {
+spec fn Job.is_ready(self, size: Int, area: Area, letters: [Size], clip: [Size]) -> Bool {
   @is_sound(size)
     and not area.spec_is_empty()
     and @is_on_surface(area)
@@ -61,21 +61,21 @@ spec fn Scene.is_ready(self, size: Int, area: Area, letters: [Size], clip: [Size
 }
 
 // An area has been drawn, and nothing else has.
-spec fn Scene.has_drawn(self, bytes: [u8], before: [u8], area: Area, repaint: Area) -> Bool {
+spec fn Job.has_drawn(self, bytes: [u8], before: [u8], area: Area, repaint: Area) -> Bool {
   bytes.size == before.size and @is_repaint(repaint, area) and every at in 0..bytes.size {
     is_done = area.has(x_of(@surface, at), y_of(@surface, at))
     bytes[at] == if is_done { @drawing().byte(at, before[at]) } else { before[at] }
   }
 }
 
-spec fn Scene.is_repaint(self, repaint: Area, area: Area) -> Bool {
+spec fn Job.is_repaint(self, repaint: Area, area: Area) -> Bool {
   @is_tight(repaint) and every pixel: (Int, Int) {
     (x, y) = pixel
     if area.has(x, y) and @drawing().draws(x, y) { repaint.has(x, y) }
   }
 }
 
-spec fn Scene.is_tight(self, area: Area) -> Bool {
+spec fn Job.is_tight(self, area: Area) -> Bool {
   drawing = @drawing()
   area.spec_is_empty()
     or (drawing.draws_in_column(area.left)
@@ -84,17 +84,16 @@ spec fn Scene.is_tight(self, area: Area) -> Bool {
       and drawing.draws_in_row(area.bottom - 1))
 }
 
-proof fn drawn_is_in_both(scene: Scene, x: Int, y: Int) {
-  require scene.has_areas()
-  claim scene.drawing().draws(x, y)
-    == (is_in_any(scene.inked, x, y) and is_in_any(scene.allowed, x, y))
+proof fn drawn_is_in_both(job: Job, x: Int, y: Int) {
+  require job.has_areas()
+  claim job.drawing().draws(x, y) == (is_in_any(job.inked, x, y) and is_in_any(job.allowed, x, y))
 }
 
-proof fn span_has_everything(scene: Scene, size: Size, span: Area) {
-  require scene.is_sound(size), span == join_all(scene.inked).overlap(join_all(scene.allowed))
-  claim span.spec_is_empty() or scene.is_on_surface(span)
+proof fn span_has_everything(job: Job, size: Size, span: Area) {
+  require job.is_sound(size), span == join_all(job.inked).overlap(join_all(job.allowed))
+  claim span.spec_is_empty() or job.is_on_surface(span)
   claim every pixel: (Int, Int) {
-    if scene.drawing().draws(pixel.0, pixel.1) { span.has(pixel.0, pixel.1) }
+    if job.drawing().draws(pixel.0, pixel.1) { span.has(pixel.0, pixel.1) }
   }
 }
 
@@ -108,30 +107,30 @@ proof fn reaching_has_all(areas: [Area], part: Area, x: Int, y: Int) {
   claim is_in_any(areas, x, y) == any i in reaching(areas, part) { areas[i].has(x, y) }
 }
 
-proof fn nothing_is_drawn_without_both(scene: Scene, size: Size, area: Area) {
-  require scene.is_sound(size)
+proof fn nothing_is_drawn_without_both(job: Job, size: Size, area: Area) {
+  require job.is_sound(size)
   claim every pixel: (Int, Int) {
-    if area.has(pixel.0, pixel.1) and scene.drawing().draws(pixel.0, pixel.1) {
-      reaching(scene.inked, area).size > 0 and reaching(scene.allowed, area).size > 0
+    if area.has(pixel.0, pixel.1) and job.drawing().draws(pixel.0, pixel.1) {
+      reaching(job.inked, area).size > 0 and reaching(job.allowed, area).size > 0
     }
   } by {
     // The same reason holds for the letters and for the clip.
-    reaching_has_all(scene.inked, area, pixel.0, pixel.1)
-    reaching_has_all(scene.allowed, area, pixel.0, pixel.1)
+    reaching_has_all(job.inked, area, pixel.0, pixel.1)
+    reaching_has_all(job.allowed, area, pixel.0, pixel.1)
   }
 }
 
-spec fn Scene.level(self, i: Int, color: Color, x: Int, y: Int) -> Int {
+spec fn Job.level(self, i: Int, color: Color, x: Int, y: Int) -> Int {
   if 0 <= i < @letters.size { letter_level(@letters[i], color, x, y) } else { 0 }
 }
 
-spec fn Scene.total(self, letters: [Size], color: Color, x: Int, y: Int) -> Int {
+spec fn Job.total(self, letters: [Size], color: Color, x: Int, y: Int) -> Int {
   claim result >= 0
 
   letters.sum(i => @level(i, color, x, y))
 }
 
-spec fn Scene.has_summed(self, tile: Tile, letters: [Size]) -> Bool {
+spec fn Job.has_summed(self, tile: Tile, letters: [Size]) -> Bool {
   every light: (Color, Int, Int) {
     (color, x, y) = light
     if tile.area.has(x, y) {
@@ -140,7 +139,7 @@ spec fn Scene.has_summed(self, tile: Tile, letters: [Size]) -> Bool {
   }
 }
 
-spec fn Scene.has_allowed(self, tile: Tile, clip: [Size]) -> Bool {
+spec fn Job.has_allowed(self, tile: Tile, clip: [Size]) -> Bool {
   every pixel: (Int, Int) {
     (x, y) = pixel
     tile.allows(x, y)
@@ -148,95 +147,90 @@ spec fn Scene.has_allowed(self, tile: Tile, clip: [Size]) -> Bool {
   }
 }
 
-proof fn part_is_in_letter(scene: Scene, size: Size, area: Area, i: Size) {
-  require scene.is_sound(size), meets(scene.inked, i, area)
-  claim i < scene.letters.size and is_part_of(scene.letters[i], scene.inked[i].overlap(area))
+proof fn part_is_in_letter(job: Job, size: Size, area: Area, i: Size) {
+  require job.is_sound(size), meets(job.inked, i, area)
+  claim i < job.letters.size and is_part_of(job.letters[i], job.inked[i].overlap(area))
 }
 
 // The letters that miss an area add nothing to its pixels.
-proof fn others_add_nothing(scene: Scene, area: Area, count: Size, color: Color, x: Int, y: Int) {
-  require scene.has_areas(), count <= scene.letters.size, area.has(x, y), scene.is_on_surface(area)
-  claim scene.total(among(scene.inked, all_positions(count), area), color, x, y)
-    == scene.letters[..count].sum(letter => Int(letter_level(letter, color, x, y)))
+proof fn others_add_nothing(job: Job, area: Area, count: Size, color: Color, x: Int, y: Int) {
+  require job.has_areas(), count <= job.letters.size, area.has(x, y), job.is_on_surface(area)
+  claim job.total(among(job.inked, all_positions(count), area), color, x, y)
+    == job.letters[..count].sum(letter => Int(letter_level(letter, color, x, y)))
 
   if count > 0 {
-    others_add_nothing(scene, area, count - 1, color, x, y)
-    prove meets(scene.inked, count - 1, area) or scene.level(count - 1, color, x, y) == 0
+    others_add_nothing(job, area, count - 1, color, x, y)
+    prove meets(job.inked, count - 1, area) or job.level(count - 1, color, x, y) == 0
   }
 }
 
 proof fn tile_has_the_drawing(
-  scene: Scene,
+  job: Job,
   size: Size,
   tile: Tile,
   summed: Tile,
   letters: [Size],
   clip: [Size],
 ) {
-  spec surface = scene.surface
+  spec surface = job.surface
 
-  require scene.is_ready(size, tile.area, letters, clip)
-  require scene.has_summed(summed, letters), scene.has_allowed(tile, clip)
-  require tile.has_ink_weight(summed, scene.ink)
+  require job.is_ready(size, tile.area, letters, clip)
+  require job.has_summed(summed, letters), job.has_allowed(tile, clip)
+  require tile.has_ink_weight(summed, job.ink)
 
   claim every byte: (Size, u8) {
     (at, under) = byte
     is_in_tile = tile.area.has(x_of(surface, at), y_of(surface, at))
-    tile.painted(surface, scene.ink, at, under)
-      == if is_in_tile { scene.drawing().byte(at, under) } else { under }
+    tile.painted(surface, job.ink, at, under)
+      == if is_in_tile { job.drawing().byte(at, under) } else { under }
   } by {
     (x, y) = (x_of(surface, byte.0), y_of(surface, byte.0))
     if tile.area.has(x, y) and color_of(surface, byte.0) is some(color) {
-      reaching_has_all(scene.allowed, tile.area, x, y)
-      prove tile.allows(x, y) == is_in_clip(scene.clip, x, y)
+      reaching_has_all(job.allowed, tile.area, x, y)
+      prove tile.allows(x, y) == is_in_clip(job.clip, x, y)
       prove every other: Color {
-        summed.sum(other, x, y) == coverage_at(scene.letters, other, x, y)
+        summed.sum(other, x, y) == added_coverage(job.letters, other, x, y)
       } by {
-        others_add_nothing(scene, tile.area, scene.letters.size, other, x, y)
+        others_add_nothing(job, tile.area, job.letters.size, other, x, y)
       }
 
-      prove tile.sum(color, x, y) == scene.drawing().blended_coverage(color, x, y)
+      prove tile.sum(color, x, y) == job.drawing().blended_coverage(color, x, y)
     }
   }
 }
 
-spec fn Scene.holds_pair(self, repaint: Area, area: Area, i: Size, j: Size) -> Bool {
+spec fn Job.holds_pair(self, repaint: Area, area: Area, i: Size, j: Size) -> Bool {
   if i >= @inked.size or j >= @allowed.size { return false }
   part = @allowed[j].overlap(@inked[i].overlap(area))
   part.spec_is_empty() or repaint.holds(part)
 }
 
-spec fn Scene.holds_pairs(self, repaint: Area, area: Area, letters: [Size], clip: [Size]) -> Bool {
+spec fn Job.holds_pairs(self, repaint: Area, area: Area, letters: [Size], clip: [Size]) -> Bool {
   every i in letters {
     every j in clip { @holds_pair(repaint, area, i, j) }
   }
 }
 
-proof fn pair_is_drawn(scene: Scene, area: Area, i: Size, j: Size) {
-  require scene.has_areas(), i < scene.inked.size, j < scene.allowed.size
-  claim scene.is_tight(scene.allowed[j].overlap(scene.inked[i].overlap(area)))
+proof fn pair_is_drawn(job: Job, area: Area, i: Size, j: Size) {
+  require job.has_areas(), i < job.inked.size, j < job.allowed.size
+  claim job.is_tight(job.allowed[j].overlap(job.inked[i].overlap(area)))
 
-  part = scene.allowed[j].overlap(scene.inked[i].overlap(area))
+  part = job.allowed[j].overlap(job.inked[i].overlap(area))
 
   // Two opposite corners are drawn, and they touch all four edges.
-  drawn_is_in_both(scene, part.left, part.top)
-  drawn_is_in_both(scene, part.right - 1, part.bottom - 1)
+  drawn_is_in_both(job, part.left, part.top)
+  drawn_is_in_both(job, part.right - 1, part.bottom - 1)
 }
 
-proof fn pairs_have_everything(scene: Scene, repaint: Area, area: Area) {
-  require scene.has_areas()
-  require scene.holds_pairs(
-    repaint,
-    area,
-    reaching(scene.inked, area),
-    reaching(scene.allowed, area),
-  )
+proof fn pairs_have_everything(job: Job, repaint: Area, area: Area) {
+  require job.has_areas()
+  require job.holds_pairs(repaint, area, reaching(job.inked, area), reaching(job.allowed, area))
   claim every pixel: (Int, Int) {
-    if area.has(pixel.0, pixel.1) and scene.drawing().draws(pixel.0, pixel.1) {
+    if area.has(pixel.0, pixel.1) and job.drawing().draws(pixel.0, pixel.1) {
       repaint.has(pixel.0, pixel.1)
     }
   } by {
-    reaching_has_all(scene.inked, area, pixel.0, pixel.1)
-    reaching_has_all(scene.allowed, area, pixel.0, pixel.1)
+    reaching_has_all(job.inked, area, pixel.0, pixel.1)
+    reaching_has_all(job.allowed, area, pixel.0, pixel.1)
   }
 }

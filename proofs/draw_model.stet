@@ -3,7 +3,7 @@
 part of draw_model
 
 internal proof fn no_letter_has_no_coverage(letters: [Letter], color: Color, x: Int, y: Int) {
-  claim coverage_at(letters, color, x, y) == 0
+  claim added_coverage(letters, color, x, y) == 0
     or any letter in letters { is_in_letter(letter, x, y) }
 }
 

@@ -2,7 +2,7 @@
 // run it a lane at a time.
 
 import random
-import ../bench/load/font { Letter }
+import ../bench/load/font { Glyph }
 import ../plain
 import ../subpixel { Color, Filter, Layout, Light, Recipe, Scale, Score, Shape }
 
@@ -86,16 +86,16 @@ fn check_every_pass_down(edit rng: random.Rng) {
 
 // These are letters and a line of them, as in the benchmark, with every candidate filter.
 fn check_text(edit rng: random.Rng, layout: Layout, scale: Scale) {
-  letters = List.filled_by(200, _ => Letter.random(edit rng, scale))
+  glyphs = List.filled_by(200, _ => Glyph.random(edit rng, scale))
   for candidate in subpixel.candidates(layout, scale) {
     for _ in 0..8 {
-      check(candidate.filter, letters[rng.below(letters.size)].shape())
+      check(candidate.filter, glyphs[rng.below(glyphs.size)].shape())
     }
   }
 
   (width, height) = (1500 * scale.x, 24 * scale.y)
   var line = List.filled(width * height, u8(0))
-  font.draw_line(edit rng, letters, edit line, width)
+  font.draw_line(edit rng, glyphs, edit line, width)
   check(subpixel.choose(layout, scale).filter, Shape.new(line, width, height, left: 1))
 }
 
@@ -119,7 +119,7 @@ fn check_whole_screen(edit rng: random.Rng, layout: Layout) {
   for y in -1..2200 by 41 {
     for x in -2..3842 {
       for color in Color.all {
-        expected = plain.coverage_at(filter, shape, color, x, min(y, 2160))
+        expected = plain.filtered_pixel(filter, shape, color, x, min(y, 2160))
         if coverage.at(color, x, min(y, 2160)) != expected { panic("wrong at ({x}, {y})") }
       }
     }

@@ -12,8 +12,8 @@ fn cached_letters(edit rng: random.Rng) -> List<Coverage> {
   filter = subpixel.choose(Layout.rgb_stripes(), scale).filter
   var cache = List<Coverage>()
   while cache.size < 200 {
-    letter = font.Letter.random(edit rng, scale)
-    if letter.height <= line_height { cache.push(filter.apply(letter.shape())) }
+    glyph = font.Glyph.random(edit rng, scale)
+    if glyph.height <= line_height { cache.push(filter.apply(glyph.shape())) }
   }
 
   cache

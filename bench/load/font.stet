@@ -3,13 +3,13 @@
 import random
 import subpixel { Scale, Shape }
 
-// Its size and position count samples.
-pub data Letter { samples: List<u8>, width: Size, height: Size, left: i32, top: i32 }
+// A letter that hasn't been filtered yet, which owns its samples. Its size and position count them.
+pub data Glyph { samples: List<u8>, width: Size, height: Size, left: i32, top: i32 }
 
-pub fn Letter.shape(self) -> Shape { Shape.new(@samples, @width, @height, @left, @top) }
+pub fn Glyph.shape(self) -> Shape { Shape.new(@samples, @width, @height, @left, @top) }
 
-// A letter is 8 to 40 pixels high, but usually under 20, and from 3 pixels wide to square.
-pub fn Letter.random(edit rng: random.Rng, scale: Scale) -> Letter {
+// A glyph is 8 to 40 pixels high, but usually under 20, and from 3 pixels wide to square.
+pub fn Glyph.random(edit rng: random.Rng, scale: Scale) -> Glyph {
   tall = if rng.below(5) == 0 { 20 + rng.below(21) } else { 8 + rng.below(12) }
   wide = 3 + rng.below(tall - 2)
   outline = Outline {
@@ -25,7 +25,7 @@ pub fn Letter.random(edit rng: random.Rng, scale: Scale) -> Letter {
     outline.level_at(F64(i % width) / F64(scale.x), F64(i / width) / F64(scale.y))
   })
 
-  Letter { samples, width, height, left: i32(rng.below(scale.x)), top: i32(rng.below(scale.y)) }
+  Glyph { samples, width, height, left: i32(rng.below(scale.x)), top: i32(rng.below(scale.y)) }
 }
 
 // One stem, one bar and a ring, measured in pixels.
@@ -37,17 +37,17 @@ fn Outline.level_at(self, x: F64, y: F64) -> u8 {
   u8((1024.0 * (@height / 20.0 - distance) + 128.0).to_int_clamped(0, 255))
 }
 
-// Fills a picture with a row of random letters, cutting off any that are too tall.
-pub fn draw_line(edit rng: random.Rng, letters: [Letter], edit samples: [u8], width: Size) {
+// Fills a picture with a row of random glyphs, cutting off any that are too tall.
+pub fn draw_line(edit rng: random.Rng, glyphs: [Glyph], edit samples: [u8], width: Size) {
   samples.fill(0)
   var x = 0
   loop {
-    letter = letters[rng.below(letters.size)]
-    if x + letter.width > width { return }
-    for y in 0..min(letter.height, samples.size / width) {
-      samples[y * width + x..][..letter.width].copy_from(letter.samples.chunk(y, letter.width))
+    glyph = glyphs[rng.below(glyphs.size)]
+    if x + glyph.width > width { return }
+    for y in 0..min(glyph.height, samples.size / width) {
+      samples[y * width + x..][..glyph.width].copy_from(glyph.samples.chunk(y, glyph.width))
     }
 
-    x += letter.width
+    x += glyph.width
   }
 }

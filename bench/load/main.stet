@@ -3,7 +3,7 @@
 
 import random
 import subpixel { Coverage, Layout, Light, Scale, Shape }
-import ./font { Letter }
+import ./font { Glyph }
 
 const choices = 20
 const letter_calls = 1_000_000
@@ -11,7 +11,7 @@ const line_calls = 1000
 
 fn time_screen(name: Str, layout: Layout, scale: Scale, letter_count: Size) {
   var rng = random.new(1), digest = 0
-  letters = List.filled_by(letter_count, _ => Letter.random(edit rng, scale))
+  glyphs = List.filled_by(letter_count, _ => Glyph.random(edit rng, scale))
 
   var start = Clock.monotonic()
   for i in 1..choices {
@@ -23,7 +23,7 @@ fn time_screen(name: Str, layout: Layout, scale: Scale, letter_count: Size) {
 
   start = Clock.monotonic()
   for _ in 0..letter_calls {
-    digest += spot_check(filter.apply(letters[rng.below(letters.size)].shape()))
+    digest += spot_check(filter.apply(glyphs[rng.below(glyphs.size)].shape()))
   }
 
   on_letters = Clock.monotonic() - start
@@ -31,7 +31,7 @@ fn time_screen(name: Str, layout: Layout, scale: Scale, letter_count: Size) {
   (width, height) = (1500 * scale.x, 24 * scale.y)
   var line = List.filled(width * height, u8(0)), on_lines = 0s
   for i in 0..line_calls {
-    font.draw_line(edit rng, letters, edit line, width)
+    font.draw_line(edit rng, glyphs, edit line, width)
     start = Clock.monotonic()
     digest += spot_check(filter.apply(Shape.new(line, width, height, left: i32(i % scale.x))))
     on_lines += Clock.monotonic() - start
