@@ -5,8 +5,8 @@
 
 part proofs/across
 
-import ./kernel { Kernel, SamplesPerPixel, KernelWeight, kernel_total }
-import ./model { byte_at, bytes_at, mean, kernel_sum }
+import ./kernel { Kernel, KernelWeight, SamplesPerPixel, kernel_total }
+import ./model { byte_at, bytes_at, kernel_sum, mean }
 
 // The pass writes whole blocks of this many pixels.
 internal const block_pixels = 64

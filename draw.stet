@@ -7,11 +7,12 @@ part proofs/draw
 
 import ./area { Area, among, join_all, meets, no_area, sort_into_strips }
 import ./draw_model {
-  Drawing, color_of, added_coverage, fits, is_in_clip, is_in_letter, is_on, letter_level, x_of,
+  Drawing, added_coverage, color_of, fits, is_in_clip, is_in_letter, is_on, letter_level, x_of,
   y_of,
 }
+import ./ink { Ink, normal_ink_weight }
 import ./layout { Color }
-import ./letter { Ink, Letter, normal_ink_weight }
+import ./letter { Letter }
 import ./shape { Bounds }
 import ./surface { Surface }
 import ./tile { Tile, is_part_of, is_tile, tile_size }

@@ -1,11 +1,12 @@
 // The tickets' cases, and others at the edges of what a caller can give.
 
-import ./letter { BadCoverage, InkWeight }
-import ./layout { Color, Layout }
 import ./filter { Scale }
+import ./ink { InkWeight }
+import ./layout { Color, Layout }
+import ./letter { BadCoverage }
 import ./shape { Coverage, Shape }
 import ./subpixel
-import ./surface { BadSurface, ByteOrder }
+import ./surface { ByteOrder }
 
 const white = Ink { red: 255, green: 255, blue: 255 }
 const black = Ink { red: 0, green: 0, blue: 0 }

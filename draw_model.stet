@@ -3,10 +3,11 @@
 part proofs/draw_model
 
 import ./blend { blend, levels_come_back }
+import ./ink { Ink, InkWeight }
 import ./layout { Color }
-import ./letter { Ink, InkWeight, Letter }
+import ./letter { Letter }
 import ./model { byte_at }
-import ./shape { Bounds, Coverage }
+import ./shape { Bounds }
 import ./surface { ByteOrder, Surface }
 
 // One call's arguments, apart from the bytes.

@@ -1,7 +1,7 @@
 // Builds a filter for a layout, and works out which pixels it can spread a shape into.
 
 import ./kernel {
-  Kernel, SamplesPerPixel, Window, are_mirrored, kernels_mirror, pixel_units, whole_pixel_is_even,
+  Kernel, SamplesPerPixel, Window, kernels_mirror, pixel_units, whole_pixel_is_even,
 }
 import ./layout { Color, Layout, Span, pixel_ticks }
 import ./model { is_plane, is_surrounded_by, pixel_level, planes_have_every_pixel }

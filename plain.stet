@@ -4,7 +4,7 @@
 import ./filter { Filter }
 import ./kernel { Kernel, kernel_total }
 import ./layout { Color }
-import ./model { column_level, column_levels, is_plane, level_at, mean, pixel_level, kernel_sum }
+import ./model { column_level, column_levels, is_plane, kernel_sum, level_at, mean, pixel_level }
 import ./shape { Coverage, Shape }
 
 internal fn apply(filter: Filter, shape: Shape) -> Coverage {

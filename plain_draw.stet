@@ -3,8 +3,9 @@
 
 import random
 import ./blend { blend }
+import ./ink { Ink }
 import ./layout { Color }
-import ./letter { Ink, Letter }
+import ./letter { Letter }
 import ./shape { Bounds, Coverage }
 import ./surface { ByteOrder, Surface }
 

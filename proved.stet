@@ -1,10 +1,11 @@
 // The rules that compare several calls.
 
 import ./blend { blend, blends_are_in_order }
-import ./draw_model { Drawing, color_of, added_coverage, is_in_clip, x_of, y_of }
+import ./draw_model { Drawing, added_coverage, color_of, is_in_clip, x_of, y_of }
 import ./filter { Filter, Recipe, Scale, axes_mirror, gray_is_plain }
+import ./ink { Ink, InkWeight }
 import ./layout { Color, Layout, Rotation }
-import ./letter { Ink, InkWeight, Letter }
+import ./letter { Letter }
 import ./shape { Bounds, Shape }
 import ./subpixel { candidates, choose }
 import ./surface { Surface }

@@ -13,6 +13,7 @@ must terminate
 
 import ./chart
 import ./filter { gray_recipe }
+import ./ink
 import ./kernel
 import ./layout
 import ./letter
@@ -45,8 +46,8 @@ pub type ByteOrder = surface.ByteOrder
 pub type BadSurface = surface.BadSurface
 pub type Letter = letter.Letter
 pub type BadCoverage = letter.BadCoverage
-pub type Ink = letter.Ink
-pub type InkWeight = letter.InkWeight
+pub type Ink = ink.Ink
+pub type InkWeight = ink.InkWeight
 
 // Measuring a filter.
 pub type Score = chart.Score

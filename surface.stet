@@ -2,8 +2,9 @@
 
 import ./draw
 import ./draw_model { Drawing, color_of, ends_are_exact, fits, is_in_clip, x_of, y_of }
+import ./ink { Ink }
 import ./layout { Color }
-import ./letter { BadCoverage, Ink, Letter }
+import ./letter { BadCoverage, Letter }
 import ./shape { Bounds }
 
 internal const pixel_bytes = 4

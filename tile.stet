@@ -9,8 +9,9 @@ import ./blend { blend }
 import ./draw_model {
   color_at, color_of, fits, is_in_letter, letter_level, with_ink_weight, x_of, y_of,
 }
+import ./ink { Ink }
 import ./layout { Color }
-import ./letter { Ink, Letter }
+import ./letter { Letter }
 import ./model { byte_at }
 import ./shape { Coverage }
 import ./surface { ByteOrder, Surface, pixel_bytes }
