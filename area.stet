@@ -1,7 +1,10 @@
-// Rectangles of a surface's pixels.
+// Rectangles of a surface's pixels, and how they're cut up for drawing.
 
 import ./shape { Bounds }
-import ./tile { tile_size }
+
+// Drawing cuts an area into square tiles of this size. A tile's row then has a bit for each pixel
+// in a u64, and the whole tile stays in the fastest cache.
+internal const tile_size = 64
 
 // A caller's Bounds can be anywhere, but these edges have been cropped, so their sums can't
 // overflow. `right` and `bottom` are just outside it.

@@ -5,7 +5,7 @@
 
 part proofs/draw
 
-import ./area { Area, among, join_all, meets, no_area, sort_into_strips }
+import ./area { Area, among, join_all, meets, no_area, sort_into_strips, tile_size }
 import ./draw_model {
   Drawing, added_coverage, color_of, fits, is_in_clip, is_in_letter, is_on, letter_level, x_of,
   y_of,
@@ -15,7 +15,7 @@ import ./layout { Color }
 import ./letter { Letter }
 import ./shape { Bounds }
 import ./surface { Surface }
-import ./tile { Tile, is_part_of, is_tile, tile_size }
+import ./tile { Tile, is_part_of, is_tile }
 
 internal fn draw(
   surface: Surface,

@@ -4,7 +4,7 @@
 part proofs/tile
 
 import masks
-import ./area { Area, no_area }
+import ./area { Area, no_area, tile_size }
 import ./blend { blend }
 import ./draw_model {
   color_at, color_of, fits, is_in_letter, letter_level, with_ink_weight, x_of, y_of,
@@ -15,9 +15,6 @@ import ./letter { Letter }
 import ./model { byte_at }
 import ./shape { Coverage }
 import ./surface { ByteOrder, Surface, pixel_bytes }
-
-// A row has a bit for each pixel in a u64, and the whole tile stays in the fastest cache.
-internal const tile_size = 64
 
 // A letter's rows are added this many bytes at a time.
 const lanes = 16
