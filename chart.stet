@@ -4,8 +4,9 @@
 
 part proofs/chart
 
+import ./axis { Scale }
 import ./eye { Glow, Height, ideal_views, max_light, point_count }
-import ./filter { Filter, Scale }
+import ./filter { Filter }
 import ./layout { Layout }
 import ./model { byte_at }
 import ./stroke { Profiles, Sheet, Slant, profile_size, sheet_pixels, strokes_per_slant }

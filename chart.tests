@@ -1,6 +1,6 @@
+import ./axis { Recipe, gray_recipe }
 import ./exact_blend { light_of }
 import ./exact_chart { exact_fringe_of_columns, exact_fringe_of_stems, exact_score }
-import ./filter { Recipe, gray_recipe }
 import ./layout { Color, Light }
 import ./plain_chart { plain_totals }
 import ./subpixel { Ink, InkWeight, Letter, Shape, Surface, candidates, choose, measure }

@@ -1,6 +1,6 @@
 // The tickets' cases, and others at the edges of what a caller can give.
 
-import ./filter { Scale }
+import ./axis { Scale }
 import ./ink { InkWeight }
 import ./layout { Color, Layout }
 import ./letter { BadCoverage }

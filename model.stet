@@ -1,6 +1,6 @@
 // Defines what a filter makes of a shape, in exact arithmetic. Only claims use it.
 
-import ./filter { Filter }
+import ./axis { Axes }
 import ./kernel { Kernel, KernelWeight }
 import ./layout { Color }
 import ./shape { Bounds, Coverage, Shape }
@@ -8,7 +8,7 @@ import ./shape { Bounds, Coverage, Shape }
 // The plane has a byte for each pixel in the bounds, row by row, and each is that pixel's level.
 internal spec fn is_plane(
   plane: [u8],
-  filter: Filter,
+  axes: Axes,
   shape: Shape,
   color: Color,
   bounds: Bounds,
@@ -17,17 +17,17 @@ internal spec fn is_plane(
 
   plane.size == bounds.width * bounds.height and every i, level in plane {
     (x, y) = (bounds.left + i % bounds.width, bounds.top + i / bounds.width)
-    level == pixel_level(filter, shape, color, x, y)
+    level == pixel_level(axes, shape, color, x, y)
   }
 }
 
 // The coverage of any pixel on the screen. Each column of its window is averaged, and then those
 // averages are.
-internal spec fn pixel_level(filter: Filter, shape: Shape, color: Color, x: Int, y: Int) -> u8 {
+internal spec fn pixel_level(axes: Axes, shape: Shape, color: Color, x: Int, y: Int) -> u8 {
   opaque
 
-  (across, down) = (filter.x.kernels[Int(color)], filter.y.kernels[Int(color)])
-  (left, top) = (x * filter.x.scale + across.first, y * filter.y.scale + down.first)
+  (across, down) = (axes.x.kernels[Int(color)], axes.y.kernels[Int(color)])
+  (left, top) = (x * axes.x.scale + across.first, y * axes.y.scale + down.first)
   mean(across, column_levels(shape, down, left, top, across.weights.size))
 }
 
@@ -121,8 +121,8 @@ internal spec fn is_all(
 }
 
 // Whether every sample of a pixel and of its eight neighbors has this level.
-internal spec fn is_surrounded_by(level: u8, filter: Filter, shape: Shape, x: Int, y: Int) -> Bool {
-  (across, down) = (filter.x.scale, filter.y.scale)
+internal spec fn is_surrounded_by(level: u8, axes: Axes, shape: Shape, x: Int, y: Int) -> Bool {
+  (across, down) = (axes.x.scale, axes.y.scale)
   is_all(level, shape, (x - 1) * across, (y - 1) * down, (x + 2) * across, (y + 2) * down)
 }
 
@@ -139,50 +139,48 @@ proof fn even_window(shape: Shape, across: Kernel, down: Kernel, left: Int, top:
 
 // An even area keeps its level in every color, whether it's solid, empty or in between.
 internal proof fn even_stays_even(
-  filter: Filter,
+  axes: Axes,
   shape: Shape,
   color: Color,
   x: Int,
   y: Int,
   level: u8,
 ) {
-  require is_surrounded_by(level, filter, shape, x, y)
+  require is_surrounded_by(level, axes, shape, x, y)
 
-  about is_surrounded_by(level, filter, shape, x, y), pixel_level(filter, shape, color, x, y)
-  claim pixel_level(filter, shape, color, x, y) == level
+  about is_surrounded_by(level, axes, shape, x, y), pixel_level(axes, shape, color, x, y)
+  claim pixel_level(axes, shape, color, x, y) == level
 
-  (across, down) = (filter.x.kernels[Int(color)], filter.y.kernels[Int(color)])
-  (left, top) = (x * filter.x.scale + across.first, y * filter.y.scale + down.first)
+  (across, down) = (axes.x.kernels[Int(color)], axes.y.kernels[Int(color)])
+  (left, top) = (x * axes.x.scale + across.first, y * axes.y.scale + down.first)
   even_window(shape, across, down, left, top, level)
 }
 
-internal proof fn outside_is_empty(filter: Filter, shape: Shape, color: Color, x: Int, y: Int) {
-  require not filter.bounds(shape).spec_has(x, y)
-  claim pixel_level(filter, shape, color, x, y) == 0
+internal proof fn outside_is_empty(axes: Axes, shape: Shape, color: Color, x: Int, y: Int) {
+  require not axes.bounds(shape).spec_has(x, y)
+  claim pixel_level(axes, shape, color, x, y) == 0
 
   // The pixel's window lies wholly to one side of the shape.
   prove shape.spec_is_empty()
-    or filter.x.misses(color, x, shape.left, shape.left + shape.width)
-    or filter.y.misses(color, y, shape.top, shape.top + shape.height)
+    or axes.x.misses(color, x, shape.left, shape.left + shape.width)
+    or axes.y.misses(color, y, shape.top, shape.top + shape.height)
 
-  (across, down) = (filter.x.kernels[Int(color)], filter.y.kernels[Int(color)])
-  (left, top) = (x * filter.x.scale + across.first, y * filter.y.scale + down.first)
+  (across, down) = (axes.x.kernels[Int(color)], axes.y.kernels[Int(color)])
+  (left, top) = (x * axes.x.scale + across.first, y * axes.y.scale + down.first)
   even_window(shape, across, down, left, top, 0)
 }
 
-internal proof fn planes_have_every_pixel(filter: Filter, shape: Shape, coverage: Coverage) {
+internal proof fn planes_have_every_pixel(axes: Axes, shape: Shape, coverage: Coverage) {
   spec bounds = coverage.bounds
 
-  require bounds == filter.bounds(shape)
-  require every color: Color {
-    is_plane(coverage.plane(color), filter, shape, color, bounds)
-  }
+  require bounds == axes.bounds(shape)
+  require every color: Color { is_plane(coverage.plane(color), axes, shape, color, bounds) }
 
   claim every light: (Color, Int, Int) {
     (color, x, y) = light
-    coverage.at(color, x, y) == pixel_level(filter, shape, color, x, y)
+    coverage.at(color, x, y) == pixel_level(axes, shape, color, x, y)
   } by {
     (color, x, y) = light
-    if not bounds.spec_has(x, y) { outside_is_empty(filter, shape, color, x, y) }
+    if not bounds.spec_has(x, y) { outside_is_empty(axes, shape, color, x, y) }
   }
 }

@@ -19,7 +19,7 @@ internal fn apply(filter: Filter, shape: Shape) -> Coverage {
 }
 
 fn plane(filter: Filter, shape: Shape, color: Color) -> List<u8> {
-  claim is_plane(result, filter, shape, color, filter.bounds(shape))
+  claim is_plane(result, filter.plan.axes, shape, color, filter.bounds(shape))
 
   bounds = filter.bounds(shape)
   List.filled_by(bounds.width * bounds.height, i => {
@@ -35,12 +35,13 @@ fn plane(filter: Filter, shape: Shape, color: Color) -> List<u8> {
 
 // The coverage of any pixel on the screen, whether or not it's within the bounds.
 internal fn filtered_pixel(filter: Filter, shape: Shape, color: Color, x: Int, y: Int) -> u8 {
-  claim result == pixel_level(filter, shape, color, x, y)
+  claim result == pixel_level(filter.plan.axes, shape, color, x, y)
 
-  across = filter.x.kernels[Int(color)]
-  down = filter.y.kernels[Int(color)]
-  left = x * filter.x.scale + across.first
-  top = y * filter.y.scale + down.first
+  axes = filter.plan.axes
+  across = axes.x.kernels[Int(color)]
+  down = axes.y.kernels[Int(color)]
+  left = x * axes.x.scale + across.first
+  top = y * axes.y.scale + down.first
   window_average(shape, across, down, left, top)
 }
 

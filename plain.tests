@@ -1,4 +1,4 @@
-import ./filter { Recipe, Scale }
+import ./axis { Recipe, Scale }
 import ./layout { Layout }
 import ./shape { Bounds }
 

@@ -1,8 +1,9 @@
 // The rules that compare several calls.
 
+import ./axis { Recipe, Scale, axes_mirror }
 import ./blend { blend, blends_are_in_order }
 import ./draw_model { Drawing, added_coverage, color_of, is_in_clip, x_of, y_of }
-import ./filter { Filter, Recipe, Scale, axes_mirror, gray_is_plain }
+import ./filter { Filter, gray_is_plain }
 import ./ink { Ink, InkWeight }
 import ./layout { Color, Layout, Rotation }
 import ./letter { Letter }
@@ -14,7 +15,7 @@ import ./surface { Surface }
 pub proof fn gray_has_no_color(scale: Scale, shape: Shape) {
   spec gray = Filter.gray(scale)
 
-  claim gray.x.is_gray() and gray.y.is_gray()
+  claim gray.plan.axes.x.is_gray() and gray.plan.axes.y.is_gray()
   claim if gray.apply(shape) returns coverage {
     coverage.red == coverage.green and coverage.green == coverage.blue
   }
@@ -31,10 +32,10 @@ pub proof fn a_lower_limit_adds_no_color(layout: Layout, scale: Scale, lower: Si
 }
 
 pub proof fn filters_mirror_with_screens(layout: Layout, scale: Scale, recipe: Recipe) {
-  spec filter = Filter.new(layout, scale, recipe)
-  spec mirrored = Filter.new(layout.mirrored(), scale, recipe)
+  spec upright = Filter.new(layout, scale, recipe).plan.axes
+  spec mirrored = Filter.new(layout.mirrored(), scale, recipe).plan.axes
 
-  claim mirrored.x.mirrors(filter.x) and mirrored.y == filter.y
+  claim mirrored.x.mirrors(upright.x) and mirrored.y == upright.y
 
   axes_mirror(layout.mirrored().x, layout.x, scale.x, recipe)
 }
@@ -52,14 +53,14 @@ pub proof fn filters_turn_with_screens(
     Scale { x: scale.y, y: scale.x }
   }
 
-  spec filter = Filter.new(layout, scale, recipe)
-  spec turned = Filter.new(layout.rotated(rotation), turned_scale, recipe)
+  spec upright = Filter.new(layout, scale, recipe).plan.axes
+  spec turned = Filter.new(layout.rotated(rotation), turned_scale, recipe).plan.axes
 
   claim match rotation {
-    :upright => turned.x == filter.x and turned.y == filter.y
-    :clockwise => turned.x.mirrors(filter.y) and turned.y == filter.x
-    :upside_down => turned.x.mirrors(filter.x) and turned.y.mirrors(filter.y)
-    :counterclockwise => turned.x == filter.y and turned.y.mirrors(filter.x)
+    :upright => turned.x == upright.x and turned.y == upright.y
+    :clockwise => turned.x.mirrors(upright.y) and turned.y == upright.x
+    :upside_down => turned.x.mirrors(upright.x) and turned.y.mirrors(upright.y)
+    :counterclockwise => turned.x == upright.y and turned.y.mirrors(upright.x)
   }
 
   axes_mirror(layout.rotated(:upside_down).x, layout.x, scale.x, recipe)

@@ -1,6 +1,7 @@
 // Straight test strokes, like the stems, bars and diagonals of small letters.
 
-import ./filter { Filter, Scale }
+import ./axis { Scale }
+import ./filter { Filter }
 import ./layout { Color }
 import ./shape { Shape }
 import ./trapezoid { Trapezoid, parts_only_grow }
@@ -134,7 +135,7 @@ internal fn Sheet.filtered(self, filter: Filter) -> Profiles {
       for y in 0..sheet_pixels { profiles[c][y] = middle[y * bounds.width] }
     }
   } else {
-    middle = vector.apply_to_row(filter, shape, 1)
+    middle = vector.apply_to_row(filter.plan, shape, 1)
     for c, color in Color.all {
       profiles[c].copy_from(middle.plane(color)[-middle.bounds.left..][..sheet_pixels])
     }

@@ -1,4 +1,4 @@
-import ./filter { Recipe }
+import ./axis { Recipe }
 import ./layout { Layout }
 
 // The plain version draws and filters one stroke at a time, a sample at a time.

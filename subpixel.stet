@@ -11,8 +11,9 @@ must be proved
 must not panic
 must terminate
 
+import ./axis { gray_recipe }
 import ./chart
-import ./filter { gray_recipe }
+import ./filter
 import ./ink
 import ./kernel
 import ./layout
@@ -29,10 +30,10 @@ pub type BadLight = layout.BadLight
 
 // Building a filter.
 pub type Filter = filter.Filter
-pub type Scale = filter.Scale
+pub type Scale = axis.Scale
 pub type SamplesPerPixel = kernel.SamplesPerPixel
-pub type Recipe = filter.Recipe
-pub type Quarters = filter.Quarters
+pub type Recipe = axis.Recipe
+pub type Quarters = axis.Quarters
 
 // Filtering a shape.
 pub type Shape = shape.Shape

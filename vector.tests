@@ -1,5 +1,6 @@
 import random
-import ./filter { Recipe, Scale }
+import ./axis { Recipe, Scale }
+import ./filter { Filter }
 import ./layout { Color, Layout, Rotation }
 import ./plain
 
@@ -31,8 +32,8 @@ test "matches the plain version" (
   samples = noise(max(height * (width + gap) - gap, 0), seed)
   shape = Shape.new(samples, width, height, corner.0, corner.1, width + gap)
   expected = plain.apply(filter, shape)
-  expect apply(filter, shape) == expected
-  expect apply_in_bands(filter, shape, expected.bounds, band_size) == expected
+  expect filter.apply(shape) == expected
+  expect apply_in_bands(filter.plan, shape, expected.bounds, band_size) == expected
 }
 
 test "matches the plain version at every scale" {
@@ -47,7 +48,7 @@ test "matches the plain version at every scale" {
   filter = Filter.new(Layout.rgb_stripes().rotated(rotation), scale, soft)
   samples = noise(width * height, n)
   shape = Shape.new(samples, width, height, -5, -3)
-  expect apply(filter, shape) == plain.apply(filter, shape)
+  expect filter.apply(shape) == plain.apply(filter, shape)
 }
 
 test "matches the plain version on shapes of several bands" {
@@ -55,7 +56,7 @@ test "matches the plain version on shapes of several bands" {
   filter = Filter.new(Layout.rgb_stripes(), Scale { x: 3, y: 2 }, soft)
   samples = noise(width * height, 1)
   shape = Shape.new(samples, width, height, 1, 1)
-  expect apply(filter, shape) == plain.apply(filter, shape)
+  expect filter.apply(shape) == plain.apply(filter, shape)
 }
 
 test "the inside of a block is full, and a hole in it is empty" (
@@ -67,7 +68,7 @@ test "the inside of a block is full, and a hole in it is empty" (
   (width, height) = (7 * scale.x, 3 * scale.y)
   samples =
     List.filled_by(width * height, i => if 3 <= i % width / scale.x <= 5 { u8(0) } else { 255 })
-  coverage = apply(Filter.new(layout, scale, recipe), Shape.new(samples, width, height))
+  coverage = Filter.new(layout, scale, recipe).apply(Shape.new(samples, width, height))
   for color in Color.all {
     expect coverage.at(color, 1, 1) == 255
     expect coverage.at(color, 4, 1) == 0
@@ -84,14 +85,14 @@ test "a wider margin uncovers nothing outside the bounds" (
   filter = Filter.new(layout, Scale { x: scale.0, y: scale.1 }, recipe)
   (width, height) = size
   block = List.filled(width * height, u8(255))
-  tight = apply(filter, Shape.new(block, width, height, corner.0, corner.1))
+  tight = filter.apply(Shape.new(block, width, height, corner.0, corner.1))
 
   (margin_x, margin_y) = (3 * scale.0, 3 * scale.1)
   (outer_width, outer_height) = (width + 2 * margin_x, height + 2 * margin_y)
   var framed = List.filled(outer_width * outer_height, u8(0))
   for y in margin_y..margin_y + height { framed[y * outer_width + margin_x..][..width].fill(255) }
   (left, top) = (i32(Int(corner.0) - margin_x), i32(Int(corner.1) - margin_y))
-  wide = apply(filter, Shape.new(framed, outer_width, outer_height, left, top))
+  wide = filter.apply(Shape.new(framed, outer_width, outer_height, left, top))
 
   for color in Color.all {
     for y in wide.bounds.top..wide.bounds.top + wide.bounds.height {
@@ -108,7 +109,7 @@ test "matches the plain version where weights don't fit a signed byte" {
   filter = Filter.new(layout, Scale { x: n, y: n }, Recipe { aim: each(3, 4), size: 0, blur: 0 })
   samples = noise(70 * 9, n)
   shape = Shape.new(samples, 70, 9, -1, 1)
-  expect apply(filter, shape) == plain.apply(filter, shape)
+  expect filter.apply(shape) == plain.apply(filter, shape)
 }
 
 // The shape is cut out of an atlas, so there's noise beside it and after it.
@@ -120,7 +121,7 @@ test "matches the plain version at the widths where the code changes" {
   height = each(1, 2 * scale.y + 1)
   atlas = noise((width + 3) * (height + 9), width)
   shape = Shape.new(atlas, width, height, 1, 1, stride: width + 3)
-  expect apply(filter, shape) == plain.apply(filter, shape)
+  expect filter.apply(shape) == plain.apply(filter, shape)
 }
 
 // The passes round in turn, so only a quarter turn, which swaps them, can change a level.

@@ -3,14 +3,14 @@
 part of vector
 
 // One call, which works out the pixels in these bounds.
-spec data Job { filter: Filter, shape: Shape, bounds: Bounds }
+spec data Job { plan: Plan, shape: Shape, bounds: Bounds }
 
 spec fn Job.has_plane(self, plane: [u8], color: Color, rows: Int) -> Bool {
   opaque
 
   @bounds.width > 0 and plane.size == rows * @bounds.width and every i, level in plane {
     level == pixel_level(
-      @filter,
+      @plan.axes,
       @shape,
       color,
       @bounds.left + i % @bounds.width,
@@ -36,7 +36,7 @@ spec fn times_done(all: [Pass], passes: Int, colors: Int, color: Color) -> Int {
 
 // The colors that have been done have the band's rows, and the others just have those above it.
 spec fn Job.is_partway(self, coverage: Coverage, band: Band, passes: Int, colors: Int) -> Bool {
-  all = @filter.plan.passes
+  all = @plan.passes
   coverage.bounds == @bounds
     and 0 <= passes <= all.size
     and (colors == 0 or (passes < all.size and 0 <= colors <= all[passes].colors.size))
@@ -46,8 +46,8 @@ spec fn Job.is_partway(self, coverage: Coverage, band: Band, passes: Int, colors
     }
 }
 
-proof fn next_color(filter: Filter, passes: Int, colors: Int) {
-  spec all = filter.plan.passes
+proof fn next_color(plan: Plan, passes: Int, colors: Int) {
+  spec all = plan.passes
 
   require 0 <= passes < all.size, 0 <= colors < all[passes].colors.size
 
@@ -59,26 +59,26 @@ proof fn next_color(filter: Filter, passes: Int, colors: Int) {
 }
 
 spec fn Job.inset(self) -> Int {
-  @filter.x.scale + @shape.left - @bounds.left * @filter.x.scale
+  @plan.axes.x.scale + @shape.left - @bounds.left * @plan.axes.x.scale
 }
 
 // The line is 0 everywhere but in the shape's columns.
 spec fn Job.is_clear(self, line: [u8]) -> Bool {
   0 <= @inset() <= line.size
     and (every i in 0..@inset() { line[i] == 0 })
-    and has_clear_gaps(line[@inset()..], @shape.width, @bounds.width * @filter.x.scale)
+    and has_clear_gaps(line[@inset()..], @shape.width, @bounds.width * @plan.axes.x.scale)
 }
 
 // The pass down has put the band's rows in the line.
 spec fn Job.has_line(self, line: [u8], band: Band, color: Color) -> Bool {
-  is_padded(@filter, @shape, @bounds)
+  is_padded(@plan, @shape, @bounds)
     and @is_clear(line)
-    and band.pitch == @bounds.width * @filter.x.scale
+    and band.pitch == @bounds.width * @plan.axes.x.scale
     and line.size >= @inset() + band.rows * band.pitch
     and has_rows(
       line[@inset()..],
-      @filter.y.kernels[Int(color)],
-      @filter.y.scale,
+      @plan.axes.y.kernels[Int(color)],
+      @plan.axes.y.scale,
       @shape,
       band,
       band.rows,
@@ -87,8 +87,8 @@ spec fn Job.has_line(self, line: [u8], band: Band, color: Color) -> Bool {
 
 // A row has the model's levels from the end of the row before it to the start of the next.
 proof fn around_row(job: Job, line: [u8], band: Band, color: Color, row: Int, x: Int) {
-  spec (shape, down) = (job.shape, job.filter.y.kernels[Int(color)])
-  spec top = (band.top + row) * job.filter.y.scale + down.first
+  spec (shape, down) = (job.shape, job.plan.axes.y.kernels[Int(color)])
+  spec top = (band.top + row) * job.plan.axes.y.scale + down.first
 
   require job.has_line(line, band, color),
     0 <= row < band.rows,
@@ -110,17 +110,18 @@ proof fn around_row(job: Job, line: [u8], band: Band, color: Color, row: Int, x:
 
 // The padding is so wide that no pixel's window reaches the row before its own, or the one after.
 proof fn no_row_bleeds(job: Job, line: [u8], band: Band, color: Color, row: Int, x: Int) {
-  spec (filter, shape, bounds) = (job.filter, job.shape, job.bounds)
-  spec (across, down) = (filter.x.kernels[Int(color)], filter.y.kernels[Int(color)])
+  spec (plan, shape, bounds) = (job.plan, job.shape, job.bounds)
+  spec (across, down) = (plan.axes.x.kernels[Int(color)], plan.axes.y.kernels[Int(color)])
 
   require job.has_line(line, band, color), 0 <= row < band.rows, 0 <= x < bounds.width
 
-  claim pixel_in_line(across, filter.x.scale, line, row * bounds.width + x)
-    == pixel_level(filter, shape, color, bounds.left + x, band.top + row)
+  claim pixel_in_line(across, plan.axes.x.scale, line, row * bounds.width + x)
+    == pixel_level(plan.axes, shape, color, bounds.left + x, band.top + row)
 
-  left = (bounds.left + x) * filter.x.scale + across.first
-  top = (band.top + row) * filter.y.scale + down.first
-  (at, taps) = ((row * bounds.width + x + 1) * filter.x.scale + across.first, across.weights.size)
+  left = (bounds.left + x) * plan.axes.x.scale + across.first
+  top = (band.top + row) * plan.axes.y.scale + down.first
+  (at, taps) =
+    ((row * bounds.width + x + 1) * plan.axes.x.scale + across.first, across.weights.size)
 
   // The window starts after the last row's samples end, and ends before the next row's start.
   prove shape.width - band.pitch <= left - shape.left and left + taps - shape.left <= band.pitch
@@ -148,8 +149,8 @@ proof fn band_is_appended(
   require has_new_pixels(
     plane,
     before,
-    job.filter.x.kernels[Int(color)],
-    job.filter.x.scale,
+    job.plan.axes.x.kernels[Int(color)],
+    job.plan.axes.x.scale,
     line,
     band.rows * bounds.width,
   )
@@ -158,7 +159,7 @@ proof fn band_is_appended(
 
   prove every i in before.size..plane.size {
     plane[i] == pixel_level(
-      job.filter,
+      job.plan.axes,
       job.shape,
       color,
       bounds.left + i % bounds.width,
@@ -172,20 +173,20 @@ proof fn band_is_appended(
 
 // With no pass across, a pixel is its one column.
 proof fn columns_are_pixels(job: Job, plane: [u8], band: Band, color: Color) {
-  spec (filter, shape, bounds) = (job.filter, job.shape, job.bounds)
-  spec (across, down) = (filter.x.kernels[Int(color)], filter.y.kernels[Int(color)])
+  spec (plan, shape, bounds) = (job.plan, job.shape, job.bounds)
+  spec (across, down) = (plan.axes.x.kernels[Int(color)], plan.axes.y.kernels[Int(color)])
   spec pixels = bounds.width * bounds.height
 
-  require is_padded(filter, shape, bounds), filter.plan.skips_across, plane.size >= pixels
+  require is_padded(plan, shape, bounds), plan.skips_across, plane.size >= pixels
   require band == Band { top: bounds.top, rows: bounds.height, pitch: bounds.width }
-  require has_rows(plane, down, filter.y.scale, shape, band, band.rows)
+  require has_rows(plane, down, plan.axes.y.scale, shape, band, band.rows)
 
   claim job.has_plane(plane[..pixels], color, bounds.height)
 
   prove bounds.left == shape.left and bounds.width == shape.width
   prove every i in 0..pixels {
     plane[i] == pixel_level(
-      filter,
+      plan.axes,
       shape,
       color,
       bounds.left + i % bounds.width,
@@ -194,7 +195,7 @@ proof fn columns_are_pixels(job: Job, plane: [u8], band: Band, color: Color) {
   } by {
     (left, top) = (
       bounds.left + i % bounds.width,
-      (bounds.top + i / bounds.width) * filter.y.scale + down.first,
+      (bounds.top + i / bounds.width) * plan.axes.y.scale + down.first,
     )
     prove i / bounds.width < bounds.height
     prove plane[i] == column_level(shape, down, left, top)
@@ -206,7 +207,7 @@ proof fn columns_are_pixels(job: Job, plane: [u8], band: Band, color: Color) {
 proof fn sizes_are_small(job: Job) {
   spec (shape, bounds) = (job.shape, job.bounds)
 
-  require is_padded(job.filter, shape, bounds)
+  require is_padded(job.plan, shape, bounds)
 
   claim bounds.width * bounds.height <= 1 << 53
 
