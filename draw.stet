@@ -1,23 +1,11 @@
-// Draws letters on a surface, a tile at a time.
+// The work behind `Surface.draw`, which goes a tile at a time.
 //
 // The letters and the clip's rectangles are sorted into bands, and each band's into tiles. So a
 // tile only looks at its own, and one that lacks either is skipped.
 
-part proofs/draw
+part of surface
 
-import ./area { Area, among, join_all, meets, no_area, sort_into_strips, tile_size }
-import ./draw_model {
-  Drawing, added_coverage, color_of, fits, is_in_clip, is_in_letter, is_on, letter_level, x_of,
-  y_of,
-}
-import ./ink { Ink, normal_ink_weight }
-import ./layout { Color }
-import ./letter { Letter }
-import ./shape { Bounds }
-import ./surface { Surface }
-import ./tile { Tile, is_part_of, is_tile }
-
-internal fn draw(
+fn draw_letters(
   surface: Surface,
   edit bytes: [u8],
   letters: [Letter],
@@ -156,8 +144,36 @@ fn draw_tile(job: Job, edit bytes: [u8], area: Area, letters: [Size], clip: [Siz
   spec summed = tile
   if job.ink.weight != normal_ink_weight { tile.apply_ink_weight(job.ink) }
   proof tile_has_the_drawing(job, bytes.size, tile, summed, letters, clip)
-  tile.paint(job.surface, edit bytes, job.ink)
+  paint(job.surface, edit bytes, tile, job.ink)
   repaint_in(job, area, letters, clip)
+}
+
+simd fn paint(surface: Surface, edit bytes: [u8], tile: Tile, ink: Ink) {
+  proved require can_paint(surface, bytes.size, tile)
+  claim every at in 0..bytes.size {
+    bytes[at] == painted(surface, tile, ink, at, (old bytes)[at])
+  }
+
+  size = (tile.area.right - tile.area.left) * pixel_bytes
+  for y in tile.area.top..tile.area.bottom {
+    invariant every at in 0..bytes.size {
+      bytes[at]
+        == if y_of(surface, at) < y {
+          painted(surface, tile, ink, at, (old bytes)[at])
+        } else {
+          (old bytes)[at]
+        }
+    }
+
+    proof row_is_in_bytes(tile, surface, bytes.size, y)
+    start = y * surface.stride + tile.area.left * pixel_bytes
+
+    // The processor doesn't see that the next tile will need the bytes just after these.
+    for ahead in 0..tile_size * pixel_bytes by 64 { bytes.prefetch(start + size + ahead) }
+    spec before = bytes
+    tile.paint_row(y, edit bytes[start..][..size], surface.order, ink)
+    proof row_is_painted(tile, surface, ink, y, bytes, before, start, size)
+  }
 }
 
 fn repaint_in(job: Job, area: Area, letters: [Size], clip: [Size]) -> Area {

@@ -3,10 +3,8 @@
 import ./axis { Scale }
 import ./ink { InkWeight }
 import ./layout { Color, Layout }
-import ./letter { BadCoverage }
 import ./shape { Coverage, Shape }
 import ./subpixel
-import ./surface { ByteOrder }
 
 const white = Ink { red: 255, green: 255, blue: 255 }
 const black = Ink { red: 0, green: 0, blue: 0 }

@@ -3,12 +3,13 @@
 part proofs/draw_model
 
 import ./blend { blend, levels_come_back }
+import ./byte_order { ByteOrder }
 import ./ink { Ink, InkWeight }
 import ./layout { Color }
 import ./letter { Letter }
 import ./model { byte_at }
 import ./shape { Bounds }
-import ./surface { ByteOrder, Surface }
+import ./surface { Surface }
 
 // One call's arguments, apart from the bytes.
 internal spec data Drawing { surface: Surface, letters: [Letter], ink: Ink, clip: [Bounds]? }

@@ -3,11 +3,12 @@
 
 import random
 import ./blend { blend }
+import ./byte_order { ByteOrder }
 import ./ink { Ink }
 import ./layout { Color }
 import ./letter { Letter }
 import ./shape { Bounds, Coverage }
-import ./surface { ByteOrder, Surface }
+import ./surface { Surface }
 
 internal fn draw(
   surface: Surface,

@@ -12,6 +12,7 @@ must not panic
 must terminate
 
 import ./axis { gray_recipe }
+import ./byte_order
 import ./chart
 import ./filter
 import ./ink
@@ -43,7 +44,7 @@ pub type Bounds = shape.Bounds
 
 // Drawing on a surface.
 pub type Surface = surface.Surface
-pub type ByteOrder = surface.ByteOrder
+pub type ByteOrder = byte_order.ByteOrder
 pub type BadSurface = surface.BadSurface
 pub type Letter = letter.Letter
 pub type BadCoverage = letter.BadCoverage

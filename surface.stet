@@ -1,31 +1,18 @@
-// Says how a caller's bytes are laid out as pixels.
+// Says how a caller's bytes are laid out as pixels, and draws letters on them.
 
-import ./draw
-import ./draw_model { Drawing, color_of, ends_are_exact, fits, is_in_clip, x_of, y_of }
-import ./ink { Ink }
+part draw, proofs/draw
+
+import ./area { Area, among, join_all, meets, no_area, sort_into_strips, tile_size }
+import ./byte_order { ByteOrder, pixel_bytes }
+import ./draw_model {
+  Drawing, added_coverage, color_at, color_of, ends_are_exact, fits, is_in_clip, is_in_letter,
+  is_on, letter_level, x_of, y_of,
+}
+import ./ink { Ink, normal_ink_weight }
 import ./layout { Color }
 import ./letter { BadCoverage, Letter }
 import ./shape { Bounds }
-
-internal const pixel_bytes = 4
-
-type Place = Int where 0 <= it < pixel_bytes
-
-// The order of a pixel's bytes in memory. X is ignored, and never changed.
-pub table ByteOrder | red: Place | green: Place | blue: Place {
-  rgbx              | 0          | 1            | 2
-  bgrx              | 2          | 1            | 0
-  xrgb              | 1          | 2            | 3
-  xbgr              | 3          | 2            | 1
-}
-
-internal fn ByteOrder.place(self, color: Color) -> Place {
-  match color {
-    :red => @red
-    :green => @green
-    :blue => @blue
-  }
-}
+import ./tile { Tile, is_part_of, is_tile }
 
 // Opaque sRGB pixels, whose rows run from top to bottom and start `stride` bytes apart. The bytes
 // stay with the caller, who lends them to each call, so one Surface can serve several buffers.
@@ -110,7 +97,7 @@ pub fn Surface.draw(
     fail BadCoverage { letter }
   }
 
-  repaint = draw.draw(self, edit bytes, letters, ink, clip)
+  repaint = draw_letters(self, edit bytes, letters, ink, clip)
   proof ends_are_exact(drawing, bytes, old bytes)
   repaint
 }

@@ -25,9 +25,3 @@ test "a surface with no pixels needs no bytes" {
   check(0, each(4, most), stride: each(0, 20, most), size: 0)
   check(most / 4, 0, stride: most, size: 0)
 }
-
-test "each color is where the order's name says" {
-  order = each(ByteOrder.all)
-  color = each(Color.all)
-  expect order.name[order.place(color)] == color.name[0]
-}

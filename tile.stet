@@ -6,15 +6,13 @@ part proofs/tile
 import masks
 import ./area { Area, no_area, tile_size }
 import ./blend { blend }
-import ./draw_model {
-  color_at, color_of, fits, is_in_letter, letter_level, with_ink_weight, x_of, y_of,
-}
+import ./byte_order { ByteOrder, pixel_bytes }
+import ./draw_model { color_at, is_in_letter, letter_level, with_ink_weight }
 import ./ink { Ink }
 import ./layout { Color }
 import ./letter { Letter }
 import ./model { byte_at }
 import ./shape { Coverage }
-import ./surface { ByteOrder, Surface, pixel_bytes }
 
 // A letter's rows are added this many bytes at a time.
 const lanes = 16
@@ -153,42 +151,21 @@ inline fn apply_ink_weight_to_row(edit row: Row, ink: Ink) {
   }
 }
 
-internal simd fn Tile.paint(self, surface: Surface, edit bytes: [u8], ink: Ink) {
-  proved require fits(surface, bytes.size),
-    @area.right <= surface.width,
-    @area.bottom <= surface.height
-  proved require every pixel: (Int, Int) {
-    if @allows(pixel.0, pixel.1) { @area.has(pixel.0, pixel.1) }
+// Blends the ink into the bytes of the tile's pixels in row `y`.
+internal inline fn Tile.paint_row(self, y: Int, edit pixels: [u8], order: ByteOrder, ink: Ink) {
+  proved require @area.top <= y < @area.bottom, pixels.size == 4 * (@area.right - @area.left)
+  proved require @allows_only_its_own()
+  claim every i in 0..pixels.size {
+    pixels[i] == @painted(ink, color_at(order, i % 4), @area.left + i / 4, y, (old pixels)[i])
   }
 
-  claim every at in 0..bytes.size { bytes[at] == @painted(surface, ink, at, (old bytes)[at]) }
-
-  size = (@area.right - @area.left) * pixel_bytes
-  for y in @area.top..@area.bottom {
-    invariant every at in 0..bytes.size {
-      bytes[at]
-        == if y_of(surface, at) < y {
-          @painted(surface, ink, at, (old bytes)[at])
-        } else {
-          (old bytes)[at]
-        }
-    }
-
-    proof row_is_in_bytes(self, surface, bytes.size, y)
-    start = y * surface.stride + @area.left * pixel_bytes
-    (row, allowed) = (@rows[y - @area.top], @allowed[y - @area.top])
-
-    // The processor doesn't see that the next tile will need the bytes just after these.
-    for ahead in 0..tile_size * pixel_bytes by 64 { bytes.prefetch(start + size + ahead) }
-    spec before = bytes
-    paint_row(edit bytes[start..][..size], row, allowed, surface.order, ink)
-    proof row_is_painted(self, surface, ink, y, bytes, before, start, size)
-  }
+  proof allowed_bits_are_in_row(self, y)
+  paint_pixels(edit pixels, @rows[y - @area.top], @allowed[y - @area.top], order, ink)
 }
 
 // Most pixels of a page are empty, in no pattern that a branch could predict. So this finds the
 // others with vectors, and visits just those.
-inline fn paint_row(edit pixels: [u8], row: Row, allowed: u64, order: ByteOrder, ink: Ink) {
+inline fn paint_pixels(edit pixels: [u8], row: Row, allowed: u64, order: ByteOrder, ink: Ink) {
   proved require every x in 0..tile_size {
     if has_bit(allowed, x) { 4 * x + 4 <= pixels.size }
   }

@@ -1,6 +1,6 @@
 // Why drawing a tile at a time gives the model's bytes, and the model's rectangle.
 
-part of draw
+part of surface
 
 spec fn Job.drawing(self) -> Drawing {
   Drawing { surface: @surface, letters: @letters, ink: @ink, clip: @clip }
@@ -164,6 +164,61 @@ proof fn others_add_nothing(job: Job, area: Area, count: Size, color: Color, x: 
   }
 }
 
+// What painting a tile makes of the byte at `at`, if it was `under`.
+spec fn painted(surface: Surface, tile: Tile, ink: Ink, at: Int, under: u8) -> u8 {
+  opaque
+
+  tile.painted(ink, color_of(surface, at), x_of(surface, at), y_of(surface, at), under)
+}
+
+spec fn can_paint(surface: Surface, size: Int, tile: Tile) -> Bool {
+  fits(surface, size)
+    and tile.area.right <= surface.width
+    and tile.area.bottom <= surface.height
+    and tile.allows_only_its_own()
+}
+
+proof fn row_is_in_bytes(tile: Tile, surface: Surface, size: Size, y: Int) {
+  require can_paint(surface, size, tile), tile.area.top <= y < tile.area.bottom
+  claim 0 <= y * surface.stride and y * surface.stride + 4 * tile.area.right <= size
+}
+
+proof fn row_is_painted(
+  tile: Tile,
+  surface: Surface,
+  ink: Ink,
+  y: Int,
+  bytes: [u8],
+  before: [u8],
+  start: Int,
+  size: Int,
+) {
+  spec area = tile.area
+
+  require can_paint(surface, bytes.size, tile),
+    area.top <= y < area.bottom,
+    before.size == bytes.size
+  require start == y * surface.stride + 4 * area.left, size == 4 * (area.right - area.left)
+  require every at in 0..bytes.size {
+    i = at - start
+    bytes[at]
+      == if 0 <= i < size {
+        tile.painted(ink, color_at(surface.order, i % 4), area.left + i / 4, y, before[at])
+      } else {
+        before[at]
+      }
+  }
+
+  claim every at in 0..bytes.size {
+    bytes[at]
+      == if y_of(surface, at) == y {
+        painted(surface, tile, ink, at, before[at])
+      } else {
+        before[at]
+      }
+  }
+}
+
 proof fn tile_has_the_drawing(
   job: Job,
   size: Size,
@@ -181,7 +236,7 @@ proof fn tile_has_the_drawing(
   claim every byte: (Size, u8) {
     (at, under) = byte
     is_in_tile = tile.area.has(x_of(surface, at), y_of(surface, at))
-    tile.painted(surface, job.ink, at, under)
+    painted(surface, tile, job.ink, at, under)
       == if is_in_tile { job.drawing().byte(at, under) } else { under }
   } by {
     (x, y) = (x_of(surface, byte.0), y_of(surface, byte.0))

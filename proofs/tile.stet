@@ -56,11 +56,11 @@ proof fn run_is_in_plane(letter: Letter, x: Int, y: Int, count: Int, from: Int) 
   }
 }
 
-internal spec fn Tile.painted(self, surface: Surface, ink: Ink, at: Int, under: u8) -> u8 {
+// What one byte of a pixel becomes, if it was `under`. X has no color.
+internal spec fn Tile.painted(self, ink: Ink, light: Color?, x: Int, y: Int, under: u8) -> u8 {
   opaque
 
-  (x, y) = (x_of(surface, at), y_of(surface, at))
-  color = color_of(surface, at) else return under
+  color = light else return under
   if @allows(x, y) {
     blend(under, ink.level(color), @sum(color, x, y), ink.opacity)
   } else {
@@ -83,63 +83,17 @@ spec fn painted_in_row(
   blend(under, ink.level(color), row[Int(color)][i / 4], ink.opacity)
 }
 
-spec fn Tile.can_paint(self, surface: Surface, size: Int) -> Bool {
-  fits(surface, size)
-    and @area.right <= surface.width
-    and @area.bottom <= surface.height
-    and every pixel: (Int, Int) {
-      if @allows(pixel.0, pixel.1) { @area.has(pixel.0, pixel.1) }
-    }
+internal spec fn Tile.allows_only_its_own(self) -> Bool {
+  every pixel: (Int, Int) {
+    if @allows(pixel.0, pixel.1) { @area.has(pixel.0, pixel.1) }
+  }
 }
 
-proof fn row_is_in_bytes(tile: Tile, surface: Surface, size: Size, y: Int) {
-  require tile.can_paint(surface, size), tile.area.top <= y < tile.area.bottom
-  claim 0 <= y * surface.stride and y * surface.stride + 4 * tile.area.right <= size
+proof fn allowed_bits_are_in_row(tile: Tile, y: Int) {
+  require tile.allows_only_its_own(), tile.area.top <= y < tile.area.bottom
   claim every x in 0..tile_size {
     if has_bit(tile.allowed[y - tile.area.top], x) { tile.area.left + x < tile.area.right }
   } by {
     prove tile.allows(tile.area.left + x, y)
-  }
-}
-
-proof fn row_is_painted(
-  tile: Tile,
-  surface: Surface,
-  ink: Ink,
-  y: Int,
-  bytes: [u8],
-  before: [u8],
-  start: Int,
-  size: Int,
-) {
-  spec area = tile.area
-
-  require tile.can_paint(surface, bytes.size),
-    area.top <= y < area.bottom,
-    before.size == bytes.size
-  require start == y * surface.stride + 4 * area.left, size == 4 * (area.right - area.left)
-  require every at in 0..bytes.size {
-    bytes[at]
-      == if start <= at < start + size {
-        painted_in_row(
-          tile.rows[y - area.top],
-          tile.allowed[y - area.top],
-          surface.order,
-          ink,
-          at - start,
-          before[at],
-        )
-      } else {
-        before[at]
-      }
-  }
-
-  claim every at in 0..bytes.size {
-    bytes[at]
-      == if y_of(surface, at) == y {
-        tile.painted(surface, ink, at, before[at])
-      } else {
-        before[at]
-      }
   }
 }
