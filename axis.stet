@@ -41,17 +41,21 @@ internal data Axes { x: Axis, y: Axis }
 
 // The pixels that a shape lies in, and those that these kernels can spread it into.
 internal fn Axes.bounds(self, shape: Shape) -> Bounds {
-  claim if shape.spec_is_empty() {
-    result == Bounds { left: 0, top: 0, width: 0, height: 0 }
-  } else {
-    @x.pads(shape.left, shape.width, result.left, result.width)
-      and @y.pads(shape.top, shape.height, result.top, result.height)
-  }
+  claim @pads(shape, result)
 
   if shape.is_empty() { return Bounds { left: 0, top: 0, width: 0, height: 0 } }
   (left, right) = @x.pixels_reaching(shape.left, shape.left + shape.width)
   (top, bottom) = @y.pixels_reaching(shape.top, shape.top + shape.height)
   Bounds { left, top, width: right - left, height: bottom - top }
+}
+
+internal spec fn Axes.pads(self, shape: Shape, bounds: Bounds) -> Bool {
+  if shape.spec_is_empty() {
+    return bounds == Bounds { left: 0, top: 0, width: 0, height: 0 }
+  }
+
+  @x.pads(shape.left, shape.width, bounds.left, bounds.width)
+    and @y.pads(shape.top, shape.height, bounds.top, bounds.height)
 }
 
 internal fn Axis.new(lights: [Span; 3], scale: SamplesPerPixel, recipe: Recipe) -> Axis {
@@ -84,11 +88,11 @@ fn Recipe.window(self, light: Span, spread: Spread) -> Window {
   }
 }
 
-fn between(from: Int, to: Int, way: Quarters) -> Int { from + (to - from) * way / 4 }
+fn between(from: Size, to: Size, way: Quarters) -> Int { from + (to - from) * way / 4 }
 
 fn center_of(light: Span) -> Int { in_units(light.start + light.end) / 2 }
 
-fn in_units(ticks: Int) -> Int { ticks * (pixel_units / pixel_ticks) }
+fn in_units(ticks: Size) -> Int { ticks * (pixel_units / pixel_ticks) }
 
 // The samples that a pixel covers or reads in any color, counted from its own first sample.
 internal fn Axis.reach(self) -> (Int, Int) {

@@ -69,7 +69,7 @@ pub fn Filter.apply(self, shape: Shape) -> Coverage {
 // The pixels that a shape lies in, padded by those that the filter can spread it into. They depend
 // on where the shape is and on its size, and not on its samples.
 pub fn Filter.bounds(self, shape: Shape) -> Bounds {
-  claim result == @plan.axes.bounds(shape)
+  claim @plan.axes.pads(shape, result)
 
   @plan.axes.bounds(shape)
 }

@@ -136,6 +136,8 @@ internal fn Sheet.filtered(self, filter: Filter) -> Profiles {
     }
   } else {
     middle = vector.apply_to_row(filter.plan, shape, 1)
+    prove shape.width == sheet_pixels * @scale.x
+    prove middle.bounds.left <= 0 and middle.bounds.left + middle.bounds.width >= sheet_pixels
     for c, color in Color.all {
       profiles[c].copy_from(middle.plane(color)[-middle.bounds.left..][..sheet_pixels])
     }
