@@ -6,7 +6,8 @@
 part proofs/across
 
 import ./kernel { Kernel, KernelWeight, SamplesPerPixel, kernel_total }
-import ./model { byte_at, bytes_at, kernel_sum, mean }
+import ./model/bytes { byte_at, bytes_at }
+import ./model/filtering { kernel_sum, mean }
 
 // The pass writes whole blocks of this many pixels.
 internal const block_pixels = 64

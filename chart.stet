@@ -8,7 +8,7 @@ import ./axis { Scale }
 import ./eye { Glow, Height, ideal_views, max_light, point_count }
 import ./filter { Filter }
 import ./layout { Layout }
-import ./model { byte_at }
+import ./model/bytes { byte_at }
 import ./stroke { Profiles, Sheet, Slant, profile_size, sheet_pixels, strokes_per_slant }
 
 // Both are in thousandths.

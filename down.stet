@@ -3,7 +3,8 @@
 part proofs/down
 
 import ./kernel { Kernel, SamplesPerPixel, kernel_total }
-import ./model { byte_at, column, column_level, kernel_sum }
+import ./model/bytes { byte_at }
+import ./model/filtering { column, column_level, kernel_sum }
 import ./shape { Shape }
 
 // The pass may write this many zeros after a row.

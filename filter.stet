@@ -2,7 +2,7 @@
 
 import ./axis { Axes, Axis, Recipe, Scale, gray_axis_is_plain, gray_ignores_lights, gray_recipe }
 import ./layout { Color, Layout }
-import ./model { is_plane, is_surrounded_by, pixel_level, planes_have_every_pixel }
+import ./model/filtering { is_plane, is_surrounded_by, pixel_level, planes_have_every_pixel }
 import ./shape { Bounds, Coverage, Shape }
 import ./vector { Plan }
 

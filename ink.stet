@@ -1,7 +1,7 @@
 // The color that letters are drawn in, and the weight that makes them heavier or lighter.
 
-import ./draw_model { with_ink_weight }
 import ./layout { Color }
+import ./model/pixel { with_ink_weight }
 
 // A percentage that each coverage is multiplied by, to make text heavier or lighter.
 pub type InkWeight = Int where 75 <= it <= 200

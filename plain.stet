@@ -4,7 +4,7 @@
 import ./filter { Filter }
 import ./kernel { Kernel, kernel_total }
 import ./layout { Color }
-import ./model { column_level, column_levels, is_plane, kernel_sum, level_at, mean, pixel_level }
+import ./model/filtering { column_level, column_levels, is_plane, kernel_sum, mean, pixel_level }
 import ./shape { Coverage, Shape }
 
 internal fn apply(filter: Filter, shape: Shape) -> Coverage {
@@ -75,7 +75,7 @@ fn average(kernel: Kernel, values: [u8]) -> u8 {
 }
 
 fn sample_at(shape: Shape, x: Int, y: Int) -> u8 {
-  claim result == level_at(shape, x, y)
+  claim result == shape.level_at(x, y)
 
   if shape.left <= x < shape.left + shape.width and shape.top <= y < shape.top + shape.height {
     shape.samples[(y - shape.top) * shape.stride + (x - shape.left)]

@@ -2,11 +2,12 @@
 
 import ./axis { Recipe, Scale, axes_mirror }
 import ./blend { blend, blends_are_in_order }
-import ./draw_model { Drawing, added_coverage, color_of, is_in_clip, x_of, y_of }
 import ./filter { Filter, gray_is_plain }
 import ./ink { Ink, InkWeight }
 import ./layout { Color, Layout, Rotation }
 import ./letter { Letter }
+import ./model/drawing { Drawing, color_of, is_in_clip, x_of, y_of }
+import ./model/pixel { added_coverage }
 import ./shape { Bounds, Shape }
 import ./subpixel { candidates, choose }
 import ./surface { Surface }

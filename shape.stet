@@ -1,7 +1,7 @@
 // A letter's shape as it comes in, and its coverage as it goes out.
 
 import ./layout { Color }
-import ./model { level_at }
+import ./model/bytes { byte_at }
 
 // A picture with a byte for each sample, from 0 for empty to 255 for solid. All around it is empty.
 // It borrows its samples. `left` and `top` count samples from the corner of pixel (0, 0).
@@ -58,7 +58,7 @@ pub fn Shape.new(
   claim if succeeds {
     every y in 0..height {
       every x in 0..width {
-        samples.get(y * (stride else width) + x) == level_at(result, left + x, top + y)
+        samples.get(y * (stride else width) + x) == result.level_at(left + x, top + y)
       }
     }
   }
@@ -82,6 +82,13 @@ pub fn Shape.is_empty(self) -> Bool {
 
 // Proofs use this twin. A `proved require` that called `is_empty` would break `must not panic`.
 internal spec fn Shape.spec_is_empty(self) -> Bool { @width == 0 or @height == 0 }
+
+// What a shape means: the level of any sample in the plane.
+internal spec fn Shape.level_at(self, x: Int, y: Int) -> u8 {
+  (across, down) = (x - @left, y - @top)
+  if across < 0 or across >= @width or down < 0 or down >= @height { return 0 }
+  byte_at(@samples, down * @stride + across)
+}
 
 // The samples up to the end of the last row. A caller may have lent more than those.
 internal inline fn Shape.own_samples(self) -> [u8] {

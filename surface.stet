@@ -4,13 +4,11 @@ part draw, proofs/draw
 
 import ./area { Area, among, join_all, meets, no_area, sort_into_strips, tile_size }
 import ./byte_order { ByteOrder, pixel_bytes }
-import ./draw_model {
-  Drawing, added_coverage, color_at, color_of, ends_are_exact, fits, is_in_clip, is_in_letter,
-  is_on, letter_level, x_of, y_of,
-}
 import ./ink { Ink, normal_ink_weight }
 import ./layout { Color }
 import ./letter { BadCoverage, Letter }
+import ./model/drawing { Drawing, color_of, ends_are_exact, fits, is_in_clip, is_on, x_of, y_of }
+import ./model/pixel { added_coverage, color_at, is_in_letter, letter_level }
 import ./shape { Bounds }
 import ./tile { Tile, is_part_of, is_tile }
 

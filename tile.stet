@@ -7,11 +7,11 @@ import masks
 import ./area { Area, no_area, tile_size }
 import ./blend { blend }
 import ./byte_order { ByteOrder, pixel_bytes }
-import ./draw_model { color_at, is_in_letter, letter_level, with_ink_weight }
 import ./ink { Ink }
 import ./layout { Color }
 import ./letter { Letter }
-import ./model { byte_at }
+import ./model/bytes { byte_at }
+import ./model/pixel { color_at, is_in_letter, letter_level, with_ink_weight }
 import ./shape { Coverage }
 
 // A letter's rows are added this many bytes at a time.

@@ -11,8 +11,9 @@ import ./across { Across, block_pixels, has_new_pixels, is_long_enough, pixel_in
 import ./axis { Axes, Axis }
 import ./down { Band, Down, has_clear_gaps, has_rows, overrun, prefetch_start }
 import ./layout { Color }
-import ./model {
-  byte_at, bytes_at, column, column_level, column_levels, is_plane, mean_of_equals, pixel_level,
+import ./model/bytes { byte_at, bytes_at }
+import ./model/filtering {
+  column, column_level, column_levels, is_plane, mean_of_equals, pixel_level,
 }
 import ./shape { Bounds, Coverage, Shape }
 

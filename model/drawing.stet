@@ -1,21 +1,23 @@
 // Defines what drawing does to a surface, in exact arithmetic. Only claims use it.
+//
+// This and surface.stet have to import each other. It's about a Surface, and the claims that use it
+// are on Surface's methods, which only that module can declare.
 
-part proofs/draw_model
+part proofs/drawing
 
-import ./blend { blend, levels_come_back }
-import ./byte_order { ByteOrder }
-import ./ink { Ink, InkWeight }
-import ./layout { Color }
-import ./letter { Letter }
-import ./model { byte_at }
-import ./shape { Bounds }
-import ./surface { Surface }
+import ../blend { blend, levels_come_back }
+import ../ink { Ink }
+import ../layout { Color }
+import ../letter { Letter }
+import ../shape { Bounds }
+import ../surface { Surface }
+import ./pixel { added_coverage, color_at, is_in_letter, letter_level, with_ink_weight }
 
 // One call's arguments, apart from the bytes.
-internal spec data Drawing { surface: Surface, letters: [Letter], ink: Ink, clip: [Bounds]? }
+pub spec data Drawing { surface: Surface, letters: [Letter], ink: Ink, clip: [Bounds]? }
 
 // What the byte at `at` becomes, if it was `under`.
-internal spec fn Drawing.byte(self, at: Int, under: u8) -> u8 {
+pub spec fn Drawing.byte(self, at: Int, under: u8) -> u8 {
   opaque
 
   (x, y) = (x_of(@surface, at), y_of(@surface, at))
@@ -25,31 +27,15 @@ internal spec fn Drawing.byte(self, at: Int, under: u8) -> u8 {
 }
 
 // The coverage that one color of a pixel is blended with.
-internal spec fn Drawing.blended_coverage(self, color: Color, x: Int, y: Int) -> u8 {
+pub spec fn Drawing.blended_coverage(self, color: Color, x: Int, y: Int) -> u8 {
   red = added_coverage(@letters, :red, x, y)
   green = added_coverage(@letters, :green, x, y)
   blue = added_coverage(@letters, :blue, x, y)
   with_ink_weight((red, green, blue), color, @ink.weight)
 }
 
-// Each color keeps the pixel's core. What's above that is scaled by the weight, with halves going
-// up, and the sum is capped.
-internal spec fn with_ink_weight(pixel: (u8, u8, u8), color: Color, weight: InkWeight) -> u8 {
-  opaque
-
-  (red, green, blue) = pixel
-  core = if weight < 100 { max(3 * min(red, min(green, blue)) - 510, 0) } else { 0 }
-  coverage = match color {
-    :red => red
-    :green => green
-    :blue => blue
-  }
-
-  u8(min(core + (2 * (coverage - core) * weight + 100) / 200, 255))
-}
-
 // Whether a pixel is on the surface, in the clip and in some letter's bounds.
-internal spec fn Drawing.draws(self, x: Int, y: Int) -> Bool {
+pub spec fn Drawing.draws(self, x: Int, y: Int) -> Bool {
   opaque
 
   is_on(@surface, x, y)
@@ -57,37 +43,13 @@ internal spec fn Drawing.draws(self, x: Int, y: Int) -> Bool {
     and any letter in @letters { is_in_letter(letter, x, y) }
 }
 
-internal spec fn is_in_clip(clip: [Bounds]?, x: Int, y: Int) -> Bool {
+pub spec fn is_in_clip(clip: [Bounds]?, x: Int, y: Int) -> Bool {
   rectangles = clip else return true
   any rectangle in rectangles { rectangle.spec_has(x, y) }
 }
 
-// The letters' coverages are added, up to 255.
-internal spec fn added_coverage(letters: [Letter], color: Color, x: Int, y: Int) -> u8 {
-  opaque
-
-  u8(min(letters.sum(letter => Int(letter_level(letter, color, x, y))), 255))
-}
-
-internal spec fn is_in_letter(letter: Letter, x: Int, y: Int) -> Bool {
-  letter.coverage.bounds.spec_has(x - letter.x, y - letter.y)
-}
-
-internal spec fn letter_level(letter: Letter, color: Color, x: Int, y: Int) -> u8 {
-  opaque
-
-  claim is_in_letter(letter, x, y) or result == 0
-
-  if not is_in_letter(letter, x, y) { return 0 }
-  bounds = letter.coverage.bounds
-  byte_at(
-    letter.coverage.plane(color),
-    (y - letter.y - bounds.top) * bounds.width + (x - letter.x - bounds.left),
-  )
-}
-
 // This finds each byte from its pixel, and doesn't rely on how a byte is blended.
-internal spec fn Drawing.is_exact_at_both_ends(self, bytes: [u8], before: [u8]) -> Bool {
+pub spec fn Drawing.is_exact_at_both_ends(self, bytes: [u8], before: [u8]) -> Bool {
   every light: (Color, Int, Int) { @is_exact_at(bytes, before, light.0, light.1, light.2) }
 }
 
@@ -111,35 +73,35 @@ spec fn total_at(letters: [Letter], color: Color, x: Int, y: Int) -> Int {
 }
 
 // The rectangle holds every pixel that's drawn.
-internal spec fn Drawing.is_within(self, bounds: Bounds) -> Bool {
+pub spec fn Drawing.is_within(self, bounds: Bounds) -> Bool {
   every pixel: (Int, Int) {
     if @draws(pixel.0, pixel.1) { bounds.spec_has(pixel.0, pixel.1) }
   }
 }
 
 // Each of the rectangle's four edges has a pixel that's drawn, so no smaller one holds them all.
-internal spec fn Drawing.reaches_edges_of(self, bounds: Bounds) -> Bool {
+pub spec fn Drawing.reaches_edges_of(self, bounds: Bounds) -> Bool {
   @draws_in_column(bounds.left)
     and @draws_in_column(bounds.left + bounds.width - 1)
     and @draws_in_row(bounds.top)
     and @draws_in_row(bounds.top + bounds.height - 1)
 }
 
-internal spec fn Drawing.draws_in_column(self, x: Int) -> Bool {
+pub spec fn Drawing.draws_in_column(self, x: Int) -> Bool {
   any y: Int { @draws(x, y) }
 }
 
-internal spec fn Drawing.draws_in_row(self, y: Int) -> Bool {
+pub spec fn Drawing.draws_in_row(self, y: Int) -> Bool {
   any x: Int { @draws(x, y) }
 }
 
-internal spec fn is_on(surface: Surface, x: Int, y: Int) -> Bool {
+pub spec fn is_on(surface: Surface, x: Int, y: Int) -> Bool {
   0 <= x < surface.width and 0 <= y < surface.height
 }
 
 // These three say which pixel a byte is part of, and which of its colors. A row's padding is to the
 // right of the surface, and any bytes after the last row are below it.
-internal spec fn x_of(surface: Surface, at: Int) -> Int {
+pub spec fn x_of(surface: Surface, at: Int) -> Int {
   opaque
 
   claim if at >= 0 { 0 <= result <= at }
@@ -147,7 +109,7 @@ internal spec fn x_of(surface: Surface, at: Int) -> Int {
   at % max(surface.stride, 1) / 4
 }
 
-internal spec fn y_of(surface: Surface, at: Int) -> Int {
+pub spec fn y_of(surface: Surface, at: Int) -> Int {
   opaque
 
   claim if at >= 0 { 0 <= result <= at }
@@ -155,21 +117,14 @@ internal spec fn y_of(surface: Surface, at: Int) -> Int {
   at / max(surface.stride, 1)
 }
 
-internal spec fn color_of(surface: Surface, at: Int) -> Color? {
+pub spec fn color_of(surface: Surface, at: Int) -> Color? {
   opaque
 
   color_at(surface.order, at % max(surface.stride, 1) % 4)
 }
 
-// It's none for X.
-internal spec fn color_at(order: ByteOrder, place: Int) -> Color? {
-  if place == order.red { return :red }
-  if place == order.green { return :green }
-  if place == order.blue { :blue } else { none }
-}
-
 // Whether so many bytes hold the surface.
-internal spec fn fits(surface: Surface, size: Int) -> Bool {
+pub spec fn fits(surface: Surface, size: Int) -> Bool {
   0 <= 4 * surface.width <= surface.stride
     and surface.height >= 0
     and (surface.width == 0

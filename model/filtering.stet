@@ -1,18 +1,13 @@
 // Defines what a filter makes of a shape, in exact arithmetic. Only claims use it.
 
-import ./axis { Axes }
-import ./kernel { Kernel, KernelWeight }
-import ./layout { Color }
-import ./shape { Bounds, Coverage, Shape }
+import ../axis { Axes }
+import ../kernel { Kernel, KernelWeight }
+import ../layout { Color }
+import ../shape { Bounds, Coverage, Shape }
+import ./bytes { byte_at }
 
 // The plane has a byte for each pixel in the bounds, row by row, and each is that pixel's level.
-internal spec fn is_plane(
-  plane: [u8],
-  axes: Axes,
-  shape: Shape,
-  color: Color,
-  bounds: Bounds,
-) -> Bool {
+pub spec fn is_plane(plane: [u8], axes: Axes, shape: Shape, color: Color, bounds: Bounds) -> Bool {
   opaque
 
   plane.size == bounds.width * bounds.height and every i, level in plane {
@@ -23,7 +18,7 @@ internal spec fn is_plane(
 
 // The coverage of any pixel on the screen. Each column of its window is averaged, and then those
 // averages are.
-internal spec fn pixel_level(axes: Axes, shape: Shape, color: Color, x: Int, y: Int) -> u8 {
+pub spec fn pixel_level(axes: Axes, shape: Shape, color: Color, x: Int, y: Int) -> u8 {
   opaque
 
   (across, down) = (axes.x.kernels[Int(color)], axes.y.kernels[Int(color)])
@@ -31,13 +26,7 @@ internal spec fn pixel_level(axes: Axes, shape: Shape, color: Color, x: Int, y: 
   mean(across, column_levels(shape, down, left, top, across.weights.size))
 }
 
-internal spec fn column_levels(
-  shape: Shape,
-  down: Kernel,
-  left: Int,
-  top: Int,
-  count: Int,
-) -> [u8] {
+pub spec fn column_levels(shape: Shape, down: Kernel, left: Int, top: Int, count: Int) -> [u8] {
   require count >= 0
   claim result.size == count
   claim every i in 0..count { result[i] == column_level(shape, down, left + i, top) }
@@ -45,47 +34,29 @@ internal spec fn column_levels(
   range_list(0, count).map(i => column_level(shape, down, left + i, top))
 }
 
-internal spec fn column_level(shape: Shape, down: Kernel, x: Int, top: Int) -> u8 {
+pub spec fn column_level(shape: Shape, down: Kernel, x: Int, top: Int) -> u8 {
   opaque
 
   mean(down, column(shape, x, top, down.weights.size))
 }
 
-internal spec fn column(shape: Shape, x: Int, top: Int, count: Int) -> [u8] {
+pub spec fn column(shape: Shape, x: Int, top: Int, count: Int) -> [u8] {
   require count >= 0
   claim result.size == count
-  claim every i in 0..count { result[i] == level_at(shape, x, top + i) }
+  claim every i in 0..count { result[i] == shape.level_at(x, top + i) }
 
-  range_list(0, count).map(i => level_at(shape, x, top + i))
-}
-
-// The level of any sample in the plane.
-internal spec fn level_at(shape: Shape, x: Int, y: Int) -> u8 {
-  (across, down) = (x - shape.left, y - shape.top)
-  if across < 0 or across >= shape.width or down < 0 or down >= shape.height { return 0 }
-  byte_at(shape.samples, down * shape.stride + across)
-}
-
-// Some bytes in a row, where any that are out of range count as 0.
-internal spec fn bytes_at(bytes: [u8], at: Int, count: Int) -> [u8] {
-  opaque
-
-  require count >= 0
-  claim result.size == count
-  claim every i in 0..count { result[i] == byte_at(bytes, at + i) }
-
-  range_list(0, count).map(i => byte_at(bytes, at + i))
+  range_list(0, count).map(i => shape.level_at(x, top + i))
 }
 
 // A half is rounded up.
-internal spec fn mean(kernel: Kernel, values: [u8]) -> u8 {
+pub spec fn mean(kernel: Kernel, values: [u8]) -> u8 {
   opaque
 
   u8((kernel_sum(kernel.weights, values, kernel.weights.size) + 128) / 256)
 }
 
 // Adds up the first `count` values, each times its weight.
-internal spec fn kernel_sum(weights: [KernelWeight], values: [u8], count: Int) -> Int {
+pub spec fn kernel_sum(weights: [KernelWeight], values: [u8], count: Int) -> Int {
   require 0 <= count <= weights.size
   claim 0 <= result <= 255 * weights[..count].sum()
 
@@ -93,10 +64,8 @@ internal spec fn kernel_sum(weights: [KernelWeight], values: [u8], count: Int) -
   kernel_sum(weights, values, count - 1) + Int(weights[count - 1]) * byte_at(values, count - 1)
 }
 
-internal spec fn byte_at(bytes: [u8], at: Int) -> u8 { bytes.get(at) else 0 }
-
 // Averaging equal values gives that value, exactly.
-internal proof fn mean_of_equals(kernel: Kernel, values: [u8], level: u8) {
+pub proof fn mean_of_equals(kernel: Kernel, values: [u8], level: u8) {
   require values.size == kernel.weights.size
   claim if every value in values { value == level } { mean(kernel, values) == level }
 
@@ -116,12 +85,12 @@ internal spec fn is_all(
   bottom: Int,
 ) -> Bool {
   every x in left..right {
-    every y in top..bottom { level_at(shape, x, y) == level }
+    every y in top..bottom { shape.level_at(x, y) == level }
   }
 }
 
 // Whether every sample of a pixel and of its eight neighbors has this level.
-internal spec fn is_surrounded_by(level: u8, axes: Axes, shape: Shape, x: Int, y: Int) -> Bool {
+pub spec fn is_surrounded_by(level: u8, axes: Axes, shape: Shape, x: Int, y: Int) -> Bool {
   (across, down) = (axes.x.scale, axes.y.scale)
   is_all(level, shape, (x - 1) * across, (y - 1) * down, (x + 2) * across, (y + 2) * down)
 }
@@ -170,7 +139,7 @@ internal proof fn outside_is_empty(axes: Axes, shape: Shape, color: Color, x: In
   even_window(shape, across, down, left, top, 0)
 }
 
-internal proof fn planes_have_every_pixel(axes: Axes, shape: Shape, coverage: Coverage) {
+pub proof fn planes_have_every_pixel(axes: Axes, shape: Shape, coverage: Coverage) {
   spec bounds = coverage.bounds
 
   require bounds == axes.bounds(shape)

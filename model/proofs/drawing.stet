@@ -1,6 +1,6 @@
 // What follows from the model of drawing.
 
-part of draw_model
+part of drawing
 
 internal proof fn no_letter_has_no_coverage(letters: [Letter], color: Color, x: Int, y: Int) {
   claim added_coverage(letters, color, x, y) == 0
@@ -16,7 +16,7 @@ proof fn light_has_a_byte(surface: Surface, size: Int, color: Color, x: Int, y: 
   claim x_of(surface, at) == x and y_of(surface, at) == y and color_of(surface, at) == color
 }
 
-internal proof fn ends_are_exact(drawing: Drawing, bytes: [u8], before: [u8]) {
+pub proof fn ends_are_exact(drawing: Drawing, bytes: [u8], before: [u8]) {
   require fits(drawing.surface, bytes.size), before.size == bytes.size
   require every at in 0..bytes.size { bytes[at] == drawing.byte(at, before[at]) }
   claim drawing.is_exact_at_both_ends(bytes, before)
