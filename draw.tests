@@ -1,10 +1,12 @@
 // The tickets' cases, and others at the edges of what a caller can give.
 
+import random
 import ./axis { Scale }
 import ./ink { InkWeight }
 import ./layout { Color, Layout }
 import ./shape { Coverage, Shape }
 import ./subpixel
+import ./test/fixtures/scenes { agrees_on_a_scene }
 
 const white = Ink { red: 255, green: 255, blue: 255 }
 const black = Ink { red: 0, green: 0, blue: 0 }
@@ -429,4 +431,16 @@ test "a bad surface is named before a bad letter" {
     == "the surface's bytes end before its last row does"
   expect refusal_of_bad_dots(Surface { ..pixel, height: -1 })
     == "the surface's width or height is negative"
+}
+
+// A tile is 64 pixels square, so these take in up to three across or down.
+test "drawing agrees with the plain version" (seed: u32) {
+  var rng = random.new(seed)
+  (width, height) = [(8, 8), (30, 30), (150, 6), (6, 150)][rng.below(4)]
+  expect agrees_on_a_scene(edit rng, rng.below(width), rng.below(height))
+}
+
+test "it does where four tiles meet" {
+  var rng = random.new(each(0..10))
+  expect agrees_on_a_scene(edit rng, 100, 100)
 }

@@ -2,7 +2,7 @@ import random
 import ./axis { Recipe, Scale }
 import ./filter { Filter }
 import ./layout { Color, Layout, Rotation }
-import ./plain
+import ./test/reference/plain_filter
 
 type SmallScale = Int where 1 <= it <= 9
 type Width = Int where 0 <= it <= 100
@@ -31,7 +31,7 @@ test "matches the plain version" (
   (width, height) = size
   samples = noise(max(height * (width + gap) - gap, 0), seed)
   shape = Shape.new(samples, width, height, corner.0, corner.1, width + gap)
-  expected = plain.apply(filter, shape)
+  expected = plain_filter.apply(filter, shape)
   expect filter.apply(shape) == expected
   expect apply_in_bands(filter.plan, shape, expected.bounds, band_size) == expected
 }
@@ -48,7 +48,7 @@ test "matches the plain version at every scale" {
   filter = Filter.new(Layout.rgb_stripes().rotated(rotation), scale, soft)
   samples = noise(width * height, n)
   shape = Shape.new(samples, width, height, -5, -3)
-  expect filter.apply(shape) == plain.apply(filter, shape)
+  expect filter.apply(shape) == plain_filter.apply(filter, shape)
 }
 
 test "matches the plain version on shapes of several bands" {
@@ -56,7 +56,7 @@ test "matches the plain version on shapes of several bands" {
   filter = Filter.new(Layout.rgb_stripes(), Scale { x: 3, y: 2 }, soft)
   samples = noise(width * height, 1)
   shape = Shape.new(samples, width, height, 1, 1)
-  expect filter.apply(shape) == plain.apply(filter, shape)
+  expect filter.apply(shape) == plain_filter.apply(filter, shape)
 }
 
 test "the inside of a block is full, and a hole in it is empty" (
@@ -109,7 +109,7 @@ test "matches the plain version where weights don't fit a signed byte" {
   filter = Filter.new(layout, Scale { x: n, y: n }, Recipe { aim: each(3, 4), size: 0, blur: 0 })
   samples = noise(70 * 9, n)
   shape = Shape.new(samples, 70, 9, -1, 1)
-  expect filter.apply(shape) == plain.apply(filter, shape)
+  expect filter.apply(shape) == plain_filter.apply(filter, shape)
 }
 
 // The shape is cut out of an atlas, so there's noise beside it and after it.
@@ -121,7 +121,7 @@ test "matches the plain version at the widths where the code changes" {
   height = each(1, 2 * scale.y + 1)
   atlas = noise((width + 3) * (height + 9), width)
   shape = Shape.new(atlas, width, height, 1, 1, stride: width + 3)
-  expect filter.apply(shape) == plain.apply(filter, shape)
+  expect filter.apply(shape) == plain_filter.apply(filter, shape)
 }
 
 // The passes round in turn, so only a quarter turn, which swaps them, can change a level.

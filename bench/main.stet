@@ -1,8 +1,8 @@
 // Times the vector code beside the plain version, on one letter and on a whole 4K screen.
 
 import extra/timing
-import ../plain
 import ../subpixel { Filter, Layout, Recipe, Scale, Shape }
+import ../test/reference/plain_filter
 
 const soft = Recipe { aim: 4, size: 4, blur: 2 }
 
@@ -19,7 +19,7 @@ fn time_case(name: Str, layout: Layout, scale: Scale) {
     bench.time(
       "plain",
       offsets,
-      left => plain.apply(filter, Shape.new(letter, width, height, left)),
+      left => plain_filter.apply(filter, Shape.new(letter, width, height, left)),
     )
     bench.time("vector", offsets, left => filter.apply(Shape.new(letter, width, height, left)))
   })

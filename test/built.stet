@@ -2,16 +2,16 @@
 // run it a lane at a time.
 
 import random
-import ../bench/load/font { Glyph }
-import ../plain
 import ../subpixel { Color, Filter, Layout, Light, Recipe, Scale, Score, Shape }
+import ./fixtures/font { Glyph }
+import ./reference/plain_filter
 
 fn noise(edit rng: random.Rng, size: Size) -> List<u8> {
   List.filled_by(size, _ => u8((rng.below(768) - 256).clamp(0, 255)))
 }
 
 fn check(filter: Filter, shape: Shape) {
-  if filter.apply(shape) != plain.apply(filter, shape) { panic("wrong at {filter.scale()}") }
+  if filter.apply(shape) != plain_filter.apply(filter, shape) { panic("wrong at {filter.scale()}") }
 }
 
 fn check_every_scale(edit rng: random.Rng, layout: Layout) {
@@ -119,7 +119,7 @@ fn check_whole_screen(edit rng: random.Rng, layout: Layout) {
   for y in -1..2200 by 41 {
     for x in -2..3842 {
       for color in Color.all {
-        expected = plain.filtered_pixel(filter, shape, color, x, min(y, 2160))
+        expected = plain_filter.filtered_pixel(filter, shape, color, x, min(y, 2160))
         if coverage.at(color, x, min(y, 2160)) != expected { panic("wrong at ({x}, {y})") }
       }
     }

@@ -1,20 +1,21 @@
 // Checks the built drawing code against the plain version, up to a whole 4K screen.
 
 import random
-import ../plain_draw
 import ../subpixel { Ink, InkWeight, Letter, Surface }
+import ./fixtures/scenes
+import ./reference/plain_draw
 
 const screen = Surface { width: 3840, height: 2160, stride: 4 * 3840 + 64, order: :bgrx }
 
 fn check_scene(edit rng: random.Rng, width: Size, height: Size) {
-  if not plain_draw.agrees_on_a_scene(edit rng, width, height) {
+  if not scenes.agrees_on_a_scene(edit rng, width, height) {
     panic("wrong on a surface of {width} by {height}")
   }
 }
 
 // The screen is full of small letters that overlap, and so do the rectangles of its clip.
 fn check_whole_screen(edit rng: random.Rng, weight: InkWeight) {
-  cache = List.filled_by(50, _ => plain_draw.any_coverage(edit rng, 8, 12))
+  cache = List.filled_by(50, _ => scenes.any_coverage(edit rng, 8, 12))
   letters = List.filled_by(40_000, _ => {
     Letter {
       coverage: cache[rng.below(50)],
@@ -23,9 +24,9 @@ fn check_whole_screen(edit rng: random.Rng, weight: InkWeight) {
     }
   })
 
-  clip = List.filled_by(40, _ => plain_draw.any_rectangle(edit rng, screen.width, screen.height))
+  clip = List.filled_by(40, _ => scenes.any_rectangle(edit rng, screen.width, screen.height))
   ink = Ink { red: 250, green: 128, blue: 3, opacity: 240, weight }
-  var bytes = plain_draw.noise(edit rng, screen.stride * screen.height - 64)
+  var bytes = scenes.noise(edit rng, screen.stride * screen.height - 64)
   var expected = copy bytes
   for rectangles in [none, some(clip[..])] {
     repaint = plain_draw.draw(screen, edit expected, letters, ink, rectangles)

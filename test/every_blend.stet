@@ -1,8 +1,8 @@
 // Draws every old byte, ink byte, coverage and opacity with the built code, and checks that each
 // comes out within three quarters of a level of the true answer.
 
-import ../exact_blend { light_of }
 import ../subpixel { Bounds, Coverage, Ink, Letter, Surface }
+import ./reference/exact_blend { light_of }
 
 const square = Surface { width: 256, height: 256, stride: 4 * 256, order: :rgbx }
 

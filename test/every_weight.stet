@@ -2,8 +2,8 @@
 // as the plain version's weighted coverage does with no weight. every_blend.stet checks those
 // blends.
 
-import ../plain_draw { with_ink_weight }
 import ../subpixel { Bounds, Coverage, Ink, Letter, Surface }
+import ./reference/plain_draw { with_ink_weight }
 
 // Each color is drawn both light on dark and dark on light.
 fn drawn(coverage: Coverage, ink: Ink) -> List<u8> {

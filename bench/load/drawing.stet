@@ -2,7 +2,7 @@
 
 import random
 import subpixel { Bounds, Coverage, Ink, InkWeight, Layout, Letter, Scale, Surface }
-import ./font
+import ../../test/fixtures/font
 
 const screen = Surface { width: 3840, height: 2160, stride: 4 * 3840, order: :bgrx }
 const line_height = 24

@@ -3,7 +3,7 @@
 
 import random
 import subpixel { Coverage, Layout, Light, Scale, Shape }
-import ./font { Glyph }
+import ../../test/fixtures/font { Glyph }
 
 const choices = 20
 const letter_calls = 1_000_000

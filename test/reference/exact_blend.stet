@@ -2,12 +2,12 @@
 // blend.stet.
 
 // The result is a level, from 0 to 255.
-internal fn exact_blend(under: u8, ink: u8, coverage: u8, opacity: u8) -> F64 {
+pub fn exact_blend(under: u8, ink: u8, coverage: u8, opacity: u8) -> F64 {
   share = F64(coverage) / 255.0 * F64(opacity) / 255.0
   level_of(share * light_of(F64(ink)) + (1.0 - share) * light_of(F64(under)))
 }
 
-internal fn light_of(level: F64) -> F64 {
+pub fn light_of(level: F64) -> F64 {
   value = level / 255.0
   if value > 0.04045 { ((value + 0.055) / 1.055).pow(2.4) } else { value / 12.92 }
 }

@@ -4,8 +4,8 @@
 // Seen across a stroke, every window, light and stroke is a box that's blurred by other boxes.
 
 import math { tau }
-import ./axis { Recipe, Scale }
-import ./layout { Light }
+import ../../axis { Recipe, Scale }
+import ../../layout { Light }
 
 // Both are in thousandths.
 pub data ExactScore { fringe: F64, sharpness: F64 }

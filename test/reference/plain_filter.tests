@@ -1,6 +1,6 @@
-import ./axis { Recipe, Scale }
-import ./layout { Layout }
-import ./shape { Bounds }
+import ../../axis { Recipe, Scale }
+import ../../layout { Layout }
+import ../../shape { Bounds }
 
 const aimed = Recipe { aim: 4, size: 4, blur: 0 }
 

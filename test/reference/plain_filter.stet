@@ -1,13 +1,15 @@
 // Filters a shape in the slow and obvious way. The vector code is proved to give the same bytes,
 // and the tests check that it still does once it's built. Callers never run this.
 
-import ./filter { Filter }
-import ./kernel { Kernel, kernel_total }
-import ./layout { Color }
-import ./model/filtering { column_level, column_levels, is_plane, kernel_sum, mean, pixel_level }
-import ./shape { Coverage, Shape }
+import ../../filter { Filter }
+import ../../kernel { Kernel, kernel_total }
+import ../../layout { Color }
+import ../../model/filtering {
+  column_level, column_levels, is_plane, kernel_sum, mean, pixel_level,
+}
+import ../../shape { Coverage, Shape }
 
-internal fn apply(filter: Filter, shape: Shape) -> Coverage {
+pub fn apply(filter: Filter, shape: Shape) -> Coverage {
   claim if filter.apply(shape) returns fast { result == fast }
 
   Coverage {
@@ -34,7 +36,7 @@ fn plane(filter: Filter, shape: Shape, color: Color) -> List<u8> {
 }
 
 // The coverage of any pixel on the screen, whether or not it's within the bounds.
-internal fn filtered_pixel(filter: Filter, shape: Shape, color: Color, x: Int, y: Int) -> u8 {
+pub fn filtered_pixel(filter: Filter, shape: Shape, color: Color, x: Int, y: Int) -> u8 {
   claim result == pixel_level(filter.plan.axes, shape, color, x, y)
 
   axes = filter.plan.axes
