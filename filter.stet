@@ -1,10 +1,12 @@
 // A filter, which turns a finely drawn shape into a coverage for each color.
 
-import ./axis { Axes, Axis, Recipe, Scale, gray_axis_is_plain, gray_ignores_lights, gray_recipe }
+import ./filtering/axis {
+  Axes, Axis, Recipe, Scale, gray_axis_is_plain, gray_ignores_lights, gray_recipe,
+}
+import ./filtering/vector { Plan }
 import ./layout { Color, Layout }
 import ./model/filtering { is_plane, is_surrounded_by, pixel_level, planes_have_every_pixel }
 import ./shape { Bounds, Coverage, Shape }
-import ./vector { Plan }
 
 // The plan has the filter's axes, which say what it does, and the vector code's forms of them.
 pub type Filter { internal readonly plan: Plan }

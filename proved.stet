@@ -1,8 +1,8 @@
 // The rules that compare several calls.
 
-import ./axis { Recipe, Scale, axes_mirror }
-import ./blend { blend, blends_are_in_order }
+import ./drawing/blend { blend, blends_are_in_order }
 import ./filter { Filter, gray_is_plain }
+import ./filtering/axis { Recipe, Scale, axes_mirror }
 import ./ink { Ink, InkWeight }
 import ./layout { Color, Layout, Rotation }
 import ./letter { Letter }

@@ -11,14 +11,14 @@ must be proved
 must not panic
 must terminate
 
-import ./axis { gray_recipe }
 import ./byte_order
-import ./chart
 import ./filter
+import ./filtering/axis { gray_recipe }
+import ./filtering/kernel
 import ./ink
-import ./kernel
 import ./layout
 import ./letter
+import ./scoring/chart
 import ./shape
 import ./surface
 

@@ -1,16 +1,16 @@
 // Says how a caller's bytes are laid out as pixels, and draws letters on them.
 
-part draw, proofs/draw
+part drawing/draw, drawing/proofs/draw
 
-import ./area { Area, among, join_all, meets, no_area, sort_into_strips, tile_size }
 import ./byte_order { ByteOrder, pixel_bytes }
+import ./drawing/area { Area, among, join_all, meets, no_area, sort_into_strips, tile_size }
+import ./drawing/tile { Tile, is_part_of, is_tile }
 import ./ink { Ink, normal_ink_weight }
 import ./layout { Color }
 import ./letter { BadCoverage, Letter }
 import ./model/drawing { Drawing, color_of, ends_are_exact, fits, is_in_clip, is_on, x_of, y_of }
 import ./model/pixel { added_coverage, color_at, is_in_letter, letter_level }
 import ./shape { Bounds }
-import ./tile { Tile, is_part_of, is_tile }
 
 // Opaque sRGB pixels, whose rows run from top to bottom and start `stride` bytes apart. The bytes
 // stay with the caller, who lends them to each call, so one Surface can serve several buffers.

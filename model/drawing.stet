@@ -5,7 +5,7 @@
 
 part proofs/drawing
 
-import ../blend { blend, levels_come_back }
+import ../drawing/blend { blend, levels_come_back }
 import ../ink { Ink }
 import ../layout { Color }
 import ../letter { Letter }

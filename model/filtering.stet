@@ -1,7 +1,7 @@
 // Defines what a filter makes of a shape, in exact arithmetic. Only claims use it.
 
-import ../axis { Axes }
-import ../kernel { Kernel, KernelWeight }
+import ../filtering/axis { Axes }
+import ../filtering/kernel { Kernel, KernelWeight }
 import ../layout { Color }
 import ../shape { Bounds, Coverage, Shape }
 import ./bytes { byte_at }

@@ -4,7 +4,7 @@
 // Seen across a stroke, every window, light and stroke is a box that's blurred by other boxes.
 
 import math { tau }
-import ../../axis { Recipe, Scale }
+import ../../filtering/axis { Recipe, Scale }
 import ../../layout { Light }
 
 // Both are in thousandths.

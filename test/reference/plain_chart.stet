@@ -1,12 +1,12 @@
 // Measures one filter at a time, with no tables. chart.tests holds chart.stet to this, bit for bit.
 
 import math { tau }
-import ../../axis { Scale }
-import ../../chart { Totals }
 import ../../filter { Filter }
+import ../../filtering/axis { Scale }
+import ../../filtering/trapezoid { Trapezoid }
 import ../../layout { Layout, pixel_ticks }
-import ../../stroke { Profiles, Sheet, Slant, profile_size, radius, test_strokes }
-import ../../trapezoid { Trapezoid }
+import ../../scoring/chart { Totals }
+import ../../scoring/stroke { Profiles, Sheet, Slant, profile_size, radius, test_strokes }
 
 pub fn plain_totals(layout: Layout, scale: Scale, filters: [Filter]) -> List<Totals> {
   strokes = Chart.new(layout, scale)

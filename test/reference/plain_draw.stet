@@ -1,6 +1,6 @@
 // Draws in the slow and obvious way, a pixel at a time. Only tests use it.
 
-import ../../blend { blend }
+import ../../drawing/blend { blend }
 import ../../ink { Ink }
 import ../../layout { Color }
 import ../../letter { Letter }

@@ -2,7 +2,7 @@
 // and the tests check that it still does once it's built. Callers never run this.
 
 import ../../filter { Filter }
-import ../../kernel { Kernel, kernel_total }
+import ../../filtering/kernel { Kernel, kernel_total }
 import ../../layout { Color }
 import ../../model/filtering {
   column_level, column_levels, is_plane, kernel_sum, mean, pixel_level,

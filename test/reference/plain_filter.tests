@@ -1,4 +1,4 @@
-import ../../axis { Recipe, Scale }
+import ../../filtering/axis { Recipe, Scale }
 import ../../layout { Layout }
 import ../../shape { Bounds }
 

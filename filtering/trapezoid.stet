@@ -7,12 +7,12 @@ part proofs/trapezoid
 const max_length = 1 << 29
 
 // The lengths may be in any one unit. It's `width + blur` long in all.
-internal data Trapezoid { center: Int, width: Int, blur: Int }
+pub data Trapezoid { center: Int, width: Int, blur: Int }
   where -max_length <= center <= max_length and 0 <= width <= max_length and 0 <= blur <= max_length
 
 // Returns how many of `total` equal parts of the area lie before a position. The arithmetic is
 // exact and ties go to the even number, so with an even total, mirror images get mirrored answers.
-internal fn Trapezoid.parts_before(self, position: Int, total: Size) -> Size {
+pub fn Trapezoid.parts_before(self, position: Int, total: Size) -> Size {
   require -max_length <= position <= max_length
   claim never panics
   claim result <= total and result == @exact_parts(position, total)

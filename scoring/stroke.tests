@@ -1,5 +1,5 @@
-import ./axis { Recipe }
-import ./layout { Layout }
+import ../filtering/axis { Recipe }
+import ../layout { Layout }
 
 // The plain version draws and filters one stroke at a time, a sample at a time.
 

@@ -4,11 +4,11 @@
 
 part proofs/chart
 
-import ./axis { Scale }
+import ../filter { Filter }
+import ../filtering/axis { Scale }
+import ../layout { Layout }
+import ../model/bytes { byte_at }
 import ./eye { Glow, Height, ideal_views, max_light, point_count }
-import ./filter { Filter }
-import ./layout { Layout }
-import ./model/bytes { byte_at }
 import ./stroke { Profiles, Sheet, Slant, profile_size, sheet_pixels, strokes_per_slant }
 
 // Both are in thousandths.
@@ -28,13 +28,13 @@ const lanes = 32
 type Row = [F64; lanes]
 
 // A filter's score depends on nothing but that filter and the screen.
-internal spec fn score_alone(layout: Layout, filter: Filter) -> Score {
+pub spec fn score_alone(layout: Layout, filter: Filter) -> Score {
   opaque
 
   totals_alone(layout, filter).score()
 }
 
-internal fn scores(layout: Layout, scale: Scale, filters: [Filter]) -> List<Score> {
+pub fn scores(layout: Layout, scale: Scale, filters: [Filter]) -> List<Score> {
   proved require every filter in filters { filter.spec_scale() == scale }
   claim result.size == filters.size
   claim every i, filter in filters { result[i] == score_alone(layout, filter) }
@@ -43,7 +43,7 @@ internal fn scores(layout: Layout, scale: Scale, filters: [Filter]) -> List<Scor
 }
 
 // A score before it's rounded.
-internal data Totals { fringe: F64, squared_error: F64, squared_ideal: F64 }
+pub data Totals { fringe: F64, squared_error: F64, squared_ideal: F64 }
 
 spec fn Totals.are_finite(self) -> Bool {
   0.0 <= @fringe <= 1e4 and 0.0 <= @squared_error <= 1e13 and 1.0 <= @squared_ideal <= 1e13

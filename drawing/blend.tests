@@ -1,4 +1,4 @@
-import ./test/reference/exact_blend { exact_blend }
+import ../test/reference/exact_blend { exact_blend }
 
 fn error(under: u8, ink: u8, coverage: u8, opacity: u8) -> F64 {
   (F64(blend(under, ink, coverage, opacity)) - exact_blend(under, ink, coverage, opacity)).abs()

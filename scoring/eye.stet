@@ -1,9 +1,9 @@
 // A model eye, which looks across a test stroke or at one of a screen's lights.
 
 import math { tau }
-import ./layout { Layout, pixel_ticks }
+import ../filtering/trapezoid { Trapezoid }
+import ../layout { Layout, pixel_ticks }
 import ./stroke { Slant, Stroke, radius, strokes_per_slant, test_strokes }
-import ./trapezoid { Trapezoid }
 
 // The eye is a Gaussian blur of this many pixels. It sees color less finely than brightness, which
 // is why subpixel filtering works at all.

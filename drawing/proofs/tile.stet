@@ -2,7 +2,7 @@
 
 part of tile
 
-internal spec fn is_part_of(letter: Letter, area: Area) -> Bool {
+pub spec fn is_part_of(letter: Letter, area: Area) -> Bool {
   not area.spec_is_empty()
     and is_in_letter(letter, area.left, area.top)
     and is_in_letter(letter, area.right - 1, area.bottom - 1)
@@ -22,7 +22,7 @@ internal spec fn Tile.sums(self, x: Int, y: Int) -> (u8, u8, u8) {
 }
 
 // The ink's weight has been applied to each sum, and nothing else has changed.
-internal spec fn Tile.has_ink_weight(self, before: Tile, ink: Ink) -> Bool {
+pub spec fn Tile.has_ink_weight(self, before: Tile, ink: Ink) -> Bool {
   @area == before.area and @allowed == before.allowed and every light: (Color, Int, Int) {
     (color, x, y) = light
     @sum(color, x, y) == with_ink_weight(before.sums(x, y), color, ink.weight)
@@ -57,7 +57,7 @@ proof fn run_is_in_plane(letter: Letter, x: Int, y: Int, count: Int, from: Int) 
 }
 
 // What one byte of a pixel becomes, if it was `under`. X has no color.
-internal spec fn Tile.painted(self, ink: Ink, light: Color?, x: Int, y: Int, under: u8) -> u8 {
+pub spec fn Tile.painted(self, ink: Ink, light: Color?, x: Int, y: Int, under: u8) -> u8 {
   opaque
 
   color = light else return under
@@ -83,7 +83,7 @@ spec fn painted_in_row(
   blend(under, ink.level(color), row[Int(color)][i / 4], ink.opacity)
 }
 
-internal spec fn Tile.allows_only_its_own(self) -> Bool {
+pub spec fn Tile.allows_only_its_own(self) -> Bool {
   every pixel: (Int, Int) {
     if @allows(pixel.0, pixel.1) { @area.has(pixel.0, pixel.1) }
   }

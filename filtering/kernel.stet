@@ -5,12 +5,12 @@
 
 part proofs/kernel
 
-import ./layout { pixel_ticks }
+import ../layout { pixel_ticks }
 import ./trapezoid { Trapezoid, ends_are_exact, parts_are_symmetric, parts_only_grow }
 
 // A kernel's weights add up to this, which is why a solid area stays solid. A byte times this
 // still fits in a 16-bit lane.
-internal const kernel_total = 256
+pub const kernel_total = 256
 
 // Kernels are laid out in these units, in which a quarter of the way to the middle of any light is
 // a whole number.
@@ -20,10 +20,10 @@ internal const pixel_units = 8 * pixel_ticks
 // kernel.
 pub type SamplesPerPixel = Int where 1 <= it <= 64
 
-internal type KernelWeight = u16 where it <= kernel_total
+pub type KernelWeight = u16 where it <= kernel_total
 
 // `first` is the sample that gets the first weight, counted from the pixel's own first sample.
-internal type Kernel { internal readonly first: i16, internal readonly weights: List<KernelWeight> }
+pub type Kernel { pub readonly first: i16, pub readonly weights: List<KernelWeight> }
   claim @weights.sum() == kernel_total
 
 Kernel is Equal

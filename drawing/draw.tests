@@ -1,12 +1,12 @@
 // The tickets' cases, and others at the edges of what a caller can give.
 
 import random
-import ./axis { Scale }
-import ./ink { InkWeight }
-import ./layout { Color, Layout }
-import ./shape { Coverage, Shape }
-import ./subpixel
-import ./test/fixtures/scenes { agrees_on_a_scene }
+import ../filtering/axis { Scale }
+import ../ink { InkWeight }
+import ../layout { Color, Layout }
+import ../shape { Coverage, Shape }
+import ../subpixel
+import ../test/fixtures/scenes { agrees_on_a_scene }
 
 const white = Ink { red: 255, green: 255, blue: 255 }
 const black = Ink { red: 0, green: 0, blue: 0 }

@@ -2,12 +2,12 @@
 
 part of blend
 
-internal proof fn levels_come_back(level: u8) {
+pub proof fn levels_come_back(level: u8) {
   claim srgb.levels[(Int(srgb.lights[level]) * whole_share) >> dropped_bits] == level
 }
 
 // A larger share of the ink moves the byte toward it.
-internal proof fn blends_are_in_order(
+pub proof fn blends_are_in_order(
   under: u8,
   ink: u8,
   coverage: u8,

@@ -5,9 +5,9 @@
 
 part proofs/across
 
+import ../model/bytes { byte_at, bytes_at }
+import ../model/filtering { kernel_sum, mean }
 import ./kernel { Kernel, KernelWeight, SamplesPerPixel, kernel_total }
-import ./model/bytes { byte_at, bytes_at }
-import ./model/filtering { kernel_sum, mean }
 
 // The pass writes whole blocks of this many pixels.
 internal const block_pixels = 64

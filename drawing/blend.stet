@@ -21,7 +21,7 @@ type Curve { lights: [u16; 256], levels: [u8; steps] }
 
 const srgb = Curve { lights: list_lights(), levels: list_levels() }
 
-internal inline fn blend(under: u8, ink: u8, coverage: u8, opacity: u8) -> u8 {
+pub inline fn blend(under: u8, ink: u8, coverage: u8, opacity: u8) -> u8 {
   claim if coverage == 0 { result == under }
 
   share = u32(coverage) * u32(opacity)

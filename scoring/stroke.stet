@@ -1,33 +1,33 @@
 // Straight test strokes, like the stems, bars and diagonals of small letters.
 
-import ./axis { Scale }
-import ./filter { Filter }
-import ./layout { Color }
-import ./shape { Shape }
-import ./trapezoid { Trapezoid, parts_only_grow }
-import ./vector
+import ../filter { Filter }
+import ../filtering/axis { Scale }
+import ../filtering/trapezoid { Trapezoid, parts_only_grow }
+import ../filtering/vector
+import ../layout { Color }
+import ../shape { Shape }
 
 // A point's distance across a stroke is `x * slant.x + y * slant.y`, from the middle of pixel
 // (0, 0). Pixels at the same distance look alike, so one line of them describes the whole stroke.
-internal table Slant | x: Int | y: Int {
-  stem               | 1      | 0
-  bar                | 0      | 1
-  rising             | 1      | 1
-  falling            | 1      | -1
+pub table Slant | x: Int | y: Int {
+  stem          | 1      | 0
+  bar           | 0      | 1
+  rising        | 1      | 1
+  falling       | 1      | -1
 }
 
 // Its center and width are distances across it, in twelfths of a pixel.
-internal data Stroke { slant: Slant, center: Int, width: Int }
+pub data Stroke { slant: Slant, center: Int, width: Int }
   where -6 <= center <= 6 and 0 <= width <= 18
 
 // No filter spreads a test stroke further than this many pixels from pixel (0, 0).
-internal const radius = 4
-internal const profile_size = 2 * radius + 1
+pub const radius = 4
+pub const profile_size = 2 * radius + 1
 
 internal const strokes_per_slant = 18
 
 // Strokes of a half, one, and one and a half pixels, each at six positions within a pixel.
-internal fn test_strokes(slant: Slant) -> List<Stroke> {
+pub fn test_strokes(slant: Slant) -> List<Stroke> {
   claim result.size == strokes_per_slant
 
   [6, 12, 18].flat_map(width => [-5, -3, -1, 1, 3, 5].map(center => Stroke {
@@ -45,7 +45,7 @@ const cell_thickness = 3
 
 // All the test strokes of one slant, in a row of cells, so that one call can filter them. A bar's
 // profile runs down, so bars are in a column instead.
-internal type Sheet {
+pub type Sheet {
   internal readonly slant: Slant,
   internal readonly scale: Scale,
   width: Size,
@@ -56,7 +56,7 @@ internal type Sheet {
 
 internal const sheet_pixels = strokes_per_slant * profile_size
 
-internal fn Sheet.new(slant: Slant, scale: Scale) -> Sheet {
+pub fn Sheet.new(slant: Slant, scale: Scale) -> Sheet {
   claim never panics
   claim terminates
   claim result.scale == scale
@@ -110,9 +110,9 @@ fn Sheet.draw(edit self, stroke: Stroke, first_pixel: Size) {
 }
 
 // Each color's coverage across one stroke after another, from `-radius` to `radius` for each.
-internal type Profiles = [[u8; sheet_pixels]; 3]
+pub type Profiles = [[u8; sheet_pixels]; 3]
 
-internal fn Sheet.filtered(self, filter: Filter) -> Profiles {
+pub fn Sheet.filtered(self, filter: Filter) -> Profiles {
   require filter.scale() == @scale
   claim never panics
   claim terminates

@@ -1,9 +1,9 @@
-import ./axis { Recipe, gray_recipe }
-import ./layout { Color, Light }
-import ./subpixel { Ink, InkWeight, Letter, Shape, Surface, candidates, choose, measure }
-import ./test/reference/exact_blend { light_of }
-import ./test/reference/exact_chart { exact_fringe_of_columns, exact_fringe_of_stems, exact_score }
-import ./test/reference/plain_chart { plain_totals }
+import ../filtering/axis { Recipe, gray_recipe }
+import ../layout { Color, Light }
+import ../subpixel { Ink, InkWeight, Letter, Shape, Surface, candidates, choose, measure }
+import ../test/reference/exact_blend { light_of }
+import ../test/reference/exact_chart { exact_fringe_of_columns, exact_fringe_of_stems, exact_score }
+import ../test/reference/plain_chart { plain_totals }
 
 type SmallScale = Int where 1 <= it <= 6
 

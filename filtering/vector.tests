@@ -1,8 +1,8 @@
 import random
+import ../filter { Filter }
+import ../layout { Color, Layout, Rotation }
+import ../test/reference/plain_filter
 import ./axis { Recipe, Scale }
-import ./filter { Filter }
-import ./layout { Color, Layout, Rotation }
-import ./test/reference/plain_filter
 
 type SmallScale = Int where 1 <= it <= 9
 type Width = Int where 0 <= it <= 100

@@ -74,7 +74,7 @@ proof fn rounding_is_symmetric(part: Int, whole: Int) {
   claim nearest(256 * part, whole) + nearest(256 * (whole - part), whole) == 256
 }
 
-internal proof fn parts_only_grow(shape: Trapezoid, from: Int, to: Int, total: Size) {
+pub proof fn parts_only_grow(shape: Trapezoid, from: Int, to: Int, total: Size) {
   require from <= to
   claim shape.exact_parts(from, total) <= shape.exact_parts(to, total)
 

@@ -1,4 +1,4 @@
-import ./layout { Color }
+import ../layout { Color }
 
 // The center is a distance across the stroke, in pixels from the middle of the light's own pixel.
 test "the eye sees all of each light, and sees it where it is" (layout: Layout) {

@@ -1,4 +1,5 @@
-import ./axis { Axis }
+import ../filter { Filter }
+import ../layout { Layout }
 
 const aimed = Recipe { aim: 4, size: 4, blur: 0 }
 const thirds = Scale { x: 3, y: 3 }

@@ -2,10 +2,10 @@
 
 part proofs/down
 
+import ../model/bytes { byte_at }
+import ../model/filtering { column, column_level, kernel_sum }
+import ../shape { Shape }
 import ./kernel { Kernel, SamplesPerPixel, kernel_total }
-import ./model/bytes { byte_at }
-import ./model/filtering { column, column_level, kernel_sum }
-import ./shape { Shape }
 
 // The pass may write this many zeros after a row.
 internal const overrun = 64

@@ -1,11 +1,11 @@
 // What a filter is: a kernel for each color, across and down. This builds those for a layout, and
 // works out which pixels they can spread a shape into.
 
+import ../layout { Color, Span, pixel_ticks }
+import ../shape { Bounds, Shape }
 import ./kernel {
   Kernel, SamplesPerPixel, Window, kernels_mirror, pixel_units, whole_pixel_is_even,
 }
-import ./layout { Color, Span, pixel_ticks }
-import ./shape { Bounds, Shape }
 import ./trapezoid { Trapezoid }
 
 // How many samples a shape has for each pixel, across and down.
@@ -27,20 +27,17 @@ pub data Recipe {
 pub const gray_recipe = Recipe { aim: 0, size: 4, blur: 0 }
 
 // The half of a filter that works across, or down. It has a kernel for each color.
-internal type Axis {
-  internal readonly scale: SamplesPerPixel,
-  internal readonly kernels: [Kernel; 3],
-}
+pub type Axis { pub readonly scale: SamplesPerPixel, pub readonly kernels: [Kernel; 3] }
   // No filter reaches past the next pixel.
   claim every kernel in @kernels { -@scale <= kernel.first and kernel.end() <= 2 * @scale }
 
 Axis is Equal
 
 // Both halves say all that a filter does.
-internal data Axes { x: Axis, y: Axis }
+pub data Axes { x: Axis, y: Axis }
 
 // The pixels that a shape lies in, and those that these kernels can spread it into.
-internal fn Axes.bounds(self, shape: Shape) -> Bounds {
+pub fn Axes.bounds(self, shape: Shape) -> Bounds {
   claim @pads(shape, result)
 
   if shape.is_empty() { return Bounds { left: 0, top: 0, width: 0, height: 0 } }
@@ -49,7 +46,7 @@ internal fn Axes.bounds(self, shape: Shape) -> Bounds {
   Bounds { left, top, width: right - left, height: bottom - top }
 }
 
-internal spec fn Axes.pads(self, shape: Shape, bounds: Bounds) -> Bool {
+pub spec fn Axes.pads(self, shape: Shape, bounds: Bounds) -> Bool {
   if shape.spec_is_empty() {
     return bounds == Bounds { left: 0, top: 0, width: 0, height: 0 }
   }
@@ -58,7 +55,7 @@ internal spec fn Axes.pads(self, shape: Shape, bounds: Bounds) -> Bool {
     and @y.pads(shape.top, shape.height, bounds.top, bounds.height)
 }
 
-internal fn Axis.new(lights: [Span; 3], scale: SamplesPerPixel, recipe: Recipe) -> Axis {
+pub fn Axis.new(lights: [Span; 3], scale: SamplesPerPixel, recipe: Recipe) -> Axis {
   claim result.scale == scale and result.is_for(lights, recipe)
 
   [red, green, blue] = lights
@@ -126,7 +123,7 @@ internal fn Axis.pixels_reaching(self, start: Int, end: Int) -> (Int, Int) {
 }
 
 // Whether one color of a pixel reads none of the samples in `start..end`.
-internal spec fn Axis.misses(self, color: Color, pixel: Int, start: Int, end: Int) -> Bool {
+pub spec fn Axis.misses(self, color: Color, pixel: Int, start: Int, end: Int) -> Bool {
   kernel = @kernels[Int(color)]
   first = pixel * @scale + kernel.first
   first + kernel.weights.size <= start or first >= end
@@ -154,11 +151,11 @@ spec fn Axis.is_for(self, lights: [Span; 3], recipe: Recipe) -> Bool {
 }
 
 // Each color has the same weights as in the other axis, from the other side of the pixel.
-internal spec fn Axis.mirrors(self, other: Axis) -> Bool {
+pub spec fn Axis.mirrors(self, other: Axis) -> Bool {
   @scale == other.scale and every i in 0..3 { @kernels[i].mirrors(other.kernels[i], @scale) }
 }
 
-internal proof fn axes_mirror(
+pub proof fn axes_mirror(
   flipped: [Span; 3],
   lights: [Span; 3],
   scale: SamplesPerPixel,
@@ -180,16 +177,16 @@ internal proof fn axes_mirror(
   }
 }
 
-internal proof fn gray_ignores_lights(a: [Span; 3], b: [Span; 3], scale: SamplesPerPixel) {
+pub proof fn gray_ignores_lights(a: [Span; 3], b: [Span; 3], scale: SamplesPerPixel) {
   claim Axis.new(a, scale, gray_recipe) == Axis.new(b, scale, gray_recipe)
 }
 
 // Every color has the same kernel, which is a plain average.
-internal spec fn Axis.is_gray(self) -> Bool {
+pub spec fn Axis.is_gray(self) -> Bool {
   every kernel in @kernels { kernel == @kernels[0] and kernel.is_even(@scale) }
 }
 
-internal proof fn gray_axis_is_plain(lights: [Span; 3], scale: SamplesPerPixel) {
+pub proof fn gray_axis_is_plain(lights: [Span; 3], scale: SamplesPerPixel) {
   spec axis = Axis.new(lights, scale, gray_recipe)
 
   claim axis.is_gray()

@@ -4,15 +4,15 @@
 part proofs/tile
 
 import masks
+import ../byte_order { ByteOrder, pixel_bytes }
+import ../ink { Ink }
+import ../layout { Color }
+import ../letter { Letter }
+import ../model/bytes { byte_at }
+import ../model/pixel { color_at, is_in_letter, letter_level, with_ink_weight }
+import ../shape { Coverage }
 import ./area { Area, no_area, tile_size }
 import ./blend { blend }
-import ./byte_order { ByteOrder, pixel_bytes }
-import ./ink { Ink }
-import ./layout { Color }
-import ./letter { Letter }
-import ./model/bytes { byte_at }
-import ./model/pixel { color_at, is_in_letter, letter_level, with_ink_weight }
-import ./shape { Coverage }
 
 // A letter's rows are added this many bytes at a time.
 const lanes = 16
@@ -21,31 +21,27 @@ const lanes = 16
 type Row = [[u8; tile_size + lanes]; 3]
 
 // `allowed` has a bit for each pixel that's in the clip, so rectangles that overlap count once.
-internal type Tile {
-  internal readonly area: Area,
-  rows: [Row; tile_size],
-  allowed: [u64; tile_size],
-}
+pub type Tile { pub readonly area: Area, rows: [Row; tile_size], allowed: [u64; tile_size] }
   claim is_tile(@area)
 
-internal spec fn is_tile(area: Area) -> Bool {
+pub spec fn is_tile(area: Area) -> Bool {
   0 < area.right - area.left <= tile_size and 0 < area.bottom - area.top <= tile_size
 }
 
 // These two take a pixel's position on the surface.
-internal spec fn Tile.sum(self, color: Color, x: Int, y: Int) -> u8 {
+pub spec fn Tile.sum(self, color: Color, x: Int, y: Int) -> u8 {
   opaque
 
   if @area.has(x, y) { @rows[y - @area.top][Int(color)][x - @area.left] } else { 0 }
 }
 
-internal spec fn Tile.allows(self, x: Int, y: Int) -> Bool {
+pub spec fn Tile.allows(self, x: Int, y: Int) -> Bool {
   opaque
 
   0 <= y - @area.top < tile_size and has_bit(@allowed[y - @area.top], x - @area.left)
 }
 
-internal fn Tile.new(area: Area) -> Tile {
+pub fn Tile.new(area: Area) -> Tile {
   proved require is_tile(area)
   claim result.area == area
   claim every light: (Color, Int, Int) { result.sum(light.0, light.1, light.2) == 0 }
@@ -55,7 +51,7 @@ internal fn Tile.new(area: Area) -> Tile {
 }
 
 // Lets part of the tile be drawn.
-internal simd fn Tile.allow(edit self, part: Area) {
+pub simd fn Tile.allow(edit self, part: Area) {
   proved require @area.holds(part), not part.spec_is_empty()
   claim @area == old @area and @rows == old @rows
   claim every pixel: (Int, Int) {
@@ -69,7 +65,7 @@ internal simd fn Tile.allow(edit self, part: Area) {
 }
 
 // Adds the part of a letter that's in `inked`, which is within both its bounds and the tile.
-internal simd fn Tile.add(edit self, letter: Letter, inked: Area) {
+pub simd fn Tile.add(edit self, letter: Letter, inked: Area) {
   proved require @area.holds(inked), letter.coverage.spec_is_whole(), is_part_of(letter, inked)
   claim @area == old @area and @allowed == old @allowed
   claim @has_added(old self, letter, inked, no_area)
@@ -137,7 +133,7 @@ inline fn add_run(edit sums: [u8], levels: [u8], count: Int) {
 }
 
 // Applies an ink's weight, once all the letters have been added.
-internal simd fn Tile.apply_ink_weight(edit self, ink: Ink) {
+pub simd fn Tile.apply_ink_weight(edit self, ink: Ink) {
   claim @has_ink_weight(old self, ink)
 
   for y in 0..@area.bottom - @area.top { apply_ink_weight_to_row(edit @rows[y], ink) }
@@ -152,7 +148,7 @@ inline fn apply_ink_weight_to_row(edit row: Row, ink: Ink) {
 }
 
 // Blends the ink into the bytes of the tile's pixels in row `y`.
-internal inline fn Tile.paint_row(self, y: Int, edit pixels: [u8], order: ByteOrder, ink: Ink) {
+pub inline fn Tile.paint_row(self, y: Int, edit pixels: [u8], order: ByteOrder, ink: Ink) {
   proved require @area.top <= y < @area.bottom, pixels.size == 4 * (@area.right - @area.left)
   proved require @allows_only_its_own()
   claim every i in 0..pixels.size {

@@ -1,36 +1,34 @@
 // Rectangles of a surface's pixels, and how they're cut up for drawing.
 
-import ./shape { Bounds }
+import ../shape { Bounds }
 
 // Drawing cuts an area into square tiles of this size. A tile's row then has a bit for each pixel
 // in a u64, and the whole tile stays in the fastest cache.
-internal const tile_size = 64
+pub const tile_size = 64
 
 // A caller's Bounds can be anywhere, but these edges have been cropped, so their sums can't
 // overflow. `right` and `bottom` are just outside it.
-internal data Area { left: Size, top: Size, right: Size, bottom: Size }
+pub data Area { left: Size, top: Size, right: Size, bottom: Size }
 
-internal const no_area = Area { left: 0, top: 0, right: 0, bottom: 0 }
+pub const no_area = Area { left: 0, top: 0, right: 0, bottom: 0 }
 
-internal fn Area.is_empty(self) -> Bool {
+pub fn Area.is_empty(self) -> Bool {
   claim result == @spec_is_empty()
 
   @right <= @left or @bottom <= @top
 }
 
 // Proofs use this twin. A `proved require` that called `is_empty` would break `must not panic`.
-internal spec fn Area.spec_is_empty(self) -> Bool { @right <= @left or @bottom <= @top }
+pub spec fn Area.spec_is_empty(self) -> Bool { @right <= @left or @bottom <= @top }
 
-internal spec fn Area.has(self, x: Int, y: Int) -> Bool {
-  @left <= x < @right and @top <= y < @bottom
-}
+pub spec fn Area.has(self, x: Int, y: Int) -> Bool { @left <= x < @right and @top <= y < @bottom }
 
-internal spec fn Area.holds(self, other: Area) -> Bool {
+pub spec fn Area.holds(self, other: Area) -> Bool {
   @left <= other.left and other.right <= @right and @top <= other.top and other.bottom <= @bottom
 }
 
 // The part of this area that's in the bounds, once they're moved by `x` and `y`.
-internal fn Area.crop(self, bounds: Bounds, x: Int, y: Int) -> Area {
+pub fn Area.crop(self, bounds: Bounds, x: Int, y: Int) -> Area {
   claim result.spec_is_empty() or @holds(result)
   claim every pixel: (Int, Int) {
     result.has(pixel.0, pixel.1)
@@ -45,7 +43,7 @@ internal fn Area.crop(self, bounds: Bounds, x: Int, y: Int) -> Area {
   Area { left: Int(left), top: Int(top), right: Int(right), bottom: Int(bottom) }
 }
 
-internal fn Area.overlap(self, other: Area) -> Area {
+pub fn Area.overlap(self, other: Area) -> Area {
   Area {
     left: max(@left, other.left),
     top: max(@top, other.top),
@@ -55,7 +53,7 @@ internal fn Area.overlap(self, other: Area) -> Area {
 }
 
 // The smallest area that holds the pixels of both.
-internal fn Area.join(self, other: Area) -> Area {
+pub fn Area.join(self, other: Area) -> Area {
   if other.is_empty() { return self }
   if @is_empty() { return other }
   Area {
@@ -66,7 +64,7 @@ internal fn Area.join(self, other: Area) -> Area {
   }
 }
 
-internal fn join_all(areas: [Area]) -> Area {
+pub fn join_all(areas: [Area]) -> Area {
   claim every area in areas { area.spec_is_empty() or result.holds(area) }
   claim result == no_area
     or ((any area in areas { not area.spec_is_empty() and area.right == result.right })
@@ -77,12 +75,12 @@ internal fn join_all(areas: [Area]) -> Area {
   all
 }
 
-internal fn Area.bounds(self) -> Bounds {
+pub fn Area.bounds(self) -> Bounds {
   if @is_empty() { return Bounds { left: 0, top: 0, width: 0, height: 0 } }
   Bounds { left: @left, top: @top, width: @right - @left, height: @bottom - @top }
 }
 
-internal type Direction = across | down
+pub type Direction = across | down
 
 // Where an area starts and ends in one direction.
 internal fn Area.edges(self, direction: Direction) -> (Size, Size) {
@@ -100,7 +98,7 @@ internal spec fn Area.strip_count(self, direction: Direction) -> Int {
   }
 }
 
-internal fn Area.strip(self, direction: Direction, n: Int) -> Area {
+pub fn Area.strip(self, direction: Direction, n: Int) -> Area {
   proved require 0 <= n < @strip_count(direction)
 
   (start, end) = @edges(direction)
@@ -112,11 +110,11 @@ internal fn Area.strip(self, direction: Direction, n: Int) -> Area {
 }
 
 // The chosen areas that have a pixel in `part`.
-internal spec fn among(areas: [Area], chosen: [Size], part: Area) -> [Size] {
+pub spec fn among(areas: [Area], chosen: [Size], part: Area) -> [Size] {
   chosen.filter(i => meets(areas, i, part))
 }
 
-internal spec fn meets(areas: [Area], i: Int, part: Area) -> Bool {
+pub spec fn meets(areas: [Area], i: Int, part: Area) -> Bool {
   0 <= i < areas.size
     and max(areas[i].left, part.left) < min(areas[i].right, part.right)
     and max(areas[i].top, part.top) < min(areas[i].bottom, part.bottom)
@@ -124,7 +122,7 @@ internal spec fn meets(areas: [Area], i: Int, part: Area) -> Bool {
 
 // Lists the areas that reach into each strip of `whole`. It only looks at the chosen ones. Both
 // they and the results are positions in `areas`.
-internal inline fn sort_into_strips(
+pub inline fn sort_into_strips(
   areas: [Area],
   chosen: [Size],
   whole: Area,

@@ -7,22 +7,22 @@
 
 part proofs/vector
 
+import ../layout { Color }
+import ../model/bytes { byte_at, bytes_at }
+import ../model/filtering {
+  column, column_level, column_levels, is_plane, mean_of_equals, pixel_level,
+}
+import ../shape { Bounds, Coverage, Shape }
 import ./across { Across, block_pixels, has_new_pixels, is_long_enough, pixel_in_line }
 import ./axis { Axes, Axis }
 import ./down { Band, Down, has_clear_gaps, has_rows, overrun, prefetch_start }
-import ./layout { Color }
-import ./model/bytes { byte_at, bytes_at }
-import ./model/filtering {
-  column, column_level, column_levels, is_plane, mean_of_equals, pixel_level,
-}
-import ./shape { Bounds, Coverage, Shape }
 
 // A large shape is done in bands of about this many samples, which stay in the fastest cache.
 const band_samples = 3072
 
 // A filter's axes, and their kernels in the forms that the two passes use. If each pixel just takes
 // its one sample, as on turned stripes at a scale of 1, there's no pass across.
-internal type Plan { internal readonly axes: Axes, passes: List<Pass>, skips_across: Bool }
+pub type Plan { pub readonly axes: Axes, passes: List<Pass>, skips_across: Bool }
   claim every pass in @passes { pass.is_for(@axes.x, @axes.y) }
   claim every color: Color { times_in(@passes, color) == 1 }
   claim if @skips_across { @axes.x.scale == 1 and @axes.x.stays_in_pixel() }
@@ -43,7 +43,7 @@ spec fn Pass.is_for(self, x: Axis, y: Axis) -> Bool {
   }
 }
 
-internal fn Plan.new(take axes: Axes) -> Plan {
+pub fn Plan.new(take axes: Axes) -> Plan {
   claim result.axes == axes
 
   (x, y) = (axes.x, axes.y)
@@ -60,7 +60,7 @@ internal fn Plan.new(take axes: Axes) -> Plan {
   Plan { passes, skips_across: x.reach() == (0, 1), axes }
 }
 
-internal fn apply(plan: Plan, shape: Shape) -> Coverage {
+pub fn apply(plan: Plan, shape: Shape) -> Coverage {
   claim result.bounds == plan.axes.bounds(shape)
   claim every color: Color {
     is_plane(result.plane(color), plan.axes, shape, color, result.bounds)
@@ -71,7 +71,7 @@ internal fn apply(plan: Plan, shape: Shape) -> Coverage {
 }
 
 // Works out just the row of pixels at `y`.
-internal fn apply_to_row(plan: Plan, shape: Shape, y: Int) -> Coverage {
+pub fn apply_to_row(plan: Plan, shape: Shape, y: Int) -> Coverage {
   require shape.top <= y * plan.axes.y.scale < shape.top + shape.height
   claim result.bounds == Bounds { ..plan.axes.bounds(shape), top: y, height: 1 }
   claim every color: Color {
