@@ -7,7 +7,7 @@ import ./ink { Ink, InkWeight }
 import ./layout { Color, Layout, Rotation }
 import ./letter { Letter }
 import ./model/drawing { Drawing, color_of, is_in_clip, x_of, y_of }
-import ./model/pixel { added_coverage }
+import ./model/pixel { added_coverage, added_coverages, ink_weights_are_in_order }
 import ./shape { Bounds, Shape }
 import ./subpixel { candidates, choose }
 import ./surface { Surface }
@@ -162,6 +162,7 @@ pub proof fn a_higher_weight_nears_the_ink(
   if color_of(surface, at) is some(color) {
     (x, y) = (x_of(surface, at), y_of(surface, at))
     (less, more) = (lighter.blended_coverage(color, x, y), heavier.blended_coverage(color, x, y))
+    ink_weights_are_in_order(added_coverages(letters, x, y), color, ink.weight, higher)
     more_coverage_nears_the_ink(under, ink.level(color), less, more, ink.opacity)
   }
 }

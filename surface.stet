@@ -8,7 +8,9 @@ import ./drawing/tile { Tile, is_part_of, is_tile }
 import ./ink { Ink, normal_ink_weight }
 import ./layout { Color }
 import ./letter { BadCoverage, Letter }
-import ./model/drawing { Drawing, color_of, ends_are_exact, fits, is_in_clip, is_on, x_of, y_of }
+import ./model/drawing {
+  Drawing, color_of, ends_are_exact, fits, is_in_clip, is_on, no_letter_has_no_coverage, x_of, y_of,
+}
 import ./model/pixel { added_coverage, color_at, is_in_letter, letter_level }
 import ./shape { Bounds }
 

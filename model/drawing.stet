@@ -11,7 +11,9 @@ import ../layout { Color }
 import ../letter { Letter }
 import ../shape { Bounds }
 import ../surface { Surface }
-import ./pixel { added_coverage, color_at, is_in_letter, letter_level, with_ink_weight }
+import ./pixel {
+  added_coverage, added_coverages, color_at, is_in_letter, letter_level, with_ink_weight,
+}
 
 // One call's arguments, apart from the bytes.
 pub spec data Drawing { surface: Surface, letters: [Letter], ink: Ink, clip: [Bounds]? }
@@ -28,10 +30,7 @@ pub spec fn Drawing.byte(self, at: Int, under: u8) -> u8 {
 
 // The coverage that one color of a pixel is blended with.
 pub spec fn Drawing.blended_coverage(self, color: Color, x: Int, y: Int) -> u8 {
-  red = added_coverage(@letters, :red, x, y)
-  green = added_coverage(@letters, :green, x, y)
-  blue = added_coverage(@letters, :blue, x, y)
-  with_ink_weight((red, green, blue), color, @ink.weight)
+  with_ink_weight(added_coverages(@letters, x, y), color, @ink.weight)
 }
 
 // Whether a pixel is on the surface, in the clip and in some letter's bounds.

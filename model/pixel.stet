@@ -12,6 +12,13 @@ pub spec fn added_coverage(letters: [Letter], color: Color, x: Int, y: Int) -> u
   u8(min(letters.sum(letter => Int(letter_level(letter, color, x, y))), 255))
 }
 
+pub spec fn added_coverages(letters: [Letter], x: Int, y: Int) -> (u8, u8, u8) {
+  red = added_coverage(letters, :red, x, y)
+  green = added_coverage(letters, :green, x, y)
+  blue = added_coverage(letters, :blue, x, y)
+  (red, green, blue)
+}
+
 pub spec fn is_in_letter(letter: Letter, x: Int, y: Int) -> Bool {
   letter.coverage.bounds.spec_has(x - letter.x, y - letter.y)
 }
@@ -43,6 +50,20 @@ pub spec fn with_ink_weight(pixel: (u8, u8, u8), color: Color, weight: Size) -> 
   }
 
   u8(min(core + (2 * (coverage - core) * weight + 100) / 200, 255))
+}
+
+pub proof fn ink_weights_are_in_order(
+  pixel: (u8, u8, u8),
+  color: Color,
+  lower: Size,
+  higher: Size,
+) {
+  require lower <= higher
+  claim with_ink_weight(pixel, color, lower) <= with_ink_weight(pixel, color, higher)
+
+  unfold with_ink_weight(pixel, color, lower)
+  unfold with_ink_weight(pixel, color, higher)
+  cases color
 }
 
 // The color at one place among a pixel's bytes. It's none for X.

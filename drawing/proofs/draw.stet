@@ -250,6 +250,10 @@ proof fn tile_has_the_drawing(
       }
 
       prove tile.sum(color, x, y) == job.drawing().blended_coverage(color, x, y)
+
+      // A pixel that's in no letter may still be blended, but with no coverage.
+      no_letter_has_no_coverage(job.letters, color, x, y)
+      prove tile.sum(color, x, y) == 0 or job.drawing().draws(x, y) == tile.allows(x, y)
     }
   }
 }

@@ -2,7 +2,7 @@
 
 part of drawing
 
-internal proof fn no_letter_has_no_coverage(letters: [Letter], color: Color, x: Int, y: Int) {
+pub proof fn no_letter_has_no_coverage(letters: [Letter], color: Color, x: Int, y: Int) {
   claim added_coverage(letters, color, x, y) == 0
     or any letter in letters { is_in_letter(letter, x, y) }
 }

@@ -101,6 +101,8 @@ fn Boxes.area_between(self, from: F64, to: F64) -> F64 {
 // The area before a position, integrated `order` more times. Blurring by a box takes the difference
 // between the next integral at its two ends.
 fn integral(widths: [F64], order: Int, at: F64) -> F64 {
+  decreases widths.size
+
   width = widths.first() else {
     var ramp = if at > 0.0 { 1.0 } else { 0.0 }
     for n in 1..=order { ramp *= at / F64(n) }
@@ -108,6 +110,8 @@ fn integral(widths: [F64], order: Int, at: F64) -> F64 {
   }
 
   rest = widths[1..]
+
+  // allow(deep-input): nothing here is made of more than four boxes.
   if width < 1e-9 { return integral(rest, order, at) }
   after = integral(rest, order + 1, at + width / 2.0)
   (after - integral(rest, order + 1, at - width / 2.0)) / width
@@ -182,7 +186,7 @@ fn Window.parts(self, direction: Direction, scale: Scale?) -> List<Part> {
   rows = @y.in_samples(down)
   @x.in_samples(across).flat_map(column => rows.map(row => Part {
     weight: column.weight * row.weight,
-    boxes: Window { x: column.boxes, y: row.boxes }.across(direction),
+    boxes: Window { x: copy column.boxes, y: copy row.boxes }.across(direction),
   }))
 }
 
