@@ -1,4 +1,4 @@
-type SmallScale = Int where 1 <= it <= 4
+import ./test/fixtures/screens { SmallScale, aimed, oled_triangle }
 
 const quarters = Scale { x: 4, y: 4 }
 const thirds_across = Scale { x: 3, y: 1 }
@@ -49,7 +49,7 @@ test "if none is within the limit, the first wins, and not the one that's neares
 test "stripes get a window of one pixel around each light, however they're turned" {
   layout = each(Layout.rgb_stripes(), Layout.bgr_stripes()).rotated(each(Rotation.all))
   chosen = choose(layout, Scale { x: 3, y: 3 })
-  expect chosen.recipe == Recipe { aim: 4, size: 4, blur: 0 }
+  expect chosen.recipe == aimed
   expect chosen.filter == Filter.new(layout, Scale { x: 3, y: 3 }, chosen.recipe)
 }
 
@@ -124,14 +124,6 @@ test "a limit of the least fringe on offer is met, and one less gives gray" {
   least = measure(Filter.new(layout, thirds_across, softest), layout).fringe
   expect choose(layout, thirds_across, least).recipe == softest
   expect choose(layout, thirds_across, least - 1).filter == Filter.gray(thirds_across)
-}
-
-fn oled_triangle() -> Layout {
-  Layout.new(
-    red: Light { left: 0.05, top: 0.55, right: 0.45, bottom: 0.95 },
-    green: Light { left: 0.3, top: 0.05, right: 0.7, bottom: 0.45 },
-    blue: Light { left: 0.6, top: 0.6, right: 0.9, bottom: 0.9 },
-  )
 }
 
 test "a filter within the limit is chosen over a sharper gray that isn't" {

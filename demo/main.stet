@@ -1,7 +1,8 @@
 // Chooses a filter for each of four screens, and prints an SVG that shows their lights close up.
 // Beside each choice are plain gray, and the filter for an upright LCD that causes the complaints.
 
-import subpixel { Color, Coverage, Filter, Layout, Light, Scale, Shape }
+import subpixel { Color, Coverage, Filter, Layout, Scale, Shape }
+import ../test/fixtures/screens { oled_triangle }
 import ./letters
 
 const scale = Scale { x: 6, y: 6 }
@@ -11,17 +12,11 @@ const panel_width = letters.width + 4
 const panel_height = letters.height + 5
 
 fn screens() -> List<(Text, Layout)> {
-  triangle = Layout.new(
-    red: Light { left: 0.05, top: 0.55, right: 0.45, bottom: 0.95 },
-    green: Light { left: 0.3, top: 0.05, right: 0.7, bottom: 0.45 },
-    blue: Light { left: 0.6, top: 0.6, right: 0.9, bottom: 0.9 },
-  )
-
   [
     ("RGB stripes", Layout.rgb_stripes()),
     ("Turned clockwise", Layout.rgb_stripes().rotated(:clockwise)),
     ("BGR stripes", Layout.bgr_stripes()),
-    ("OLED triangle", triangle),
+    ("OLED triangle", oled_triangle()),
   ]
 }
 

@@ -1,7 +1,7 @@
 import ../filter { Filter }
 import ../layout { Layout }
+import ../test/fixtures/screens { aimed }
 
-const aimed = Recipe { aim: 4, size: 4, blur: 0 }
 const thirds = Scale { x: 3, y: 3 }
 
 fn Axis.taps(self) -> List<(Int, List<Int>)> {

@@ -1,20 +1,16 @@
-import random
 import ../filter { Filter }
 import ../layout { Color, Layout, Rotation }
+import ../test/fixtures/noise { seeded_samples }
+import ../test/fixtures/screens { SmallScale }
 import ../test/reference/plain_filter
 import ./axis { Recipe, Scale }
 
-type SmallScale = Int where 1 <= it <= 9
+// The sizes of generated shapes, in samples. A width can be narrow or wide for the pass down.
 type Width = Int where 0 <= it <= 100
 type Height = Int where 0 <= it <= 20
+type BlockSide = Int where 1 <= it <= 9
 
 const soft = Recipe { aim: 4, size: 4, blur: 4 }
-
-// Most samples are empty or solid, as they are in a letter.
-fn noise(size: Size, seed: Int) -> List<u8> {
-  var rng = random.new(seed)
-  List.filled_by(size, _ => u8((rng.below(768) - 256).clamp(0, 255)))
-}
 
 // The samples end with the last row, and what's between the rows is noise too.
 test "matches the plain version" (
@@ -29,7 +25,7 @@ test "matches the plain version" (
 ) {
   filter = Filter.new(layout, Scale { x: scale.0, y: scale.1 }, recipe)
   (width, height) = size
-  samples = noise(max(height * (width + gap) - gap, 0), seed)
+  samples = seeded_samples(max(height * (width + gap) - gap, 0), seed)
   shape = Shape.new(samples, width, height, corner.0, corner.1, width + gap)
   expected = plain_filter.apply(filter, shape)
   expect filter.apply(shape) == expected
@@ -46,7 +42,7 @@ test "matches the plain version at every scale" {
   }
 
   filter = Filter.new(Layout.rgb_stripes().rotated(rotation), scale, soft)
-  samples = noise(width * height, n)
+  samples = seeded_samples(width * height, n)
   shape = Shape.new(samples, width, height, -5, -3)
   expect filter.apply(shape) == plain_filter.apply(filter, shape)
 }
@@ -54,7 +50,7 @@ test "matches the plain version at every scale" {
 test "matches the plain version on shapes of several bands" {
   (width, height) = each((400, 100), (band_samples + 50, 4), (1, 4000))
   filter = Filter.new(Layout.rgb_stripes(), Scale { x: 3, y: 2 }, soft)
-  samples = noise(width * height, 1)
+  samples = seeded_samples(width * height, 1)
   shape = Shape.new(samples, width, height, 1, 1)
   expect filter.apply(shape) == plain_filter.apply(filter, shape)
 }
@@ -79,7 +75,7 @@ test "a wider margin uncovers nothing outside the bounds" (
   layout: Layout,
   recipe: Recipe,
   scale: (SmallScale, SmallScale),
-  size: (SmallScale, SmallScale),
+  size: (BlockSide, BlockSide),
   corner: (i8, i8),
 ) {
   filter = Filter.new(layout, Scale { x: scale.0, y: scale.1 }, recipe)
@@ -107,7 +103,7 @@ test "matches the plain version where weights don't fit a signed byte" {
   n = each(1..=6)
   layout = Layout.rgb_stripes().rotated(each(:upright, :clockwise))
   filter = Filter.new(layout, Scale { x: n, y: n }, Recipe { aim: each(3, 4), size: 0, blur: 0 })
-  samples = noise(70 * 9, n)
+  samples = seeded_samples(70 * 9, n)
   shape = Shape.new(samples, 70, 9, -1, 1)
   expect filter.apply(shape) == plain_filter.apply(filter, shape)
 }
@@ -119,7 +115,7 @@ test "matches the plain version at the widths where the code changes" {
   scale = Scale { x: each(1, 4), y: each(1..=9) }
   filter = Filter.new(layout, scale, Recipe { ..soft, blur: 0 })
   height = each(1, 2 * scale.y + 1)
-  atlas = noise((width + 3) * (height + 9), width)
+  atlas = seeded_samples((width + 3) * (height + 9), width)
   shape = Shape.new(atlas, width, height, 1, 1, stride: width + 3)
   expect filter.apply(shape) == plain_filter.apply(filter, shape)
 }
@@ -134,7 +130,7 @@ test "a shape's coverage mirrors exactly with its screen, and turns to within a 
   seed: u16,
 ) {
   (width, height) = size
-  samples = noise(width * height, seed)
+  samples = seeded_samples(width * height, seed)
   upright = Filter.new(layout, Scale { x: scale.0, y: scale.1 }, recipe)
     .apply(Shape.new(samples, width, height, corner.0, corner.1))
 

@@ -1,20 +1,12 @@
 import ../filtering/axis { Recipe, gray_recipe }
 import ../layout { Color, Light }
 import ../subpixel { Ink, InkWeight, Letter, Shape, Surface, candidates, choose, measure }
+import ../test/fixtures/screens { SmallScale, aimed, oled_triangle, triangle_lights }
 import ../test/reference/exact_blend { light_of }
 import ../test/reference/exact_chart { exact_fringe_of_columns, exact_fringe_of_stems, exact_score }
 import ../test/reference/plain_chart { plain_totals }
 
-type SmallScale = Int where 1 <= it <= 6
-
-const aimed = Recipe { aim: 4, size: 4, blur: 0 }
 const sixths = Scale { x: 6, y: 6 }
-
-const triangle = [
-  Light { left: 0.05, top: 0.55, right: 0.45, bottom: 0.95 },
-  Light { left: 0.3, top: 0.05, right: 0.7, bottom: 0.45 },
-  Light { left: 0.6, top: 0.6, right: 0.9, bottom: 0.9 },
-]
 
 const rgb = List.filled_by(3, i => Light {
   left: F64(i) / 3.0,
@@ -48,16 +40,16 @@ test "scores on stripes agree with an exact calculation" {
 
 test "scores on a triangle of lights agree with an exact calculation" {
   (recipe, fringe, sharpness) = each((gray_recipe, 211.4, 738.9), (aimed, 88.2, 810.1))
-  layout = layout_of(triangle)
+  layout = oled_triangle()
   score = measure(Filter.new(layout, Scale { x: 20, y: 20 }, recipe), layout)
-  exact = exact_score(recipe, triangle, triangle)
+  exact = exact_score(recipe, triangle_lights, triangle_lights)
   expect score.is_near(exact.fringe, exact.sharpness) and score.is_near(fringe, sharpness)
 }
 
 // A fringe is the worst of many points, so its errors don't average out. Weights in 256ths can move
 // it by a level, which is 4 thousandths, and then it's rounded up.
 test "every candidate's score agrees with an exact calculation" {
-  layout = each(layout_of(rgb), layout_of(rgb).rotated(:clockwise), layout_of(triangle))
+  layout = each(layout_of(rgb), layout_of(rgb).rotated(:clockwise), oled_triangle())
   lights = lights_of(layout)
   for candidate in candidates(layout, Scale { x: 24, y: 24 }) {
     exact = exact_score(candidate.recipe, lights, lights)
@@ -87,7 +79,7 @@ test "scores agree with an exact calculation at the scales that callers use" {
     (Layout.rgb_stripes(), 32, 1),
     (Layout.rgb_stripes().rotated(:clockwise), 1, 3),
     (Layout.bgr_stripes(), 6, 6),
-    (layout_of(triangle), 4, 4),
+    (oled_triangle(), 4, 4),
   )
 
   recipe = each(aimed, Recipe { ..aimed, size: 0 }, Recipe { aim: 2, size: 3, blur: 4 })

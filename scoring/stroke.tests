@@ -1,5 +1,6 @@
 import ../filtering/axis { Recipe }
 import ../layout { Layout }
+import ../test/fixtures/screens { SmallScale }
 
 // The plain version draws and filters one stroke at a time, a sample at a time.
 
@@ -77,8 +78,6 @@ fn expect_plain_profiles(filter: Filter) {
     }
   }
 }
-
-type SmallScale = Int where 1 <= it <= 7
 
 test "a sheet gives each stroke the profile that it has alone" (
   layout: Layout,

@@ -4,11 +4,9 @@
 import random
 import ../subpixel { Color, Filter, Layout, Light, Recipe, Scale, Score, Shape }
 import ./fixtures/font { Glyph }
+import ./fixtures/noise
+import ./fixtures/screens { oled_triangle }
 import ./reference/plain_filter
-
-fn noise(edit rng: random.Rng, size: Size) -> List<u8> {
-  List.filled_by(size, _ => u8((rng.below(768) - 256).clamp(0, 255)))
-}
 
 fn check(filter: Filter, shape: Shape) {
   if filter.apply(shape) != plain_filter.apply(filter, shape) { panic("wrong at {filter.scale()}") }
@@ -19,7 +17,7 @@ fn check_every_scale(edit rng: random.Rng, layout: Layout) {
     scale = Scale { x: n, y: 1 + rng.below(4) }
     filter = Filter.new(layout, scale, Recipe { aim: 4, size: rng.below(5), blur: rng.below(5) })
     (width, height) = (1 + rng.below(40 * n), 1 + rng.below(40))
-    samples = noise(edit rng, width * height)
+    samples = noise.samples(edit rng, width * height)
     shape = Shape.new(samples, width, height, i32(rng.below(99) - 50), i32(rng.below(99) - 50))
     check(filter, shape)
   }
@@ -56,7 +54,7 @@ fn any_position(edit rng: random.Rng) -> i32 {
 fn check_cut_out(edit rng: random.Rng, filter: Filter, width: Size, height: Size) {
   (stride, start) = (width + rng.below(70), rng.below(70))
   end = start + (height - 1) * stride + width
-  atlas = noise(edit rng, end + rng.below(2) * 3 * stride)
+  atlas = noise.samples(edit rng, end + rng.below(2) * 3 * stride)
   (left, top) = (any_position(edit rng), any_position(edit rng))
   check(filter, Shape.new(atlas[start..], width, height, left, top, stride))
 }
@@ -111,7 +109,7 @@ fn check_scores() {
 fn check_whole_screen(edit rng: random.Rng, layout: Layout) {
   filter = subpixel.choose(layout, Scale { x: 3, y: 3 }).filter
   (width, height) = (3 * 3840, 3 * 2160)
-  samples = noise(edit rng, width * height)
+  samples = noise.samples(edit rng, width * height)
   shape = Shape.new(samples, width, height)
   coverage = filter.apply(shape)
 
@@ -128,13 +126,7 @@ fn check_whole_screen(edit rng: random.Rng, layout: Layout) {
 
 fn main() {
   var rng = random.new(1)
-  triangle = Layout.new(
-    red: Light { left: 0.05, top: 0.55, right: 0.45, bottom: 0.95 },
-    green: Light { left: 0.3, top: 0.05, right: 0.7, bottom: 0.45 },
-    blue: Light { left: 0.6, top: 0.6, right: 0.9, bottom: 0.9 },
-  )
-
-  for layout in [Layout.rgb_stripes(), Layout.rgb_stripes().rotated(:clockwise), triangle] {
+  for layout in [Layout.rgb_stripes(), Layout.rgb_stripes().rotated(:clockwise), oled_triangle()] {
     check_every_scale(edit rng, layout)
     check_whole_screen(edit rng, layout)
     for (x, y) in [(3, 1), (1, 3), (6, 6), (4, 4), (12, 4)] {

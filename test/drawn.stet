@@ -2,6 +2,7 @@
 
 import random
 import ../subpixel { Ink, InkWeight, Letter, Surface }
+import ./fixtures/noise
 import ./fixtures/scenes
 import ./reference/plain_draw
 
@@ -26,7 +27,7 @@ fn check_whole_screen(edit rng: random.Rng, weight: InkWeight) {
 
   clip = List.filled_by(40, _ => scenes.any_rectangle(edit rng, screen.width, screen.height))
   ink = Ink { red: 250, green: 128, blue: 3, opacity: 240, weight }
-  var bytes = scenes.noise(edit rng, screen.stride * screen.height - 64)
+  var bytes = noise.levels(edit rng, screen.stride * screen.height - 64)
   var expected = copy bytes
   for rectangles in [none, some(clip[..])] {
     repaint = plain_draw.draw(screen, edit expected, letters, ink, rectangles)

@@ -2,8 +2,9 @@
 // to the output. An argument sets how many different letters there are.
 
 import random
-import subpixel { Coverage, Layout, Light, Scale, Shape }
+import subpixel { Coverage, Layout, Scale, Shape }
 import ../../test/fixtures/font { Glyph }
+import ../../test/fixtures/screens { oled_triangle }
 
 const choices = 20
 const letter_calls = 1_000_000
@@ -50,15 +51,9 @@ fn spot_check(coverage: Coverage) -> Int {
 fn main() {
   letter_count = Env.args().first()?.to_int() else 5000
   stripes = Layout.rgb_stripes()
-  triangle = Layout.new(
-    red: Light { left: 0.05, top: 0.55, right: 0.45, bottom: 0.95 },
-    green: Light { left: 0.3, top: 0.05, right: 0.7, bottom: 0.45 },
-    blue: Light { left: 0.6, top: 0.6, right: 0.9, bottom: 0.9 },
-  )
-
   time_screen("RGB stripes", stripes, Scale { x: 3, y: 1 }, letter_count)
   time_screen("Turned stripes", stripes.rotated(:clockwise), Scale { x: 1, y: 3 }, letter_count)
   time_screen("BGR stripes", Layout.bgr_stripes(), Scale { x: 6, y: 6 }, letter_count)
-  time_screen("OLED triangle", triangle, Scale { x: 4, y: 4 }, letter_count)
+  time_screen("OLED triangle", oled_triangle(), Scale { x: 4, y: 4 }, letter_count)
   time_screen("Fine RGB stripes", stripes, Scale { x: 12, y: 4 }, letter_count)
 }

@@ -1,8 +1,7 @@
 import ../../filtering/axis { Recipe, Scale }
 import ../../layout { Layout }
 import ../../shape { Bounds }
-
-const aimed = Recipe { aim: 4, size: 4, blur: 0 }
+import ../fixtures/screens { aimed }
 
 test "a stem one pixel wide spills red to its right and blue to its left" {
   filter = Filter.new(Layout.rgb_stripes(), Scale { x: 3, y: 1 }, aimed)
