@@ -1,4 +1,4 @@
-// The tickets' cases, and others at the edges of what a caller can give.
+// What `Surface.draw` does to a caller's bytes, in worked examples and then in random scenes.
 
 import random
 import ../filtering/axis { Scale }
@@ -25,9 +25,10 @@ fn rectangle(left: Int, top: Int, width: Size, height: Size) -> Bounds {
   Bounds { left, top, width, height }
 }
 
-fn solid_samples(width: Size) -> Coverage {
+// A row of equal samples, as the default filter for RGB stripes covers it.
+fn filtered_row(width: Size, level: u8 = 255) -> Coverage {
   filter = subpixel.choose(Layout.rgb_stripes(), Scale { x: 3, y: 1 }).filter
-  filter.apply(Shape.new(List.filled(width, u8(255)), width, 1))
+  filter.apply(Shape.new(List.filled(width, level), width, 1))
 }
 
 fn even(bounds: Bounds, level: u8) -> Coverage {
@@ -50,11 +51,22 @@ fn pixels(count: Size, level: u8) -> List<u8> {
   List.filled_by(4 * count, i => if i % 4 == 3 { 7 } else { level })
 }
 
-// Draws a dot on one pixel of this level.
-fn drawn_on(level: u8, dot: Coverage, ink: Ink) -> List<u8> {
-  var bytes = pixels(1, level)
-  _ = one_row(1, :rgbx).draw(edit bytes, [at(dot, 0, 0)], ink)
+// Draws so many copies of a dot on one pixel, in one call.
+fn drawn_over(
+  pixel: [u8],
+  order: ByteOrder,
+  dot: Coverage,
+  ink: Ink,
+  copies: Size = 1,
+) -> List<u8> {
+  var bytes = copy pixel
+  expect one_row(1, order).draw(edit bytes, List.filled(copies, at(dot, 0, 0)), ink) == dot.bounds
   bytes
+}
+
+// The same, on a gray pixel of this level.
+fn drawn_on(level: u8, dot: Coverage, ink: Ink, copies: Size = 1) -> List<u8> {
+  drawn_over(pixels(1, level), :rgbx, dot, ink, copies)
 }
 
 // A whole number is exact, and any other can be rounded either way.
@@ -63,7 +75,9 @@ fn expect_pixels(bytes: [u8], expected: [[F64; 4]]) {
   for i, byte in bytes { expect (F64(byte) - expected[i / 4][i % 4]).abs() < 1.0 }
 }
 
-test "the dash is what the default filter gives" { expect solid_samples(6) == dash }
+// Blending.
+
+test "the dash is what the default filter gives" { expect filtered_row(6) == dash }
 
 test "white on black is blended in linear light" {
   var bytes = pixels(5, 0)
@@ -95,6 +109,17 @@ test "an opacity of 0 changes nothing, but has the same rectangle to repaint" {
   expect repaint == rectangle(0, 0, 4, 1) and bytes == pixels(5, 255)
 }
 
+test "a blank letter changes no byte, but its bounds are still repainted" {
+  blank = filtered_row(6, level: 0)
+  expect blank == even(rectangle(-1, 0, 4, 1), 0)
+
+  var bytes = pixels(6, 9)
+  repaint = one_row(6, :rgbx).draw(edit bytes, [at(blank, 2, 0)], Ink { ..white, weight: 200 })
+  expect repaint == rectangle(1, 0, 4, 1) and bytes == pixels(6, 9)
+}
+
+// Letters that meet.
+
 test "letters that join have no seam" {
   var joined = pixels(6, 255), whole = pixels(6, 255)
   surface = one_row(6, :rgbx)
@@ -108,20 +133,32 @@ test "letters that join have no seam" {
     [213.2, 255, 255, 7],
   ])
 
-  expect surface.draw(edit whole, [at(solid_samples(12), 1, 0)], black) == rectangle(0, 0, 6, 1)
+  expect surface.draw(edit whole, [at(filtered_row(12), 1, 0)], black) == rectangle(0, 0, 6, 1)
   expect whole == joined
 }
 
-test "coverages add up to 255, and the opacity is applied once" {
-  dot = Coverage { bounds: rectangle(0, 0, 1, 1), red: [200], green: [200], blue: [40] }
-  twice = [at(dot, 0, 0), at(dot, 0, 0)]
-  ink = Ink { red: 200, green: 100, blue: 30, opacity: 128 }
-  var xrgb: List<u8> = [7, 10, 100, 250], xbgr: List<u8> = [7, 250, 100, 10]
-  expect one_row(1, :xrgb).draw(edit xrgb, twice, ink) == dot.bounds
-  expect one_row(1, :xbgr).draw(edit xbgr, twice, ink) == dot.bounds
-  expect_pixels(xrgb, [[7, 146.9, 100, 232.1]])
-  expect_pixels(xbgr, [[7, 232.1, 100, 146.9]])
+test "letters that join in separate calls leave a seam" {
+  var bytes = pixels(6, 255)
+  surface = one_row(6, :rgbx)
+  expect surface.draw(edit bytes, [at(dash, 1, 0)], black) == rectangle(0, 0, 4, 1)
+  expect surface.draw(edit bytes, [at(dash, 3, 0)], black) == rectangle(2, 0, 4, 1)
+  expect_pixels(bytes, [
+    [255, 255, 213, 7],
+    [156, 0, 0, 7],
+    [0, 0, 130, 7],
+    [130, 0, 0, 7],
+    [0, 0, 156, 7],
+    [213, 255, 255, 7],
+  ])
 }
+
+test "coverages add up to 255, and the opacity is applied once" {
+  (dot, ink) = (dot_of(200, 200, 40), Ink { red: 200, green: 100, blue: 30, opacity: 128 })
+  expect_pixels(drawn_over([7, 10, 100, 250], :xrgb, dot, ink, copies: 2), [[7, 146.9, 100, 232.1]])
+  expect_pixels(drawn_over([7, 250, 100, 10], :xbgr, dot, ink, copies: 2), [[7, 232.1, 100, 146.9]])
+}
+
+// The clip, and the rectangle to repaint.
 
 test "only pixels in the clip are drawn, each once" {
   var bytes = List.filled(76, u8(0))
@@ -180,6 +217,15 @@ test "an offset can bring distant bounds onto the surface, but can't wrap around
   expect bytes == pixels(1, 255) + pixels(2, 0)
 }
 
+test "a surface with no pixels has nothing to repaint" {
+  var bytes = List<u8>()
+  (width, height) = each((0, 4), (0, most), (most / 4, 0))
+  surface = Surface { width, height, stride: 4 * width, order: :rgbx }
+  expect surface.draw(edit bytes, [at(dash, 1, 0)], white) == nothing
+}
+
+// Calls that are refused.
+
 test "a surface that's refused isn't drawn on" {
   var bytes = List.filled(75, u8(0))
   (square, letters) = (Surface { width: 4, height: 4, stride: 20, order: :rgbx }, [at(dash, 1, 0)])
@@ -187,13 +233,6 @@ test "a surface that's refused isn't drawn on" {
   expect square.draw(edit bytes, letters, white) fails :too_few_bytes
   expect Surface { ..square, width: -1 }.draw(edit bytes, letters, white) fails :negative_size
   expect bytes.all(byte => byte == 0)
-}
-
-test "a surface with no pixels has nothing to repaint" {
-  var bytes = List<u8>()
-  (width, height) = each((0, 4), (0, most), (most / 4, 0))
-  surface = Surface { width, height, stride: 4 * width, order: :rgbx }
-  expect surface.draw(edit bytes, [at(dash, 1, 0)], white) == nothing
 }
 
 test "a plane of the wrong size is refused, on the surface or off it, with nothing drawn" {
@@ -210,17 +249,41 @@ test "bounds whose size would wrap around to 0 are refused" {
   expect one_row(5, :rgbx).draw(edit bytes, [at(vast, 0, 0)], white) fails BadCoverage { letter: 0 }
 }
 
-test "a higher weight makes black on white heavier" {
-  var bytes = pixels(5, 255)
-  repaint = one_row(5, :rgbx).draw(edit bytes, [at(dash, 1, 0)], Ink { ..black, weight: 130 })
-  expect repaint == rectangle(0, 0, 4, 1)
-  expect_pixels(bytes, [
-    [255, 255, 197.999, 7],
-    [102.2, 0, 0, 7],
-    [0, 0, 102.2, 7],
-    [197.999, 255, 255, 7],
-    [255, 255, 255, 7],
-  ])
+// Draws three dots on four bytes, which mustn't change. The last two dots have no green plane.
+fn refusal_of_bad_dots(surface: Surface, clip: [Bounds]? = none) -> Text {
+  good = dot_of(255, 255, 255)
+  bad = Coverage { ..good, green: [] }
+  letters = [at(good, 0, 0), at(bad, 0, 0), at(bad, 0, 0)]
+  var bytes = pixels(1, 0)
+  _ = surface.draw(edit bytes, letters, white, clip) catch e {
+    expect bytes == pixels(1, 0)
+    return "{e}"
+  }
+
+  "nothing was refused"
+}
+
+test "the first bad letter is named, even if the clip is empty" {
+  text = "the planes of letter 1 aren't the size of its bounds"
+  expect refusal_of_bad_dots(one_row(1, :rgbx)) == text
+  expect refusal_of_bad_dots(one_row(1, :rgbx), clip: []) == text
+}
+
+test "a bad surface is named before a bad letter" {
+  pixel = one_row(1, :rgbx)
+  expect refusal_of_bad_dots(Surface { ..pixel, stride: 3 })
+    == "the surface's stride is shorter than a row"
+  expect refusal_of_bad_dots(Surface { ..pixel, height: 2 })
+    == "the surface's bytes end before its last row does"
+  expect refusal_of_bad_dots(Surface { ..pixel, height: -1 })
+    == "the surface's width or height is negative"
+}
+
+// What every weight does.
+
+test "a weight is from 75 to 200" {
+  expect InkWeight.of(75) == 75 and InkWeight.of(200) == 200
+  expect InkWeight.of(74) is none and InkWeight.of(201) is none
 }
 
 test "a weight of 100, or none, gives the bytes that there were before weights" {
@@ -236,32 +299,31 @@ test "a weight of 100, or none, gives the bytes that there were before weights" 
   ])
 }
 
-test "a lower weight makes white on black lighter" {
-  var bytes = pixels(1, 0)
-  letters = [at(dot_of(50, 100, 200), 0, 0)]
-  _ = one_row(1, :rgbx).draw(edit bytes, letters, Ink { ..white, weight: 80 })
-  expect_pixels(bytes, [[110.3, 151.9, 207.5, 7]])
+test "a weight of 99 or 101 moves a coverage by at most two levels" {
+  dot = dot_of(200, 220, 255)
+  (lighter, heavier) = (
+    drawn_on(255, dot, Ink { ..black, weight: 99 }),
+    drawn_on(255, dot, Ink { ..black, weight: 101 }),
+  )
+  expect lighter == drawn_on(255, dot_of(199, 219, 253), black)
+  expect heavier == drawn_on(255, dot_of(202, 222, 255), black)
+  expect_pixels(lighter, [[129.02, 104.97, 21.7, 7]])
+  expect_pixels(heavier, [[125.8, 100.7, 0, 7]])
 }
 
 test "a weighted coverage is rounded with halves going up" {
-  var bytes = pixels(1, 0)
-  letters = [at(dot_of(1, 3, 170), 0, 0)]
-  _ = one_row(1, :rgbx).draw(edit bytes, letters, Ink { ..white, weight: 150 })
+  bytes = drawn_on(0, dot_of(1, 3, 170), Ink { ..white, weight: 150 })
   expect_pixels(bytes, [[21.7, 38.3, 255, 7]])
 }
 
 test "the weight is applied once, after the letters are added" {
-  var bytes = pixels(1, 0)
-  dot = dot_of(1, 40, 100)
-  twice = [at(dot, 0, 0), at(dot, 0, 0)]
-  _ = one_row(1, :rgbx).draw(edit bytes, twice, Ink { ..white, weight: 150 })
+  bytes = drawn_on(0, dot_of(1, 40, 100), Ink { ..white, weight: 150 }, copies: 2)
   expect_pixels(bytes, [[28.2, 182.5, 255, 7]])
 }
 
 test "a weighted coverage is capped before the opacity is applied" {
-  var bytes: List<u8> = [7, 10, 100, 250]
   ink = Ink { red: 200, green: 100, blue: 30, opacity: 128, weight: 200 }
-  _ = one_row(1, :xrgb).draw(edit bytes, [at(dot_of(200, 200, 40), 0, 0)], ink)
+  bytes = drawn_over([7, 10, 100, 250], :xrgb, dot_of(200, 200, 40), ink)
   expect_pixels(bytes, [[7, 146.9, 100, 232.1]])
 }
 
@@ -270,11 +332,6 @@ test "a weight changes neither the clip nor the rectangle to repaint" {
   (letters, clip) = ([at(even(rectangle(0, 0, 3, 1), 90), 0, 0)], [rectangle(1, 0, 1, 1)])
   expect one_row(3, :rgbx).draw(edit bytes, letters, Ink { ..white, weight: 75 }, clip) == clip[0]
   expect_pixels(bytes, [[0, 0, 0, 7], [141.1, 141.1, 141.1, 7], [0, 0, 0, 7]])
-}
-
-test "a weight is from 75 to 200" {
-  expect InkWeight.of(75) == 75 and InkWeight.of(200) == 200
-  expect InkWeight.of(74) is none and InkWeight.of(201) is none
 }
 
 test "at every weight, a solid area is exactly the ink, and an empty one is left alone" {
@@ -287,8 +344,45 @@ test "at every weight, a solid area is exactly the ink, and an empty one is left
   }
 }
 
+test "a solid area fades smoothly, and alike at every weight" {
+  (opacity, level) = each((u8(255), 0.0), (u8(254), 12.7), (u8(128), 187.2))
+  faded = [75, 85, 100, 200].map(weight => {
+    drawn_on(255, dot_of(255, 255, 255), Ink { ..black, opacity, weight })
+  })
+
+  expect_pixels(faded[0], [[level, level, level, 7]])
+  expect faded.all(bytes => bytes == faded[0])
+}
+
+// Heavier text.
+
+test "a higher weight makes black on white heavier" {
+  var bytes = pixels(5, 255)
+  repaint = one_row(5, :rgbx).draw(edit bytes, [at(dash, 1, 0)], Ink { ..black, weight: 130 })
+  expect repaint == rectangle(0, 0, 4, 1)
+  expect_pixels(bytes, [
+    [255, 255, 197.999, 7],
+    [102.2, 0, 0, 7],
+    [0, 0, 102.2, 7],
+    [197.999, 255, 255, 7],
+    [255, 255, 255, 7],
+  ])
+}
+
+test "a higher weight keeps no core" {
+  bytes = drawn_on(0, dot_of(180, 190, 250), Ink { ..white, weight: 130 })
+  expect_pixels(bytes, [[245.5, 251.5, 255, 7]])
+}
+
+// Lighter text, and the core that it keeps.
+
+test "a lower weight makes white on black lighter" {
+  bytes = drawn_on(0, dot_of(50, 100, 200), Ink { ..white, weight: 80 })
+  expect_pixels(bytes, [[110.3, 151.9, 207.5, 7]])
+}
+
 test "a lower weight lightens all three colors of a stem" {
-  stem = solid_samples(3)
+  stem = filtered_row(3)
   expect stem == Coverage {
     bounds: rectangle(-1, 0, 3, 1),
     red: [0, 170, 85],
@@ -300,45 +394,6 @@ test "a lower weight lightens all three colors of a stem" {
   repaint = one_row(4, :rgbx).draw(edit bytes, [at(stem, 1, 0)], Ink { ..white, weight: 85 })
   expect repaint == rectangle(0, 0, 3, 1)
   expect_pixels(bytes, [[0, 0, 144.8, 7], [198.6, 237.5, 198.6, 7], [144.8, 0, 0, 7], [0, 0, 0, 7]])
-}
-
-test "a solid area fades smoothly, and alike at every weight" {
-  (opacity, level) = each((u8(255), 0.0), (u8(254), 12.7), (u8(128), 187.2))
-  faded = [75, 85, 100, 200].map(weight => {
-    drawn_on(255, dot_of(255, 255, 255), Ink { ..black, opacity, weight })
-  })
-
-  expect_pixels(faded[0], [[level, level, level, 7]])
-  expect faded.all(bytes => bytes == faded[0])
-}
-
-test "a pixel that's just short of solid is no speck at a lower weight" {
-  dot = dot_of(255, 255, 254)
-  expect_pixels(drawn_on(255, dot, Ink { ..black, weight: 85 }), [[0, 0, 12.7, 7]])
-  expect_pixels(drawn_on(255, dot, Ink { ..black, weight: 75 }), [[12.7, 12.7, 12.7, 7]])
-}
-
-test "a lower weight only scales what's above a pixel's core" {
-  bytes = drawn_on(0, dot_of(200, 220, 255), Ink { ..white, weight: 80 })
-  expect_pixels(bytes, [[217.6, 226.03, 239.9, 7]])
-}
-
-test "the core is found once the letters are added, and at any opacity" {
-  var bytes: List<u8> = [7, 250, 100, 10]
-  dot = dot_of(100, 120, 200)
-  ink = Ink { red: 200, green: 180, blue: 30, opacity: 128, weight: 75 }
-  _ = one_row(1, :xbgr).draw(edit bytes, [at(dot, 0, 0), at(dot, 0, 0)], ink)
-  expect_pixels(bytes, [[7, 197.1, 139.2, 123.2]])
-}
-
-test "one color's full coverage is lightened like any other" {
-  (weight, red, blue) = each((85, 237.5, 156.2), (100, 255.0, 168.1), (130, 255.0, 189.2))
-  expect_pixels(drawn_on(0, dot_of(255, 0, 100), Ink { ..white, weight }), [[red, 0, blue, 7]])
-}
-
-test "a higher weight keeps no core" {
-  bytes = drawn_on(0, dot_of(180, 190, 250), Ink { ..white, weight: 130 })
-  expect_pixels(bytes, [[245.5, 251.5, 255, 7]])
 }
 
 test "on turned stripes, a lighter bar is drawn down a surface with padded rows" {
@@ -362,76 +417,29 @@ test "on turned stripes, a lighter bar is drawn down a surface with padded rows"
   expect bytes[4..6] == [9, 9] and bytes[10..12] == [9, 9]
 }
 
-test "letters that join in separate calls leave a seam" {
-  var bytes = pixels(6, 255)
-  surface = one_row(6, :rgbx)
-  expect surface.draw(edit bytes, [at(dash, 1, 0)], black) == rectangle(0, 0, 4, 1)
-  expect surface.draw(edit bytes, [at(dash, 3, 0)], black) == rectangle(2, 0, 4, 1)
-  expect_pixels(bytes, [
-    [255, 255, 213, 7],
-    [156, 0, 0, 7],
-    [0, 0, 130, 7],
-    [130, 0, 0, 7],
-    [0, 0, 156, 7],
-    [213, 255, 255, 7],
-  ])
+test "one color's full coverage is lightened like any other" {
+  (weight, red, blue) = each((85, 237.5, 156.2), (100, 255.0, 168.1), (130, 255.0, 189.2))
+  expect_pixels(drawn_on(0, dot_of(255, 0, 100), Ink { ..white, weight }), [[red, 0, blue, 7]])
 }
 
-test "a blank letter changes no byte, but its bounds are still repainted" {
-  filter = subpixel.choose(Layout.rgb_stripes(), Scale { x: 3, y: 1 }).filter
-  blank = filter.apply(Shape.new(List.filled(6, u8(0)), 6, 1))
-  expect blank == even(rectangle(-1, 0, 4, 1), 0)
-
-  var bytes = pixels(6, 9)
-  repaint = one_row(6, :rgbx).draw(edit bytes, [at(blank, 2, 0)], Ink { ..white, weight: 200 })
-  expect repaint == rectangle(1, 0, 4, 1) and bytes == pixels(6, 9)
+test "a lower weight only scales what's above a pixel's core" {
+  bytes = drawn_on(0, dot_of(200, 220, 255), Ink { ..white, weight: 80 })
+  expect_pixels(bytes, [[217.6, 226.03, 239.9, 7]])
 }
 
-test "a weight of 99 or 101 moves a coverage by at most two levels" {
-  dot = dot_of(200, 220, 255)
-  (lighter, heavier) = (
-    drawn_on(255, dot, Ink { ..black, weight: 99 }),
-    drawn_on(255, dot, Ink { ..black, weight: 101 }),
-  )
-  expect lighter == drawn_on(255, dot_of(199, 219, 253), black)
-  expect heavier == drawn_on(255, dot_of(202, 222, 255), black)
-  expect_pixels(lighter, [[129.02, 104.97, 21.7, 7]])
-  expect_pixels(heavier, [[125.8, 100.7, 0, 7]])
+test "the core is found once the letters are added, and at any opacity" {
+  ink = Ink { red: 200, green: 180, blue: 30, opacity: 128, weight: 75 }
+  bytes = drawn_over([7, 250, 100, 10], :xbgr, dot_of(100, 120, 200), ink, copies: 2)
+  expect_pixels(bytes, [[7, 197.1, 139.2, 123.2]])
 }
 
-// Draws three dots on four bytes, which mustn't change. The last two dots have no green plane.
-fn refusal_of_bad_dots(surface: Surface, clip: [Bounds]? = none) -> Text {
-  good = dot_of(255, 255, 255)
-  bad = Coverage { ..good, green: [] }
-  var bytes = pixels(1, 0)
-  _ = surface.draw(
-    edit bytes,
-    [at(good, 0, 0), at(bad, 0, 0), at(bad, 0, 0)],
-    white,
-    clip,
-  ) catch e {
-    expect bytes == pixels(1, 0)
-    return "{e}"
-  }
-
-  "nothing was refused"
+test "a pixel that's just short of solid is no speck at a lower weight" {
+  dot = dot_of(255, 255, 254)
+  expect_pixels(drawn_on(255, dot, Ink { ..black, weight: 85 }), [[0, 0, 12.7, 7]])
+  expect_pixels(drawn_on(255, dot, Ink { ..black, weight: 75 }), [[12.7, 12.7, 12.7, 7]])
 }
 
-test "the first bad letter is named, even if the clip is empty" {
-  text = "the planes of letter 1 aren't the size of its bounds"
-  expect refusal_of_bad_dots(one_row(1, :rgbx)) == text
-  expect refusal_of_bad_dots(one_row(1, :rgbx), clip: []) == text
-}
-
-test "a bad surface is named before a bad letter" {
-  pixel = one_row(1, :rgbx)
-  expect refusal_of_bad_dots(Surface { ..pixel, stride: 3 })
-    == "the surface's stride is shorter than a row"
-  expect refusal_of_bad_dots(Surface { ..pixel, height: 2 })
-    == "the surface's bytes end before its last row does"
-  expect refusal_of_bad_dots(Surface { ..pixel, height: -1 })
-    == "the surface's width or height is negative"
-}
+// Random scenes.
 
 // A tile is 64 pixels square, so these take in up to three across or down.
 test "drawing agrees with the plain version" (seed: u32) {
