@@ -4,7 +4,7 @@ fn error(under: u8, ink: u8, coverage: u8, opacity: u8) -> F64 {
   (F64(blend(under, ink, coverage, opacity)) - exact_blend(under, ink, coverage, opacity)).abs()
 }
 
-test "the exact blend gives the ticket's numbers" {
+test "the exact blend gives the levels of some worked examples" {
   expect exact_blend(0, 255, 85, 255).to_fixed(1) == "156.2"
   expect exact_blend(255, 0, 85, 255).to_fixed(1) == "213.2"
   expect exact_blend(0, 255, 128, 255).to_fixed(1) == "187.8"
@@ -16,7 +16,7 @@ test "a blend is within three quarters of a level" (under: u8, ink: u8, opacity:
   for coverage in 0..=255 { expect error(under, ink, u8(coverage), opacity) < 0.75 }
 }
 
-test "so is a faint blend near black, where the curve is steepest" {
+test "a faint blend near black, where the curve is steepest, is within three quarters of a level" {
   for under in 0..16 {
     for coverage in 0..=255 { expect error(u8(under), 255, u8(coverage), 1) < 0.75 }
   }

@@ -91,7 +91,7 @@ test "white on black is blended in linear light" {
   ])
 }
 
-test "so is black on white, with blue first" {
+test "black on white is blended in linear light, with blue first in memory" {
   var bytes = pixels(5, 255)
   expect one_row(5, :bgrx).draw(edit bytes, [at(dash, 1, 0)], black) == rectangle(0, 0, 4, 1)
   expect_pixels(bytes, [
@@ -286,7 +286,7 @@ test "a weight is from 75 to 200" {
   expect InkWeight.of(74) is none and InkWeight.of(201) is none
 }
 
-test "a weight of 100, or none, gives the bytes that there were before weights" {
+test "a weight of 100, which is the default, blends each coverage as it is" {
   var bytes = pixels(5, 255)
   ink = each(black, Ink { ..black, weight: 100 })
   expect one_row(5, :rgbx).draw(edit bytes, [at(dash, 1, 0)], ink) == rectangle(0, 0, 4, 1)
@@ -448,7 +448,7 @@ test "drawing agrees with the plain version" (seed: u32) {
   expect agrees_on_a_scene(edit rng, rng.below(width), rng.below(height))
 }
 
-test "it does where four tiles meet" {
+test "drawing agrees with the plain version where four tiles meet" {
   var rng = random.new(each(0..10))
   expect agrees_on_a_scene(edit rng, 100, 100)
 }

@@ -13,7 +13,7 @@ type BlockSide = Int where 1 <= it <= 9
 const soft = Recipe { aim: 4, size: 4, blur: 4 }
 
 // The samples end with the last row, and what's between the rows is noise too.
-test "matches the plain version" (
+test "filtering matches the plain version" (
   layout: Layout,
   recipe: Recipe,
   scale: (SmallScale, SmallScale),
@@ -32,7 +32,7 @@ test "matches the plain version" (
   expect apply_in_bands(filter.plan, shape, expected.bounds, band_size) == expected
 }
 
-test "matches the plain version at every scale" {
+test "filtering matches the plain version at every scale" {
   n = each(1..=64)
   is_turned = each(false, true)
   (rotation, scale, width, height) = if is_turned {
@@ -47,7 +47,7 @@ test "matches the plain version at every scale" {
   expect filter.apply(shape) == plain_filter.apply(filter, shape)
 }
 
-test "matches the plain version on shapes of several bands" {
+test "filtering matches the plain version on shapes of several bands" {
   (width, height) = each((400, 100), (band_samples + 50, 4), (1, 4000))
   filter = Filter.new(Layout.rgb_stripes(), Scale { x: 3, y: 2 }, soft)
   samples = seeded_samples(width * height, 1)
@@ -99,7 +99,7 @@ test "a wider margin uncovers nothing outside the bounds" (
   }
 }
 
-test "matches the plain version where weights don't fit a signed byte" {
+test "filtering matches the plain version where weights don't fit a signed byte" {
   n = each(1..=6)
   layout = Layout.rgb_stripes().rotated(each(:upright, :clockwise))
   filter = Filter.new(layout, Scale { x: n, y: n }, Recipe { aim: each(3, 4), size: 0, blur: 0 })
@@ -109,7 +109,7 @@ test "matches the plain version where weights don't fit a signed byte" {
 }
 
 // The shape is cut out of an atlas, so there's noise beside it and after it.
-test "matches the plain version at the widths where the code changes" {
+test "filtering matches the plain version at the widths where the code changes" {
   width = each(1, 31, 32, 33, 63, 64, 65, 128, 129)
   layout = Layout.rgb_stripes().rotated(each(:upright, :clockwise))
   scale = Scale { x: each(1, 4), y: each(1..=9) }

@@ -87,7 +87,7 @@ test "scores agree with an exact calculation at the scales that callers use" {
 }
 
 // At worst, two colors are each rounded by a level in opposite directions.
-test "so do those of any filter on any screen" (
+test "any filter's scores on any screen agree with an exact calculation" (
   recipe: Recipe,
   built_for: Layout,
   shown_on: Layout,
@@ -125,7 +125,8 @@ test "on stripes, a lower limit gives less color until it gives gray" {
   expect fringes == [277.0, 37.0, 55.0, 68.0, 127.0]
 }
 
-// README.md gives these too. The stems and the gaps between them are two thirds of a pixel wide.
+// README.md gives these numbers. The stems and the gaps between them are two thirds of a pixel
+// wide.
 test "shapes other than the test strokes can have more color than the limit" {
   recipe = choose(Layout.rgb_stripes(), sixths).recipe
   stems = [-15.0, -7.0, 1.0].map(left => (left / 6.0, (left + 4.0) / 6.0))
@@ -152,7 +153,7 @@ fn fringe_of_drawn_stems(limit: Size, weight: InkWeight) -> F64 {
   fringe.round()
 }
 
-// README.md gives these too.
+// README.md gives these numbers.
 test "a weight nearer 100 takes more color from heavy stems than a lower limit does" {
   expect [130, 120, 110, 100].map(weight => fringe_of_drawn_stems(80, weight))
     == [129.0, 103.0, 89.0, 81.0]
@@ -203,7 +204,7 @@ test "filters get exactly the plain version's totals" (
   expect totals_of(layout, scale, filters) == plain_totals(layout, scale, filters)
 }
 
-test "so do all of a screen's candidates, which fill several batches" {
+test "a screen's candidates, which fill several batches, get exactly the plain version's totals" {
   layout = Layout.rgb_stripes().rotated(each(:upright, :clockwise))
   scale = each(Scale { x: 3, y: 4 }, sixths)
   filters = candidates(layout, scale).map(candidate => candidate.filter)

@@ -88,7 +88,7 @@ test "a sheet gives each stroke the profile that it has alone" (
   expect_plain_profiles(Filter.new(layout, Scale { x, y }, recipe))
 }
 
-test "so does a sheet at a fine or lopsided scale" {
+test "a sheet at a fine or lopsided scale gives each stroke the profile that it has alone" {
   scale = each(Scale { x: 12, y: 4 }, Scale { x: 64, y: 1 }, Scale { x: 2, y: 63 })
   layout = Layout.rgb_stripes().rotated(each(:upright, :clockwise))
   expect_plain_profiles(Filter.new(layout, scale, Recipe { aim: 4, size: 4, blur: 4 }))
