@@ -24,10 +24,10 @@ example() {
     "$package/README.md"
 }
 
-example 2 | expect_release 'Bounds { left: 0, top: 0, width: 4, height: 1 }' \
+example 1 | expect_release 'Bounds { left: 0, top: 0, width: 4, height: 1 }' \
   '[255, 255, 213]' '[156, 0, 0]' '[0, 0, 0]' '[0, 0, 0]'
 
-example 1 | expect_release 'Bounds { left: 0, top: -1, width: 2, height: 3 }' \
+example 2 | expect_release 'Bounds { left: 0, top: -1, width: 2, height: 3 }' \
   '[0, 0, 85]' '[170, 255, 170]' '[85, 0, 0]'
 
 # These make every call, and have to be proved for any arguments.
