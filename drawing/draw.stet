@@ -170,9 +170,7 @@ simd fn paint(surface: Surface, edit bytes: [u8], tile: Tile, ink: Ink) {
 
     // The processor doesn't see that the next tile will need the bytes just after these.
     for ahead in 0..tile_size * pixel_bytes by 64 { bytes.prefetch(start + size + ahead) }
-    spec before = bytes
     tile.paint_row(y, edit bytes[start..][..size], surface.order, ink)
-    proof row_is_painted(tile, surface, ink, y, bytes, before, start, size)
   }
 }
 

@@ -61,9 +61,9 @@ pub proof fn ink_weights_are_in_order(
   require lower <= higher
   claim with_ink_weight(pixel, color, lower) <= with_ink_weight(pixel, color, higher)
 
+  // It follows from the arithmetic, on both sides.
   unfold with_ink_weight(pixel, color, lower)
   unfold with_ink_weight(pixel, color, higher)
-  cases color
 }
 
 // The color at one place among a pixel's bytes. It's none for X.

@@ -183,42 +183,6 @@ proof fn row_is_in_bytes(tile: Tile, surface: Surface, size: Size, y: Int) {
   claim 0 <= y * surface.stride and y * surface.stride + 4 * tile.area.right <= size
 }
 
-proof fn row_is_painted(
-  tile: Tile,
-  surface: Surface,
-  ink: Ink,
-  y: Int,
-  bytes: [u8],
-  before: [u8],
-  start: Int,
-  size: Int,
-) {
-  spec area = tile.area
-
-  require can_paint(surface, bytes.size, tile),
-    area.top <= y < area.bottom,
-    before.size == bytes.size
-  require start == y * surface.stride + 4 * area.left, size == 4 * (area.right - area.left)
-  require every at in 0..bytes.size {
-    i = at - start
-    bytes[at]
-      == if 0 <= i < size {
-        tile.painted(ink, color_at(surface.order, i % 4), area.left + i / 4, y, before[at])
-      } else {
-        before[at]
-      }
-  }
-
-  claim every at in 0..bytes.size {
-    bytes[at]
-      == if y_of(surface, at) == y {
-        painted(surface, tile, ink, at, before[at])
-      } else {
-        before[at]
-      }
-  }
-}
-
 proof fn tile_has_the_drawing(
   job: Job,
   size: Size,
@@ -253,7 +217,6 @@ proof fn tile_has_the_drawing(
 
       // A pixel that's in no letter may still be blended, but with no coverage.
       no_letter_has_no_coverage(job.letters, color, x, y)
-      prove tile.sum(color, x, y) == 0 or job.drawing().draws(x, y) == tile.allows(x, y)
     }
   }
 }
@@ -276,8 +239,10 @@ proof fn pair_is_drawn(job: Job, area: Area, i: Size, j: Size) {
 
   part = job.allowed[j].overlap(job.inked[i].overlap(area))
 
-  // Two opposite corners are drawn, and they touch all four edges.
+  // The top left corner is drawn, which puts a pixel on two of the edges.
   drawn_is_in_both(job, part.left, part.top)
+
+  // The opposite corner puts one on the other two.
   drawn_is_in_both(job, part.right - 1, part.bottom - 1)
 }
 

@@ -84,7 +84,6 @@ internal proof fn whole_pixel_is_even(kernel: Kernel, window: Window, scale: Sam
   prove weight_over(window, scale, kernel.first) > 0
     and weight_over(window, scale, kernel.end() - 1) > 0
 
-  share_of_whole_pixel(window, scale, kernel.first)
   share_of_whole_pixel(window, scale, kernel.end() - 1)
   share_of_whole_pixel(window, scale, kernel.end())
   prove kernel.first == 0 and kernel.end() == scale

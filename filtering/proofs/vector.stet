@@ -183,7 +183,6 @@ proof fn columns_are_pixels(job: Job, plane: [u8], band: Band, color: Color) {
 
   claim job.has_plane(plane[..pixels], color, bounds.height)
 
-  prove bounds.left == shape.left and bounds.width == shape.width
   prove every i in 0..pixels {
     plane[i] == pixel_level(
       plan.axes,
@@ -198,7 +197,6 @@ proof fn columns_are_pixels(job: Job, plane: [u8], band: Band, color: Color) {
       (bounds.top + i / bounds.width) * plan.axes.y.scale + down.first,
     )
     prove i / bounds.width < bounds.height
-    prove plane[i] == column_level(shape, down, left, top)
     mean_of_equals(across, column_levels(shape, down, left, top, 1), plane[i])
   }
 }
