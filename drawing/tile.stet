@@ -189,7 +189,7 @@ inline fn paint_pixels(edit pixels: [u8], row: Row, allowed: u64, order: ByteOrd
 
     x = masks.first_set_bit(remaining)
     remaining = masks.clear_first_set_bit(remaining)
-    edit pixel = pixels[x * pixel_bytes..(x + 1) * pixel_bytes]
+    edit pixel = pixels.chunk(x, pixel_bytes)
     red = blend(pixel[order.red], ink.red, row[0][x], ink.opacity)
     green = blend(pixel[order.green], ink.green, row[1][x], ink.opacity)
     blue = blend(pixel[order.blue], ink.blue, row[2][x], ink.opacity)
